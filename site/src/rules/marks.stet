@@ -1,0 +1,31 @@
+// The marks that are scratched into a wax, and what's left of them on its bronze.
+import unicode
+
+const punctuation = ascii_set(" -._#")
+
+// A mark as it's compared, so that "h-3" is the same as "H3". A "?" is a character that can't be
+// made out.
+pub type Mark { letters: List<Char> }
+
+pub fn Mark.new(written: Str) -> Mark {
+  Mark { letters: unicode.name_key(written).split_in(punctuation).join("").char_list() }
+}
+
+// A casting of two sections may show both of their marks, as in "H3+H4".
+pub fn marks_in(written: Str) -> List<Mark> {
+  written.split('+').list().map(part => Mark(part)).filter(mark => mark.says_something())
+}
+
+fn Mark.says_something(self) -> Bool { @letters.any(letter => letter != '?') }
+
+pub fn Mark.is_whole(self) -> Bool { not @letters.has('?') }
+
+// Whether this mark on a casting could be what's left of a wax's.
+pub fn Mark.could_be(self, original: Mark) -> Bool {
+  if @letters.size != original.letters.size { return false }
+  for at, letter in @letters {
+    if letter != '?' and letter != original.letters[at] { return false }
+  }
+
+  true
+}
