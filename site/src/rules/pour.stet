@@ -1,0 +1,136 @@
+// A pour is the two lists, and what the floor lead has decided about them. It knows nothing of the
+// multiple, so no change to that can reach a confirmed match.
+import json { Json }
+import ./weight { Weight }
+
+pub data Wax { mark: Text, sculpture: Text, section: Text, weight: Weight, note: Text = "" }
+
+// `number` is the one that was chalked on it at the bench, if any was.
+pub data Casting { number: Int? = none, mark: Text = "", weight: Weight, note: Text = "" }
+
+// A casting and the wax that it came from, by their positions in the lists. It has a `second` wax
+// if it's two sections that are still joined by a gate.
+pub data Pairing { casting: Int, wax: Int, second: Int? = none }
+
+pub fn Pairing.has_wax(self, wax: Int) -> Bool { @wax == wax or @second == some(wax) }
+
+pub fn Pairing.is_joined(self) -> Bool { @second is not none }
+
+pub fn Pairing.waxes(self) -> List<Int> {
+  if @second is some(second) { [@wax, second] } else { [@wax] }
+}
+
+pub fn Pairing.shares_piece(self, other: Pairing) -> Bool {
+  spec shares_wax = any wax: Int { @has_wax(wax) and other.has_wax(wax) }
+  claim result == (@casting == other.casting or shares_wax)
+
+  @casting == other.casting
+    or other.has_wax(@wax)
+    or (@second is some(second) and other.has_wax(second))
+}
+
+fn Pairing.is_within(self, waxes: Int, castings: Int) -> Bool {
+  if @second is some(second) and (second == @wax or not 0 <= second < waxes) { return false }
+  0 <= @casting < castings and 0 <= @wax < waxes
+}
+
+// What she found when she looked at the casting. A short pour needs a fresh wax.
+pub type Verdict = sound | short
+
+pub data Match { pairing: Pairing, verdict: Verdict }
+
+pub type Pour {
+  pub readonly waxes: List<Wax>,
+  pub readonly castings: List<Casting>,
+  pub readonly matches: List<Match> = [],
+  // She has said that these are wrong, so they aren't proposed again.
+  pub readonly ruled_out: List<Pairing> = [],
+}
+  // A match is made of pieces that are on the lists, and no piece is in two matches.
+  claim every made in @matches { made.pairing.is_within(@waxes.size, @castings.size) }
+  // allow(slow-guard): A pour has dozens of pieces, and only comes from this browser.
+  claim every later in 0..@matches.size {
+    every earlier in 0..later {
+      not @matches[earlier].pairing.shares_piece(@matches[later].pairing)
+    }
+  }
+
+pub Pour is Json
+
+pub fn Pour.new(take waxes: List<Wax>, take castings: List<Casting>) -> Pour {
+  Pour { waxes, castings }
+}
+
+pub fn Pour.is_wax_free(self, wax: Int) -> Bool {
+  not @matches.any(made => made.pairing.has_wax(wax))
+}
+
+pub fn Pour.is_casting_free(self, casting: Int) -> Bool {
+  not @matches.any(made => made.pairing.casting == casting)
+}
+
+pub fn Pour.free_waxes(self) -> List<Int> {
+  positions(@waxes.size).filter(wax => @is_wax_free(wax))
+}
+
+pub fn Pour.free_castings(self) -> List<Int> {
+  positions(@castings.size).filter(casting => @is_casting_free(casting))
+}
+
+pub fn positions(count: Size) -> List<Int> { List.filled_by(count, at => Int(at)) }
+
+pub fn Pour.wax_weight(self, pairing: Pairing) -> Int {
+  pairing.waxes().sum(wax => Int(@waxes[wax].weight))
+}
+
+pub fn Pour.can_confirm(self, pairing: Pairing) -> Bool {
+  pairing.is_within(@waxes.size, @castings.size)
+    and not @matches.any(made => made.pairing.shares_piece(pairing))
+}
+
+// Does nothing if one of the pieces is already matched, as after a second click.
+pub fn Pour.confirm(edit self, pairing: Pairing, verdict: Verdict) {
+  claim if old @can_confirm(pairing) {
+    @matches == old @matches + [Match { pairing, verdict }]
+  } else {
+    @matches == old @matches
+  }
+
+  claim @waxes == old @waxes and @castings == old @castings
+
+  if @can_confirm(pairing) { @matches.push(Match { pairing, verdict }) }
+}
+
+// Undoes the match that this casting is in.
+pub fn Pour.unmatch(edit self, casting: Int) {
+  claim every made in old @matches { @matches.has(made) == (made.pairing.casting != casting) }
+  claim every made in @matches { (old @matches).has(made) }
+  claim @waxes == old @waxes and @castings == old @castings
+
+  // That frees its own pieces, and no others.
+  claim every other: Int {
+    @is_casting_free(other) == ((old self).is_casting_free(other) or other == casting)
+  }
+
+  claim every wax: Int {
+    spec was_its_own =
+      (old @matches).any(made => made.pairing.casting == casting and made.pairing.has_wax(wax))
+    @is_wax_free(wax) == ((old self).is_wax_free(wax) or was_its_own)
+  }
+
+  at = @matches.find_where(made => made.pairing.casting == casting) else return
+  _ = @matches.remove(at)
+}
+
+pub fn Pour.rule_out(edit self, pairing: Pairing) {
+  claim @matches == old @matches
+
+  if @can_confirm(pairing) and not @ruled_out.has(pairing) { @ruled_out.push(pairing) }
+}
+
+// Forgets what was ruled out for this casting.
+pub fn Pour.reconsider(edit self, casting: Int) {
+  claim @matches == old @matches
+
+  @ruled_out.retain(pairing => pairing.casting != casting)
+}
