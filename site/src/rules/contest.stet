@@ -1,0 +1,79 @@
+// Decides which of several pairings that want the same piece is proposed, and when none is.
+import ./pour { Pairing }
+
+// The less doubt a candidate has, the more plausible it is.
+pub data Candidate { pairing: Pairing, doubt: Int }
+
+// Rivals whose doubts differ by less than this are equally plausible.
+pub type Margin = Int where it >= 1
+
+pub fn Candidate.is_rival(self, other: Candidate) -> Bool {
+  self != other and @pairing.shares_piece(other.pairing)
+}
+
+pub fn Candidate.beats(self, other: Candidate, margin: Margin) -> Bool {
+  @is_rival(other) and @doubt + margin <= other.doubt
+}
+
+pub fn is_taken(candidate: Candidate, winners: [Candidate]) -> Bool {
+  winners.any(winner => winner.pairing.shares_piece(candidate.pairing))
+}
+
+// A candidate wins if it clearly beats each rival that an earlier winner hasn't put out.
+pub fn clear_winners(candidates: [Candidate], margin: Margin) -> List<Candidate> {
+  claim every winner in result { candidates.has(winner) }
+  claim every later in 0..result.size {
+    every earlier in 0..later {
+      not result[earlier].pairing.shares_piece(result[later].pairing)
+    }
+  }
+
+  // A candidate only loses a piece if some winner clearly beats it.
+  claim every winner in result {
+    every loser in candidates {
+      if winner.is_rival(loser) { result.any(other => other.beats(loser, margin)) }
+    }
+  }
+
+  // A tie is never broken by chance: the loser has to have lost to a third candidate.
+  claim every winner in result {
+    every loser in candidates {
+      if winner.is_rival(loser) and loser.doubt <= winner.doubt {
+        result.any(third => third != winner and third.is_rival(loser) and third.doubt < loser.doubt)
+      }
+    }
+  }
+
+  // A clear favorite isn't kept waiting.
+  claim every favorite in candidates {
+    if is_unopposed(favorite, candidates, [], margin) { result.has(favorite) }
+  }
+
+  var winners = List<Candidate>()
+  best_first = candidates.sorted_by(candidate => candidate.doubt)
+  for at, candidate in best_first {
+    invariant every winner in winners { best_first[..at].has(winner) }
+    invariant every favorite in best_first[..at] {
+      if is_unopposed(favorite, candidates, [], margin) { winners.has(favorite) }
+    }
+
+    if not is_taken(candidate, winners) and is_unopposed(candidate, candidates, winners, margin) {
+      winners.push(candidate)
+    }
+  }
+
+  winners
+}
+
+fn is_unopposed(
+  candidate: Candidate,
+  all: [Candidate],
+  winners: [Candidate],
+  margin: Margin,
+) -> Bool {
+  all.all(
+    other => not candidate.is_rival(other)
+      or candidate.beats(other, margin)
+      or is_taken(other, winners)
+  )
+}
