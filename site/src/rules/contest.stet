@@ -1,8 +1,9 @@
 // Decides which of several pairings that want the same piece is proposed, and when none is.
 import ./pour { Pairing }
 
-// The less doubt a candidate has, the more plausible it is.
-pub data Candidate { pairing: Pairing, doubt: Int }
+// The less doubt a candidate has, the more plausible it is. A near miss is just outside the
+// tolerance. It never wins, but it can tie with a candidate that's just inside.
+pub data Candidate { pairing: Pairing, doubt: Int, is_near_miss: Bool = false }
 
 // Rivals whose doubts differ by less than this are equally plausible.
 pub type Margin = Int where it >= 1
@@ -21,7 +22,7 @@ pub fn is_taken(candidate: Candidate, winners: [Candidate]) -> Bool {
 
 // A candidate wins if it clearly beats each rival that an earlier winner hasn't put out.
 pub fn clear_winners(candidates: [Candidate], margin: Margin) -> List<Candidate> {
-  claim every winner in result { candidates.has(winner) }
+  claim every winner in result { candidates.has(winner) and not winner.is_near_miss }
   claim every later in 0..result.size {
     every earlier in 0..later {
       not result[earlier].pairing.shares_piece(result[later].pairing)
@@ -46,7 +47,9 @@ pub fn clear_winners(candidates: [Candidate], margin: Margin) -> List<Candidate>
 
   // A clear favorite isn't kept waiting.
   claim every favorite in candidates {
-    if is_unopposed(favorite, candidates, [], margin) { result.has(favorite) }
+    if not favorite.is_near_miss and is_unopposed(favorite, candidates, [], margin) {
+      result.has(favorite)
+    }
   }
 
   var winners = List<Candidate>()
@@ -54,12 +57,13 @@ pub fn clear_winners(candidates: [Candidate], margin: Margin) -> List<Candidate>
   for at, candidate in best_first {
     invariant every winner in winners { best_first[..at].has(winner) }
     invariant every favorite in best_first[..at] {
-      if is_unopposed(favorite, candidates, [], margin) { winners.has(favorite) }
+      if not favorite.is_near_miss and is_unopposed(favorite, candidates, [], margin) {
+        winners.has(favorite)
+      }
     }
 
-    if not is_taken(candidate, winners) and is_unopposed(candidate, candidates, winners, margin) {
-      winners.push(candidate)
-    }
+    if candidate.is_near_miss or is_taken(candidate, winners) { continue }
+    if is_unopposed(candidate, candidates, winners, margin) { winners.push(candidate) }
   }
 
   winners

@@ -1,0 +1,70 @@
+// Proposes matches for the pieces that she hasn't confirmed. Nothing here is stored: it's all
+// worked out again whenever the pour or the multiple changes.
+import ./candidates { Round, candidates }
+import ./contest { Candidate, Margin, clear_winners, is_taken }
+import ./gauge { Gauge }
+import ./groups { groups }
+import ./pour { Pour }
+
+// The candidates in `tied` are equally plausible, and wait for her decision.
+pub type Proposals {
+  pub readonly clear: List<Candidate> = [],
+  pub readonly tied: List<Candidate> = [],
+}
+  claim every later in 0..@clear.size {
+    every earlier in 0..later {
+      not @clear[earlier].pairing.shares_piece(@clear[later].pairing)
+    }
+  }
+  claim every option in @tied { not is_taken(option, @clear) }
+
+pub fn propose(pour: Pour, gauge: Gauge) -> Proposals {
+  // Whatever the multiple, nothing that's offered has a piece of a confirmed match.
+  claim every made in pour.matches {
+    every offer in result.clear + result.tied { not made.pairing.shares_piece(offer.pairing) }
+  }
+
+  // To be told from a rival by weight, a candidate has to be closer by most of the tolerance.
+  margin: Margin = gauge.tolerance * 3 / 5
+
+  var proposals = Proposals {}
+  for round in Round.all {
+    (waxes, castings) = proposals.pieces_in_play(pour)
+    found = candidates(pour, gauge, round, waxes, castings)
+    proposals.hold_round(found.filter(offer => pour.can_confirm(offer.pairing)), margin)
+  }
+
+  proposals
+}
+
+// The ties of earlier rounds stay in the contest, so a weaker candidate can't make off with a wax
+// that she has yet to decide about.
+fn Proposals.hold_round(edit self, found: [Candidate], margin: Margin) {
+  entrants = @tied + found.filter(offer => not is_taken(offer, @clear))
+  winners = clear_winners(entrants, margin)
+  rest = entrants.filter(offer => not is_taken(offer, winners))
+  @tied = rest.filter(offer => is_worth_asking(offer, rest, margin))
+  @clear.extend(winners)
+}
+
+// A near miss is only an option while it holds up a candidate that fits.
+fn is_worth_asking(offer: Candidate, others: [Candidate], margin: Margin) -> Bool {
+  not offer.is_near_miss
+    or others.any(
+      other => not other.is_near_miss and other.is_rival(offer) and not other.beats(offer, margin)
+    )
+}
+
+// A casting is in play until it has a candidate. A wax is too, or for as long as it's in a tie that
+// has too few castings to go round.
+fn Proposals.pieces_in_play(self, pour: Pour) -> (List<Int>, List<Int>) {
+  var waxes = pour.free_waxes().filter(wax => not @clear.any(it => it.pairing.has_wax(wax)))
+  var castings =
+    pour.free_castings().filter(casting => not @clear.any(it => it.pairing.casting == casting))
+  for tie in groups(pour, @tied.map(option => option.pairing)) {
+    if not tie.waxes.is_empty() { castings.retain(casting => not tie.castings.has(casting)) }
+    if tie.castings.size >= tie.waxes.size { waxes.retain(wax => not tie.waxes.has(wax)) }
+  }
+
+  (waxes, castings)
+}

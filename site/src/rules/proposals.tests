@@ -1,0 +1,109 @@
+import ./helpers { joined, pour_of, single }
+import ./pour { Pairing }
+
+const tenfold = Gauge { multiple: 10.00, tolerance: 50 }
+
+fn clear(pour: Pour) -> List<Pairing> {
+  propose(pour, tenfold).clear.map(it => it.pairing).sorted_by(it => it.casting)
+}
+
+fn tied(pour: Pour) -> List<Pairing> { propose(pour, tenfold).tied.map(it => it.pairing) }
+
+test "unmarked castings are identified by weight" {
+  pour = pour_of([("A1", 100), ("A2", 300)], [("", 3100), ("", 980), ("", 20)])
+  expect clear(pour) == [single(0, 1), single(1, 0)] and tied(pour) == []
+}
+
+test "a mark outranks a closer weight, even if only part of it can be read" {
+  pour = pour_of([("A1", 100), ("B1", 104)], [(each("b-1", "B?"), 1000), ("", 1040)])
+  expect clear(pour) == [single(0, 1), single(1, 0)]
+}
+
+test "two hands wait for her, and deciding one proposes the other" {
+  var pour = pour_of([("A1", 100), ("A2", 102)], [("A?", 1000), ("A?", 1020)])
+  expect clear(pour) == [] and tied(pour).size == 4
+  pour.confirm(single(0, 1), :sound)
+  expect clear(pour) == [single(1, 0)] and tied(pour) == []
+}
+
+test "the edge of the tolerance doesn't choose between two hands" {
+  pour = pour_of([("", 100), ("", 101)], [("", each(952, 1058, 552))])
+  expect clear(pour) == [] and tied(pour) == [single(0, 0), single(0, 1)]
+}
+
+test "a light casting keeps the wax whose mark it shows" {
+  expect clear(pour_of([("A1", 100)], [("", 1000), ("A1", 700)])) == [single(1, 0)]
+}
+
+test "an unmarked casting may be a short pour, unless nearly half is gone" {
+  expect clear(pour_of([("A1", 100)], [("", 550)])) == [single(0, 0)]
+  expect clear(pour_of([("A1", 100)], [("", 540)])) == []
+  expect tied(pour_of([("A1", 100), ("A2", 130)], [("", 800)])) == [single(0, 0), single(0, 1)]
+}
+
+test "two sections and a gate are spotted, with or without their marks" {
+  mark = each("", "A1", "A?", "A3", "A3+A1")
+  expect clear(pour_of([("A1", 100), ("A2", 20), ("A3", 200)], [(mark, 3300)])) == [joined(0, 0, 2)]
+}
+
+test "a gate can only weigh so much, unless both marks can be read" {
+  expect clear(pour_of([("A1", 100), ("A2", 200)], [("", 3400)])) == []
+  expect clear(pour_of([("A1", 100), ("A2", 200)], [("A1+A2", 3400)])) == [joined(0, 0, 1)]
+}
+
+test "a heavy casting isn't joined to a wax that has a bronze of its own" {
+  pour = pour_of([("A1", 100), ("A2", 30)], [("A1", 1300), ("", 300)])
+  expect clear(pour) == [single(0, 0), single(1, 1)]
+}
+
+test "a pair of hands that both came out isn't offered to a stray" {
+  pour = pour_of([("", 100), ("", 100)], [("", 1000), ("", 1000), ("", 700)])
+  expect tied(pour) == [single(0, 0), single(0, 1), single(1, 0), single(1, 1)]
+}
+
+test "when one hand is short, both castings wait" {
+  pour = pour_of([("", 100), ("", 100)], [("", 1000), ("", 700)])
+  expect clear(pour) == [] and tied(pour).size == 4
+}
+
+test "a mark that no free wax has is taken as misread" {
+  pour = pour_of([("A3", 100), ("A8", 300)], [("A3", 1000), (each("A3", "Z9"), 3000)])
+  expect clear(pour) == [single(0, 0), single(1, 1)]
+}
+
+test "what she rules out gives way to the next best, until she reconsiders" {
+  var pour = pour_of([("A3", 100), ("A8", 70)], [("A3", 700)])
+  pour.rule_out(single(0, 0))
+  expect clear(pour) == [single(0, 1)]
+  pour.reconsider(0)
+  expect clear(pour) == [single(0, 0)]
+}
+
+fn unmarked(waxes: [u8], castings: [u8]) -> Pour {
+  pour_of(waxes.map(it => ("", 100 + Int(it))), castings.map(it => ("", 900 + 13 * Int(it))))
+}
+
+test "weight never picks a wax over an unplaced one within 2% of it" (
+  waxes: [u8; 8],
+  castings: [u8; 7],
+) {
+  pour = unmarked(waxes, castings)
+  proposed = clear(pour)
+  for pairing in proposed.filter(it => not it.is_joined() and tenfold.fit(pour, it) == :fits) {
+    chosen = pour.wax_weight(pairing)
+    for at, wax in pour.waxes {
+      if (wax.weight - chosen).abs() * 50 <= chosen { expect proposed.any(it => it.has_wax(at)) }
+    }
+  }
+}
+
+test "a wax is never called missing while a stray fits it" (waxes: [u8; 8], castings: [u8; 7]) {
+  pour = unmarked(waxes, castings)
+  offers = clear(pour) + tied(pour)
+  for wax in 0..waxes.size {
+    for casting in 0..castings.size {
+      pairing = single(casting, wax)
+      if tenfold.fit(pour, pairing) == :fits { expect offers.any(it => it.shares_piece(pairing)) }
+    }
+  }
+}
