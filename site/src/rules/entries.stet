@@ -1,0 +1,45 @@
+// Lays the two lists side by side. An entry is a match, a tie, or one piece that's left over.
+import ./groups { Group, groups }
+import ./pour { Match, Pairing, Pour }
+import ./proposals { Proposals }
+
+pub type Finding = confirmed(Match) | proposed(Pairing) | tied(List<Pairing>) | left_over
+
+pub data Entry { pieces: Group, finding: Finding }
+
+pub fn entries(pour: Pour, proposals: Proposals) -> List<Entry> {
+  // Every piece on either list is in exactly one entry.
+  claim every wax in 0..pour.waxes.size {
+    result.sum(entry => entry.pieces.waxes.count(it => it == wax)) == 1
+  }
+
+  claim every casting in 0..pour.castings.size {
+    result.sum(entry => entry.pieces.castings.count(it => it == casting)) == 1
+  }
+
+  offers = (proposals.clear + proposals.tied).map(offer => offer.pairing)
+  groups(pour, pour.matches.map(made => made.pairing) + offers)
+    .map(pieces => Entry { pieces, finding: finding_for(pieces, pour, proposals) })
+}
+
+fn finding_for(pieces: Group, pour: Pour, proposals: Proposals) -> Finding {
+  for made in pour.matches {
+    if pieces.castings.has(made.pairing.casting) { return :confirmed(made) }
+  }
+
+  for offer in proposals.clear {
+    if pieces.castings.has(offer.pairing.casting) { return :proposed(offer.pairing) }
+  }
+
+  options = proposals.tied.filter(offer => pieces.castings.has(offer.pairing.casting))
+  if options.is_empty() { :left_over } else { :tied(options.map(offer => offer.pairing)) }
+}
+
+pub fn Entry.pairings(self) -> List<Pairing> {
+  match @finding {
+    :confirmed(made) => [made.pairing]
+    :proposed(pairing) => [pairing]
+    :tied(options) => options
+    :left_over => []
+  }
+}
