@@ -1,0 +1,93 @@
+// Splits a pasted line into cells, whether it came from a spreadsheet or was typed by hand.
+import csv
+import ../rules/weight { is_weight, is_weight_with_unit }
+
+const separators: List<csv.Separator> = ['\t', ';', '|']
+
+// A line that has no columns is split into its words.
+pub data Line { cells: List<Text>, has_columns: Bool }
+
+pub fn split_line(text: Str) -> Line {
+  separator = separators.first_where(it => text.has(it))
+  if separator is some(it) { return Line { cells: split_at(text, it), has_columns: true } }
+
+  columns = split_at_commas(text)
+  if columns.size > 1 and columns.any(cell => is_weight(cell)) {
+    return Line { cells: split_off_mark(columns[0]) + columns[1..], has_columns: true }
+  }
+
+  Line { cells: split_words(text), has_columns: false }
+}
+
+// Quotes work as they do in CSV. One that doesn't, as in `12" base`, is just a character.
+fn split_at(text: Str, separator: csv.Separator) -> List<Text> {
+  rows = csv.rows(text, separator) catch _ {
+    return text.split(separator).list().map(cell => "{cell.trim()}")
+  }
+
+  rows.flat_map(row => row.map(cell => "{cell.trim()}"))
+}
+
+// The comma in a weight such as "1,250" isn't a separator, so it's hidden while the line is split.
+fn split_at_commas(text: Str) -> List<Text> {
+  hidden = "\u{1}"
+  words = text.words().list().map(word => {
+    bare = word.trim_suffix(",")
+    if is_weight(bare) { word.replace(bare, bare.replace(",", hidden)) } else { "{word}" }
+  })
+
+  split_at(words.join(" ").replace(`, "`, `,"`), ',').map(cell => cell.replace(hidden, ","))
+}
+
+// People leave out the comma after a mark, as in "D1 Head, 212 g".
+fn split_off_mark(cell: Str) -> List<Text> {
+  (first, some(rest)) = cell.cut(' ') else return [cell]
+  has_digit = first.bytes.any(byte => byte.is_digit())
+  if has_digit and looks_like_mark(first) and not is_weight(first) { [first, rest] } else { [cell] }
+}
+
+// The words of a weight stay together, as do those of "no mark".
+fn split_words(text: Str) -> List<Text> {
+  var cells = List<Text>()
+  for word in text.words() {
+    longer = "{cells.last() else ""} {word}"
+    if not cells.is_empty() and (is_weight(longer) or means_no_mark(longer)) {
+      cells[cells.size - 1] = longer
+    } else {
+      cells.push(word)
+    }
+  }
+
+  cells
+}
+
+const no_mark_words: List<Text> = [
+  "", "-", "--", "–", "—", "?", "??", "???", "n/a", "none", "no mark", "no tag", "unmarked",
+  "untagged", "illegible", "unreadable",
+]
+
+fn means_no_mark(cell: Str) -> Bool { no_mark_words.has(cell.lower_ascii()) }
+
+pub fn as_mark(cell: Str) -> Text {
+  if means_no_mark(cell) { "" } else { cell }
+}
+
+// "D3", "H 3", "H?", "D3 + D4" and "LH" look like marks. "Head", "Leg 2" and "40g" don't.
+pub fn looks_like_mark(cell: Str) -> Bool {
+  if means_no_mark(cell) { return true }
+  if is_weight_with_unit(cell) { return false }
+
+  words = cell.words().list()
+  is_short = words.size == 1 or cell.has('+') or words.all(word => word.size <= 2)
+  is_initials = cell.size <= 2 and cell.bytes.all(byte => byte is 'A'..='Z')
+  is_initials or (is_short and cell.bytes.any(byte => byte.is_digit() or byte == '?'))
+}
+
+pub fn join_filled(cells: [Text], separator: Str) -> Text {
+  cells.filter(cell => not cell.is_empty()).join(separator)
+}
+
+// What's written from this cell to the end of the line.
+pub fn Line.rest(self, from: Size) -> Text {
+  join_filled(@cells[from..], if @has_columns { ", " } else { " " })
+}

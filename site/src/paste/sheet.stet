@@ -1,0 +1,69 @@
+// What the two lists have in common. Each line that isn't blank ends up as a piece, a heading or a
+// problem, so no piece is dropped unseen.
+import unicode
+import ../rules/weight { Unit }
+
+// A list as it was pasted. `unit` is for the weights that don't give their own.
+pub data Sheet { text: Text = "", unit: Unit = :g }
+
+pub table Trouble | advice: Str {
+  no_weight       | "has no weight that can be read."
+  two_weights     | "has two numbers that could be its weight. Put a unit after just the right one."
+  no_name         | "needs a mark or a name before its weight."
+  repeated_number | "has the same number as an earlier casting."
+}
+
+pub data Problem { key line_number: Int, line: Text, trouble: Trouble }
+
+pub data Listing<T> {
+  pieces: List<T> = [],
+  headings: List<Text> = [],
+  problems: List<Problem> = [],
+}
+
+// What the lines so far say about the next. `heading` is the one since the last piece, if any.
+pub data Context { unit: Unit, heading: Text? = none }
+
+const word_breaks = ascii_set(" \t,;|:.()[]\"")
+
+pub fn Sheet.read<T: Owned>(
+  self,
+  read_piece: fn(Str, Context, [T]) -> T fails Trouble,
+) -> Listing<T> {
+  var listing = Listing<T> {}, context = Context { unit: @unit }
+  for index, line in @text.replace("\u{a0}", " ").lines() {
+    lower = line.lower_ascii()
+    words = lower.split_in(word_breaks).filter(word => not word.is_empty())
+    if words.is_empty() { continue }
+
+    if line.trim_chars(ascii_set(" \t,;")).strip_suffix(":") is some(heading) {
+      context.heading = unicode.trim(heading)
+    } else if is_column_titles(words) {
+      context.unit = words.filter_map(Unit.spelled).last() else @unit
+    } else if not is_total(words) {
+      piece = read_piece(line, context, listing.pieces) catch trouble {
+        listing.problems.push(Problem { line_number: index + 1, line: line.trim(), trouble })
+        continue
+      }
+
+      listing.pieces.push(piece)
+      context.heading = none
+      continue
+    }
+
+    listing.headings.push(line.trim())
+  }
+
+  listing
+}
+
+fn is_column_titles(words: [Str]) -> Bool {
+  words.any(word => word is "weight" | "wt" | "mass" or Unit.spelled(word) is not none)
+    and words.any(word => word is "mark" | "tag" | "section" | "part" | "sculpture" | "casting")
+    and not words.any(word => word.bytes.any(byte => byte.is_digit()))
+}
+
+fn is_total(words: [Str]) -> Bool {
+  words[0] is "total" | "subtotal"
+    and words[1..].all(word => word[0].is_digit() or Unit.spelled(word) is not none)
+}

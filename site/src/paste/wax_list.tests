@@ -1,0 +1,54 @@
+fn described(text: Str) -> List<Text> {
+  read_waxes(Sheet { text }).pieces
+    .map(it => "{it.mark}/{it.sculpture}/{it.section}/{it.weight / 1000}/{it.note}")
+}
+
+fn troubles(text: Str) -> List<(Int, Trouble)> {
+  read_waxes(Sheet { text }).problems.map(it => (it.line_number, it.trouble))
+}
+
+test "a wax is read however its line is laid out" {
+  text = each(
+    "D5\tDancer\tLeft hand\t1,250",
+    "D5, Dancer, Left hand, 1,250 g",
+    "Dancer:\nD5 Left hand, 1250",
+    "D5,Dancer,Left hand,1250",
+    `"D5","Dancer","Left hand","1,250"`,
+    "Dancer; D5; Left hand; 1,25 kg\r\n",
+    "Dancer:\n  D5 Left hand 1.25\u{a0}kg",
+    "Mark | Sculpture | Section | Weight (kg)\nD5 | Dancer | Left hand | 1.25",
+  )
+  expect described(text) == ["D5/Dancer/Left hand/1250/"] and troubles(text).is_empty()
+}
+
+test "a line may leave out its mark, its sculpture or its section" {
+  expect described("Panel 2 340\nHare, Ear, 20, patched\nH2\t\tTail\t15\n7 90\nUrn:\nLid 55") == [
+    "/Untitled/Panel 2/340/",
+    "/Hare/Ear/20/patched",
+    "H2/Hare/Tail/15/",
+    "7/Hare/Section 7/90/",
+    "/Urn/Lid/55/",
+  ]
+}
+
+test "quotes may protect a comma or stand for inches" {
+  expect described(`M1, "Mother, seated", Head, 90`) == ["M1/Mother, seated/Head/90/"]
+  expect described(`M2, Mother, 12" base, 400`) == [`M2/Mother/12" base/400/`]
+}
+
+test "headings and totals aren't pieces, but a sculpture may be called Total" {
+  text = "Mark, Part, Wt\nUrn:\nU1 Lid 55\n,,,\nTotal: 55 g\nTotal Eclipse, Disc, 80"
+  expect described(text) == ["U1/Urn/Lid/55/", "/Total Eclipse/Disc/80/"]
+  expect read_waxes(Sheet { text }).headings == ["Mark, Part, Wt", "Urn:", "Total: 55 g"]
+}
+
+test "a line that can't be read is reported" {
+  expect troubles("D1, Head\n\nD2, Arm, 212, 1\n340\nD3, Leg, 0")
+    == [(1, :no_weight), (3, :two_weights), (4, :no_name), (5, :no_weight)]
+}
+
+test "every line is accounted for" (endings: List<Text>) {
+  lines = endings.map(ending => "D1 {ending.replace("\n", " ")}")
+  listing = read_waxes(Sheet { text: lines.join("\n") })
+  expect listing.pieces.size + listing.headings.size + listing.problems.size == lines.size
+}
