@@ -1,0 +1,34 @@
+fn read(text: Str) -> Listing<Casting> { read_castings(Sheet { text }) }
+
+test "a casting is read however its line is laid out" {
+  text = each(
+    "12\tH?\t2050\trough edge",
+    "#12 H? 2.05 kg rough edge",
+    "#12 H?, 2,050 g, rough edge",
+    "No. 12; H?; 2,05kg; rough edge",
+    "12. H? 2050 rough edge",
+    "12,H?,2050,rough edge",
+  )
+  expect read(text).pieces
+    == [Casting { number: 12, mark: "H?", weight: 2_050_000, note: "rough edge" }]
+}
+
+test "there are many ways to have no mark" {
+  text = each("950", "- 950", "?, 950", "no mark 950 g", "Illegible\t950", "\t950", "\t\t950")
+  expect read(text).pieces == [Casting { weight: 950_000 }]
+}
+
+test "a plain number before the weight is a mark, and one in a note is just that" {
+  expect read("7 950\n#7 950\nD3 950 has 2 pinholes, small").pieces == [
+    Casting { mark: "7", weight: 950_000 },
+    Casting { number: 7, weight: 950_000 },
+    Casting { mark: "D3", weight: 950_000, note: "has 2 pinholes, small" },
+  ]
+}
+
+test "a bench number isn't mistaken for a weight, or used twice" {
+  expect read("#1 950\n#2\n3, D3\n4, left hand, 950\n#1 800").problems.map(it => it.trouble)
+    == [:no_weight, :two_weights, :two_weights, :repeated_number]
+}
+
+test "any text can be pasted" (text: Text) { expect read(text).pieces.size <= text.lines().size }
