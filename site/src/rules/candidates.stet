@@ -1,6 +1,6 @@
 // Finds the pairings that the marks and the weights make plausible.
 import ./contest { Candidate }
-import ./gauge { Gauge }
+import ./gauge { Gauge, max_gate }
 import ./marks { Mark, marks_in }
 import ./pour { Pairing, Pour }
 
@@ -14,8 +14,8 @@ pub type Round =
   | joined_by_weight
   | short_by_weight
 
-// In tenths of a percent, a gate adds this much at most, and a short pour lacks this much at most.
-pub const max_gate = 80
+// An unmarked casting is only taken for a short pour if it lacks at most this, in tenths of a
+// percent.
 const max_shortfall = 400
 
 // This is more than any deviation that fits, so stronger evidence always wins.

@@ -43,3 +43,11 @@ pub fn Entry.pairings(self) -> List<Pairing> {
     :left_over => []
   }
 }
+
+// The pairing of an entry that has just one.
+pub fn Entry.pairing(self) -> Pairing? {
+  if @pairings() is [only] { only } else { none }
+}
+
+// An entry is known by its first piece, so it keeps its place on the page as it's decided.
+pub fn Entry.id(self) -> Int { @pieces.waxes.first() else (-1 - @pieces.castings[0]) }

@@ -14,6 +14,9 @@ pub const pairs_to_settle = 3
 // A pair whose ratio is further than this from the others' teaches nothing.
 const outlier_percent = 12
 
+// The most that a gate adds to the two sections that it joins, in tenths of a percent.
+pub const max_gate = 80
+
 // A confirmed pair's own multiple, in hundredths.
 pub data Reading { key casting: Int, ratio: Int, is_counted: Bool }
 
@@ -34,7 +37,8 @@ pub fn Gauge.deviation(self, pour: Pour, pairing: Pairing) -> Int {
 
 pub fn Gauge.fit(self, pour: Pour, pairing: Pairing) -> Fit {
   deviation = @deviation(pour, pairing)
-  if deviation < -@tolerance { :light } else if deviation > @tolerance { :heavy } else { :fits }
+  most = @tolerance + if pairing.is_joined() { max_gate } else { 0 }
+  if deviation < -@tolerance { :light } else if deviation > most { :heavy } else { :fits }
 }
 
 // The multiple is the total bronze over the total wax, so a gram of error on a small part counts

@@ -1,6 +1,7 @@
 // A pour is the two lists, and what the floor lead has decided about them. It knows nothing of the
 // multiple, so no change to that can reach a confirmed match.
 import json { Json }
+import ./marks { Mark, marks_in }
 import ./weight { Weight }
 
 pub data Wax { mark: Text, sculpture: Text, section: Text, weight: Weight, note: Text = "" }
@@ -81,6 +82,20 @@ pub fn positions(count: Size) -> List<Int> { List.filled_by(count, at => Int(at)
 
 pub fn Pour.wax_weight(self, pairing: Pairing) -> Int {
   pairing.waxes().sum(wax => Int(@waxes[wax].weight))
+}
+
+// What the casting's mark says about a pairing.
+pub type Evidence = whole_mark | part_mark | no_mark | other_mark
+
+pub fn Pour.evidence(self, pairing: Pairing) -> Evidence {
+  marks = marks_in(@castings[pairing.casting].mark)
+  if marks.is_empty() { return :no_mark }
+  originals = pairing.waxes().map(wax => Mark(@waxes[wax].mark))
+  if not marks.all(mark => originals.any(original => mark.could_be(original))) {
+    return :other_mark
+  }
+
+  if marks.any(mark => mark.is_whole()) { :whole_mark } else { :part_mark }
 }
 
 pub fn Pour.can_confirm(self, pairing: Pairing) -> Bool {

@@ -1,0 +1,58 @@
+// What the page calls things, and how it explains what it has found.
+import ./rules/entries { Entry }
+import ./rules/gauge { Gauge }
+import ./rules/pour { Pairing, Pour, Wax }
+import ./job { Job }
+
+pub fn wax_name(wax: Wax) -> Text { "{wax.mark} {wax.section}".trim() }
+
+pub fn wax_names(pour: Pour, waxes: [Int]) -> Text {
+  listed(waxes.map(wax => wax_name(pour.waxes[wax])))
+}
+
+// Castings that weren't numbered at the bench are numbered in order, after those that were.
+pub fn casting_number(pour: Pour, casting: Int) -> Int {
+  if pour.castings[casting].number is some(number) { return number }
+  highest = pour.castings.filter_map(it => it.number).max() else 0
+  highest + pour.castings[..casting + 1].count(it => it.number is none)
+}
+
+pub fn casting_name(pour: Pour, casting: Int) -> Text { "No. {casting_number(pour, casting)}" }
+
+pub fn listed(names: [Text]) -> Text {
+  if names.size < 2 { return names.join("") }
+  "{names[..names.size - 1].join(", ")} and {names[names.size - 1]}"
+}
+
+pub fn signed_percent(tenths: Int) -> Text {
+  sign = if tenths < 0 { "−" } else if tenths > 0 { "+" } else { "" }
+  "{sign}{tenths.abs() / 10}.{tenths.abs() % 10}%"
+}
+
+// A sentence or two about an entry that needs a closer look. A routine one has none.
+pub fn remark(job: Job, gauge: Gauge, entry: Entry) -> Text? {
+  match entry.finding {
+    :proposed(pairing) => proposal_remark(job, gauge, pairing)
+    :tied(_) => tie_remark(entry.pieces.waxes.size, entry.pieces.castings.size)
+    :confirmed(_) | :left_over => none
+  }
+}
+
+fn proposal_remark(job: Job, gauge: Gauge, pairing: Pairing) -> Text? {
+  excess = job.pour.castings[pairing.casting].weight - gauge.predict(job.pour.wax_weight(pairing))
+  amount = job.show_bronze(excess.abs())
+  match gauge.fit(job.pour, pairing) {
+    :light => "Possible short pour: it's {amount} light. Look for rounded or missing edges."
+    :heavy => "It's {amount} heavy. Look for a sprue or core left in, or a misread mark."
+    :fits if pairing.is_joined() =>
+      "Still joined? It weighs as much as these two together. Look for a gate between them."
+    :fits if job.pour.evidence(pairing) == :other_mark =>
+      "Its mark fits no free wax, so this goes by weight alone."
+    :fits => none
+  }
+}
+
+fn tie_remark(waxes: Int, castings: Int) -> Text {
+  counts = "{waxes.with_noun("wax", "waxes")} and {castings.with_noun("casting", "castings")}"
+  "Your call: {counts} fit each other about equally well, so go by eye."
+}
