@@ -1,3 +1,4 @@
+import widgets/tooltips
 import ./views/spread { Spread }
 
 view Page() {
@@ -9,5 +10,6 @@ view Page() {
       </hgroup>
     </header>
     <Spread/>
+    <tooltips.Tooltips/>
   </main>
 }

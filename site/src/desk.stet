@@ -1,5 +1,7 @@
 // The page's state. Only the job is stored, and all the rest follows from it.
 import storage
+import ./job { Job }
+import ./rules/pour { Pairing, Verdict }
 import ./rules/entries as entry_rules
 import ./rules/gauge { learn }
 import ./rules/proposals { propose }
@@ -14,3 +16,19 @@ pub live gauge = learn(@pour, @job.settings)
 live proposals = propose(@pour, @gauge)
 pub live entries = entry_rules.entries(@pour, @proposals)
 pub live sculptures = sculpture_rules.sculptures(@pour, @gauge, @proposals)
+
+fn change(make_change: pure fn(edit Job)) { @saved.change(make_change) }
+
+pub fn confirm(pairing: Pairing, verdict: Verdict) {
+  change(it => it.pour.confirm(pairing, verdict))
+}
+
+pub fn unmatch(casting: Int) { change(it => it.pour.unmatch(casting)) }
+
+pub fn rule_out(pairings: [Pairing]) {
+  change(it => {
+    for pairing in pairings { it.pour.rule_out(pairing) }
+  })
+}
+
+pub fn reconsider(casting: Int) { change(it => it.pour.reconsider(casting)) }

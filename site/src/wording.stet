@@ -45,7 +45,7 @@ fn proposal_remark(job: Job, gauge: Gauge, pairing: Pairing) -> Text? {
     :light => "Possible short pour: it's {amount} light. Look for rounded or missing edges."
     :heavy => "It's {amount} heavy. Look for a sprue or core left in, or a misread mark."
     :fits if pairing.is_joined() =>
-      "Still joined? It weighs as much as these two together. Look for a gate between them."
+      "It weighs as much as these two together. Look for a gate joining them."
     :fits if job.pour.evidence(pairing) == :other_mark =>
       "Its mark fits no free wax, so this goes by weight alone."
     :fits => none

@@ -25,6 +25,7 @@
 .waxes, .castings, .controls { border-top: 1px solid var(--rule) }
 .waxes { grid-area: waxes }
 .castings { grid-area: castings }
+.choices { grid-area: choices }
 
 .controls {
   grid-area: controls;

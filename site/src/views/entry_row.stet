@@ -3,6 +3,7 @@ import ../desk
 import ../rules/entries { Entry }
 import ../rules/pour { Evidence }
 import ../wording { remark }
+import ./decisions { Choices, Controls }
 import ./pieces { CastingLine, WaxLine }
 
 pub view EntryRow(entry: Entry) {
@@ -20,8 +21,9 @@ pub view EntryRow(entry: Entry) {
       for casting in entry.pieces.castings { <CastingLine at={casting} pairing={entry.pairing()}/> }
       if entry.pieces.castings.is_empty() { <p class="absent">"Left over: no casting found."</p> }
     </div>
-    <div class="controls"></div>
+    <div class="controls"><Controls entry={entry}/></div>
     if remark(desk.job, desk.gauge, entry) is some(text) { <p class="remark">{text}</p> }
+    <div class="choices"><Choices entry={entry}/></div>
   </li>
 }
 

@@ -1,0 +1,129 @@
+// The buttons with which she decides an entry.
+import icons { Icon }
+import widgets/menus
+import ../desk
+import ../rules/entries { Entry }
+import ../rules/pour { Match, Pairing }
+import ../wording { casting_name, wax_names }
+
+// A tie among many is better settled by hand than from a wall of buttons.
+const max_options_shown = 6
+
+// These go at the end of the casting's line.
+pub view Controls(entry: Entry) {
+  match entry.finding {
+    :confirmed(made) => <Stamp made={made}/>
+    :proposed(pairing) => {
+      if desk.gauge.fit(desk.pour, pairing) != :light {
+        <button
+          class="small"
+          aria-label="Confirm {casting_name(desk.pour, pairing.casting)}"
+          on.click={desk.confirm(pairing, :sound)}
+        >
+          "Confirm"
+        </button>
+      }
+      <CastingMenu casting={pairing.casting} offered={[pairing]}/>
+    }
+    :left_over => for casting in entry.pieces.castings {
+      <CastingMenu casting={casting} offered={[]}/>
+    }
+    :tied(_) => {}
+  }
+}
+
+// These go under the castings, when there's more to say than yes.
+pub view Choices(entry: Entry) {
+  if entry.finding is :tied(options) {
+    for casting in entry.pieces.castings {
+      <TieChoices casting={casting} options={options.filter(it => it.casting == casting)}/>
+    }
+  } else if entry.finding is :proposed(pairing) and desk.gauge.fit(desk.pour, pairing) == :light {
+    <VerdictChoices pairing={pairing}/>
+  }
+}
+
+// The stamp lands where Confirm was, so a double click can't hit Undo.
+view Stamp(made: Match) {
+  <span class="stamp {made.verdict.name}">
+    if made.verdict == :sound { "Confirmed" } else { "Short pour" }
+  </span>
+  <button
+    class="small ghost icon"
+    aria-label="Undo the match of {casting_name(desk.pour, made.pairing.casting)}"
+    data-tip="Undo this match"
+    on.click={desk.unmatch(made.pairing.casting)}
+  >
+    <Icon name={icons.undo_2}/>
+  </button>
+}
+
+view CastingMenu(casting: Int, offered: [Pairing]) {
+  <menus.Menu class="small ghost icon" aria-label="More for {casting_name(desk.pour, casting)}">
+    view label() { <Icon name={icons.ellipsis}/> }
+    if not offered.is_empty() {
+      <menus.MenuItem on.click={desk.rule_out(offered)}>
+        if offered.size == 1 { "That's not it" } else { "It's none of these" }
+      </menus.MenuItem>
+    }
+    if desk.pour.ruled_out.any(pairing => pairing.casting == casting) {
+      <menus.MenuItem on.click={desk.reconsider(casting)}>
+        "Bring back what I ruled out"
+      </menus.MenuItem>
+    }
+  </menus.Menu>
+}
+
+view VerdictChoices(pairing: Pairing) {
+  name = casting_name(desk.pour, pairing.casting)
+
+  <div class="choice">
+    <span class="subject">"{name} is"</span>
+    <button
+      class="small"
+      aria-label="{name} is a short pour"
+      on.click={desk.confirm(pairing, :short)}
+    >
+      "A short pour"
+    </button>
+    <button
+      class="small"
+      aria-label="{name} is sound, just light"
+      on.click={desk.confirm(pairing, :sound)}
+    >
+      "Sound, just light"
+    </button>
+  </div>
+}
+
+view TieChoices(casting: Int, options: [Pairing]) {
+  closest = options.sorted_by(it => desk.gauge.deviation(desk.pour, it).abs())
+  shown = options.filter(it => closest[..min(closest.size, max_options_shown)].has(it))
+
+  <div class="choice">
+    <span class="subject">"{casting_name(desk.pour, casting)} is"</span>
+    for pairing in shown key "{pairing.wax} {pairing.second else -1}" {
+      <TieOption pairing={pairing}/>
+    }
+    if shown.size < options.size { <small>"or {options.size - shown.size} more"</small> }
+    <CastingMenu casting={casting} offered={options}/>
+  </div>
+}
+
+// If the casting would be light for this wax, she's asked for her verdict too.
+view TieOption(pairing: Pairing) {
+  waxes = wax_names(desk.pour, pairing.waxes())
+  sentence = "{casting_name(desk.pour, pairing.casting)} is {waxes}"
+
+  if desk.gauge.fit(desk.pour, pairing) == :light {
+    <menus.Menu class="small option" aria-label="{sentence}, but light">
+      view label() { "{waxes}, but light…" }
+      <menus.MenuItem on.click={desk.confirm(pairing, :short)}>"It's a short pour"</menus.MenuItem>
+      <menus.MenuItem on.click={desk.confirm(pairing, :sound)}>"It's sound"</menus.MenuItem>
+    </menus.Menu>
+  } else {
+    <button class="small option" aria-label={sentence} on.click={desk.confirm(pairing, :sound)}>
+      {waxes}
+    </button>
+  }
+}
