@@ -1,4 +1,5 @@
 import widgets/tooltips
+import ./views/by_hand { ByHandDialog }
 import ./views/spread { Spread }
 
 view Page() {
@@ -10,6 +11,7 @@ view Page() {
       </hgroup>
     </header>
     <Spread/>
+    <ByHandDialog/>
     <tooltips.Tooltips/>
   </main>
 }

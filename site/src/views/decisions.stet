@@ -5,6 +5,7 @@ import ../desk
 import ../rules/entries { Entry }
 import ../rules/pour { Match, Pairing }
 import ../wording { casting_name, wax_names }
+import ./by_hand
 
 // A tie among many is better settled by hand than from a wall of buttons.
 const max_options_shown = 6
@@ -25,8 +26,17 @@ pub view Controls(entry: Entry) {
       }
       <CastingMenu casting={pairing.casting} offered={[pairing]}/>
     }
-    :left_over => for casting in entry.pieces.castings {
-      <CastingMenu casting={casting} offered={[]}/>
+    :left_over => {
+      for casting in entry.pieces.castings { <CastingMenu casting={casting} offered={[]}/> }
+      for wax in entry.pieces.waxes {
+        <button
+          class="small ghost"
+          aria-label="Match {wax_names(desk.pour, [wax])} by hand"
+          on.click={by_hand.open(none, wax)}
+        >
+          "Match by hand"
+        </button>
+      }
     }
     :tied(_) => {}
   }
@@ -66,6 +76,9 @@ view CastingMenu(casting: Int, offered: [Pairing]) {
         if offered.size == 1 { "That's not it" } else { "It's none of these" }
       </menus.MenuItem>
     }
+    <menus.MenuItem on.click={by_hand.open(casting, offered.first()?.wax, offered.first()?.second)}>
+      "Match by hand…"
+    </menus.MenuItem>
     if desk.pour.ruled_out.any(pairing => pairing.casting == casting) {
       <menus.MenuItem on.click={desk.reconsider(casting)}>
         "Bring back what I ruled out"
