@@ -64,3 +64,10 @@ button { font-family: var(--font-heading); font-weight: 700; letter-spacing: 0.0
 
 .masthead hgroup { display: flex; flex-flow: row wrap; align-items: baseline; gap: 0 1rem }
 .masthead hgroup p { margin: 0; font-style: italic; color: #b9b8a8 }
+
+.readouts {
+  display: grid;
+  grid-template-columns: repeat(auto-fit, minmax(min(24rem, 100%), 1fr));
+  gap: 1rem 7rem;
+  color: var(--chalk);
+}

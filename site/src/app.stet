@@ -1,5 +1,7 @@
 import widgets/tooltips
 import ./views/by_hand { ByHandDialog }
+import ./views/multiple { MultiplePanel }
+import ./views/progress { Progress }
 import ./views/spread { Spread }
 
 view Page() {
@@ -10,6 +12,7 @@ view Page() {
         <p>"Which casting is which, and what never came out."</p>
       </hgroup>
     </header>
+    <div class="readouts"><MultiplePanel/><Progress/></div>
     <Spread/>
     <ByHandDialog/>
     <tooltips.Tooltips/>

@@ -3,8 +3,9 @@ import storage
 import ./job { Job }
 import ./rules/pour { Pairing, Verdict }
 import ./rules/entries as entry_rules
-import ./rules/gauge { learn }
+import ./rules/gauge { Multiple, Percent, learn }
 import ./rules/proposals { propose }
+import ./rules/routine { routine_pairings }
 import ./rules/sculptures as sculpture_rules
 import ./sample { sample_job }
 
@@ -16,6 +17,7 @@ pub live gauge = learn(@pour, @job.settings)
 live proposals = propose(@pour, @gauge)
 pub live entries = entry_rules.entries(@pour, @proposals)
 pub live sculptures = sculpture_rules.sculptures(@pour, @gauge, @proposals)
+pub live routine_matches = routine_pairings(@pour, @job.settings, @proposals)
 
 fn change(make_change: pure fn(edit Job)) { @saved.change(make_change) }
 
@@ -32,3 +34,16 @@ pub fn rule_out(pairings: [Pairing]) {
 }
 
 pub fn reconsider(casting: Int) { change(it => it.pour.reconsider(casting)) }
+
+pub fn confirm_routine() {
+  pairings = copy @routine_matches
+  change(it => {
+    for pairing in pairings { it.pour.confirm(pairing, :sound) }
+  })
+}
+
+pub fn set_starting_multiple(multiple: Multiple) {
+  change(it => it.settings.starting_multiple = multiple)
+}
+
+pub fn set_tolerance(percent: Percent) { change(it => it.settings.tolerance = percent) }
