@@ -43,7 +43,7 @@ h1 { font-size: 2.1rem; letter-spacing: 0.06em; text-transform: uppercase }
 h1 i { font: italic 0.8em var(--font-sans); text-transform: none; color: var(--bright-bronze) }
 h2 { margin: 0; font-size: 1.4rem; letter-spacing: 0 }
 
-h2 small {
+h2 small, h3 small {
   margin-right: 0.3rem;
   font: var(--label);
   letter-spacing: 0.1em;
@@ -71,3 +71,30 @@ button { font-family: var(--font-heading); font-weight: 700; letter-spacing: 0.0
   gap: 1rem 7rem;
   color: var(--chalk);
 }
+
+/* A single page of the manual. */
+.leaf {
+  padding: 1.5rem var(--margin) 2rem;
+  border-radius: 4px;
+  background: var(--paper);
+  box-shadow: var(--page-edges);
+}
+
+.leaf > header {
+  display: flex;
+  flex-wrap: wrap;
+  align-items: center;
+  justify-content: space-between;
+  gap: 0.5rem 1rem;
+  margin-bottom: 1rem;
+  padding-bottom: 0.4rem;
+  border-bottom: 2px solid var(--ink);
+}
+
+button.small:not(.ghost) {
+  border: 1px solid var(--pen, var(--faded));
+  background: #fffcf3;
+  color: var(--ink);
+}
+
+button.small:not(.ghost):hover { background: var(--pen, var(--faded)); color: var(--paper) }

@@ -1,5 +1,6 @@
 import widgets/tooltips
 import ./views/by_hand { ByHandDialog }
+import ./views/figures { Figures }
 import ./views/multiple { MultiplePanel }
 import ./views/progress { Progress }
 import ./views/spread { Spread }
@@ -14,6 +15,7 @@ view Page() {
     </header>
     <div class="readouts"><MultiplePanel/><Progress/></div>
     <Spread/>
+    <Figures/>
     <ByHandDialog/>
     <tooltips.Tooltips/>
   </main>

@@ -70,6 +70,10 @@ pub fn Pour.is_casting_free(self, casting: Int) -> Bool {
   not @matches.any(made => made.pairing.casting == casting)
 }
 
+pub fn Pour.casting_of(self, wax: Int) -> Int? {
+  @matches.first_where(made => made.pairing.has_wax(wax))?.pairing.casting
+}
+
 pub fn Pour.free_waxes(self) -> List<Int> {
   positions(@waxes.size).filter(wax => @is_wax_free(wax))
 }

@@ -25,6 +25,14 @@ pub table Readiness | label: Str {
 
 pub data Sculpture { key name: Text, parts: List<Part>, readiness: Readiness }
 
+// Its sound castings that are still two sections joined by a gate.
+pub fn Sculpture.gates_to_cut(self, pour: Pour) -> List<Int> {
+  pour.matches
+    .filter(made => made.verdict == :sound and made.pairing.is_joined())
+    .filter(made => @parts.any(part => made.pairing.has_wax(part.wax)))
+    .map(made => made.pairing.casting)
+}
+
 // They're in the order that the wax list first names them.
 pub fn sculptures(pour: Pour, gauge: Gauge, proposals: Proposals) -> List<Sculpture> {
   var names = List<Text>()

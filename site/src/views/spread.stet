@@ -4,6 +4,11 @@ import ../rules/entries { Entry }
 import ./entry_row { EntryRow }
 import ./pieces { CastingTitles, WaxTitles }
 
+pub fn go_to_wax(wax: Int) {
+  entry = desk.entries.first_where(it => it.pieces.waxes.has(wax)) else return
+  Window.focus("entry-{entry.id()}")
+}
+
 pub view Spread() {
   <section class="spread" aria-label="The two lists">
     <PageHeads/>
