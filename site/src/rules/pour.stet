@@ -55,6 +55,7 @@ pub type Pour {
       not @matches[earlier].pairing.shares_piece(@matches[later].pairing)
     }
   }
+  claim every pairing in @ruled_out { pairing.is_within(@waxes.size, @castings.size) }
 
 pub Pour is Json
 

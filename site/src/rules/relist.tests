@@ -1,0 +1,29 @@
+import ./helpers { joined, pour_of, single }
+import ./pour { Match }
+
+test "decisions follow their pieces, and a changed line undoes only its own match" {
+  var before =
+    pour_of([("A", 10), ("B", 20), ("C", 30), ("D", 40)], [("", 100), ("", 500), ("", 400)])
+  before.rule_out(single(0, 3))
+  before.confirm(single(0, 0), :short)
+  before.confirm(joined(1, 1, 2), :sound)
+  before.confirm(single(2, 3), :sound)
+
+  lists = pour_of([("D", 40), ("C", 30), ("B", 20), ("A", 10)], [("", 410), ("", 100), ("", 500)])
+  after = relist(before, lists.waxes, lists.castings)
+  expect after.matches == [
+    Match { pairing: single(1, 3), verdict: :short },
+    Match { pairing: joined(2, 1, 2), verdict: :sound },
+  ]
+  expect after.ruled_out == [single(1, 0)]
+  expect relist(before, before.waxes, before.castings) == before
+}
+
+test "a note can be changed, but a deleted casting's match doesn't pass to its twin" {
+  (left, right) = (Casting { weight: 100, note: "left" }, Casting { weight: 100, note: "right" })
+  var before = Pour(pour_of([("A", 10)], []).waxes, [left, right])
+  before.confirm(single(0, 0), :sound)
+  expect relist(before, before.waxes, [right]).matches.is_empty()
+  expect relist(before, before.waxes, [right, Casting { ..left, note: "chased" }]).casting_of(0)
+    == 1
+}
