@@ -98,3 +98,9 @@ button.small:not(.ghost) {
 }
 
 button.small:not(.ghost):hover { background: var(--pen, var(--faded)); color: var(--paper) }
+
+.tools { display: flex; flex-wrap: wrap; gap: 0.4rem }
+.tools > button { border: 1px solid #5a635f; background: none; color: var(--chalk) }
+.tools > button:enabled:hover { background: #fff2 }
+
+dialog { background: #fffcf3 }

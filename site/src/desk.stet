@@ -1,6 +1,7 @@
 // The page's state. Only the job is stored, and all the rest follows from it.
 import storage
 import ./job { Job }
+import ./paste/sheet { Sheet }
 import ./rules/pour { Pairing, Verdict }
 import ./rules/entries as entry_rules
 import ./rules/gauge { Multiple, Percent, learn }
@@ -47,3 +48,10 @@ pub fn set_starting_multiple(multiple: Multiple) {
 }
 
 pub fn set_tolerance(percent: Percent) { change(it => it.settings.tolerance = percent) }
+
+// The settings belong to the foundry and not to one pour, so they're kept.
+pub fn start_pour(waxes: Sheet, bench: Sheet) {
+  change(it => it = Job { settings: it.settings }.with_lists(waxes, bench))
+}
+
+pub fn correct_lists(waxes: Sheet, bench: Sheet) { change(it => it = it.with_lists(waxes, bench)) }

@@ -1,9 +1,12 @@
 // Everything that's saved: the lists as they were pasted, the pour that they make, and the
 // settings.
 import json { Json }
+import ./paste/bench_list { read_castings }
 import ./paste/sheet { Sheet }
+import ./paste/wax_list { read_waxes }
 import ./rules/gauge { Settings }
 import ./rules/pour { Pour }
+import ./rules/relist { relist }
 
 pub data Job {
   wax_sheet: Sheet = Sheet {},
@@ -13,6 +16,11 @@ pub data Job {
 }
 
 pub Job is Json
+
+pub fn Job.with_lists(self, wax_sheet: Sheet, bench_sheet: Sheet) -> Job {
+  pour = relist(@pour, read_waxes(wax_sheet).pieces, read_castings(bench_sheet).pieces)
+  Job { wax_sheet, bench_sheet, pour, settings: @settings }
+}
 
 // Each side's weights are shown in the unit of its own scale.
 pub fn Job.show_wax(self, weight: Int) -> Text { @wax_sheet.unit.show(weight) }

@@ -1,10 +1,7 @@
 // The pour that a first visit shows. Its bronzes run at about 9.45 times their wax. It has a pair
 // of hands, a head that's still on its neck, a short wing, a lost antler and a bit of scrap.
 import ./job { Job }
-import ./paste/bench_list { read_castings }
 import ./paste/sheet { Sheet }
-import ./paste/wax_list { read_waxes }
-import ./rules/pour { Pour }
 
 const wax_text = """
   Dancer:
@@ -73,7 +70,5 @@ const bench_text = """
   """
 
 pub fn sample_job() -> Job {
-  (wax_sheet, bench_sheet) = (Sheet { text: wax_text }, Sheet { text: bench_text })
-  pour = Pour(read_waxes(wax_sheet).pieces, read_castings(bench_sheet).pieces)
-  Job { wax_sheet, bench_sheet, pour }
+  Job {}.with_lists(Sheet { text: wax_text }, Sheet { text: bench_text })
 }

@@ -1,0 +1,132 @@
+// The dialog in which the two lists are pasted or corrected.
+import widgets/dialog
+import ../desk
+import ../paste/bench_list { read_castings }
+import ../paste/sheet { Sheet }
+import ../paste/wax_list { read_waxes }
+import ../rules/weight { Unit }
+import ./previews { CastingPreview, Notices, WaxPreview }
+
+pub type Purpose = new_pour | correction
+
+const wax_example = "D1, Dancer, Head, 212 g\nD2, Dancer, Left hand, 38 g\n\nHeron:\nH1 Head 88"
+
+const bench_example =
+  "#1 D1 2,010 g\n#2 D? 361 g\n#3 no mark 0.83 kg rough edge\n#4 H1+H2 5 lb 8 oz"
+
+pub view PasteDialog(purpose: Purpose, on.close) {
+  var original = starting_sheets(purpose)
+  var wax_sheet = @original.0
+  var bench_sheet = @original.1
+
+  live waxes = read_waxes(@wax_sheet)
+  live castings = read_castings(@bench_sheet)
+  live outcome = desk.job.with_lists(@wax_sheet, @bench_sheet)
+  live problems = @waxes.problems.size + @castings.problems.size
+  live title = if purpose == :new_pour { "Paste a new pour" } else { "Edit the lists" }
+
+  fn apply() {
+    match purpose {
+      :new_pour => desk.start_pour(@wax_sheet, @bench_sheet)
+      :correction => desk.correct_lists(@wax_sheet, @bench_sheet)
+    }
+
+    on.close()
+  }
+
+  action cancel() {
+    skip if running
+
+    is_untouched = (@wax_sheet, @bench_sheet) == @original
+    if is_untouched
+        or await dialog.confirm(
+          "Discard what you've entered?",
+          accept: "Discard",
+          decline: "Keep editing",
+        ) {
+      await on.close()
+    }
+  }
+
+  <dialog.AlertDialog class="paste" aria-label={@title} on.close={cancel()}>
+    <form on.submit={apply()}>
+      <h2>{@title}</h2>
+      <div class="sides">
+        <section id="wax-side">
+          <SheetField
+            label="Wax room's list"
+            unit_label="Wax unit"
+            example={wax_example}
+            pasted={edit @wax_sheet}
+          >
+            "One section to a line: mark, sculpture, section, weight. Spreadsheet rows work too."
+          </SheetField>
+          <Notices problems={@waxes.problems} headings={@waxes.headings}/>
+          <WaxPreview job={@outcome}/>
+        </section>
+        <section id="bench-side">
+          <SheetField
+            label="Weights after cutoff"
+            unit_label="Bronze unit"
+            example={bench_example}
+            pasted={edit @bench_sheet}
+          >
+            "One casting to a line: #number, mark, weight, note. Put ? for a letter you can't read."
+          </SheetField>
+          <Notices problems={@castings.problems} headings={@castings.headings}/>
+          <CastingPreview job={@outcome}/>
+        </section>
+      </div>
+      <footer>
+        <p class="caution" role="status">
+          if @problems > 0 {
+            "Mend or delete {@problems.with_noun("line", "lines")} first."
+          } else if @original != starting_sheets(purpose) {
+            "Another tab has changed the lists. This will replace them."
+          } else {
+            <Losses kept={if purpose == :new_pour { 0 } else { @outcome.pour.matches.size }}/>
+          }
+        </p>
+        <button type="button" class="ghost" on.click={cancel()}>"Cancel"</button>
+        <button class="primary" disabled={@problems > 0 or @waxes.pieces.is_empty()}>
+          "Match these lists"
+        </button>
+      </footer>
+    </form>
+  </dialog.AlertDialog>
+}
+
+fn starting_sheets(purpose: Purpose) -> (Sheet, Sheet) {
+  (waxes, bench) = (desk.job.wax_sheet, desk.job.bench_sheet)
+  match purpose {
+    :new_pour => (Sheet { unit: waxes.unit }, Sheet { unit: bench.unit })
+    :correction => (waxes, bench)
+  }
+}
+
+view Losses(kept: Int) {
+  lost = desk.pour.matches.size - kept
+
+  if lost > 0 {
+    "This will undo {lost.with_noun("confirmed match", "confirmed matches")}."
+  }
+}
+
+view SheetField(label: Str, unit_label: Str, example: Str, edit pasted: Sheet, children: view()) {
+  <div class="field-head">
+    <h3>{label}</h3>
+    <label>
+      {unit_label}
+      <select value={edit @pasted.unit}>
+        for unit in Unit.all { <option value={unit.name}>{unit.name}</option> }
+      </select>
+    </label>
+  </div>
+  <textarea
+    aria-label={label}
+    placeholder={example}
+    spellcheck="false"
+    value={edit @pasted.text}
+  ></textarea>
+  <small class="muted">children()</small>
+}

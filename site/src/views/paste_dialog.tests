@@ -1,0 +1,72 @@
+import test_tabs { css, open_tab }
+
+with test_tabs
+
+test "a pasted pour is previewed, matched and kept" {
+  tab = open_tab("/")
+  tab.click("Confirm No. 2")
+  tab.click("New pour")
+  expect tab.is_disabled("Match these lists")
+    and tab.is_visible("This will undo 1 confirmed match.")
+  tab.type(
+    "Wax room's list",
+    "Mark\tSculpture\tPart\tWeight\nA1\tHare\tHead\t100\nA2\tHare\tBody\t450",
+  )
+  tab.type("Weights after cutoff", "4.4 pitted\n#7 a1 1010 g")
+  tab.type("Bronze unit", "kg")
+  expect tab.texts(css("#wax-side td"))
+    == ["A1", "Hare", "Head", "100 g", "A2", "Hare", "Body", "450 g"]
+  expect tab.texts(css("#bench-side td"))
+    == ["8", "", "4.400 kg", "pitted", "7", "a1", "1.010 kg", ""]
+  tab.click("Match these lists")
+  tab.reload()
+  expect tab.texts(css(".proposed .bench-number")) == ["7", "8"]
+  expect tab.texts(css(".predicted")) == ["1.000 kg", "4.500 kg"]
+  expect tab.texts(css(".deviation")) == ["+1.0%", "−2.2%"]
+}
+
+test "a casting that turns up later is added without disturbing her matches" {
+  set_time_limit(120s)
+  tab = open_tab("/")
+  tab.click("Confirm the 14 where mark and weight agree")
+  tab.click("Edit lists")
+  tab.type("Weights after cutoff", "1470\n{tab.value("Weights after cutoff")}")
+  expect tab.texts(css(".caution")).join("") == ""
+  tab.click("Match these lists")
+  expect tab.count(css(".confirmed")) == 14 and tab.texts(css("#entry-0 .bench-number")) == ["2"]
+  expect tab.texts(css("#entry-19.proposed .bench-number")) == ["27"]
+}
+
+test "a line that can't be read holds up the lists, and Escape doesn't lose them" {
+  tab = open_tab("/")
+  tab.click("New pour")
+  tab.type("Wax room's list", "A1 Head 100\nA2 Body")
+  expect tab.texts(css(".problems li")) == ["Line 2, “A2 Body”, has no weight that can be read."]
+  expect tab.is_disabled("Match these lists")
+  tab.press("escape")
+  tab.click("Keep editing")
+  expect tab.value("Wax room's list") == "A1 Head 100\nA2 Body"
+  tab.click("Cancel")
+  tab.click("Discard")
+  expect not tab.is_visible("Match these lists") and tab.count(css(".wax")) == 27
+}
+
+test "she's warned before she overwrites another tab's lists" {
+  set_time_limit(120s)
+  (tab, other) = (open_tab("/"), open_tab("/"))
+  tab.click("Edit lists")
+  other.click("Edit lists")
+  other.type("Weights after cutoff", "500")
+  other.click("Match these lists")
+  expect tab.is_visible("Another tab has changed the lists. This will replace them.")
+}
+
+test "no fresh wax is called for before anything has been weighed" {
+  set_time_limit(120s)
+  tab = open_tab("/")
+  expect tab.is_visible("Needs a fresh wax")
+  tab.click("Edit lists")
+  tab.type("Weights after cutoff", "")
+  tab.click("Match these lists")
+  expect not tab.is_visible("Needs a fresh wax") and tab.is_visible("Add the weights")
+}
