@@ -39,8 +39,6 @@ main {
   color: var(--ink);
 }
 
-h1 { font-size: 2.1rem; letter-spacing: 0.06em; text-transform: uppercase }
-h1 i { font: italic 0.8em var(--font-sans); text-transform: none; color: var(--bright-bronze) }
 h2 { margin: 0; font-size: 1.4rem; letter-spacing: 0 }
 
 h2 small, h3 small {
@@ -52,18 +50,6 @@ h2 small, h3 small {
 }
 
 button { font-family: var(--font-heading); font-weight: 700; letter-spacing: 0.02em }
-
-.masthead {
-  display: flex;
-  flex-wrap: wrap;
-  align-items: center;
-  justify-content: space-between;
-  gap: 0.75rem;
-  color: var(--chalk);
-}
-
-.masthead hgroup { display: flex; flex-flow: row wrap; align-items: baseline; gap: 0 1rem }
-.masthead hgroup p { margin: 0; font-style: italic; color: #b9b8a8 }
 
 .readouts {
   display: grid;
@@ -98,9 +84,5 @@ button.small:not(.ghost) {
 }
 
 button.small:not(.ghost):hover { background: var(--pen, var(--faded)); color: var(--paper) }
-
-.tools { display: flex; flex-wrap: wrap; gap: 0.4rem }
-.tools > button { border: 1px solid #5a635f; background: none; color: var(--chalk) }
-.tools > button:enabled:hover { background: #fff2 }
 
 dialog { background: #fffcf3 }

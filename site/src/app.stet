@@ -1,19 +1,36 @@
-import icons { Icon }
 import widgets/dialog
+import widgets/shortcuts
 import widgets/tooltips
 import ./desk
 import ./views/by_hand { ByHandDialog }
 import ./views/figures { Figures }
+import ./views/masthead { Masthead }
 import ./views/multiple { MultiplePanel }
 import ./views/paste_dialog { PasteDialog, Purpose }
 import ./views/progress { Progress }
 import ./views/spread { Spread }
 
+type Shortcut = undo | redo
+
+const commands = [
+  shortcuts.Command { id: Shortcut.undo, label: "Undo the last step", keys: "mod+z" },
+  shortcuts.Command { id: Shortcut.redo, label: "Redo", keys: "mod+shift+z" },
+]
+
+var listener = shortcuts.Listener()
 var pasting: Purpose? = none
 
+fn press(key: KeyEvent) {
+  shortcut = @listener.press(key, commands) else return
+  match shortcut {
+    :undo => desk.step_back()
+    :redo => desk.step_forward()
+  }
+}
+
 view Page() {
-  <main class="light">
-    <Masthead/>
+  <main class="light" on.keydown={press(event)}>
+    <Masthead on.open={@pasting = value}/>
     <div class="readouts"><MultiplePanel/><Progress/></div>
     <Spread/>
     if desk.pour.castings.is_empty() { <NothingWeighed/> } else { <Figures/> }
@@ -25,21 +42,6 @@ view Page() {
     <dialog.ConfirmDialog/>
     <tooltips.Tooltips/>
   </main>
-}
-
-view Masthead() {
-  <header class="masthead">
-    <hgroup>
-      <h1>"Wax " <i>"to"</i> " Bronze"</h1>
-      <p>"Which casting is which, and what never came out."</p>
-    </hgroup>
-    <div class="tools">
-      <button on.click={@pasting = :correction}><Icon name={icons.pencil}/>"Edit lists"</button>
-      <button on.click={@pasting = :new_pour}>
-        <Icon name={icons.clipboard_paste}/>"New pour"
-      </button>
-    </div>
-  </header>
 }
 
 view NothingWeighed() {

@@ -1,5 +1,6 @@
 // The page's state. Only the job is stored, and all the rest follows from it.
 import storage
+import extra/undo
 import ./job { Job }
 import ./paste/sheet { Sheet }
 import ./rules/pour { Pairing, Verdict }
@@ -10,7 +11,10 @@ import ./rules/routine { routine_pairings }
 import ./rules/sculptures as sculpture_rules
 import ./sample { sample_job }
 
-live saved = storage.slot("wax-to-bronze", sample_job())
+pub var history = undo.History<Job>.new(200)
+
+// Another tab's change clears the history, or stepping back would erase that tab's work.
+live saved = storage.slot("wax-to-bronze", sample_job(), on.outside_change: @history.clear())
 
 pub live job = @saved.value
 pub live pour = @job.pour
@@ -20,7 +24,23 @@ pub live entries = entry_rules.entries(@pour, @proposals)
 pub live sculptures = sculpture_rules.sculptures(@pour, @gauge, @proposals)
 pub live routine_matches = routine_pairings(@pour, @job.settings, @proposals)
 
-fn change(make_change: pure fn(edit Job)) { @saved.change(make_change) }
+fn change(make_change: pure fn(edit Job)) {
+  before = copy @job
+  @saved.change(make_change)
+  if @job != before { @history.record(before) }
+}
+
+pub fn step_back() {
+  var restored = copy @job
+  if @history.undo(edit restored) { @saved.set(restored) }
+}
+
+pub fn step_forward() {
+  var restored = copy @job
+  if @history.redo(edit restored) { @saved.set(restored) }
+}
+
+pub fn load_sample() { change(it => it = sample_job()) }
 
 pub fn confirm(pairing: Pairing, verdict: Verdict) {
   change(it => it.pour.confirm(pairing, verdict))

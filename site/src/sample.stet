@@ -69,6 +69,8 @@ const bench_text = """
   #26 S6 4690
   """
 
+pub fn is_sample(job: Job) -> Bool { job.wax_sheet.text == wax_text }
+
 pub fn sample_job() -> Job {
   Job {}.with_lists(Sheet { text: wax_text }, Sheet { text: bench_text })
 }

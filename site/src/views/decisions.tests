@@ -1,5 +1,4 @@
 import test_tabs { css, open_tab }
-import ./app
 
 with test_tabs
 
