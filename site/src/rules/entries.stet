@@ -51,3 +51,18 @@ pub fn Entry.pairing(self) -> Pairing? {
 
 // An entry is known by its first piece, so it keeps its place on the page as it's decided.
 pub fn Entry.id(self) -> Int { @pieces.waxes.first() else (-1 - @pieces.castings[0]) }
+
+pub table Filter | label: Str  | when_empty: Str {
+  everything     | "All"       | "Both lists are empty."
+  undecided      | "To decide" | "There's nothing left to decide."
+  left_over      | "Left over" | "No piece on either list is left over."
+  confirmed      | "Confirmed" | "Nothing has been confirmed yet."
+}
+
+pub table shows(filter: Filter, finding: Finding) -> Bool {
+  :everything | _                        => true
+  :undecided  | :proposed(_) or :tied(_) => true
+  :left_over  | :left_over               => true
+  :confirmed  | :confirmed(_)            => true
+  _           | _                        => false
+}

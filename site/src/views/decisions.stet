@@ -3,12 +3,18 @@ import icons { Icon }
 import widgets/menus
 import ../desk
 import ../rules/entries { Entry }
-import ../rules/pour { Match, Pairing }
+import ../rules/pour { Match, Pairing, Verdict }
 import ../wording { casting_name, wax_names }
 import ./by_hand
 
 // A tie among many is better settled by hand than from a wall of buttons.
 const max_options_shown = 6
+
+// Deciding an entry can slide the next one's button under the pointer, so a double click counts
+// once.
+fn decide(click: PointerEvent, pairing: Pairing, verdict: Verdict) {
+  if click.click_count <= 1 { desk.confirm(pairing, verdict) }
+}
 
 // These go at the end of the casting's line.
 pub view Controls(entry: Entry) {
@@ -19,7 +25,7 @@ pub view Controls(entry: Entry) {
         <button
           class="small"
           aria-label="Confirm {casting_name(desk.pour, pairing.casting)}"
-          on.click={desk.confirm(pairing, :sound)}
+          on.click={decide(event, pairing, :sound)}
         >
           "Confirm"
         </button>
@@ -95,14 +101,14 @@ view VerdictChoices(pairing: Pairing) {
     <button
       class="small"
       aria-label="{name} is a short pour"
-      on.click={desk.confirm(pairing, :short)}
+      on.click={decide(event, pairing, :short)}
     >
       "A short pour"
     </button>
     <button
       class="small"
       aria-label="{name} is sound, just light"
-      on.click={desk.confirm(pairing, :sound)}
+      on.click={decide(event, pairing, :sound)}
     >
       "Sound, just light"
     </button>
@@ -135,7 +141,7 @@ view TieOption(pairing: Pairing) {
       <menus.MenuItem on.click={desk.confirm(pairing, :sound)}>"It's sound"</menus.MenuItem>
     </menus.Menu>
   } else {
-    <button class="small option" aria-label={sentence} on.click={desk.confirm(pairing, :sound)}>
+    <button class="small option" aria-label={sentence} on.click={decide(event, pairing, :sound)}>
       {waxes}
     </button>
   }

@@ -1,7 +1,23 @@
+/* The filters stick up from the book like index tabs. */
+.thumb-index { gap: 3px; margin: 0; padding: 0 0 0 0.6rem; border: 0; box-shadow: none }
+
+.thumb-index :global([role="tab"]) {
+  margin: 0;
+  padding: 0.3rem clamp(0.5rem, 2vw, 1.1rem);
+  border: 0;
+  border-radius: 6px 6px 0 0;
+  background: #414a47;
+  box-shadow: none;
+  color: var(--chalk);
+}
+
+.thumb-index :global([aria-selected="true"]) { background: var(--paper); color: var(--ink) }
+
 /* The shading down the middle is the book's spine. */
 .spread {
   --gutter: 7rem;
   --controls: 8.6rem;
+  margin: 0;
   padding: 1.5rem var(--margin) 2.5rem;
   border-radius: 4px;
   background:
@@ -21,6 +37,7 @@
   justify-content: space-between;
 }
 
+.nothing { margin: 2rem 0 0; font-style: italic }
 .total { margin: 0; font-style: italic; color: var(--faded) }
 
 .column-titles {

@@ -1,29 +1,56 @@
 // The two lists, on facing pages. Each casting is opposite the wax that it's matched with.
+import widgets/tabs
 import ../desk
-import ../rules/entries { Entry }
+import ../rules/entries { Entry, Filter, shows }
 import ./entry_row { EntryRow }
 import ./pieces { CastingTitles, WaxTitles }
 
+var filter = Filter.everything
+
+live shown = desk.entries.filter(entry => shows(@filter, entry.finding))
+
+task show_new_lists_in_full {
+  restart on desk.pour.waxes, desk.pour.castings
+
+  @filter = :everything
+}
+
 pub fn go_to_wax(wax: Int) {
   entry = desk.entries.first_where(it => it.pieces.waxes.has(wax)) else return
+  if not shows(@filter, entry.finding) { @filter = :everything }
   Window.focus("entry-{entry.id()}")
 }
 
 pub view Spread() {
-  <section class="spread" aria-label="The two lists">
-    <PageHeads/>
-    for sculpture in desk.sculptures {
+  <section aria-label="The two lists">
+    <tabs.Tabs
+      id="lists"
+      class="thumb-index"
+      aria-label="Show"
+      items={Filter.all}
+      selected={@filter}
+      on.select={@filter = value}
+    >
+      view label(choice) {
+        "{choice.label} {desk.entries.count(entry => shows(choice, entry.finding))}"
+      }
+    </tabs.Tabs>
+    <tabs.Panel id="lists" class="spread">
+      <PageHeads/>
+      for sculpture in desk.sculptures {
+        <Chapter
+          title={sculpture.name}
+          entries={@shown.filter(
+            entry => sculpture.parts.any(part => entry.pieces.waxes.first() == part.wax)
+          )}
+        />
+      }
       <Chapter
-        title={sculpture.name}
-        entries={desk.entries.filter(
-          entry => sculpture.parts.any(part => entry.pieces.waxes.first() == part.wax)
-        )}
+        title="On the bench, with no wax"
+        entries={@shown.filter(entry => entry.pieces.waxes.is_empty())}
       />
-    }
-    <Chapter
-      title="On the bench, with no wax"
-      entries={desk.entries.filter(entry => entry.pieces.waxes.is_empty())}
-    />
+      if @shown.is_empty() { <p class="nothing">{@filter.when_empty}</p> }
+    </tabs.Panel>
   </section>
 }
 
