@@ -60,6 +60,8 @@ button { font-family: var(--font-heading); font-weight: 700; letter-spacing: 0.0
 
 /* A single page of the manual. */
 .leaf {
+  --background: var(--paper);
+  --card: var(--paper);
   padding: 1.5rem var(--margin) 2rem;
   border-radius: 4px;
   background: var(--paper);
@@ -86,3 +88,19 @@ button.small:not(.ghost) {
 button.small:not(.ghost):hover { background: var(--pen, var(--faded)); color: var(--paper) }
 
 dialog { background: #fffcf3 }
+
+.footnote { margin: 0.75rem 0 0; font-style: italic; color: var(--faded) }
+
+@media print {
+  :root {
+    --bench: white;
+    --paper: white;
+    --chalk: var(--ink);
+    --bright-bronze: var(--bronze);
+    --page-edges: none;
+    --margin: 0.6rem;
+    font-size: 10px;
+  }
+
+  .screen-only, .tools, [role="tablist"], .readouts button, .entry button { display: none !important }
+}

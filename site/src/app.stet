@@ -1,5 +1,6 @@
 import widgets/dialog
 import widgets/shortcuts
+import widgets/toasts
 import widgets/tooltips
 import ./desk
 import ./views/by_hand { ByHandDialog }
@@ -9,6 +10,7 @@ import ./views/multiple { MultiplePanel }
 import ./views/paste_dialog { PasteDialog, Purpose }
 import ./views/progress { Progress }
 import ./views/spread { Spread }
+import ./views/wax_order { WaxOrder }
 
 type Shortcut = undo | redo
 
@@ -33,13 +35,19 @@ view Page() {
     <Masthead on.open={@pasting = value}/>
     <div class="readouts"><MultiplePanel/><Progress/></div>
     <Spread/>
-    if desk.pour.castings.is_empty() { <NothingWeighed/> } else { <Figures/> }
+    if desk.pour.castings.is_empty() {
+      <NothingWeighed/>
+    } else {
+      <Figures/>
+      <WaxOrder/>
+    }
 
     if @pasting is some(purpose) {
       <PasteDialog purpose={purpose} on.close={@pasting = none}/>
     }
     <ByHandDialog/>
     <dialog.ConfirmDialog/>
+    <toasts.ToastList/>
     <tooltips.Tooltips/>
   </main>
 }
