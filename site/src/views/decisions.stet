@@ -3,18 +3,12 @@ import icons { Icon }
 import widgets/menus
 import ../desk
 import ../rules/entries { Entry }
-import ../rules/pour { Match, Pairing, Verdict }
+import ../rules/pour { Match, Pairing }
 import ../wording { casting_name, wax_names }
 import ./by_hand
 
 // A tie among many is better settled by hand than from a wall of buttons.
 const max_options_shown = 6
-
-// Deciding an entry can slide the next one's button under the pointer, so a double click counts
-// once.
-fn decide(click: PointerEvent, pairing: Pairing, verdict: Verdict) {
-  if click.click_count <= 1 { desk.confirm(pairing, verdict) }
-}
 
 // These go at the end of the casting's line.
 pub view Controls(entry: Entry) {
@@ -25,7 +19,7 @@ pub view Controls(entry: Entry) {
         <button
           class="small"
           aria-label="Confirm {casting_name(desk.pour, pairing.casting)}"
-          on.click={decide(event, pairing, :sound)}
+          on.click={desk.confirm(pairing, :sound)}
         >
           "Confirm"
         </button>
@@ -59,7 +53,6 @@ pub view Choices(entry: Entry) {
   }
 }
 
-// The stamp lands where Confirm was, so a double click can't hit Undo.
 view Stamp(made: Match) {
   <span class="stamp {made.verdict.name}">
     if made.verdict == :sound { "Confirmed" } else { "Short pour" }
@@ -101,14 +94,14 @@ view VerdictChoices(pairing: Pairing) {
     <button
       class="small"
       aria-label="{name} is a short pour"
-      on.click={decide(event, pairing, :short)}
+      on.click={desk.confirm(pairing, :short)}
     >
       "A short pour"
     </button>
     <button
       class="small"
       aria-label="{name} is sound, just light"
-      on.click={decide(event, pairing, :sound)}
+      on.click={desk.confirm(pairing, :sound)}
     >
       "Sound, just light"
     </button>
@@ -141,7 +134,7 @@ view TieOption(pairing: Pairing) {
       <menus.MenuItem on.click={desk.confirm(pairing, :sound)}>"It's sound"</menus.MenuItem>
     </menus.Menu>
   } else {
-    <button class="small option" aria-label={sentence} on.click={decide(event, pairing, :sound)}>
+    <button class="small option" aria-label={sentence} on.click={desk.confirm(pairing, :sound)}>
       {waxes}
     </button>
   }
