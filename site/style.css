@@ -52,11 +52,14 @@ h2 small, h3 small {
 button { font-family: var(--font-heading); font-weight: 700; letter-spacing: 0.02em }
 
 .readouts {
-  display: grid;
-  grid-template-columns: repeat(auto-fit, minmax(min(24rem, 100%), 1fr));
-  gap: 1rem 7rem;
+  display: flex;
+  flex-wrap: wrap;
+  gap: 1rem 3rem;
   color: var(--chalk);
 }
+
+.readouts > :first-child { flex: 1 1 24rem }
+.readouts > :last-child { flex: 4 1 32rem }
 
 /* A single page of the manual. */
 .leaf {
@@ -88,6 +91,7 @@ button.small:not(.ghost) {
 button.small:not(.ghost):hover { background: var(--pen, var(--faded)); color: var(--paper) }
 
 dialog { background: #fffcf3 }
+dialog.by-hand { width: 32rem }
 
 .footnote { margin: 0.75rem 0 0; font-style: italic; color: var(--faded) }
 

@@ -25,4 +25,9 @@ pub fn Job.with_lists(self, wax_sheet: Sheet, bench_sheet: Sheet) -> Job {
 // Each side's weights are shown in the unit of its own scale.
 pub fn Job.show_wax(self, weight: Int) -> Text { @wax_sheet.unit.show(weight) }
 
+// A prediction is only good to a percent or so, and its tenths of a gram would be noise.
+pub fn Job.show_estimate(self, weight: Int) -> Text {
+  @show_bronze(if weight < 100_000 { weight } else { (weight + 500) / 1000 * 1000 })
+}
+
 pub fn Job.show_bronze(self, weight: Int) -> Text { @bench_sheet.unit.show(weight) }

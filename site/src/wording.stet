@@ -40,7 +40,7 @@ pub fn remark(job: Job, gauge: Gauge, entry: Entry) -> Text? {
 
 fn proposal_remark(job: Job, gauge: Gauge, pairing: Pairing) -> Text? {
   excess = job.pour.castings[pairing.casting].weight - gauge.predict(job.pour.wax_weight(pairing))
-  amount = job.show_bronze(excess.abs())
+  amount = job.show_estimate(excess.abs())
   match gauge.fit(job.pour, pairing) {
     :light => "Possible short pour: it's {amount} light. Look for rounded or missing edges."
     :heavy => "It's {amount} heavy. Look for a sprue or core left in, or a misread mark."
@@ -53,6 +53,6 @@ fn proposal_remark(job: Job, gauge: Gauge, pairing: Pairing) -> Text? {
 }
 
 fn tie_remark(waxes: Int, castings: Int) -> Text {
-  counts = "{waxes.with_noun("wax", "waxes")} and {castings.with_noun("casting", "castings")}"
-  "Your call: {counts} fit each other about equally well, so go by eye."
+  surplus = if waxes > castings { " There are more waxes than castings." } else { "" }
+  "Your call: the marks and weights can't settle this, so go by eye.{surplus}"
 }

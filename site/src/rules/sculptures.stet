@@ -17,10 +17,10 @@ pub data Part { key wax: Int, standing: Standing }
 
 pub fn Part.needs_fresh_wax(self) -> Bool { @standing is :short | :missing }
 
-pub table Readiness | label: Str {
-  ready             | "Ready to weld"
-  waiting           | "Still to confirm"
-  needs_wax         | "Needs a fresh wax"
+pub table Readiness | label: Str          | brief: Str {
+  ready             | "Ready to weld"     | "Ready"
+  waiting           | "Still to confirm"  | "Waiting"
+  needs_wax         | "Needs a fresh wax" | "New wax"
 }
 
 pub data Sculpture { key name: Text, parts: List<Part>, readiness: Readiness }

@@ -36,7 +36,7 @@ fn confirm(verdict: Verdict) {
 
 pub view ByHandDialog() {
   if @draft is some(draft) {
-    <dialog.Dialog aria-label="Match by hand" on.close={@draft = none}>
+    <dialog.Dialog class="by-hand" aria-label="Match by hand" on.close={@draft = none}>
       <form on.submit={confirm(:sound)}>
         <h2>"Match by hand"</h2>
         <label>
@@ -86,7 +86,7 @@ table comment_on(fit: Fit) -> Str {
 view Reading() {
   if @chosen is some(pairing) {
     if @can_confirm {
-      predicted = desk.job.show_bronze(desk.gauge.predict(desk.pour.wax_weight(pairing)))
+      predicted = desk.job.show_estimate(desk.gauge.predict(desk.pour.wax_weight(pairing)))
       deviation = signed_percent(desk.gauge.deviation(desk.pour, pairing))
       "It should weigh {predicted}, and is off by {deviation}. "
       {comment_on(desk.gauge.fit(desk.pour, pairing))}

@@ -1,5 +1,15 @@
 .figures { display: grid; grid-template-columns: repeat(auto-fill, minmax(min(15rem, 100%), 1fr)); gap: 2rem }
-figure { margin: 0; break-inside: avoid }
+
+figure {
+  display: grid;
+  grid-row: span 2;
+  grid-template-rows: subgrid;
+  gap: 0;
+  margin: 0;
+  scroll-margin: 6rem;
+  break-inside: avoid;
+}
+
 figcaption { font-size: 1rem; color: var(--ink) }
 .paints { position: absolute; width: 0; height: 0 }
 .drawing { display: block; width: 100%; max-width: 20rem; margin: 0 auto 0.6rem }
@@ -41,6 +51,23 @@ h3 { margin: 0; font-size: 1.2rem; overflow-wrap: anywhere }
   color: var(--faded);
   print-color-adjust: exact;
 }
+
+.miniature {
+  display: grid;
+  flex: none;
+  grid-template-columns: 100%;
+  gap: 0;
+  width: 4rem;
+  padding: 0;
+  overflow: hidden;
+  border-radius: 3px;
+  background: var(--paper);
+  color: var(--faded);
+}
+
+.miniature svg { width: 100%; height: 4.6rem; margin-top: 0.2rem }
+.miniature .outline { stroke-width: 3 }
+.miniature span { font: var(--label); text-align: center }
 
 .is-ready { border-color: var(--patina); background: var(--patina); color: var(--paper) }
 .is-needs_wax { border-color: var(--wax); background: var(--wax); color: var(--paper) }

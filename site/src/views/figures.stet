@@ -1,6 +1,6 @@
 // The numbered parts diagrams, one for each sculpture.
 import ../desk
-import ../drawing/diagram { draw }
+import ../drawing/diagram { Diagram, draw }
 import ../drawing/shape { Shape, canvas_width }
 import ../rules/sculptures { Part, Sculpture, Standing }
 import ../wording { casting_name, listed, wax_name }
@@ -25,11 +25,12 @@ pub view Figures() {
     <div class="figures">
       for i, sculpture in desk.sculptures { <Figure number={i + 1} sculpture={sculpture}/> }
     </div>
+    <p class="footnote">"The drawings are schematic, and go by the sections' names."</p>
   </section>
 }
 
 view Figure(number: Int, sculpture: Sculpture) {
-  live picture = draw(sculpture.parts.map(part => desk.pour.waxes[part.wax]))
+  live picture = picture_of(sculpture)
   var pointed_at: Int? = none
 
   <figure id="figure-{number}">
@@ -65,10 +66,38 @@ view Figure(number: Int, sculpture: Sculpture) {
   </figure>
 }
 
+// A small copy of a figure, which leads to the full one.
+pub view Miniature(number: Int, sculpture: Sculpture) {
+  live picture = picture_of(sculpture)
+  live summary = "{sculpture.name}: {sculpture.readiness.label.lower_ascii()}"
+
+  <button
+    class="plain miniature"
+    aria-label={@summary}
+    data-tip={@summary}
+    on.click={Window.scroll_to("figure-{number}")}
+  >
+    <svg viewBox="0 0 {canvas_width} {@picture.height}" aria-hidden="true">
+      for i, part in sculpture.parts {
+        <g class="is-{part.standing.name}"><Outline drawn={@picture.shapes[i]}/></g>
+      }
+    </svg>
+    <span class="is-{sculpture.readiness.name}">{sculpture.readiness.brief}</span>
+  </button>
+}
+
+fn picture_of(sculpture: Sculpture) -> Diagram {
+  draw(sculpture.parts.map(part => desk.pour.waxes[part.wax]))
+}
+
+view Outline(drawn: Shape) {
+  <path class="outline" d={drawn.outline} transform="translate({drawn.shift.0} {drawn.shift.1})"/>
+}
+
 view NumberedShape(number: Int, drawn: Shape) {
   ((dx, dy), (x, y)) = (drawn.shift, drawn.balloon)
 
-  <path class="outline" d={drawn.outline} transform="translate({dx} {dy})"/>
+  <Outline drawn={drawn}/>
   <path class="leader" d="M{x} {y} L{drawn.anchor.0 + dx} {drawn.anchor.1 + dy}"/>
   <circle class="pin" cx={drawn.anchor.0 + dx} cy={drawn.anchor.1 + dy} r="1.5"/>
   <circle class="balloon" cx={x} cy={y} r="10"/>

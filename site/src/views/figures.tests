@@ -16,6 +16,7 @@ test "each sculpture's verdict follows her decisions" {
     == ["Still to confirm", "Needs a fresh wax", "Needs a fresh wax", "Ready to weld"]
   tab.click("Confirm No. 7")
   expect tab.texts(css("#figure-1 .readiness")) == ["Ready to weld"]
+  expect tab.texts(css(".miniature")) == ["Ready", "New wax", "New wax", "Ready"]
   expect tab.texts(css("#figure-1 .standing"))
     == [2, 17, 7, 3, 19, 6, 10, 14, 22].map(it => "No. {it}")
   tab.click("Undo the match of No. 3")

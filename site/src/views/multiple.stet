@@ -81,7 +81,8 @@ view Adjust() {
         />
       </label>
       <small>
-        "The tolerance is doubled until {pairs_to_settle} pairs have taught the multiple. "
+        "Confirmed pairs take over from the starting multiple. "
+        "Until there are {pairs_to_settle}, the tolerance is doubled. "
         "Confirmed matches stay as they are."
       </small>
     </div>

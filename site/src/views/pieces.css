@@ -18,7 +18,7 @@
   color: var(--faded);
 }
 
-.name { line-height: 1.15; overflow-wrap: anywhere }
+.name { padding-block: 0.2rem; line-height: 1.15; overflow-wrap: anywhere }
 .name small { font-size: 0.85rem; font-style: italic; color: var(--faded) }
 .predicted, .deviation { color: var(--faded) }
 .deviation { font-size: 0.9em }

@@ -12,7 +12,7 @@ pub view WaxLine(at: Int) {
       {wax.section} if not wax.note.is_empty() { " " <small>{wax.note}</small> }
     </span>
     <span class="weight">{desk.job.show_wax(wax.weight)}</span>
-    <span class="predicted">{desk.job.show_bronze(desk.gauge.predict(wax.weight))}</span>
+    <span class="predicted">{desk.job.show_estimate(desk.gauge.predict(wax.weight))}</span>
   </div>
 }
 

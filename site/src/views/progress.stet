@@ -1,5 +1,6 @@
 // How far along she is, and the one button that does the routine part.
 import ../desk
+import ./figures { Miniature }
 
 pub view Progress() {
   waxes = desk.pour.waxes.size
@@ -7,17 +8,20 @@ pub view Progress() {
 
   <section class="progress" aria-label="Progress" tabindex="-1">
     <div class="tally">
-      <div class="ingots" aria-hidden="true">
-        for sculpture in desk.sculptures {
-          for part in sculpture.parts { <span class="ingot is-{part.standing.name}"></span> }
-        }
-      </div>
       <p role="status">"{confirmed} of {waxes.with_noun("wax", "waxes")} confirmed"</p>
+      <div class="mold">
+        <div class="metal" style.width="{100 * confirmed / max(waxes, 1)}%"></div>
+      </div>
+      if not desk.routine_matches.is_empty() {
+        <button on.click={desk.confirm_routine()}>
+          "Confirm the {desk.routine_matches.size} where mark and weight agree"
+        </button>
+      }
     </div>
-    if not desk.routine_matches.is_empty() {
-      <button on.click={desk.confirm_routine()}>
-        "Confirm the {desk.routine_matches.size} where mark and weight agree"
-      </button>
+    if not desk.pour.castings.is_empty() {
+      <div class="shelf">
+        for i, sculpture in desk.sculptures { <Miniature number={i + 1} sculpture={sculpture}/> }
+      </div>
     }
   </section>
 }

@@ -54,7 +54,7 @@ pub view WaxOrder() {
       </div>
     </header>
     if @needed.is_empty() {
-      <p>"No fresh wax is needed."</p>
+      <p>"No fresh wax is needed so far."</p>
     } else {
       <data_table.Table table={@table} label="Fresh waxes"/>
       if @table.page_count > 1 { <data_table.Footer table={@table}/> }
