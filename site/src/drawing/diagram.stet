@@ -41,20 +41,35 @@ fn draw_vessel(sections: [Wax]) -> Diagram {
 // A section that has no place on the body is laid on a tray below it.
 fn draw_body(slots: [Slot], sections: [Wax]) -> Diagram {
   seating = seat(slots, sections)
-  empty = positions(slots.size).filter(at => not seating.any(seats => seats.has(at)))
+  empty = empty_slots(slots, seating.flat_map(seats => seats))
   var shapes = List<Shape>(), on_tray = 0
   for seats in seating {
     if seats.is_empty() {
       shapes.push(tray_block(on_tray))
       on_tray += 1
     } else {
-      attached = empty.filter(at => seats.any(own => slots[at].joins == some(slots[own].name)))
-      outline = (seats + attached).map(at => slots[at].shape.outline).join(" ")
-      shapes.push(Shape { ..slots[seats[0]].shape, outline })
+      shapes.push(combine(seats.map(at => slots[at]), empty))
     }
   }
 
   Diagram { shapes, height: canvas_height + on_tray.ceil_div(tray_columns) * tray_row_height }
+}
+
+fn empty_slots(slots: [Slot], taken: [Int]) -> List<Slot> {
+  slots.filter(
+    slot => not taken.any(at => slots[at] == slot or slots[at].covers == some(slot.name))
+  )
+}
+
+// Makes one shape of a section's own slots and the empty ones that join them.
+fn combine(own: [Slot], empty: [Slot]) -> Shape {
+  attached = empty.filter(slot => own.any(it => slot.joins == some(it.name)))
+  (across, down) = (own.sum(it => it.shape.shift.0), own.sum(it => it.shape.shift.1))
+  Shape {
+    ..own[0].shape,
+    outline: (own + attached).map(slot => slot.shape.outline).join(" "),
+    shift: (across / own.size, down / own.size),
+  }
 }
 
 // Returns the slots that each section takes. A plural, such as "hind legs", may take several.

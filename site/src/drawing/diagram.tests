@@ -19,6 +19,12 @@ test "wings make it a bird, whose neck goes with its head unless it's a section"
   expect draw(named(["Head", "Neck", "Wings"])).shapes[0] == bird.slots[0].shape
 }
 
+test "a figure only wears a skirt if one is listed, and that hides its hips" {
+  (torso, hips) = (figure.slots[1].shape.outline, figure.slots[2].shape.outline)
+  expect draw(named(["Torso", "Arms"])).shapes[0].outline == "{torso} {hips}"
+  expect draw(named(["Torso", "Skirt"])).shapes[0].outline == torso
+}
+
 test "a vessel that's listed from its foot still stands on it" {
   shapes = draw(named(["Base", "Bowl", "Lid"])).shapes
   expect shapes[0].anchor.1 > shapes[1].anchor.1 > shapes[2].anchor.1

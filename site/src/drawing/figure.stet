@@ -29,9 +29,20 @@ pub const slots: List<Slot> = [
     },
   },
   Slot {
-    name: "skirt",
-    nouns: "skirt dress robe drape drapery hip pelvis",
+    name: "hips",
+    nouns: "hip pelvis",
     joins: "torso",
+    shape: Shape {
+      shift: (0, 5),
+      anchor: (140, 166),
+      balloon: (204, 172),
+      outline: "M118 140 Q130 144 142 140 C148 152 153 166 154 181 L132 187 L109 184 C108 168 112 152 118 140Z",
+    },
+  },
+  Slot {
+    name: "skirt",
+    nouns: "skirt dress robe drape drapery",
+    covers: "hips",
     shape: Shape {
       shift: (0, 6),
       anchor: (108, 168),
