@@ -6,8 +6,13 @@ import ./job { Job }
 
 pub fn wax_name(wax: Wax) -> Text { "{wax.mark} {wax.section}".trim() }
 
+// Without a mark, two sculptures' heads would have the same name.
+fn full_name(wax: Wax) -> Text {
+  if wax.mark.is_empty() { "{wax.section} ({wax.sculpture})" } else { wax_name(wax) }
+}
+
 pub fn wax_names(pour: Pour, waxes: [Int]) -> Text {
-  listed(waxes.map(wax => wax_name(pour.waxes[wax])))
+  listed(waxes.map(wax => full_name(pour.waxes[wax])))
 }
 
 // Castings that weren't numbered at the bench are numbered in order, after those that were.

@@ -1,4 +1,5 @@
 // Lays the two lists side by side. An entry is a match, a tie, or one piece that's left over.
+import ./gauge { Gauge }
 import ./groups { Group, groups }
 import ./pour { Match, Pairing, Pour }
 import ./proposals { Proposals }
@@ -42,6 +43,24 @@ pub fn Entry.pairings(self) -> List<Pairing> {
     :tied(options) => options
     :left_over => []
   }
+}
+
+// A tie among many is better settled by hand than from a wall of buttons.
+const shortlist_size = 6
+
+// The pairings that are worth drawing: for each casting, the closest few, in the wax list's order.
+pub fn Entry.shortlist(self, pour: Pour, gauge: Gauge) -> List<Pairing> {
+  pairings = @pairings()
+  @pieces.castings.flat_map(casting => {
+    var closest = pairings.filter(it => it.casting == casting)
+    closest.sort_by(it => gauge.deviation(pour, it).abs())
+    closest.truncate(shortlist_size)
+    closest.sorted_by(it => it.wax)
+  })
+}
+
+pub fn Entry.spans_sculptures(self, pour: Pour) -> Bool {
+  Set.of(@pieces.waxes.map(wax => pour.waxes[wax].sculpture)).size > 1
 }
 
 // The pairing of an entry that has just one.

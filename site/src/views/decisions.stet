@@ -7,9 +7,6 @@ import ../rules/pour { Match, Pairing }
 import ../wording { casting_name, wax_names }
 import ./by_hand
 
-// A tie among many is better settled by hand than from a wall of buttons.
-const max_options_shown = 6
-
 // These go at the end of the casting's line.
 pub view Controls(entry: Entry) {
   match entry.finding {
@@ -45,8 +42,9 @@ pub view Controls(entry: Entry) {
 // These go under the castings, when there's more to say than yes.
 pub view Choices(entry: Entry) {
   if entry.finding is :tied(options) {
+    shortlist = entry.shortlist(desk.pour, desk.gauge)
     for casting in entry.pieces.castings {
-      <TieChoices casting={casting} options={options.filter(it => it.casting == casting)}/>
+      <TieChoices casting={casting} options={options.filter(it => it.casting == casting)} shown={shortlist.filter(it => it.casting == casting)}/>
     }
   } else if entry.finding is :proposed(pairing) and desk.gauge.fit(desk.pour, pairing) == :light {
     <VerdictChoices pairing={pairing}/>
@@ -108,17 +106,14 @@ view VerdictChoices(pairing: Pairing) {
   </div>
 }
 
-view TieChoices(casting: Int, options: [Pairing]) {
-  closest = options.sorted_by(it => desk.gauge.deviation(desk.pour, it).abs())
-  shown = options.filter(it => closest[..min(closest.size, max_options_shown)].has(it))
-
+view TieChoices(casting: Int, options: [Pairing], shown: [Pairing]) {
   <div class="choice">
     <span class="subject">"{casting_name(desk.pour, casting)} is"</span>
     for pairing in shown key "{pairing.wax} {pairing.second else -1}" {
       <TieOption pairing={pairing}/>
     }
     if shown.size < options.size { <small>"or {options.size - shown.size} more"</small> }
-    <CastingMenu casting={casting} offered={options}/>
+    <CastingMenu casting={casting} offered={shown}/>
   </div>
 }
 

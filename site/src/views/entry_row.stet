@@ -11,7 +11,7 @@ pub view EntryRow(entry: Entry) {
 
   <li id="entry-{entry.id()}" class="entry {kind_of(entry)}" class.flagged={is_off} tabindex="-1">
     <div class="waxes">
-      for wax in entry.pieces.waxes { <WaxLine at={wax}/> }
+      for wax in entry.pieces.waxes { <WaxLine at={wax} names_sculpture={entry.spans_sculptures(desk.pour)}/> }
       if entry.pieces.waxes.is_empty() {
         <p class="absent">"Left over: no wax accounts for it."</p>
       }
@@ -45,7 +45,7 @@ table evidence_label(evidence: Evidence) -> Str {
 view Leaders(entry: Entry) {
   <div class="leaders">
     <svg viewBox="0 0 100 100" preserveAspectRatio="none" aria-hidden="true">
-      for i, pairing in entry.pairings() key i {
+      for i, pairing in entry.shortlist(desk.pour, desk.gauge) key i {
         for wax in pairing.waxes() {
           from = height_of(wax, entry.pieces.waxes)
           to = height_of(pairing.casting, entry.pieces.castings)

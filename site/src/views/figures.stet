@@ -38,6 +38,7 @@ view Figure(number: Int, sculpture: Sculpture) {
       for i, part in sculpture.parts {
         <g
           class="part is-{part.standing.name}"
+          role="presentation"
           class.lit={@pointed_at == part.wax}
           on.pointerenter={@pointed_at = part.wax}
           on.pointerleave={@pointed_at = none}

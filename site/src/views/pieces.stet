@@ -3,13 +3,15 @@ import ../desk
 import ../rules/pour { Pairing }
 import ../wording { casting_number, signed_percent }
 
-pub view WaxLine(at: Int) {
+pub view WaxLine(at: Int, names_sculpture: Bool) {
   wax = desk.pour.waxes.get(at) else return
 
   <div class="piece wax">
     <Tag mark={wax.mark}/>
     <span class="name">
-      {wax.section} if not wax.note.is_empty() { " " <small>{wax.note}</small> }
+      {wax.section}
+      if names_sculpture { " ({wax.sculpture})" }
+      if not wax.note.is_empty() { " " <small>{wax.note}</small> }
     </span>
     <span class="weight">{desk.job.show_wax(wax.weight)}</span>
     <span class="predicted">{desk.job.show_estimate(desk.gauge.predict(wax.weight))}</span>
