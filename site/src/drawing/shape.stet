@@ -15,4 +15,11 @@ pub data Shape {
 // A place on a body, for a section whose name has one of the `nouns`. `hints` tell it from similar
 // places. If no section takes it, it's drawn as part of the slot that it `joins`, unless a
 // slot that `covers` it is taken.
-pub data Slot { name: Text, nouns: Text, hints: Text = "", joins: Text? = none, covers: Text? = none, shape: Shape }
+pub data Slot {
+  name: Text,
+  nouns: Text,
+  hints: Text = "",
+  joins: Text? = none,
+  covers: Text? = none,
+  shape: Shape,
+}

@@ -37,7 +37,7 @@ fn read_casting(text: Str, context: Context, earlier: [Casting]) -> Casting fail
 fn leading_number(cells: [Text]) -> Int? {
   first = try cells.first()
   digits = first.trim_prefix("#").trim_suffix(".").trim_suffix(")")
-  number = try digits.parse_digits(10)
+  number = Int(try u32.of(try digits.parse_digits(10)))
   if digits != first or starts_with_mark_and_weight(cells[1..]) { number } else { none }
 }
 

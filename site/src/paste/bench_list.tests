@@ -7,6 +7,7 @@ test "a casting is read however its line is laid out" {
     "#12 H?, 2,050 g, rough edge",
     "No. 12; H?; 2,05kg; rough edge",
     "12. H? 2050 rough edge",
+    "#12: H? = 2050 g - rough edge",
     "12,H?,2050,rough edge",
   )
   expect read(text).pieces
@@ -29,6 +30,10 @@ test "a plain number before the weight is a mark, and one in a note is just that
 test "a bench number isn't mistaken for a weight, or used twice" {
   expect read("#1 950\n#2\n3, D3\n4, left hand, 950\n#1 800").problems.map(it => it.trouble)
     == [:no_weight, :two_weights, :two_weights, :repeated_number]
+}
+
+test "a bench number has to leave room to number the castings after it" {
+  expect read("#9223372036854775807 950").pieces[0].number is none
 }
 
 test "any text can be pasted" (text: Text) { expect read(text).pieces.size <= text.lines().size }

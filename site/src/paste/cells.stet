@@ -46,10 +46,13 @@ fn split_off_mark(cell: Str) -> List<Text> {
   if has_digit and looks_like_mark(first) and not is_weight(first) { [first, rest] } else { [cell] }
 }
 
-// The words of a weight stay together, as do those of "no mark".
+// The words of a weight stay together, as do those of "no mark". A dash between words is only a
+// gap.
 fn split_words(text: Str) -> List<Text> {
   var cells = List<Text>()
-  for word in text.words() {
+  for written in text.words() {
+    word = written.trim_suffix(":")
+    if not cells.is_empty() and word is "" | "-" | "–" | "—" | "=" { continue }
     longer = "{cells.last() else ""} {word}"
     if not cells.is_empty() and (is_weight(longer) or means_no_mark(longer)) {
       cells[cells.size - 1] = longer

@@ -12,6 +12,7 @@ test "a wax is read however its line is laid out" {
     "D5\tDancer\tLeft hand\t1,250",
     "D5, Dancer, Left hand, 1,250 g",
     "Dancer:\nD5 Left hand, 1250",
+    "Dancer:\nD5: Left hand - 1250g",
     "D5,Dancer,Left hand,1250",
     `"D5","Dancer","Left hand","1,250"`,
     "Dancer; D5; Left hand; 1,25 kg\r\n",

@@ -67,6 +67,14 @@ pub fn learn(pour: Pour, settings: Settings) -> Gauge {
   }
 }
 
+// No metal is lighter than wax or a hundred times as heavy, so one list must be in the wrong unit.
+pub fn has_odd_units(pour: Pour) -> Bool {
+  if pour.waxes.is_empty() or pour.castings.is_empty() { return false }
+  wax = pour.waxes.sum(it => Int(it.weight)) / pour.waxes.size
+  bronze = pour.castings.sum(it => Int(it.weight)) / pour.castings.size
+  bronze < wax or bronze > 100 * wax
+}
+
 fn is_whole_pair(made: Match) -> Bool { made.verdict == :sound and not made.pairing.is_joined() }
 
 fn ratio_of(pour: Pour, pairing: Pairing) -> Int {

@@ -44,7 +44,11 @@ pub view Choices(entry: Entry) {
   if entry.finding is :tied(options) {
     shortlist = entry.shortlist(desk.pour, desk.gauge)
     for casting in entry.pieces.castings {
-      <TieChoices casting={casting} options={options.filter(it => it.casting == casting)} shown={shortlist.filter(it => it.casting == casting)}/>
+      <TieChoices
+        casting={casting}
+        options={options.filter(it => it.casting == casting)}
+        shown={shortlist.filter(it => it.casting == casting)}
+      />
     }
   } else if entry.finding is :proposed(pairing) and desk.gauge.fit(desk.pour, pairing) == :light {
     <VerdictChoices pairing={pairing}/>

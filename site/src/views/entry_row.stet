@@ -11,7 +11,9 @@ pub view EntryRow(entry: Entry) {
 
   <li id="entry-{entry.id()}" class="entry {kind_of(entry)}" class.flagged={is_off} tabindex="-1">
     <div class="waxes">
-      for wax in entry.pieces.waxes { <WaxLine at={wax} names_sculpture={entry.spans_sculptures(desk.pour)}/> }
+      for wax in entry.pieces.waxes {
+        <WaxLine at={wax} names_sculpture={entry.spans_sculptures(desk.pour)}/>
+      }
       if entry.pieces.waxes.is_empty() {
         <p class="absent">"Left over: no wax accounts for it."</p>
       }

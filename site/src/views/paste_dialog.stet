@@ -4,6 +4,7 @@ import ../desk
 import ../paste/bench_list { read_castings }
 import ../paste/sheet { Sheet }
 import ../paste/wax_list { read_waxes }
+import ../rules/gauge { has_odd_units }
 import ../rules/weight { Unit }
 import ./previews { CastingPreview, Notices, WaxPreview }
 
@@ -79,6 +80,9 @@ pub view PasteDialog(purpose: Purpose, on.close) {
       </div>
       <footer>
         <p class="caution" role="status">
+          if has_odd_units(@outcome.pour) {
+            "These weights are far from their waxes', so check the units. "
+          }
           if @problems > 0 {
             "Mend or delete {@problems.with_noun("line", "lines")} first."
           } else if @original != starting_sheets(purpose) {

@@ -51,6 +51,16 @@ test "a line that can't be read holds up the lists, and Escape doesn't lose them
   expect not tab.is_visible("Match these lists") and tab.count(css(".wax")) == 27
 }
 
+test "kilograms that are pasted as grams are queried" {
+  tab = open_tab("/")
+  tab.click("New pour")
+  tab.type("Wax room's list", "A1 Head 100")
+  tab.type("Weights after cutoff", "0.98")
+  expect tab.has_text(css(".caution"), "check the units")
+  tab.type("Bronze unit", "kg")
+  expect not tab.has_text(css("dialog"), "check the units")
+}
+
 test "she's warned before she overwrites another tab's lists" {
   set_time_limit(120s)
   (tab, other) = (open_tab("/"), open_tab("/"))
