@@ -30,3 +30,14 @@ test "the hands, the gate, the short wing and the leftovers are all pointed out"
     == ["Possible short pour: it's 1,080 g light. Look for rounded or missing edges."]
   expect tab.texts(css(".left-over .weight")) == ["156 g", "142 g"]
 }
+
+test "the page fits a phone" {
+  tab = open_tab("/")
+  tab.resize(360, 800)
+  expect not tab.overflows_horizontally(css("html"))
+}
+
+test "random clicking and typing never breaks the page" {
+  set_time_limit(120s)
+  open_tab("/").run_random_steps(80)
+}

@@ -78,7 +78,8 @@ fn seat(slots: [Slot], sections: [Wax]) -> List<List<Int>> {
   for section in sections {
     words = words_of(section)
     singulars = words.filter_map(word => singular_of(word))
-    named = free.filter(at => mentions(words + singulars, slots[at].nouns) > 0)
+    either = copy words + copy singulars
+    named = free.filter(at => mentions(either, slots[at].nouns) > 0)
     most_hints = named.map(at => mentions(words, slots[at].hints)).max()
     var seats = named.filter(at => some(mentions(words, slots[at].hints)) == most_hints)
     if not seats.any(at => mentions(singulars, slots[at].nouns) > 0) { seats.truncate(1) }

@@ -104,6 +104,17 @@ pub fn Pour.evidence(self, pairing: Pairing) -> Evidence {
 }
 
 pub fn Pour.can_confirm(self, pairing: Pairing) -> Bool {
+  // She may match any pieces that are listed and free, whatever they weigh.
+  spec has_free_casting =
+    0 <= pairing.casting < @castings.size and @is_casting_free(pairing.casting)
+  spec second = pairing.second else pairing.wax
+  spec has_free_waxes = 0 <= pairing.wax < @waxes.size
+    and @is_wax_free(pairing.wax)
+    and 0 <= second < @waxes.size
+    and @is_wax_free(second)
+
+  claim result == (has_free_casting and has_free_waxes and pairing.second != some(pairing.wax))
+
   pairing.is_within(@waxes.size, @castings.size)
     and not @matches.any(made => made.pairing.shares_piece(pairing))
 }

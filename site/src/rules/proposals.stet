@@ -40,6 +40,12 @@ pub fn propose(pour: Pour, gauge: Gauge) -> Proposals {
 // The ties of earlier rounds stay in the contest, so a weaker candidate can't make off with a wax
 // that she has yet to decide about.
 fn Proposals.hold_round(edit self, found: [Candidate], margin: Margin) {
+  claim every offer in @clear {
+    (old @clear).has(offer) or (old @tied).has(offer) or found.has(offer)
+  }
+
+  claim every offer in @tied { (old @tied).has(offer) or found.has(offer) }
+
   entrants = @tied + found.filter(offer => not is_taken(offer, @clear))
   winners = clear_winners(entrants, margin)
   rest = entrants.filter(offer => not is_taken(offer, winners))

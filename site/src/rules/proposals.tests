@@ -107,3 +107,15 @@ test "a wax is never called missing while a stray fits it" (waxes: [u8; 8], cast
     }
   }
 }
+
+test "if every casting came out within 2%, none is proposed for the wrong wax" (
+  pieces: [(u16, u8); 20],
+) {
+  waxes = pieces.map(((size, _)) => ("", 100 + Int(size % 2000)))
+  castings =
+    pieces.map(((size, error)) => ("", (100 + Int(size % 2000)) * (980 + Int(error % 41)) / 100))
+  pour = pour_of(waxes, castings)
+  expect clear(pour).all(pairing => pairing == single(pairing.casting, pairing.casting))
+  offers = clear(pour) + tied(pour)
+  for at in 0..pieces.size { expect offers.has(single(at, at)) }
+}
