@@ -63,8 +63,6 @@ button { font-family: var(--font-heading); font-weight: 700; letter-spacing: 0.0
 
 /* A single page of the manual. */
 .leaf {
-  --background: var(--paper);
-  --card: var(--paper);
   padding: 1.5rem var(--margin) 2rem;
   border-radius: 4px;
   background: var(--paper);
@@ -92,6 +90,9 @@ button.small:not(.ghost):hover { background: var(--pen, var(--faded)); color: va
 
 dialog { background: #fffcf3 }
 dialog.by-hand { width: 32rem }
+
+/* A table is a slip of white paper, pasted in. */
+.slip { padding-inline: 0.75rem; border: 1px solid var(--rule); background: var(--background) }
 
 .footnote { margin: 0.75rem 0 0; font-style: italic; color: var(--faded) }
 

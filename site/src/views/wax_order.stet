@@ -56,7 +56,7 @@ pub view WaxOrder() {
     if @needed.is_empty() {
       <p>"No fresh wax is needed so far."</p>
     } else {
-      <data_table.Table table={@table} label="Fresh waxes"/>
+      <data_table.Table table={@table} label="Fresh waxes" class="slip"/>
       if @table.page_count > 1 { <data_table.Footer table={@table}/> }
     }
     if @undecided > 0 {
