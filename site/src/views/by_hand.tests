@@ -13,6 +13,17 @@ test "a missing wax can be matched with a stray, as a short pour" {
   expect tab.texts(css(".stamp")) == ["Short pour"] and tab.count(css(".left-over")) == 0
 }
 
+test "a joined match by hand takes a wax away from its proposal" {
+  tab = open_tab("/")
+  tab.click("More for No. 2")
+  tab.click("Match by hand…")
+  tab.type("Still joined to", "D4 Torso, Dancer")
+  tab.click("Match as sound")
+  expect tab.texts(css(".confirmed .tag")) == ["D1", "D4", "d-1"]
+  expect tab.texts(css(".stamp")) == ["Confirmed"]
+  expect tab.texts(css(".left-over .bench-number")) == ["3", "23"]
+}
+
 test "a wax can't be joined to itself, and canceling changes nothing" {
   tab = open_tab("/")
   tab.click("More for No. 2")

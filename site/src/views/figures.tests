@@ -1,4 +1,5 @@
 import test_tabs { css, open_tab }
+import ../drawing/bird
 
 with test_tabs
 
@@ -33,6 +34,13 @@ test "the drawing colors the same numbers as its parts list" {
     == ["4", "H4 Left wing", "Possibly short"]
   expect tab.texts(css("#figure-3 .is-missing text")) == ["3"]
   expect tab.texts(css(".gates")) == ["Cut the gate on No. 8 before welding."]
+}
+
+test "the short wing is drawn as the left wing" {
+  tab = open_tab("/")
+  wing = bird.slots.first_where(slot => slot.name == "left wing") else panic("a bird has wings")
+  expect tab.attribute(css("#figure-2 .is-suspect .outline"), "d") == wing.shape.outline
+  expect tab.attribute(css(".miniature .is-suspect .outline"), "d") == wing.shape.outline
 }
 
 test "a part leads to its entry in the lists" {

@@ -27,6 +27,23 @@ test "picking a hand for a light casting asks for her verdict too" {
   tab.click("No. 2 is A1 Left hand, but light")
   tab.click("It's a short pour")
   expect tab.texts(css(".standing")) == ["Short pour", "Proposed"]
+  tab.click("Undo the match of No. 2")
+  tab.click("No. 2 is A2 Right hand, but light")
+  tab.click("It's sound")
+  expect tab.texts(css(".standing")) == ["Proposed", "No. 2"]
+}
+
+test "each entry that needs a closer look says why" {
+  tab = open_pour(
+    "A1 100\nA2 700\nA3 2000\nA4 3000\nA5 9000\nA6 9000",
+    "A1 1250\nZ9 7000\n52000\n90000",
+  )
+  expect tab.texts(css(".remark")) == [
+    "It's 250 g heavy. Look for a sprue or core left in, or a misread mark.",
+    "Its mark fits no free wax, so this goes by weight alone.",
+    "It weighs as much as these two together. Look for a gate joining them.",
+    "Your call: the marks and weights can't settle this, so go by eye. There are more waxes than castings.",
+  ]
 }
 
 test "a large tie offers the closest few, and only those are ruled out" {
