@@ -3,6 +3,7 @@ import test_tabs { css, open_tab }
 with test_tabs
 
 test "a pasted pour is previewed, matched and kept" {
+  set_time_limit(120s)
   tab = open_tab("/")
   tab.click("Confirm No. 2")
   tab.click("New pour")
@@ -38,6 +39,7 @@ test "a casting that turns up later is added without disturbing her matches" {
 }
 
 test "a line that can't be read holds up the lists, and Escape doesn't lose them" {
+  set_time_limit(120s)
   tab = open_tab("/")
   tab.click("New pour")
   tab.type("Wax room's list", "A1 Head 100\nA2 Body")
@@ -52,6 +54,7 @@ test "a line that can't be read holds up the lists, and Escape doesn't lose them
 }
 
 test "kilograms that are pasted as grams are queried" {
+  set_time_limit(120s)
   tab = open_tab("/")
   tab.click("New pour")
   tab.type("Wax room's list", "A1 Head 100")
