@@ -32,6 +32,11 @@ test "a line may leave out its mark, its sculpture or its section" {
   ]
 }
 
+test "a first column names a sculpture if it has no heading above it, or repeats the heading" {
+  expect described("Fox, Head, 300\nHare:\nHare, Ear, 20\nHARE, Tail, 15")
+    == ["/Fox/Head/300/", "/Hare/Ear/20/", "/HARE/Tail/15/"]
+}
+
 test "quotes may protect a comma or stand for inches" {
   expect described(`M1, "Mother, seated", Head, 90`) == ["M1/Mother, seated/Head/90/"]
   expect described(`M2, Mother, 12" base, 400`) == [`M2/Mother/12" base/400/`]

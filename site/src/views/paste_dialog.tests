@@ -1,4 +1,5 @@
 import test_tabs { css, open_tab }
+import ./helpers { enter_lists }
 
 with test_tabs
 
@@ -82,4 +83,26 @@ test "no fresh wax is called for before anything has been weighed" {
   tab.type("Weights after cutoff", "")
   tab.click("Match these lists")
   expect not tab.is_visible("Needs a fresh wax") and tab.is_visible("Add the weights")
+}
+
+test "a hare isn't ready while its sections with lettered marks are missing" {
+  set_time_limit(120s)
+  tab = enter_lists("Hare:\nA1, Head, 100\nLFL, Left foreleg, 60\nBASE, Rock, 400", "#1 A1 1000")
+  tab.click("Match these lists")
+  tab.click("Confirm No. 1")
+  expect tab.texts(css("figure h3")) == ["Fig. 1 Hare"]
+  expect tab.texts(css(".readiness")) == ["Needs a fresh wax"]
+  expect tab.texts(css("#order td"))
+    == ["Left foreleg", "LFL", "Hare", "No casting", "Rock", "BASE", "Hare", "No casting"]
+}
+
+test "lettered marks on the bench tell two forelegs apart" {
+  set_time_limit(120s)
+  tab = enter_lists("Hare:\nLFL, Left foreleg, 60\nRFL, Right foreleg, 61", "#1 RFL 600 g\nlfl 610")
+  expect tab.texts(css(".problems li")) == []
+  tab.click("Match these lists")
+  expect tab.texts(css(".proposed .wax .tag")) == ["LFL", "RFL"] and tab.count(css(".tied")) == 0
+  expect tab.texts(css(".proposed .bench-number")) == ["2", "1"]
+  expect tab.texts(css(".deviation")) == ["+1.7%", "−1.6%"]
+  expect tab.texts(css(".evidence")) == ["mark", "mark"]
 }

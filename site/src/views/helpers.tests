@@ -1,0 +1,10 @@
+import test_tabs { BrowserTab, open_tab }
+
+// Opens the page, and enters the lists of a new pour without matching them yet.
+pub fn enter_lists(waxes: Str, bench: Str) -> BrowserTab {
+  tab = open_tab("/")
+  tab.click("New pour")
+  tab.type("Wax room's list", waxes)
+  tab.type("Weights after cutoff", bench)
+  tab
+}
