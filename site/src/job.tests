@@ -1,0 +1,68 @@
+import ./rules/pour { Casting, Wax }
+
+type Beast = hare | fox | stag
+type Symbol = Int where 0 <= it <= 5
+
+// A mark of any length, in any mix of capitals, small letters and digits.
+data DrawnMark { first: Symbol, rest: List<Symbol> }
+
+fn DrawnMark.written(self) -> Text {
+  ([@first] + @rest).map(at => ["L", "F", "R", "a", "e", "Q7"][at]).join("")
+}
+
+table Separator | text: Str {
+  comma         | ","
+  spaced_comma  | ", "
+  tab           | "\t"
+  semicolon     | "; "
+  bar           | " | "
+}
+
+// A guest is a line that names a sculpture of its own, whatever heading it's under.
+type WaxLine = heading(Beast) | section(DrawnMark, Separator) | guest(Beast)
+
+test "a section that's listed by mark and name belongs to the heading above it" (
+  lines: List<WaxLine>,
+) {
+  section = each("Rock", "Left foreleg", "P2")
+  var text = "hare:", heading = Beast.hare, expected = List<Wax>()
+  for line in lines {
+    match line {
+      :heading(beast) => {
+        text.add("\n{beast.name}:")
+        heading = beast
+      }
+      :section(mark, separator) => {
+        text.add("\n{mark.written()}{separator.text}{section}{separator.text}60")
+        expected.push(Wax {
+          mark: mark.written(),
+          sculpture: heading.name,
+          section,
+          weight: 60_000,
+        })
+      }
+      :guest(beast) => {
+        text.add("\nG1, {beast.name}, Tail, 20")
+        expected.push(Wax { mark: "G1", sculpture: beast.name, section: "Tail", weight: 20_000 })
+      }
+    }
+  }
+
+  expect Job {}.with_lists(Sheet { text }, Sheet {}).pour.waxes == expected
+}
+
+test "any mark on the wax list can be read on the bench, in either case" (
+  drawn: DrawnMark,
+  separator: Separator,
+) {
+  original = drawn.written()
+  mark = each(original, original.lower_ascii(), original.upper_ascii(), "{original}+base")
+  gap = each(" ", separator.text)
+  waxes = Sheet { text: "{original}, Hare, Head, 60\nBASE, Hare, Rock, 400" }
+  bench = Sheet { text: "#2{gap}{mark}{gap}600 g\n3{gap}{mark}{gap}610{gap}rough\n{mark}{gap}620" }
+  expect Job {}.with_lists(waxes, bench).pour.castings == [
+    Casting { number: 2, mark, weight: 600_000 },
+    Casting { number: 3, mark, weight: 610_000, note: "rough" },
+    Casting { mark, weight: 620_000 },
+  ]
+}
