@@ -29,6 +29,19 @@ Spreadsheet rows work too, with their columns in that order. A `?` is one charac
 read. **Edit lists** adds or corrects lines, and keeps each match whose pieces have changed in
 nothing but their notes. When a section is recast, add its casting and undo the short pour's match.
 
+### Writing a line
+
+- **Some marks need columns on the wax list.** One that has a digit, or is one or two capitals, can
+  do without, as in `D2 Left hand 38` or `LH Left hand 38`. Any other, such as `LFL`, `BASE` or `lh`,
+  needs a column of its own, or it's read as part of the name. Write `LFL, Left foreleg, 60` under
+  `Hare:`, or `LFL, Hare, Left foreleg, 60` anywhere. Tabs, `;` and `|` make columns too.
+- **Under a heading,** two columns before the weight are mark and section if the first is one word
+  that doesn't repeat the heading. With no heading above it, `Fox, Head, 300` names a sculpture.
+- **A line with a mark and a name belongs to the heading above it,** even after a line that named
+  another sculpture. One that lacks either, or leaves a column blank, goes with the line before it.
+- **On the bench,** any one-word mark that the wax list has is accepted, in either case, and so are
+  two, as in `LFL+BASE`. If a mark spells a unit, keep the `#` in `#3 LB 600`, as `3 LB` is a weight.
+
 ## How it decides
 
 - **The multiple** starts at 10. Then it's the total bronze over the total wax of the confirmed

@@ -18,7 +18,8 @@ pub data Job {
 pub Job is Json
 
 pub fn Job.with_lists(self, wax_sheet: Sheet, bench_sheet: Sheet) -> Job {
-  pour = relist(@pour, read_waxes(wax_sheet).pieces, read_castings(bench_sheet).pieces)
+  waxes = read_waxes(wax_sheet).pieces
+  pour = relist(@pour, waxes, read_castings(bench_sheet, waxes).pieces)
   Job { wax_sheet, bench_sheet, pour, settings: @settings }
 }
 

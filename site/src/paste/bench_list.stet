@@ -1,23 +1,28 @@
 // Reads the weights taken after cutoff. A line has a bench number, a mark, a weight and a note, in
 // that order, and may leave out all but the weight.
-import ../rules/pour { Casting }
+import ../rules/marks { Mark, marks_in }
+import ../rules/pour { Casting, Wax }
 import ../rules/weight { is_weight, is_weight_with_unit, read_weight }
-import ./cells { as_mark, looks_like_mark, split_line }
+import ./cells { as_mark, is_one_word, looks_like_mark, split_line }
 import ./sheet { Context, Listing, Sheet, Trouble }
 
-pub fn read_castings(sheet: Sheet) -> Listing<Casting> { sheet.read(read_casting) }
+pub fn read_castings(sheet: Sheet, waxes: [Wax]) -> Listing<Casting> {
+  wax_marks = Set.of(waxes.flat_map(wax => marks_in(wax.mark)))
+  sheet.read((text, context, earlier) => read_casting(text, context, earlier, wax_marks))
+}
 
-fn read_casting(text: Str, context: Context, earlier: [Casting]) -> Casting fails Trouble {
+fn read_casting(text: Str, context: Context, earlier: [Casting], wax_marks: Set<Mark>) -> Casting
+    fails Trouble {
   line = split_line(if text.strip_prefix("No.") is some(rest) { "#{rest.trim()}" } else { text })
   cells = line.cells
-  number = leading_number(cells)
+  number = leading_number(cells, wax_marks)
   if number is not none and earlier.any(casting => casting.number == number) {
     fail Trouble.repeated_number
   }
 
-  is_number_blank = cells is ["", ..] and starts_with_mark_and_weight(cells[1..])
+  is_number_blank = cells is ["", ..] and starts_with_mark_and_weight(cells[1..], wax_marks)
   mark_at = if number is not none or is_number_blank { 1 } else { 0 }
-  has_mark = starts_with_mark_and_weight(cells[mark_at..])
+  has_mark = starts_with_mark_and_weight(cells[mark_at..], wax_marks)
   weight_at = if has_mark { mark_at + 1 } else { mark_at }
   weight = read_weight(cells.get(weight_at) else "", context.unit) else fail Trouble.no_weight
 
@@ -34,13 +39,20 @@ fn read_casting(text: Str, context: Context, earlier: [Casting]) -> Casting fail
 }
 
 // "#12" and "12." are bench numbers. A plain 12 is only one if both a mark and a weight follow it.
-fn leading_number(cells: [Text]) -> Int? {
+fn leading_number(cells: [Text], wax_marks: Set<Mark>) -> Int? {
   first = try cells.first()
   digits = first.trim_prefix("#").trim_suffix(".").trim_suffix(")")
   number = Int(try u32.of(try digits.parse_digits(10)))
-  if digits != first or starts_with_mark_and_weight(cells[1..]) { number } else { none }
+  if digits != first or starts_with_mark_and_weight(cells[1..], wax_marks) { number } else { none }
 }
 
-fn starts_with_mark_and_weight(cells: [Text]) -> Bool {
-  cells is [mark, weight, ..] and looks_like_mark(mark) and is_weight(weight)
+fn starts_with_mark_and_weight(cells: [Text], wax_marks: Set<Mark>) -> Bool {
+  cells is [mark, weight, ..]
+    and (looks_like_mark(mark) or is_on_wax_list(mark, wax_marks))
+    and is_weight(weight)
+}
+
+// Only the wax list can tell that "LFL" or "LFL+BASE" is a mark.
+fn is_on_wax_list(cell: Str, wax_marks: Set<Mark>) -> Bool {
+  cell.split('+').list().all(part => is_one_word(part) and wax_marks.has(Mark(part)))
 }

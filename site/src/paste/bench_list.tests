@@ -1,4 +1,4 @@
-fn read(text: Str) -> Listing<Casting> { read_castings(Sheet { text }) }
+fn read(text: Str) -> Listing<Casting> { read_castings(Sheet { text }, []) }
 
 test "a casting is read however its line is laid out" {
   text = each(
@@ -25,6 +25,12 @@ test "a plain number before the weight is a mark, and one in a note is just that
     Casting { number: 7, weight: 950_000 },
     Casting { mark: "D3", weight: 950_000, note: "has 2 pinholes, small" },
   ]
+}
+
+test "a word that isn't a wax's mark is still refused" {
+  waxes = [Wax { mark: "LFL", sculpture: "Hare", section: "Foreleg", weight: 60_000 }]
+  text = each("#1 RFL 600", "#1 Foreleg 600", "#1 LFL+RFL 600")
+  expect read_castings(Sheet { text }, waxes).problems.map(it => it.trouble) == [:no_weight]
 }
 
 test "a bench number isn't mistaken for a weight, or used twice" {

@@ -86,6 +86,8 @@ pub fn looks_like_mark(cell: Str) -> Bool {
   is_initials or (is_short and cell.bytes.any(byte => byte.is_digit() or byte == '?'))
 }
 
+pub fn is_one_word(cell: Str) -> Bool { cell.words().list().size == 1 }
+
 pub fn join_filled(cells: [Text], separator: Str) -> Text {
   cells.filter(cell => not cell.is_empty()).join(separator)
 }

@@ -21,8 +21,9 @@ pub data Listing<T> {
   problems: List<Problem> = [],
 }
 
-// What the lines so far say about the next. `heading` is the one since the last piece, if any.
-pub data Context { unit: Unit, heading: Text? = none }
+// What the lines so far say about the next. `heading` is the nearest one above it, and is new if
+// there's been no piece since.
+pub data Context { unit: Unit, heading: Text? = none, is_heading_new: Bool = false }
 
 const word_breaks = ascii_set(" \t,;|:.()[]\"")
 
@@ -38,6 +39,7 @@ pub fn Sheet.read<T: Owned>(
 
     if line.trim_chars(ascii_set(" \t,;")).strip_suffix(":") is some(heading) {
       context.heading = unicode.trim(heading)
+      context.is_heading_new = true
     } else if is_column_titles(words) {
       context.unit = words.filter_map(Unit.spelled).last() else @unit
     } else if not is_total(words) {
@@ -47,7 +49,7 @@ pub fn Sheet.read<T: Owned>(
       }
 
       listing.pieces.push(piece)
-      context.heading = none
+      context.is_heading_new = false
       continue
     }
 

@@ -1,8 +1,9 @@
 // Reads the wax room's list. A line has a mark, a sculpture, a section, a weight and a note, and
 // may leave out all but the weight and something to call it by.
 import ../rules/pour { Wax }
+import ../rules/sculptures { is_same_name }
 import ../rules/weight { is_weight, is_weight_with_unit, read_weight }
-import ./cells { Line, as_mark, join_filled, looks_like_mark, split_line }
+import ./cells { Line, as_mark, is_one_word, join_filled, looks_like_mark, split_line }
 import ./sheet { Context, Listing, Sheet, Trouble }
 
 pub fn read_waxes(sheet: Sheet) -> Listing<Wax> { sheet.read(read_wax) }
@@ -13,14 +14,21 @@ fn read_wax(text: Str, context: Context, earlier: [Wax]) -> Wax fails Trouble {
   weight = read_weight(line.cells[weight_at], context.unit) else fail Trouble.no_weight
 
   var names: List<Text> = copy line.cells[..weight_at]
-  mark = if find_mark(names, line.has_columns) is some(at) { as_mark(names.remove(at)) } else { "" }
+  mark_at = find_mark(names, line.has_columns, context.heading)
+  mark = if mark_at is some(at) { as_mark(names.remove(at)) } else { "" }
   names.retain(name => not name.is_empty())
   if mark.is_empty() and names.is_empty() { fail Trouble.no_name }
 
+  // Such a line belongs to its heading, even if the line before it named another sculpture.
+  is_mark_and_name = not mark.is_empty()
+    and if line.has_columns { weight_at == 2 } else { weight_at >= 2 }
+
   sculpture: Text = if line.has_columns and names.size > 1 {
     names.remove(0)
+  } else if context.heading is some(heading) and (context.is_heading_new or is_mark_and_name) {
+    heading
   } else {
-    context.heading else earlier.last()?.sculpture else "Untitled"
+    earlier.last()?.sculpture else "Untitled"
   }
 
   section = if names.is_empty() { "Section {mark}" } else { join_filled(names, " ") }
@@ -44,10 +52,15 @@ fn find_weight(line: Line) -> Size fails Trouble {
   last
 }
 
-fn find_mark(names: [Text], has_columns: Bool) -> Size? {
+fn find_mark(names: [Text], has_columns: Bool, heading: Text?) -> Size? {
   likely = names.find_where(name => looks_like_mark(name))
   if not has_columns {
     return if likely == some(0) { likely } else { none }
+  }
+
+  // A heading has named the sculpture, so in "LFL, Left foreleg" any other word is a mark.
+  if heading is some(sculpture) and names is [first, section] and not section.is_empty() {
+    if is_one_word(first) and not is_same_name(first, sculpture) { return 0 }
   }
 
   if names.size >= 3 { likely else 0 } else { likely }

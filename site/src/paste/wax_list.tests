@@ -37,6 +37,22 @@ test "a first column names a sculpture if it has no heading above it, or repeats
     == ["/Fox/Head/300/", "/Hare/Ear/20/", "/HARE/Tail/15/"]
 }
 
+test "under a heading, a word is only a mark if it has the first of two columns to itself" {
+  expect described("Hare:\nLFL Left foreleg 60\nHead\t\t100\nGrey Heron, Neck, 165")
+    == ["/Hare/LFL Left foreleg/60/", "/Hare/Head/100/", "/Grey Heron/Neck/165/"]
+}
+
+test "after another sculpture's line, only a mark and a name go back to the heading" {
+  expect described("Hare:\nF1, Fox, Head, 300\nF2,, Body, 900\nBrush 80\nF4 70\nA1 Left ear 20")
+    == [
+      "F1/Fox/Head/300/",
+      "F2/Fox/Body/900/",
+      "/Fox/Brush/80/",
+      "F4/Fox/Section F4/70/",
+      "A1/Hare/Left ear/20/",
+    ]
+}
+
 test "quotes may protect a comma or stand for inches" {
   expect described(`M1, "Mother, seated", Head, 90`) == ["M1/Mother, seated/Head/90/"]
   expect described(`M2, Mother, 12" base, 400`) == [`M2/Mother/12" base/400/`]

@@ -43,7 +43,9 @@ pub fn sculptures(pour: Pour, gauge: Gauge, proposals: Proposals) -> List<Sculpt
   names.map(name => sculpture(name, pour, gauge, proposals))
 }
 
-fn is_same_name(one: Str, other: Str) -> Bool { unicode.name_key(one) == unicode.name_key(other) }
+pub fn is_same_name(one: Str, other: Str) -> Bool {
+  unicode.name_key(one) == unicode.name_key(other)
+}
 
 fn sculpture(name: Str, pour: Pour, gauge: Gauge, proposals: Proposals) -> Sculpture {
   // The welder is called just when she has passed a casting for every one of its waxes.

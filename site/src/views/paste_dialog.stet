@@ -21,7 +21,7 @@ pub view PasteDialog(purpose: Purpose, on.close) {
   var bench_sheet = @original.1
 
   live waxes = read_waxes(@wax_sheet)
-  live castings = read_castings(@bench_sheet)
+  live castings = read_castings(@bench_sheet, @waxes.pieces)
   live outcome = desk.job.with_lists(@wax_sheet, @bench_sheet)
   live problems = @waxes.problems.size + @castings.problems.size
   live title = if purpose == :new_pour { "Paste a new pour" } else { "Edit the lists" }
