@@ -1,4 +1,5 @@
 import test_tabs { css, open_tab }
+import ./helpers { enter_lists }
 
 with test_tabs
 
@@ -50,4 +51,31 @@ test "two tabs work on the same pour" {
   second.click("Confirm No. 8")
   expect first.texts(css(".confirmed .wax .tag")) == ["D1", "H1", "H2"]
   expect second.texts(css(".confirmed .wax .tag")) == ["D1", "H1", "H2"]
+}
+
+test "the buttons of a tie between two casts of an edition say which is which" {
+  set_time_limit(120s)
+  tab = enter_lists("Hare 1/8:\nA1 Head 100\nHare 2/8:\nA1 Head 102", "#1 A1 1000\n#2 A1 1020")
+  tab.click("Match these lists")
+  heads = ["A1 Head (Hare 1/8)", "A1 Head (Hare 2/8)"]
+  expect tab.texts(css("button.option")) == [heads[0], heads[1], heads[0], heads[1]]
+  tab.click("No. 1 is A1 Head (Hare 2/8)")
+  expect tab.texts(css("figure h3")) == ["Fig. 1 Hare 1/8", "Fig. 2 Hare 2/8"]
+  expect tab.texts(css(".readiness")) == ["Still to confirm", "Ready to weld"]
+  expect tab.texts(css("#entry-0.proposed .bench-number")) == ["2"]
+}
+
+test "every other button that names a wax with a shared mark names its sculpture too" {
+  set_time_limit(120s)
+  tab = enter_lists(
+    "Hare:\nA1 Head 100\nA2 Ear 9\nA3 Tail 5\nFox:\na-1 Head 102\nA2 Paw 8\nBrush 6",
+    "#1 A1 700",
+  )
+  tab.click("Match these lists")
+  expect tab.texts(css("button.option"))
+    == ["A1 Head (Hare), but light…", "a-1 Head (Fox), but light…"]
+  expect tab.is_visible("No. 1 is a-1 Head (Fox), but light")
+  expect tab.is_visible("Match A2 Ear (Hare) by hand") and tab.is_visible("Match A3 Tail by hand")
+  expect tab.texts(css(".part-name"))
+    == ["A1 Head (Hare)", "A2 Ear (Hare)", "A3 Tail", "a-1 Head (Fox)", "A2 Paw (Fox)", "Brush"]
 }
