@@ -1,0 +1,58 @@
+// There are few of each, so that waxes often share one. "A" and "1 Head" read like "A 1" and
+// "Head".
+table DrawnMark | written: Str | compared: Str {
+  blank         | ""           | ""
+  plain         | "A1"         | "a1"
+  dashed        | "a-1"        | "a1"
+  spaced        | "A 1"        | "a1"
+  letter        | "A"          | "a"
+}
+
+table DrawnSculpture | written: Str | cast: Int {
+  first              | "Hare 1/8"   | 1
+  first_in_capitals  | "HARE 1/8"   | 1
+  second             | "Hare 2/8"   | 2
+  third              | "Hare 3/8"   | 3
+}
+
+table DrawnSection | written: Str {
+  head             | "Head"
+  numbered         | "1 Head"
+}
+
+data DrawnWax { mark: DrawnMark, sculpture: DrawnSculpture, section: DrawnSection }
+
+fn pour_of(drawn: [DrawnWax]) -> Pour {
+  waxes = drawn.map(it => Wax {
+    mark: it.mark.written,
+    sculpture: it.sculpture.written,
+    section: it.section.written,
+    weight: 100_000,
+  })
+
+  Pour(waxes, [])
+}
+
+test "waxes of different sculptures never read alike" (drawn: List<DrawnWax>) {
+  pour = pour_of(drawn)
+  names = List.filled_by(drawn.size, at => wax_names(pour, [at]))
+  for later, wax in drawn {
+    for earlier in 0..later {
+      expect drawn[earlier].sculpture.cast == wax.sculpture.cast or names[earlier] != names[later]
+    }
+  }
+}
+
+test "a head is named with its sculpture just when it has no mark, or shares it with another's" (
+  heads: List<(DrawnMark, DrawnSculpture)>,
+) {
+  drawn = heads.map(((mark, sculpture)) => DrawnWax { mark, sculpture, section: :head })
+  pour = pour_of(drawn)
+  for at, wax in drawn {
+    is_shared = drawn.any(
+      it => it.mark.compared == wax.mark.compared and it.sculpture.cast != wax.sculpture.cast
+    )
+    ending = if is_shared or wax.mark == :blank { " ({wax.sculpture.written})" } else { "" }
+    expect wax_names(pour, [at]) == "{wax.mark.written} Head{ending}".trim()
+  }
+}
