@@ -53,6 +53,8 @@ nothing but their notes. When a section is recast, add its casting and undo the 
   sections; and a weight that's up to 40% short. A gate may add 8%. The tolerance is on top of those.
 - **Candidates tie** if they have the same kind of evidence, and neither is closer in weight by
   three fifths of the tolerance. One that just misses the tolerance can tie too.
+- When another sculpture has a wax with the same mark, each button that names the wax names its
+  sculpture too, as in "A1 Head (Hare 1/8)".
 - A mark that no free wax has is taken as misread.
 - A casting is at most two sections. If a joined one is short, both need a fresh wax.
 - Castings with no `#number` are numbered in order, so deleting one renumbers those after it.

@@ -10,6 +10,7 @@ import ./rules/proposals { propose }
 import ./rules/routine { routine_pairings }
 import ./rules/sculptures as sculpture_rules
 import ./sample { sample_job }
+import ./wording { find_shared_marks }
 
 pub var history = undo.History<Job>.new(200)
 
@@ -18,6 +19,7 @@ live saved = storage.slot("wax-to-bronze", sample_job(), on.outside_change: @his
 
 pub live job = @saved.value
 pub live pour = @job.pour
+pub live shared_marks = find_shared_marks(@pour.waxes)
 pub live gauge = learn(@pour, @job.settings)
 live proposals = propose(@pour, @gauge)
 pub live entries = entry_rules.entries(@pour, @proposals)

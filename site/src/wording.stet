@@ -1,18 +1,43 @@
 // What the page calls things, and how it explains what it has found.
+import unicode
 import ./rules/entries { Entry }
 import ./rules/gauge { Gauge }
+import ./rules/marks { Mark }
 import ./rules/pour { Pairing, Pour, Wax }
 import ./job { Job }
 
 pub fn wax_name(wax: Wax) -> Text { "{wax.mark} {wax.section}".trim() }
 
-// Without a mark, two sculptures' heads would have the same name.
-fn full_name(wax: Wax) -> Text {
-  if wax.mark.is_empty() { "{wax.section} ({wax.sculpture})" } else { wax_name(wax) }
+fn with_sculpture(wax: Wax) -> Text { "{wax_name(wax)} ({wax.sculpture})" }
+
+// The marks that don't say which sculpture a wax is from, as with the casts of an edition. That
+// includes any that only read alike with their sections, such as "A", "1 Head" and "A 1", "Head".
+pub fn find_shared_marks(waxes: [Wax]) -> Set<Text> {
+  var sculptures_by_mark = Map<Mark, Set<Text>>(), sculptures_by_name = Map<Text, Set<Text>>()
+  marked = waxes.filter(wax => not wax.mark.is_empty())
+  for wax in marked {
+    sculpture = unicode.name_key(wax.sculpture)
+    sculptures_by_mark.get_or_insert(Mark(wax.mark), Set()).add(sculpture)
+    sculptures_by_name.get_or_insert(wax_name(wax), Set()).add(sculpture)
+  }
+
+  shared = marked.filter(
+    wax => sculptures_by_mark[Mark(wax.mark)].size > 1 or sculptures_by_name[wax_name(wax)].size > 1
+  )
+  Set.of(shared.map(wax => wax.mark))
 }
 
-pub fn wax_names(pour: Pour, waxes: [Int]) -> Text {
-  listed(waxes.map(wax => full_name(pour.waxes[wax])))
+pub fn part_name(wax: Wax, shared_marks: Set<Text>) -> Text {
+  if shared_marks.has(wax.mark) { with_sculpture(wax) } else { wax_name(wax) }
+}
+
+// Without a mark, two sculptures' heads would have the same name.
+fn full_name(wax: Wax, shared_marks: Set<Text>) -> Text {
+  if wax.mark.is_empty() { with_sculpture(wax) } else { part_name(wax, shared_marks) }
+}
+
+pub fn wax_names(pour: Pour, waxes: [Int], shared_marks: Set<Text>) -> Text {
+  listed(waxes.map(wax => full_name(pour.waxes[wax], shared_marks)))
 }
 
 // Castings that weren't numbered at the bench are numbered in order, after those that were.

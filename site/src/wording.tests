@@ -22,7 +22,7 @@ table DrawnSection | written: Str {
 
 data DrawnWax { mark: DrawnMark, sculpture: DrawnSculpture, section: DrawnSection }
 
-fn pour_of(drawn: [DrawnWax]) -> Pour {
+fn names_of(drawn: [DrawnWax]) -> List<Text> {
   waxes = drawn.map(it => Wax {
     mark: it.mark.written,
     sculpture: it.sculpture.written,
@@ -30,12 +30,12 @@ fn pour_of(drawn: [DrawnWax]) -> Pour {
     weight: 100_000,
   })
 
-  Pour(waxes, [])
+  (pour, shared_marks) = (Pour(waxes, []), find_shared_marks(waxes))
+  List.filled_by(drawn.size, at => wax_names(pour, [at], shared_marks))
 }
 
 test "waxes of different sculptures never read alike" (drawn: List<DrawnWax>) {
-  pour = pour_of(drawn)
-  names = List.filled_by(drawn.size, at => wax_names(pour, [at]))
+  names = names_of(drawn)
   for later, wax in drawn {
     for earlier in 0..later {
       expect drawn[earlier].sculpture.cast == wax.sculpture.cast or names[earlier] != names[later]
@@ -47,12 +47,12 @@ test "a head is named with its sculpture just when it has no mark, or shares it 
   heads: List<(DrawnMark, DrawnSculpture)>,
 ) {
   drawn = heads.map(((mark, sculpture)) => DrawnWax { mark, sculpture, section: :head })
-  pour = pour_of(drawn)
+  names = names_of(drawn)
   for at, wax in drawn {
     is_shared = drawn.any(
       it => it.mark.compared == wax.mark.compared and it.sculpture.cast != wax.sculpture.cast
     )
     ending = if is_shared or wax.mark == :blank { " ({wax.sculpture.written})" } else { "" }
-    expect wax_names(pour, [at]) == "{wax.mark.written} Head{ending}".trim()
+    expect names[at] == "{wax.mark.written} Head{ending}".trim()
   }
 }

@@ -28,7 +28,7 @@ pub view Controls(entry: Entry) {
       for wax in entry.pieces.waxes {
         <button
           class="small ghost"
-          aria-label="Match {wax_names(desk.pour, [wax])} by hand"
+          aria-label="Match {wax_names(desk.pour, [wax], desk.shared_marks)} by hand"
           on.click={by_hand.open(none, wax)}
         >
           "Match by hand"
@@ -123,7 +123,7 @@ view TieChoices(casting: Int, options: [Pairing], shown: [Pairing]) {
 
 // If the casting would be light for this wax, she's asked for her verdict too.
 view TieOption(pairing: Pairing) {
-  waxes = wax_names(desk.pour, pairing.waxes())
+  waxes = wax_names(desk.pour, pairing.waxes(), desk.shared_marks)
   sentence = "{casting_name(desk.pour, pairing.casting)} is {waxes}"
 
   if desk.gauge.fit(desk.pour, pairing) == :light {

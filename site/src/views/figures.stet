@@ -3,7 +3,7 @@ import ../desk
 import ../drawing/diagram { Diagram, draw }
 import ../drawing/shape { Shape, canvas_width }
 import ../rules/sculptures { Part, Sculpture, Standing }
-import ../wording { casting_name, listed, wax_name }
+import ../wording { casting_name, listed, part_name }
 import ./spread { go_to_wax }
 
 pub view Figures() {
@@ -120,7 +120,7 @@ view PartLine(number: Int, part: Part) {
 
   <button class="plain" on.click={go_to_wax(part.wax)}>
     <b>"{number}"</b>
-    <span class="part-name">{wax_name(wax)}</span>
+    <span class="part-name">{part_name(wax, desk.shared_marks)}</span>
     <span class="standing">
       if part.standing == :sound and desk.pour.casting_of(part.wax) is some(casting) {
         {casting_name(desk.pour, casting)}
