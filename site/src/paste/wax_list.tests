@@ -69,6 +69,16 @@ test "a line that can't be read is reported" {
     == [(1, :no_weight), (3, :two_weights), (4, :no_name), (5, :no_weight)]
 }
 
+test "a number in a note isn't taken for the weight" {
+  text = each("H4 Left wing 410 thin in 2 places", "A2 Body 500 edition 3")
+  expect troubles(text) == [(1, :two_weights)]
+}
+
+test "a number may be a mark, or end a name" {
+  expect described("A1 Panel 2 340\n7 Head 90")
+    == ["A1/Untitled/Panel 2/340/", "7/Untitled/Head/90/"]
+}
+
 test "every line is accounted for" (endings: List<Text>) {
   lines = endings.map(ending => "D1 {ending.replace("\n", " ")}")
   listing = read_waxes(Sheet { text: lines.join("\n") })

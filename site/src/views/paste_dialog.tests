@@ -106,3 +106,21 @@ test "lettered marks on the bench tell two forelegs apart" {
   expect tab.texts(css(".deviation")) == ["+1.7%", "−1.6%"]
   expect tab.texts(css(".evidence")) == ["mark", "mark"]
 }
+
+test "a number in a note holds up its line until the weight has a unit" {
+  set_time_limit(120s)
+  waxes = "Heron:\nH3 Body 760\nH4 Left wing 410 thin in 2 places"
+  tab = enter_lists(waxes, "#1 H3 7600\n#2 - 4100")
+  expect tab.texts(css(".problems li")) == [
+    "Line 3, “H4 Left wing 410 thin in 2 places”, has two numbers that could be its weight. "
+      + "Put a unit after just the right one.",
+  ]
+  expect tab.is_disabled("Match these lists")
+  tab.type("Wax room's list", waxes.replace("410", "410 g"))
+  tab.click("Match these lists")
+  expect tab.texts(css("#entry-1.proposed .wax > *"))
+    == ["H4", "Left wing thin in 2 places", "410 g", "4,100 g"]
+  expect tab.texts(css("#entry-1 .wax small")) == ["thin in 2 places"]
+  expect tab.texts(css("#entry-1 .bench-number")) == ["2"]
+  expect tab.is_visible("No fresh wax is needed so far.")
+}
