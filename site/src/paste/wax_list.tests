@@ -79,6 +79,45 @@ test "a number may be a mark, or end a name" {
     == ["A1/Untitled/Panel 2/340/", "7/Untitled/Head/90/"]
 }
 
+table Word  | written: Str | is_number: Bool {
+  thin      | "thin"       | false
+  second    | "2nd"        | false
+  two       | "2"          | true
+  zero      | "0"          | true
+  bracketed | "(3)"        | true
+}
+
+type Phrase = List<Word> where it.size <= 3
+
+fn spaced(phrase: Phrase) -> Text { phrase.map(word => " {word.written}").join("") }
+
+test "a typed line gets the weight that she meant, or is refused until that has a unit" (
+  name: Phrase,
+  note: Phrase,
+) {
+  mark = each("", "H4", "7")
+  (before, after) = ("{mark} Wing{spaced(name)}", spaced(note))
+  meant = "{mark}/Untitled/Wing{spaced(name)}/410/{after.trim()}"
+  expect described("{before} 410 g{after}") == [meant]
+
+  text = "{before} 410{after}"
+  other_numbers = (name + note).count(word => word.is_number)
+  ends_in_two_numbers = match note {
+    [] => name is [.., last] and last.is_number
+    [only] => only.is_number
+    else => false
+  }
+
+  if other_numbers > 1 or (other_numbers == 1 and not ends_in_two_numbers) {
+    expect troubles(text) == [(1, :two_weights)]
+  } else if note == [:two] {
+    // This is the limit that README.md gives: "Wing 410 2" is just like "Panel 2 340".
+    expect described(text) == ["{mark}/Untitled/Wing{spaced(name)} 410/2/"]
+  } else {
+    expect described(text) == [meant]
+  }
+}
+
 test "every line is accounted for" (endings: List<Text>) {
   lines = endings.map(ending => "D1 {ending.replace("\n", " ")}")
   listing = read_waxes(Sheet { text: lines.join("\n") })
