@@ -39,6 +39,10 @@ nothing but their notes. When a section is recast, add its casting and undo the 
   that doesn't repeat the heading. With no heading above it, `Fox, Head, 300` names a sculpture.
 - **A line with a mark and a name belongs to the heading above it,** even after a line that named
   another sculpture. One that lacks either, or leaves a column blank, goes with the line before it.
+- **A wax line with no columns and no unit may have only one number after its mark.** So
+  `H4 Left wing 410 thin in 2 places` is refused until you write `410 g`. The one exception is a line
+  whose only two such numbers stand side by side at its end. `A1 Panel 2 340` is Panel 2, at 340 g,
+  and so `A2 Body 500 3` is Body 500, at 3 g.
 - **On the bench,** any one-word mark that the wax list has is accepted, in either case, and so are
   two, as in `LFL+BASE`. If a mark spells a unit, keep the `#` in `#3 LB 600`, as `3 LB` is a weight.
 

@@ -2,7 +2,7 @@
 // may leave out all but the weight and something to call it by.
 import ../rules/pour { Wax }
 import ../rules/sculptures { is_same_name }
-import ../rules/weight { is_weight, is_weight_with_unit, read_weight }
+import ../rules/weight { is_number, is_weight, is_weight_with_unit, read_weight }
 import ./cells { Line, as_mark, is_one_word, join_filled, looks_like_mark, split_line }
 import ./sheet { Context, Listing, Sheet, Trouble }
 
@@ -35,21 +35,27 @@ fn read_wax(text: Str, context: Context, earlier: [Wax]) -> Wax fails Trouble {
   Wax { mark, sculpture, section, weight, note: line.rest(weight_at + 1) }
 }
 
-// It's the number that has a unit, or else the last one, since a name may end in one: "Panel 2
-// 340".
+// It's the number that has a unit, or else the last one, unless another could have been meant.
 fn find_weight(line: Line) -> Size fails Trouble {
   with_units = line.cells.count(cell => is_weight_with_unit(cell))
   if with_units > 1 { fail Trouble.two_weights }
   if line.cells.find_where(cell => is_weight_with_unit(cell)) is some(at) { return at }
 
   last = line.cells.find_last_where(cell => is_weight(cell)) else fail Trouble.no_weight
-
-  // A number in the first column is a mark.
-  if line.has_columns and line.cells[1..].count(cell => is_weight(cell)) > 1 {
-    fail Trouble.two_weights
-  }
-
+  if has_rival_numbers(line) { fail Trouble.two_weights }
   last
+}
+
+const around_numbers = ascii_set("()[]~,.")
+
+// A number in the first cell is a mark. With no columns, a name may end in one too: "Panel 2 340".
+fn has_rival_numbers(line: Line) -> Bool {
+  after_mark = line.cells[1..]
+  if line.has_columns { return after_mark.count(cell => is_weight(cell)) > 1 }
+
+  are_numbers = after_mark.map(word => is_number(word.trim_chars(around_numbers)))
+  allowed = if are_numbers is [.., true, true] { 2 } else { 1 }
+  are_numbers.count(it => it) > allowed
 }
 
 fn find_mark(names: [Text], has_columns: Bool, heading: Text?) -> Size? {

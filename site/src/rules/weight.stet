@@ -44,6 +44,11 @@ pub fn is_weight_with_unit(text: Str) -> Bool {
   is_weight(text) and not split_number(text).1.is_empty()
 }
 
+pub fn is_number(text: Str) -> Bool {
+  (digits, rest) = split_number(text)
+  rest.is_empty() and read_number(digits, :g) is not none
+}
+
 fn read_ounces(text: Str) -> F64? {
   (digits, word) = split_number(text)
   if not word.is_empty() and Unit.spelled(word) != some(Unit.oz) { return none }
