@@ -27,6 +27,11 @@ test "a plain number before the weight is a mark, and one in a note is just that
   ]
 }
 
+test "a line that's just 1,500 is a weight, and not two CSV columns" {
+  expect read("1,500").pieces == [Casting { weight: 1_500_000 }]
+  expect read(each("1, 500", "1 500")).pieces == [Casting { mark: "1", weight: 500_000 }]
+}
+
 test "a word that isn't a wax's mark is still refused" {
   waxes = [Wax { mark: "LFL", sculpture: "Hare", section: "Foreleg", weight: 60_000 }]
   text = each("#1 RFL 600", "#1 Foreleg 600", "#1 LFL+RFL 600")

@@ -124,3 +124,12 @@ test "a number in a note holds up its line until the weight has a unit" {
   expect tab.texts(css("#entry-1 .bench-number")) == ["2"]
   expect tab.is_visible("No fresh wax is needed so far.")
 }
+
+test "an unmarked casting in a CSV list keeps its weight" {
+  set_time_limit(120s)
+  tab = enter_lists("Hare:\nA1 Head 50\nA2 Body 80", "mark,weight\nA1,500\n{each(",800", ",800,")}")
+  expect tab.texts(css("#bench-side td")) == ["1", "A1", "500 g", "", "2", "", "800 g", ""]
+  tab.click("Match these lists")
+  expect tab.texts(css("#entry-1.proposed .tag")) == ["A2", "none"]
+  expect tab.texts(css("#entry-1 .bench-number")) == ["2"]
+}
