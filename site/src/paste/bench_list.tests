@@ -27,6 +27,17 @@ test "a plain number before the weight is a mark, and one in a note is just that
   ]
 }
 
+type Grams = Int where 1 <= it <= 20_000
+
+test "a row keeps its weight, whichever of its other columns are blank" (grams: Grams) {
+  separator = each(",", ", ", " ,", ";", "\t")
+  (start, number) = each<(Text, Int?)>(("", none), (separator, none), ("#7{separator}", some(7)))
+  (mark, unit) = (each("", "A1"), each("", " g"))
+  (end, note) = each(("", ""), (separator, ""), ("{separator}rough", "rough"))
+  expect read("{start}{mark}{separator}{grams}{unit}{end}").pieces
+    == [Casting { number, mark, weight: grams * 1000, note }]
+}
+
 test "a line that's just 1,500 is a weight, and not two CSV columns" {
   expect read("1,500").pieces == [Casting { weight: 1_500_000 }]
   expect read(each("1, 500", "1 500")).pieces == [Casting { mark: "1", weight: 500_000 }]
