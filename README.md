@@ -45,6 +45,8 @@ nothing but their notes. When a section is recast, add its casting and undo the 
   and so `A2 Body 500 3` is Body 500, at 3 g.
 - **On the bench,** any one-word mark that the wax list has is accepted, in either case, and so are
   two, as in `LFL+BASE`. If a mark spells a unit, keep the `#` in `#3 LB 600`, as `3 LB` is a weight.
+- **A weight never begins with a comma,** so `,800` is an unmarked casting of 800 g. But a line
+  that's just `1,500` is 1,500 g. For mark 1 at 500 g, put in a space: `1, 500` or `1 500`.
 
 ## How it decides
 

@@ -61,8 +61,11 @@ fn split_number(text: Str) -> (Str, Str) {
   (text.trim().trim_suffix(rest), rest.trim())
 }
 
-// A comma groups thousands in "1,250 g". In "1,25 g" and "1,250 kg" it's a decimal comma.
+// A comma groups thousands in "1,250 g". In "1,25 g" and "1,250 kg" it's a decimal comma. In ",800"
+// it's neither, but the end of a blank column.
 fn read_number(digits: Str, unit: Unit) -> F64? {
+  if digits.starts_with(",") { return none }
+
   groups = digits.cut('.').0.split(',').list()
   is_grouped = unit != :kg
     and 1 <= groups[0].size <= 3
