@@ -64,7 +64,8 @@ pub view CastingPreview(job: Job) {
 
   live columns = [
     column("number", "No.", width: 64),
-    column("mark", "Mark", width: 88),
+    // After a column of numbers, the table takes 60 of these pixels for padding.
+    column("mark", "Mark", width: 144),
     column("weight", "Weight", width: 112),
     column("note", "Note"),
   ]
