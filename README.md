@@ -28,17 +28,19 @@ It opens on a sample pour. For your own:
 Spreadsheet rows work too, with their columns in that order. A `?` is one character that can't be
 read. **Edit lists** adds or corrects lines, and keeps each match whose pieces have changed in
 nothing but their notes. When a section is recast, add its casting and undo the short pour's match.
+A saved pour's lists are only read again when you match them in **Edit lists**.
 
 ### Writing a line
 
 - **Some marks need columns on the wax list.** One that has a digit, or is one or two capitals, can
   do without, as in `D2 Left hand 38` or `LH Left hand 38`. Any other, such as `LFL`, `BASE` or `lh`,
   needs a column of its own, or it's read as part of the name. Write `LFL, Left foreleg, 60` under
-  `Hare:`, or `LFL, Hare, Left foreleg, 60` anywhere. Tabs, `;` and `|` make columns too.
+  `Hare:`, or `LFL, Hare, Left foreleg, 60` with no heading. Tabs, `;` and `|` make columns too.
 - **Under a heading,** two columns before the weight are mark and section if the first is one word
   that doesn't repeat the heading. With no heading above it, `Fox, Head, 300` names a sculpture.
 - **A line with a mark and a name belongs to the heading above it,** even after a line that named
-  another sculpture. One that lacks either, or leaves a column blank, goes with the line before it.
+  another sculpture. Any other line that names no sculpture, or leaves that column blank, goes with
+  the line before it.
 - **A wax line with no columns and no unit may have only one number after its mark.** So
   `H4 Left wing 410 thin in 2 places` is refused until you write `410 g`. The one exception is a line
   whose only two such numbers stand side by side at its end. `A1 Panel 2 340` is Panel 2, at 340 g,
@@ -75,7 +77,8 @@ nothing but their notes. When a section is recast, add its casting and undo the 
 | Equally plausible candidates wait for her. | In each round, a candidate only loses a piece if a winner clearly beats it, so order never breaks a tie. One that's within the tolerance and clearly beats all its rivals does win. | Finding and scoring the candidates, and so that two hands come out as a tie. |
 | A revised multiple never disturbs a confirmed match. | Whatever the multiple, no proposal or tie uses a confirmed piece, and a part keeps her verdict. Confirming or ruling out leaves the earlier matches as they were. | Working out the multiple. Keeping matches when the lists are edited. |
 | Undoing a match frees only its own pieces. | Its casting and waxes become free, no others do, and every other match stays. | That each button undoes its own match. |
-| Nobody is told to weld too soon. | A sculpture is ready exactly when each of its waxes is in a match that she confirmed as sound. | The drawings, and the order for the wax room. |
+| Nobody is told to weld too soon. | A sculpture is ready exactly when each of its waxes is in a match that she confirmed as sound. | That a section listed by mark and name under a heading is one of that sculpture's waxes. The drawings, and the order for the wax room. |
+| No two choices for one casting read alike when they belong to different sculptures. | Nothing. | The waxes' names, and that the buttons show them. |
 
 ## The code
 
