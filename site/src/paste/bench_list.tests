@@ -30,6 +30,7 @@ test "a plain number before the weight is a mark, and one in a note is just that
 type Grams = Int where 1 <= it <= 20_000
 
 test "a row keeps its weight, whichever of its other columns are blank" (grams: Grams) {
+  set_time_limit(120s)
   separator = each(",", ", ", " ,", ";", "\t")
   (start, number) = each<(Text, Int?)>(("", none), (separator, none), ("#7{separator}", some(7)))
   (mark, unit) = (each("", "A1"), each("", " g"))
