@@ -38,6 +38,11 @@ A saved pour's lists are only read again when you match them in **Edit lists**.
   `Hare:`, or `LFL, Hare, Left foreleg, 60` with no heading. Tabs, `;` and `|` make columns too.
 - **Under a heading,** two columns before the weight are mark and section if the first is one word
   that doesn't repeat the heading. With no heading above it, `Fox, Head, 300` names a sculpture.
+  If the second is blank, a word that's written like a name is the section, as in `Head, , 100`.
+- **With three columns before the weight,** any one or two may be blank. They're mark, sculpture and
+  section, unless the first is written like a name and a later one is plainly a mark, as in
+  `Dancer, D5, Left hand`. So write `BASE, R2, Rock`, since `Base, R2, Rock` is mark R2. A sculpture
+  that was named above may also come before a blank mark.
 - **A line with a mark and a name belongs to the heading above it,** even after a line that named
   another sculpture. Any other line that names no sculpture, or leaves that column blank, goes with
   the line before it.

@@ -1,5 +1,6 @@
 // Reads the wax room's list. A line has a mark, a sculpture, a section, a weight and a note, and
 // may leave out all but the weight and something to call it by.
+import unicode
 import ../rules/pour { Wax }
 import ../rules/sculptures { is_same_name }
 import ../rules/weight { is_number, is_weight, is_weight_with_unit, read_weight }
@@ -14,16 +15,20 @@ fn read_wax(text: Str, context: Context, earlier: [Wax]) -> Wax fails Trouble {
   weight = read_weight(line.cells[weight_at], context.unit) else fail Trouble.no_weight
 
   var names: List<Text> = copy line.cells[..weight_at]
-  mark_at = find_mark(names, line.has_columns, context.heading)
+  mark_at = find_mark(names, line.has_columns, context.heading, earlier)
   mark = if mark_at is some(at) { as_mark(names.remove(at)) } else { "" }
+
+  // A sculpture keeps its column when the section's is blank.
+  names_sculpture = line.has_columns
+    and (names.count(name => not name.is_empty()) > 1 or (names is [first, ""] and first != ""))
   names.retain(name => not name.is_empty())
   if mark.is_empty() and names.is_empty() { fail Trouble.no_name }
 
   // Such a line belongs to its heading, even if the line before it named another sculpture.
-  is_mark_and_name = not mark.is_empty()
-    and if line.has_columns { weight_at == 2 } else { weight_at >= 2 }
+  is_mark_and_name =
+    not mark.is_empty() and not names.is_empty() and (weight_at == 2 or not line.has_columns)
 
-  sculpture: Text = if line.has_columns and names.size > 1 {
+  sculpture: Text = if names_sculpture {
     names.remove(0)
   } else if context.heading is some(heading) and (context.is_heading_new or is_mark_and_name) {
     heading
@@ -31,8 +36,13 @@ fn read_wax(text: Str, context: Context, earlier: [Wax]) -> Wax fails Trouble {
     earlier.last()?.sculpture else "Untitled"
   }
 
-  section = if names.is_empty() { "Section {mark}" } else { join_filled(names, " ") }
+  section = name_section(names, mark, sculpture)
   Wax { mark, sculpture, section, weight, note: line.rest(weight_at + 1) }
+}
+
+fn name_section(names: [Text], mark: Str, sculpture: Str) -> Text {
+  if not names.is_empty() { return join_filled(names, " ") }
+  if mark.is_empty() { sculpture } else { "Section {mark}" }
 }
 
 // It's the number that has a unit, or else the last one, unless another could have been meant.
@@ -58,16 +68,30 @@ fn has_rival_numbers(line: Line) -> Bool {
   are_numbers.count(it => it) > allowed
 }
 
-fn find_mark(names: [Text], has_columns: Bool, heading: Text?) -> Size? {
+fn find_mark(names: [Text], has_columns: Bool, heading: Text?, earlier: [Wax]) -> Size? {
   likely = names.find_where(name => looks_like_mark(name))
   if not has_columns {
     return if likely == some(0) { likely } else { none }
   }
 
   // A heading has named the sculpture, so in "LFL, Left foreleg" any other word is a mark.
-  if heading is some(sculpture) and names is [first, section] and not section.is_empty() {
-    if is_one_word(first) and not is_same_name(first, sculpture) { return 0 }
+  if heading is some(sculpture) and names is [first, section] {
+    is_lone_name = section.is_empty() and looks_like_name(first)
+    if is_one_word(first) and not is_lone_name and not is_same_name(first, sculpture) { return 0 }
   }
 
-  if names.size >= 3 { likely else 0 } else { likely }
+  if names.size < 3 { return likely }
+
+  // The mark comes first, unless the row is plainly like "Dancer, D5, Left hand".
+  at = likely else 0
+  if at == 0 or not looks_like_name(names[0]) { return 0 }
+  is_plain = not names[at].is_empty()
+    or heading == some(names[0])
+    or earlier.any(wax => wax.sculpture == names[0])
+  if is_plain { at } else { 0 }
+}
+
+// "Dancer" and "Grey Heron" are written like names. "LFL" and "lh" aren't.
+fn looks_like_name(cell: Str) -> Bool {
+  not is_one_word(cell) or (cell != unicode.upper(cell) and cell != unicode.lower(cell))
 }

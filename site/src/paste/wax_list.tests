@@ -123,3 +123,169 @@ test "every line is accounted for" (endings: List<Text>) {
   listing = read_waxes(Sheet { text: lines.join("\n") })
   expect listing.pieces.size + listing.headings.size + listing.problems.size == lines.size
 }
+
+test "a blank column doesn't move a wax to another sculpture" {
+  text = "F1, Fox, Head, 9\nD2, Dancer, , 38\nLFL, , Leg, 60\nRFL, Hare, , 61\n, Urn, , 70"
+  expect described(text) == [
+    "F1/Fox/Head/9/",
+    "D2/Dancer/Section D2/38/",
+    "LFL/Dancer/Leg/60/",
+    "RFL/Hare/Section RFL/61/",
+    "/Urn/Urn/70/",
+  ]
+}
+
+test "a row only has its sculpture first if that's written like a name, or was named above" {
+  expect described("LFL, Hare, P2, 60\nBASE, R2, Rock, 400")
+    == ["LFL/Hare/P2/60/", "BASE/R2/Rock/400/"]
+  expect described("Hare, A1, Head, 90\nGrey Heron, Neck, H2, 165\nHare, , Ear, 20")
+    == ["A1/Hare/Head/90/", "H2/Grey Heron/Neck/165/", "/Hare/Ear/20/"]
+  expect described("A1, Urn, Lid, 9\nURN, Hebe, , 50")
+    == ["A1/Urn/Lid/9/", "URN/Hebe/Section URN/50/"]
+}
+
+const separators: List<Text> = [",", ", ", "\t", ";", "; ", "|", " | "]
+const marks: List<Text> = ["D2", "7", "h-3", "H 3", "LH", "lh", "LFL", "BASE", "Base"]
+const titles: List<Text> = ["Hare", "Grey Heron", "Hare 1/8", "R2", "Éva", "Mother, seated"]
+const sections: List<Text> = ["Head", "Left hand", "P2", "LH", "2nd leg"]
+const notes: List<Text> = ["patched", "thin in 2 places"]
+
+type Grams = Int where 1 <= it <= 20_000
+type Scale = bare | grams | tenths | kilograms
+
+// Each u8 picks a cell from one of the lists above, and none leaves it blank.
+data Row {
+  mark: u8?,
+  sculpture: u8?,
+  section: u8?,
+  grams: Grams = 340,
+  scale: Scale = :bare,
+  note: u8? = none,
+  has_note_column: Bool = false,
+}
+
+// A short row has no column for its sculpture, so it needs a heading somewhere above it.
+type DrawnLine = full(Row) | short(Row) | heading(u8) | blank
+type DrawnLines = List<DrawnLine> where it.size <= 8
+
+fn pick(cells: [Text], drawn: u8?) -> Text { cells[Int(drawn else return "") % cells.size] }
+
+fn all_picks(cells: [Text]) -> List<u8?> {
+  List.filled_by(cells.size + 1, at => if at < cells.size { u8.of(at) } else { none })
+}
+
+fn Row.weight(self) -> (Text, Int) {
+  match @scale {
+    :bare => ("{@grams}", @grams * 1000)
+    :grams => ("{@grams} g", @grams * 1000)
+    :tenths => ("{@grams}.5", @grams * 1000 + 500)
+    :kilograms => ("{@grams / 1000}.{(@grams % 1000).zero_pad(3)}kg", @grams * 1000)
+  }
+}
+
+// The text of a list, and what README.md says that it means.
+data Written {
+  separator: Text,
+  lines: List<Text> = [],
+  waxes: List<Wax> = [],
+  nameless_lines: List<Int> = [],
+  heading: Text? = none,
+  sculpture_above: Text = "Untitled",
+}
+
+fn Written.add_line(edit self, cells: [Text]) {
+  quoted = cells.map(cell => if cell.contains(@separator) { "\"{cell}\"" } else { "{cell}" })
+  @lines.push(quoted.join(@separator))
+}
+
+fn Written.add_heading(edit self, name: Text) {
+  @lines.push("{name}:")
+  @heading = name
+  @sculpture_above = name
+}
+
+fn Written.add_row(edit self, row: Row, is_short: Bool) {
+  var mark = pick(marks, row.mark), section = pick(sections, row.section)
+  var sculpture: Text = if is_short { "" } else { pick(titles, row.sculpture) }
+  (reading, weight) = row.weight()
+  note = pick(notes, row.note)
+
+  var cells: List<Text> = [mark, sculpture, section, reading]
+  if is_short { _ = cells.remove(1) }
+  if row.has_note_column or note != "" { cells.push(note) }
+  @add_line(cells)
+
+  if mark == "" and sculpture == "" and section == "" {
+    @nameless_lines.push(@lines.size)
+    return
+  }
+
+  // These are the limits that README.md gives for a mark that's written like a name.
+  if mark == "Base" {
+    if is_short {
+      if section == "" { (mark, section) = ("", "Base") }
+    } else if @displaces_base(sculpture) {
+      (mark, sculpture) = (sculpture, "Base")
+    } else if sculpture != "" and @displaces_base(section) {
+      (mark, sculpture, section) = (section, "Base", sculpture)
+    }
+  }
+
+  if sculpture != "" { @sculpture_above = sculpture }
+  if is_short and mark != "" and section != "" and @heading is some(heading) {
+    @sculpture_above = heading
+  }
+
+  name: Text = if section != "" {
+    section
+  } else if mark != "" {
+    "Section {mark}"
+  } else {
+    sculpture
+  }
+
+  @waxes.push(Wax { mark, sculpture: @sculpture_above, section: name, weight, note })
+}
+
+fn Written.displaces_base(self, cell: Str) -> Bool {
+  cell is "R2" | "P2" | "LH" or (cell == "" and @waxes.any(wax => wax.sculpture == "Base"))
+}
+
+test "rows come back as the same waxes, with any separator and any blank columns" (
+  lines: DrawnLines,
+) {
+  set_time_limit(120s)
+  var written = Written { separator: separators[each(0..separators.size)] }
+  for line in lines {
+    match line {
+      :full(row) => written.add_row(row, false)
+      :short(row) => written.add_row(row, written.heading is not none)
+      :heading(drawn) => written.add_heading(pick(titles, drawn))
+      :blank => written.add_line(["", "", "", ""])
+    }
+  }
+
+  written.expect_to_read_back()
+}
+
+test "so does each mix of mark, sculpture and section, after another sculpture's row" {
+  set_time_limit(120s)
+  separator = separators[each(0..separators.size)]
+  mark = all_picks(marks)[each(0..=marks.size)]
+  for sculpture in all_picks(titles) {
+    for section in all_picks(sections) {
+      var written = Written { separator }
+      written.add_heading("Urn")
+      written.add_row(Row { mark: 0, sculpture: 0, section: 0 }, false)
+      for is_short in [false, true] { written.add_row(Row { mark, sculpture, section }, is_short) }
+      written.expect_to_read_back()
+    }
+  }
+}
+
+fn Written.expect_to_read_back(self) {
+  listing = read_waxes(Sheet { text: @lines.join("\n") })
+  expect listing.pieces == @waxes
+  expect listing.problems.map(it => (it.line_number, it.trouble))
+    == @nameless_lines.map(number => (number, Trouble.no_name))
+}
