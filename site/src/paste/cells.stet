@@ -11,7 +11,11 @@ pub fn split_line(text: Str) -> Line {
   separator = separators.first_where(it => text.has(it))
   if separator is some(it) { return Line { cells: split_at(text, it), has_columns: true } }
 
-  columns = split_at_commas(text)
+  var columns = split_at_commas(text)
+  if columns.size > 1 and not columns[1..].any(cell => is_weight(cell)) and is_plain_csv(text) {
+    columns = split_at(text, ',')
+  }
+
   if columns.size > 1 and columns.any(cell => is_weight(cell)) {
     return Line { cells: split_off_mark(columns[0]) + columns[1..], has_columns: true }
   }
@@ -37,6 +41,15 @@ fn split_at_commas(text: Str) -> List<Text> {
   })
 
   split_at(words.join(" ").replace(`, "`, `,"`), ',').map(cell => cell.replace(hidden, ","))
+}
+
+// A spreadsheet puts no space after a comma, so "A1,Hare,Panel 2,340" has four columns. A line that
+// begins like "A1 Head,neck" or "1,250 g" was typed.
+fn is_plain_csv(text: Str) -> Bool {
+  (first, some(rest)) = text.cut(',') else return false
+  not rest.starts_with(" ")
+    and (is_one_word(first) or looks_like_mark(first))
+    and not is_weight(text.trim().cut(' ').0.trim_suffix(","))
 }
 
 // People leave out the comma after a mark, as in "D1 Head, 212 g".

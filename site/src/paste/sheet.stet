@@ -1,7 +1,8 @@
 // What the two lists have in common. Each line that isn't blank ends up as a piece, a heading or a
 // problem, so no piece is dropped unseen.
 import unicode
-import ../rules/weight { Unit }
+import ../rules/weight { Unit, is_weight, is_weight_with_unit }
+import ./cells { split_line }
 
 // A list as it was pasted. `unit` is for the weights that don't give their own.
 pub data Sheet { text: Text = "", unit: Unit = :g }
@@ -37,7 +38,7 @@ pub fn Sheet.read<T: Owned>(
     words = lower.split_in(word_breaks).filter(word => not word.is_empty())
     if words.is_empty() { continue }
 
-    if line.trim_chars(ascii_set(" \t,;")).strip_suffix(":") is some(heading) {
+    if as_heading(line) is some(heading) {
       context.heading = unicode.trim(heading)
       context.is_heading_new = true
     } else if is_column_titles(words) {
@@ -57,6 +58,18 @@ pub fn Sheet.read<T: Owned>(
   }
 
   listing
+}
+
+// A heading ends in a colon, but so may the note that follows a piece's weight.
+fn as_heading(text: Str) -> Str? {
+  heading = try text.trim_chars(ascii_set(" \t,;|")).strip_suffix(":")
+  line = split_line(text)
+  for at, cell in line.cells {
+    is_plain_weight = is_weight_with_unit(cell) or (line.has_columns and is_weight(cell))
+    if at >= 2 and is_plain_weight and not line.rest(at + 1).is_empty() { return none }
+  }
+
+  heading
 }
 
 fn is_column_titles(words: [Str]) -> Bool {

@@ -144,11 +144,29 @@ test "a row only has its sculpture first if that's written like a name, or was n
     == ["A1/Urn/Lid/9/", "URN/Hebe/Section URN/50/"]
 }
 
+test "in a CSV row, a number that ends a name isn't the weight's thousands" {
+  expect described("A1,Hare,Panel 2,340") == ["A1/Hare/Panel 2/340/"]
+  expect described("A1,Hare,Head,100,was 1,250") == ["A1/Hare/Head/100/was 1,250"]
+  expect described("A1 Head 1,250 g") == ["A1/Untitled/Head/1250/"]
+  expect described("A1 Head,neck 1,250 g") == ["A1/Untitled/Head,neck/1250/"]
+}
+
+test "a row whose note ends in a colon isn't a heading" {
+  expect described("A1, Hare, Head, 100, to do:") == ["A1/Hare/Head/100/to do:"]
+  expect described("A1 Head 100 g to do:") == ["A1/Untitled/Head/100/to do"]
+  heading = each("Hare 2 of 8", "Grey Heron 2 of 8", "Hare, 1984, bronze")
+  expect described("{heading}:\nA1 Head 100") == ["A1/{heading}/Head/100/"]
+}
+
 const separators: List<Text> = [",", ", ", "\t", ";", "; ", "|", " | "]
 const marks: List<Text> = ["D2", "7", "h-3", "H 3", "LH", "lh", "LFL", "BASE", "Base"]
-const titles: List<Text> = ["Hare", "Grey Heron", "Hare 1/8", "R2", "Éva", "Mother, seated"]
-const sections: List<Text> = ["Head", "Left hand", "P2", "LH", "2nd leg"]
-const notes: List<Text> = ["patched", "thin in 2 places"]
+
+const titles: List<Text> = [
+  "Hare", "Grey Heron", "Hare 1/8", "Opus 7", "R2", "Éva", "Mother, seated",
+]
+
+const sections: List<Text> = ["Head", "Left hand", "Panel 2", "P2", "LH", "2nd leg"]
+const notes: List<Text> = ["patched", "thin in 2 places", "to do:"]
 
 type Grams = Int where 1 <= it <= 20_000
 type Scale = bare | grams | tenths | kilograms
@@ -165,7 +183,7 @@ data Row {
 }
 
 // A short row has no column for its sculpture, so it needs a heading somewhere above it.
-type DrawnLine = full(Row) | short(Row) | heading(u8) | blank
+type DrawnLine = full(Row) | short(Row) | heading(u8, Bool) | blank
 type DrawnLines = List<DrawnLine> where it.size <= 8
 
 fn pick(cells: [Text], drawn: u8?) -> Text { cells[Int(drawn else return "") % cells.size] }
@@ -198,8 +216,9 @@ fn Written.add_line(edit self, cells: [Text]) {
   @lines.push(quoted.join(@separator))
 }
 
-fn Written.add_heading(edit self, name: Text) {
-  @lines.push("{name}:")
+// A spreadsheet pads a heading with blank columns.
+fn Written.add_heading(edit self, name: Text, is_padded: Bool) {
+  @lines.push("{name}:{@separator.repeat(if is_padded { 3 } else { 0 })}")
   @heading = name
   @sculpture_above = name
 }
@@ -260,7 +279,7 @@ test "rows come back as the same waxes, with any separator and any blank columns
     match line {
       :full(row) => written.add_row(row, false)
       :short(row) => written.add_row(row, written.heading is not none)
-      :heading(drawn) => written.add_heading(pick(titles, drawn))
+      :heading(drawn, is_padded) => written.add_heading(pick(titles, drawn), is_padded)
       :blank => written.add_line(["", "", "", ""])
     }
   }
@@ -275,7 +294,7 @@ test "so does each mix of mark, sculpture and section, after another sculpture's
   for sculpture in all_picks(titles) {
     for section in all_picks(sections) {
       var written = Written { separator }
-      written.add_heading("Urn")
+      written.add_heading("Urn", true)
       written.add_row(Row { mark: 0, sculpture: 0, section: 0 }, false)
       for is_short in [false, true] { written.add_row(Row { mark, sculpture, section }, is_short) }
       written.expect_to_read_back()
