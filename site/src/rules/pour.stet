@@ -83,7 +83,11 @@ pub fn Pour.free_castings(self) -> List<Int> {
   positions(@castings.size).filter(casting => @is_casting_free(casting))
 }
 
-pub fn positions(count: Size) -> List<Int> { List.filled_by(count, at => Int(at)) }
+pub fn positions(count: Size) -> List<Int> {
+  claim every at in 0..count { result.count(it => it == at) == 1 }
+
+  List.filled_by(count, at => Int(at))
+}
 
 pub fn Pour.wax_weight(self, pairing: Pairing) -> Int {
   pairing.waxes().sum(wax => Int(@waxes[wax].weight))

@@ -1,7 +1,7 @@
 // Works out which sculptures are ready to weld, and which need a fresh wax.
 import unicode
 import ./gauge { Gauge }
-import ./pour { Pour, positions }
+import ./pour { Pour, Wax, positions }
 import ./proposals { Proposals }
 
 pub table Standing | label: Str {
@@ -35,27 +35,79 @@ pub fn Sculpture.gates_to_cut(self, pour: Pour) -> List<Int> {
 
 // They're in the order that the wax list first names them.
 pub fn sculptures(pour: Pour, gauge: Gauge, proposals: Proposals) -> List<Sculpture> {
+  // Each wax has exactly one sculpture of its name. It's a part of that once, and of no other.
+  claim every wax in pour.waxes {
+    result.count(it => is_same_name(it.name, wax.sculpture)) == 1
+  }
+
+  claim every found in result {
+    every at, wax in pour.waxes {
+      found.parts.count(part => part.wax == at) == Int(is_same_name(found.name, wax.sculpture))
+    }
+  }
+
+  // Nothing is drawn that isn't on the wax list.
+  claim every found in result {
+    not found.parts.is_empty() and found.parts.all(part => 0 <= part.wax < pour.waxes.size)
+  }
+
+  claim every found in result { (found.readiness == :ready) == is_complete(found.name, pour) }
+
+  // The wax room is asked for just the short pours, and the waxes that nothing is offered for.
+  claim every found in result {
+    every part in found.parts { part.needs_fresh_wax() == is_lost(part.wax, pour, proposals) }
+  }
+
+  claim every found in result {
+    (found.readiness == :needs_wax) == found.parts.any(part => part.needs_fresh_wax())
+  }
+
+  sculpture_names(pour.waxes).map(name => sculpture(name, pour, gauge, proposals))
+}
+
+fn sculpture_names(waxes: [Wax]) -> List<Text> {
+  claim every wax in waxes { result.count(name => is_same_name(name, wax.sculpture)) == 1 }
+  claim every name in result { waxes.any(wax => wax.sculpture == name) }
+
   var names = List<Text>()
-  for wax in pour.waxes {
+  for next, wax in waxes {
+    invariant every at, other in waxes {
+      Int(at < next) <= names.count(name => is_same_name(name, other.sculpture)) <= 1
+    }
+
     if not names.any(name => is_same_name(name, wax.sculpture)) { names.push(wax.sculpture) }
   }
 
-  names.map(name => sculpture(name, pour, gauge, proposals))
+  names
 }
 
 pub fn is_same_name(one: Str, other: Str) -> Bool {
   unicode.name_key(one) == unicode.name_key(other)
 }
 
-fn sculpture(name: Str, pour: Pour, gauge: Gauge, proposals: Proposals) -> Sculpture {
-  // The welder is called just when she has passed a casting for every one of its waxes.
-  spec is_complete = every at, wax in pour.waxes {
+// The welder is called just when she has passed a casting for every one of its waxes.
+spec fn is_complete(name: Str, pour: Pour) -> Bool {
+  every at, wax in pour.waxes {
     if is_same_name(name, wax.sculpture) {
       pour.matches.any(made => made.pairing.has_wax(at) and made.verdict == :sound)
     }
   }
+}
 
-  claim (result.readiness == :ready) == is_complete
+spec fn is_lost(wax: Int, pour: Pour, proposals: Proposals) -> Bool {
+  if pour.is_wax_free(wax) {
+    not proposals.clear.any(offer => offer.pairing.has_wax(wax))
+      and not proposals.tied.any(offer => offer.pairing.has_wax(wax))
+  } else {
+    pour.matches.any(made => made.pairing.has_wax(wax) and made.verdict == :short)
+  }
+}
+
+fn sculpture(name: Str, pour: Pour, gauge: Gauge, proposals: Proposals) -> Sculpture {
+  claim (result.readiness == :ready) == is_complete(name, pour)
+  claim every at, wax in pour.waxes {
+    result.parts.count(part => part.wax == at) == Int(is_same_name(name, wax.sculpture))
+  }
 
   parts = positions(pour.waxes.size)
     .filter(wax => is_same_name(name, pour.waxes[wax].sculpture))
