@@ -7,7 +7,7 @@ import ./rules/pour { Pairing, Verdict }
 import ./rules/entries as entry_rules
 import ./rules/gauge { Multiple, Percent, learn }
 import ./rules/proposals { propose }
-import ./rules/routine { routine_pairings }
+import ./rules/routine { routine_pairings, with_sound_matches }
 import ./rules/sculptures as sculpture_rules
 import ./sample { sample_job }
 import ./wording { find_shared_marks }
@@ -60,9 +60,7 @@ pub fn reconsider(casting: Int) { change(it => it.pour.reconsider(casting)) }
 
 pub fn confirm_routine() {
   pairings = copy @routine_matches
-  change(it => {
-    for pairing in pairings { it.pour.confirm(pairing, :sound) }
-  })
+  change(it => it.pour = with_sound_matches(it.pour, pairings))
 }
 
 pub fn set_starting_multiple(multiple: Multiple) {

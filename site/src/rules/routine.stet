@@ -1,20 +1,65 @@
 // The proposals that are safe to confirm all at once.
 import ./gauge { Settings, learn }
-import ./pour { Pairing, Pour }
+import ./pour { Match, Pairing, Pour }
 import ./proposals { Proposals }
 
 // Those are the castings whose whole mark and weight both agree with one wax. The weight has to
 // agree by the multiple that they would teach too, or a loose first guess could pass a short pour.
 pub fn routine_pairings(pour: Pour, settings: Settings, proposals: Proposals) -> List<Pairing> {
+  // It never settles a tie.
+  claim every pairing in result { proposals.clear.any(offer => offer.pairing == pairing) }
+  claim every pairing in result {
+    every option in proposals.tied { not pairing.shares_piece(option.pairing) }
+  }
+
+  // No casting that it passes is light or heavy, either now or once they've all been confirmed.
+  claim every pairing in result { agrees(pairing, pour, settings) }
+  claim all_fit_afterward(result, pour, settings)
+
+  // It holds none back unless one of them would stop fitting.
+  spec all_agreeing =
+    proposals.clear.map(offer => offer.pairing).filter(it => agrees(it, pour, settings))
+  claim if all_fit_afterward(all_agreeing, pour, settings) { result == all_agreeing }
+
   now = learn(pour, settings)
-  agreeing = proposals.clear
+  var routine = proposals.clear
     .map(offer => offer.pairing)
     .filter(
       it => not it.is_joined() and pour.evidence(it) == :whole_mark and now.fit(pour, it) == :fits
     )
 
-  var trial = copy pour
-  for pairing in agreeing { trial.confirm(pairing, :sound) }
-  afterward = learn(trial, settings)
-  agreeing.filter(pairing => afterward.fit(pour, pairing) == :fits)
+  // Leaving one out changes what the rest teach, so they're tried again.
+  loop {
+    decreases routine.size
+
+    afterward = learn(with_sound_matches(pour, routine), settings)
+    fitting = routine.filter(pairing => afterward.fit(pour, pairing) == :fits)
+    if fitting.size == routine.size { return routine }
+    routine = fitting
+  }
+}
+
+spec fn agrees(pairing: Pairing, pour: Pour, settings: Settings) -> Bool {
+  pairing.second is none
+    and pour.evidence(pairing) == :whole_mark
+    and learn(pour, settings).fit(pour, pairing) == :fits
+}
+
+spec fn all_fit_afterward(pairings: [Pairing], pour: Pour, settings: Settings) -> Bool {
+  require pairings.size <= Size.max_items()
+
+  afterward = learn(with_sound_matches(pour, pairings), settings)
+  every pairing in pairings { afterward.fit(pour, pairing) == :fits }
+}
+
+pub fn with_sound_matches(pour: Pour, pairings: [Pairing]) -> Pour {
+  claim result.waxes == pour.waxes and result.castings == pour.castings
+  claim every made in pour.matches { result.matches.has(made) }
+  claim every made in result.matches {
+    pour.matches.has(made) or (pairings.has(made.pairing) and made.verdict == :sound)
+  }
+
+  var after = copy pour
+  for pairing in pairings { after.confirm(pairing, :sound) }
+  after
 }
