@@ -1,22 +1,64 @@
 // Carries her decisions over to lists that have been corrected, reordered or added to.
-import ./pour { Casting, Pairing, Pour, Wax, positions }
+import ./pour { Casting, Match, Pairing, Pour, Wax, positions }
+
+part proofs/relist
 
 // A match survives if each of its pieces is still listed, with no change but to its note.
 pub fn relist(before: Pour, waxes: [Wax], castings: [Casting]) -> Pour {
   claim result.waxes == waxes and result.castings == castings
 
-  moves = Moves {
-    waxes: follow(before.waxes, waxes, (a, b) => Wax { ..a, note: b.note } == b),
-    castings: follow(before.castings, castings, (a, b) => Casting { ..a, note: b.note } == b),
+  // Of pieces that differ only in their notes, none loses its match unless one has been deleted.
+  claim every made in before.matches {
+    if is_still_listed(before, made.pairing, waxes, castings) {
+      result.matches.any(kept => is_same_match(before, made, result, kept))
+    }
   }
+
+  // An edit never makes a match that she didn't, or changes her verdict.
+  claim result.matches.size <= before.matches.size
+  claim every kept in result.matches {
+    before.matches.any(made => is_same_match(before, made, result, kept))
+  }
+
+  // If a list is only added to, or has one note changed, each match stays on its own lines.
+  claim if is_touched_up(before.waxes, waxes) and is_touched_up(before.castings, castings) {
+    every made in before.matches {
+      result.matches.has(Match { ..made, pairing: in_order(made.pairing) })
+    }
+  }
+
+  moves = Moves { waxes: follow(before.waxes, waxes), castings: follow(before.castings, castings) }
 
   var after = Pour(waxes, castings)
   for pairing in before.ruled_out { after.rule_out(moves.apply(pairing) else continue) }
-  for made in before.matches {
-    after.confirm(moves.apply(made.pairing) else continue, made.verdict)
+  for next, made in before.matches {
+    invariant after.waxes == waxes and after.castings == castings and after.matches.size <= next
+    invariant every kept in after.matches {
+      any at in 0..next { moves.carries(before.matches[at], kept) }
+    }
+
+    invariant every at in 0..next {
+      if moves.apply(before.matches[at].pairing) is some(pairing) {
+        after.matches.has(Match { pairing, verdict: before.matches[at].verdict })
+      }
+    }
+
+    pairing = moves.apply(made.pairing) else continue
+    prove after.can_confirm(pairing)
+    after.confirm(pairing, made.verdict)
   }
 
   after
+}
+
+trait Noted { without_note(self) -> Self }
+
+Wax is Noted {
+  fn without_note(self) -> Wax { Wax { ..self, note: "" } }
+}
+
+Casting is Noted {
+  fn without_note(self) -> Casting { Casting { ..self, note: "" } }
 }
 
 // Each piece's new position, or none if it has gone.
@@ -30,21 +72,124 @@ fn Moves.apply(self, pairing: Pairing) -> Pairing? {
 }
 
 // Exact copies are placed first, since a note may be all that tells two pieces apart.
-fn follow<T: Equal>(before: [T], after: [T], is_alike: fn(T, T) -> Bool) -> List<Int?> {
+fn follow<T: Noted + Equal + Owned>(before: [T], after: [T]) -> List<Int?> {
+  claim is_placement(result, before, after)
+  claim every at, place in result {
+    if remains(before, at, after) { place is not none }
+  }
+
+  claim if is_touched_up(before, after) {
+    every at, place in result { place == some(Int(at)) }
+  }
+
   var places: List<Int?> = List.filled(before.size, none)
   var free = positions(after.size)
-  for is_exact in [true, false] {
-    for at, piece in before {
-      if places[at] is not none { continue }
-      found = free.find_where(it => if is_exact {
-        after[it] == piece
-      } else {
-        is_alike(piece, after[it])
-      })
-
-      places[at] = free.remove(found else continue)
-    }
+  proof nothing_placed_yet(places, free, before, after)
+  place_pieces(edit places, edit free, before, after, true)
+  place_pieces(edit places, edit free, before, after, false)
+  prove every at, place in places {
+    if remains(before, at, after) { place is not none }
+  } by {
+    placed_at_most(places, before, after, at, before.size)
   }
 
   places
+}
+
+fn place_pieces<T: Noted + Equal + Owned>(
+  edit places: List<Int?>,
+  edit free: List<Int>,
+  before: [T],
+  after: [T],
+  is_exact: Bool,
+) {
+  proved require is_underway(places, free, before, after)
+  claim is_underway(places, free, before, after)
+  claim is_exact or every at, piece in before {
+    places[at] is not none or count_free(free, after, piece) == 0
+  }
+
+  for next, piece in before {
+    invariant is_underway(places, free, before, after)
+    invariant if is_touched_up(before, after) {
+      every at in 0..next {
+        places[at] is not none or (is_exact and is_renoted(before, after, before[at]))
+      }
+    }
+
+    invariant is_exact or every at in 0..next {
+      places[at] is not none or count_free(free, after, before[at]) == 0
+    }
+
+    if places[next] is not none or (is_exact and is_renoted(before, after, piece)) { continue }
+    bare = piece.without_note()
+    found = free.find_where(it => if is_exact {
+      after[it] == piece
+    } else {
+      after[it].without_note() == bare
+    })
+
+    if is_exact {
+      proof touching_up_keeps_copies(before, after, piece)
+    }
+
+    prove if is_touched_up(before, after) { found is some(at) and free[at] == next }
+    places[next] = free.remove(found else continue)
+  }
+}
+
+// If a piece has as many look-alikes as before but not as many exact copies, one of their notes has
+// been edited. So an exact copy may be its twin's line, and their order is the better guide.
+fn is_renoted<T: Noted + Equal>(before: [T], after: [T], piece: T) -> Bool {
+  bare = piece.without_note()
+  before.count(it => it == piece) != after.count(it => it == piece)
+    and before.count(it => it.without_note() == bare)
+      == after.count(it => it.without_note() == bare)
+}
+
+spec fn count_alike<T: Noted + Equal>(pieces: [T], piece: T) -> Int {
+  pieces.count(it => it.without_note() == piece.without_note())
+}
+
+spec fn remains<T: Noted + Equal>(before: [T], at: Int, after: [T]) -> Bool {
+  0 <= at < before.size and count_alike(after, before[at]) >= count_alike(before, before[at])
+}
+
+spec fn is_still_listed(before: Pour, pairing: Pairing, waxes: [Wax], castings: [Casting]) -> Bool {
+  remains(before.castings, pairing.casting, castings)
+    and remains(before.waxes, pairing.wax, waxes)
+    and remains(before.waxes, pairing.second else pairing.wax, waxes)
+}
+
+spec fn is_same_piece<T: Noted + Equal>(before: [T], from: Int, after: [T], to: Int) -> Bool {
+  0 <= from < before.size
+    and 0 <= to < after.size
+    and before[from].without_note() == after[to].without_note()
+}
+
+spec fn is_same_match(before: Pour, made: Match, after: Pour, kept: Match) -> Bool {
+  (was, now) = (made.pairing, kept.pairing)
+  (was_second, now_second) = (was.second else was.wax, now.second else now.wax)
+  is_in_order = is_same_piece(before.waxes, was.wax, after.waxes, now.wax)
+    and is_same_piece(before.waxes, was_second, after.waxes, now_second)
+  is_reversed = is_same_piece(before.waxes, was.wax, after.waxes, now_second)
+    and is_same_piece(before.waxes, was_second, after.waxes, now.wax)
+  kept.verdict == made.verdict
+    and is_same_piece(before.castings, was.casting, after.castings, now.casting)
+    and was.is_joined() == now.is_joined()
+    and (is_in_order or is_reversed)
+}
+
+spec fn is_touched_up<T: Noted + Equal>(before: [T], after: [T]) -> Bool {
+  is_added_to = before.size <= after.size and every at, piece in before { after[at] == piece }
+  is_added_to or any line in 0..before.size { has_one_new_note(before, after, line) }
+}
+
+spec fn has_one_new_note<T: Noted + Equal>(before: [T], after: [T], line: Int) -> Bool {
+  is_same_piece(before, line, after, line) and after == before.with_item_at(line, after[line])
+}
+
+spec fn in_order(pairing: Pairing) -> Pairing {
+  second = pairing.second else return pairing
+  Pairing { ..pairing, wax: min(pairing.wax, second), second: max(pairing.wax, second) }
 }

@@ -1,5 +1,4 @@
 import ./helpers { joined, pour_of, single }
-import ./pour { Match }
 
 test "decisions follow their pieces, and a changed line undoes only its own match" {
   var before =
@@ -26,4 +25,27 @@ test "a note can be changed, but a deleted casting's match doesn't pass to its t
   expect relist(before, before.waxes, [right]).matches.is_empty()
   expect relist(before, before.waxes, [right, Casting { ..left, note: "chased" }]).casting_of(0)
     == 1
+}
+
+test "a note on one of two identical castings doesn't swap their matches" {
+  var before = pour_of([("LH", 38), ("RH", 38)], [("", 361), ("", 361)])
+  before.confirm(single(0, 0), :sound)
+  before.confirm(single(1, 1), :short)
+
+  var castings = copy before.castings
+  castings[0].note = "left hand"
+  if each(false, true) { castings.push(Casting { weight: 900 }) }
+  after = relist(before, before.waxes, castings)
+  expect after.matches == before.matches
+  expect relist(after, before.waxes, before.castings) == before
+}
+
+test "when look-alikes are shuffled, each match follows its casting's note" (ranks: [u8; 5]) {
+  castings = positions(5).map(at => Casting { weight: 100, note: "leaf {at}" })
+  var before = Pour(pour_of([("", 10); 5], []).waxes, castings)
+  for at in 0..5 { before.confirm(single(at, at), :sound) }
+
+  order = positions(5).sorted_by(at => ranks[at])
+  after = relist(before, before.waxes, order.map(at => castings[at]))
+  for line, wax in order { expect after.casting_of(wax) == line }
 }
