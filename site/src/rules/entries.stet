@@ -4,6 +4,8 @@ import ./groups { Group, groups }
 import ./pour { Match, Pairing, Pour }
 import ./proposals { Proposals }
 
+part proofs/entries
+
 pub type Finding = confirmed(Match) | proposed(Pairing) | tied(List<Pairing>) | left_over
 
 pub data Entry { pieces: Group, finding: Finding }
@@ -18,12 +20,79 @@ pub fn entries(pour: Pour, proposals: Proposals) -> List<Entry> {
     result.sum(entry => entry.pieces.castings.count(it => it == casting)) == 1
   }
 
+  // An entry has just the pieces of its match or its tie, or else one piece that's in neither.
+  claim if proposals.are_for(pour) {
+    every entry in result { entry.is_faithful(pour, proposals) }
+  }
+
+  // Each match, proposal and option of a tie is shown as what it is.
+  claim if proposals.are_for(pour) { shows_all(result, pour, proposals) }
+
   offers = (proposals.clear + proposals.tied).map(offer => offer.pairing)
-  groups(pour, pour.matches.map(made => made.pairing) + offers)
-    .map(pieces => Entry { pieces, finding: finding_for(pieces, pour, proposals) })
+  links = pour.matches.map(made => made.pairing) + offers
+  grouped = groups(pour, links)
+  found = grouped.map(pieces => Entry { pieces, finding: finding_for(pieces, pour, proposals) })
+  prove are_links(links, pour, proposals)
+  prove if proposals.are_for(pour) {
+    every entry in found { entry.is_faithful(pour, proposals) }
+  } by {
+    prove links.all(it => pour.lists(it))
+    prove every entry in found { entry.is_faithful(pour, proposals) } by {
+      group_is_faithful(entry, links, pour, proposals)
+    }
+  }
+
+  prove if proposals.are_for(pour) { shows_all(found, pour, proposals) } by {
+    nothing_is_hidden(found, pour, proposals)
+  }
+
+  found
+}
+
+spec fn Entry.is_faithful(self, pour: Pour, proposals: Proposals) -> Bool {
+  match @finding {
+    :confirmed(made) => pour.matches.has(made) and are_pieces_of(@pieces, [made.pairing])
+    :proposed(pairing) =>
+      proposals.clear.any(it => it.pairing == pairing) and are_pieces_of(@pieces, [pairing])
+    :tied(options) => options.all(option => proposals.tied.any(it => it.pairing == option))
+      and are_pieces_of(@pieces, options)
+    :left_over => is_one_piece(@pieces)
+      and not pour.matches.any(it => touches(@pieces, it.pairing))
+      and not proposals.clear.any(it => touches(@pieces, it.pairing))
+      and not proposals.tied.any(it => touches(@pieces, it.pairing))
+  }
+}
+
+spec fn are_pieces_of(pieces: Group, pairings: [Pairing]) -> Bool {
+  pieces.waxes.all(wax => pairings.any(it => it.has_wax(wax)))
+    and pieces.castings.all(casting => pairings.any(it => it.casting == casting))
+    and pairings.all(it => pieces.castings.has(it.casting) and pieces.keeps_whole(it))
+}
+
+// No piece is listed twice, by the first two claims.
+spec fn is_one_piece(pieces: Group) -> Bool {
+  if pieces.waxes.first() is some(wax) {
+    pieces.castings.is_empty() and pieces.waxes.all(it => it == wax)
+  } else {
+    pieces.castings.first() is some(casting) and pieces.castings.all(it => it == casting)
+  }
+}
+
+spec fn touches(pieces: Group, pairing: Pairing) -> Bool {
+  pieces.castings.has(pairing.casting) or pieces.waxes.any(wax => pairing.has_wax(wax))
+}
+
+spec fn shows_all(shown: [Entry], pour: Pour, proposals: Proposals) -> Bool {
+  pour.matches.all(made => shown.any(entry => entry.finding == :confirmed(made)))
+    and proposals.clear.all(offer => shown.any(entry => entry.finding == :proposed(offer.pairing)))
+    and proposals.tied.all(
+      offer => shown.any(entry => entry.finding is :tied(options) and options.has(offer.pairing))
+    )
 }
 
 fn finding_for(pieces: Group, pour: Pour, proposals: Proposals) -> Finding {
+  claim is_finding_for(result, pieces, pour, proposals)
+
   for made in pour.matches {
     if pieces.castings.has(made.pairing.casting) { return :confirmed(made) }
   }

@@ -63,6 +63,10 @@ pub fn Pour.new(take waxes: List<Wax>, take castings: List<Casting>) -> Pour {
   Pour { waxes, castings }
 }
 
+pub spec fn Pour.lists(self, pairing: Pairing) -> Bool {
+  pairing.is_within(@waxes.size, @castings.size)
+}
+
 pub fn Pour.is_wax_free(self, wax: Int) -> Bool {
   not @matches.any(made => made.pairing.has_wax(wax))
 }

@@ -18,7 +18,15 @@ pub type Proposals {
   }
   claim every option in @tied { not is_taken(option, @clear) }
 
+// Each offer is of pieces that are on this pour's lists, and free.
+pub spec fn Proposals.are_for(self, pour: Pour) -> Bool {
+  @clear.all(offer => pour.can_confirm(offer.pairing))
+    and @tied.all(offer => pour.can_confirm(offer.pairing))
+}
+
 pub fn propose(pour: Pour, gauge: Gauge) -> Proposals {
+  claim result.are_for(pour)
+
   // Whatever the multiple, nothing that's offered has a piece of a confirmed match.
   claim every made in pour.matches {
     every offer in result.clear + result.tied { not made.pairing.shares_piece(offer.pairing) }
