@@ -1,5 +1,9 @@
 // Finds the pairings that the marks and the weights make plausible.
 import ./contest { Candidate }
+import ./evidence {
+  Turn, believed_marks, could_be_both, has_turn, is_ascending, is_believed, mark_of, marks_agree,
+  marks_on, miss_in,
+}
 import ./gauge { Gauge, max_gate }
 import ./marks { Mark, marks_in }
 import ./pour { Pairing, Pour }
@@ -53,23 +57,126 @@ pub fn candidates(
   waxes: [Int],
   castings: [Int],
 ) -> List<Candidate> {
+  proved require is_ascending(waxes)
+  spec turn = Turn { pour, gauge, round, waxes, castings }
+  claim turn.yields(result)
+
   marked = waxes.map(wax => MarkedWax { wax, mark: Mark(pour.waxes[wax].mark) })
+  prove marked.map(it => it.wax) == waxes
+  prove are_marked(pour, marked)
   clues = castings.map(casting => clue_for(pour, casting, marked))
-  spoken_for = Set.of(clues.flat_map(clue => clue.marks.filter(mark => mark.is_whole())))
+  spoken_for = whole_marks(clues)
+  prove every clue in clues { clue.marks == turn.marks(clue.casting) }
+  prove every mark: Mark { spoken_for.has(mark) == turn.is_spoken_for(mark) }
 
   var found = List<Candidate>()
-  for clue in clues {
+  for next, clue in clues {
+    invariant found.all(it => turn.admits(it.pairing) and turn.scores(it))
+    invariant every pairing: Pairing {
+      if turn.admits(pairing) and castings[..next].has(pairing.casting) {
+        found.any(it => it.pairing == pairing)
+      }
+    }
+
+    prove takes_part(round, clue.legibility()) == has_turn(round, clue.marks)
     if not takes_part(round, clue.legibility()) { continue }
 
-    // A wax whose mark can be read on one casting isn't offered to another.
-    offered = marked.filter(it => clue.marks.has(it.mark) or not spoken_for.has(it.mark))
-    is_joined = round is :joined_with_mark | :joined_by_weight
-    for pairing in if is_joined { pairs(clue, offered) } else { singles(clue, offered) } {
-      miss = miss_of(round, clue, gauge.deviation(pour, pairing))
-      if miss > 2 * gauge.tolerance or pour.ruled_out.has(pairing) { continue }
-      doubt = Int(round) * doubt_per_round + miss
-      found.push(Candidate { pairing, doubt, is_near_miss: miss > gauge.tolerance })
+    offered = clue.offered(marked, spoken_for)
+    prove every it in offered { it.mark == mark_of(pour, it.wax) }
+    prove every it in offered { turn.offers(clue.casting, it.wax) }
+    prove every wax in waxes {
+      if turn.offers(clue.casting, wax) { offered.any(it => it.wax == wax) }
     }
+
+    pairings = pairings_for(pour, clue, offered, round is :joined_with_mark | :joined_by_weight)
+    prove every pairing in pairings { pairing.casting == clue.casting and turn.considers(pairing) }
+    prove every pairing: Pairing {
+      if pairing.casting == clue.casting and turn.considers(pairing) { pairings.has(pairing) }
+    }
+
+    found.append(scored(pour, gauge, round, clue, pairings))
+  }
+
+  found
+}
+
+// A wax whose mark can be read on one casting isn't offered to another.
+fn Clue.offered(self, waxes: [MarkedWax], spoken_for: Set<Mark>) -> List<MarkedWax> {
+  claim if are_in_order(waxes) { are_in_order(result) }
+  claim result.all(it => waxes.has(it))
+
+  waxes.filter(it => @marks.has(it.mark) or not spoken_for.has(it.mark))
+}
+
+fn whole_marks(clues: [Clue]) -> Set<Mark> {
+  claim every mark: Mark {
+    result.has(mark) == (mark.is_whole() and clues.any(clue => clue.marks.has(mark)))
+  }
+
+  Set.of(clues.flat_map(clue => clue.marks.filter(mark => mark.is_whole())))
+}
+
+fn pairings_for(pour: Pour, clue: Clue, waxes: [MarkedWax], is_joined: Bool) -> List<Pairing> {
+  proved require are_marked(pour, waxes)
+  claim result.all(
+    pairing => clue.allows(pour, pairing, waxes) and pairing.is_joined() == is_joined
+  )
+  claim every pairing: Pairing {
+    if clue.allows(pour, pairing, waxes) and pairing.is_joined() == is_joined {
+      result.has(pairing)
+    }
+  }
+
+  if is_joined { pairs(clue, waxes) } else { singles(clue, waxes) }
+}
+
+spec fn are_marked(pour: Pour, waxes: [MarkedWax]) -> Bool {
+  are_in_order(waxes) and waxes.all(it => it.mark == mark_of(pour, it.wax))
+}
+
+spec fn are_in_order(waxes: [MarkedWax]) -> Bool {
+  every later, it in waxes {
+    every earlier in 0..later { waxes[earlier].wax < it.wax }
+  }
+}
+
+spec fn Clue.allows(self, pour: Pour, pairing: Pairing, waxes: [MarkedWax]) -> Bool {
+  pairing.casting == @casting
+    and waxes.any(it => it.wax == pairing.wax)
+    and (if pairing.second is some(second) {
+      pairing.wax < second and waxes.any(it => it.wax == second)
+    })
+    and marks_agree(pour, @marks, pairing)
+}
+
+fn scored(
+  pour: Pour,
+  gauge: Gauge,
+  round: Round,
+  clue: Clue,
+  pairings: [Pairing],
+) -> List<Candidate> {
+  claim every it in result {
+    spec miss = miss_in(round, clue.marks, gauge.off_by(pour, it.pairing))
+    pairings.has(it.pairing)
+      and not pour.ruled_out.has(it.pairing)
+      and miss <= 2 * gauge.tolerance
+      and it.doubt == 1000 * Int(round) + miss
+      and it.is_near_miss == (miss > gauge.tolerance)
+  }
+
+  claim every pairing in pairings {
+    miss_in(round, clue.marks, gauge.off_by(pour, pairing)) > 2 * gauge.tolerance
+      or pour.ruled_out.has(pairing)
+      or result.any(it => it.pairing == pairing)
+  }
+
+  var found = List<Candidate>()
+  for pairing in pairings {
+    miss = miss_of(round, clue, gauge.deviation(pour, pairing))
+    if miss > 2 * gauge.tolerance or pour.ruled_out.has(pairing) { continue }
+    doubt = Int(round) * doubt_per_round + miss
+    found.push(Candidate { pairing, doubt, is_near_miss: miss > gauge.tolerance })
   }
 
   found
@@ -84,12 +191,29 @@ table takes_part(round: Round, legibility: Legibility) -> Bool {
 }
 
 fn clue_for(pour: Pour, casting: Int, waxes: [MarkedWax]) -> Clue {
-  marks = marks_in(pour.castings[casting].mark).filter(
-    mark => waxes.any(
-      it => mark.could_be(it.mark) and not pour.ruled_out.has(Pairing { casting, wax: it.wax })
-    )
+  proved require are_marked(pour, waxes)
+  claim result.casting == casting
+  claim result.marks == believed_marks(pour, casting, waxes.map(it => it.wax))
+
+  written = marks_in(pour.castings[casting].mark)
+  spec in_play = waxes.map(it => it.wax)
+  prove written == marks_on(pour, casting)
+  proof filter_same(
+    written,
+    mark => is_possible(pour, casting, mark, waxes),
+    mark => is_believed(pour, casting, mark, in_play),
   )
-  Clue { casting, marks }
+  Clue { casting, marks: written.filter(mark => is_possible(pour, casting, mark, waxes)) }
+}
+
+fn is_possible(pour: Pour, casting: Int, mark: Mark, waxes: [MarkedWax]) -> Bool {
+  claim if are_marked(pour, waxes) {
+    result == is_believed(pour, casting, mark, waxes.map(it => it.wax))
+  }
+
+  waxes.any(
+    it => mark.could_be(it.mark) and not pour.ruled_out.has(Pairing { casting, wax: it.wax })
+  )
 }
 
 fn singles(clue: Clue, waxes: [MarkedWax]) -> List<Pairing> {
@@ -99,6 +223,28 @@ fn singles(clue: Clue, waxes: [MarkedWax]) -> List<Pairing> {
 }
 
 fn pairs(clue: Clue, waxes: [MarkedWax]) -> List<Pairing> {
+  proved require every later, it in waxes {
+    every earlier in 0..later { waxes[earlier].wax < it.wax }
+  }
+
+  claim every pairing in result {
+    any first in waxes {
+      any second in waxes {
+        pairing == Pairing { casting: clue.casting, wax: first.wax, second: second.wax }
+          and first.wax < second.wax
+          and could_be_both(clue.marks, first.mark, second.mark)
+      }
+    }
+  }
+
+  claim every first in waxes {
+    every second in waxes {
+      if first.wax < second.wax and could_be_both(clue.marks, first.mark, second.mark) {
+        result.has(Pairing { casting: clue.casting, wax: first.wax, second: second.wax })
+      }
+    }
+  }
+
   var found = List<Pairing>()
   for at, first in waxes {
     for second in waxes[at + 1..] {
@@ -113,6 +259,8 @@ fn pairs(clue: Clue, waxes: [MarkedWax]) -> List<Pairing> {
 // How far the weight is from what this round expects. Nobody knows what a gate weighs or how much
 // of a short pour is gone, so any likely amount is as good as another.
 fn miss_of(round: Round, clue: Clue, deviation: Int) -> Int {
+  claim result == miss_in(round, clue.marks, deviation)
+
   expected = match round {
     :mark_and_weight | :part_mark_and_weight | :weight_alone => 0
     :joined_with_mark if clue.marks.count(mark => mark.is_whole()) == 2 => deviation

@@ -1,6 +1,6 @@
 // Lays the two lists side by side. An entry is a match, a tie, or one piece that's left over.
 import ./gauge { Gauge }
-import ./groups { Group, groups }
+import ./groups { Group, each_piece_is_linked, groups }
 import ./pour { Match, Pairing, Pour }
 import ./proposals { Proposals }
 

@@ -33,6 +33,8 @@ pub fn Gauge.predict(self, wax_weight: Int) -> Int { wax_weight * @multiple.unit
 
 // How much more the casting weighs than its wax predicts. It's negative for a light one.
 pub fn Gauge.deviation(self, pour: Pour, pairing: Pairing) -> Int {
+  claim result == @off_by(pour, pairing)
+
   predicted = @predict(pour.wax_weight(pairing))
   divide_rounding(pour.castings[pairing.casting].weight * 1000, predicted) - 1000
 }
@@ -111,6 +113,12 @@ pub fn learn(pour: Pour, settings: Settings) -> Gauge {
     tolerance: settings.tolerance * if counted < pairs_to_settle { 20 } else { 10 },
     readings,
   }
+}
+
+pub spec fn Gauge.off_by(self, pour: Pour, pairing: Pairing) -> Int {
+  opaque
+
+  nearest(1000 * bronze_in(pour, pairing), wax_in(pour, pairing) * @multiple.units / 100) - 1000
 }
 
 spec fn bronze_in(pour: Pour, pairing: Pairing) -> Int {

@@ -162,3 +162,19 @@ fn merge(edit labels: List<Int>, one: Int, other: Int) {
     if label == dropped { label = kept }
   }
 }
+
+// In a group that has both waxes and castings, each piece is in one of the pairings.
+pub proof fn each_piece_is_linked(group: Group, pairings: [Pairing]) {
+  require group.is_linked_by(pairings)
+  claim every wax in group.waxes {
+    if not group.castings.is_empty() { pairings.any(it => it.has_wax(wax)) }
+  } by {
+    prove not Group { waxes: [wax], castings: [] }.keeps_together(group)
+  }
+
+  claim every casting in group.castings {
+    if not group.waxes.is_empty() { pairings.any(it => it.casting == casting) }
+  } by {
+    prove not Group { waxes: [], castings: [casting] }.keeps_together(group)
+  }
+}

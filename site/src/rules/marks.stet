@@ -22,6 +22,11 @@ pub fn Mark.is_whole(self) -> Bool { not @letters.has('?') }
 
 // Whether this mark on a casting could be what's left of a wax's.
 pub fn Mark.could_be(self, original: Mark) -> Bool {
+  claim result
+    == (@letters.size == original.letters.size
+      and every at, letter in @letters { letter == '?' or letter == original.letters[at] })
+  claim if @is_whole() { result == (self == original) }
+
   if @letters.size != original.letters.size { return false }
   for at, letter in @letters {
     if letter != '?' and letter != original.letters[at] { return false }

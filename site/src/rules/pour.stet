@@ -75,6 +75,14 @@ pub fn Pour.is_casting_free(self, casting: Int) -> Bool {
   not @matches.any(made => made.pairing.casting == casting)
 }
 
+pub spec fn Pour.has_free_wax(self, wax: Int) -> Bool {
+  0 <= wax < @waxes.size and @is_wax_free(wax)
+}
+
+pub spec fn Pour.has_free_casting(self, casting: Int) -> Bool {
+  0 <= casting < @castings.size and @is_casting_free(casting)
+}
+
 pub fn Pour.casting_of(self, wax: Int) -> Int? {
   @matches.first_where(made => made.pairing.has_wax(wax))?.pairing.casting
 }

@@ -2,8 +2,9 @@
 // worked out again whenever the pour or the multiple changes.
 import ./candidates { Round, candidates }
 import ./contest { Candidate, Margin, clear_winners, is_taken }
+import ./evidence { is_ascending }
 import ./gauge { Gauge }
-import ./groups { groups }
+import ./groups { each_piece_is_linked, groups }
 import ./pour { Pour }
 
 // The candidates in `tied` are equally plausible, and wait for her decision.
@@ -22,6 +23,14 @@ pub type Proposals {
 pub spec fn Proposals.are_for(self, pour: Pour) -> Bool {
   @clear.all(offer => pour.can_confirm(offer.pairing))
     and @tied.all(offer => pour.can_confirm(offer.pairing))
+}
+
+spec fn Proposals.offer_wax(self, wax: Int) -> Bool {
+  @clear.any(it => it.pairing.has_wax(wax)) or @tied.any(it => it.pairing.has_wax(wax))
+}
+
+spec fn Proposals.offer_casting(self, casting: Int) -> Bool {
+  @clear.any(it => it.pairing.casting == casting) or @tied.any(it => it.pairing.casting == casting)
 }
 
 pub fn propose(pour: Pour, gauge: Gauge) -> Proposals {
@@ -72,13 +81,56 @@ fn is_worth_asking(offer: Candidate, others: [Candidate], margin: Margin) -> Boo
 // A casting is in play until it has a candidate. A wax is too, or for as long as it's in a tie that
 // has too few castings to go round.
 fn Proposals.pieces_in_play(self, pour: Pour) -> (List<Int>, List<Int>) {
+  proved require @are_for(pour)
+  claim is_ascending(result.0)
+  claim @leave_in_play(pour, result.0, result.1)
+
   var waxes = pour.free_waxes().filter(wax => not @clear.any(it => it.pairing.has_wax(wax)))
   var castings =
     pour.free_castings().filter(casting => not @clear.any(it => it.pairing.casting == casting))
-  for tie in groups(pour, @tied.map(option => option.pairing)) {
+  links = @tied.map(option => option.pairing)
+  ties = groups(pour, links)
+  prove links.all(it => pour.lists(it))
+  prove every link in links { ties.any(tie => tie.castings.has(link.casting)) }
+  for next, tie in ties {
+    invariant is_ascending(waxes)
+    invariant every casting in castings {
+      pour.has_free_casting(casting) and not @clear.any(it => it.pairing.casting == casting)
+    }
+
+    invariant every wax in 0..pour.waxes.size {
+      if pour.is_wax_free(wax) and not @offer_wax(wax) { waxes.has(wax) }
+    }
+
+    invariant every casting in 0..pour.castings.size {
+      if pour.is_casting_free(casting) and not @offer_casting(casting) { castings.has(casting) }
+    }
+
+    invariant every done in ties[..next] {
+      done.waxes.is_empty() or castings.all(it => not done.castings.has(it))
+    }
+
+    proof each_piece_is_linked(tie, links)
     if not tie.waxes.is_empty() { castings.retain(casting => not tie.castings.has(casting)) }
     if tie.castings.size >= tie.waxes.size { waxes.retain(wax => not tie.waxes.has(wax)) }
   }
 
+  prove every link in links { not castings.has(link.casting) } by {
+    prove ties.any(tie => tie.castings.has(link.casting) and tie.waxes.has(link.wax))
+  }
+
+  prove every option in @tied { not castings.has(option.pairing.casting) }
+
   (waxes, castings)
+}
+
+spec fn Proposals.leave_in_play(self, pour: Pour, waxes: [Int], castings: [Int]) -> Bool {
+  waxes.all(wax => pour.has_free_wax(wax))
+    and castings.all(casting => pour.has_free_casting(casting) and not @offer_casting(casting))
+    and (every wax in 0..pour.waxes.size {
+      if pour.is_wax_free(wax) and not @offer_wax(wax) { waxes.has(wax) }
+    })
+    and every casting in 0..pour.castings.size {
+      if pour.is_casting_free(casting) and not @offer_casting(casting) { castings.has(casting) }
+    }
 }

@@ -63,19 +63,6 @@ proof fn lone_link_is_a_group(pieces: Group, links: [Pairing], link: Pairing) {
   prove side.keeps_together(pieces)
 }
 
-proof fn each_piece_is_linked(pieces: Group, links: [Pairing]) {
-  require pieces.is_linked_by(links)
-    and not pieces.waxes.is_empty()
-    and not pieces.castings.is_empty()
-  claim every wax in pieces.waxes { links.any(it => it.has_wax(wax)) } by {
-    prove not Group { waxes: [wax], castings: [] }.keeps_together(pieces)
-  }
-
-  claim every casting in pieces.castings { links.any(it => it.casting == casting) } by {
-    prove not Group { waxes: [], castings: [casting] }.keeps_together(pieces)
-  }
-}
-
 proof fn unlinked_piece_is_alone(pieces: Group, links: [Pairing]) {
   require pieces.is_linked_by(links) and pieces.waxes.size + pieces.castings.size > 0
   require not links.any(it => touches(pieces, it))

@@ -1,0 +1,134 @@
+// README.md's rules of evidence, restated for the claims. None of this is run.
+import ./candidates { Round }
+import ./contest { Candidate }
+import ./gauge { Gauge }
+import ./marks { Mark, marks_in }
+import ./pour { Pairing, Pour }
+
+pub spec fn mark_of(pour: Pour, wax: Int) -> Mark {
+  opaque
+
+  listed = pour.waxes.get(wax) else return Mark("")
+  Mark(listed.mark)
+}
+
+pub spec fn marks_on(pour: Pour, casting: Int) -> [Mark] {
+  opaque
+
+  listed = pour.castings.get(casting) else return []
+  marks_in(listed.mark)
+}
+
+// Whether the whole of the wax's mark can be read on the casting.
+pub spec fn shows_mark(pour: Pour, casting: Int, wax: Int) -> Bool {
+  mark_of(pour, wax).is_whole() and marks_on(pour, casting).has(mark_of(pour, wax))
+}
+
+// A mark that none of these waxes could have had is taken as misread.
+pub spec fn believed_marks(pour: Pour, casting: Int, waxes: [Int]) -> [Mark] {
+  opaque
+
+  marks_on(pour, casting).filter(mark => is_believed(pour, casting, mark, waxes))
+}
+
+pub spec fn is_believed(pour: Pour, casting: Int, mark: Mark, waxes: [Int]) -> Bool {
+  waxes.any(
+    wax => mark.could_be(mark_of(pour, wax))
+      and not pour.ruled_out.any(
+        it => it.casting == casting and it.wax == wax and it.second is none
+      )
+  )
+}
+
+pub spec fn marks_agree(pour: Pour, marks: [Mark], pairing: Pairing) -> Bool {
+  first = mark_of(pour, pairing.wax)
+  other = pairing.second else return marks.all(mark => mark.could_be(first))
+  could_be_both(marks, first, mark_of(pour, other))
+}
+
+pub spec fn could_be_both(marks: [Mark], first: Mark, second: Mark) -> Bool {
+  if marks.size == 0 { return true }
+  if marks.size == 1 { return marks[0].could_be(first) or marks[0].could_be(second) }
+  marks.size == 2
+    and ((marks[0].could_be(first) and marks[1].could_be(second))
+      or (marks[0].could_be(second) and marks[1].could_be(first)))
+}
+
+// Whether a casting with these marks has its turn in this round.
+pub spec fn has_turn(round: Round, marks: [Mark]) -> Bool {
+  is_legible = marks.any(mark => mark.is_whole())
+  match round {
+    :mark_and_weight | :joined_with_mark | :mark_alone => is_legible
+    :part_mark_and_weight => not is_legible and marks.size > 0
+    :weight_alone => marks.size == 0
+    :joined_by_weight | :short_by_weight => not is_legible
+  }
+}
+
+// How far a weight is outside what the round allows: up to 8% over for a gate, up to 40% under for
+// a short pour, and anything if the marks alone decide.
+pub spec fn miss_in(round: Round, marks: [Mark], off_by: Int) -> Int {
+  claim result >= 0
+
+  match round {
+    :mark_alone => 0
+    :joined_with_mark if marks.count(mark => mark.is_whole()) == 2 => 0
+    :joined_with_mark | :joined_by_weight => max(0, max(-off_by, off_by - 80))
+    :short_by_weight => max(0, max(-400 - off_by, off_by))
+    else => off_by.abs()
+  }
+}
+
+// One round, and the pieces that are still in play in it.
+pub spec data Turn { pour: Pour, gauge: Gauge, round: Round, waxes: [Int], castings: [Int] }
+
+pub spec fn Turn.marks(self, casting: Int) -> [Mark] { believed_marks(@pour, casting, @waxes) }
+
+pub spec fn Turn.miss(self, pairing: Pairing) -> Int {
+  miss_in(@round, @marks(pairing.casting), @gauge.off_by(@pour, pairing))
+}
+
+// A wax whose mark can be read on one casting isn't offered to another.
+pub spec fn Turn.offers(self, casting: Int, wax: Int) -> Bool {
+  mark = mark_of(@pour, wax)
+  @waxes.has(wax) and (@marks(casting).has(mark) or not @is_spoken_for(mark))
+}
+
+pub spec fn Turn.is_spoken_for(self, mark: Mark) -> Bool {
+  mark.is_whole() and @castings.any(casting => @marks(casting).has(mark))
+}
+
+pub spec fn Turn.considers(self, pairing: Pairing) -> Bool {
+  pairing.is_joined() == (@round is :joined_with_mark | :joined_by_weight)
+    and @offers(pairing.casting, pairing.wax)
+    and (if pairing.second is some(second) {
+      pairing.wax < second and @offers(pairing.casting, second)
+    })
+    and marks_agree(@pour, @marks(pairing.casting), pairing)
+}
+
+pub spec fn Turn.admits(self, pairing: Pairing) -> Bool {
+  @castings.has(pairing.casting)
+    and has_turn(@round, @marks(pairing.casting))
+    and @considers(pairing)
+    and @miss(pairing) <= 2 * @gauge.tolerance
+    and not @pour.ruled_out.has(pairing)
+}
+
+pub spec fn Turn.scores(self, candidate: Candidate) -> Bool {
+  candidate.doubt == 1000 * Int(@round) + @miss(candidate.pairing)
+    and candidate.is_near_miss == (@miss(candidate.pairing) > @gauge.tolerance)
+}
+
+// These are all of its candidates, and nothing else.
+pub spec fn Turn.yields(self, found: [Candidate]) -> Bool {
+  found.all(it => @admits(it.pairing) and @scores(it)) and every pairing: Pairing {
+    if @admits(pairing) { found.any(it => it.pairing == pairing) }
+  }
+}
+
+pub spec fn is_ascending(pieces: [Int]) -> Bool {
+  every later, piece in pieces {
+    every earlier in 0..later { pieces[earlier] < piece }
+  }
+}
