@@ -3,10 +3,10 @@ import ./pour { Pairing }
 
 // The less doubt a candidate has, the more plausible it is. A near miss is just outside the
 // tolerance. It never wins, but it can tie with a candidate that's just inside.
-pub data Candidate { pairing: Pairing, doubt: Int, is_near_miss: Bool = false }
+pub data Candidate { pairing: Pairing, doubt: Size, is_near_miss: Bool = false }
 
 // Rivals whose doubts differ by less than this are equally plausible.
-pub type Margin = Int where it >= 1
+pub type Margin = Size where it >= 1
 
 pub fn Candidate.is_rival(self, other: Candidate) -> Bool {
   self != other and @pairing.shares_piece(other.pairing)
@@ -52,6 +52,13 @@ pub fn clear_winners(candidates: [Candidate], margin: Margin) -> List<Candidate>
     }
   }
 
+  // Nor is any other, unless a rival that it can't beat is waiting too.
+  claim every waiting in candidates {
+    waiting.is_near_miss
+      or is_taken(waiting, result)
+      or not is_unopposed(waiting, candidates, result, margin)
+  }
+
   var winners = List<Candidate>()
   best_first = candidates.sorted_by(candidate => candidate.doubt)
   for at, candidate in best_first {
@@ -60,6 +67,12 @@ pub fn clear_winners(candidates: [Candidate], margin: Margin) -> List<Candidate>
       if not favorite.is_near_miss and is_unopposed(favorite, candidates, [], margin) {
         winners.has(favorite)
       }
+    }
+
+    invariant every waiting in best_first[..at] {
+      waiting.is_near_miss
+        or is_taken(waiting, winners)
+        or not is_unopposed(waiting, candidates, winners, margin)
     }
 
     if candidate.is_near_miss or is_taken(candidate, winners) { continue }

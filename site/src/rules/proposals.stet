@@ -2,10 +2,12 @@
 // worked out again whenever the pour or the multiple changes.
 import ./candidates { Round, candidates }
 import ./contest { Candidate, Margin, clear_winners, is_taken }
-import ./evidence { is_ascending }
+import ./evidence { Turn, is_ascending }
 import ./gauge { Gauge }
 import ./groups { each_piece_is_linked, groups }
 import ./pour { Pour }
+
+part proofs/rounds
 
 // The candidates in `tied` are equally plausible, and wait for her decision.
 pub type Proposals {
@@ -41,33 +43,73 @@ pub fn propose(pour: Pour, gauge: Gauge) -> Proposals {
     every offer in result.clear + result.tied { not made.pairing.shares_piece(offer.pairing) }
   }
 
+  // She's only asked about an option that has a rival within three fifths of the tolerance, or
+  // better.
+  claim are_open(result.tied, gauge.tolerance * 3 / 5)
+
   // To be told from a rival by weight, a candidate has to be closer by most of the tolerance.
   margin: Margin = gauge.tolerance * 3 / 5
 
   var proposals = Proposals {}
-  for round in Round.all {
+  for next, round in Round.all {
+    invariant proposals.are_after(next, pour, gauge)
+
     (waxes, castings) = proposals.pieces_in_play(pour)
     found = candidates(pour, gauge, round, waxes, castings)
-    proposals.hold_round(found.filter(offer => pour.can_confirm(offer.pairing)), margin)
+    entrants = found.filter(offer => pour.can_confirm(offer.pairing))
+    spec turn = Turn { pour, gauge, round, waxes, castings }
+    spec before = proposals
+    prove Int(round) == next
+    proof all_can_enter(turn, before, found)
+    proof filter_all(found, offer => pour.can_confirm(offer.pairing))
+    proposals.hold_round(entrants, margin)
+    proof round_keeps_order(turn, before, entrants, proposals)
   }
 
   proposals
 }
 
+spec fn are_open(tied: [Candidate], margin: Int) -> Bool {
+  every option in tied {
+    any rival in tied {
+      rival != option
+        and rival.pairing.shares_piece(option.pairing)
+        and if option.is_near_miss {
+          not rival.is_near_miss and option.doubt < rival.doubt + margin
+        } else {
+          rival.doubt < option.doubt + margin
+        }
+    }
+  }
+}
+
 // The ties of earlier rounds stay in the contest, so a weaker candidate can't make off with a wax
 // that she has yet to decide about.
 fn Proposals.hold_round(edit self, found: [Candidate], margin: Margin) {
-  claim every offer in @clear {
-    (old @clear).has(offer) or (old @tied).has(offer) or found.has(offer)
-  }
-
-  claim every offer in @tied { (old @tied).has(offer) or found.has(offer) }
+  proved require are_open(@tied, margin) and are_weaker(found, @tied)
+  claim @follow_from(old self, found, margin)
 
   entrants = @tied + found.filter(offer => not is_taken(offer, @clear))
   winners = clear_winners(entrants, margin)
+  proof ties_stay_open(@tied, entrants, winners, margin)
   rest = entrants.filter(offer => not is_taken(offer, winners))
+  prove every option in @tied { rest.has(option) }
+  prove every option in @tied { is_worth_asking(option, rest, margin) }
   @tied = rest.filter(offer => is_worth_asking(offer, rest, margin))
+  prove every waiting in rest {
+    waiting.is_near_miss or rest.any(it => waiting.is_rival(it) and not waiting.beats(it, margin))
+  }
+
+  proof options_are_open(rest, @tied, margin)
   @clear.extend(winners)
+  prove every it in found { it.is_near_miss or is_taken(it, @clear) or @tied.has(it) }
+  prove every loser in found {
+    if is_taken(loser, @clear) and not @clear.has(loser) and not is_taken(loser, old @clear) {
+      winners.any(it => it.beats(loser, margin))
+    }
+  } by {
+    prove entrants.has(loser) and is_taken(loser, winners) and not winners.has(loser)
+  }
 }
 
 // A near miss is only an option while it holds up a candidate that fits.
