@@ -1,6 +1,8 @@
 // Predicts a bronze's weight from its wax, and learns the multiple from confirmed pairs.
 import ./pour { Match, Pairing, Pour }
 
+part proofs/ratios
+
 pub type Hundredths = Decimal(2)
 pub type Multiple = Hundredths where 1 <= it <= 30, "Give a multiple from 1 to 30."
 pub type Percent = Int where 2 <= it <= 15, "Give a tolerance from 2 to 15."
@@ -121,11 +123,11 @@ pub spec fn Gauge.off_by(self, pour: Pour, pairing: Pairing) -> Int {
   nearest(1000 * bronze_in(pour, pairing), wax_in(pour, pairing) * @multiple.units / 100) - 1000
 }
 
-spec fn bronze_in(pour: Pour, pairing: Pairing) -> Int {
+pub spec fn bronze_in(pour: Pour, pairing: Pairing) -> Int {
   pour.castings.get(pairing.casting)?.weight else 1
 }
 
-spec fn wax_in(pour: Pour, pairing: Pairing) -> Int {
+pub spec fn wax_in(pour: Pour, pairing: Pairing) -> Int {
   first = pour.waxes.get(pairing.wax)?.weight else 1
   second = pairing.second else return first
   first + (pour.waxes.get(second)?.weight else 1)
@@ -160,12 +162,9 @@ spec fn nearest(amount: Int, by: Int) -> Int {
   (amount + by / 2) / by
 }
 
-proof fn pooling_stays_between(bronze: Int, wax: Int, more_bronze: Int, more_wax: Int) {
-  require bronze >= 0 and wax > 0 and more_bronze >= 0 and more_wax > 0
-
-  spec one = nearest(bronze, wax)
-  spec other = nearest(more_bronze, more_wax)
-  claim min(one, other) <= nearest(bronze + more_bronze, wax + more_wax) <= max(one, other)
+// Two weights are within two fifths of the tolerance of each other, so 2% if that's 5%.
+pub spec fn are_close(one: Int, other: Int, tolerance: Int) -> Bool {
+  2500 * (one - other).abs() <= min(one, other) * tolerance
 }
 
 // No metal is lighter than wax or a hundred times as heavy, so one list must be in the wrong unit.

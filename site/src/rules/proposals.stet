@@ -5,9 +5,14 @@ import ./contest { Candidate, Margin, clear_winners, is_taken }
 import ./evidence { Turn, is_ascending }
 import ./gauge { Gauge }
 import ./groups { each_piece_is_linked, groups }
-import ./pour { Pour }
+import ./pour { Pairing, Pour }
+import ./twins {
+  are_twin_castings, are_twin_waxes, is_as_plausible, mirror, twin_casting_is_as_plausible,
+  twin_wax_is_as_plausible,
+}
 
 part proofs/rounds
+part proofs/hands
 
 // The candidates in `tied` are equally plausible, and wait for her decision.
 pub type Proposals {
@@ -43,6 +48,9 @@ pub fn propose(pour: Pour, gauge: Gauge) -> Proposals {
     every offer in result.clear + result.tied { not made.pairing.shares_piece(offer.pairing) }
   }
 
+  // It never picks between two hands, on either list.
+  claim result.never_pick_a_twin(pour, gauge)
+
   // She's only asked about an option that has a rival within three fifths of the tolerance, or
   // better.
   claim are_open(result.tied, gauge.tolerance * 3 / 5)
@@ -53,6 +61,7 @@ pub fn propose(pour: Pour, gauge: Gauge) -> Proposals {
   var proposals = Proposals {}
   for next, round in Round.all {
     invariant proposals.are_after(next, pour, gauge)
+    invariant proposals.never_pick_a_twin(pour, gauge)
 
     (waxes, castings) = proposals.pieces_in_play(pour)
     found = candidates(pour, gauge, round, waxes, castings)
@@ -64,9 +73,33 @@ pub fn propose(pour: Pour, gauge: Gauge) -> Proposals {
     proof filter_all(found, offer => pour.can_confirm(offer.pairing))
     proposals.hold_round(entrants, margin)
     proof round_keeps_order(turn, before, entrants, proposals)
+    proof round_picks_no_twin(turn, before, entrants, proposals)
   }
 
   proposals
+}
+
+// One twin is only proposed without the other if that's already waiting in a tie of its own.
+spec fn Proposals.never_pick_a_twin(self, pour: Pour, gauge: Gauge) -> Bool {
+  opaque
+
+  every offer in @clear { @spares_twins(offer.pairing, pour, gauge) }
+}
+
+spec fn Proposals.spares_twins(self, pairing: Pairing, pour: Pour, gauge: Gauge) -> Bool {
+  spares_waxes = every left in 0..pour.waxes.size {
+    every right in 0..pour.waxes.size {
+      if are_twin_waxes(pour, gauge, left, right) and pairing.has_wax(left) {
+        pairing.has_wax(right) or @tied.any(it => it.pairing.has_wax(right))
+      }
+    }
+  }
+
+  spares_waxes and every other in 0..pour.castings.size {
+    if are_twin_castings(pour, gauge, pairing.casting, other) {
+      @tied.any(it => it.pairing.casting == other)
+    }
+  }
 }
 
 spec fn are_open(tied: [Candidate], margin: Int) -> Bool {

@@ -66,6 +66,12 @@ test "when one hand is short, both castings wait" {
   expect clear(pour) == [] and tied(pour).size == 4
 }
 
+test "a hand is only proposed alone if the other is wanted in a tie with enough castings" {
+  pour = pour_of([("", 100), ("", 102), ("", 104)], [("", 955), ("", 955), ("", 700)])
+  expect tied(pour) == [single(0, 0), single(0, 1), single(1, 0), single(1, 1)]
+  expect clear(pour) == [single(2, 2)]
+}
+
 test "a mark that no free wax has is taken as misread" {
   pour = pour_of([("A3", 100), ("A8", 300)], [("A3", 1000), (each("A3", "Z9"), 3000)])
   expect clear(pour) == [single(0, 0), single(1, 1)]

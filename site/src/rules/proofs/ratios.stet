@@ -1,0 +1,96 @@
+// The arithmetic of rounded ratios.
+part of gauge
+
+proof fn pooling_stays_between(bronze: Int, wax: Int, more_bronze: Int, more_wax: Int) {
+  require bronze >= 0 and wax > 0 and more_bronze >= 0 and more_wax > 0
+
+  spec one = nearest(bronze, wax)
+  spec other = nearest(more_bronze, more_wax)
+  claim min(one, other) <= nearest(bronze + more_bronze, wax + more_wax) <= max(one, other)
+}
+
+pub spec fn Gauge.cannot_tell(self, pour: Pour, pairing: Pairing, image: Pairing) -> Bool {
+  off_by = @off_by(pour, pairing)
+  off_by > @tolerance + 80 or (off_by - @off_by(pour, image)).abs() < @tolerance * 3 / 5
+}
+
+pub proof fn close_waxes_tie(pour: Pour, gauge: Gauge, pairing: Pairing, image: Pairing) {
+  require pairing.casting == image.casting
+  require min(wax_in(pour, pairing), wax_in(pour, image)) >= 1000
+  require are_close(wax_in(pour, pairing), wax_in(pour, image), gauge.tolerance)
+  claim gauge.cannot_tell(pour, pairing, image)
+
+  (one, other, multiple) = (wax_in(pour, pairing), wax_in(pour, image), gauge.multiple.units)
+  predictions_are_close(min(one, other), max(one, other), multiple, gauge.tolerance)
+  close_divisors(
+    1000 * bronze_in(pour, pairing),
+    one * multiple / 100,
+    other * multiple / 100,
+    gauge.tolerance,
+  )
+}
+
+pub proof fn close_bronzes_tie(pour: Pour, gauge: Gauge, pairing: Pairing, image: Pairing) {
+  require wax_in(pour, pairing) == wax_in(pour, image)
+  require are_close(bronze_in(pour, pairing), bronze_in(pour, image), gauge.tolerance)
+  claim gauge.cannot_tell(pour, pairing, image)
+
+  predicted = wax_in(pour, pairing) * gauge.multiple.units / 100
+  close_amounts(
+    1000 * bronze_in(pour, pairing),
+    1000 * bronze_in(pour, image),
+    predicted,
+    gauge.tolerance,
+  )
+}
+
+proof fn predictions_are_close(less: Int, more: Int, multiple: Int, tolerance: Tolerance) {
+  require 1000 <= less <= more and multiple >= 100 and are_close(less, more, tolerance)
+  claim 1000 <= less * multiple / 100 <= more * multiple / 100
+  claim are_close(less * multiple / 100, more * multiple / 100, tolerance + 3)
+
+  (low, high) = (less * multiple / 100, more * multiple / 100)
+  prove 1000 <= low <= high
+  prove 2500 * (more - less) * multiple <= less * tolerance * multiple
+  prove less * multiple * tolerance <= 100 * (low + 1) * tolerance
+}
+
+proof fn close_divisors(amount: Int, one: Int, other: Int, tolerance: Tolerance) {
+  require amount >= 0 and one > 0 and other > 0 and are_close(one, other, tolerance + 3)
+
+  spec ratio = nearest(amount, one)
+  spec gap = (ratio - nearest(amount, other)).abs()
+  claim ratio > 1080 + tolerance or gap < tolerance * 3 / 5
+
+  prove (2 * gap - 2) * other < (2 * ratio + 1) * (one - other).abs()
+  gap_is_under_margin(gap, ratio, (one - other).abs(), other, tolerance)
+}
+
+proof fn close_amounts(one: Int, other: Int, by: Int, tolerance: Tolerance) {
+  require one > 0 and other > 0 and by > 0 and are_close(one, other, tolerance)
+
+  spec ratio = nearest(one, by)
+  spec gap = (ratio - nearest(other, by)).abs()
+  claim ratio > 1080 + tolerance or gap < tolerance * 3 / 5
+
+  apart = (one - other).abs()
+  if gap > 0 {
+    prove (2 * gap - 2) * by < 2 * apart
+    prove (2 * gap - 2) * by * (2 * ratio + 1) < 2 * apart * (2 * ratio + 1)
+    prove (2 * gap - 2) * (2 * one) <= (2 * gap - 2) * ((2 * ratio + 1) * by)
+    gap_is_under_margin(gap, ratio, apart, one, tolerance)
+  }
+}
+
+proof fn gap_is_under_margin(gap: Int, ratio: Int, apart: Int, weight: Int, tolerance: Tolerance) {
+  require ratio >= 0 and weight > 0 and 0 <= 2500 * apart <= weight * (tolerance + 3)
+  require (2 * gap - 2) * weight < (2 * ratio + 1) * apart
+  claim ratio > 1080 + tolerance or gap < tolerance * 3 / 5
+
+  if ratio <= 1080 + tolerance {
+    prove (2 * ratio + 1) * (2500 * apart) <= (2 * ratio + 1) * (weight * (tolerance + 3))
+    prove 2500 * (2 * gap - 2) < (2 * ratio + 1) * (tolerance + 3)
+    prove (2 * ratio + 1) * (tolerance + 3) <= (2161 + 2 * tolerance) * (tolerance + 3)
+    prove (tolerance - 20) * (300 - tolerance) >= 0
+  }
+}

@@ -1,0 +1,31 @@
+// What the claims mean by two pieces that nothing tells apart, such as a left and a right hand.
+import ./evidence { Turn, is_believed, mark_of, marks_agree, marks_on }
+import ./gauge { Gauge, are_close, bronze_in, close_bronzes_tie, close_waxes_tie, wax_in }
+import ./pour { Pairing, Pour }
+
+part proofs/mirrors
+
+// No mark on the bench fits one and not the other, and she has ruled nothing out for either. Below
+// a gram, rounding to milligrams could tell them apart.
+pub spec fn are_twin_waxes(pour: Pour, gauge: Gauge, left: Int, right: Int) -> Bool {
+  if left == right or not pour.has_free_wax(left) or not pour.has_free_wax(right) { return false }
+  (one, other) = (pour.waxes[left].weight, pour.waxes[right].weight)
+  min(one, other) >= 1000
+    and are_close(one, other, gauge.tolerance)
+    and not pour.ruled_out.any(it => it.has_wax(left) or it.has_wax(right))
+    and every casting in 0..pour.castings.size {
+      if pour.is_casting_free(casting) {
+        marks_on(pour, casting)
+          .all(it => it.could_be(mark_of(pour, left)) == it.could_be(mark_of(pour, right)))
+      }
+    }
+}
+
+pub spec fn are_twin_castings(pour: Pour, gauge: Gauge, one: Int, other: Int) -> Bool {
+  one != other
+    and pour.has_free_casting(one)
+    and pour.has_free_casting(other)
+    and are_close(pour.castings[one].weight, pour.castings[other].weight, gauge.tolerance)
+    and not pour.ruled_out.any(it => it.casting == one or it.casting == other)
+    and marks_on(pour, one) == marks_on(pour, other)
+}
