@@ -2,9 +2,10 @@
 // worked out again whenever the pour or the multiple changes.
 import ./candidates { Round, candidates }
 import ./contest { Candidate, Margin, clear_winners, is_taken }
-import ./evidence { Turn, is_ascending }
+import ./evidence { Turn, has_turn, is_ascending, is_believed, mark_of, marks_on, miss_in }
 import ./gauge { Gauge }
 import ./groups { each_piece_is_linked, groups }
+import ./plausible { is_by_mark, is_favorite, is_plausible, is_single_within, is_unobstructed }
 import ./pour { Pairing, Pour }
 import ./twins {
   are_twin_castings, are_twin_waxes, is_as_plausible, mirror, twin_casting_is_as_plausible,
@@ -13,6 +14,7 @@ import ./twins {
 
 part proofs/rounds
 part proofs/hands
+part proofs/offers
 
 // The candidates in `tied` are equally plausible, and wait for her decision.
 pub type Proposals {
@@ -40,6 +42,15 @@ spec fn Proposals.offer_casting(self, casting: Int) -> Bool {
   @clear.any(it => it.pairing.casting == casting) or @tied.any(it => it.pairing.casting == casting)
 }
 
+spec fn Proposals.offer_part_of(self, pairing: Pairing) -> Bool {
+  @clear.any(it => it.pairing.shares_piece(pairing))
+    or @tied.any(it => it.pairing.shares_piece(pairing))
+}
+
+spec fn Proposals.all_offers(self, holds: fn(Pairing) -> Bool) -> Bool {
+  @clear.all(it => holds(it.pairing)) and @tied.all(it => holds(it.pairing))
+}
+
 pub fn propose(pour: Pour, gauge: Gauge) -> Proposals {
   claim result.are_for(pour)
 
@@ -50,6 +61,20 @@ pub fn propose(pour: Pour, gauge: Gauge) -> Proposals {
 
   // It never picks between two hands, on either list.
   claim result.never_pick_a_twin(pour, gauge)
+
+  // Pieces that could belong together are never all left over, and a clear favorite is proposed.
+  claim every pairing: Pairing {
+    if is_plausible(pour, gauge, pairing) { result.offer_part_of(pairing) }
+  } by {
+    plausible_is_due(pour, gauge, pairing)
+  }
+
+  claim every pairing: Pairing {
+    if is_favorite(pour, gauge, pairing) { result.clear.any(it => it.pairing == pairing) }
+  }
+
+  // What she has ruled out doesn't come back.
+  claim result.all_offers(it => not pour.ruled_out.has(it))
 
   // She's only asked about an option that has a rival within three fifths of the tolerance, or
   // better.
@@ -62,6 +87,9 @@ pub fn propose(pour: Pour, gauge: Gauge) -> Proposals {
   for next, round in Round.all {
     invariant proposals.are_after(next, pour, gauge)
     invariant proposals.never_pick_a_twin(pour, gauge)
+    invariant proposals.offer_what_is_due(next, pour, gauge)
+    invariant proposals.are_well_founded(next, pour, gauge)
+    invariant proposals.have_favorites(next, pour, gauge)
 
     (waxes, castings) = proposals.pieces_in_play(pour)
     found = candidates(pour, gauge, round, waxes, castings)
@@ -74,6 +102,9 @@ pub fn propose(pour: Pour, gauge: Gauge) -> Proposals {
     proposals.hold_round(entrants, margin)
     proof round_keeps_order(turn, before, entrants, proposals)
     proof round_picks_no_twin(turn, before, entrants, proposals)
+    proof round_offers_what_is_due(turn, before, entrants, proposals)
+    proof round_is_well_founded(turn, before, entrants, proposals)
+    proof round_proposes_favorites(turn, before, entrants, proposals)
   }
 
   proposals
