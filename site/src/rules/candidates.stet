@@ -1,8 +1,8 @@
 // Finds the pairings that the marks and the weights make plausible.
 import ./contest { Candidate }
 import ./evidence {
-  Turn, believed_marks, could_be_both, has_turn, is_ascending, is_believed, mark_of, marks_agree,
-  marks_on, miss_in,
+  Turn, believed_marks, could_be_both, has_turn, has_two_whole_marks, is_ascending, is_believed,
+  mark_of, marks_agree, marks_on, miss_in,
 }
 import ./gauge { Gauge, max_gate }
 import ./marks { Mark, marks_in }
@@ -196,23 +196,39 @@ fn clue_for(pour: Pour, casting: Int, waxes: [MarkedWax]) -> Clue {
   claim result.marks == believed_marks(pour, casting, waxes.map(it => it.wax))
 
   written = marks_in(pour.castings[casting].mark)
+  names_a_join = written.count(mark => mark.is_whole()) == 2
   spec in_play = waxes.map(it => it.wax)
   prove written == marks_on(pour, casting)
   proof filter_same(
     written,
-    mark => is_possible(pour, casting, mark, waxes),
+    mark => is_possible(pour, casting, mark, waxes, names_a_join),
     mark => is_believed(pour, casting, mark, in_play),
   )
-  Clue { casting, marks: written.filter(mark => is_possible(pour, casting, mark, waxes)) }
+  Clue {
+    casting,
+    marks: written.filter(mark => is_possible(pour, casting, mark, waxes, names_a_join)),
+  }
 }
 
-fn is_possible(pour: Pour, casting: Int, mark: Mark, waxes: [MarkedWax]) -> Bool {
-  claim if are_marked(pour, waxes) {
+// If a casting's two whole marks name a join, then ruling that out says that they're misread.
+fn is_possible(
+  pour: Pour,
+  casting: Int,
+  mark: Mark,
+  waxes: [MarkedWax],
+  names_a_join: Bool,
+) -> Bool {
+  claim if are_marked(pour, waxes) and names_a_join == has_two_whole_marks(pour, casting) {
     result == is_believed(pour, casting, mark, waxes.map(it => it.wax))
   }
 
   waxes.any(
-    it => mark.could_be(it.mark) and not pour.ruled_out.has(Pairing { casting, wax: it.wax })
+    it => mark.could_be(it.mark)
+      and not pour.ruled_out.any(
+        wrong => wrong.casting == casting
+          and wrong.has_wax(it.wax)
+          and (names_a_join or not wrong.is_joined())
+      )
   )
 }
 

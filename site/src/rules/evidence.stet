@@ -35,9 +35,15 @@ pub spec fn is_believed(pour: Pour, casting: Int, mark: Mark, waxes: [Int]) -> B
   waxes.any(
     wax => mark.could_be(mark_of(pour, wax))
       and not pour.ruled_out.any(
-        it => it.casting == casting and it.wax == wax and it.second is none
+        it => it.casting == casting
+          and (it.wax == wax or (it.second is some(second) and second == wax))
+          and (it.second is none or has_two_whole_marks(pour, casting))
       )
   )
+}
+
+pub spec fn has_two_whole_marks(pour: Pour, casting: Int) -> Bool {
+  marks_on(pour, casting).count(mark => mark.is_whole()) == 2
 }
 
 pub spec fn marks_agree(pour: Pour, marks: [Mark], pairing: Pairing) -> Bool {

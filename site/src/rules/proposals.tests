@@ -85,6 +85,19 @@ test "what she rules out gives way to the next best, until she reconsiders" {
   expect clear(pour) == [single(0, 0)]
 }
 
+test "once she rules out a casting's two marks, their waxes are offered to the strays that fit" {
+  var pour = pour_of([("A1", 100), ("A2", 250)], [("A1+A2", 9000), ("", 1000), ("", 2500)])
+  expect clear(pour) == [joined(0, 0, 1)]
+  pour.rule_out(joined(0, 0, 1))
+  expect clear(pour) == [single(1, 0), single(2, 1)]
+}
+
+test "a casting with one mark keeps it when she rules out a join" {
+  var pour = pour_of([("A1", 100), ("A2", 250)], [("A1", 3500)])
+  pour.rule_out(joined(0, 0, 1))
+  expect clear(pour) == [single(0, 0)]
+}
+
 fn unmarked(waxes: [u8], castings: [u8]) -> Pour {
   pour_of(waxes.map(it => ("", 100 + Int(it))), castings.map(it => ("", 900 + 13 * Int(it))))
 }
