@@ -1,6 +1,7 @@
 // A pour is the two lists, and what the floor lead has decided about them. It knows nothing of the
 // multiple, so no change to that can reach a confirmed match.
 import json { Json }
+import ./evidence { mark_of, marks_on }
 import ./marks { Mark, marks_in }
 import ./weight { Weight }
 
@@ -109,6 +110,15 @@ pub fn Pour.wax_weight(self, pairing: Pairing) -> Int {
 pub type Evidence = whole_mark | part_mark | no_mark | other_mark
 
 pub fn Pour.evidence(self, pairing: Pairing) -> Evidence {
+  spec shown = marks_on(self, pairing.casting)
+  spec are_its_own = shown.all(
+    mark => mark.could_be(mark_of(self, pairing.wax))
+      or mark.could_be(mark_of(self, pairing.second else pairing.wax))
+  )
+  claim (result == :whole_mark) == (are_its_own and shown.any(mark => mark.is_whole()))
+  claim (result == :other_mark) == not are_its_own
+  claim (result == :no_mark) == shown.is_empty()
+
   marks = marks_in(@castings[pairing.casting].mark)
   if marks.is_empty() { return :no_mark }
   originals = pairing.waxes().map(wax => Mark(@waxes[wax].mark))

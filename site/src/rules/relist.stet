@@ -54,11 +54,19 @@ pub fn relist(before: Pour, waxes: [Wax], castings: [Casting]) -> Pour {
 trait Noted { without_note(self) -> Self }
 
 Wax is Noted {
-  fn without_note(self) -> Wax { Wax { ..self, note: "" } }
+  fn without_note(self) -> Wax {
+    claim result.note == "" and Wax { ..result, note: @note } == self
+
+    Wax { ..self, note: "" }
+  }
 }
 
 Casting is Noted {
-  fn without_note(self) -> Casting { Casting { ..self, note: "" } }
+  fn without_note(self) -> Casting {
+    claim result.note == "" and Casting { ..result, note: @note } == self
+
+    Casting { ..self, note: "" }
+  }
 }
 
 // Each piece's new position, or none if it has gone.
