@@ -78,11 +78,9 @@ pub fn candidates(
       }
     }
 
-    prove takes_part(round, clue.legibility()) == has_turn(round, clue.marks)
     if not takes_part(round, clue.legibility()) { continue }
 
     offered = clue.offered(marked, spoken_for)
-    prove every it in offered { it.mark == mark_of(pour, it.wax) }
     prove every it in offered { turn.offers(clue.casting, it.wax) }
     prove every wax in waxes {
       if turn.offers(clue.casting, wax) { offered.any(it => it.wax == wax) }
@@ -90,9 +88,6 @@ pub fn candidates(
 
     pairings = pairings_for(pour, clue, offered, round is :joined_with_mark | :joined_by_weight)
     prove every pairing in pairings { pairing.casting == clue.casting and turn.considers(pairing) }
-    prove every pairing: Pairing {
-      if pairing.casting == clue.casting and turn.considers(pairing) { pairings.has(pairing) }
-    }
 
     found.append(scored(pour, gauge, round, clue, pairings))
   }
@@ -197,13 +192,7 @@ fn clue_for(pour: Pour, casting: Int, waxes: [MarkedWax]) -> Clue {
 
   written = marks_in(pour.castings[casting].mark)
   names_a_join = written.count(mark => mark.is_whole()) == 2
-  spec in_play = waxes.map(it => it.wax)
   prove written == marks_on(pour, casting)
-  proof filter_same(
-    written,
-    mark => is_possible(pour, casting, mark, waxes, names_a_join),
-    mark => is_believed(pour, casting, mark, in_play),
-  )
   Clue {
     casting,
     marks: written.filter(mark => is_possible(pour, casting, mark, waxes, names_a_join)),

@@ -211,7 +211,6 @@ fn middle_of(votes: [Int]) -> Int {
 
   (ranked, half) = (votes.sorted(), votes.size / 2)
   prove ranked[half..].count(it => it < ranked[half]) == 0
-  prove ranked[..half + 1].count(it => it > ranked[half]) == 0
   proof count_join(ranked[..half], ranked[half..], it => it < ranked[half])
   proof count_join(ranked[..half + 1], ranked[half + 1..], it => it > ranked[half])
   ranked[half]

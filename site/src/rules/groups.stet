@@ -106,10 +106,6 @@ fn labeled(labels: [Int], wanted: Int) -> List<Int> {
 
   var found = List<Int>()
   for next, label in labels {
-    invariant every at, other in labels {
-      found.count(it => it == at) == if at < next and other == wanted { 1 } else { 0 }
-    }
-
     if label == wanted { found.push(next) }
   }
 

@@ -85,18 +85,18 @@ pub fn propose(pour: Pour, gauge: Gauge) -> Proposals {
 
   var proposals = Proposals {}
   for next, round in Round.all {
+    // Each of these has a lemma below, which says that a round keeps it.
     invariant proposals.are_after(next, pour, gauge)
-    invariant proposals.never_pick_a_twin(pour, gauge)
-    invariant proposals.offer_what_is_due(next, pour, gauge)
-    invariant proposals.are_well_founded(next, pour, gauge)
-    invariant proposals.have_favorites(next, pour, gauge)
+      and proposals.never_pick_a_twin(pour, gauge)
+      and proposals.offer_what_is_due(next, pour, gauge)
+      and proposals.are_well_founded(next, pour, gauge)
+      and proposals.have_favorites(next, pour, gauge)
 
     (waxes, castings) = proposals.pieces_in_play(pour)
     found = candidates(pour, gauge, round, waxes, castings)
     entrants = found.filter(offer => pour.can_confirm(offer.pairing))
     spec turn = Turn { pour, gauge, round, waxes, castings }
     spec before = proposals
-    prove Int(round) == next
     proof all_can_enter(turn, before, found)
     proof filter_all(found, offer => pour.can_confirm(offer.pairing))
     proposals.hold_round(entrants, margin)

@@ -37,12 +37,6 @@ pub fn relist(before: Pour, waxes: [Wax], castings: [Casting]) -> Pour {
       any at in 0..next { moves.carries(before.matches[at], kept) }
     }
 
-    invariant every at in 0..next {
-      if moves.apply(before.matches[at].pairing) is some(pairing) {
-        after.matches.has(Match { pairing, verdict: before.matches[at].verdict })
-      }
-    }
-
     pairing = moves.apply(made.pairing) else continue
     prove after.can_confirm(pairing)
     after.confirm(pairing, made.verdict)
@@ -92,7 +86,6 @@ fn follow<T: Noted + Equal + Owned>(before: [T], after: [T]) -> List<Int?> {
 
   var places: List<Int?> = List.filled(before.size, none)
   var free = positions(after.size)
-  proof nothing_placed_yet(places, free, before, after)
   place_pieces(edit places, edit free, before, after, true)
   place_pieces(edit places, edit free, before, after, false)
   prove every at, place in places {

@@ -43,7 +43,6 @@ proof fn group_is_faithful(entry: Entry, links: [Pairing], pour: Pour, proposals
     :confirmed(made) => lone_link_is_a_group(entry.pieces, links, made.pairing)
     :proposed(pairing) => lone_link_is_a_group(entry.pieces, links, pairing)
     :tied(options) => {
-      prove entry.pieces.castings.has(options[0].casting) and entry.pieces.waxes.has(options[0].wax)
       each_piece_is_linked(entry.pieces, links)
       prove links.all(it => options.has(it) or not entry.pieces.castings.has(it.casting))
     }

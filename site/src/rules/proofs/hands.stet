@@ -37,9 +37,6 @@ proof fn winner_spares_twins(
       }
     }
   } by {
-    prove are_twin_waxes(pour, gauge, right, left)
-    prove not before.offer_wax(left)
-    prove not before.clear.any(it => it.pairing.has_wax(right))
     if not before.offer_wax(right) {
       twin_waxes_stay_together(turn, before, found, after, left, right)
     }
@@ -50,9 +47,6 @@ proof fn winner_spares_twins(
       before.tied.any(it => it.pairing.casting == other)
     }
   } by {
-    prove are_twin_castings(pour, gauge, other, pairing.casting)
-    prove not before.offer_casting(pairing.casting)
-    prove not before.clear.any(it => it.pairing.casting == other)
     if not before.offer_casting(other) {
       twin_castings_wait(turn, before, found, after, pairing.casting, other)
     }
@@ -82,6 +76,7 @@ proof fn twin_waxes_stay_together(
     twin_wax_goes_first(turn, before, found, after, winner, taken, spared)
   }
 
+  // One of them would have to be the best, so there are none.
   prove every winner in after.clear { not splits(winner, left, right) } by {
     none_is_best(after.clear, it => splits(it, left, right), winner.doubt)
   }
@@ -110,14 +105,8 @@ proof fn twin_wax_goes_first(
     it => it.pairing.has_wax(right) and not it.pairing.has_wax(left) and it.doubt < winner.doubt
   )
 
-  prove not before.clear.has(winner)
-  prove found.has(winner) and not winner.is_near_miss and not is_taken(winner, before.clear)
-
   twin_wax_is_as_plausible(turn, winner.pairing, left, right)
   image = mirror(winner.pairing, left, right)
-  prove every it: Pairing {
-    if it.shares_piece(image) { it.shares_piece(winner.pairing) or it.has_wax(right) }
-  }
 
   image_loses_to_another(turn, before, found, after, winner, image)
 }
@@ -149,10 +138,6 @@ proof fn twin_castings_wait(
       if winner.pairing.casting == one { other } else { one },
     )
   }
-
-  prove every winner in after.clear { not has_either(winner, one, other) } by {
-    none_is_best(after.clear, it => has_either(it, one, other), winner.doubt)
-  }
 }
 
 spec fn has_either(offer: Candidate, one: Int, other: Int) -> Bool {
@@ -173,13 +158,9 @@ proof fn twin_casting_goes_first(
   claim after.clear.any(it => it.pairing.casting == other and it.doubt < winner.doubt)
 
   prove not before.clear.has(winner)
-  prove found.has(winner) and not winner.is_near_miss and not is_taken(winner, before.clear)
 
   twin_casting_is_as_plausible(turn, winner.pairing, other)
   image = Pairing { ..winner.pairing, casting: other }
-  prove every it: Pairing {
-    if it.shares_piece(image) { it.shares_piece(winner.pairing) or it.casting == other }
-  }
 
   image_loses_to_another(turn, before, found, after, winner, image)
 }
@@ -206,13 +187,5 @@ proof fn image_loses_to_another(
   prove every it in after.clear {
     it == winner
       or not (it.pairing.shares_piece(winner.pairing) or winner.pairing.shares_piece(it.pairing))
-  }
-
-  if found.first_where(it => it.pairing == image) is some(loser) {
-    prove turn.scores(loser) and turn.scores(winner)
-    prove loser.doubt < winner.doubt + turn.gauge.tolerance * 3 / 5
-    prove is_taken(loser, after.clear)
-      and not after.clear.has(loser)
-      and not is_taken(loser, before.clear)
   }
 }

@@ -20,21 +20,15 @@ pub proof fn twin_wax_is_as_plausible(turn: Turn, pairing: Pairing, left: Size, 
 
   (pour, image) = (turn.pour, mirror(pairing, left, right))
   (left_mark, right_mark) = (mark_of(pour, left), mark_of(pour, right))
-  prove every casting in turn.castings {
-    turn.marks(casting).all(it => marks_on(pour, casting).has(it))
-  }
 
   prove every casting in turn.castings {
     turn.marks(casting).all(it => it.could_be(left_mark) == it.could_be(right_mark))
   }
 
   prove if turn.is_spoken_for(right_mark) { right_mark.could_be(left_mark) }
-  prove turn.offers(pairing.casting, right)
-  prove marks_agree(pour, turn.marks(pairing.casting), image)
   prove turn.considers(image)
   prove are_close(wax_in(pour, pairing), wax_in(pour, image), turn.gauge.tolerance)
   close_waxes_tie(pour, turn.gauge, pairing, image)
-  prove turn.miss(image) < turn.miss(pairing) + turn.gauge.tolerance * 3 / 5
 }
 
 pub proof fn twin_casting_is_as_plausible(turn: Turn, pairing: Pairing, other: Size) {
@@ -49,8 +43,5 @@ pub proof fn twin_casting_is_as_plausible(turn: Turn, pairing: Pairing, other: S
     mark => is_believed(pour, pairing.casting, mark, turn.waxes),
     mark => is_believed(pour, other, mark, turn.waxes),
   )
-  prove turn.marks(other) == turn.marks(pairing.casting)
-  prove turn.considers(image)
   close_bronzes_tie(pour, turn.gauge, pairing, image)
-  prove turn.miss(image) < turn.miss(pairing) + turn.gauge.tolerance * 3 / 5
 }

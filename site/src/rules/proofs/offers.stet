@@ -39,16 +39,11 @@ proof fn round_offers_what_is_due(
   claim after.offer_what_is_due(Int(turn.round) + 1, turn.pour, turn.gauge)
 
   prove every pairing: Pairing {
-    if before.offer_part_of(pairing) { after.offer_part_of(pairing) }
-  }
-
-  prove every pairing: Pairing {
     if is_due(turn.pour, turn.gauge, pairing, turn.round) and not before.offer_part_of(pairing) {
       after.offer_part_of(pairing)
     }
   } by {
     due_is_admitted(turn, before, pairing)
-    prove found.any(it => it.pairing == pairing and not it.is_near_miss)
   }
 }
 
@@ -62,12 +57,7 @@ proof fn due_is_admitted(turn: Turn, before: Proposals, pairing: Pairing) {
   prove not before.offer_casting(casting)
     and not before.offer_wax(pairing.wax)
     and not before.offer_wax(second)
-  prove turn.castings.has(casting) and turn.waxes.has(pairing.wax) and turn.waxes.has(second)
-  prove marks_on(pour, casting)
-    .all(it => it.could_be(mark_of(pour, pairing.wax)) or it.could_be(mark_of(pour, second)))
   filter_all(marks_on(pour, casting), mark => is_believed(pour, casting, mark, turn.waxes))
-  prove turn.marks(casting) == marks_on(pour, casting)
-  prove every other in turn.castings { turn.marks(other).all(it => marks_on(pour, other).has(it)) }
   prove turn.offers(casting, pairing.wax) and turn.offers(casting, second)
 }
 
@@ -94,21 +84,7 @@ proof fn round_is_well_founded(
   require before.are_well_founded(Int(turn.round), turn.pour, turn.gauge)
   claim after.are_well_founded(Int(turn.round) + 1, turn.pour, turn.gauge)
 
-  prove every it in found {
-    could_be_offered(turn.pour, turn.gauge, it.pairing, Int(turn.round) + 1)
-  } by {
-    admitted_could_be_offered(turn, it.pairing)
-  }
-
-  prove found.all(one => found.all(other => one == other or one.pairing != other.pairing))
   prove found.all(one => before.tied.all(other => one.pairing != other.pairing))
-}
-
-proof fn admitted_could_be_offered(turn: Turn, pairing: Pairing) {
-  require turn.admits(pairing)
-  claim could_be_offered(turn.pour, turn.gauge, pairing, Int(turn.round) + 1)
-
-  prove turn.marks(pairing.casting).all(it => marks_on(turn.pour, pairing.casting).has(it))
 }
 
 spec fn Proposals.have_favorites(self, rounds: Int, pour: Pour, gauge: Gauge) -> Bool {
@@ -123,6 +99,8 @@ spec fn rounds_to_win(pour: Pour, pairing: Pairing) -> Int {
   if is_by_mark(pour, pairing) { 1 } else { 3 }
 }
 
+// After its round, some offer has one of a favorite's pieces. That can only be the favorite itself,
+// and a tie would need a rival.
 proof fn round_proposes_favorites(
   turn: Turn,
   before: Proposals,
@@ -143,30 +121,5 @@ proof fn round_proposes_favorites(
     if is_favorite(turn.pour, turn.gauge, pairing) and rounds == rounds_to_win(turn.pour, pairing) {
       after.clear.any(it => it.pairing == pairing)
     }
-  } by {
-    favorite_has_won(after, rounds, turn.pour, turn.gauge, pairing)
   }
-}
-
-// By then some offer has one of its pieces. That can only be itself, and a tie would need a rival.
-proof fn favorite_has_won(
-  proposals: Proposals,
-  rounds: Int,
-  pour: Pour,
-  gauge: Gauge,
-  pairing: Pairing,
-) {
-  require is_favorite(pour, gauge, pairing) and rounds == rounds_to_win(pour, pairing)
-  require proposals.are_after(rounds, pour, gauge)
-    and proposals.are_well_founded(rounds, pour, gauge)
-    and proposals.offer_what_is_due(rounds, pour, gauge)
-  claim proposals.clear.any(it => it.pairing == pairing)
-
-  prove is_due(pour, gauge, pairing, :mark_and_weight)
-    or (rounds == 3
-      and (is_due(pour, gauge, pairing, :part_mark_and_weight)
-        or is_due(pour, gauge, pairing, :weight_alone)))
-  prove proposals.offer_part_of(pairing)
-  prove proposals.all_offers(it => it == pairing or not it.shares_piece(pairing))
-  prove not proposals.tied.any(it => it.pairing == pairing)
 }

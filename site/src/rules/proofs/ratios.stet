@@ -49,10 +49,7 @@ proof fn predictions_are_close(less: Int, more: Int, multiple: Int, tolerance: T
   claim 1000 <= less * multiple / 100 <= more * multiple / 100
   claim are_close(less * multiple / 100, more * multiple / 100, tolerance + 3)
 
-  (low, high) = (less * multiple / 100, more * multiple / 100)
-  prove 1000 <= low <= high
   prove 2500 * (more - less) * multiple <= less * tolerance * multiple
-  prove less * multiple * tolerance <= 100 * (low + 1) * tolerance
 }
 
 proof fn close_divisors(amount: Int, one: Int, other: Int, tolerance: Tolerance) {
@@ -62,7 +59,6 @@ proof fn close_divisors(amount: Int, one: Int, other: Int, tolerance: Tolerance)
   spec gap = (ratio - nearest(amount, other)).abs()
   claim ratio > 1080 + tolerance or gap < tolerance * 3 / 5
 
-  prove (2 * gap - 2) * other < (2 * ratio + 1) * (one - other).abs()
   gap_is_under_margin(gap, ratio, (one - other).abs(), other, tolerance)
 }
 
@@ -75,9 +71,7 @@ proof fn close_amounts(one: Int, other: Int, by: Int, tolerance: Tolerance) {
 
   apart = (one - other).abs()
   if gap > 0 {
-    prove (2 * gap - 2) * by < 2 * apart
     prove (2 * gap - 2) * by * (2 * ratio + 1) < 2 * apart * (2 * ratio + 1)
-    prove (2 * gap - 2) * (2 * one) <= (2 * gap - 2) * ((2 * ratio + 1) * by)
     gap_is_under_margin(gap, ratio, apart, one, tolerance)
   }
 }
@@ -89,8 +83,5 @@ proof fn gap_is_under_margin(gap: Int, ratio: Int, apart: Int, weight: Int, tole
 
   if ratio <= 1080 + tolerance {
     prove (2 * ratio + 1) * (2500 * apart) <= (2 * ratio + 1) * (weight * (tolerance + 3))
-    prove 2500 * (2 * gap - 2) < (2 * ratio + 1) * (tolerance + 3)
-    prove (2 * ratio + 1) * (tolerance + 3) <= (2161 + 2 * tolerance) * (tolerance + 3)
-    prove (tolerance - 20) * (300 - tolerance) >= 0
   }
 }

@@ -47,30 +47,6 @@ spec fn is_underway<T: Noted + Equal>(
     })
 }
 
-proof fn nothing_placed_yet<T: Noted + Equal>(
-  places: [Int?],
-  free: [Int],
-  before: [T],
-  after: [T],
-) {
-  require places.size == before.size and every place in places { place is none }
-  require free.size == after.size and every at, line in free { line == at }
-  claim is_underway(places, free, before, after)
-
-  prove every piece in before { count_free(free, after, piece) == count_alike(after, piece) } by {
-    all_are_free(free, after, piece, after.size)
-  }
-}
-
-proof fn all_are_free<T: Noted + Equal>(free: [Int], after: [T], piece: T, end: Int) {
-  require 0 <= end <= after.size
-    and free.size == after.size
-    and every at, line in free { line == at }
-  claim count_free(free[..end], after, piece) == count_alike(after[..end], piece)
-
-  if end > 0 { all_are_free(free, after, piece, end - 1) }
-}
-
 proof fn placed_at_most<T: Noted + Equal>(
   places: [Int?],
   before: [T],

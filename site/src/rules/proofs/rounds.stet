@@ -96,16 +96,4 @@ proof fn options_are_open(rest: [Candidate], tied: [Candidate], margin: Margin) 
   require tied.all(it => rest.has(it))
     and rest.all(it => tied.has(it) == is_worth_asking(it, rest, margin))
   claim are_open(tied, margin)
-
-  prove every one in rest {
-    every other in rest { one.is_rival(other) == other.is_rival(one) }
-  }
-
-  prove every one in rest {
-    every other in rest {
-      if not one.is_near_miss and one.is_rival(other) and not one.beats(other, margin) {
-        tied.has(one) and tied.has(other)
-      }
-    }
-  }
 }
