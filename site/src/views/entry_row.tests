@@ -65,3 +65,24 @@ test "a pour of 120 identical leaves can still be worked through" {
   expect tab.count(css(".wax")) == 120 and tab.count(css(".casting")) == 115
   expect tab.is_visible("1 of 120 waxes confirmed")
 }
+
+test "each piece is drawn once when a tie and a gate both span two sculptures" {
+  tab = open_pour(
+    "A1, Hare, Head, 100\nF1, Fox, Head, 100\nF2, Fox, Body, 700\nA2, HARE, Body, 500\nA3, hare, Ear, 9",
+    "1000\nA2+F2 12100\n3",
+  )
+  expect tab.texts(css(".spread h3")) == ["Hare", "Fox", "On the bench, with no wax"]
+  expect tab.texts(css(".wax .tag")) == ["A1", "F1", "A3", "F2", "A2"]
+  expect tab.texts(css(".bench-number")) == ["1", "2", "3"]
+  tab.click("No. 1 is F1 Head")
+  tab.click("Confirm No. 2")
+  expect tab.texts(css(".wax .tag")) == ["A1", "A3", "F1", "F2", "A2"]
+  expect tab.texts(css(".readiness")) == ["Needs a fresh wax", "Ready to weld"]
+}
+
+test "a sculpture isn't ready while a wax whose section was left blank is missing" {
+  tab = open_pour("D1, Dancer, Head, 212\nF1, Fox, Head, 900\nD2, Dancer, , 38", "D1 2120\nF1 9000")
+  tab.click("Confirm the 2 where mark and weight agree")
+  expect tab.texts(css("figure h3")) == ["Fig. 1 Dancer", "Fig. 2 Fox"]
+  expect tab.texts(css(".readiness")) == ["Needs a fresh wax", "Ready to weld"]
+}
