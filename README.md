@@ -54,6 +54,9 @@ A saved pour's lists are only read again when you match them in **Edit lists**.
   two, as in `LFL+BASE`. If a mark spells a unit, keep the `#` in `#3 LB 600`, as `3 LB` is a weight.
 - **A weight never begins with a comma,** so `,800` is an unmarked casting of 800 g. But a line
   that's just `1,500` is 1,500 g. For mark 1 at 500 g, put in a space: `1, 500` or `1 500`.
+  In a CSV row such as `A1,Hare,Panel 2,340`, the last comma makes a column.
+- **A line that ends in a colon is a heading,** unless the colon ends a note that follows a mark, a
+  name and a weight that has a unit or a column of its own.
 
 ## How it decides
 
@@ -77,20 +80,38 @@ A saved pour's lists are only read again when you match them in **Edit lists**.
 
 ## The rules that it keeps
 
+The proofs start from the two lists as they were read, and stop at the values that the views are
+given. Reading a pasted line, the wiring in desk.stet and all drawing are only tested. So is which
+spellings count as the same mark or the same sculpture.
+
 | Rule | Proved | Only tested |
 |-|-|-|
-| Every piece is in exactly one match, or visibly left over. | No piece is in two matches, whether confirmed or proposed, or in both a match and a tie. Each piece of both lists is in exactly one entry. | Reading the pasted lines. That an entry has the right pieces for its match or tie, and that the page draws it. |
-| Equally plausible candidates wait for her. | In each round, a candidate only loses a piece if a winner clearly beats it, so order never breaks a tie. One that's within the tolerance and clearly beats all its rivals does win. | Finding and scoring the candidates, and so that two hands come out as a tie. |
-| A revised multiple never disturbs a confirmed match. | Whatever the multiple, no proposal or tie uses a confirmed piece, and a part keeps her verdict. Confirming or ruling out leaves the earlier matches as they were. | Working out the multiple. Keeping matches when the lists are edited. |
+| Every piece is in exactly one match, or visibly left over. | No piece is in two matches, whether confirmed or proposed, or in both a match and a tie. Each piece of both lists is in exactly one entry. Each match and each option of a tie has an entry, with just the pieces of that match or tie. Any other piece is left over by itself. | That no pasted line is dropped unseen, and that the page draws each entry. Which options of a large tie get a button. |
+| Equally plausible candidates wait for her. | Of two twins (see below), neither is proposed without the other, unless that other is waiting in a tie. Each round finds and scores its candidates as "How it decides" says. A candidate only loses a piece if a winner clearly beats it, so order never breaks a tie, and weaker evidence never settles one. | When a wax that's in a tie is still offered to other castings. |
+| What can be matched is offered. | If a casting fits one wax or two, could be a short pour of one, or shows one's whole mark, those pieces aren't all left over. A casting that fits one wax is proposed if no rival for either is within twice the tolerance, or if it alone has the whole mark. Each option of a tie has a rival, and nothing that she has ruled out is offered. | Those first two leave out a casting that has a misread mark or anything ruled out, and a wax whose whole mark is only on another free casting. |
+| A revised multiple never disturbs a confirmed match. | Whatever the multiple, no proposal or tie uses a confirmed piece, and a part keeps her verdict. Confirming or ruling out leaves the earlier matches as they were. | That **Adjust** changes only the settings. |
+| Only good pairs teach the multiple. | It's the total bronze over the total wax, to the nearest hundredth, of just the sound single pairs that are within 12% of the median and run from 1 to 30. The starting multiple has a vote in that median, and stands if no pair counts. The tolerance is doubled until three do. A casting is light or heavy just when it's outside that, with 8% more for a gate. | The figures that the page shows. |
+| Confirming the routine pairs takes no decision from her. | It settles no tie. Each pair is one section with a whole mark, and fits both now and by the multiple that results. If all such proposals would still fit, it takes them all. | Which are kept when some wouldn't, and that the button confirms each one that it counts. |
+| Editing the lists keeps her matches. | A match survives if, notes aside, each of its pieces is listed as often as before. Every match afterward is one that she made, with her verdict, on pieces that differ at most in their notes. If each list only gains lines at its end or has one note changed, each match stays on its own lines. | After any other edit, which of two pieces that differ only in their notes gets the match. That what she ruled out is kept. |
 | Undoing a match frees only its own pieces. | Its casting and waxes become free, no others do, and every other match stays. | That each button undoes its own match. |
-| Nobody is told to weld too soon. | A sculpture is ready exactly when each of its waxes is in a match that she confirmed as sound. | That a section listed by mark and name under a heading is one of that sculpture's waxes. The drawings, and the order for the wax room. |
+| Nobody is told to weld too soon. | Each wax is a part of the one sculpture that it names, once. A sculpture is ready exactly when each of its waxes is in a match that she confirmed as sound. It needs a fresh wax exactly when one is a confirmed short pour, or is free with nothing offered for it. | That rows come back as the waxes that were written, with each separator, heading and mix of blank columns. The drawings, and the order for the wax room. |
 | No two choices for one casting read alike when they belong to different sculptures. | Nothing. | The waxes' names, and that the buttons show them. |
+
+**Twins** are two free pieces on one list whose weights are within two fifths of the tolerance, so 2%
+at the usual 5%, and for which she has ruled nothing out. Twin castings have the same marks, or none.
+Twin waxes weigh at least a gram, and no free casting has a mark that fits just one of them.
+
+**Checked as it runs:** a saved pour isn't loaded if it has a piece in two matches, or one that isn't
+listed. The claims cover calls that return, so it's only tested that no index or sum makes one panic.
 
 ## The code
 
 It's in site/src. rules/ has the matching and all the claims, paste/ reads the lists, and drawing/
 lays out the diagrams. None of those has a var or a view. desk.stet holds the state, and views/
 draws it.
+
+In rules/, evidence.stet, twins.stet and plausible.stet are never run. They say what the claims
+mean, and repeat the code's figures on purpose. The longer lemmas are in rules/proofs/.
 
 The previews and the wax order use extra/data_table. The facing lists don't, since one entry can
 have several lines on each side, with leaders drawn between them. Matching by hand uses plain
