@@ -66,3 +66,20 @@ test "any mark on the wax list can be read on the bench, in either case" (
     Casting { mark, weight: 620_000 },
   ]
 }
+
+// How a wax's line and a casting's are read, if they end alike. A line that's refused gives none.
+fn weights_read(gap: Str, ending: Str) -> List<Int?> {
+  waxes = Sheet { text: "A1{gap}Body{gap}{ending}" }
+  pour = Job {}.with_lists(waxes, Sheet { text: "#3{gap}A1{gap}{ending}" }).pour
+  [pour.waxes.first().map(it => Int(it.weight)), pour.castings.first().map(it => Int(it.weight))]
+}
+
+test "a weight keeps its unit before a comma, or in a column of its own" {
+  expect weights_read(" ", "1.45 kg, patched") == [1_450_000, 1_450_000]
+  expect weights_read("\t", "1.45\tkg") == [1_450_000, 1_450_000]
+}
+
+test "half of a weight isn't taken for all of it" {
+  expect weights_read(" ", "2 lb, 8 oz") == [1_133_981, 1_133_981]
+  expect weights_read(" ", each("2 kg 300 g", "2 1/2 lb")) == [none, none]
+}
