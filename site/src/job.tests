@@ -83,3 +83,48 @@ test "half of a weight isn't taken for all of it" {
   expect weights_read(" ", "2 lb, 8 oz") == [1_133_981, 1_133_981]
   expect weights_read(" ", each("2 kg 300 g", "2 1/2 lb")) == [none, none]
 }
+
+table Scale | spelled: Str | milligrams: F64 {
+  grams     | "g"          | 1_000.0
+  kilograms | "KG"         | 1_000_000.0
+  ounces    | "oz."        | 28_349.523125
+  pounds    | "lbs"        | 453_592.37
+}
+
+type Amount = Int where 1 <= it <= 999
+type Ounces = Int where 1 <= it <= 15
+
+fn on_both_lists(milligrams: F64) -> List<Int?> { List.filled(2, milligrams.round().to_int()) }
+
+test "a weight keeps its unit, whatever is round that" (
+  amount: Amount,
+  scale: Scale,
+  separator: Separator,
+) {
+  (unit, gap) = (scale.spelled, separator.text)
+  meant = on_both_lists(F64(amount) * scale.milligrams)
+  for ending in [" {unit}", "{unit},", " {unit}, rough", " {unit}?", " ({unit}) rough"] {
+    expect weights_read(" ", "{amount}{ending}") == meant
+  }
+
+  for ending in ["{unit}{gap}{gap}", "{gap}{unit}", "{gap}{unit}{gap}rough"] {
+    expect weights_read(gap, "{amount}{ending}") == meant
+  }
+}
+
+test "a weight in two parts is read whole, or refused" (amount: Amount, ounces: Ounces) {
+  meant = on_both_lists((F64(amount) + F64(ounces) / 16.0) * Scale.pounds.milligrams)
+  for gap in [" ", ", ", "\t"] {
+    for middle in [" lb ", " lb, ", "lbs, "] {
+      expect weights_read(gap, "{amount}{middle}{ounces} oz{gap}rough") == meant
+    }
+  }
+
+  for rest in [" kg {ounces} g", " kg, {ounces} g", " {ounces}/16 lb", " ½ lb"] {
+    expect weights_read(" ", "{amount}{rest}") == [none, none]
+  }
+
+  for rest in [" lb\t{ounces} oz", "\tlb\t{ounces}\toz"] {
+    expect weights_read("\t", "{amount}{rest}") == [none, none]
+  }
+}
