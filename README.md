@@ -52,6 +52,8 @@ A saved pour's lists are only read again when you match them in **Edit lists**.
   and so `A2 Body 500 3` is Body 500, at 3 g.
 - **On the bench,** any one-word mark that the wax list has is accepted, in either case, and so are
   two, as in `LFL+BASE`. If a mark spells a unit, keep the `#` in `#3 LB 600`, as `3 LB` is a weight.
+- **A weight is one amount, or pounds and ounces.** Its unit may have the next column. `2 kg 300 g`
+  and `2 1/2 lb` are refused, as is a note that begins with a second weight after a unit.
 - **A weight never begins with a comma,** so `,800` is an unmarked casting of 800 g. But a line
   that's just `1,500` is 1,500 g. For mark 1 at 500 g, put in a space: `1, 500` or `1 500`.
   In a CSV row such as `A1,Hare,Panel 2,340`, the last comma makes a column.

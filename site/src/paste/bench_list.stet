@@ -2,9 +2,9 @@
 // that order, and may leave out all but the weight.
 import ../rules/marks { Mark, marks_in }
 import ../rules/pour { Casting, Wax }
-import ../rules/weight { is_weight, is_weight_with_unit, read_weight }
+import ../rules/weight { is_weight, is_weight_with_unit }
 import ./cells { as_mark, is_one_word, looks_like_mark, split_line }
-import ./sheet { Context, Listing, Sheet, Trouble }
+import ./sheet { Context, Listing, Sheet, Trouble, read_weight_and_note }
 
 pub fn read_castings(sheet: Sheet, waxes: [Wax]) -> Listing<Casting> {
   wax_marks = Set.of(waxes.flat_map(wax => marks_in(wax.mark)))
@@ -24,18 +24,13 @@ fn read_casting(text: Str, context: Context, earlier: [Casting], wax_marks: Set<
   mark_at = if number is not none or is_number_blank { 1 } else { 0 }
   has_mark = starts_with_mark_and_weight(cells[mark_at..], wax_marks)
   weight_at = if has_mark { mark_at + 1 } else { mark_at }
-  weight = read_weight(cells.get(weight_at) else "", context.unit) else fail Trouble.no_weight
+  (weight, note) = read_weight_and_note(line, weight_at, context.unit)
 
   // In "4, D3" and "4, left hand, 950", the 4 is more likely a bench number than a weight.
   is_doubtful = weight_at == 0 and not is_weight_with_unit(cells[0])
   if is_doubtful and line.rest(1).bytes.any(byte => byte.is_digit()) { fail Trouble.two_weights }
 
-  Casting {
-    number,
-    mark: if has_mark { as_mark(cells[mark_at]) } else { "" },
-    weight,
-    note: line.rest(weight_at + 1),
-  }
+  Casting { number, mark: if has_mark { as_mark(cells[mark_at]) } else { "" }, weight, note }
 }
 
 // "#12" and "12." are bench numbers. A plain 12 is only one if both a mark and a weight follow it.

@@ -44,6 +44,11 @@ test "a line that's just 1,500 is a weight, and not two CSV columns" {
   expect read(each("1, 500", "1 500")).pieces == [Casting { mark: "1", weight: 500_000 }]
 }
 
+test "a mark that spells a unit isn't part of the weight after it" {
+  mark = each("LB", "KG", "G")
+  expect read("#3, {mark}, 600 g").pieces == [Casting { number: 3, mark, weight: 600_000 }]
+}
+
 test "a word that isn't a wax's mark is still refused" {
   waxes = [Wax { mark: "LFL", sculpture: "Hare", section: "Foreleg", weight: 60_000 }]
   text = each("#1 RFL 600", "#1 Foreleg 600", "#1 LFL+RFL 600")

@@ -1,13 +1,14 @@
 // Splits a pasted line into cells, whether it came from a spreadsheet or was typed by hand.
 import csv
-import ../rules/weight { is_weight, is_weight_with_unit }
+import ../rules/weight { Unit, is_weight, is_weight_with_unit }
 
 const separators: List<csv.Separator> = ['\t', ';', '|']
 
 // A line that has no columns is split into its words.
 pub data Line { cells: List<Text>, has_columns: Bool }
 
-pub fn split_line(text: Str) -> Line {
+pub fn split_line(written: Str) -> Line {
+  text = close_up_weights(written)
   separator = separators.first_where(it => text.has(it))
   if separator is some(it) { return Line { cells: split_at(text, it), has_columns: true } }
 
@@ -23,6 +24,28 @@ pub fn split_line(text: Str) -> Line {
   Line { cells: split_words(text), has_columns: false }
 }
 
+// The comma in "5 lb, 8 oz" or "2 kg, 300 g" is inside a weight, so it's taken out.
+fn close_up_weights(text: Str) -> Text {
+  parts = text.split(',').list()
+  var closed = "{parts[0]}"
+  for at in 1..parts.size {
+    is_inside = starts_with_weight_and_unit(parts[at]) and ends_in_pounds_or_kilos(parts[at - 1])
+    closed.add(if is_inside { " {parts[at].trim_start()}" } else { ",{parts[at]}" })
+  }
+
+  closed
+}
+
+fn ends_in_pounds_or_kilos(text: Str) -> Bool {
+  split_words(text) is [.., last]
+    and is_weight(last)
+    and Unit.spelled(last.trim_start_chars(ascii_set("0123456789. "))) is some(:lb | :kg)
+}
+
+pub fn starts_with_weight_and_unit(text: Str) -> Bool {
+  split_words(text) is [first, ..] and is_weight_with_unit(first)
+}
+
 // Quotes work as they do in CSV. One that doesn't, as in `12" base`, is just a character.
 fn split_at(text: Str, separator: csv.Separator) -> List<Text> {
   rows = csv.rows(text, separator) catch _ {
@@ -36,7 +59,7 @@ fn split_at(text: Str, separator: csv.Separator) -> List<Text> {
 fn split_at_commas(text: Str) -> List<Text> {
   hidden = "\u{1}"
   words = text.words().list().map(word => {
-    bare = word.trim_suffix(",")
+    bare = word.trim_end_chars(ascii_set(","))
     if is_weight(bare) { word.replace(bare, bare.replace(",", hidden)) } else { "{word}" }
   })
 

@@ -1,8 +1,8 @@
 // What the two lists have in common. Each line that isn't blank ends up as a piece, a heading or a
 // problem, so no piece is dropped unseen.
 import unicode
-import ../rules/weight { Unit, is_weight, is_weight_with_unit }
-import ./cells { split_line }
+import ../rules/weight { Unit, Weight, is_weight, is_weight_with_unit, read_weight }
+import ./cells { Line, split_line, starts_with_weight_and_unit }
 
 // A list as it was pasted. `unit` is for the weights that don't give their own.
 pub data Sheet { text: Text = "", unit: Unit = :g }
@@ -10,6 +10,7 @@ pub data Sheet { text: Text = "", unit: Unit = :g }
 pub table Trouble | advice: Str {
   no_weight       | "has no weight that can be read."
   two_weights     | "has two numbers that could be its weight. Put a unit after just the right one."
+  unclear_weight  | "has two numbers together. Write one weight, and begin any note with a word."
   no_name         | "needs a mark or a name before its weight."
   repeated_number | "has the same number as an earlier casting."
 }
@@ -58,6 +59,32 @@ pub fn Sheet.read<T: Owned>(
   }
 
   listing
+}
+
+const around_units = ascii_set("()?,")
+
+// Reads the weight in this cell and the note after it. Its unit may be in the next cell.
+pub fn read_weight_and_note(line: Line, at: Size, usual: Unit) -> (Weight, Text) fails Trouble {
+  (cell, next) = (line.cells.get(at) else "", line.cells.get(at + 1) else "")
+  has_unit = is_weight_with_unit(cell)
+  next_unit = if has_unit { none } else { Unit.spelled(next.trim_chars(around_units)) }
+  weight = read_weight(cell, next_unit else usual) else fail Trouble.no_weight
+  note_at = if next_unit is none { at + 1 } else { at + 2 }
+
+  // In "2 kg 300 g" and "2 1/2 lb", what looks like a note is the rest of the weight.
+  goes_on = if has_unit or next_unit is not none {
+    starts_with_weight_and_unit(line.cells[note_at..].join(" "))
+  } else {
+    not line.has_columns and is_fraction(next)
+  }
+
+  if goes_on { fail Trouble.unclear_weight }
+  (weight, line.rest(note_at))
+}
+
+fn is_fraction(word: Str) -> Bool {
+  ["¼", "½", "¾"].any(it => word.starts_with(it))
+    or (word.cut('/') is (top, some(_)) and top.parse_digits(10) is not none)
 }
 
 // A heading ends in a colon, but so may the note that follows a piece's weight.

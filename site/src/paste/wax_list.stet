@@ -3,16 +3,16 @@
 import unicode
 import ../rules/pour { Wax }
 import ../rules/sculptures { is_same_name }
-import ../rules/weight { is_number, is_weight, is_weight_with_unit, read_weight }
+import ../rules/weight { is_number, is_weight, is_weight_with_unit }
 import ./cells { Line, as_mark, is_one_word, join_filled, looks_like_mark, split_line }
-import ./sheet { Context, Listing, Sheet, Trouble }
+import ./sheet { Context, Listing, Sheet, Trouble, read_weight_and_note }
 
 pub fn read_waxes(sheet: Sheet) -> Listing<Wax> { sheet.read(read_wax) }
 
 fn read_wax(text: Str, context: Context, earlier: [Wax]) -> Wax fails Trouble {
   line = split_line(text)
   weight_at = find_weight(line)
-  weight = read_weight(line.cells[weight_at], context.unit) else fail Trouble.no_weight
+  (weight, note) = read_weight_and_note(line, weight_at, context.unit)
 
   var names: List<Text> = copy line.cells[..weight_at]
   mark_at = find_mark(names, line.has_columns, context.heading, earlier)
@@ -37,7 +37,7 @@ fn read_wax(text: Str, context: Context, earlier: [Wax]) -> Wax fails Trouble {
   }
 
   section = name_section(names, mark, sculpture)
-  Wax { mark, sculpture, section, weight, note: line.rest(weight_at + 1) }
+  Wax { mark, sculpture, section, weight, note }
 }
 
 fn name_section(names: [Text], mark: Str, sculpture: Str) -> Text {

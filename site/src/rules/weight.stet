@@ -56,9 +56,11 @@ fn read_ounces(text: Str) -> F64? {
   if ounces < 16.0 { ounces } else { none }
 }
 
+// A comma at the end is punctuation, as in "2 kg, rough".
 fn split_number(text: Str) -> (Str, Str) {
-  rest = text.trim().trim_start_chars(numeral)
-  (text.trim().trim_suffix(rest), rest.trim())
+  bare = text.trim().trim_suffix(",")
+  rest = bare.trim_start_chars(numeral)
+  (bare.trim_suffix(rest), rest.trim())
 }
 
 // A comma groups thousands in "1,250 g". In "1,25 g" and "1,250 kg" it's a decimal comma. In ",800"
