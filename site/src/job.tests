@@ -128,3 +128,14 @@ test "a weight in two parts is read whole, or refused" (amount: Amount, ounces: 
     expect weights_read("\t", "{amount}{rest}") == [none, none]
   }
 }
+
+test "a count of pinholes is neither a casting's weight nor its ounces" {
+  text = each("#7 - 361 2 pinholes", "#3 D2 2 pieces 950 g", "#3 D2 5 lb 2 pinholes")
+  expect read_castings(Sheet { text }, []).pieces == []
+}
+
+test "the mark 1G isn't a gram" {
+  pour = Job {}.with_lists(Sheet { text: "1G, Hare, Head, 95" }, Sheet { text: "#3 1G 950" }).pour
+  expect pour.castings == [Casting { number: 3, mark: "1G", weight: 950_000 }]
+  expect pour.waxes == [Wax { mark: "1G", sculpture: "Hare", section: "Head", weight: 95_000 }]
+}
