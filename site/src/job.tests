@@ -139,3 +139,42 @@ test "the mark 1G isn't a gram" {
   expect pour.castings == [Casting { number: 3, mark: "1G", weight: 950_000 }]
   expect pour.waxes == [Wax { mark: "1G", sculpture: "Hare", section: "Head", weight: 95_000 }]
 }
+
+table NoteWord | written: Str | is_number: Bool {
+  pinholes     | "pinholes"   | false
+  count        | "2"          | true
+  weight       | "20 g"       | true
+}
+
+type Note = List<NoteWord> where 1 <= it.size <= 3
+
+test "a typed casting gets the weight that she meant, or is refused" (note: Note) {
+  (reading, weight) = each(("361", 361_000), ("361 g", 361_000), ("1 lb", 453_592))
+  (written, mark) = each(("-", ""), ("D2", "D2"), ("12", "12"))
+  waxes = [Wax { mark: "12", sculpture: "Hare", section: "Head", weight: 36_000 }]
+  words = "{note.map(word => word.written).join(" ")} filled"
+  listing = read_castings(Sheet { text: "#7 {written} {reading} {words}" }, waxes)
+
+  is_plain = not note[0].is_number and (reading != "361" or not note.has(:weight))
+  if not is_plain and not listing.problems.is_empty() { return }
+
+  if mark == "" and reading == "361" and note[0] == :weight {
+    // This is the limit that README.md gives: it's just like a misread mark and a weight.
+    expect listing.pieces.map(it => (it.mark, Int(it.weight))) == [("361", 20_000)]
+  } else {
+    expect listing.pieces == [Casting { number: 7, mark, weight, note: words }]
+  }
+}
+
+type Letter = u8 where 'A' <= it <= 'Z'
+type MarkNumber = Int where 1 <= it <= 99
+
+test "a number and any capital make a mark, on both lists" (number: MarkNumber, letter: Letter) {
+  mark = "{number}{Char(letter)}"
+  for (first, gap) in [(" ", " "), (" ", ", "), (",", ","), ("\t", "\t")] {
+    waxes = Sheet { text: "{mark}{first}Head{gap}95\n{mark}{first}Ear{gap}9 g" }
+    pour = Job {}.with_lists(waxes, Sheet { text: "#3{first}{mark}{gap}950" }).pour
+    expect pour.waxes.map(it => (it.mark, Int(it.weight))) == [(mark, 95_000), (mark, 9_000)]
+    expect pour.castings == [Casting { number: 3, mark, weight: 950_000 }]
+  }
+}
