@@ -49,9 +49,13 @@ A saved pour's lists are only read again when you match them in **Edit lists**.
 - **A wax line with no columns and no unit may have only one number after its mark.** So
   `H4 Left wing 410 thin in 2 places` is refused until you write `410 g`. The one exception is a line
   whose only two such numbers stand side by side at its end. `A1 Panel 2 340` is Panel 2, at 340 g,
-  and so `A2 Body 500 3` is Body 500, at 3 g.
+  and so `A2 Body 500 3` is Body 500, at 3 g. A number that has a unit is always the weight, so
+  `A1 Head 410 with 20 g sprue` weighs 20 g. Only `1G` to `99G` count as plain numbers, or as marks.
 - **On the bench,** any one-word mark that the wax list has is accepted, in either case, and so are
   two, as in `LFL+BASE`. If a mark spells a unit, keep the `#` in `#3 LB 600`, as `3 LB` is a weight.
+- **A bench line with no columns needs a unit if another number could be its weight.** So
+  `#7 361 2 pinholes` and `5 lb 2 pinholes` are refused, and so is `H 3 950`, for which write `H3`.
+  A number just before a weight with a unit is a mark, so `#7 361 20 g gate` weighs 20 g.
 - **A weight is one amount, or pounds and ounces.** Its unit may have the next column. `2 kg 300 g`
   and `2 1/2 lb` are refused, as is a note that begins with a second weight after a unit.
 - **A weight never begins with a comma,** so `,800` is an unmarked casting of 800 g. But a line

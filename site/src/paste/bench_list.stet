@@ -30,7 +30,23 @@ fn read_casting(text: Str, context: Context, earlier: [Casting], wax_marks: Set<
   is_doubtful = weight_at == 0 and not is_weight_with_unit(cells[0])
   if is_doubtful and line.rest(1).bytes.any(byte => byte.is_digit()) { fail Trouble.two_weights }
 
-  Casting { number, mark: if has_mark { as_mark(cells[mark_at]) } else { "" }, weight, note }
+  mark = if has_mark { as_mark(cells[mark_at]) } else { "" }
+  if not line.has_columns and has_rival_number(mark, cells[weight_at..], wax_marks) {
+    fail Trouble.unclear_weight
+  }
+
+  Casting { number, mark, weight, note }
+}
+
+// With nothing to close it off, the 2 in "D2 2 pieces 950 g" or "361 2 pinholes" may not be the
+// weight, and nor may the 3 in "H 3 950".
+fn has_rival_number(mark: Str, from_weight: [Text], wax_marks: Set<Mark>) -> Bool {
+  [weight, next, ..] = from_weight else return false
+  if not weight[weight.size - 1].is_digit() { return false }
+
+  is_weight(next)
+    or from_weight.any(word => is_weight_with_unit(word))
+    or (is_weight(mark) and not is_on_wax_list(mark, wax_marks))
 }
 
 // "#12" and "12." are bench numbers. A plain 12 is only one if both a mark and a weight follow it.

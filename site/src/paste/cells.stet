@@ -1,6 +1,6 @@
 // Splits a pasted line into cells, whether it came from a spreadsheet or was typed by hand.
 import csv
-import ../rules/weight { Unit, is_weight, is_weight_with_unit }
+import ../rules/weight { Unit, is_number, is_weight, is_weight_with_unit }
 
 const separators: List<csv.Separator> = ['\t', ';', '|']
 
@@ -79,7 +79,8 @@ fn is_plain_csv(text: Str) -> Bool {
 fn split_off_mark(cell: Str) -> List<Text> {
   (first, some(rest)) = cell.cut(' ') else return [cell]
   has_digit = first.bytes.any(byte => byte.is_digit())
-  if has_digit and looks_like_mark(first) and not is_weight(first) { [first, rest] } else { [cell] }
+  is_mark = has_digit and looks_like_mark(first) and not is_number(first)
+  if is_mark { [first, rest] } else { [cell] }
 }
 
 // The words of a weight stay together, as do those of "no mark". A dash between words is only a
@@ -111,15 +112,22 @@ pub fn as_mark(cell: Str) -> Text {
   if means_no_mark(cell) { "" } else { cell }
 }
 
-// "D3", "H 3", "H?", "D3 + D4" and "LH" look like marks. "Head", "Leg 2" and "40g" don't.
+// "D3", "H 3", "H?", "D3 + D4", "LH" and "1G" look like marks. "Head", "Leg 2" and "40g" don't.
 pub fn looks_like_mark(cell: Str) -> Bool {
-  if means_no_mark(cell) { return true }
+  if means_no_mark(cell) or is_mark_or_grams(cell) { return true }
   if is_weight_with_unit(cell) { return false }
 
   words = cell.words().list()
   is_short = words.size == 1 or cell.has('+') or words.all(word => word.size <= 2)
   is_initials = cell.size <= 2 and cell.bytes.all(byte => byte is 'A'..='Z')
   is_initials or (is_short and cell.bytes.any(byte => byte.is_digit() or byte == '?'))
+}
+
+// "1G" comes after "1F". Like a plain number, it's a mark or a weight according to its place.
+pub fn is_mark_or_grams(cell: Str) -> Bool {
+  cell.strip_suffix("G") is some(number)
+    and number.size <= 2
+    and number.parse_digits(10) is not none
 }
 
 pub fn is_one_word(cell: Str) -> Bool { cell.words().list().size == 1 }

@@ -10,7 +10,7 @@ pub data Sheet { text: Text = "", unit: Unit = :g }
 pub table Trouble | advice: Str {
   no_weight       | "has no weight that can be read."
   two_weights     | "has two numbers that could be its weight. Put a unit after just the right one."
-  unclear_weight  | "has two numbers together. Write one weight, and begin any note with a word."
+  unclear_weight  | "needs one weight with its unit, and a note that doesn't begin with a number."
   no_name         | "needs a mark or a name before its weight."
   repeated_number | "has the same number as an earlier casting."
 }
@@ -78,7 +78,11 @@ pub fn read_weight_and_note(line: Line, at: Size, usual: Unit) -> (Weight, Text)
     not line.has_columns and is_fraction(next)
   }
 
-  if goes_on { fail Trouble.unclear_weight }
+  // In "5 lb 2 pinholes", what looks like the rest of the weight is the note.
+  has_bare_ounces = has_unit and cell[cell.size - 1].is_digit()
+  runs_into_note = has_bare_ounces and not line.has_columns and not next.is_empty()
+
+  if goes_on or runs_into_note { fail Trouble.unclear_weight }
   (weight, line.rest(note_at))
 }
 

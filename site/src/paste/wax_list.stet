@@ -4,7 +4,9 @@ import unicode
 import ../rules/pour { Wax }
 import ../rules/sculptures { is_same_name }
 import ../rules/weight { is_number, is_weight, is_weight_with_unit }
-import ./cells { Line, as_mark, is_one_word, join_filled, looks_like_mark, split_line }
+import ./cells {
+  Line, as_mark, is_mark_or_grams, is_one_word, join_filled, looks_like_mark, split_line,
+}
 import ./sheet { Context, Listing, Sheet, Trouble, read_weight_and_note }
 
 pub fn read_waxes(sheet: Sheet) -> Listing<Wax> { sheet.read(read_wax) }
@@ -47,14 +49,16 @@ fn name_section(names: [Text], mark: Str, sculpture: Str) -> Text {
 
 // It's the number that has a unit, or else the last one, unless another could have been meant.
 fn find_weight(line: Line) -> Size fails Trouble {
-  with_units = line.cells.count(cell => is_weight_with_unit(cell))
+  with_units = line.cells.count(cell => is_surely_weight(cell))
   if with_units > 1 { fail Trouble.two_weights }
-  if line.cells.find_where(cell => is_weight_with_unit(cell)) is some(at) { return at }
+  if line.cells.find_where(cell => is_surely_weight(cell)) is some(at) { return at }
 
   last = line.cells.find_last_where(cell => is_weight(cell)) else fail Trouble.no_weight
   if has_rival_numbers(line) { fail Trouble.two_weights }
   last
 }
+
+fn is_surely_weight(cell: Str) -> Bool { is_weight_with_unit(cell) and not is_mark_or_grams(cell) }
 
 const around_numbers = ascii_set("()[]~,.")
 
@@ -63,7 +67,8 @@ fn has_rival_numbers(line: Line) -> Bool {
   after_mark = line.cells[1..]
   if line.has_columns { return after_mark.count(cell => is_weight(cell)) > 1 }
 
-  are_numbers = after_mark.map(word => is_number(word.trim_chars(around_numbers)))
+  are_numbers =
+    after_mark.map(word => is_number(word.trim_chars(around_numbers)) or is_mark_or_grams(word))
   allowed = if are_numbers is [.., true, true] { 2 } else { 1 }
   are_numbers.count(it => it) > allowed
 }
