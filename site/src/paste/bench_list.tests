@@ -65,3 +65,7 @@ test "a bench number has to leave room to number the castings after it" {
 }
 
 test "any text can be pasted" (text: Text) { expect read(text).pieces.size <= text.lines().size }
+
+test "a comma after a mark isn't part of it" {
+  expect read("A1, 950 rough").pieces == [Casting { mark: "A1", weight: 950_000, note: "rough" }]
+}

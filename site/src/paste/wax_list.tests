@@ -308,3 +308,8 @@ fn Written.expect_to_read_back(self) {
   expect listing.problems.map(it => (it.line_number, it.trouble))
     == @nameless_lines.map(number => (number, Trouble.no_name))
 }
+
+test "a row whose weight can't be read isn't given to the sculpture above" {
+  row = each("A1, Hare, Head, 100 (est)", "A1, Hare, Panel 2, to come")
+  expect described("F1, Fox, Head, 9\n{row}") == ["F1/Fox/Head/9/"]
+}
