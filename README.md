@@ -43,6 +43,8 @@ A saved pour's lists are only read again when you match them in **Edit lists**.
   section, unless the first is written like a name and a later one is plainly a mark, as in
   `Dancer, D5, Left hand`. So write `BASE, R2, Rock`, since `Base, R2, Rock` is mark R2. A sculpture
   that was named above may also come before a blank mark.
+- **A wax row with commas needs a column that holds just its weight,** so `A1, Hare, Head, about 100`
+  is refused. A line with more words before its first comma than it has commas is read as typed.
 - **A line with a mark and a name belongs to the heading above it,** even after a line that named
   another sculpture. Any other line that names no sculpture, or leaves that column blank, goes with
   the line before it.

@@ -75,6 +75,13 @@ fn is_plain_csv(text: Str) -> Bool {
     and not is_weight(text.trim().cut(' ').0.trim_suffix(","))
 }
 
+// Whether its commas make columns, even if none holds just a weight. In a typed line such as
+// "A1 Ear, left 20", the first comma comes after more words than there are commas.
+pub fn has_comma_columns(text: Str) -> Bool {
+  columns = split_at_commas(close_up_weights(text))
+  columns is [first, _, ..] and first.words().list().size < columns.size
+}
+
 // People leave out the comma after a mark, as in "D1 Head, 212 g".
 fn split_off_mark(cell: Str) -> List<Text> {
   (first, some(rest)) = cell.cut(' ') else return [cell]
@@ -109,7 +116,8 @@ const no_mark_words: List<Text> = [
 fn means_no_mark(cell: Str) -> Bool { no_mark_words.has(cell.lower_ascii()) }
 
 pub fn as_mark(cell: Str) -> Text {
-  if means_no_mark(cell) { "" } else { cell }
+  mark = cell.trim_suffix(",")
+  if means_no_mark(mark) { "" } else { mark }
 }
 
 // "D3", "H 3", "H?", "D3 + D4", "LH" and "1G" look like marks. "Head", "Leg 2" and "40g" don't.

@@ -11,6 +11,7 @@ pub table Trouble | advice: Str {
   no_weight       | "has no weight that can be read."
   two_weights     | "has two numbers that could be its weight. Put a unit after just the right one."
   unclear_weight  | "needs one weight with its unit, and a note that doesn't begin with a number."
+  crowded_weight  | "has commas, so its weight needs a column to itself."
   no_name         | "needs a mark or a name before its weight."
   repeated_number | "has the same number as an earlier casting."
 }
@@ -27,6 +28,8 @@ pub data Listing<T> {
 // there's been no piece since.
 pub data Context { unit: Unit, heading: Text? = none, is_heading_new: Bool = false }
 
+const padding = ascii_set(" \t,;|")
+const column_breaks = ascii_set("\t,;|")
 const word_breaks = ascii_set(" \t,;|:.()[]\"")
 
 pub fn Sheet.read<T: Owned>(
@@ -91,9 +94,13 @@ fn is_fraction(word: Str) -> Bool {
     or (word.cut('/') is (top, some(_)) and top.parse_digits(10) is not none)
 }
 
-// A heading ends in a colon, but so may the note that follows a piece's weight.
+// A heading ends in a colon, but so may a note, which follows a piece's weight or its column.
 fn as_heading(text: Str) -> Str? {
-  heading = try text.trim_chars(ascii_set(" \t,;|")).strip_suffix(":")
+  heading = try text.trim_chars(padding).strip_suffix(":")
+  reaches_note_column = text.trim_end_chars(padding).split_in(column_breaks).size >= 5
+  skips_a_column = heading.split_in(column_breaks)[1..].any(column => column.is_blank())
+  if reaches_note_column or skips_a_column { return none }
+
   line = split_line(text)
   for at, cell in line.cells {
     is_plain_weight = is_weight_with_unit(cell) or (line.has_columns and is_weight(cell))

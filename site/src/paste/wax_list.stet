@@ -5,7 +5,8 @@ import ../rules/pour { Wax }
 import ../rules/sculptures { is_same_name }
 import ../rules/weight { is_number, is_weight, is_weight_with_unit }
 import ./cells {
-  Line, as_mark, is_mark_or_grams, is_one_word, join_filled, looks_like_mark, split_line,
+  Line, as_mark, has_comma_columns, is_mark_or_grams, is_one_word, join_filled, looks_like_mark,
+  split_line,
 }
 import ./sheet { Context, Listing, Sheet, Trouble, read_weight_and_note }
 
@@ -14,6 +15,7 @@ pub fn read_waxes(sheet: Sheet) -> Listing<Wax> { sheet.read(read_wax) }
 fn read_wax(text: Str, context: Context, earlier: [Wax]) -> Wax fails Trouble {
   line = split_line(text)
   weight_at = find_weight(line)
+  if not line.has_columns and has_comma_columns(text) { fail Trouble.crowded_weight }
   (weight, note) = read_weight_and_note(line, weight_at, context.unit)
 
   var names: List<Text> = copy line.cells[..weight_at]
