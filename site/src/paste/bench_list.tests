@@ -69,3 +69,8 @@ test "any text can be pasted" (text: Text) { expect read(text).pieces.size <= te
 test "a comma after a mark isn't part of it" {
   expect read("A1, 950 rough").pieces == [Casting { mark: "A1", weight: 950_000, note: "rough" }]
 }
+
+test "a casting whose note ends in a colon isn't a heading" {
+  expect read("#7 D2 361 check:").pieces
+    == [Casting { number: 7, mark: "D2", weight: 361_000, note: "check" }]
+}

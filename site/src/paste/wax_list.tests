@@ -328,3 +328,7 @@ test "whatever is in its weight's column, a row keeps its mark and sculpture or 
     }
   }
 }
+
+test "a wax that hasn't been weighed isn't a row of column titles" {
+  expect troubles("LH, Hare, Tail section, weight to come") == [(1, :no_weight)]
+}
