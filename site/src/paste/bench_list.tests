@@ -74,3 +74,19 @@ test "a casting whose note ends in a colon isn't a heading" {
   expect read("#7 D2 361 check:").pieces
     == [Casting { number: 7, mark: "D2", weight: 361_000, note: "check" }]
 }
+
+test "a colon at the end never hides a weight that has a number, a mark or a unit" (grams: Grams) {
+  gap = each(" ", ", ", "\t")
+  for start in ["#7{gap}{grams}", "D2{gap}{grams}", "7{gap}D2{gap}{grams}", "{grams} g"] {
+    for end in [":", "{gap}check:"] {
+      listing = read("{start}{end}")
+      expect listing.problems.size == 1
+        or listing.pieces.map(it => Int(it.weight)) == [grams * 1000]
+    }
+  }
+}
+
+test "the bench list may have headings" {
+  heading = each("Tray 2:", "12 March:", "#2:", "Second pour:,,")
+  expect read(heading).headings == [heading]
+}

@@ -332,3 +332,23 @@ test "whatever is in its weight's column, a row keeps its mark and sculpture or 
 test "a wax that hasn't been weighed isn't a row of column titles" {
   expect troubles("LH, Hare, Tail section, weight to come") == [(1, :no_weight)]
 }
+
+test "a row with no weight is refused, even if it has words that titles have" {
+  (mark, section) = (each("", "LH", "G", "no mark"), each("Tail section", "Lower part", "Ear tag"))
+  cells: List<Text> = [mark, "Hare", section, each("", "g", "weight to come", "wt unknown")]
+  for separator in [",", ", ", "\t", " "] {
+    expect troubles(cells.join(separator)) == [(1, :no_weight)]
+  }
+}
+
+test "column titles are passed over, and give the unit" {
+  line = each(
+    "Mark Section Weight in kg",
+    "Tag no.,Piece,Part name,Finished weight (kg),Checked by",
+    "Wax ID\tSculpture name\tSection\tMass [kg]",
+    "mark; kg",
+    "Mark, Weight after cutoff (kg)",
+  )
+  expect described("{line}\nA1, Hare, Head, 2") == ["A1/Hare/Head/2000/"]
+  expect troubles(line) == []
+}
