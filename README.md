@@ -64,7 +64,10 @@ A saved pour's lists are only read again when you match them in **Edit lists**.
   that's just `1,500` is 1,500 g. For mark 1 at 500 g, put in a space: `1, 500` or `1 500`.
   In a CSV row such as `A1,Hare,Panel 2,340`, the last comma makes a column.
 - **A line that ends in a colon is a heading,** unless the colon ends a note that follows a mark, a
-  name and a weight that has a unit or a column of its own.
+  name and a weight that has a unit or a column of its own. A row that skips a column or has five
+  isn't one either, nor is a bench line whose weight has a unit, a mark or a `#number`.
+- **Column titles are passed over** if two of them, or all, are in the usual English words. They may
+  give the unit, but they don't change the columns' order.
 
 ## How it decides
 

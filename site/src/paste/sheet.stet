@@ -2,7 +2,7 @@
 // problem, so no piece is dropped unseen.
 import unicode
 import ../rules/weight { Unit, Weight, is_weight, is_weight_with_unit, read_weight }
-import ./cells { Line, split_line, starts_with_weight_and_unit }
+import ./cells { Line, as_mark, split_line, starts_with_weight_and_unit }
 
 // A list as it was pasted. `unit` is for the weights that don't give their own.
 pub data Sheet { text: Text = "", unit: Unit = :g }
@@ -32,8 +32,10 @@ const padding = ascii_set(" \t,;|")
 const column_breaks = ascii_set("\t,;|")
 const word_breaks = ascii_set(" \t,;|:.()[]\"")
 
+// A line that `is_surely_piece` isn't a heading, even if it ends in a colon.
 pub fn Sheet.read<T: Owned>(
   self,
+  is_surely_piece: fn(Str) -> Bool,
   read_piece: fn(Str, Context, [T]) -> T fails Trouble,
 ) -> Listing<T> {
   var listing = Listing<T> {}, context = Context { unit: @unit }
@@ -42,10 +44,10 @@ pub fn Sheet.read<T: Owned>(
     words = lower.split_in(word_breaks).filter(word => not word.is_empty())
     if words.is_empty() { continue }
 
-    if as_heading(line) is some(heading) {
+    if as_heading(line) is some(heading) and not is_surely_piece(heading) {
       context.heading = unicode.trim(heading)
       context.is_heading_new = true
-    } else if is_column_titles(words) {
+    } else if has_title_words(words) and is_mostly_titles(lower) {
       context.unit = words.filter_map(Unit.spelled).last() else @unit
     } else if not is_total(words) {
       piece = read_piece(line, context, listing.pieces) catch trouble {
@@ -110,10 +112,28 @@ fn as_heading(text: Str) -> Str? {
   heading
 }
 
-fn is_column_titles(words: [Str]) -> Bool {
+fn has_title_words(words: [Str]) -> Bool {
   words.any(word => word is "weight" | "wt" | "mass" or Unit.spelled(word) is not none)
     and words.any(word => word is "mark" | "tag" | "section" | "part" | "sculpture" | "casting")
     and not words.any(word => word.bytes.any(byte => byte.is_digit()))
+}
+
+const title_words: List<Text> = [
+  "mark", "tag", "id", "no", "number", "#", "sculpture", "section", "part", "piece", "name", "wax",
+  "bronze", "casting", "weight", "wt", "mass", "in", "after", "cutoff", "note", "notes",
+]
+
+// "LH, Hare, Tail section, weight to come" has titles' words, but no column that has just those.
+fn is_mostly_titles(line: Str) -> Bool {
+  columns = line.split_in(column_breaks).filter(column => not column.is_blank())
+  titles = columns.filter(column => is_title(column))
+  titles.size >= min(2, columns.size) and titles.any(title => Unit.spelled(title.trim()) is none)
+}
+
+fn is_title(column: Str) -> Bool {
+  words = column.split_in(word_breaks).filter(word => not word.is_empty())
+  not as_mark(column.trim()).is_empty()
+    and words.all(word => title_words.has(word) or Unit.spelled(word) is not none)
 }
 
 fn is_total(words: [Str]) -> Bool {

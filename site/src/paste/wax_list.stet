@@ -10,7 +10,7 @@ import ./cells {
 }
 import ./sheet { Context, Listing, Sheet, Trouble, read_weight_and_note }
 
-pub fn read_waxes(sheet: Sheet) -> Listing<Wax> { sheet.read(read_wax) }
+pub fn read_waxes(sheet: Sheet) -> Listing<Wax> { sheet.read(_ => false, read_wax) }
 
 fn read_wax(text: Str, context: Context, earlier: [Wax]) -> Wax fails Trouble {
   line = split_line(text)
