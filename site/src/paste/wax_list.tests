@@ -314,18 +314,14 @@ test "a row whose weight can't be read isn't given to the sculpture above" {
   expect described("F1, Fox, Head, 9\n{row}") == ["F1/Fox/Head/9/"]
 }
 
-test "whatever is in its weight's column, a row keeps its mark and sculpture or is refused" (
-  row: Row,
-) {
+test "a row is refused unless its weight's column has just a weight" (row: Row) {
   (mark, sculpture) = (pick(marks, row.mark), pick(titles, row.sculpture else 0))
   reading = each("", "to come", "about {row.grams}", "{row.grams} (est)", "{row.grams} g patched")
   for separator in separators {
     var written = Written { separator }
     written.add_line([mark, sculpture, pick(sections, row.section), reading, pick(notes, row.note)])
     listing = read_waxes(Sheet { text: "Fox:\n{written.lines[0]}" })
-    if listing.problems.is_empty() {
-      expect listing.pieces.map(it => (it.mark, it.sculpture)) == [(mark, sculpture)]
-    }
+    expect listing.problems.map(it => it.line_number) == [2]
   }
 }
 
