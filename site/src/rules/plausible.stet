@@ -6,12 +6,21 @@ import ./pour { Pairing, Pour }
 // The weight fits one section or two, or it could be a short pour, or the mark can be read in full.
 pub spec fn is_plausible(pour: Pour, gauge: Gauge, pairing: Pairing) -> Bool {
   off_by = gauge.off_by(pour, pairing)
-  is_unobstructed(pour, pairing)
-    and if pairing.is_joined() {
-      -gauge.tolerance <= off_by <= gauge.tolerance + 80
-    } else {
-      -400 - gauge.tolerance <= off_by <= gauge.tolerance or is_by_mark(pour, pairing)
-    }
+  has_likely_weight = if pairing.is_joined() {
+    -gauge.tolerance <= off_by <= gauge.tolerance + 80
+  } else {
+    -400 - gauge.tolerance <= off_by <= gauge.tolerance
+  }
+
+  (is_unobstructed(pour, pairing) and has_likely_weight) or is_named(pour, pairing)
+}
+
+// The casting shows the wax's whole mark, whatever it weighs and whatever else is on it.
+pub spec fn is_named(pour: Pour, pairing: Pairing) -> Bool {
+  pairing.second is none
+    and pour.can_confirm(pairing)
+    and is_by_mark(pour, pairing)
+    and not pour.ruled_out.any(it => it.casting == pairing.casting)
 }
 
 // It fits, and any rival that's within twice the tolerance lacks the whole mark that it has.
