@@ -2,7 +2,8 @@
 import unicode
 import ./rules/entries { Entry }
 import ./rules/gauge { Gauge }
-import ./rules/marks { Mark }
+import ./rules/groups { Group }
+import ./rules/marks { Mark, marks_in }
 import ./rules/pour { Pairing, Pour, Wax }
 import ./job { Job }
 
@@ -63,7 +64,7 @@ pub fn signed_percent(tenths: Int) -> Text {
 pub fn remark(job: Job, gauge: Gauge, entry: Entry) -> Text? {
   match entry.finding {
     :proposed(pairing) => proposal_remark(job, gauge, pairing)
-    :tied(_) => tie_remark(entry.pieces.waxes.size, entry.pieces.castings.size)
+    :tied(_) => tie_remark(job.pour, entry.pieces)
     :confirmed(_) | :left_over => none
   }
 }
@@ -82,7 +83,12 @@ fn proposal_remark(job: Job, gauge: Gauge, pairing: Pairing) -> Text? {
   }
 }
 
-fn tie_remark(waxes: Int, castings: Int) -> Text {
-  surplus = if waxes > castings { " There are more waxes than castings." } else { "" }
+fn tie_remark(pour: Pour, pieces: Group) -> Text {
+  if pieces.castings.first_where(it => marks_in(pour.castings[it].mark).size > 2) is some(cluster) {
+    name = casting_name(pour, cluster)
+    return "{name} shows more than two marks. Cut its gates, and list each piece's weight."
+  }
+
+  surplus = if pieces.waxes.size > pieces.castings.size { " There are more waxes than castings." } else { "" }
   "Your call: the marks and weights can't settle this, so go by eye.{surplus}"
 }

@@ -2,7 +2,7 @@
 import ./contest { Candidate }
 import ./evidence {
   Turn, believed_marks, could_be_both, has_turn, has_two_whole_marks, is_ascending, is_believed,
-  mark_of, marks_agree, marks_on, miss_in,
+  mark_of, marks_allow, marks_on, miss_in,
 }
 import ./gauge { Gauge, max_gate }
 import ./marks { Mark, marks_in }
@@ -86,7 +86,7 @@ pub fn candidates(
       if turn.offers(clue.casting, wax) { offered.any(it => it.wax == wax) }
     }
 
-    pairings = pairings_for(pour, clue, offered, round is :joined_with_mark | :joined_by_weight)
+    pairings = pairings_for(pour, clue, offered, round)
     prove every pairing in pairings { pairing.casting == clue.casting and turn.considers(pairing) }
 
     found.append(scored(pour, gauge, round, clue, pairings))
@@ -111,18 +111,18 @@ fn whole_marks(clues: [Clue]) -> Set<Mark> {
   Set.of(clues.flat_map(clue => clue.marks.filter(mark => mark.is_whole())))
 }
 
-fn pairings_for(pour: Pour, clue: Clue, waxes: [MarkedWax], is_joined: Bool) -> List<Pairing> {
+fn pairings_for(pour: Pour, clue: Clue, waxes: [MarkedWax], round: Round) -> List<Pairing> {
   proved require are_marked(pour, waxes)
-  claim result.all(
-    pairing => clue.allows(pour, pairing, waxes) and pairing.is_joined() == is_joined
-  )
+  claim result.all(pairing => clue.allows(pour, round, pairing, waxes))
   claim every pairing: Pairing {
-    if clue.allows(pour, pairing, waxes) and pairing.is_joined() == is_joined {
-      result.has(pairing)
-    }
+    if clue.allows(pour, round, pairing, waxes) { result.has(pairing) }
   }
 
-  if is_joined { pairs(clue, waxes) } else { singles(clue, waxes) }
+  match round {
+    :joined_with_mark | :joined_by_weight => pairs(clue, waxes)
+    :mark_alone => named(clue, waxes)
+    else => singles(clue, waxes)
+  }
 }
 
 spec fn are_marked(pour: Pour, waxes: [MarkedWax]) -> Bool {
@@ -135,13 +135,13 @@ spec fn are_in_order(waxes: [MarkedWax]) -> Bool {
   }
 }
 
-spec fn Clue.allows(self, pour: Pour, pairing: Pairing, waxes: [MarkedWax]) -> Bool {
+spec fn Clue.allows(self, pour: Pour, round: Round, pairing: Pairing, waxes: [MarkedWax]) -> Bool {
   pairing.casting == @casting
     and waxes.any(it => it.wax == pairing.wax)
     and (if pairing.second is some(second) {
       pairing.wax < second and waxes.any(it => it.wax == second)
     })
-    and marks_agree(pour, @marks, pairing)
+    and marks_allow(pour, round, @marks, pairing)
 }
 
 fn scored(
@@ -224,6 +224,12 @@ fn is_possible(
 fn singles(clue: Clue, waxes: [MarkedWax]) -> List<Pairing> {
   waxes
     .filter(it => clue.marks.all(mark => mark.could_be(it.mark)))
+    .map(it => Pairing { casting: clue.casting, wax: it.wax })
+}
+
+fn named(clue: Clue, waxes: [MarkedWax]) -> List<Pairing> {
+  waxes
+    .filter(it => it.mark.is_whole() and clue.marks.has(it.mark))
     .map(it => Pairing { casting: clue.casting, wax: it.wax })
 }
 

@@ -52,6 +52,17 @@ pub spec fn marks_agree(pour: Pour, marks: [Mark], pairing: Pairing) -> Bool {
   could_be_both(marks, first, mark_of(pour, other))
 }
 
+// Where a mark alone decides, the wax's is enough, whatever else is on the casting.
+pub spec fn marks_allow(pour: Pour, round: Round, marks: [Mark], pairing: Pairing) -> Bool {
+  own = mark_of(pour, pairing.wax)
+  pairing.is_joined() == (round is :joined_with_mark | :joined_by_weight)
+    and if round == :mark_alone {
+      own.is_whole() and marks.has(own)
+    } else {
+      marks_agree(pour, marks, pairing)
+    }
+}
+
 pub spec fn could_be_both(marks: [Mark], first: Mark, second: Mark) -> Bool {
   if marks.size == 0 { return true }
   if marks.size == 1 { return marks[0].could_be(first) or marks[0].could_be(second) }
@@ -105,12 +116,11 @@ pub spec fn Turn.is_spoken_for(self, mark: Mark) -> Bool {
 }
 
 pub spec fn Turn.considers(self, pairing: Pairing) -> Bool {
-  pairing.is_joined() == (@round is :joined_with_mark | :joined_by_weight)
-    and @offers(pairing.casting, pairing.wax)
+  @offers(pairing.casting, pairing.wax)
     and (if pairing.second is some(second) {
       pairing.wax < second and @offers(pairing.casting, second)
     })
-    and marks_agree(@pour, @marks(pairing.casting), pairing)
+    and marks_allow(@pour, @round, @marks(pairing.casting), pairing)
 }
 
 pub spec fn Turn.admits(self, pairing: Pairing) -> Bool {

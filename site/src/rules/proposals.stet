@@ -5,7 +5,9 @@ import ./contest { Candidate, Margin, clear_winners, is_taken }
 import ./evidence { Turn, has_turn, is_ascending, is_believed, mark_of, marks_on, miss_in }
 import ./gauge { Gauge }
 import ./groups { each_piece_is_linked, groups }
-import ./plausible { is_by_mark, is_favorite, is_plausible, is_single_within, is_unobstructed }
+import ./plausible {
+  is_by_mark, is_favorite, is_named, is_plausible, is_single_within, is_unobstructed,
+}
 import ./pour { Pairing, Pour }
 import ./twins {
   are_twin_castings, are_twin_waxes, is_as_plausible, mirror, twin_casting_is_as_plausible,

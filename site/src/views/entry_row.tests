@@ -46,6 +46,13 @@ test "each entry that needs a closer look says why" {
   ]
 }
 
+test "three sections on one gate wait to be cut apart, and none is ordered afresh" {
+  tab = open_pour("A1 100\nA2 250\nA3 400", "A1+A2+A3 7700")
+  expect tab.texts(css(".remark"))
+    == ["No. 1 shows more than two marks. Cut its gates, and list each piece's weight."]
+  expect tab.is_visible("No fresh wax is needed so far.")
+}
+
 test "a large tie offers the closest few, and only those are ruled out" {
   tab = open_pour(List.filled_by(8, at => "L{at} Leaf {1007 - at}").join("\n"), "10000")
   expect tab.texts(css(".option")) == [2, 3, 4, 5, 6, 7].map(at => "L{at} Leaf")

@@ -5,6 +5,8 @@ part of proposals
 spec fn is_due(pour: Pour, gauge: Gauge, pairing: Pairing, round: Round) -> Bool {
   opaque
 
+  if round == :mark_alone { return is_named(pour, pairing) }
+
   marks = marks_on(pour, pairing.casting)
   is_unobstructed(pour, pairing)
     and has_turn(round, marks)
@@ -53,11 +55,16 @@ proof fn due_is_admitted(turn: Turn, before: Proposals, pairing: Pairing) {
   claim turn.admits(pairing) and turn.miss(pairing) <= turn.gauge.tolerance
 
   (pour, casting, second) = (turn.pour, pairing.casting, pairing.second else pairing.wax)
-  prove is_unobstructed(pour, pairing)
   prove not before.offer_casting(casting)
     and not before.offer_wax(pairing.wax)
     and not before.offer_wax(second)
-  filter_all(marks_on(pour, casting), mark => is_believed(pour, casting, mark, turn.waxes))
+  if turn.round == :mark_alone {
+    prove turn.marks(casting).has(mark_of(pour, pairing.wax))
+  } else {
+    prove is_unobstructed(pour, pairing)
+    filter_all(marks_on(pour, casting), mark => is_believed(pour, casting, mark, turn.waxes))
+  }
+
   prove turn.offers(casting, pairing.wax) and turn.offers(casting, second)
 }
 
