@@ -53,6 +53,12 @@ test "three sections on one gate wait to be cut apart, and none is ordered afres
   expect tab.is_visible("No fresh wax is needed so far.")
 }
 
+test "an ear that's still on its body isn't ordered afresh" {
+  tab = open_pour("A1 Body 1000\nA2 Ear 30", "A1+A? 10400")
+  expect tab.texts(css(".proposed .wax .tag")) == ["A1", "A2"]
+  expect tab.is_visible("No fresh wax is needed so far.")
+}
+
 test "a large tie offers the closest few, and only those are ruled out" {
   tab = open_pour(List.filled_by(8, at => "L{at} Leaf {1007 - at}").join("\n"), "10000")
   expect tab.texts(css(".option")) == [2, 3, 4, 5, 6, 7].map(at => "L{at} Leaf")
