@@ -2,7 +2,7 @@
 import ./candidates { Round }
 import ./contest { Candidate }
 import ./gauge { Gauge }
-import ./marks { Mark, marks_in }
+import ./marks { Mark, marks_in, says_joined }
 import ./pour { Pairing, Pour }
 
 pub spec fn mark_of(pour: Pour, wax: Int) -> Mark {
@@ -17,6 +17,12 @@ pub spec fn marks_on(pour: Pour, casting: Int) -> [Mark] {
 
   listed = pour.castings.get(casting) else return []
   marks_in(listed.mark)
+}
+
+pub spec fn looks_joined(pour: Pour, casting: Int) -> Bool {
+  opaque
+
+  pour.castings.get(casting) is some(listed) and says_joined(listed.mark)
 }
 
 // Whether the whole of the wax's mark can be read on the casting.

@@ -16,6 +16,11 @@ pub fn marks_in(written: Str) -> List<Mark> {
   written.split('+').list().map(part => Mark(part)).filter(mark => mark.says_something())
 }
 
+// Whether she has written two marks or more, even if one can't be read at all.
+pub fn says_joined(written: Str) -> Bool {
+  written.split('+').list().count(part => not part.is_blank()) > 1
+}
+
 fn Mark.says_something(self) -> Bool { @letters.any(letter => letter != '?') }
 
 pub fn Mark.is_whole(self) -> Bool { not @letters.has('?') }

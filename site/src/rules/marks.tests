@@ -13,4 +13,5 @@ test "a question mark stands for one character" {
 test "a casting shows no mark, one or two" {
   expect marks_in(each("", "?", "??", "-")).is_empty()
   expect marks_in("H3 + h?") == [Mark("H3"), Mark("H?")]
+  expect says_joined("H3 + ?") and not says_joined("H3") and not says_joined("H3+")
 }

@@ -104,6 +104,17 @@ test "a wax isn't missing while its whole mark is on a casting that has other ma
   expect clear(pour_of(waxes, [("A1+B?", 4200)])) == [single(0, 0)]
 }
 
+test "two marks and the weight of both sections make a join, however small one is" (
+  small: u8,
+  gate: u8,
+) {
+  (first, second) = (each("A1", "A?", "?1"), each("A2", "A?", "??", "?"))
+  ear = 1 + Int(small)
+  weight = (1000 + ear) * (100 + Int(gate % 9)) / 10
+  pour = pour_of([("A1", 1000), ("A2", ear)], [("{first}+{second}", weight)])
+  expect clear(pour) == [joined(0, 0, 1)]
+}
+
 fn unmarked(waxes: [u8], castings: [u8]) -> Pour {
   pour_of(waxes.map(it => ("", 100 + Int(it))), castings.map(it => ("", 900 + 13 * Int(it))))
 }

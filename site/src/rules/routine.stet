@@ -1,4 +1,5 @@
 // The proposals that are safe to confirm all at once.
+import ./evidence { looks_joined }
 import ./gauge { Settings, learn }
 import ./pour { Match, Pairing, Pour }
 import ./proposals { Proposals }
@@ -11,6 +12,9 @@ pub fn routine_pairings(pour: Pour, settings: Settings, proposals: Proposals) ->
   claim every pairing in result {
     every option in proposals.tied { not pairing.shares_piece(option.pairing) }
   }
+
+  // It never takes a casting with two marks for one section.
+  claim every pairing in result { not looks_joined(pour, pairing.casting) }
 
   // No casting that it passes is light or heavy, either now or once they've all been confirmed.
   claim every pairing in result { agrees(pairing, pour, settings) }
