@@ -2,10 +2,10 @@
 import ./contest { Candidate }
 import ./evidence {
   Turn, believed_marks, could_be_both, has_turn, has_two_whole_marks, is_ascending, is_believed,
-  mark_of, marks_allow, marks_on, miss_in,
+  looks_joined, mark_of, marks_allow, marks_on, miss_in,
 }
 import ./gauge { Gauge, max_gate }
-import ./marks { Mark, marks_in }
+import ./marks { Mark, marks_in, says_joined }
 import ./pour { Pairing, Pour }
 
 // The kinds of evidence, from the strongest to the weakest. Each has a round of its own.
@@ -78,7 +78,9 @@ pub fn candidates(
       }
     }
 
-    if not takes_part(round, clue.legibility()) { continue }
+    is_joined = says_joined(pour.castings[clue.casting].mark)
+    prove is_joined == looks_joined(pour, clue.casting)
+    if not takes_part(round, clue.legibility(), is_joined) { continue }
 
     offered = clue.offered(marked, spoken_for)
     prove every it in offered { turn.offers(clue.casting, it.wax) }
@@ -177,12 +179,14 @@ fn scored(
   found
 }
 
-table takes_part(round: Round, legibility: Legibility) -> Bool {
-  :mark_and_weight or :joined_with_mark or :mark_alone | :whole => true
-  :part_mark_and_weight                 | :partial              => true
-  :weight_alone                         | :blank                => true
-  :joined_by_weight or :short_by_weight | :partial or :blank    => true
-  _                                     | _                     => false
+// If its marks say that it's joined, they don't make it one section until joins have been tried.
+table takes_part(round: Round, legibility: Legibility, is_joined: Bool) -> Bool {
+  :mark_and_weight                      | :whole             | false => true
+  :part_mark_and_weight                 | :partial           | false => true
+  :weight_alone                         | :blank             | _     => true
+  :joined_with_mark or :mark_alone      | :whole             | _     => true
+  :joined_by_weight or :short_by_weight | :partial or :blank | _     => true
+  _                                     | _                  | _     => false
 }
 
 fn clue_for(pour: Pour, casting: Int, waxes: [MarkedWax]) -> Clue {

@@ -77,12 +77,14 @@ pub spec fn could_be_both(marks: [Mark], first: Mark, second: Mark) -> Bool {
       or (marks[0].could_be(second) and marks[1].could_be(first)))
 }
 
-// Whether a casting with these marks has its turn in this round.
-pub spec fn has_turn(round: Round, marks: [Mark]) -> Bool {
+// Whether a casting with these marks has its turn in this round. One that looks joined has to wait
+// until joins have been tried, since a small section can hide in a large one's tolerance.
+pub spec fn has_turn(round: Round, marks: [Mark], is_joined: Bool) -> Bool {
   is_legible = marks.any(mark => mark.is_whole())
   match round {
-    :mark_and_weight | :joined_with_mark | :mark_alone => is_legible
-    :part_mark_and_weight => not is_legible and marks.size > 0
+    :mark_and_weight => is_legible and not is_joined
+    :joined_with_mark | :mark_alone => is_legible
+    :part_mark_and_weight => not is_legible and marks.size > 0 and not is_joined
     :weight_alone => marks.size == 0
     :joined_by_weight | :short_by_weight => not is_legible
   }
@@ -131,7 +133,7 @@ pub spec fn Turn.considers(self, pairing: Pairing) -> Bool {
 
 pub spec fn Turn.admits(self, pairing: Pairing) -> Bool {
   @castings.has(pairing.casting)
-    and has_turn(@round, @marks(pairing.casting))
+    and has_turn(@round, @marks(pairing.casting), looks_joined(@pour, pairing.casting))
     and @considers(pairing)
     and @miss(pairing) <= 2 * @gauge.tolerance
     and not @pour.ruled_out.has(pairing)

@@ -1,5 +1,5 @@
 // What the claims mean by a pairing that has to be offered, and by one that has to be proposed.
-import ./evidence { marks_agree, marks_on, shows_mark }
+import ./evidence { looks_joined, marks_agree, marks_on, shows_mark }
 import ./gauge { Gauge }
 import ./pour { Pairing, Pour }
 
@@ -26,6 +26,7 @@ pub spec fn is_named(pour: Pour, pairing: Pairing) -> Bool {
 // It fits, and any rival that's within twice the tolerance lacks the whole mark that it has.
 pub spec fn is_favorite(pour: Pour, gauge: Gauge, pairing: Pairing) -> Bool {
   is_unobstructed(pour, pairing)
+    and not looks_joined(pour, pairing.casting)
     and is_single_within(pour, gauge, pairing, gauge.tolerance)
     and every rival: Pairing {
       if rival != pairing

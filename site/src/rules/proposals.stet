@@ -2,7 +2,9 @@
 // worked out again whenever the pour or the multiple changes.
 import ./candidates { Round, candidates }
 import ./contest { Candidate, Margin, clear_winners, is_taken }
-import ./evidence { Turn, has_turn, is_ascending, is_believed, mark_of, marks_on, miss_in }
+import ./evidence {
+  Turn, has_turn, is_ascending, is_believed, looks_joined, mark_of, marks_on, miss_in,
+}
 import ./gauge { Gauge }
 import ./groups { each_piece_is_linked, groups }
 import ./plausible {

@@ -1,6 +1,7 @@
 // The proposals that are safe to confirm all at once.
 import ./evidence { looks_joined }
 import ./gauge { Settings, learn }
+import ./marks { says_joined }
 import ./pour { Match, Pairing, Pour }
 import ./proposals { Proposals }
 
@@ -29,7 +30,10 @@ pub fn routine_pairings(pour: Pour, settings: Settings, proposals: Proposals) ->
   var routine = proposals.clear
     .map(offer => offer.pairing)
     .filter(
-      it => not it.is_joined() and pour.evidence(it) == :whole_mark and now.fit(pour, it) == :fits
+      it => not it.is_joined()
+        and not says_joined(pour.castings[it.casting].mark)
+        and pour.evidence(it) == :whole_mark
+        and now.fit(pour, it) == :fits
     )
 
   // Leaving one out changes what the rest teach, so they're tried again.
@@ -45,6 +49,7 @@ pub fn routine_pairings(pour: Pour, settings: Settings, proposals: Proposals) ->
 
 spec fn agrees(pairing: Pairing, pour: Pour, settings: Settings) -> Bool {
   pairing.second is none
+    and not looks_joined(pour, pairing.casting)
     and pour.evidence(pairing) == :whole_mark
     and learn(pour, settings).fit(pour, pairing) == :fits
 }

@@ -23,6 +23,13 @@ test "a large short pour can't pull the multiple down and let a small one throug
     == [single(0, 0), single(1, 1), single(2, 2)]
 }
 
+test "a casting with two marks isn't routine, even if there's no wax to join" {
+  pour = pour_of([("A1", 100), ("B1", 50)], [("A1+?", 1000), ("B1", 500)])
+  proposals = propose(pour, learn(pour, Settings {}))
+  expect proposals.clear.size == 2
+  expect routine_pairings(pour, Settings {}, proposals) == [single(1, 1)]
+}
+
 test "two casts of an edition aren't routine, though their marks and weights agree" {
   pour = pour_of([("A1", 100), ("A1", 101), ("A2", 50)], [("A1", 1000), ("A1", 1010), ("A2", 500)])
   expect routine_pairings(pour, Settings {}, propose(pour, learn(pour, Settings {})))

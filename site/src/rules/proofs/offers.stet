@@ -9,7 +9,7 @@ spec fn is_due(pour: Pour, gauge: Gauge, pairing: Pairing, round: Round) -> Bool
 
   marks = marks_on(pour, pairing.casting)
   is_unobstructed(pour, pairing)
-    and has_turn(round, marks)
+    and has_turn(round, marks, looks_joined(pour, pairing.casting))
     and pairing.is_joined() == (round is :joined_with_mark | :joined_by_weight)
     and miss_in(round, marks, gauge.off_by(pour, pairing)) <= gauge.tolerance
 }
