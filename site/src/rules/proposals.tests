@@ -66,10 +66,11 @@ test "when one hand is short, both castings wait" {
   expect clear(pour) == [] and tied(pour).size == 4
 }
 
-test "a hand is only proposed alone if the other is wanted in a tie with enough castings" {
+test "a short hand waits too, though one hand is a near miss in another tie" {
   pour = pour_of([("", 100), ("", 102), ("", 104)], [("", 955), ("", 955), ("", 700)])
-  expect tied(pour) == [single(0, 0), single(0, 1), single(1, 0), single(1, 1)]
-  expect clear(pour) == [single(2, 2)]
+  expect clear(pour) == []
+  expect tied(pour)
+    == [single(0, 0), single(0, 1), single(1, 0), single(1, 1), single(2, 1), single(2, 2)]
 }
 
 test "a mark that no free wax has is taken as misread" {
