@@ -114,7 +114,8 @@ pub fn propose(pour: Pour, gauge: Gauge) -> Proposals {
   proposals
 }
 
-// One twin is only proposed without the other if that's already waiting in a tie of its own.
+// A wax is never proposed without its twin. A casting is only proposed if its twin is already
+// waiting in a tie of its own.
 spec fn Proposals.never_pick_a_twin(self, pour: Pour, gauge: Gauge) -> Bool {
   opaque
 
@@ -125,7 +126,7 @@ spec fn Proposals.spares_twins(self, pairing: Pairing, pour: Pour, gauge: Gauge)
   spares_waxes = every left in 0..pour.waxes.size {
     every right in 0..pour.waxes.size {
       if are_twin_waxes(pour, gauge, left, right) and pairing.has_wax(left) {
-        pairing.has_wax(right) or @tied.any(it => it.pairing.has_wax(right))
+        pairing.has_wax(right)
       }
     }
   }
