@@ -92,6 +92,7 @@ pub fn propose(pour: Pour, gauge: Gauge) -> Proposals {
     // Each of these has a lemma below, which says that a round keeps it.
     invariant proposals.are_after(next, pour, gauge)
       and proposals.never_pick_a_twin(pour, gauge)
+      and proposals.tie_both_twins(pour, gauge)
       and proposals.offer_what_is_due(next, pour, gauge)
       and proposals.are_well_founded(next, pour, gauge)
       and proposals.have_favorites(next, pour, gauge)
@@ -106,6 +107,7 @@ pub fn propose(pour: Pour, gauge: Gauge) -> Proposals {
     proposals.hold_round(entrants, margin)
     proof round_keeps_order(turn, before, entrants, proposals)
     proof round_picks_no_twin(turn, before, entrants, proposals)
+    proof round_ties_both_twins(turn, before, entrants, proposals)
     proof round_offers_what_is_due(turn, before, entrants, proposals)
     proof round_is_well_founded(turn, before, entrants, proposals)
     proof round_proposes_favorites(turn, before, entrants, proposals)
@@ -190,7 +192,7 @@ fn is_worth_asking(offer: Candidate, others: [Candidate], margin: Margin) -> Boo
 }
 
 // A casting is in play until it has a candidate. A wax is too, or for as long as it's in a tie that
-// has too few castings to go round.
+// has too few castings to go round, or in which it's only a near miss.
 fn Proposals.pieces_in_play(self, pour: Pour) -> (List<Int>, List<Int>) {
   proved require @are_for(pour)
   claim is_ascending(result.0)
@@ -210,7 +212,7 @@ fn Proposals.pieces_in_play(self, pour: Pour) -> (List<Int>, List<Int>) {
     }
 
     invariant every wax in 0..pour.waxes.size {
-      if pour.is_wax_free(wax) and not @offer_wax(wax) { waxes.has(wax) }
+      if pour.is_wax_free(wax) and not @hold_wax(wax) { waxes.has(wax) }
     }
 
     invariant every casting in 0..pour.castings.size {
@@ -223,7 +225,9 @@ fn Proposals.pieces_in_play(self, pour: Pour) -> (List<Int>, List<Int>) {
 
     proof each_piece_is_linked(tie, links)
     if not tie.waxes.is_empty() { castings.retain(casting => not tie.castings.has(casting)) }
-    if tie.castings.size >= tie.waxes.size { waxes.retain(wax => not tie.waxes.has(wax)) }
+    if tie.castings.size >= tie.waxes.size {
+      waxes.retain(wax => not (tie.waxes.has(wax) and @tie_fits(wax)))
+    }
   }
 
   prove every link in links { not castings.has(link.casting) } by {
@@ -235,11 +239,19 @@ fn Proposals.pieces_in_play(self, pour: Pour) -> (List<Int>, List<Int>) {
   (waxes, castings)
 }
 
+fn Proposals.tie_fits(self, wax: Int) -> Bool {
+  @tied.any(it => not it.is_near_miss and it.pairing.has_wax(wax))
+}
+
+spec fn Proposals.hold_wax(self, wax: Int) -> Bool {
+  @clear.any(it => it.pairing.has_wax(wax)) or @tie_fits(wax)
+}
+
 spec fn Proposals.leave_in_play(self, pour: Pour, waxes: [Int], castings: [Int]) -> Bool {
   waxes.all(wax => pour.has_free_wax(wax))
     and castings.all(casting => pour.has_free_casting(casting) and not @offer_casting(casting))
     and (every wax in 0..pour.waxes.size {
-      if pour.is_wax_free(wax) and not @offer_wax(wax) { waxes.has(wax) }
+      if pour.is_wax_free(wax) and not @hold_wax(wax) { waxes.has(wax) }
     })
     and every casting in 0..pour.castings.size {
       if pour.is_casting_free(casting) and not @offer_casting(casting) { castings.has(casting) }

@@ -4,6 +4,7 @@ part of proposals
 
 proof fn round_picks_no_twin(turn: Turn, before: Proposals, found: [Candidate], after: Proposals) {
   require is_round(turn, before, found, after) and before.never_pick_a_twin(turn.pour, turn.gauge)
+  require before.tie_both_twins(turn.pour, turn.gauge)
   claim after.never_pick_a_twin(turn.pour, turn.gauge)
 
   (pour, gauge) = (turn.pour, turn.gauge)
@@ -21,6 +22,7 @@ proof fn winner_spares_twins(
   winner: Candidate,
 ) {
   require is_round(turn, before, found, after) and before.never_pick_a_twin(turn.pour, turn.gauge)
+  require before.tie_both_twins(turn.pour, turn.gauge)
   require after.clear.has(winner) and not before.clear.has(winner)
   claim before.spares_twins(winner.pairing, turn.pour, turn.gauge)
 
@@ -33,13 +35,13 @@ proof fn winner_spares_twins(
   prove every left in 0..pour.waxes.size {
     every right in 0..pour.waxes.size {
       if are_twin_waxes(pour, gauge, left, right) and pairing.has_wax(left) {
-        pairing.has_wax(right) or before.tied.any(it => it.pairing.has_wax(right))
+        pairing.has_wax(right)
       }
     }
   } by {
-    if not before.offer_wax(right) {
-      twin_waxes_stay_together(turn, before, found, after, left, right)
-    }
+    prove are_twin_waxes(pour, gauge, right, left)
+    prove not before.tie_fits(right)
+    twin_waxes_stay_together(turn, before, found, after, left, right)
   }
 
   prove every other in 0..pour.castings.size {
@@ -64,7 +66,7 @@ proof fn twin_waxes_stay_together(
   require is_round(turn, before, found, after)
   require are_twin_waxes(turn.pour, turn.gauge, left, right)
     and are_twin_waxes(turn.pour, turn.gauge, right, left)
-  require not before.offer_wax(left) and not before.offer_wax(right)
+  require not before.hold_wax(left) and not before.hold_wax(right)
   claim after.clear.all(it => not splits(it, left, right))
 
   prove every winner in after.clear {
@@ -97,7 +99,7 @@ proof fn twin_wax_goes_first(
 ) {
   require is_round(turn, before, found, after)
     and are_twin_waxes(turn.pour, turn.gauge, left, right)
-  require not before.offer_wax(left) and not before.offer_wax(right)
+  require not before.hold_wax(left) and not before.hold_wax(right)
   require after.clear.has(winner)
     and winner.pairing.has_wax(left)
     and not winner.pairing.has_wax(right)
@@ -187,5 +189,81 @@ proof fn image_loses_to_another(
   prove every it in after.clear {
     it == winner
       or not (it.pairing.shares_piece(winner.pairing) or winner.pairing.shares_piece(it.pairing))
+  }
+}
+
+// If a casting in a tie fits one twin, the other twin is in a tie too.
+spec fn Proposals.tie_both_twins(self, pour: Pour, gauge: Gauge) -> Bool {
+  opaque
+
+  every left in 0..pour.waxes.size {
+    every right in 0..pour.waxes.size {
+      if are_twin_waxes(pour, gauge, left, right) and @tie_fits(left) {
+        @tied.any(it => it.pairing.has_wax(right))
+      }
+    }
+  }
+}
+
+proof fn round_ties_both_twins(
+  turn: Turn,
+  before: Proposals,
+  found: [Candidate],
+  after: Proposals,
+) {
+  require is_round(turn, before, found, after) and after.never_pick_a_twin(turn.pour, turn.gauge)
+  require before.tie_both_twins(turn.pour, turn.gauge)
+  claim after.tie_both_twins(turn.pour, turn.gauge)
+
+  prove every option in after.tied {
+    every left in 0..turn.pour.waxes.size {
+      every right in 0..turn.pour.waxes.size {
+        if are_twin_waxes(turn.pour, turn.gauge, left, right)
+            and not option.is_near_miss
+            and option.pairing.has_wax(left) {
+          after.tied.any(it => it.pairing.has_wax(right))
+        }
+      }
+    }
+  } by {
+    if not before.tied.has(option)
+        and not before.tie_fits(right)
+        and not option.pairing.has_wax(right) {
+      image_is_tied(turn, before, found, after, option, left, right)
+    }
+  }
+}
+
+// No winner has taken the option's mirror image, which is too close to it to be dropped.
+proof fn image_is_tied(
+  turn: Turn,
+  before: Proposals,
+  found: [Candidate],
+  after: Proposals,
+  option: Candidate,
+  left: Size,
+  right: Size,
+) {
+  require is_round(turn, before, found, after) and after.never_pick_a_twin(turn.pour, turn.gauge)
+  require are_twin_waxes(turn.pour, turn.gauge, left, right) and not before.tie_fits(right)
+  require after.tied.has(option) and found.has(option) and not option.is_near_miss
+  require option.pairing.has_wax(left) and not option.pairing.has_wax(right)
+  claim after.tied.any(it => it.pairing.has_wax(right))
+
+  image = mirror(option.pairing, left, right)
+  prove are_twin_waxes(turn.pour, turn.gauge, right, left)
+  prove every it in after.clear {
+    after.spares_twins(it.pairing, turn.pour, turn.gauge)
+      and not it.pairing.shares_piece(option.pairing)
+  }
+
+  prove every it in after.clear { not it.pairing.has_wax(right) }
+  prove every it in after.clear { not it.pairing.shares_piece(image) }
+  twin_wax_is_as_plausible(turn, option.pairing, left, right)
+  prove found.any(it => it.pairing == image)
+  prove every it in found {
+    if it.pairing == image {
+      is_worth_asking(it, after.tied, turn.gauge.tolerance * 3 / 5)
+    }
   }
 }

@@ -11,7 +11,7 @@ spec fn Proposals.are_after(self, rounds: Int, pour: Pour, gauge: Gauge) -> Bool
     and @tied.all(it => it.doubt < 1000 * rounds)
 }
 
-spec fn Proposals.follow_from(self, before: Proposals, found: [Candidate], margin: Int) -> Bool {
+spec fn Proposals.follow_from(self, before: Proposals, found: [Candidate], margin: Margin) -> Bool {
   before.clear.all(it => @clear.has(it))
     and before.tied.all(it => @tied.has(it))
     and @clear.all(
@@ -21,6 +21,9 @@ spec fn Proposals.follow_from(self, before: Proposals, found: [Candidate], margi
     and @tied.all(it => before.tied.has(it) or found.has(it))
     and are_open(@tied, margin)
     and found.all(it => it.is_near_miss or is_taken(it, @clear) or @tied.has(it))
+    and found.all(
+      it => is_taken(it, @clear) or @tied.has(it) or not is_worth_asking(it, @tied, margin)
+    )
     and every loser in found {
       if is_taken(loser, @clear) and not @clear.has(loser) and not is_taken(loser, before.clear) {
         @clear.any(
