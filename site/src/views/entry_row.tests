@@ -59,6 +59,11 @@ test "an ear that's still on its body isn't ordered afresh" {
   expect tab.is_visible("No fresh wax is needed so far.")
 }
 
+test "a recast wing's short pour isn't offered as the tail without a word about its mark" {
+  tab = open_pour("A1 Wing 400\nA2 Tail 330", "A1 2800\nA1 4000")
+  expect tab.has_text(css("#entry-1 .remark"), "The mark on No. 1 doesn't agree")
+}
+
 test "a large tie offers the closest few, and only those are ruled out" {
   tab = open_pour(List.filled_by(8, at => "L{at} Leaf {1007 - at}").join("\n"), "10000")
   expect tab.texts(css(".option")) == [2, 3, 4, 5, 6, 7].map(at => "L{at} Leaf")
