@@ -1,3 +1,7 @@
+import ./rules/entries { entries }
+import ./rules/helpers { pour_of }
+import ./rules/proposals { propose }
+
 // There are few of each, so that waxes often share one. "A" and "1 Head" read like "A 1" and
 // "Head".
 table DrawnMark | written: Str | compared: Str {
@@ -54,5 +58,26 @@ test "a head is named with its sculpture just when it has no mark, or shares it 
     )
     ending = if is_shared or wax.mark == :blank { " ({wax.sculpture.written})" } else { "" }
     expect names[at] == "{wax.mark.written} Head{ending}".trim()
+  }
+}
+
+test "an offer says that a mark doesn't agree just when none of its waxes has it" (
+  waxes: [u8; 4],
+  castings: [(u8, u8); 4],
+) {
+  marks = ["A1", "A2", "A3", "A4", "Z9", ""]
+  pour = pour_of(
+    List.filled_by(4, at => (marks[at], 100 + Int(waxes[at]))),
+    castings.map(((mark, size)) => (marks[mark % 6], 600 + 20 * Int(size))),
+  )
+
+  gauge = Gauge { multiple: 10.00, tolerance: 50 }
+  for entry in entries(pour, propose(pour, gauge)) {
+    said = remark(Job { pour }, gauge, entry) else ""
+    for pairing in entry.pairings() {
+      mark = pour.castings[pairing.casting].mark
+      disagrees = mark != "" and pairing.waxes().all(wax => pour.waxes[wax].mark != mark)
+      expect said.contains("The mark on No. {pairing.casting + 1} doesn't agree") == disagrees
+    }
   }
 }
