@@ -83,7 +83,7 @@ A saved pour's lists are only read again when you match them in **Edit lists**.
 - When another sculpture has a wax with the same mark, each button that names the wax names its
   sculpture too, as in "A1 Head (Hare 1/8)".
 - A mark that no free wax has is taken as misread. So is one whose wax she has ruled out, and so are
-  two whole marks whose join she has ruled out.
+  two whole marks whose join she has ruled out. Any offer that goes against a mark says so.
 - Two marks, even `A1+?`, are tried as a join before either names a single section.
 - A casting is at most two sections. If a joined one is short, both need a fresh wax. One that shows
   three marks waits in a tie with their waxes, until she cuts it up and lists the pieces.

@@ -62,11 +62,26 @@ pub fn signed_percent(tenths: Int) -> Text {
 
 // A sentence or two about an entry that needs a closer look. A routine one has none.
 pub fn remark(job: Job, gauge: Gauge, entry: Entry) -> Text? {
-  match entry.finding {
+  about_weight: Text? = match entry.finding {
     :proposed(pairing) => proposal_remark(job, gauge, pairing)
     :tied(_) => tie_remark(job.pour, entry.pieces)
-    :confirmed(_) | :left_over => none
+    :confirmed(_) | :left_over => return none
   }
+
+  var sentences = mark_remarks(job.pour, entry)
+  if about_weight is some(sentence) { sentences.insert(0, sentence) }
+  if sentences.is_empty() { none } else { sentences.join(" ") }
+}
+
+// No pairing could agree with three marks, so such a casting has a remark of its own.
+fn mark_remarks(pour: Pour, entry: Entry) -> List<Text> {
+  pairings = entry.pairings()
+  entry.pieces.castings
+    .filter(casting => 1 <= marks_in(pour.castings[casting].mark).size <= 2)
+    .filter(
+      casting => pairings.any(it => it.casting == casting and pour.evidence(it) == :other_mark)
+    )
+    .map(it => "The mark on {casting_name(pour, it)} doesn't agree, so check that it's misread.")
 }
 
 fn proposal_remark(job: Job, gauge: Gauge, pairing: Pairing) -> Text? {
@@ -77,8 +92,6 @@ fn proposal_remark(job: Job, gauge: Gauge, pairing: Pairing) -> Text? {
     :heavy => "It's {amount} heavy. Look for a sprue or core left in, or a misread mark."
     :fits if pairing.is_joined() =>
       "It weighs as much as these two together. Look for a gate joining them."
-    :fits if job.pour.evidence(pairing) == :other_mark =>
-      "Its mark fits no free wax, so this goes by weight alone."
     :fits => none
   }
 }
@@ -89,6 +102,11 @@ fn tie_remark(pour: Pour, pieces: Group) -> Text {
     return "{name} shows more than two marks. Cut its gates, and list each piece's weight."
   }
 
-  surplus = if pieces.waxes.size > pieces.castings.size { " There are more waxes than castings." } else { "" }
+  surplus = if pieces.waxes.size > pieces.castings.size {
+    " There are more waxes than castings."
+  } else {
+    ""
+  }
+
   "Your call: the marks and weights can't settle this, so go by eye.{surplus}"
 }

@@ -40,7 +40,7 @@ test "each entry that needs a closer look says why" {
   )
   expect tab.texts(css(".remark")) == [
     "It's 250 g heavy. Look for a sprue or core left in, or a misread mark.",
-    "Its mark fits no free wax, so this goes by weight alone.",
+    "The mark on No. 2 doesn't agree, so check that it's misread.",
     "It weighs as much as these two together. Look for a gate joining them.",
     "Your call: the marks and weights can't settle this, so go by eye. There are more waxes than castings.",
   ]
