@@ -156,3 +156,9 @@ test "if every casting came out within 2%, none is proposed for the wrong wax" (
   offers = clear(pour) + tied(pour)
   for at in 0..pieces.size { expect offers.has(single(at, at)) }
 }
+
+test "72 like panels whose pounds were read as kilograms don't freeze the page" {
+  weights = List.filled_by(72, at => 150 + at * 37 % 100)
+  pour = pour_of(weights.map(it => ("", it)), weights.map(it => ("", 21 * it)))
+  expect propose(pour, Gauge { multiple: 10.00, tolerance: 100 }).clear == []
+}
