@@ -162,3 +162,11 @@ test "72 like panels whose pounds were read as kilograms don't freeze the page" 
   pour = pour_of(weights.map(it => ("", it)), weights.map(it => ("", 21 * it)))
   expect propose(pour, Gauge { multiple: 10.00, tolerance: 100 }).clear == []
 }
+
+test "72 unmarked castings get their ties in good time, whatever their true multiple" {
+  (spread, multiple) = (each(10, 100, 800), each(6, 10, 18, 20, 23))
+  weights = List.filled_by(72, at => 150 + at * 37 % spread)
+  pour = pour_of(weights.map(it => ("", it)), weights.map(it => ("", multiple * it)))
+  tied = propose(pour, Gauge { multiple: 10.00, tolerance: 100 }).tied
+  expect Set.of(tied.map(it => it.pairing.casting)).size >= 30
+}
