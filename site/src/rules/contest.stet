@@ -94,3 +94,31 @@ fn is_unopposed(
       or is_taken(other, winners)
   )
 }
+
+// For each piece, the most doubtful candidate that fits it. A near miss that holds up any candidate
+// holds up one of these, and there are only dozens of them where there may be 100,000 joins.
+pub fn weakest_fits(candidates: [Candidate]) -> List<Candidate> {
+  claim every kept in result { candidates.has(kept) and not kept.is_near_miss }
+  claim every other in candidates { other.is_near_miss or stand_in_for(result, other) }
+
+  var weakest = List<Candidate>()
+  worst_first = candidates.sorted_by(candidate => -Int(candidate.doubt))
+  for at, candidate in worst_first {
+    invariant every kept in weakest { worst_first[..at].has(kept) and not kept.is_near_miss }
+    invariant every other in worst_first[..at] { other.is_near_miss or stand_in_for(weakest, other) }
+
+    if not candidate.is_near_miss and not stand_in_for(weakest, candidate) {
+      weakest.push(candidate)
+    }
+  }
+
+  weakest
+}
+
+// Each of the candidate's pieces is in one of these that's at least as doubtful.
+fn stand_in_for(weakest: [Candidate], candidate: Candidate) -> Bool {
+  (pairing, doubt) = (candidate.pairing, candidate.doubt)
+  weakest.any(it => it.pairing.casting == pairing.casting and it.doubt >= doubt)
+    and weakest.any(it => it.pairing.has_wax(pairing.wax) and it.doubt >= doubt)
+    and weakest.any(it => it.pairing.has_wax(pairing.second else pairing.wax) and it.doubt >= doubt)
+}

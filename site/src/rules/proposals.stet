@@ -1,7 +1,7 @@
 // Proposes matches for the pieces that she hasn't confirmed. Nothing here is stored: it's all
 // worked out again whenever the pour or the multiple changes.
 import ./candidates { Round, candidates }
-import ./contest { Candidate, Margin, clear_winners, is_taken }
+import ./contest { Candidate, Margin, clear_winners, is_taken, weakest_fits }
 import ./evidence {
   Turn, has_turn, is_ascending, is_believed, looks_joined, mark_of, marks_on, miss_in,
 }
@@ -166,7 +166,12 @@ fn Proposals.hold_round(edit self, found: [Candidate], margin: Margin) {
   rest = entrants.filter(offer => not is_taken(offer, winners))
   prove every option in @tied { rest.has(option) }
   prove every option in @tied { is_worth_asking(option, rest, margin) }
-  @tied = rest.filter(offer => is_worth_asking(offer, rest, margin))
+  weakest = weakest_fits(rest)
+  prove every offer in rest {
+    is_worth_asking(offer, weakest, margin) == is_worth_asking(offer, rest, margin)
+  }
+
+  @tied = rest.filter(offer => is_worth_asking(offer, weakest, margin))
   prove every waiting in rest {
     waiting.is_near_miss or rest.any(it => waiting.is_rival(it) and not waiting.beats(it, margin))
   }
