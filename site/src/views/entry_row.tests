@@ -1,19 +1,7 @@
-import json
-import test_tabs { BrowserTab, css, open_tab }
-import ../job { Job }
-import ../paste/sheet { Sheet }
+import test_tabs { css }
+import ./helpers { open_pour }
 
 with test_tabs
-
-fn open_pour(waxes: Str, castings: Str) -> BrowserTab {
-  tab = open_tab("/")
-  tab.store(
-    :local,
-    "wax-to-bronze",
-    json.encode(Job {}.with_lists(Sheet { text: waxes }, Sheet { text: castings })),
-  )
-  tab
-}
 
 test "a tie between two sculptures says which wax is whose" {
   tab = open_pour("Hare, Head, 100\nFox, Head, 100", "1000")

@@ -1,4 +1,5 @@
 import test_tabs { css, open_tab }
+import ./helpers { open_pour }
 
 with test_tabs
 
@@ -16,4 +17,12 @@ test "the order has what's missing, and a short pour once she has said so" {
     H4 Left wing, Grey Heron (short pour)
     S3 Right antler, Young Stag (no casting)
     """
+}
+
+test "the printed order has every wax, however many there are" {
+  set_time_limit(120s)
+  missing = each(26, 120)
+  tab = open_pour(List.filled_by(missing + 1, at => "L{at} Leaf 50").join("\n"), "L0 500")
+  tab.set_printing(true)
+  expect tab.texts(css("#order td:nth-child(2)")) == List.filled_by(missing, at => "L{at + 1}")
 }
