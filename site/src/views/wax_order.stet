@@ -40,7 +40,12 @@ pub view WaxOrder() {
     column("section", "Section"), column("mark", "Mark"), column("sculpture", "Sculpture"),
     column("reason", "Why"),
   ]
-  live table = data_table.table(@needed, row => "{row.at}", @columns)
+
+  // It's all one page, so that all of it is printed. A table with no pages only draws what's in
+  // view.
+  var query = data_table.Query { page_size: 1_000_000 }
+  live table =
+    data_table.table(@needed, row => "{row.at}", @columns, query: @query, on.query: @query = value)
   live undecided = desk.entries.count(entry => shows(:undecided, entry.finding))
 
   <section id="order" class="leaf" aria-label="Order for the wax room">
@@ -57,7 +62,6 @@ pub view WaxOrder() {
       <p>"No fresh wax is needed so far."</p>
     } else {
       <data_table.Table table={@table} label="Fresh waxes" class="slip"/>
-      if @table.page_count > 1 { <data_table.Footer table={@table}/> }
     }
     if @undecided > 0 {
       <p class="footnote">

@@ -23,6 +23,7 @@ test "the printed order has every wax, however many there are" {
   set_time_limit(120s)
   missing = each(26, 120)
   tab = open_pour(List.filled_by(missing + 1, at => "L{at} Leaf 50").join("\n"), "L0 500")
+  tab.click("Why")
   tab.set_printing(true)
   expect tab.texts(css("#order td:nth-child(2)")) == List.filled_by(missing, at => "L{at + 1}")
 }
