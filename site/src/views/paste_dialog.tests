@@ -133,3 +133,16 @@ test "an unmarked casting in a CSV list keeps its weight" {
   expect tab.texts(css("#entry-1.proposed .tag")) == ["A2", "none"]
   expect tab.texts(css("#entry-1 .bench-number")) == ["2"]
 }
+
+test "the browser asks before a reload, just while there are lists that would be lost" {
+  set_time_limit(120s)
+  tab = enter_lists("A1 Head 100", "#1 A1 1000")
+  tab.click("Match these lists")
+  tab.click("Edit lists")
+  tab.reload()
+  expect tab.browser_messages() == []
+  tab.click(each("Edit lists", "New pour"))
+  tab.type("Weights after cutoff", "#1 A1 1010")
+  tab.reload()
+  expect tab.browser_messages() == ["Leave site?"]
+}
