@@ -1,4 +1,5 @@
 // The dialog in which the two lists are pasted or corrected.
+import router
 import widgets/dialog
 import ../desk
 import ../paste/bench_list { read_castings }
@@ -25,6 +26,13 @@ pub view PasteDialog(purpose: Purpose, on.close) {
   live outcome = desk.job.with_lists(@wax_sheet, @bench_sheet)
   live problems = @waxes.problems.size + @castings.problems.size
   live title = if purpose == :new_pour { "Paste a new pour" } else { "Edit the lists" }
+  live is_untouched = (@wax_sheet, @bench_sheet) == @original
+
+  task guard_what_she_typed {
+    run while not @is_untouched
+
+    await router.ask_before_leaving("Discard what you've entered?")
+  }
 
   fn apply() {
     match purpose {
@@ -38,8 +46,7 @@ pub view PasteDialog(purpose: Purpose, on.close) {
   action cancel() {
     skip if running
 
-    is_untouched = (@wax_sheet, @bench_sheet) == @original
-    if is_untouched
+    if @is_untouched
         or await dialog.confirm(
           "Discard what you've entered?",
           accept: "Discard",
