@@ -29,3 +29,11 @@ test "Undo can't erase another tab's work" {
   other.click("Confirm No. 2")
   expect tab.is_disabled("Undo the last step") and not other.is_disabled("Undo the last step")
 }
+
+test "she's told if the sample stands in for a saved pour that can't be read" {
+  (tab, warning) = (open_tab("/"), "The saved pour couldn't be read.")
+  expect not tab.is_visible(warning)
+  tab.store(:local, "wax-to-bronze", "cut short")
+  tab.reload()
+  expect tab.is_visible(warning)
+}
