@@ -17,6 +17,7 @@ pub var history = undo.History<Job>.new(200)
 // Another tab's change clears the history, or stepping back would erase that tab's work.
 live saved = storage.slot("wax-to-bronze", sample_job(), on.outside_change: @history.clear())
 
+pub live is_unreadable = @saved.is_unreadable
 pub live job = @saved.value
 pub live pour = @job.pour
 pub live shared_marks = find_shared_marks(@pour.waxes)

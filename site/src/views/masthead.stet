@@ -20,6 +20,9 @@ pub view Masthead(on.open: Purpose) {
       <h1>"Wax " <i>"to"</i> " Bronze"</h1>
       <p>
         "Which casting is which, and what never came out."
+        if desk.is_unreadable {
+          " " <strong role="alert">"The saved pour couldn't be read."</strong>
+        }
         if is_sample(desk.job) { " This pour is a sample." }
       </p>
     </hgroup>
