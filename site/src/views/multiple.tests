@@ -42,3 +42,12 @@ test "a setting that's out of range is turned down" {
   expect tab.texts(css(".multiple")) == ["× 10.00"]
   expect tab.texts(css(".story text")) == ["−6%", "+6%", "light", "heavy"]
 }
+
+test "the keyboard reaches what each dot on the scale says" {
+  tab = open_tab("/")
+  tab.click("Confirm No. 2")
+  tab.click("Confirm No. 8")
+  tab.press_in("Adjust", "enter")
+  expect tab.texts(css(".readings li")) == ["No. 2: × 9.48", "No. 8: × 9.92, left out"]
+  expect tab.attribute(css("circle.counted"), "data-tip") == "No. 2: × 9.48"
+}
