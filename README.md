@@ -74,7 +74,8 @@ A saved pour's lists are only read again when you match them in **Edit lists**.
 - **The multiple** starts at 10. Then it's the total bronze over the total wax of the confirmed
   pairs, leaving out short pours, joined castings and any pair over 12% from the median.
 - **A casting fits** within 5% of its prediction, or 10% until three pairs have taught the multiple.
-  A lighter one is a possible short pour. **Adjust** sets the tolerance and the starting multiple.
+  A lighter one is a possible short pour. **Adjust** sets the tolerance and the starting multiple,
+  and lists each match's own.
 - **Evidence counts in this order:** a whole mark and a weight that fits; part of a mark and a
   weight; a weight alone; a mark and the weight of two sections; a mark alone; the weight of two
   sections; and a weight that's up to 40% short. A gate may add 8%. The tolerance is on top of those.

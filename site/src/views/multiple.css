@@ -4,6 +4,7 @@ p { margin: 0; white-space: nowrap }
 .caption { font: var(--label); letter-spacing: 0.1em; text-transform: uppercase }
 .multiple { font: 700 clamp(2rem, 6vw, 3rem)/1 var(--font-heading); color: var(--bright-bronze) }
 .source { display: flex; justify-content: space-between; align-items: baseline; gap: 0.5rem }
+.readings { max-height: 7.5rem; margin: 0; padding: 0; overflow: auto; list-style: none }
 .link { color: var(--bright-bronze) }
 
 svg { display: block; width: 100% }

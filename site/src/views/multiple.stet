@@ -1,7 +1,7 @@
 // The multiple, where it came from, and its settings.
 import widgets/menus
 import ../desk
-import ../rules/gauge { Gauge, Hundredths, pairs_to_settle }
+import ../rules/gauge { Gauge, Hundredths, Reading, pairs_to_settle }
 import ../wording { casting_name }
 
 pub view MultiplePanel() {
@@ -49,10 +49,15 @@ view Scale(gauge: Gauge) {
         cx={place_of(reading.ratio * 1000 / gauge.multiple.units - 1000)}
         cy={24 - i % 4 * 5}
         r="3"
-        data-tip="{casting_name(desk.pour, reading.casting)}: × {Hundredths.units(reading.ratio)}"
+        data-tip={described(reading)}
       />
     }
   </svg>
+}
+
+fn described(reading: Reading) -> Text {
+  ending = if reading.is_counted { "" } else { ", left out" }
+  "{casting_name(desk.pour, reading.casting)}: × {Hundredths.units(reading.ratio)}{ending}"
 }
 
 // The scale runs to 20% each way, and what's further off sits at its end.
@@ -85,6 +90,11 @@ view Adjust() {
         "Until there are {pairs_to_settle}, the tolerance is doubled. "
         "Confirmed matches stay as they are."
       </small>
+      if not desk.gauge.readings.is_empty() {
+        <ul class="readings" aria-label="Each match's own multiple" tabindex="0">
+          for reading in desk.gauge.readings { <li>{described(reading)}</li> }
+        </ul>
+      }
     </div>
   </menus.Popover>
 }
