@@ -9,6 +9,29 @@ It's written in Stet, whose pages are experimental.
     stet prove          # proves the claims
     stet test           # runs the tests, some of them in Chromium
 
+## Open questions for the owner
+
+SPEC.md doesn't settle these. The first can call a sculpture ready too soon.
+
+1. **Should she have to approve the sculptures that a wax list names?** Some lines have two readings,
+   and only the preview shows which was taken. Under `Hare:`, `A1 Ear, left, 20` makes a sculpture
+   called Ear, and `Head, 100 g, to do:` is a new heading. `Dancer: D1 Head 212` goes to the
+   sculpture above. `HARE, D5, Head, 90` is sculpture D5, even under titles in that order.
+2. **Should every weight need a unit or a column?** That would be more typing, but the limits under
+   "Writing a line" would mostly go. Today `7 LH not weighed` is a casting of 7 g, and
+   `Grand total 1250` is a wax.
+3. **Should the order say "one of these hands"?** With two hands and one casting, it lists neither
+   until she decides. With two castings tied for one wax, it lists waxes that the loser may prove to be.
+4. **Should every casting near a tie wait?** If castings of 952 g and 935 g tie for a 100 g wax, one
+   of 920 g may be proposed as another wax's short pour, though any of the three could be that.
+5. **Should the page's own numbers be permanent?** Adding `#27` to 26 unnumbered castings makes them
+   28 to 53, which matters if she has chalked them.
+6. **Should matches survive more edits, or fewer?** Mending a heading's spelling undoes its matches,
+   with a warning. Deleting one of two like castings while changing the other's note can pass its
+   match on, with none.
+7. **Is one copy in the browser enough?** **New pour** can only be undone until a reload, and a browser
+   that's killed may lose a minute's work. A phone may drop unmatched lists without asking.
+
 ## Using it
 
 It opens on a sample pour. For your own:
@@ -35,7 +58,8 @@ A saved pour's lists are only read again when you match them in **Edit lists**.
 - **Some marks need columns on the wax list.** One that has a digit, or is one or two capitals, can
   do without, as in `D2 Left hand 38` or `LH Left hand 38`. Any other, such as `LFL`, `BASE` or `lh`,
   needs a column of its own, or it's read as part of the name. Write `LFL, Left foreleg, 60` under
-  `Hare:`, or `LFL, Hare, Left foreleg, 60` with no heading. Tabs, `;` and `|` make columns too.
+  `Hare:`, or `LFL, Hare, Left foreleg, 60` with no heading. Tabs, `;` and `|` make columns too,
+  even in a note. Where there are columns, `LH` needs its own as well.
 - **Under a heading,** two columns before the weight are mark and section if the first is one word
   that doesn't repeat the heading. With no heading above it, `Fox, Head, 300` names a sculpture.
   If the second is blank, a word that's written like a name is the section, as in `Head, , 100`.
@@ -88,7 +112,8 @@ A saved pour's lists are only read again when you match them in **Edit lists**.
 - Two marks, even `A1+?`, are tried as a join before either names a single section.
 - A casting is at most two sections. If a joined one is short, both need a fresh wax. One that shows
   three marks waits in a tie with their waxes, until she cuts it up and lists the pieces.
-- Castings with no `#number` are numbered in order, so deleting one renumbers those after it.
+- Castings with no `#number` are numbered in order after the highest that has one, so an edit can
+  renumber them.
 - The diagrams are schematic: a figure, a beast or a bird if the sections' English names suggest
   one, and otherwise a vessel cut into rings.
 
@@ -96,16 +121,16 @@ A saved pour's lists are only read again when you match them in **Edit lists**.
 
 The proofs start from the two lists as they were read, and stop at the values that the views are
 given. Reading a pasted line, the wiring in desk.stet and all drawing are only tested. So is which
-spellings count as the same mark or the same sculpture.
+spellings count as the same mark, as two marks, or as the same sculpture.
 
 | Rule | Proved | Only tested |
 |-|-|-|
 | Every piece is in exactly one match, or visibly left over. | No piece is in two matches, whether confirmed or proposed, or in both a match and a tie. Each piece of both lists is in exactly one entry. Each match and each option of a tie has an entry, with just the pieces of that match or tie. Any other piece is left over by itself. | That no pasted line is dropped unseen, and that the page draws each entry. Which options of a large tie get a button. |
-| Equally plausible candidates wait for her. | Of two twins (see below), neither is proposed without the other, unless that other is waiting in a tie. Each round finds and scores its candidates as "How it decides" says. A candidate only loses a piece if a winner clearly beats it, so order never breaks a tie, and weaker evidence never settles one. | When a wax that's in a tie is still offered to other castings. |
-| What can be matched is offered. | If a casting fits one wax or two, could be a short pour of one, or shows one's whole mark, those pieces aren't all left over. A casting that fits one wax is proposed if no rival for either is within twice the tolerance, or if it alone has the whole mark. Each option of a tie has a rival, and nothing that she has ruled out is offered. | Those first two leave out a casting that has a misread mark or anything ruled out, and a wax whose whole mark is only on another free casting. |
+| Equally plausible candidates wait for her. | Of two twin waxes (see below), neither is proposed without the other. A casting is only proposed if each of its twins is waiting in a tie. Each round finds and scores its candidates as "How it decides" says. A candidate only loses a piece if a winner clearly beats it, so order never breaks a tie, and weaker evidence never settles one. | When a wax that fits a casting in a tie is still offered to others. That dozens of like pieces are worked out in time. |
+| What can be matched is offered. | If a casting fits one wax or two, could be a short pour of one, or shows one's whole mark, those pieces aren't all left over. A casting that fits one wax is proposed if no rival for either is within twice the tolerance, or if it alone has the whole mark. Each option of a tie has a rival, and nothing that she has ruled out is offered. | Those first two leave out a casting that has anything ruled out, and a wax whose whole mark is only on another free casting. They leave out a misread mark too, except that a whole mark beside it is still offered. The second leaves out two marks. That an offer says when it goes against a mark. |
 | A revised multiple never disturbs a confirmed match. | Whatever the multiple, no proposal or tie uses a confirmed piece, and a part keeps her verdict. Confirming or ruling out leaves the earlier matches as they were. | That **Adjust** changes only the settings. |
 | Only good pairs teach the multiple. | It's the total bronze over the total wax, to the nearest hundredth, of just the sound single pairs that are within 12% of the median and run from 1 to 30. The starting multiple has a vote in that median, and stands if no pair counts. The tolerance is doubled until three do. A casting is light or heavy just when it's outside that, with 8% more for a gate. | The figures that the page shows. |
-| Confirming the routine pairs takes no decision from her. | It settles no tie. Each pair is one section with a whole mark, and fits both now and by the multiple that results. If all such proposals would still fit, it takes them all. | Which are kept when some wouldn't, and that the button confirms each one that it counts. |
+| Confirming the routine pairs takes no decision from her. | It settles no tie. Each pair is one section with a whole mark and no other, and fits both now and by the multiple that results. If all such proposals would still fit, it takes them all. | Which are kept when some wouldn't, and that the button confirms each one that it counts. |
 | Editing the lists keeps her matches. | A match survives if, notes aside, each of its pieces is listed as often as before. Every match afterward is one that she made, with her verdict, on pieces that differ at most in their notes. If each list only gains lines at its end or has one note changed, each match stays on its own lines. | After any other edit, which of two pieces that differ only in their notes gets the match. That what she ruled out is kept. |
 | Undoing a match frees only its own pieces. | Its casting and waxes become free, no others do, and every other match stays. | That each button undoes its own match. |
 | Nobody is told to weld too soon. | Each wax is a part of the one sculpture that it names, once. A sculpture is ready exactly when each of its waxes is in a match that she confirmed as sound. It needs a fresh wax exactly when one is a confirmed short pour, or is free with nothing offered for it. | That rows come back as the waxes that were written, with each separator, heading and mix of blank columns. The drawings, and the order for the wax room. |
@@ -116,7 +141,8 @@ at the usual 5%, and for which she has ruled nothing out. Twin castings have the
 Twin waxes weigh at least a gram, and no free casting has a mark that fits just one of them.
 
 **Checked as it runs:** a saved pour isn't loaded if it has a piece in two matches, or one that isn't
-listed. The claims cover calls that return, so it's only tested that no index or sum makes one panic.
+listed, and the page says so. The claims cover calls that return, so it's only tested that no index
+or sum makes one panic.
 
 ## The code
 
