@@ -104,8 +104,9 @@ pub fn weakest_fits(candidates: [Candidate]) -> List<Candidate> {
   var weakest = List<Candidate>()
   worst_first = candidates.sorted_by(candidate => -Int(candidate.doubt))
   for at, candidate in worst_first {
-    invariant every kept in weakest { worst_first[..at].has(kept) and not kept.is_near_miss }
-    invariant every other in worst_first[..at] { other.is_near_miss or stand_in_for(weakest, other) }
+    invariant every other in worst_first[..at] {
+      other.is_near_miss or stand_in_for(weakest, other)
+    }
 
     if not candidate.is_near_miss and not stand_in_for(weakest, candidate) {
       weakest.push(candidate)

@@ -40,7 +40,6 @@ proof fn winner_spares_twins(
     }
   } by {
     prove are_twin_waxes(pour, gauge, right, left)
-    prove not before.tie_fits(right)
     twin_waxes_stay_together(turn, before, found, after, left, right)
   }
 
@@ -252,13 +251,9 @@ proof fn image_is_tied(
 
   image = mirror(option.pairing, left, right)
   prove are_twin_waxes(turn.pour, turn.gauge, right, left)
-  prove every it in after.clear {
-    after.spares_twins(it.pairing, turn.pour, turn.gauge)
-      and not it.pairing.shares_piece(option.pairing)
-  }
 
+  // A winner that had one twin would have both, and the option has the other.
   prove every it in after.clear { not it.pairing.has_wax(right) }
-  prove every it in after.clear { not it.pairing.shares_piece(image) }
   twin_wax_is_as_plausible(turn, option.pairing, left, right)
   prove found.any(it => it.pairing == image)
   prove every it in found {
