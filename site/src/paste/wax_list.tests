@@ -348,3 +348,11 @@ test "column titles are passed over, and give the unit" {
   expect described("{line}\nA1, Hare, Head, 2") == ["A1/Hare/Head/2000/"]
   expect troubles(line) == []
 }
+
+test "a comma in a section's name doesn't make a sculpture" {
+  expect described("Hare:\nA2 Body 500\nA1 Ear, left, 20") == ["A2/Hare/Body/500/"]
+}
+
+test "nor does a blank column before its weight" {
+  expect described("Hare:\nA2\tBody\t\t500") == ["A2/Hare/Body/500/"]
+}
