@@ -13,6 +13,9 @@ import ./sheet { Context, Listing, Sheet, Trouble, read_weight_and_note }
 pub fn read_waxes(sheet: Sheet) -> Listing<Wax> { sheet.read(_ => false, read_wax) }
 
 fn read_wax(text: Str, context: Context, earlier: [Wax]) -> Wax fails Trouble {
+  // Under a heading, every wax is that sculpture's, so it can't be ready without them.
+  claim if succeeds and context.heading is some(heading) { is_same_name(heading, result.sculpture) }
+
   line = split_line(text)
   weight_at = find_weight(line)
   if not line.has_columns and has_comma_columns(text) { fail Trouble.crowded_weight }

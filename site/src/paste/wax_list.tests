@@ -356,3 +356,21 @@ test "a comma in a section's name doesn't make a sculpture" {
 test "nor does a blank column before its weight" {
   expect described("Hare:\nA2\tBody\t\t500") == ["A2/Hare/Body/500/"]
 }
+
+test "under a heading, blank columns before the weight only line things up" (row: Row) {
+  (mark, section) = (pick(marks, row.mark), pick(sections, row.section else 0))
+  (reading, weight) = row.weight()
+  starts: List<List<Text>> = [[mark, section], [mark, "", section], [mark, "Urn", section]]
+  for separator in separators {
+    var written = Written { separator }
+    written.add_heading("Urn", false)
+    for start in starts {
+      for blanks in 0..=3 {
+        written.add_line(start + List.filled(blanks, "") + [reading])
+        written.waxes.push(Wax { mark, sculpture: "Urn", section, weight })
+      }
+    }
+
+    written.expect_to_read_back()
+  }
+}
