@@ -60,18 +60,22 @@ A saved pour's lists are only read again when you match them in **Edit lists**.
   needs a column of its own, or it's read as part of the name. Write `LFL, Left foreleg, 60` under
   `Hare:`, or `LFL, Hare, Left foreleg, 60` with no heading. Tabs, `;` and `|` make columns too,
   even in a note. Where there are columns, `LH` needs its own as well.
-- **Under a heading,** two columns before the weight are mark and section if the first is one word
-  that doesn't repeat the heading. With no heading above it, `Fox, Head, 300` names a sculpture.
-  If the second is blank, a word that's written like a name is the section, as in `Head, , 100`.
+- **Under a heading, every wax is that sculpture's.** A row may repeat the heading, before or after
+  its mark, and blank columns between a section's name and its weight only line things up. Any other
+  line that names another sculpture is refused, such as `F1, Fox, Head, 300`. So is
+  `A1 Ear, left, 20`, for which write `A1, "Ear, left", 20`.
+- **Two columns before the weight** are mark and section under a heading, if the first is one word
+  that doesn't repeat the heading or a sculpture's name from above. With no heading above it,
+  `Fox, Head, 300` names a sculpture. If the second is blank, a word that's written like a name is
+  the section, as in `Head, , 100`.
 - **With three columns before the weight,** any one or two may be blank. They're mark, sculpture and
   section, unless the first is written like a name and a later one is plainly a mark, as in
   `Dancer, D5, Left hand`. So write `BASE, R2, Rock`, since `Base, R2, Rock` is mark R2. A sculpture
   that was named above may also come before a blank mark.
 - **A wax row with commas needs a column that holds just its weight,** so `A1, Hare, Head, about 100`
   is refused. A line with more words before its first comma than it has commas is read as typed.
-- **A line with a mark and a name belongs to the heading above it,** even after a line that named
-  another sculpture. Any other line that names no sculpture, or leaves that column blank, goes with
-  the line before it.
+- **With no heading above it,** a line that names no sculpture, or leaves that column blank, goes
+  with the line before it.
 - **A wax line with no columns and no unit may have only one number after its mark.** So
   `H4 Left wing 410 thin in 2 places` is refused until you write `410 g`. The one exception is a line
   whose only two such numbers stand side by side at its end. `A1 Panel 2 340` is Panel 2, at 340 g,

@@ -18,7 +18,7 @@ table Separator | text: Str {
   bar           | " | "
 }
 
-// A guest is a line that names a sculpture of its own, whatever heading it's under.
+// A guest is a line that names a sculpture. It's refused under any other's heading.
 type WaxLine = heading(Beast) | section(DrawnMark, Separator) | guest(Beast)
 
 test "a section that's listed by mark and name belongs to the heading above it" (
@@ -43,6 +43,7 @@ test "a section that's listed by mark and name belongs to the heading above it" 
       }
       :guest(beast) => {
         text.add("\nG1, {beast.name}, Tail, 20")
+        if beast != heading { continue }
         expected.push(Wax { mark: "G1", sculpture: beast.name, section: "Tail", weight: 20_000 })
       }
     }

@@ -131,6 +131,8 @@ pub fn looks_like_mark(cell: Str) -> Bool {
   is_initials or (is_short and cell.bytes.any(byte => byte.is_digit() or byte == '?'))
 }
 
+pub fn is_plainly_mark(cell: Str) -> Bool { not cell.is_empty() and looks_like_mark(cell) }
+
 // "1G" comes after "1F". Like a plain number, it's a mark or a weight according to its place.
 pub fn is_mark_or_grams(cell: Str) -> Bool {
   cell.strip_suffix("G") is some(number)
@@ -140,7 +142,7 @@ pub fn is_mark_or_grams(cell: Str) -> Bool {
 
 pub fn is_one_word(cell: Str) -> Bool { cell.words().list().size == 1 }
 
-pub fn join_filled(cells: [Text], separator: Str) -> Text {
+fn join_filled(cells: [Text], separator: Str) -> Text {
   cells.filter(cell => not cell.is_empty()).join(separator)
 }
 

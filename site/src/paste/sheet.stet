@@ -7,13 +7,27 @@ import ./cells { Line, as_mark, split_line, starts_with_weight_and_unit }
 // A list as it was pasted. `unit` is for the weights that don't give their own.
 pub data Sheet { text: Text = "", unit: Unit = :g }
 
-pub table Trouble | advice: Str {
-  no_weight       | "has no weight that can be read."
-  two_weights     | "has two numbers that could be its weight. Put a unit after just the right one."
-  unclear_weight  | "needs one weight with its unit, and a note that doesn't begin with a number."
-  crowded_weight  | "has commas, so its weight needs a column to itself."
-  no_name         | "needs a mark or a name before its weight."
-  repeated_number | "has the same number as an earlier casting."
+pub type Trouble =
+  | no_weight
+  | two_weights
+  | unclear_weight
+  | crowded_weight
+  | no_name
+  | repeated_number
+  | other_sculpture(named: Text, heading: Text)
+
+pub fn Trouble.advice(self) -> Text {
+  match self {
+    :no_weight => "has no weight that can be read."
+    :two_weights => "has two numbers that could be its weight. Put a unit after just the right one."
+    :unclear_weight => "needs one weight with its unit, and a note that doesn't begin with a number."
+    :crowded_weight => "has commas, so its weight needs a column to itself."
+    :no_name => "needs a mark or a name before its weight."
+    :repeated_number => "has the same number as an earlier casting."
+    :other_sculpture(named, heading) => "is under {heading} but names another sculpture, {named}. "
+      + "Move it under a heading “{named}:”. If it's {heading}'s, write just its mark, section and "
+      + "weight, with quotes round a name that has a comma."
+  }
 }
 
 pub data Problem { key line_number: Int, line: Text, trouble: Trouble }
@@ -24,9 +38,8 @@ pub data Listing<T> {
   problems: List<Problem> = [],
 }
 
-// What the lines so far say about the next. `heading` is the nearest one above it, and is new if
-// there's been no piece since.
-pub data Context { unit: Unit, heading: Text? = none, is_heading_new: Bool = false }
+// What the lines so far say about the next. `heading` is the nearest one above it.
+pub data Context { unit: Unit, heading: Text? = none }
 
 const padding = ascii_set(" \t,;|")
 const column_breaks = ascii_set("\t,;|")
@@ -46,7 +59,6 @@ pub fn Sheet.read<T: Owned>(
 
     if as_heading(line) is some(heading) and not is_surely_piece(heading) {
       context.heading = unicode.trim(heading)
-      context.is_heading_new = true
     } else if has_title_words(words) and is_mostly_titles(lower) {
       context.unit = words.filter_map(Unit.spelled).last() else @unit
     } else if not is_total(words) {
@@ -56,7 +68,6 @@ pub fn Sheet.read<T: Owned>(
       }
 
       listing.pieces.push(piece)
-      context.is_heading_new = false
       continue
     }
 

@@ -5,7 +5,7 @@ import ../rules/pour { Wax }
 import ../rules/sculptures { is_same_name }
 import ../rules/weight { is_number, is_weight, is_weight_with_unit }
 import ./cells {
-  Line, as_mark, has_comma_columns, is_mark_or_grams, is_one_word, join_filled, looks_like_mark,
+  Line, as_mark, has_comma_columns, is_mark_or_grams, is_one_word, is_plainly_mark, looks_like_mark,
   split_line,
 }
 import ./sheet { Context, Listing, Sheet, Trouble, read_weight_and_note }
@@ -21,35 +21,57 @@ fn read_wax(text: Str, context: Context, earlier: [Wax]) -> Wax fails Trouble {
   if not line.has_columns and has_comma_columns(text) { fail Trouble.crowded_weight }
   (weight, note) = read_weight_and_note(line, weight_at, context.unit)
 
-  var names: List<Text> = copy line.cells[..weight_at]
-  mark_at = find_mark(names, line.has_columns, context.heading, earlier)
+  names = read_names(line.cells[..weight_at], line.has_columns, context.heading, earlier)
+  if names == Names {} { fail Trouble.no_name }
+  if context.heading is some(heading) and not names.can_be_under(heading) {
+    fail Trouble.other_sculpture(names.sculpture, heading)
+  }
+
+  sculpture: Text = if names.sculpture.is_empty() {
+    context.heading else earlier.last()?.sculpture else "Untitled"
+  } else {
+    names.sculpture
+  }
+
+  Wax { mark: names.mark, sculpture, section: name_section(names), weight, note }
+}
+
+// What a line has before its weight. Any of these may be blank.
+data Names { mark: Text = "", sculpture: Text = "", section: Text = "" }
+
+fn Names.can_be_under(self, heading: Str) -> Bool {
+  @sculpture.is_empty() or is_same_name(heading, @sculpture)
+}
+
+fn name_section(names: Names) -> Text {
+  if not names.section.is_empty() { return names.section }
+  if names.mark.is_empty() { names.sculpture } else { "Section {names.mark}" }
+}
+
+fn read_names(cells: [Text], has_columns: Bool, heading: Text?, earlier: [Wax]) -> Names {
+  // Under a heading, a row needs no column for its sculpture, but keeps one that repeats it.
+  fewest = if heading is none or cells.any(cell => repeats(cell, heading)) { 3 } else { 2 }
+  var names = without_padding(cells, fewest)
+  mark_at = find_mark(names, has_columns, heading, earlier)
   mark = if mark_at is some(at) { as_mark(names.remove(at)) } else { "" }
 
   // A sculpture keeps its column when the section's is blank.
-  names_sculpture = line.has_columns
+  names_sculpture = has_columns
     and (names.count(name => not name.is_empty()) > 1 or (names is [first, ""] and first != ""))
   names.retain(name => not name.is_empty())
-  if mark.is_empty() and names.is_empty() { fail Trouble.no_name }
-
-  // Such a line belongs to its heading, even if the line before it named another sculpture.
-  is_mark_and_name =
-    not mark.is_empty() and not names.is_empty() and (weight_at == 2 or not line.has_columns)
-
-  sculpture: Text = if names_sculpture {
-    names.remove(0)
-  } else if context.heading is some(heading) and (context.is_heading_new or is_mark_and_name) {
-    heading
-  } else {
-    earlier.last()?.sculpture else "Untitled"
-  }
-
-  section = name_section(names, mark, sculpture)
-  Wax { mark, sculpture, section, weight, note }
+  sculpture: Text = if names_sculpture { names.remove(0) } else { "" }
+  Names { mark, sculpture, section: names.join(" ") }
 }
 
-fn name_section(names: [Text], mark: Str, sculpture: Str) -> Text {
-  if not names.is_empty() { return join_filled(names, " ") }
-  if mark.is_empty() { sculpture } else { "Section {mark}" }
+fn repeats(cell: Str, heading: Text?) -> Bool {
+  heading is some(sculpture) and is_same_name(cell, sculpture)
+}
+
+// Blank columns between a section's name and its weight only line things up.
+fn without_padding(cells: [Text], fewest: Int) -> List<Text> {
+  var kept: List<Text> = copy cells
+  while kept.size > fewest and kept is [.., ""] { _ = kept.pop() }
+  kept
 }
 
 // It's the number that has a unit, or else the last one, unless another could have been meant.
@@ -85,21 +107,35 @@ fn find_mark(names: [Text], has_columns: Bool, heading: Text?, earlier: [Wax]) -
   }
 
   // A heading has named the sculpture, so in "LFL, Left foreleg" any other word is a mark.
-  if heading is some(sculpture) and names is [first, section] {
-    is_lone_name = section.is_empty() and looks_like_name(first)
-    if is_one_word(first) and not is_lone_name and not is_same_name(first, sculpture) { return 0 }
+  if heading is not none and names is [first, section] {
+    is_sculpture = likely is none and is_named_above(first, earlier)
+    is_name = looks_like_name(first) and (section.is_empty() or is_sculpture)
+    if is_one_word(first) and not is_name and not repeats(first, heading) { return 0 }
   }
 
   if names.size < 3 { return likely }
 
   // The mark comes first, unless the row is plainly like "Dancer, D5, Left hand".
+  if repeats(names[1], heading) { return 0 }
+  if repeats(names[0], heading) {
+    return 1 + (names[1..].find_where(name => looks_like_mark(name)) else 0)
+  }
+
+  if heading is not none and is_likelier_mark(names[1], names[0]) { return 1 }
+
   at = likely else 0
   if at == 0 or not looks_like_name(names[0]) { return 0 }
-  is_plain = not names[at].is_empty()
-    or heading == some(names[0])
-    or earlier.any(wax => wax.sculpture == names[0])
-  if is_plain { at } else { 0 }
+  if is_plainly_mark(names[at]) or is_named_above(names[0], earlier) { at } else { 0 }
 }
+
+// "F1" is more like a mark than "FOX", and "LFL" is more like one than "Fox".
+fn is_likelier_mark(cell: Str, other: Str) -> Bool {
+  if cell.is_empty() or is_plainly_mark(other) { return false }
+  is_plainly_mark(cell)
+    or (not other.is_empty() and looks_like_name(other) and not looks_like_name(cell))
+}
+
+fn is_named_above(cell: Str, earlier: [Wax]) -> Bool { earlier.any(wax => wax.sculpture == cell) }
 
 // "Dancer" and "Grey Heron" are written like names. "LFL" and "lh" aren't.
 fn looks_like_name(cell: Str) -> Bool {

@@ -38,29 +38,46 @@ test "a first column names a sculpture if it has no heading above it, or repeats
 }
 
 test "under a heading, a word is only a mark if it has the first of two columns to itself" {
-  expect described("Hare:\nLFL Left foreleg 60\nHead\t\t100\nGrey Heron, Neck, 165")
-    == ["/Hare/LFL Left foreleg/60/", "/Hare/Head/100/", "/Grey Heron/Neck/165/"]
+  text = "Hare:\nLFL Left foreleg 60\nHead\t\t100\nGrey Heron, Neck, 165"
+  expect described(text) == ["/Hare/LFL Left foreleg/60/", "/Hare/Head/100/"]
+  expect troubles(text) == [(4, :other_sculpture("Grey Heron", "Hare"))]
 }
 
-test "after another sculpture's line, only a mark and a name go back to the heading" {
-  expect described("Hare:\nF1, Fox, Head, 300\nF2,, Body, 900\nBrush 80\nF4 70\nA1 Left ear 20")
-    == [
-      "F1/Fox/Head/300/",
-      "F2/Fox/Body/900/",
-      "/Fox/Brush/80/",
-      "F4/Fox/Section F4/70/",
-      "A1/Hare/Left ear/20/",
-    ]
+test "another sculpture's line is refused, and those after it stay with the heading" {
+  text = "Hare:\nF1, Fox, Head, 300\nF2,, Body, 900\nBrush 80\nF4 70\nA1 Left ear 20"
+  expect described(text)
+    == ["F2/Hare/Body/900/", "/Hare/Brush/80/", "F4/Hare/Section F4/70/", "A1/Hare/Left ear/20/"]
+  expect troubles(text) == [(2, :other_sculpture("Fox", "Hare"))]
+}
+
+test "a refused line says which sculpture it names" {
+  (line, named) = each(
+    ("A1 Ear, left, 20", "Ear"),
+    ("F1, Fox, Head, , 300", "Fox"),
+    ("F1, Fox, Hare, 300", "Fox"),
+    ("FOX\tF1\tHead\t300", "FOX"),
+    ("Fox\tLFL\tLeft foreleg\t60", "Fox"),
+    ("Urn\t\tFoot\t300", "Urn"),
+    ("Urn, Foot, 300", "Urn"),
+  )
+  expect troubles("Urn:\nU1 Lid 55\nHare:\n{line}") == [(4, :other_sculpture(named, "Hare"))]
+}
+
+test "a row may repeat its heading before its mark, or leave that column blank" {
+  expect described(
+    "Hare:\nHARE\tA1\tHead\t100\nHare\tLFL\tLeg\t60\nhare\t\tEar\t20\n\tA2\tBody\t500"
+  ) == ["A1/HARE/Head/100/", "LFL/Hare/Leg/60/", "/hare/Ear/20/", "A2/Hare/Body/500/"]
 }
 
 test "quotes may protect a comma or stand for inches" {
   expect described(`M1, "Mother, seated", Head, 90`) == ["M1/Mother, seated/Head/90/"]
+  expect described("Hare:\nA1, \"Ear, left\", 20") == ["A1/Hare/Ear, left/20/"]
   expect described(`M2, Mother, 12" base, 400`) == [`M2/Mother/12" base/400/`]
 }
 
 test "headings and totals aren't pieces, but a sculpture may be called Total" {
-  text = "Mark, Part, Wt\nUrn:\nU1 Lid 55\n,,,\nTotal: 55 g\nTotal Eclipse, Disc, 80"
-  expect described(text) == ["U1/Urn/Lid/55/", "/Total Eclipse/Disc/80/"]
+  text = "Mark, Part, Wt\nTotal Eclipse, Disc, 80\nUrn:\nU1 Lid 55\n,,,\nTotal: 55 g"
+  expect described(text) == ["/Total Eclipse/Disc/80/", "U1/Urn/Lid/55/"]
   expect read_waxes(Sheet { text }).headings == ["Mark, Part, Wt", "Urn:", "Total: 55 g"]
 }
 
@@ -206,7 +223,7 @@ data Written {
   separator: Text,
   lines: List<Text> = [],
   waxes: List<Wax> = [],
-  nameless_lines: List<Int> = [],
+  refused: List<(Int, Trouble)> = [],
   heading: Text? = none,
   sculpture_above: Text = "Untitled",
 }
@@ -235,25 +252,41 @@ fn Written.add_row(edit self, row: Row, is_short: Bool) {
   @add_line(cells)
 
   if mark == "" and sculpture == "" and section == "" {
-    @nameless_lines.push(@lines.size)
+    @refused.push((@lines.size, :no_name))
     return
   }
 
-  // These are the limits that README.md gives for a mark that's written like a name.
-  if mark == "Base" {
-    if is_short {
-      if section == "" { (mark, section) = ("", "Base") }
-    } else if @displaces_base(sculpture) {
-      (mark, sculpture) = (sculpture, "Base")
-    } else if sculpture != "" and @displaces_base(section) {
-      (mark, sculpture, section) = (section, "Base", sculpture)
+  // Under a heading, a blank before the weight makes it a short row.
+  var has_two_columns = is_short
+  if @heading is some(heading) and section == "" and sculpture != heading {
+    (sculpture, section, has_two_columns) = ("", sculpture, true)
+  }
+
+  // These are the limits that README.md gives for a name and a mark that are written like each
+  // other.
+  if @heading is some(heading) {
+    if sculpture == "R2" and heading != "R2" and mark is "" | "lh" | "LFL" | "BASE" | "Base" {
+      (mark, sculpture) = (sculpture, mark)
+    } else if mark == "Base" and has_two_columns and section == "" {
+      (mark, section) = ("", "Base")
+    } else if mark == "Base" and sculpture == "" {
+      is_plain_pair = has_two_columns and @displaces_base(section)
+      if @displaces_base("") and not is_plain_pair { sculpture = "Base" }
+    } else if mark == "Base" and sculpture != heading and @displaces_base(section) {
+      sculpture = "Base"
     }
+
+    if sculpture != "" and sculpture != heading {
+      @refused.push((@lines.size, :other_sculpture(sculpture, heading)))
+      return
+    }
+  } else if mark == "Base" and @displaces_base(sculpture) {
+    (mark, sculpture) = (sculpture, "Base")
+  } else if mark == "Base" and sculpture != "" and @displaces_base(section) {
+    (mark, sculpture, section) = (section, "Base", sculpture)
   }
 
   if sculpture != "" { @sculpture_above = sculpture }
-  if is_short and mark != "" and section != "" and @heading is some(heading) {
-    @sculpture_above = heading
-  }
 
   name: Text = if section != "" {
     section
@@ -294,8 +327,9 @@ test "so does each mix of mark, sculpture and section, after another sculpture's
   for sculpture in all_picks(titles) {
     for section in all_picks(sections) {
       var written = Written { separator }
-      written.add_heading("Urn", true)
-      written.add_row(Row { mark: 0, sculpture: 0, section: 0 }, false)
+      written.add_row(Row { mark: 0, sculpture: 1, section: 0 }, false)
+      written.add_row(Row { mark, sculpture, section }, false)
+      written.add_heading("Hare", true)
       for is_short in [false, true] { written.add_row(Row { mark, sculpture, section }, is_short) }
       written.expect_to_read_back()
     }
@@ -305,8 +339,7 @@ test "so does each mix of mark, sculpture and section, after another sculpture's
 fn Written.expect_to_read_back(self) {
   listing = read_waxes(Sheet { text: @lines.join("\n") })
   expect listing.pieces == @waxes
-  expect listing.problems.map(it => (it.line_number, it.trouble))
-    == @nameless_lines.map(number => (number, Trouble.no_name))
+  expect listing.problems.map(it => (it.line_number, it.trouble)) == @refused
 }
 
 test "a row whose weight can't be read isn't given to the sculpture above" {

@@ -146,3 +146,18 @@ test "the browser asks before a reload, just while there are lists that would be
   tab.reload()
   expect tab.browser_messages() == ["Leave site?"]
 }
+
+test "a line that names another sculpture says which, and holds up the lists until it's mended" {
+  set_time_limit(120s)
+  tab = enter_lists("Hare:\nA2 Body 500\nA1 Ear, left, 20", "#1 A2 5000")
+  expect tab.texts(css(".problems li")) == [
+    "Line 3, “A1 Ear, left, 20”, is under Hare but names another sculpture, Ear. "
+      + "Move it under a heading “Ear:”. If it's Hare's, write just its mark, section and weight, "
+      + "with quotes round a name that has a comma.",
+  ]
+  expect tab.is_disabled("Match these lists")
+  tab.type("Wax room's list", "Hare:\nA2 Body 500\nA1, \"Ear, left\", 20")
+  tab.click("Match these lists")
+  tab.click("Confirm No. 1")
+  expect tab.texts(css(".readiness")) == ["Needs a fresh wax"]
+}

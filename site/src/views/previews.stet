@@ -10,7 +10,7 @@ pub view Notices(problems: [Problem], headings: [Text]) {
   if not problems.is_empty() {
     <ul class="problems">
       for problem in problems {
-        <li>"Line {problem.line_number}, “{problem.line}”, {problem.trouble.advice}"</li>
+        <li>"Line {problem.line_number}, “{problem.line}”, {problem.trouble.advice()}"</li>
       }
     </ul>
   }
