@@ -407,3 +407,14 @@ test "under a heading, blank columns before the weight only line things up" (row
     written.expect_to_read_back()
   }
 }
+
+test "a spreadsheet may have its sculptures first" {
+  text = "HARE\t\tEar\t20\nHARE\tA1\tHead\t100\nHARE\tLFL\tLeft foreleg\t60\n\tA2\tBody\t500"
+  expect described(text)
+    == ["/HARE/Ear/20/", "A1/HARE/Head/100/", "LFL/HARE/Left foreleg/60/", "A2/HARE/Body/500/"]
+}
+
+test "titles give the columns' order" {
+  expect described("Sculpture\tMark\tSection\tWeight\n2041\tA1\tHead\t100\n2041\tA2\tBody\t500")
+    == ["A1/2041/Head/100/", "A2/2041/Body/500/"]
+}
