@@ -418,3 +418,60 @@ test "titles give the columns' order" {
   expect described("Sculpture\tMark\tSection\tWeight\n2041\tA1\tHead\t100\n2041\tA2\tBody\t500")
     == ["A1/2041/Head/100/", "A2/2041/Body/500/"]
 }
+
+// Each gives the places, in a row, of its mark, sculpture and section.
+const guessable_orders: List<[Int; 3]> = [[0, 1, 2], [1, 0, 2], [2, 0, 1]]
+const other_orders: List<[Int; 3]> = [[0, 2, 1], [1, 2, 0], [2, 1, 0]]
+
+type Rows = List<Row> where it.size <= 6
+
+fn arranged(cells: [Text], order: [Int; 3]) -> List<Text> {
+  var row: List<Text> = copy cells
+  for from, to in order { row[to] = cells[from] }
+  row
+}
+
+fn Written.add_rows(edit self, rows: [Row], order: [Int; 3]) {
+  for row in rows {
+    (mark, sculpture) = (pick(marks, row.mark), pick(titles, row.sculpture))
+    section = pick(sections, row.section else 0)
+    @add_line(arranged([mark, sculpture, section, "{row.grams} g"], order))
+    if sculpture != "" { @sculpture_above = sculpture }
+    @waxes.push(Wax { mark, sculpture: @sculpture_above, section, weight: row.grams * 1000 })
+  }
+}
+
+test "rows come back in whatever order the nearest titles above them give" (rows: Rows, gap: u8) {
+  set_time_limit(120s)
+  words: List<Text> = each(
+    ["Mark", "Sculpture", "Section", "Weight"],
+    ["Part no.", "Sculpture name", "Part name", "Wt (g)"],
+    ["TAG", "Sculpture ID", "Piece", "Mass", "Notes"],
+  )
+  var written = Written { separator: pick(separators, gap) }
+  for order in other_orders + guessable_orders {
+    written.add_line(arranged(words, order))
+    written.add_rows(rows, order)
+  }
+
+  written.expect_to_read_back()
+}
+
+test "with no titles, rows come back if the marks' column has the most plain marks" (
+  rows: Rows,
+  gap: u8,
+) {
+  order = guessable_orders[each(0..3)]
+  plain = [
+    rows.count(row => pick(marks, row.mark) is "D2" | "7" | "h-3" | "H 3" | "LH"),
+    rows.count(row => pick(titles, row.sculpture) == "R2"),
+    rows.count(row => pick(sections, row.section) is "P2" | "LH"),
+  ]
+  for rival in [1, 2] {
+    if (plain[rival], -order[rival]) > (plain[0], -order[0]) { return }
+  }
+
+  var written = Written { separator: pick(separators, gap) }
+  written.add_rows(rows, order)
+  written.expect_to_read_back()
+}
