@@ -48,8 +48,9 @@ It opens on a sample pour. For your own:
 | Waxes | mark, sculpture, section, weight, note | `D2, Dancer, Left hand, 38 g`, or `D2 Left hand 38` under `Dancer:` |
 | Bronzes | #number, mark, weight, note | `#7 D? 361 g a hand`, `H1+H2 5 lb 8 oz`, or just `361` |
 
-Spreadsheet rows work too, with their columns in that order. A `?` is one character that can't be
-read. **Edit lists** adds or corrects lines, and keeps each match whose pieces have changed in
+Spreadsheet rows work too, and a wax's first three columns may be in another order.
+A `?` is one character that can't be read.
+**Edit lists** adds or corrects lines, and keeps each match whose pieces have changed in
 nothing but their notes. When a section is recast, add its casting and undo the short pour's match.
 A saved pour's lists are only read again when you match them in **Edit lists**.
 
@@ -68,10 +69,15 @@ A saved pour's lists are only read again when you match them in **Edit lists**.
   that doesn't repeat the heading or a sculpture's name from above. With no heading above it,
   `Fox, Head, 300` names a sculpture. If the second is blank, a word that's written like a name is
   the section, as in `Head, , 100`.
-- **With three columns before the weight,** any one or two may be blank. They're mark, sculpture and
-  section, unless the first is written like a name and a later one is plainly a mark, as in
-  `Dancer, D5, Left hand`. So write `BASE, R2, Rock`, since `Base, R2, Rock` is mark R2. A sculpture
-  that was named above may also come before a blank mark.
+- **With no heading above them, rows with three columns before the weight all take one order,** and
+  any one or two may be blank. Titles that name all three give it for the rows below. Otherwise the
+  marks are in the column with the most cells that are plainly marks, such as `A1`, `7`, `LH` or `-`,
+  or the earliest on a tie. Of the other two, the sculpture comes first.
+- **That guess has a limit.** It's wrong if the names look as much like marks as the marks do. By
+  itself, `2041, A1, Head, 100` makes a sculpture A1, and `Hare, LFL, Left foreleg, 60` or
+  `LFL, Hare, P2, 60` makes one called LFL. It's wrong too if the section comes before the sculpture.
+  Put titles above such rows. A row with four filled columns before its weight takes no order, and
+  has its mark first unless it's plainly like `Dancer, D5, Hand, left, 38`.
 - **A wax row with commas needs a column that holds just its weight,** so `A1, Hare, Head, about 100`
   is refused. A line with more words before its first comma than it has commas is read as typed.
 - **With no heading above it,** a line that names no sculpture, or leaves that column blank, goes
@@ -90,12 +96,15 @@ A saved pour's lists are only read again when you match them in **Edit lists**.
   and `2 1/2 lb` are refused, as is a note that begins with a second weight after a unit.
 - **A weight never begins with a comma,** so `,800` is an unmarked casting of 800 g. But a line
   that's just `1,500` is 1,500 g. For mark 1 at 500 g, put in a space: `1, 500` or `1 500`.
-  In a CSV row such as `A1,Hare,Panel 2,340`, the last comma makes a column.
+  In a CSV row such as `A1,Hare,Panel 2,340`, the last comma makes a column. But
+  `Hare,7,Panel 2,340 g` is 7 g with a note, and `3rd Dancer,D1,Panel 2,340` is refused, until you
+  write `"Panel 2"`.
 - **A line that ends in a colon is a heading,** unless the colon ends a note that follows a mark, a
   name and a weight that has a unit or a column of its own. A row that skips a column or has five
   isn't one either, nor is a bench line whose weight has a unit, a mark or a `#number`.
 - **Column titles are passed over** if two of them, or all, are in the usual English words. They may
-  give the unit, but they don't change the columns' order.
+  give the unit. To give the wax list's order, they need Sculpture; Mark, Tag, ID or No.; and Section,
+  Part, Piece or Name. Under a heading, that's only used for a row that would otherwise be refused.
 
 ## How it decides
 

@@ -5,7 +5,12 @@ import ../rules/weight { Unit, is_number, is_weight, is_weight_with_unit }
 const separators: List<csv.Separator> = ['\t', ';', '|']
 
 // A line that has no columns is split into its words.
-pub data Line { cells: List<Text>, has_columns: Bool }
+pub data Line {
+  cells: List<Text>,
+  has_columns: Bool,
+  // Its first two cells were written as one column, as in "D1 Head, 212 g".
+  is_mark_split_off: Bool = false,
+}
 
 pub fn split_line(written: Str) -> Line {
   text = close_up_weights(written)
@@ -18,7 +23,12 @@ pub fn split_line(written: Str) -> Line {
   }
 
   if columns.size > 1 and columns.any(cell => is_weight(cell)) {
-    return Line { cells: split_off_mark(columns[0]) + columns[1..], has_columns: true }
+    first = split_off_mark(columns[0])
+    return Line {
+      cells: first + columns[1..],
+      has_columns: true,
+      is_mark_split_off: first.size > 1,
+    }
   }
 
   Line { cells: split_words(text), has_columns: false }
@@ -70,9 +80,19 @@ fn split_at_commas(text: Str) -> List<Text> {
 // begins like "A1 Head,neck" or "1,250 g" was typed.
 fn is_plain_csv(text: Str) -> Bool {
   (first, some(rest)) = text.cut(',') else return false
-  not rest.starts_with(" ")
-    and (is_one_word(first) or looks_like_mark(first))
+  starts_with_word = not rest.starts_with(" ") and (is_one_word(first) or looks_like_mark(first))
+  (starts_with_word or (is_full_csv_row(text) and split_off_mark(first).size == 1))
     and not is_weight(text.trim().cut(' ').0.trim_suffix(","))
+}
+
+// Outside its quotes, it has at least three commas, and no space after any.
+fn is_full_csv_row(text: Str) -> Bool {
+  var unquoted = ""
+  for at, part in text.split('"').list() {
+    if at % 2 == 0 { unquoted.add(part) }
+  }
+
+  unquoted.split(',').list().size > 3 and not unquoted.contains(", ")
 }
 
 // Whether its commas make columns, even if none holds just a weight. In a typed line such as

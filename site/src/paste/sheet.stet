@@ -3,6 +3,7 @@
 import unicode
 import ../rules/weight { Unit, Weight, is_weight, is_weight_with_unit, read_weight }
 import ./cells { Line, as_mark, split_line, starts_with_weight_and_unit }
+import ./column_order { ColumnOrder, titled_order }
 
 // A list as it was pasted. `unit` is for the weights that don't give their own.
 pub data Sheet { text: Text = "", unit: Unit = :g }
@@ -20,7 +21,8 @@ pub fn Trouble.advice(self) -> Text {
   match self {
     :no_weight => "has no weight that can be read."
     :two_weights => "has two numbers that could be its weight. Put a unit after just the right one."
-    :unclear_weight => "needs one weight with its unit, and a note that doesn't begin with a number."
+    :unclear_weight =>
+      "needs one weight with its unit, and a note that doesn't begin with a number."
     :crowded_weight => "has commas, so its weight needs a column to itself."
     :no_name => "needs a mark or a name before its weight."
     :repeated_number => "has the same number as an earlier casting."
@@ -39,7 +41,7 @@ pub data Listing<T> {
 }
 
 // What the lines so far say about the next. `heading` is the nearest one above it.
-pub data Context { unit: Unit, heading: Text? = none }
+pub data Context { unit: Unit, heading: Text? = none, titled_order: ColumnOrder? = none }
 
 const padding = ascii_set(" \t,;|")
 const column_breaks = ascii_set("\t,;|")
@@ -54,13 +56,14 @@ pub fn Sheet.read<T: Owned>(
   var listing = Listing<T> {}, context = Context { unit: @unit }
   for index, line in @text.replace("\u{a0}", " ").lines() {
     lower = line.lower_ascii()
-    words = lower.split_in(word_breaks).filter(word => not word.is_empty())
+    words = words_in(lower)
     if words.is_empty() { continue }
 
     if as_heading(line) is some(heading) and not is_surely_piece(heading) {
       context.heading = unicode.trim(heading)
     } else if has_title_words(words) and is_mostly_titles(lower) {
       context.unit = words.filter_map(Unit.spelled).last() else @unit
+      if titled_order(split_titles(lower)) is some(order) { context.titled_order = order }
     } else if not is_total(words) {
       piece = read_piece(line, context, listing.pieces) catch trouble {
         listing.problems.push(Problem { line_number: index + 1, line: line.trim(), trouble })
@@ -123,6 +126,17 @@ fn as_heading(text: Str) -> Str? {
   heading
 }
 
+fn words_in(text: Str) -> List<Str> {
+  text.split_in(word_breaks).filter(word => not word.is_empty())
+}
+
+// With no columns, each word is a title.
+fn split_titles(line: Str) -> List<List<Str>> {
+  columns = line.split_in(column_breaks)
+  titles = if columns.size > 1 { columns } else { words_in(line) }
+  titles.map(title => words_in(title))
+}
+
 fn has_title_words(words: [Str]) -> Bool {
   words.any(word => word is "weight" | "wt" | "mass" or Unit.spelled(word) is not none)
     and words.any(word => word is "mark" | "tag" | "section" | "part" | "sculpture" | "casting")
@@ -142,9 +156,8 @@ fn is_mostly_titles(line: Str) -> Bool {
 }
 
 fn is_title(column: Str) -> Bool {
-  words = column.split_in(word_breaks).filter(word => not word.is_empty())
   not as_mark(column.trim()).is_empty()
-    and words.all(word => title_words.has(word) or Unit.spelled(word) is not none)
+    and words_in(column).all(word => title_words.has(word) or Unit.spelled(word) is not none)
 }
 
 fn is_total(words: [Str]) -> Bool {

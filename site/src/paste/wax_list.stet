@@ -8,11 +8,24 @@ import ./cells {
   Line, as_mark, has_comma_columns, is_mark_or_grams, is_one_word, is_plainly_mark, looks_like_mark,
   split_line,
 }
+import ./column_order { ColumnOrder, guess_order }
 import ./sheet { Context, Listing, Sheet, Trouble, read_weight_and_note }
 
-pub fn read_waxes(sheet: Sheet) -> Listing<Wax> { sheet.read(_ => false, read_wax) }
+// The list is read twice, since its last row may tell the order of its first.
+pub fn read_waxes(sheet: Sheet) -> Listing<Wax> {
+  listing =
+    sheet.read<List<Text>?>(_ => false, (text, context, _) => columns_to_guess(text, context))
+  guess = guess_order(listing.pieces.filter_map(row => row))
+  sheet.read(_ => false, (text, context, earlier) => read_wax(text, context, guess, earlier))
+}
 
-fn read_wax(text: Str, context: Context, earlier: [Wax]) -> Wax fails Trouble {
+fn columns_to_guess(text: Str, context: Context) -> List<Text>? fails Trouble {
+  if context.heading is not none or context.titled_order is not none { return none }
+  line = split_line(text)
+  three_columns(line, find_weight(line), is_mark_first: false)
+}
+
+fn read_wax(text: Str, context: Context, guess: ColumnOrder, earlier: [Wax]) -> Wax fails Trouble {
   // Under a heading, every wax is that sculpture's, so it can't be ready without them.
   claim if succeeds and context.heading is some(heading) { is_same_name(heading, result.sculpture) }
 
@@ -21,7 +34,7 @@ fn read_wax(text: Str, context: Context, earlier: [Wax]) -> Wax fails Trouble {
   if not line.has_columns and has_comma_columns(text) { fail Trouble.crowded_weight }
   (weight, note) = read_weight_and_note(line, weight_at, context.unit)
 
-  names = read_names(line.cells[..weight_at], line.has_columns, context.heading, earlier)
+  names = read_names(line, weight_at, context, guess, earlier)
   if names == Names {} { fail Trouble.no_name }
   if context.heading is some(heading) and not names.can_be_under(heading) {
     fail Trouble.other_sculpture(names.sculpture, heading)
@@ -48,7 +61,48 @@ fn name_section(names: Names) -> Text {
   if names.mark.is_empty() { names.sculpture } else { "Section {names.mark}" }
 }
 
-fn read_names(cells: [Text], has_columns: Bool, heading: Text?, earlier: [Wax]) -> Names {
+fn read_names(
+  line: Line,
+  weight_at: Size,
+  context: Context,
+  guess: ColumnOrder,
+  earlier: [Wax],
+) -> Names {
+  alone = read_alone(line.cells[..weight_at], line.has_columns, context.heading, earlier)
+
+  // Under a heading, titles only explain a row that would seem to name another sculpture.
+  if context.heading is some(heading)
+      and (context.titled_order is none or alone.can_be_under(heading)) {
+    return alone
+  }
+
+  read_in_order(line, weight_at, context.titled_order else guess) else alone
+}
+
+fn read_in_order(line: Line, weight_at: Size, order: ColumnOrder) -> Names? {
+  row = try three_columns(line, weight_at, is_mark_first: order.mark == 0)
+  Names {
+    mark: as_mark(row[order.mark]),
+    sculpture: row[order.sculpture],
+    section: row[order.section],
+  }
+}
+
+// It's none unless the line has three columns before its weight.
+fn three_columns(line: Line, weight_at: Size, is_mark_first: Bool) -> List<Text>? {
+  var cells: List<Text> = copy line.cells[..weight_at]
+
+  // "3rd Dancer, D1, Head" only seems to begin with a mark.
+  if line.is_mark_split_off and cells.size > 3 and not is_mark_first {
+    cells = ["{cells[0]} {cells[1]}"] + cells[2..]
+  }
+
+  row = without_padding(cells, 3)
+  if line.has_columns and row.size == 3 { row } else { none }
+}
+
+// Goes by how the line's own cells are written.
+fn read_alone(cells: [Text], has_columns: Bool, heading: Text?, earlier: [Wax]) -> Names {
   // Under a heading, a row needs no column for its sculpture, but keeps one that repeats it.
   fewest = if heading is none or cells.any(cell => repeats(cell, heading)) { 3 } else { 2 }
   var names = without_padding(cells, fewest)

@@ -152,20 +152,52 @@ test "a blank column doesn't move a wax to another sculpture" {
   ]
 }
 
-test "a row only has its sculpture first if that's written like a name, or was named above" {
-  expect described("LFL, Hare, P2, 60\nBASE, R2, Rock, 400")
-    == ["LFL/Hare/P2/60/", "BASE/R2/Rock/400/"]
+test "rows all take one order, with the marks in the earliest column that has the most" {
+  expect described("A1, Urn, Lid, 9\nURN, Hebe, , 50\nBase, R2, Rock, 400\nLFL, Hare, P2, 60")
+    == ["A1/Urn/Lid/9/", "URN/Hebe/Section URN/50/", "Base/R2/Rock/400/", "LFL/Hare/P2/60/"]
   expect described("Hare, A1, Head, 90\nGrey Heron, Neck, H2, 165\nHare, , Ear, 20")
-    == ["A1/Hare/Head/90/", "H2/Grey Heron/Neck/165/", "/Hare/Ear/20/"]
-  expect described("A1, Urn, Lid, 9\nURN, Hebe, , 50")
-    == ["A1/Urn/Lid/9/", "URN/Hebe/Section URN/50/"]
+    == ["A1/Hare/Head/90/", "Neck/Grey Heron/H2/165/", "/Hare/Ear/20/"]
+  expect described("Grey Heron, Neck, H2, 165") == ["H2/Grey Heron/Neck/165/"]
+  expect described("Hare, no mark, Ear, 20") == ["/Hare/Ear/20/"]
+  expect described("3rd Dancer,D1,Head,90\nHARE,A1,Head,,100")
+    == ["D1/3rd Dancer/Head/90/", "A1/HARE/Head/100/"]
+}
+
+test "the guess has the limits that README.md gives" {
+  expect described("2041\tA1\tHead\t100\n2041\tA2\tBody\t500")
+    == ["2041/A1/Head/100/", "2041/A2/Body/500/"]
+  expect described("Hare, LFL, Left foreleg, 60") == ["Hare/LFL/Left foreleg/60/"]
+  expect described("LFL, Hare, P2, 60") == ["P2/LFL/Hare/60/"]
+}
+
+test "rows under a heading or titles have no say in the guess, and nor do two titles" {
+  between = each("Fox:", "Mark Sculpture Section Weight")
+  text = "Mark, Part, Wt\nHARE, A1, Ear, 20\n{between}\nF1, Fox, Head, 300\nF2, Fox, Body, 900"
+  expect described(text) == ["A1/HARE/Ear/20/", "F1/Fox/Head/300/", "F2/Fox/Body/900/"]
+}
+
+test "under a heading, titles explain a row that would seem to name another sculpture" {
+  text = "Mark Section Sculpture Wt\nHare:\nA1, Head, Hare, 9\nA2, Hare, Ear, 2\nF1, Head, Fox, 8"
+  expect described(text) == ["A1/Hare/Head/9/", "A2/Hare/Ear/2/"]
+  expect troubles(text) == [(5, :other_sculpture("Fox", "Hare"))]
 }
 
 test "in a CSV row, a number that ends a name isn't the weight's thousands" {
   expect described("A1,Hare,Panel 2,340") == ["A1/Hare/Panel 2/340/"]
+  expect described("Mother and Child,A1,Panel 2,340") == ["A1/Mother and Child/Panel 2/340/"]
+  expect described("Grey Heron,,Panel 2,1 g\nHare,A1,Head,9")[0] == "/Grey Heron/Panel 2/1/"
   expect described("A1,Hare,Head,100,was 1,250") == ["A1/Hare/Head/100/was 1,250"]
   expect described("A1 Head 1,250 g") == ["A1/Untitled/Head/1250/"]
   expect described("A1 Head,neck 1,250 g") == ["A1/Untitled/Head,neck/1250/"]
+}
+
+test "a CSV row that reads like a typed one needs quotes" {
+  expect described("Head,100,was 1,250 g") == ["/Untitled/Head/100/was 1,250 g"]
+  expect described("Hare,7,Panel 2,340 g") == ["/Untitled/Hare/7/Panel 2,340 g"]
+  expect described(`Hare,7,"Panel 2",340 g`) == ["7/Hare/Panel 2/340/"]
+  expect troubles("A1 Head,neck,ears 1,250 g\n3rd Dancer,D1,Panel 2,340")
+    == [(1, :crowded_weight), (2, :crowded_weight)]
+  expect described(`3rd Dancer,D1,"Panel 2",340`) == ["D1/3rd Dancer/Panel 2/340/"]
 }
 
 test "a row whose note ends in a colon isn't a heading" {
@@ -225,6 +257,7 @@ data Written {
   waxes: List<Wax> = [],
   refused: List<(Int, Trouble)> = [],
   heading: Text? = none,
+  has_titles: Bool = false,
   sculpture_above: Text = "Untitled",
 }
 
@@ -241,6 +274,12 @@ fn Written.add_heading(edit self, name: Text, is_padded: Bool) {
 }
 
 fn Written.add_row(edit self, row: Row, is_short: Bool) {
+  // Rows that have neither a heading nor titles have a test of their own, below.
+  if @heading is none and not @has_titles {
+    @add_line(["Mark", "Sculpture", "Section", "Weight"])
+    @has_titles = true
+  }
+
   var mark = pick(marks, row.mark), section = pick(sections, row.section)
   var sculpture: Text = if is_short { "" } else { pick(titles, row.sculpture) }
   (reading, weight) = row.weight()
@@ -265,25 +304,22 @@ fn Written.add_row(edit self, row: Row, is_short: Bool) {
   // These are the limits that README.md gives for a name and a mark that are written like each
   // other.
   if @heading is some(heading) {
-    if sculpture == "R2" and heading != "R2" and mark is "" | "lh" | "LFL" | "BASE" | "Base" {
-      (mark, sculpture) = (sculpture, mark)
+    names_another = sculpture != "" and sculpture != heading
+    is_unexplained = names_another and not @has_titles
+    if names_another and sculpture == "R2" and mark == "" {
+      (mark, sculpture) = ("R2", "")
     } else if mark == "Base" and has_two_columns and section == "" {
       (mark, section) = ("", "Base")
-    } else if mark == "Base" and sculpture == "" {
-      is_plain_pair = has_two_columns and @displaces_base(section)
-      if @displaces_base("") and not is_plain_pair { sculpture = "Base" }
-    } else if mark == "Base" and sculpture != heading and @displaces_base(section) {
-      sculpture = "Base"
+    } else if is_unexplained and sculpture == "R2" and mark is "lh" | "LFL" | "BASE" | "Base" {
+      sculpture = mark
+    } else if is_unexplained and mark == "Base" and section is "P2" | "LH" {
+      sculpture = mark
     }
 
     if sculpture != "" and sculpture != heading {
       @refused.push((@lines.size, :other_sculpture(sculpture, heading)))
       return
     }
-  } else if mark == "Base" and @displaces_base(sculpture) {
-    (mark, sculpture) = (sculpture, "Base")
-  } else if mark == "Base" and sculpture != "" and @displaces_base(section) {
-    (mark, sculpture, section) = (section, "Base", sculpture)
   }
 
   if sculpture != "" { @sculpture_above = sculpture }
@@ -297,10 +333,6 @@ fn Written.add_row(edit self, row: Row, is_short: Bool) {
   }
 
   @waxes.push(Wax { mark, sculpture: @sculpture_above, section: name, weight, note })
-}
-
-fn Written.displaces_base(self, cell: Str) -> Bool {
-  cell is "R2" | "P2" | "LH" or (cell == "" and @waxes.any(wax => wax.sculpture == "Base"))
 }
 
 test "rows come back as the same waxes, with any separator and any blank columns" (
@@ -326,12 +358,18 @@ test "so does each mix of mark, sculpture and section, after another sculpture's
   mark = all_picks(marks)[each(0..=marks.size)]
   for sculpture in all_picks(titles) {
     for section in all_picks(sections) {
-      var written = Written { separator }
-      written.add_row(Row { mark: 0, sculpture: 1, section: 0 }, false)
-      written.add_row(Row { mark, sculpture, section }, false)
-      written.add_heading("Hare", true)
-      for is_short in [false, true] { written.add_row(Row { mark, sculpture, section }, is_short) }
-      written.expect_to_read_back()
+      for starts_with_rows in [false, true] {
+        var written = Written { separator }
+        row = Row { mark, sculpture, section }
+        if starts_with_rows {
+          written.add_row(Row { mark: 0, sculpture: 1, section: 0 }, false)
+          written.add_row(row, false)
+        }
+
+        written.add_heading("Hare", true)
+        for is_short in [false, true] { written.add_row(row, is_short) }
+        written.expect_to_read_back()
+      }
     }
   }
 }
@@ -435,7 +473,16 @@ fn Written.add_rows(edit self, rows: [Row], order: [Int; 3]) {
   for row in rows {
     (mark, sculpture) = (pick(marks, row.mark), pick(titles, row.sculpture))
     section = pick(sections, row.section else 0)
-    @add_line(arranged([mark, sculpture, section, "{row.grams} g"], order))
+    cells = arranged([mark, sculpture, section, "{row.grams} g"], order)
+
+    // README.md asks for quotes in a CSV row that could be read another way.
+    is_doubtful = (mark == "7" and order[0] == 1) or (section == "2nd leg" and order[2] == 0)
+    if @separator == "," and is_doubtful {
+      @lines.push(cells.map(cell => "\"{cell}\"").join(","))
+    } else {
+      @add_line(cells)
+    }
+
     if sculpture != "" { @sculpture_above = sculpture }
     @waxes.push(Wax { mark, sculpture: @sculpture_above, section, weight: row.grams * 1000 })
   }
