@@ -522,3 +522,11 @@ test "with no titles, rows come back if the marks' column has the most plain mar
   written.add_rows(rows, order)
   written.expect_to_read_back()
 }
+
+test "a wax that ends in a colon doesn't vanish as a heading" {
+  expect troubles("Hare:\nA2 Body 500\nHead, 100 g, to do:").map(it => it.0) == [3]
+}
+
+test "a wax on its heading's line doesn't go to the sculpture above" {
+  expect troubles("Hare:\nA2 Body 500\nDancer: D1 Head 212").map(it => it.0) == [3]
+}
