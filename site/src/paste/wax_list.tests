@@ -530,3 +530,51 @@ test "a wax that ends in a colon doesn't vanish as a heading" {
 test "a wax on its heading's line doesn't go to the sculpture above" {
   expect troubles("Hare:\nA2 Body 500\nDancer: D1 Head 212").map(it => it.0) == [3]
 }
+
+test "a weighed wax that ends in a colon is a section of its sculpture, or is refused" (row: Row) {
+  set_time_limit(120s)
+  (section, reading) = (pick(sections, row.section else 0), row.weight().0)
+  for gap in separators {
+    var lines: List<Text> = ["{section}{gap}{reading}{gap}to do:"]
+    if row.scale is :grams | :kilograms {
+      for written in [" {reading}", "{gap}{reading}", " ({reading})", ":{reading}"] {
+        for end in [":", " to do:", "{gap}to do:{gap}"] { lines.push("{section}{written}{end}") }
+      }
+    }
+
+    for line in lines {
+      listing = read_waxes(Sheet { text: "Urn:\n{line}" })
+      expect (line, listing.headings) == (line, ["Urn:"])
+      expect listing.problems.size + listing.pieces.count(it => it.sculpture == "Urn") == 1
+    }
+  }
+}
+
+test "a heading may have a number that has no unit, and isn't between two columns" (number: Grams) {
+  endings = [
+    " {number}",
+    " {number}/8",
+    ", {number}",
+    "\t{number}",
+    " {number} of 8, bronze",
+    " 1G",
+  ]
+  padding = each("", ",,,")
+  for heading in endings.map(it => "Hare{it}") + ["{number}, Hare"] {
+    expect described("{heading}:{padding}\nA1 Head 100") == ["A1/{heading}/Head/100/"]
+  }
+}
+
+test "before its weight, a typed line may only have a colon after its mark or its name" {
+  (mark, reading) = (each("", "A1", "LH", "no mark"), each("20", "- 20 g"))
+  (after_mark, inside, after_name) =
+    (each(" ", ": ", " : "), each(" ", ": ", " : ", ":"), each(" ", ": ", " : "))
+  (start, end) = (each("", "Dancer: ", "Dancer:"), each("", " to do: chase"))
+  marked = if mark == "" { "" } else { "{mark}{after_mark}" }
+  text = "Hare:\n{start}{marked}Left{inside}ear{after_name}{reading}{end}"
+  if start == "" and inside == " " {
+    expect described(text) == ["{as_mark(mark)}/Hare/Left ear/20/{end.replace(":", "").trim()}"]
+  } else {
+    expect troubles(text).map(it => it.0) == [2]
+  }
+}
