@@ -102,6 +102,10 @@ A saved pour's lists are only read again when you match them in **Edit lists**.
 - **A line that ends in a colon is a heading,** unless the colon ends a note that follows a mark, a
   name and a weight that has a unit or a column of its own. A row that skips a column or has five
   isn't one either, nor is a bench line whose weight has a unit, a mark or a `#number`.
+- **A wax list's heading can't hold a weight with a unit, or a number between two other columns.** So
+  `Head, 100 g, to do:` and `Hare, 1984, bronze:` are refused. `Hare 2/8:` and `Hare, 2027:` aren't.
+- **Before its weight, a wax line with no columns may only have a colon** just after its mark or just
+  before the weight, as in `A1: Left ear: 20`. So `Dancer: D1 Head 212` is refused.
 - **Column titles are passed over** if two of them, or all, are in the usual English words. They may
   give the unit. To give the wax list's order, they need Sculpture; Mark, Tag, ID or No.; and Section,
   Part, Piece or Name. Under a heading, that's only used for a row that would otherwise be refused.

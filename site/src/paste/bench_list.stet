@@ -9,7 +9,7 @@ import ./sheet { Context, Listing, Sheet, Trouble, read_weight_and_note }
 pub fn read_castings(sheet: Sheet, waxes: [Wax]) -> Listing<Casting> {
   wax_marks = Set.of(waxes.flat_map(wax => marks_in(wax.mark)))
   sheet.read(
-    text => is_surely_casting(text, wax_marks),
+    text => not is_surely_casting(text, wax_marks),
     (text, context, earlier) => read_casting(text, context, earlier, wax_marks),
   )
 }

@@ -102,6 +102,11 @@ pub fn has_comma_columns(text: Str) -> Bool {
   columns is [first, _, ..] and first.words().list().size < columns.size
 }
 
+// Its columns as they were written, even if none holds a weight.
+pub fn split_columns(text: Str) -> List<Text> {
+  split_at(text, separators.first_where(it => text.has(it)) else return split_at_commas(text))
+}
+
 // People leave out the comma after a mark, as in "D1 Head, 212 g".
 fn split_off_mark(cell: Str) -> List<Text> {
   (first, some(rest)) = cell.cut(' ') else return [cell]
@@ -112,7 +117,7 @@ fn split_off_mark(cell: Str) -> List<Text> {
 
 // The words of a weight stay together, as do those of "no mark". A dash between words is only a
 // gap.
-fn split_words(text: Str) -> List<Text> {
+pub fn split_words(text: Str) -> List<Text> {
   var cells = List<Text>()
   for written in text.words() {
     word = written.trim_suffix(":")

@@ -15,6 +15,8 @@ pub type Trouble =
   | crowded_weight
   | no_name
   | repeated_number
+  | weight_in_heading
+  | stray_colon
   | other_sculpture(named: Text, heading: Text)
 
 pub fn Trouble.advice(self) -> Text {
@@ -26,6 +28,10 @@ pub fn Trouble.advice(self) -> Text {
     :crowded_weight => "has commas, so its weight needs a column to itself."
     :no_name => "needs a mark or a name before its weight."
     :repeated_number => "has the same number as an earlier casting."
+    :weight_in_heading => "ends in a colon like a heading, but seems to hold a weight. "
+      + "Take out the colon if it's a wax, or the number if it's a heading."
+    :stray_colon => "has a colon in its name. "
+      + "Give a heading a line of its own, or else take out the colon."
     :other_sculpture(named, heading) => "is under {heading} but names another sculpture, {named}. "
       + "Move it under a heading “{named}:”. If it's {heading}'s, write just its mark, section and "
       + "weight, with quotes round a name that has a comma."
@@ -47,10 +53,10 @@ const padding = ascii_set(" \t,;|")
 const column_breaks = ascii_set("\t,;|")
 const word_breaks = ascii_set(" \t,;|:.()[]\"")
 
-// A line that `is_surely_piece` isn't a heading, even if it ends in a colon.
+// `is_heading` is asked about a line that's written like one, and gets the text before its colon.
 pub fn Sheet.read<T: Owned>(
   self,
-  is_surely_piece: fn(Str) -> Bool,
+  is_heading: fn(Str) -> Bool fails Trouble,
   read_piece: fn(Str, Context, [T]) -> T fails Trouble,
 ) -> Listing<T> {
   var listing = Listing<T> {}, context = Context { unit: @unit }
@@ -59,22 +65,22 @@ pub fn Sheet.read<T: Owned>(
     words = words_in(lower)
     if words.is_empty() { continue }
 
-    if as_heading(line) is some(heading) and not is_surely_piece(heading) {
-      context.heading = unicode.trim(heading)
-    } else if has_title_words(words) and is_mostly_titles(lower) {
-      context.unit = words.filter_map(Unit.spelled).last() else @unit
-      if titled_order(split_titles(lower)) is some(order) { context.titled_order = order }
-    } else if not is_total(words) {
-      piece = read_piece(line, context, listing.pieces) catch trouble {
-        listing.problems.push(Problem { line_number: index + 1, line: line.trim(), trouble })
+    {
+      if as_heading(line) is some(heading) and is_heading(heading) {
+        context.heading = unicode.trim(heading)
+      } else if has_title_words(words) and is_mostly_titles(lower) {
+        context.unit = words.filter_map(Unit.spelled).last() else @unit
+        if titled_order(split_titles(lower)) is some(order) { context.titled_order = order }
+      } else if not is_total(words) {
+        piece = read_piece(line, context, listing.pieces)
+        listing.pieces.push(piece)
         continue
       }
 
-      listing.pieces.push(piece)
-      continue
+      listing.headings.push(line.trim())
+    } catch trouble {
+      listing.problems.push(Problem { line_number: index + 1, line: line.trim(), trouble })
     }
-
-    listing.headings.push(line.trim())
   }
 
   listing

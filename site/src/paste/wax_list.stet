@@ -3,10 +3,10 @@
 import unicode
 import ../rules/pour { Wax }
 import ../rules/sculptures { is_same_name }
-import ../rules/weight { is_number, is_weight, is_weight_with_unit }
+import ../rules/weight { Unit, is_number, is_weight, is_weight_with_unit }
 import ./cells {
   Line, as_mark, has_comma_columns, is_mark_or_grams, is_one_word, is_plainly_mark, looks_like_mark,
-  split_line,
+  split_columns, split_line, split_words,
 }
 import ./column_order { ColumnOrder, guess_order }
 import ./sheet { Context, Listing, Sheet, Trouble, read_weight_and_note }
@@ -14,9 +14,32 @@ import ./sheet { Context, Listing, Sheet, Trouble, read_weight_and_note }
 // The list is read twice, since its last row may tell the order of its first.
 pub fn read_waxes(sheet: Sheet) -> Listing<Wax> {
   listing =
-    sheet.read<List<Text>?>(_ => false, (text, context, _) => columns_to_guess(text, context))
+    sheet.read<List<Text>?>(is_heading, (text, context, _) => columns_to_guess(text, context))
   guess = guess_order(listing.pieces.filter_map(row => row))
-  sheet.read(_ => false, (text, context, earlier) => read_wax(text, context, guess, earlier))
+  sheet.read(is_heading, (text, context, earlier) => read_wax(text, context, guess, earlier))
+}
+
+fn is_heading(text: Str) -> Bool fails Trouble {
+  columns = split_columns(text)
+  has_inner_number = columns.size > 2
+    and columns[1..columns.size - 1].any(it => is_number(it) or is_mark_or_grams(it))
+  if has_inner_number or holds_weight_with_unit(text) { fail Trouble.weight_in_heading }
+  true
+}
+
+const around_weights = ascii_set(" \t,;|:()[]\"~?=-")
+const numeral = ascii_set("0123456789.")
+
+fn holds_weight_with_unit(text: Str) -> Bool {
+  words = text.split_in(around_weights).filter(word => not word.is_empty())
+  for at, word in words {
+    if not word.bytes.any(byte => byte.is_digit()) or is_mark_or_grams(word) { continue }
+    rest = word.trim_start_chars(numeral)
+    unit = if rest.is_empty() { words.get(at + 1) else "" } else { rest }
+    if Unit.spelled(unit) is not none { return true }
+  }
+
+  false
 }
 
 fn columns_to_guess(text: Str, context: Context) -> List<Text>? fails Trouble {
@@ -32,6 +55,7 @@ fn read_wax(text: Str, context: Context, guess: ColumnOrder, earlier: [Wax]) -> 
   line = split_line(text)
   weight_at = find_weight(line)
   if not line.has_columns and has_comma_columns(text) { fail Trouble.crowded_weight }
+  if not line.has_columns and has_stray_colon(text, weight_at) { fail Trouble.stray_colon }
   (weight, note) = read_weight_and_note(line, weight_at, context.unit)
 
   names = read_names(line, weight_at, context, guess, earlier)
@@ -47,6 +71,21 @@ fn read_wax(text: Str, context: Context, guess: ColumnOrder, earlier: [Wax]) -> 
   }
 
   Wax { mark: names.mark, sculpture, section: name_section(names), weight, note }
+}
+
+// Before a typed line's weight, a colon may only end its mark or its name. Any other may end a
+// heading, as in "Dancer: D1 Head 212".
+fn has_stray_colon(text: Str, weight_at: Size) -> Bool {
+  parts = text.split(':').list()
+  for at in 1..parts.size {
+    before = split_words(parts[..at].join(":"))
+    if before.size > weight_at { break }
+    ends_mark = before is [first] and looks_like_mark(first)
+    ends_name = before.size == weight_at and parts[at].starts_with(" ")
+    if not ends_mark and not ends_name { return true }
+  }
+
+  false
 }
 
 // What a line has before its weight. Any of these may be blank.

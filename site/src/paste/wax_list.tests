@@ -203,8 +203,9 @@ test "a CSV row that reads like a typed one needs quotes" {
 test "a row whose note ends in a colon isn't a heading" {
   expect described("A1, Hare, Head, 100, to do:") == ["A1/Hare/Head/100/to do:"]
   expect described("A1 Head 100 g to do:") == ["A1/Untitled/Head/100/to do"]
-  heading = each("Hare 2 of 8", "Grey Heron 2 of 8", "Hare, 1984, bronze")
+  heading = each("Hare 2 of 8", "Grey Heron 2 of 8", "Hare, bronze, 1984")
   expect described("{heading}:\nA1 Head 100") == ["A1/{heading}/Head/100/"]
+  expect troubles("Hare, 1984, bronze:") == [(1, :weight_in_heading)]
 }
 
 const separators: List<Text> = [",", ", ", "\t", ";", "; ", "|", " | "]
@@ -524,11 +525,11 @@ test "with no titles, rows come back if the marks' column has the most plain mar
 }
 
 test "a wax that ends in a colon doesn't vanish as a heading" {
-  expect troubles("Hare:\nA2 Body 500\nHead, 100 g, to do:").map(it => it.0) == [3]
+  expect troubles("Hare:\nA2 Body 500\nHead, 100 g, to do:") == [(3, :weight_in_heading)]
 }
 
 test "a wax on its heading's line doesn't go to the sculpture above" {
-  expect troubles("Hare:\nA2 Body 500\nDancer: D1 Head 212").map(it => it.0) == [3]
+  expect troubles("Hare:\nA2 Body 500\nDancer: D1 Head 212") == [(3, :stray_colon)]
 }
 
 test "a weighed wax that ends in a colon is a section of its sculpture, or is refused" (row: Row) {
@@ -575,6 +576,6 @@ test "before its weight, a typed line may only have a colon after its mark or it
   if start == "" and inside == " " {
     expect described(text) == ["{as_mark(mark)}/Hare/Left ear/20/{end.replace(":", "").trim()}"]
   } else {
-    expect troubles(text).map(it => it.0) == [2]
+    expect troubles(text) == [(2, :stray_colon)]
   }
 }
