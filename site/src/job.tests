@@ -179,3 +179,14 @@ test "a number and any capital make a mark, on both lists" (number: MarkNumber, 
     expect pour.castings == [Casting { number: 3, mark, weight: 950_000 }]
   }
 }
+
+test "a total is passed over on both lists" {
+  label = each("Total", "Subtotal", "Grand total", "GRAND TOTAL")
+  sheet = Sheet { text: "{label}{each(" 1250", ": 1,250 g", "\t\t\t1.25\tkg")}" }
+  expect read_waxes(sheet).headings == [sheet.text]
+  expect read_castings(sheet, []).headings == [sheet.text]
+}
+
+test "a wax may be called Grand" {
+  expect read_waxes(Sheet { text: "Grand 1250\nGrand Total Eclipse, Disc, 80" }).pieces.size == 2
+}
