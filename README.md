@@ -106,6 +106,7 @@ A saved pour's lists are only read again when you match them in **Edit lists**.
   `Head, 100 g, to do:` and `Hare, 1984, bronze:` are refused. `Hare 2/8:` and `Hare, 2027:` aren't.
 - **Before its weight, a wax line with no columns may only have a colon** just after its mark or just
   before the weight, as in `A1: Left ear: 20`. So `Dancer: D1 Head 212` is refused.
+- **A total is passed over** if it's just `Total`, `Subtotal` or `Grand total` and its figures.
 - **Column titles are passed over** if two of them, or all, are in the usual English words. They may
   give the unit. To give the wax list's order, they need Sculpture; Mark, Tag, ID or No.; and Section,
   Part, Piece or Name. Under a heading, that's only used for a row that would otherwise be refused.

@@ -167,6 +167,7 @@ fn is_title(column: Str) -> Bool {
 }
 
 fn is_total(words: [Str]) -> Bool {
-  words[0] is "total" | "subtotal"
-    and words[1..].all(word => word[0].is_digit() or Unit.spelled(word) is not none)
+  rest = if words[0] == "grand" { words[1..] } else { words }
+  rest is ["total" | "subtotal", ..]
+    and rest[1..].all(word => word[0].is_digit() or Unit.spelled(word) is not none)
 }
