@@ -36,8 +36,8 @@ SPEC.md doesn't settle these. The first can call a sculpture ready too soon.
 
 It opens on a sample pour. For your own:
 
-1. Press **New pour** and paste both lists. A preview shows how each line was read, and a line that
-   can't be read has to be mended or deleted.
+1. Press **New pour** and paste both lists. A preview shows how each line was read, and names each
+   sculpture with its count of sections. A line that can't be read has to be mended or deleted.
 2. Confirm the pairs where mark and weight agree. They teach the page this pour's multiple.
 3. Go through the rest: castings named by weight, sections still joined by a gate, possible short
    pours and ties. A casting's **⋯** rules out a proposal or makes a match by hand.

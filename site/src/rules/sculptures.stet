@@ -65,6 +65,11 @@ pub fn sculptures(pour: Pour, gauge: Gauge, proposals: Proposals) -> List<Sculpt
   sculpture_names(pour.waxes).map(name => sculpture(name, pour, gauge, proposals))
 }
 
+// The name of each sculpture that a wax list makes, and how many sections it has.
+pub fn section_counts(waxes: [Wax]) -> List<(Text, Int)> {
+  sculpture_names(waxes).map(name => (name, Int(waxes.count(wax => is_same_name(name, wax.sculpture)))))
+}
+
 fn sculpture_names(waxes: [Wax]) -> List<Text> {
   claim every wax in waxes { result.count(name => is_same_name(name, wax.sculpture)) == 1 }
   claim every name in result { waxes.any(wax => wax.sculpture == name) }

@@ -4,6 +4,7 @@ import extra/data_table { column }
 import ../job { Job }
 import ../paste/sheet { Problem }
 import ../rules/pour { positions }
+import ../rules/sculptures { section_counts }
 import ../wording { casting_number }
 
 pub view Notices(problems: [Problem], headings: [Text]) {
@@ -48,6 +49,11 @@ pub view WaxPreview(job: Job) {
 
   if not @rows.is_empty() {
     <b>"{@rows.size.with_noun("wax", "waxes")} read"</b>
+    <ul class="sculptures" aria-label="Sculptures read">
+      for (name, sections) in section_counts(job.pour.waxes) key name {
+        <li><b>{name}</b>": {sections.with_noun("section", "sections")}"</li>
+      }
+    </ul>
     <data_table.Table table={@table} label="Waxes read" cards={false} class="preview">
       view cell(row, field) {
         if field == "weight" { {job.show_wax(row.weight)} } else { {@table.cell_text(row, field)} }
