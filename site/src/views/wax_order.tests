@@ -27,3 +27,11 @@ test "the printed order has every wax, however many there are" {
   tab.set_printing(true)
   expect tab.texts(css("#order td:nth-child(2)")) == List.filled_by(missing, at => "L{at + 1}")
 }
+
+const dancer = "Dancer:\nD1 Torso 900\nD2 Left hand 38\nD3 Right hand 38"
+
+test "with two hands tied for one casting, the order says that one will be needed" {
+  set_time_limit(120s)
+  tab = open_pour(dancer, "#1 D1 9000\n#2 - 380")
+  expect not tab.is_visible("No fresh wax is needed so far.")
+}
