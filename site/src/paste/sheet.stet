@@ -30,8 +30,8 @@ pub fn Trouble.advice(self) -> Text {
     :repeated_number => "has the same number as an earlier casting."
     :weight_in_heading => "ends in a colon like a heading, but seems to hold a weight. "
       + "Take out the colon if it's a wax, or the number if it's a heading."
-    :stray_colon => "has a colon in its name. "
-      + "Give a heading a line of its own, or else take out the colon."
+    :stray_colon =>
+      "has a colon in its name. " + "Give a heading a line of its own, or else take out the colon."
     :other_sculpture(named, heading) => "is under {heading} but names another sculpture, {named}. "
       + "Move it under a heading “{named}:”. If it's {heading}'s, write just its mark, section and "
       + "weight, with quotes round a name that has a comma."

@@ -67,7 +67,8 @@ pub fn sculptures(pour: Pour, gauge: Gauge, proposals: Proposals) -> List<Sculpt
 
 // The name of each sculpture that a wax list makes, and how many sections it has.
 pub fn section_counts(waxes: [Wax]) -> List<(Text, Int)> {
-  sculpture_names(waxes).map(name => (name, Int(waxes.count(wax => is_same_name(name, wax.sculpture)))))
+  sculpture_names(waxes)
+    .map(name => (name, Int(waxes.count(wax => is_same_name(name, wax.sculpture)))))
 }
 
 fn sculpture_names(waxes: [Wax]) -> List<Text> {
