@@ -6,6 +6,7 @@ import ./paste/sheet { Sheet }
 import ./rules/pour { Pairing, Verdict }
 import ./rules/entries as entry_rules
 import ./rules/gauge { Multiple, Percent, learn }
+import ./rules/order { order_for }
 import ./rules/proposals { propose }
 import ./rules/routine { routine_pairings, with_sound_matches }
 import ./rules/sculptures as sculpture_rules
@@ -25,6 +26,7 @@ pub live gauge = learn(@pour, @job.settings)
 live proposals = propose(@pour, @gauge)
 pub live entries = entry_rules.entries(@pour, @proposals)
 pub live sculptures = sculpture_rules.sculptures(@pour, @gauge, @proposals)
+pub live wax_order = order_for(@pour, @sculptures, @entries)
 pub live routine_matches = routine_pairings(@pour, @job.settings, @proposals)
 
 fn change(make_change: pure fn(edit Job)) {

@@ -8,18 +8,16 @@ import ../rules/entries { shows }
 data FreshWax { at: Int, mark: Text, sculpture: Text, section: Text, reason: Text }
 FreshWax is fields.Fields
 
-live needed = desk.sculptures
-  .flat_map(sculpture => sculpture.parts.filter(part => part.needs_fresh_wax()))
-  .map(part => {
-    wax = desk.pour.waxes[part.wax]
-    FreshWax {
-      at: part.wax,
-      mark: wax.mark,
-      sculpture: wax.sculpture,
-      section: wax.section,
-      reason: part.standing.label,
-    }
-  })
+live needed = desk.wax_order.definite.map(part => {
+  wax = desk.pour.waxes[part.wax]
+  FreshWax {
+    at: part.wax,
+    mark: wax.mark,
+    sculpture: wax.sculpture,
+    section: wax.section,
+    reason: part.standing.label,
+  }
+})
 
 fn FreshWax.line(self) -> Text {
   "{@mark} {@section}, {@sculpture} ({@reason.lower_ascii()})".trim()
@@ -52,13 +50,13 @@ pub view WaxOrder() {
     <header>
       <h2><small>"Table 3"</small>" Order for the wax room"</h2>
       <div class="row screen-only">
-        <button class="small" disabled={@needed.is_empty()} on.click={copy_order()}>
+        <button class="small" disabled={desk.wax_order.is_empty()} on.click={copy_order()}>
           "Copy the order"
         </button>
         <button class="small" on.click={Window.print()}>"Print the page"</button>
       </div>
     </header>
-    if @needed.is_empty() {
+    if desk.wax_order.is_empty() {
       <p>"No fresh wax is needed so far."</p>
     } else {
       <data_table.Table table={@table} label="Fresh waxes" class="slip"/>
