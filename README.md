@@ -130,6 +130,9 @@ A saved pour's lists are only read again when you match them in **Edit lists**.
 - Two marks, even `A1+?`, are tried as a join before either names a single section.
 - A casting is at most two sections. If a joined one is short, both need a fresh wax. One that shows
   three marks waits in a tie with their waxes, until she cuts it up and lists the pieces.
+- **If a tie has more waxes than its castings can cover,** the order says how many of them at least
+  will be needed, apart from its definite rows. A casting covers one wax, or two if it's offered as a
+  join, or as many as it shows marks if that's more. A bare `?` isn't counted as a mark.
 - Castings with no `#number` are numbered in order after the highest that has one, so an edit can
   renumber them.
 - The diagrams are schematic: a figure, a beast or a bird if the sections' English names suggest

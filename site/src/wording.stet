@@ -4,7 +4,9 @@ import ./rules/entries { Entry }
 import ./rules/gauge { Gauge }
 import ./rules/groups { Group }
 import ./rules/marks { Mark, marks_in }
+import ./rules/order { Shortfall }
 import ./rules/pour { Pairing, Pour, Wax }
+import ./rules/sculptures { is_same_name }
 import ./job { Job }
 
 pub fn wax_name(wax: Wax) -> Text { "{wax.mark} {wax.section}".trim() }
@@ -53,6 +55,18 @@ pub fn casting_name(pour: Pour, casting: Int) -> Text { "No. {casting_number(pou
 pub fn listed(names: [Text]) -> Text {
   if names.size < 2 { return names.join("") }
   "{names[..names.size - 1].join(", ")} and {names[names.size - 1]}"
+}
+
+// A sculpture is named once for each run of its waxes.
+pub fn describe_shortfall(pour: Pour, shortfall: Shortfall) -> Text {
+  waxes = shortfall.waxes.map(at => pour.waxes[at])
+  var names = List<Text>()
+  for at, wax in waxes {
+    is_same = at > 0 and is_same_name(waxes[at - 1].sculpture, wax.sculpture)
+    names.push(if is_same { wax_name(wax) } else { "{wax.sculpture}'s {wax_name(wax)}" })
+  }
+
+  "At least {shortfall.at_least} of {listed(names)} will be needed."
 }
 
 pub fn signed_percent(tenths: Int) -> Text {

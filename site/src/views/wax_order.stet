@@ -4,6 +4,7 @@ import extra/data_table { column }
 import widgets/toasts
 import ../desk
 import ../rules/entries { shows }
+import ../wording { describe_shortfall }
 
 data FreshWax { at: Int, mark: Text, sculpture: Text, section: Text, reason: Text }
 FreshWax is fields.Fields
@@ -19,14 +20,28 @@ live needed = desk.wax_order.definite.map(part => {
   }
 })
 
+const shortfall_title = "Don't make these until it's decided which"
+
+live shortfalls = desk.wax_order.shortfalls.map(it => describe_shortfall(desk.pour, it))
+
 fn FreshWax.line(self) -> Text {
   "{@mark} {@section}, {@sculpture} ({@reason.lower_ascii()})".trim()
+}
+
+fn order_text() -> Text {
+  var parts = List<Text>()
+  if not @needed.is_empty() {
+    parts.push("Fresh waxes needed:\n{@needed.map(it => it.line()).join("\n")}")
+  }
+
+  if not @shortfalls.is_empty() { parts.push("{shortfall_title}:\n{@shortfalls.join("\n")}") }
+  parts.join("\n\n")
 }
 
 action copy_order() {
   skip if running
 
-  if await Clipboard.write("Fresh waxes needed:\n{@needed.map(it => it.line()).join("\n")}") {
+  if await Clipboard.write(order_text()) {
     toasts.show("The order is copied.", kind: :success)
   } else {
     toasts.show("This browser wouldn't copy the order.", kind: :error)
@@ -58,8 +73,16 @@ pub view WaxOrder() {
     </header>
     if desk.wax_order.is_empty() {
       <p>"No fresh wax is needed so far."</p>
-    } else {
+    } else if not @needed.is_empty() {
       <data_table.Table table={@table} label="Fresh waxes" class="slip"/>
+    }
+    if not @shortfalls.is_empty() {
+      <div class="shortfalls">
+        <h3>{shortfall_title}</h3>
+        <ul>
+          for at, sentence in @shortfalls key at { <li>{sentence}</li> }
+        </ul>
+      </div>
     }
     if @undecided > 0 {
       <p class="footnote">
