@@ -1,5 +1,5 @@
 import test_tabs { css, open_tab }
-import ./helpers { enter_lists }
+import ./helpers { enter_lists, open_pour }
 
 with test_tabs
 
@@ -160,4 +160,19 @@ test "a line that names another sculpture says which, and holds up the lists unt
   tab.click("Match these lists")
   tab.click("Confirm No. 1")
   expect tab.texts(css(".readiness")) == ["Needs a fresh wax"]
+}
+
+test "a sound match doesn't pass to the cracked casting that's left" {
+  set_time_limit(120s)
+  tab = open_pour("Dancer:\nD2 Left hand 38", "380 good\n380 cracked")
+  tab.click("No. 1 is D2 Left hand")
+  (bench, warning, readiness) = each(
+    ("380 cracked badly", "This will undo 1 confirmed match.", "Still to confirm"),
+    ("380 good", "", "Ready to weld"),
+  )
+  tab.click("Edit lists")
+  tab.type("Weights after cutoff", bench)
+  expect tab.texts(css(".caution")).join("") == warning
+  tab.click("Match these lists")
+  expect tab.texts(css(".readiness")) == [readiness]
 }
