@@ -14,7 +14,8 @@ pub fn relist(before: Pour, waxes: [Wax], castings: [Casting]) -> Pour {
     }
   }
 
-  // An edit never makes a match that she didn't, or changes her verdict.
+  // An edit never makes a match that she didn't, or changes her verdict. Where it leaves fewer
+  // look-alikes, a match is only kept on a piece that has the same note.
   claim result.matches.size <= before.matches.size
   claim every kept in result.matches {
     before.matches.any(made => is_same_match(before, made, result, kept))
@@ -163,6 +164,10 @@ spec fn is_still_listed(before: Pour, pairing: Pairing, waxes: [Wax], castings: 
 }
 
 spec fn is_same_piece<T: Noted + Equal>(before: [T], from: Int, after: [T], to: Int) -> Bool {
+  are_alike(before, from, after, to) and (before[from] == after[to] or remains(before, from, after))
+}
+
+spec fn are_alike<T: Noted + Equal>(before: [T], from: Int, after: [T], to: Int) -> Bool {
   0 <= from < before.size
     and 0 <= to < after.size
     and before[from].without_note() == after[to].without_note()
@@ -187,7 +192,7 @@ spec fn is_touched_up<T: Noted + Equal>(before: [T], after: [T]) -> Bool {
 }
 
 spec fn has_one_new_note<T: Noted + Equal>(before: [T], after: [T], line: Int) -> Bool {
-  is_same_piece(before, line, after, line) and after == before.with_item_at(line, after[line])
+  are_alike(before, line, after, line) and after == before.with_item_at(line, after[line])
 }
 
 spec fn in_order(pairing: Pairing) -> Pairing {
