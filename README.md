@@ -50,9 +50,12 @@ It opens on a sample pour. For your own:
 
 Spreadsheet rows work too, and a wax's first three columns may be in another order.
 A `?` is one character that can't be read.
-**Edit lists** adds or corrects lines, and keeps each match whose pieces have changed in
-nothing but their notes. When a section is recast, add its casting and undo the short pour's match.
-A saved pour's lists are only read again when you match them in **Edit lists**.
+
+**Edit lists** adds or corrects lines, and keeps each match whose pieces have changed in nothing but
+their notes. If it leaves fewer of some pieces that differ only in their notes, a match on one needs
+its own note to be there still. It warns before it undoes a match. When a section is recast, add its
+casting and undo the short pour's match. A saved pour's lists are only read again when you match
+them in **Edit lists**.
 
 ### Writing a line
 

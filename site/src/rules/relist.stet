@@ -3,7 +3,8 @@ import ./pour { Casting, Match, Pairing, Pour, Wax, positions }
 
 part proofs/relist
 
-// A match survives if each of its pieces is still listed, with no change but to its note.
+// A match survives if each of its pieces is still listed, with no change but to its note. If one of
+// a piece's look-alikes has gone, the note can't have changed either.
 pub fn relist(before: Pour, waxes: [Wax], castings: [Casting]) -> Pour {
   claim result.waxes == waxes and result.castings == castings
 
@@ -108,7 +109,7 @@ fn place_pieces<T: Noted + Equal + Owned>(
   proved require is_underway(places, free, before, after)
   claim is_underway(places, free, before, after)
   claim is_exact or every at, piece in before {
-    places[at] is not none or count_free(free, after, piece) == 0
+    if places[at] is none and remains(before, at, after) { count_free(free, after, piece) == 0 }
   }
 
   for next, piece in before {
@@ -120,10 +121,14 @@ fn place_pieces<T: Noted + Equal + Owned>(
     }
 
     invariant is_exact or every at in 0..next {
-      places[at] is not none or count_free(free, after, before[at]) == 0
+      if places[at] is none and remains(before, at, after) {
+        count_free(free, after, before[at]) == 0
+      }
     }
 
     if places[next] is not none or (is_exact and is_renoted(before, after, piece)) { continue }
+    proof touching_up_deletes_nothing(before, after, piece)
+    if not is_exact and has_fewer_alike(before, after, piece) { continue }
     bare = piece.without_note()
     found = free.find_where(it => if is_exact {
       after[it] == piece
@@ -147,6 +152,12 @@ fn is_renoted<T: Noted + Equal>(before: [T], after: [T], piece: T) -> Bool {
   before.count(it => it == piece) != after.count(it => it == piece)
     and before.count(it => it.without_note() == bare)
       == after.count(it => it.without_note() == bare)
+}
+
+// If so, a line with another note may be its twin's, and the piece itself the one that was deleted.
+fn has_fewer_alike<T: Noted + Equal>(before: [T], after: [T], piece: T) -> Bool {
+  bare = piece.without_note()
+  after.count(it => it.without_note() == bare) < before.count(it => it.without_note() == bare)
 }
 
 spec fn count_alike<T: Noted + Equal>(pieces: [T], piece: T) -> Int {

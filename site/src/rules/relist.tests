@@ -49,3 +49,22 @@ test "when look-alikes are shuffled, each match follows its casting's note" (ran
   after = relist(before, before.waxes, order.map(at => castings[at]))
   for line, wax in order { expect after.casting_of(wax) == line }
 }
+
+type Note = Int where 0 <= it <= 4
+type FewerNotes = List<Note> where it.size <= 2
+
+test "with fewer look-alikes on either list, a match survives just if its note does" (
+  left: FewerNotes,
+) {
+  own = each(0..3)
+  waxes = positions(5)
+    .map(at => Wax { mark: "", sculpture: "Urn", section: "Leaf", weight: 10, note: "{at}" })
+  castings = positions(5).map(at => Casting { weight: 100, note: "{at}" })
+  var before = Pour(waxes[..3], castings[..3])
+  before.confirm(single(own, own), :sound)
+
+  fewer_castings = relist(before, before.waxes, left.map(at => castings[at]))
+  expect fewer_castings.casting_of(own) == left.find_where(it => it == own).map(at => Int(at))
+  fewer_waxes = relist(before, left.map(at => waxes[at]), before.castings)
+  expect fewer_waxes.matches.first()?.pairing.wax == fewer_castings.casting_of(own)
+}
