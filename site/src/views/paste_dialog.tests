@@ -176,3 +176,17 @@ test "a sound match doesn't pass to the cracked casting that's left" {
   tab.click("Match these lists")
   expect tab.texts(css(".readiness")) == [readiness]
 }
+
+test "she's warned how many castings an edit would renumber" {
+  set_time_limit(120s)
+  tab = open_pour("Hare:\nA1 Head 100\nA2 Body 500\nA3 Ear 20", "A1 1000\n5000")
+  tab.click("Confirm No. 1")
+  (line, warning, numbers) =
+    each(("#3 A3 200", "This will renumber 2 castings.", "4 5 3"), ("A3 200", "", "1 2 3"))
+  tab.click("Edit lists")
+  tab.type("Weights after cutoff", "A1 1000\n5000\n{line}")
+  expect tab.texts(css(".caution")).join("") == warning
+  tab.click("Match these lists")
+  expect tab.texts(css(".bench-number")).join(" ") == numbers
+  expect tab.texts(css(".confirmed .wax .name")) == ["Head"]
+}
