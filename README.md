@@ -137,7 +137,8 @@ them in **Edit lists**.
   will be needed, apart from its definite rows. A casting covers one wax, or two if it's offered as a
   join, or as many as it shows marks if that's more. A bare `?` isn't counted as a mark.
 - Castings with no `#number` are numbered in order after the highest that has one, so an edit can
-  renumber them.
+  renumber them. **Edit lists** warns how many, leaving out any whose own mark, weight or `#number`
+  she has changed.
 - The diagrams are schematic: a figure, a beast or a bird if the sections' English names suggest
   one, and otherwise a vessel cut into rings.
 

@@ -5,7 +5,8 @@ import ./rules/gauge { Gauge }
 import ./rules/groups { Group }
 import ./rules/marks { Mark, marks_in }
 import ./rules/order { Shortfall }
-import ./rules/pour { Pairing, Pour, Wax }
+import ./rules/pour { Casting, Pairing, Pour, Wax, positions }
+import ./rules/relist { follow_castings }
 import ./rules/sculptures { is_same_name }
 import ./job { Job }
 
@@ -48,6 +49,19 @@ pub fn casting_number(pour: Pour, casting: Int) -> Int {
   if pour.castings[casting].number is some(number) { return number }
   highest = pour.castings.filter_map(it => it.number).max() else 0
   highest + pour.castings[..casting + 1].count(it => it.number is none)
+}
+
+// How many castings are still listed after an edit, but get another number from the page.
+pub fn count_renumbered(before: Pour, after: Pour) -> Int {
+  // She may have written in the number that the page gave one, which tells it from its twins.
+  known = positions(before.castings.size).map(at => {
+    numbered = Casting { ..before.castings[at], number: casting_number(before, at) }
+    if after.castings.has(numbered) { numbered } else { before.castings[at] }
+  })
+
+  places = follow_castings(known, after.castings)
+  positions(places.size)
+    .count(at => places[at] is some(to) and casting_number(before, at) != casting_number(after, to))
 }
 
 pub fn casting_name(pour: Pour, casting: Int) -> Text { "No. {casting_number(pour, casting)}" }

@@ -47,6 +47,9 @@ pub fn relist(before: Pour, waxes: [Wax], castings: [Casting]) -> Pour {
   after
 }
 
+// Each casting's new position, or none if it has gone.
+pub fn follow_castings(before: [Casting], after: [Casting]) -> List<Int?> { follow(before, after) }
+
 trait Noted { without_note(self) -> Self }
 
 Wax is Noted {

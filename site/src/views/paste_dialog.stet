@@ -7,6 +7,7 @@ import ../paste/sheet { Sheet }
 import ../paste/wax_list { read_waxes }
 import ../rules/gauge { has_odd_units }
 import ../rules/weight { Unit }
+import ../wording { count_renumbered }
 import ./previews { CastingPreview, Notices, WaxPreview }
 
 pub type Purpose = new_pour | correction
@@ -25,6 +26,12 @@ pub view PasteDialog(purpose: Purpose, on.close) {
   live castings = read_castings(@bench_sheet, @waxes.pieces)
   live outcome = desk.job.with_lists(@wax_sheet, @bench_sheet)
   live problems = @waxes.problems.size + @castings.problems.size
+  live renumbered = if purpose == :new_pour {
+    0
+  } else {
+    count_renumbered(desk.pour, @outcome.pour)
+  }
+
   live title = if purpose == :new_pour { "Paste a new pour" } else { "Edit the lists" }
   live is_untouched = (@wax_sheet, @bench_sheet) == @original
 
@@ -96,6 +103,9 @@ pub view PasteDialog(purpose: Purpose, on.close) {
             "Another tab has changed the lists. This will replace them."
           } else {
             <Losses kept={if purpose == :new_pour { 0 } else { @outcome.pour.matches.size }}/>
+            if @renumbered > 0 {
+              "This will renumber {@renumbered.with_noun("casting", "castings")}."
+            }
           }
         </p>
         <button type="button" class="ghost" on.click={cancel()}>"Cancel"</button>
@@ -119,7 +129,7 @@ view Losses(kept: Int) {
   lost = desk.pour.matches.size - kept
 
   if lost > 0 {
-    "This will undo {lost.with_noun("confirmed match", "confirmed matches")}."
+    "This will undo {lost.with_noun("confirmed match", "confirmed matches")}. "
   }
 }
 

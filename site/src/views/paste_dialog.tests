@@ -190,3 +190,13 @@ test "she's warned how many castings an edit would renumber" {
   expect tab.texts(css(".bench-number")).join(" ") == numbers
   expect tab.texts(css(".confirmed .wax .name")) == ["Head"]
 }
+
+test "an edit may both undo and renumber, but a new pour renumbers nothing" {
+  set_time_limit(120s)
+  tab = open_pour("Hare:\nA1 Head 100\nA2 Body 500", "A1 1000\n5000")
+  tab.click("Confirm No. 1")
+  (button, rest) = each(("Edit lists", " This will renumber 1 casting."), ("New pour", ""))
+  tab.click(button)
+  tab.type("Weights after cutoff", "5000")
+  expect tab.texts(css(".caution")) == ["This will undo 1 confirmed match.{rest}"]
+}
