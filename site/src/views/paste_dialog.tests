@@ -1,4 +1,6 @@
+import json
 import test_tabs { css, open_tab }
+import ../job { Job }
 import ./helpers { enter_lists, open_pour }
 
 with test_tabs
@@ -199,4 +201,19 @@ test "an edit may both undo and renumber, but a new pour renumbers nothing" {
   tab.click(button)
   tab.type("Weights after cutoff", "5000")
   expect tab.texts(css(".caution")) == ["This will undo 1 confirmed match.{rest}"]
+}
+
+test "a saved pour keeps its old reading, though its list would now be refused" {
+  set_time_limit(120s)
+  var job = Job {}.with_lists(
+    Sheet { text: "A2, Hare, Body, 500\nF1, Fox, Head, 300" },
+    Sheet { text: "5000" },
+  )
+  job.wax_sheet.text = "Hare:\nA2 Body 500\nF1, Fox, Head, 300"
+  tab = open_tab("/")
+  tab.store(:local, "wax-to-bronze", json.encode(job))
+  tab.reload()
+  expect tab.texts(css("figure h3")) == ["Fig. 1 Hare", "Fig. 2 Fox"]
+  tab.click("Edit lists")
+  expect tab.is_visible("Mend or delete 1 line first.")
 }
