@@ -9,28 +9,28 @@ It's written in Stet, whose pages are experimental.
     stet prove          # proves the claims
     stet test           # runs the tests, some of them in Chromium
 
-## Open questions for the owner
+## Limits
 
-SPEC.md doesn't settle these. The first can call a sculpture ready too soon.
+The first two can call a sculpture ready too soon, so read the preview's list of sculptures.
+"Writing a line" has the details.
 
-1. **Should she have to approve the sculptures that a wax list names?** Some lines have two readings,
-   and only the preview shows which was taken. Under `Hare:`, `A1 Ear, left, 20` makes a sculpture
-   called Ear, and `Head, 100 g, to do:` is a new heading. `Dancer: D1 Head 212` goes to the
-   sculpture above. `HARE, D5, Head, 90` is sculpture D5, even under titles in that order.
-2. **Should every weight need a unit or a column?** That would be more typing, but the limits under
-   "Writing a line" would mostly go. Today `7 LH not weighed` is a casting of 7 g, and
-   `Grand total 1250` is a wax.
-3. **Should the order say "one of these hands"?** With two hands and one casting, it lists neither
-   until she decides. With two castings tied for one wax, it lists waxes that the loser may prove to be.
-4. **Should every casting near a tie wait?** If castings of 952 g and 935 g tie for a 100 g wax, one
-   of 920 g may be proposed as another wax's short pour, though any of the three could be that.
-5. **Should the page's own numbers be permanent?** Adding `#27` to 26 unnumbered castings makes them
-   28 to 53, which matters if she has chalked them.
-6. **Should matches survive more edits, or fewer?** Mending a heading's spelling undoes its matches,
-   with a warning. Deleting one of two like castings while changing the other's note can pass its
-   match on, with none.
-7. **Is one copy in the browser enough?** **New pour** can only be undone until a reload, and a browser
-   that's killed may lose a minute's work. A phone may drop unmatched lists without asking.
+- **A few wax lines still have two readings.** Under `Hare:`, these are all the hare's:
+  `Fox, Head, 300` (mark Fox, unless Fox was named above), `F1, Fox, , 300` (section Fox) and
+  `Dancer: D1 Head, 212`, which has columns. With no heading, `A1 Ear, left, 20` makes a sculpture
+  called Ear. `A1 Head 100:` and `A1, Head, 100:` are headings, as `Hare, 2027:` is.
+- **Without titles, the order of a spreadsheet's columns is a guess,** which is wrong if its names
+  look as much like marks as its marks do.
+- **A weight needs no unit,** so `7 LH not weighed` is a casting of 7 g.
+- **The order can change when a tie is decided.** With two castings tied for one wax, it lists waxes
+  that the loser may prove to be. And a tie may turn out to need more waxes than its "at least".
+- **A casting near a tie may be proposed.** If castings of 952 g and 935 g tie for a 100 g wax, one
+  of 920 g may be proposed as another wax's short pour, though any of the three could be that.
+- **The page's own numbers aren't permanent.** Adding `#27` to 26 unnumbered castings makes them
+  28 to 53, with a warning.
+- **Respelling a heading undoes its matches,** with a warning. If she deletes one of two lines that
+  are the same even in their notes, it's taken to be the later.
+- **There's one copy, in the browser.** **New pour** can only be undone until a reload, and a browser
+  that's killed may lose a minute's work. A phone may drop unmatched lists without asking.
 
 ## Using it
 
@@ -144,9 +144,10 @@ them in **Edit lists**.
 
 ## The rules that it keeps
 
-The proofs start from the two lists as they were read, and stop at the values that the views are
-given. Reading a pasted line, the wiring in desk.stet and all drawing are only tested. So is which
-spellings count as the same mark, as two marks, or as the same sculpture.
+Apart from one about headings, the proofs start from the two lists as they were read. They stop at
+the values that the views are given. The rest of reading a pasted line, the wiring in desk.stet and
+all drawing are only tested. So is which spellings count as the same mark, as two marks, or as the
+same sculpture.
 
 | Rule | Proved | Only tested |
 |-|-|-|
@@ -156,9 +157,11 @@ spellings count as the same mark, as two marks, or as the same sculpture.
 | A revised multiple never disturbs a confirmed match. | Whatever the multiple, no proposal or tie uses a confirmed piece, and a part keeps her verdict. Confirming or ruling out leaves the earlier matches as they were. | That **Adjust** changes only the settings. |
 | Only good pairs teach the multiple. | It's the total bronze over the total wax, to the nearest hundredth, of just the sound single pairs that are within 12% of the median and run from 1 to 30. The starting multiple has a vote in that median, and stands if no pair counts. The tolerance is doubled until three do. A casting is light or heavy just when it's outside that, with 8% more for a gate. | The figures that the page shows. |
 | Confirming the routine pairs takes no decision from her. | It settles no tie. Each pair is one section with a whole mark and no other, and fits both now and by the multiple that results. If all such proposals would still fit, it takes them all. | Which are kept when some wouldn't, and that the button confirms each one that it counts. |
-| Editing the lists keeps her matches. | A match survives if, notes aside, each of its pieces is listed as often as before. Every match afterward is one that she made, with her verdict, on pieces that differ at most in their notes. If each list only gains lines at its end or has one note changed, each match stays on its own lines. | After any other edit, which of two pieces that differ only in their notes gets the match. That what she ruled out is kept. |
+| Editing the lists keeps her matches. | A match survives if, notes aside, each of its pieces is listed as often as before. Every match afterward is one that she made, with her verdict, on pieces that differ at most in their notes, and not even in those if fewer such pieces are left. If each list only gains lines at its end or has one note changed, each match stays on its own lines. | After any other edit, which of two pieces that differ only in their notes gets the match. That one survives among fewer such pieces if its note does. That what she ruled out is kept. The warnings, and the count of renumbered castings. |
 | Undoing a match frees only its own pieces. | Its casting and waxes become free, no others do, and every other match stays. | That each button undoes its own match. |
-| Nobody is told to weld too soon. | Each wax is a part of the one sculpture that it names, once. A sculpture is ready exactly when each of its waxes is in a match that she confirmed as sound. It needs a fresh wax exactly when one is a confirmed short pour, or is free with nothing offered for it. | That rows come back as the waxes that were written, with each separator, heading and mix of blank columns. The drawings, and the order for the wax room. |
+| Nobody is told to weld too soon. | Each wax is a part of the one sculpture that it names, once. A sculpture is ready exactly when each of its waxes is in a match that she confirmed as sound. It needs a fresh wax exactly when one is a confirmed short pour, or is free with nothing offered for it. | That rows come back as the waxes that were written, with each separator, heading and mix of blank columns. The columns' order, and the preview's counts. The drawings, and the order's definite rows. |
+| Every wax read under a heading counts toward that sculpture being ready. | A line that's read as a wax has the sculpture of the heading that it's read under, so the rule above covers it. | Which lines are headings, that a line is read under the nearest one, and which lines are refused. |
+| The order never says that no fresh wax is needed while a tie has more waxes than its castings can cover. | The order isn't empty then. It has each such tie and no other, with all its waxes and how many can't be covered. | Its words on screen, copied and printed, and that only an empty order says that none is needed. |
 | No two choices for one casting read alike when they belong to different sculptures. | Nothing. | The waxes' names, and that the buttons show them. |
 
 **Twins** are two free pieces on one list whose weights are within two fifths of the tolerance, so 2%

@@ -579,3 +579,10 @@ test "before its weight, a typed line may only have a colon after its mark or it
     expect troubles(text) == [(2, :stray_colon)]
   }
 }
+
+test "lines that have two readings get the one that README.md gives" {
+  expect described("Hare:\nFox, Head, 300\nF1, Fox, , 300\nDancer: D1 Head, 212")
+    == ["Fox/Hare/Head/300/", "F1/Hare/Fox/300/", "/Hare/Dancer: D1 Head/212/"]
+  expect described("A1 Ear, left, 20") == ["A1/Ear/left/20/"]
+  expect read_waxes(Sheet { text: "A1 Head 100:\nA1, Head, 100:" }).headings.size == 2
+}
