@@ -70,8 +70,4 @@ proof fn touching_up_keeps_copies<T: Noted + Equal>(before: [T], after: [T], pie
 
 proof fn touching_up_deletes_nothing<T: Noted + Equal>(before: [T], after: [T], piece: T) {
   claim if is_touched_up(before, after) { count_alike(after, piece) >= count_alike(before, piece) }
-
-  if before.size <= after.size and every at, other in before { after[at] == other } {
-    prove after[..before.size] == before
-  }
 }
