@@ -25,6 +25,9 @@ The first two can call a sculpture ready too soon, so read the preview's list of
   that the loser may prove to be. And a tie may turn out to need more waxes than its "at least".
 - **A casting near a tie may be proposed.** If castings of 952 g and 935 g tie for a 100 g wax, one
   of 920 g may be proposed as another wax's short pour, though any of the three could be that.
+- **An edited casting counts as new.** One that was listed before a fresh wax was recorded isn't
+  offered for it. But if its mark, weight or `#number` is changed later, or it's deleted and then
+  listed again, it can be, even if it's scrap. So record a fresh wax before you list its casting.
 - **The page's own numbers aren't permanent.** Adding `#27` to 26 unnumbered castings makes them
   28 to 53, with a warning.
 - **Respelling a heading undoes its matches,** with a warning. If she deletes one of two lines that
@@ -42,6 +45,7 @@ It opens on a sample pour. For your own:
 3. Go through the rest: castings named by weight, sections still joined by a gate, possible short
    pours and ties. A casting's **⋯** rules out a proposal or makes a match by hand.
 4. Read the diagrams, and copy or print the order for the wax room.
+5. Tick what you've ordered, record each fresh wax, and add its casting through **Edit lists**.
 
 | List | A line has | For example |
 |-|-|-|
@@ -53,9 +57,34 @@ A `?` is one character that can't be read.
 
 **Edit lists** adds or corrects lines, and keeps each match whose pieces have changed in nothing but
 their notes. If it leaves fewer of some pieces that differ only in their notes, a match on one needs
-its own note to be there still. It warns before it undoes a match. When a section is recast, add its
-casting and undo the short pour's match. A saved pour's lists are only read again when you match
-them in **Edit lists**.
+its own note to be there still. It warns before it undoes a match. A saved pour's lists are only read
+again when you match them in **Edit lists**.
+
+### Following a recast
+
+- **Tick a row of the order** once it's ordered, or tick them all. It's then shown and printed apart,
+  and left out of the copy and of any tie's "at least". A tick changes no offer and no standing, and
+  stays whatever becomes of its wax's matches. If that wax is confirmed as sound, the order and its
+  copy say to cancel it, until it's unticked.
+- **Record a fresh wax** from the row of any section that needs one, ticked or not. Give just its
+  weight, which is read as on that section's line of the wax list. It has the section's mark and name
+  but not its note, shows as wax 2, then 3, and starts with no tick. Don't add it to the wax list.
+- **The wax before it is replaced.** It stays in view, and can't be matched again, even by hand. Its
+  short pour stays matched, as scrap. Undoing that frees just the casting. Two sections in one short
+  casting are recast separately, and the casting is scrap as soon as either is.
+- **A fresh wax is awaited** while it's in no confirmed match, unless you say that it never came out.
+  An awaited wax isn't asked for, or counted or named in an "at least". If nothing is offered for it,
+  its sculpture is waiting for a recast, unless it also needs a fresh wax.
+- **Diagrams, the wax total and progress** count each section once, by its newest wax. The bench's
+  total still has every casting, even scrap.
+- **A fresh wax is matched by its own weight,** with two exceptions that a match by hand can overrule.
+  It isn't offered as joined to a first wax. And a casting that was already listed when it was recorded
+  is matched as if that wax weren't there. So freed scrap has a mark that seems misread, and may be
+  offered for another section, with a word about its mark.
+- **A section's newest fresh wax can be taken back,** unless it's in a confirmed match. The wax before
+  it then counts again, with any tick or match that it has.
+- **Ticks and fresh waxes follow their section's line** in **Edit lists**, as a match does. That and
+  **New pour** warn how many would be lost, counting a tick that a replaced wax still has.
 
 ### Writing a line
 
