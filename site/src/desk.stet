@@ -61,6 +61,12 @@ pub fn rule_out(pairings: [Pairing]) {
 
 pub fn reconsider(casting: Int) { change(it => it.pour.reconsider(casting)) }
 
+pub fn set_ticked(waxes: [Int], is_ticked: Bool) {
+  change(it => {
+    for wax in waxes { it.pour.set_ticked(wax, is_ticked) }
+  })
+}
+
 pub fn confirm_routine() {
   pairings = copy @routine_matches
   change(it => it.pour = with_sound_matches(it.pour, pairings))

@@ -8,15 +8,22 @@ import ./sculptures { Part, Sculpture }
 // At least this many of a tie's waxes will be needed, but she has yet to say which.
 pub data Shortfall { waxes: List<Int>, at_least: Int }
 
-pub data Order { definite: List<Part>, shortfalls: List<Shortfall> }
+// The first two are what it asks for. The others are the sections that she has ticked.
+pub data Order {
+  definite: List<Part>,
+  shortfalls: List<Shortfall>,
+  already_ordered: List<Part>,
+  to_cancel: List<Part>,
+}
 
-pub fn Order.is_empty(self) -> Bool { @definite.is_empty() and @shortfalls.is_empty() }
+pub fn Order.asks_for_nothing(self) -> Bool { @definite.is_empty() and @shortfalls.is_empty() }
 
 pub fn order_for(pour: Pour, sculptures: [Sculpture], entries: [Entry]) -> Order {
   // It never says that nothing is needed while a tie has more waxes than its castings can cover.
-  claim if entries.any(entry => uncovered(pour, entry) > 0) { not result.is_empty() }
+  // Those that are on their way already don't count.
+  claim if entries.any(entry => uncovered(pour, entry) > 0) { not result.asks_for_nothing() }
 
-  // It has each such tie, with all of its waxes and how many can't be covered, and no other.
+  // It has each such tie, with all of those waxes and how many can't be covered, and no other.
   claim result.shortfalls.size == entries.count(entry => uncovered(pour, entry) > 0)
   claim every entry in entries {
     if uncovered(pour, entry) > 0 { result.shortfalls.any(it => it.is_of(pour, entry)) }
@@ -26,46 +33,78 @@ pub fn order_for(pour: Pour, sculptures: [Sculpture], entries: [Entry]) -> Order
     it.at_least > 0 and entries.any(entry => it.is_of(pour, entry))
   }
 
+  // Each section that's needed or ticked is in just the right one of its lists.
+  claim every part: Part {
+    spec is_part = sculptures.any(it => it.parts.has(part))
+    spec is_ticked = is_part and pour.ticked.has(part.wax)
+    result.definite.has(part) == (is_part and not is_ticked and part.standing is :short | :missing)
+      and result.already_ordered.has(part) == (is_ticked and part.standing != :sound)
+      and result.to_cancel.has(part) == (is_ticked and part.standing == :sound)
+  }
+
+  // The wax room is never asked twice.
+  claim every wax in pour.ticked {
+    not result.definite.any(part => part.wax == wax)
+      and not result.shortfalls.any(it => it.waxes.has(wax))
+  }
+
+  parts = sculptures.flat_map(it => it.parts)
+  ticked = parts.filter(part => pour.ticked.has(part.wax))
   Order {
-    definite: sculptures.flat_map(it => it.parts.filter(part => part.needs_fresh_wax())),
+    definite: parts.filter(part => part.needs_fresh_wax() and can_ask_for(pour, part.wax)),
     shortfalls: entries.filter_map(entry => shortfall_in(pour, entry)),
+    already_ordered: ticked.filter(part => part.standing != :sound),
+    to_cancel: ticked.filter(part => part.standing == :sound),
   }
 }
+
+fn can_ask_for(pour: Pour, wax: Int) -> Bool { not pour.ticked.has(wax) }
 
 fn shortfall_in(pour: Pour, entry: Entry) -> Shortfall? {
   claim (result is not none) == (uncovered(pour, entry) > 0)
   claim if result is some(found) { found.is_of(pour, entry) }
 
   :tied(options) = entry.finding else return none
-  covered = entry.pieces.castings.sum(casting => most_covered(pour, casting, options))
-  at_least = entry.pieces.waxes.size - covered
-  if at_least > 0 { Shortfall { waxes: entry.pieces.waxes, at_least } } else { none }
+  waxes = entry.pieces.waxes.filter(wax => can_ask_for(pour, wax))
+  at_least = waxes.size - entry.pieces.castings.sum(casting => most_covered(pour, casting, options))
+  if at_least > 0 { Shortfall { waxes, at_least } } else { none }
 }
 
-// A casting covers one wax, or two if it's offered as a join, or as many as it shows marks.
+// A casting covers one wax, or two if it's offered as a join, or as many as it shows marks. Only
+// its offers for waxes that could be asked for count.
 fn most_covered(pour: Pour, casting: Int, options: [Pairing]) -> Int {
   claim result == cover_of(pour, casting, options)
 
-  may_be_joined = options.any(it => it.casting == casting and it.is_joined())
-  max(if may_be_joined { 2 } else { 1 }, marks_in(pour.castings[casting].mark).size)
+  own = options.filter(it => it.casting == casting)
+  if not own.any(it => it.waxes().any(wax => can_ask_for(pour, wax))) { return 0 }
+  (joins, marks) = (own.filter(it => it.is_joined()), marks_in(pour.castings[casting].mark).size)
+  if joins.is_empty() or marks > 2 { return max(1, marks) }
+  if joins.any(it => it.waxes().all(wax => can_ask_for(pour, wax))) { 2 } else { 1 }
 }
 
 spec fn Shortfall.is_of(self, pour: Pour, entry: Entry) -> Bool {
-  @waxes == entry.pieces.waxes and @at_least == uncovered(pour, entry)
+  @waxes == entry.pieces.waxes.filter(wax => not is_on_its_way(pour, wax))
+    and @at_least == uncovered(pour, entry)
 }
+
+spec fn is_on_its_way(pour: Pour, wax: Int) -> Bool { pour.ticked.has(wax) }
 
 // How many more waxes a tie has than its castings can cover.
 spec fn uncovered(pour: Pour, entry: Entry) -> Int {
   :tied(options) = entry.finding else return 0
-  entry.pieces.waxes.size - entry.pieces.castings.sum(casting => cover_of(pour, casting, options))
+  entry.pieces.waxes.count(wax => not is_on_its_way(pour, wax))
+    - entry.pieces.castings.sum(casting => cover_of(pour, casting, options))
 }
 
 spec fn cover_of(pour: Pour, casting: Int, options: [Pairing]) -> Int {
+  if not options.any(it => it.casting == casting and waxes_covered(pour, it) > 0) { return 0 }
   marks = marks_on(pour, casting).size
-  if marks >= 2 { return marks }
-  if any option in options { option.casting == casting and option.second is not none } {
-    2
-  } else {
-    1
-  }
+  is_offered_joined = any option in options { option.casting == casting and option.second is not none }
+  if marks > if is_offered_joined { 2 } else { 1 } { return marks }
+  if options.any(it => it.casting == casting and waxes_covered(pour, it) == 2) { 2 } else { 1 }
+}
+
+spec fn waxes_covered(pour: Pour, option: Pairing) -> Int {
+  Int(not is_on_its_way(pour, option.wax))
+    + Int(option.second is some(second) and not is_on_its_way(pour, second))
 }

@@ -47,6 +47,8 @@ pub type Pour {
   pub readonly matches: List<Match> = [],
   // She has said that these are wrong, so they aren't proposed again.
   pub readonly ruled_out: List<Pairing> = [],
+  // The waxes that she has ticked, since she has asked the wax room to make them again.
+  pub readonly ticked: Set<Int> = Set(),
 }
   // A match is made of pieces that are on the lists, and no piece is in two matches.
   claim every made in @matches { made.pairing.is_within(@waxes.size, @castings.size) }
@@ -190,4 +192,13 @@ pub fn Pour.reconsider(edit self, casting: Int) {
   claim @matches == old @matches
 
   @ruled_out.retain(pairing => pairing.casting != casting)
+}
+
+pub fn Pour.set_ticked(edit self, wax: Int, is_ticked: Bool) {
+  claim identical(self, Pour { ..old self, ticked: @ticked })
+  claim every other: Int {
+    @ticked.has(other) == if other == wax { is_ticked } else { (old @ticked).has(other) }
+  }
+
+  if is_ticked { @ticked.add(wax) } else { @ticked.swap_remove(wax) }
 }

@@ -32,6 +32,10 @@ pub fn relist(before: Pour, waxes: [Wax], castings: [Casting]) -> Pour {
   moves = Moves { waxes: follow(before.waxes, waxes), castings: follow(before.castings, castings) }
 
   var after = Pour(waxes, castings)
+  for wax, place in moves.waxes {
+    if before.ticked.has(wax) { after.set_ticked(place else continue, true) }
+  }
+
   for pairing in before.ruled_out { after.rule_out(moves.apply(pairing) else continue) }
   for next, made in before.matches {
     invariant after.waxes == waxes and after.castings == castings and after.matches.size <= next

@@ -1,7 +1,8 @@
 import json
-import test_tabs { BrowserTab, open_tab }
+import test_tabs { BrowserTab, css, open_tab }
 import ../job { Job }
 import ../paste/sheet { Sheet }
+import ../rules/pour { Pairing }
 
 pub fn open_pour(waxes: Str, castings: Str) -> BrowserTab {
   tab = open_tab("/")
@@ -20,4 +21,34 @@ pub fn enter_lists(waxes: Str, bench: Str) -> BrowserTab {
   tab.type("Wax room's list", waxes)
   tab.type("Weights after cutoff", bench)
   tab
+}
+
+pub const hare_waxes = "Hare:\nA1 Head 100\nA2 Body 500\nA3 Tail 72\nA4 Base 900"
+
+// The hare's body and base are sound, its head is a short pour, and its tail never came out.
+pub fn open_failed_hare() -> BrowserTab {
+  var job =
+    Job {}.with_lists(Sheet { text: hare_waxes }, Sheet { text: "#1 A1 700\n#2 A2 5000\n#3 A4 9000" })
+  job.pour.confirm(Pairing { casting: 0, wax: 0 }, :short)
+  job.pour.confirm(Pairing { casting: 1, wax: 1 }, :sound)
+  job.pour.confirm(Pairing { casting: 2, wax: 3 }, :sound)
+  tab = open_tab("/")
+  tab.store(:local, "wax-to-bronze", json.encode(job))
+  tab
+}
+
+pub fn add_castings(tab: BrowserTab, lines: Str) {
+  tab.click("Edit lists")
+  tab.type("Weights after cutoff", "{tab.value("Weights after cutoff")}\n{lines}")
+  tab.click("Match these lists")
+}
+
+// The sections that are asked for, already ordered and to be canceled.
+pub fn order_rows(tab: BrowserTab) -> List<Text> {
+  ["needed", "already-ordered", "to-cancel"].map(it => tab.texts(css(".{it} .tick")).join(", "))
+}
+
+pub fn copy_order(tab: BrowserTab) -> Text? {
+  tab.click("Copy the order")
+  tab.copied()
 }

@@ -6,6 +6,7 @@ import ../paste/bench_list { read_castings }
 import ../paste/sheet { Sheet }
 import ../paste/wax_list { read_waxes }
 import ../rules/gauge { has_odd_units }
+import ../rules/pour { Pour }
 import ../rules/weight { Unit }
 import ../wording { count_renumbered }
 import ./previews { CastingPreview, Notices, WaxPreview }
@@ -102,7 +103,7 @@ pub view PasteDialog(purpose: Purpose, on.close) {
           } else if @original != starting_sheets(purpose) {
             "Another tab has changed the lists. This will replace them."
           } else {
-            <Losses kept={if purpose == :new_pour { 0 } else { @outcome.pour.matches.size }}/>
+            <Losses kept={if purpose == :new_pour { Pour([], []) } else { @outcome.pour }}/>
             if @renumbered > 0 {
               "This will renumber {@renumbered.with_noun("casting", "castings")}."
             }
@@ -125,12 +126,14 @@ fn starting_sheets(purpose: Purpose) -> (Sheet, Sheet) {
   }
 }
 
-view Losses(kept: Int) {
-  lost = desk.pour.matches.size - kept
+view Losses(kept: Pour) {
+  matches = desk.pour.matches.size - kept.matches.size
+  ticks = desk.pour.ticked.size - kept.ticked.size
 
-  if lost > 0 {
-    "This will undo {lost.with_noun("confirmed match", "confirmed matches")}. "
+  if matches > 0 {
+    "This will undo {matches.with_noun("confirmed match", "confirmed matches")}. "
   }
+  if ticks > 0 { "{ticks.with_noun("tick", "ticks")} on the order will be lost. " }
 }
 
 view SheetField(label: Str, unit_label: Str, example: Str, edit pasted: Sheet, children: view()) {

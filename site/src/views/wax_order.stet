@@ -1,47 +1,52 @@
-// The sections that the wax room has to make again.
+// The sections that the wax room has to make again, and those that it has been asked for already.
 import fields
 import extra/data_table { column }
 import widgets/toasts
 import ../desk
 import ../rules/entries { shows }
-import ../wording { describe_shortfall }
+import ../rules/sculptures { Part }
+import ../wording { describe_shortfall, wax_names }
 
-data FreshWax { at: Int, mark: Text, sculpture: Text, section: Text, reason: Text }
-FreshWax is fields.Fields
+data OrderRow { at: Int, mark: Text, sculpture: Text, section: Text, reason: Text }
+OrderRow is fields.Fields
 
-live needed = desk.wax_order.definite.map(part => {
+fn row_for(part: Part) -> OrderRow {
   wax = desk.pour.waxes[part.wax]
-  FreshWax {
+  OrderRow {
     at: part.wax,
     mark: wax.mark,
     sculpture: wax.sculpture,
     section: wax.section,
     reason: part.standing.label,
   }
-})
+}
+
+live needed = desk.wax_order.definite.map(part => row_for(part))
+live already_ordered = desk.wax_order.already_ordered.map(part => row_for(part))
+live to_cancel = desk.wax_order.to_cancel.map(part => row_for(part))
 
 const shortfall_title = "Don't make these until it's decided which"
+const cancel_title = "Cancel these, which have turned up sound"
 
 live shortfalls = desk.wax_order.shortfalls.map(it => describe_shortfall(desk.pour, it))
 
-fn FreshWax.line(self) -> Text {
+fn OrderRow.line(self) -> Text {
   "{@mark} {@section}, {@sculpture} ({@reason.lower_ascii()})".trim()
 }
 
-fn order_text() -> Text {
-  var parts = List<Text>()
-  if not @needed.is_empty() {
-    parts.push("Fresh waxes needed:\n{@needed.map(it => it.line()).join("\n")}")
-  }
-
-  if not @shortfalls.is_empty() { parts.push("{shortfall_title}:\n{@shortfalls.join("\n")}") }
-  parts.join("\n\n")
-}
+live order_text = [
+  ("Fresh waxes needed", @needed.map(it => it.line())),
+  (shortfall_title, @shortfalls),
+  (cancel_title, @to_cancel.map(it => it.line())),
+]
+  .filter(((_, lines)) => not lines.is_empty())
+  .map(((title, lines)) => "{title}:\n{lines.join("\n")}")
+  .join("\n\n")
 
 action copy_order() {
   skip if running
 
-  if await Clipboard.write(order_text()) {
+  if await Clipboard.write(@order_text) {
     toasts.show("The order is copied.", kind: :success)
   } else {
     toasts.show("This browser wouldn't copy the order.", kind: :error)
@@ -49,32 +54,33 @@ action copy_order() {
 }
 
 pub view WaxOrder() {
-  live columns = [
-    column("section", "Section"), column("mark", "Mark"), column("sculpture", "Sculpture"),
-    column("reason", "Why"),
-  ]
-
-  // It's all one page, so that all of it is printed. A table with no pages only draws what's in
-  // view.
-  var query = data_table.Query { page_size: 1_000_000 }
-  live table =
-    data_table.table(@needed, row => "{row.at}", @columns, query: @query, on.query: @query = value)
   live undecided = desk.entries.count(entry => shows(:undecided, entry.finding))
 
-  <section id="order" class="leaf" aria-label="Order for the wax room">
+  <section id="order" class="leaf" aria-label="Order for the wax room" tabindex="-1">
     <header>
       <h2><small>"Table 3"</small>" Order for the wax room"</h2>
       <div class="row screen-only">
-        <button class="small" disabled={desk.wax_order.is_empty()} on.click={copy_order()}>
+        <button
+          class="small"
+          disabled={@needed.is_empty()}
+          on.click={desk.set_ticked(@needed.map(row => row.at), true)}
+        >
+          "Tick all as ordered"
+        </button>
+        <button class="small" disabled={@order_text.is_empty()} on.click={copy_order()}>
           "Copy the order"
         </button>
         <button class="small" on.click={Window.print()}>"Print the page"</button>
       </div>
     </header>
-    if desk.wax_order.is_empty() {
-      <p>"No fresh wax is needed so far."</p>
-    } else if not @needed.is_empty() {
-      <data_table.Table table={@table} label="Fresh waxes" class="slip"/>
+    if not @needed.is_empty() {
+      <div class="needed"><Slip label="Fresh waxes" reason="Why" rows={@needed}/></div>
+    } else if desk.wax_order.asks_for_nothing() {
+      if @already_ordered.is_empty() {
+        <p>"No fresh wax is needed so far."</p>
+      } else {
+        <p>"There's nothing more to order so far."</p>
+      }
     }
     if not @shortfalls.is_empty() {
       <div class="shortfalls">
@@ -84,10 +90,56 @@ pub view WaxOrder() {
         </ul>
       </div>
     }
+    if not @to_cancel.is_empty() {
+      <div class="to-cancel">
+        <h3>{cancel_title}</h3>
+        <Slip label="Waxes to cancel" reason="Now" rows={@to_cancel}/>
+        <p class="footnote screen-only">"Untick each one when you've told the wax room."</p>
+      </div>
+    }
+    if not @already_ordered.is_empty() {
+      <div class="already-ordered">
+        <h3>"Already ordered"</h3>
+        <Slip label="Waxes already ordered" reason="Now" rows={@already_ordered}/>
+      </div>
+    }
     if @undecided > 0 {
       <p class="footnote">
         "This may change, with {@undecided.with_noun("entry", "entries")} still to decide."
       </p>
     }
   </section>
+}
+
+view Slip(label: Str, reason: Str, rows: List<OrderRow>) {
+  live columns = [
+    column("section", "Section"),
+    column("mark", "Mark"),
+    column("sculpture", "Sculpture"),
+    column("reason", reason),
+  ]
+
+  // It's all one page, so that all of it is printed. A table with no pages only draws what's in
+  // view.
+  var query = data_table.Query { page_size: 1_000_000 }
+  live table =
+    data_table.table(rows, row => "{row.at}", @columns, query: @query, on.query: @query = value)
+
+  <data_table.Table table={@table} label={label} class="slip">
+    view cell(row, field) {
+      if field == "section" { <Tick row={row}/> } else { {@table.cell_text(row, field)} }
+    }
+  </data_table.Table>
+}
+
+view Tick(row: OrderRow) {
+  <label class="tick">
+    <input
+      type="checkbox"
+      aria-label="{wax_names(desk.pour, [row.at], desk.shared_marks)} is ordered"
+      checked={desk.pour.ticked.has(row.at)}
+      on.change={desk.set_ticked([row.at], checked)}
+    />
+    {row.section}
+  </label>
 }

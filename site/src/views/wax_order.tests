@@ -1,5 +1,5 @@
 import test_tabs { css, open_tab }
-import ./helpers { open_pour }
+import ./helpers { add_castings, copy_order, open_failed_hare, open_pour, order_rows }
 
 with test_tabs
 
@@ -78,4 +78,73 @@ test "one that shows three marks covers three" {
   set_time_limit(120s)
   tab = open_pour(hare, "#1 A1+A2+A3 7200")
   expect tab.is_visible("No fresh wax is needed so far.") and tab.is_disabled("Copy the order")
+}
+
+test "a ticked section isn't asked for again, and is canceled if it turns up sound" {
+  set_time_limit(120s)
+  tab = open_failed_hare()
+  tab.click("A1 Head is ordered")
+  expect copy_order(tab) == "Fresh waxes needed:\nA3 Tail, Hare (no casting)"
+  tab.click("A3 Tail is ordered")
+  expect order_rows(tab) == ["", "Head, Tail", ""] and tab.is_disabled("Copy the order")
+  expect tab.is_visible("There's nothing more to order so far.")
+  expect tab.texts(css(".readiness")) == ["Needs a fresh wax"]
+
+  add_castings(tab, "#4 A3 720")
+  expect tab.texts(css(".proposed .tag")) == ["A3", "A3"]
+  expect order_rows(tab) == ["", "Head, Tail", ""]
+  tab.click("Confirm No. 4")
+  expect order_rows(tab) == ["", "Head", "Tail"]
+  expect copy_order(tab) == "Cancel these, which have turned up sound:\nA3 Tail, Hare (in bronze)"
+  tab.click("A3 Tail is ordered")
+  expect order_rows(tab) == ["", "Head", ""] and tab.is_disabled("Copy the order")
+}
+
+test "ticking every row is one step, which is kept and printed apart" {
+  set_time_limit(120s)
+  tab = open_failed_hare()
+  tab.click("Tick all as ordered")
+  tab.click("Undo the last step")
+  expect order_rows(tab) == ["Head, Tail", "", ""]
+  tab.click("Redo")
+  tab.reload()
+  expect tab.is_checked("A1 Head is ordered") and tab.is_disabled("Tick all as ordered")
+  tab.click("A1 Head is ordered")
+  tab.set_printing(true)
+  expect order_rows(tab) == ["Head", "Tail", ""] and tab.is_visible("Already ordered")
+}
+
+test "a tie doesn't ask for a wax that's ticked" {
+  set_time_limit(120s)
+  tab = open_pour("{dancer}\nD4 Spare hand 38", "#1 D1 9000")
+  tab.click("D4 Spare hand is ordered")
+  add_castings(tab, "#2 - 380")
+  expect tab.count(css(".tied .wax")) == 3 and order_rows(tab) == ["", "Spare hand", ""]
+  expect copy_order(tab) == "Don't make these until it's decided which:\n{one_hand}"
+}
+
+test "ticks follow their lines, and she's warned of any that would be lost" {
+  set_time_limit(120s)
+  tab = open_failed_hare()
+  tab.click("A3 Tail is ordered")
+  tab.click("New pour")
+  expect tab.texts(css(".caution"))
+    == ["This will undo 3 confirmed matches. 1 tick on the order will be lost."]
+  tab.click("Cancel")
+  tab.click("Edit lists")
+  tab.type("Wax room's list", "Hare:\nA3 Tail 75\nA1 Head 100\nA2 Body 500\nA4 Base 900")
+  expect tab.texts(css(".caution")) == ["1 tick on the order will be lost."]
+  tab.type("Wax room's list", "Hare:\nA3 Tail 72 thin\nA1 Head 100\nA2 Body 500\nA4 Base 900")
+  expect tab.texts(css(".caution")).join("") == ""
+  tab.click("Match these lists")
+  expect order_rows(tab) == ["Head", "Tail", ""]
+}
+
+test "a join with a ticked body still leaves one ear to order" {
+  set_time_limit(120s)
+  tab = open_pour(hare, "#1 - 5")
+  tab.click("A1 Body is ordered")
+  add_castings(tab, "#2 {each("A1", "A1+A?")} 6100")
+  expect tab.texts(css(".shortfalls li"))
+    == ["At least 1 of Hare's A2 Left ear and A3 Right ear will be needed."]
 }
