@@ -15,6 +15,7 @@
   --wax: #ad3222;
   --pencil: #23579a;
   --patina: #23684f;
+  --plum: #68408a;
 
   --radius: 3px;
   --font-size: 1rem;

@@ -37,15 +37,18 @@ pub fn order_for(pour: Pour, sculptures: [Sculpture], entries: [Entry]) -> Order
   claim every part: Part {
     spec is_part = sculptures.any(it => it.parts.has(part))
     spec is_ticked = is_part and pour.ticked.has(part.wax)
-    result.definite.has(part) == (is_part and not is_ticked and part.standing is :short | :missing)
+    result.definite.has(part)
+        == (is_part and not is_on_its_way(pour, part.wax) and part.standing is :short | :missing)
       and result.already_ordered.has(part) == (is_ticked and part.standing != :sound)
       and result.to_cancel.has(part) == (is_ticked and part.standing == :sound)
   }
 
   // The wax room is never asked twice.
-  claim every wax in pour.ticked {
-    not result.definite.any(part => part.wax == wax)
-      and not result.shortfalls.any(it => it.waxes.has(wax))
+  claim every wax: Int {
+    if pour.ticked.has(wax) or pour.is_awaited(wax) {
+      not result.definite.any(part => part.wax == wax)
+        and not result.shortfalls.any(it => it.waxes.has(wax))
+    }
   }
 
   parts = sculptures.flat_map(it => it.parts)
@@ -58,7 +61,9 @@ pub fn order_for(pour: Pour, sculptures: [Sculpture], entries: [Entry]) -> Order
   }
 }
 
-fn can_ask_for(pour: Pour, wax: Int) -> Bool { not pour.ticked.has(wax) }
+fn can_ask_for(pour: Pour, wax: Int) -> Bool {
+  not pour.ticked.has(wax) and not pour.is_awaited(wax)
+}
 
 fn shortfall_in(pour: Pour, entry: Entry) -> Shortfall? {
   claim (result is not none) == (uncovered(pour, entry) > 0)
@@ -87,7 +92,7 @@ spec fn Shortfall.is_of(self, pour: Pour, entry: Entry) -> Bool {
     and @at_least == uncovered(pour, entry)
 }
 
-spec fn is_on_its_way(pour: Pour, wax: Int) -> Bool { pour.ticked.has(wax) }
+spec fn is_on_its_way(pour: Pour, wax: Int) -> Bool { pour.ticked.has(wax) or pour.is_awaited(wax) }
 
 // How many more waxes a tie has than its castings can cover.
 spec fn uncovered(pour: Pour, entry: Entry) -> Int {
@@ -99,7 +104,10 @@ spec fn uncovered(pour: Pour, entry: Entry) -> Int {
 spec fn cover_of(pour: Pour, casting: Int, options: [Pairing]) -> Int {
   if not options.any(it => it.casting == casting and waxes_covered(pour, it) > 0) { return 0 }
   marks = marks_on(pour, casting).size
-  is_offered_joined = any option in options { option.casting == casting and option.second is not none }
+  is_offered_joined = any option in options {
+    option.casting == casting and option.second is not none
+  }
+
   if marks > if is_offered_joined { 2 } else { 1 } { return marks }
   if options.any(it => it.casting == casting and waxes_covered(pour, it) == 2) { 2 } else { 1 }
 }

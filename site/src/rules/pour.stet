@@ -5,6 +5,8 @@ import ./evidence { mark_of, marks_on }
 import ./marks { Mark, marks_in }
 import ./weight { Weight }
 
+part fresh_waxes
+
 pub data Wax { mark: Text, sculpture: Text, section: Text, weight: Weight, note: Text = "" }
 
 // `number` is the one that was chalked on it at the bench, if any was.
@@ -42,6 +44,7 @@ pub type Verdict = sound | short
 pub data Match { pairing: Pairing, verdict: Verdict }
 
 pub type Pour {
+  // There's one for each line of the wax list, and then one for each of `fresh`.
   pub readonly waxes: List<Wax>,
   pub readonly castings: List<Casting>,
   pub readonly matches: List<Match> = [],
@@ -49,6 +52,8 @@ pub type Pour {
   pub readonly ruled_out: List<Pairing> = [],
   // The waxes that she has ticked, since she has asked the wax room to make them again.
   pub readonly ticked: Set<Int> = Set(),
+  // They're in the order that she recorded them.
+  pub readonly fresh: List<Fresh> = [],
 }
   // A match is made of pieces that are on the lists, and no piece is in two matches.
   claim every made in @matches { made.pairing.is_within(@waxes.size, @castings.size) }
@@ -59,6 +64,12 @@ pub type Pour {
     }
   }
   claim every pairing in @ruled_out { pairing.is_within(@waxes.size, @castings.size) }
+  // A fresh wax is for a section that's on the wax list, and has its mark and its names.
+  claim @fresh.size <= @waxes.size
+  claim every at, it in @fresh {
+    0 <= it.line < @waxes.size - @fresh.size
+      and @waxes[@waxes.size - @fresh.size + at].is_named_like(@waxes[it.line])
+  }
 
 pub Pour is Json
 
@@ -70,8 +81,9 @@ pub spec fn Pour.lists(self, pairing: Pairing) -> Bool {
   pairing.is_within(@waxes.size, @castings.size)
 }
 
+// A wax that has been replaced is never free, even if it's in no match.
 pub fn Pour.is_wax_free(self, wax: Int) -> Bool {
-  not @matches.any(made => made.pairing.has_wax(wax))
+  not @matches.any(made => made.pairing.has_wax(wax)) and not @is_replaced(wax)
 }
 
 pub fn Pour.is_casting_free(self, casting: Int) -> Bool {
@@ -143,6 +155,12 @@ pub fn Pour.can_confirm(self, pairing: Pairing) -> Bool {
 
   claim result == (has_free_casting and has_free_waxes and pairing.second != some(pairing.wax))
 
+  @is_unmatched(pairing)
+    and not @is_replaced(pairing.wax)
+    and not @is_replaced(pairing.second else pairing.wax)
+}
+
+pub fn Pour.is_unmatched(self, pairing: Pairing) -> Bool {
   pairing.is_within(@waxes.size, @castings.size)
     and not @matches.any(made => made.pairing.shares_piece(pairing))
 }
@@ -160,13 +178,23 @@ pub fn Pour.confirm(edit self, pairing: Pairing, verdict: Verdict) {
   if @can_confirm(pairing) { @matches.push(Match { pairing, verdict }) }
 }
 
+// Brings a match over from the lists as they were. Its wax may have been replaced since she made
+// it.
+pub fn Pour.keep_match(edit self, made: Match) {
+  proved require @is_unmatched(made.pairing)
+  claim identical(self, Pour { ..old self, matches: @matches })
+  claim @matches == old @matches + [made]
+
+  @matches.push(made)
+}
+
 // Undoes the match that this casting is in.
 pub fn Pour.unmatch(edit self, casting: Int) {
   claim every made in old @matches { @matches.has(made) == (made.pairing.casting != casting) }
   claim every made in @matches { (old @matches).has(made) }
   claim @waxes == old @waxes and @castings == old @castings
 
-  // That frees its own pieces, and no others.
+  // That frees its own pieces, and no others. A wax that has been replaced stays so.
   claim every other: Int {
     @is_casting_free(other) == ((old self).is_casting_free(other) or other == casting)
   }
@@ -174,7 +202,8 @@ pub fn Pour.unmatch(edit self, casting: Int) {
   claim every wax: Int {
     spec was_its_own =
       (old @matches).any(made => made.pairing.casting == casting and made.pairing.has_wax(wax))
-    @is_wax_free(wax) == ((old self).is_wax_free(wax) or was_its_own)
+    @is_wax_free(wax)
+      == ((old self).is_wax_free(wax) or (was_its_own and not (old self).is_replaced(wax)))
   }
 
   at = @matches.find_where(made => made.pairing.casting == casting) else return
@@ -184,7 +213,7 @@ pub fn Pour.unmatch(edit self, casting: Int) {
 pub fn Pour.rule_out(edit self, pairing: Pairing) {
   claim @matches == old @matches
 
-  if @can_confirm(pairing) and not @ruled_out.has(pairing) { @ruled_out.push(pairing) }
+  if @is_unmatched(pairing) and not @ruled_out.has(pairing) { @ruled_out.push(pairing) }
 }
 
 // Forgets what was ruled out for this casting.

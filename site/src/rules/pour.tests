@@ -39,3 +39,39 @@ test "a saved pour isn't loaded if it has a piece in two matches" {
   expect json.try_decode<Pour>(saved.replace(`"second":2`, `"second":0`)) is none
   expect json.try_decode<Pour>(saved.replace(`"second":2`, `"second":9`)) is none
 }
+
+test "a fresh wax replaces the one before, which can't be matched again" {
+  var pour = two_matches()
+  pour.record_fresh_wax(0, 12_000)
+  expect pour.waxes[4] == Wax { mark: "A", sculpture: "Test", section: "A", weight: 12_000 }
+  expect pour.newest_waxes() == [4, 1, 2, 3] and pour.wax_number(4) == 2
+  expect pour.matches.map(made => pour.is_scrap(made)) == [true, false]
+  pour.unmatch(0)
+  expect pour.free_waxes() == [3, 4] and pour.free_castings() == [0, 2]
+  expect not pour.can_confirm(single(0, 0)) and not pour.can_confirm(joined(0, 3, 0))
+}
+
+test "a wax that's replaced, sound, awaited or unlisted gets no fresh wax" {
+  var pour = two_matches()
+  pour.record_fresh_wax(0, 12_000)
+  before = copy pour
+  pour.record_fresh_wax(each(0, 1, 2, 4, 5), 13_000)
+  expect pour == before
+}
+
+test "two sections in one short casting are recast separately" {
+  var pour = pour_of([("A", 10), ("B", 20)], [("A+B", 200)])
+  pour.confirm(joined(0, 0, 1), :short)
+  pour.record_fresh_wax(1, 21_000)
+  expect pour.newest_waxes() == [0, 2] and pour.can_replace(0)
+  pour.unmatch(0)
+  expect pour.free_waxes() == [0, 2]
+}
+
+test "a saved pour isn't loaded if a fresh wax has no section, or another's" {
+  var pour = two_matches()
+  pour.record_fresh_wax(3, 12_000)
+  saved = json.encode(pour)
+  expect json.try_decode<Pour>(saved) == pour
+  expect json.try_decode<Pour>(saved.replace(`"line":3`, each(`"line":4`, `"line":0`))) is none
+}

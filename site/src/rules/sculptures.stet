@@ -1,7 +1,7 @@
 // Works out which sculptures are ready to weld, and which need a fresh wax.
 import unicode
 import ./gauge { Gauge }
-import ./pour { Pour, Wax, positions }
+import ./pour { Pour, Wax }
 import ./proposals { Proposals }
 
 pub table Standing | label: Str {
@@ -11,16 +11,18 @@ pub table Standing | label: Str {
   tied             | "Your call"
   short            | "Short pour"
   missing          | "No casting"
+  awaited          | "Awaiting recast"
 }
 
 pub data Part { key wax: Int, standing: Standing }
 
 pub fn Part.needs_fresh_wax(self) -> Bool { @standing is :short | :missing }
 
-pub table Readiness | label: Str          | brief: Str {
-  ready             | "Ready to weld"     | "Ready"
-  waiting           | "Still to confirm"  | "Waiting"
-  needs_wax         | "Needs a fresh wax" | "New wax"
+pub table Readiness | label: Str             | brief: Str {
+  ready             | "Ready to weld"        | "Ready"
+  waiting           | "Still to confirm"     | "Waiting"
+  recasting         | "Waiting for a recast" | "Recast"
+  needs_wax         | "Needs a fresh wax"    | "New wax"
 }
 
 pub data Sculpture { key name: Text, parts: List<Part>, readiness: Readiness }
@@ -35,14 +37,24 @@ pub fn Sculpture.gates_to_cut(self, pour: Pour) -> List<Int> {
 
 // They're in the order that the wax list first names them.
 pub fn sculptures(pour: Pour, gauge: Gauge, proposals: Proposals) -> List<Sculpture> {
-  // Each wax has exactly one sculpture of its name. It's a part of that once, and of no other.
+  // Each wax has exactly one sculpture of its name. Unless it has been replaced, it's a part of
+  // that once, and of no other.
   claim every wax in pour.waxes {
     result.count(it => is_same_name(it.name, wax.sculpture)) == 1
   }
 
   claim every found in result {
     every at, wax in pour.waxes {
-      found.parts.count(part => part.wax == at) == Int(is_same_name(found.name, wax.sculpture))
+      found.parts.count(part => part.wax == at)
+        == Int(is_same_name(found.name, wax.sculpture) and not pour.is_replaced(at))
+    }
+  }
+
+  // However often a section has been recast, it counts once.
+  claim every found in result {
+    every line, wax in pour.lines() {
+      found.parts.count(part => pour.line_of(part.wax) == line)
+        == Int(is_same_name(found.name, wax.sculpture))
     }
   }
 
@@ -53,7 +65,8 @@ pub fn sculptures(pour: Pour, gauge: Gauge, proposals: Proposals) -> List<Sculpt
 
   claim every found in result { (found.readiness == :ready) == is_complete(found.name, pour) }
 
-  // The wax room is asked for just the short pours, and the waxes that nothing is offered for.
+  // The wax room is asked for just the short pours, and the waxes that nothing is offered for and
+  // that aren't awaited.
   claim every found in result {
     every part in found.parts { part.needs_fresh_wax() == is_lost(part.wax, pour, proposals) }
   }
@@ -62,7 +75,13 @@ pub fn sculptures(pour: Pour, gauge: Gauge, proposals: Proposals) -> List<Sculpt
     (found.readiness == :needs_wax) == found.parts.any(part => part.needs_fresh_wax())
   }
 
-  sculpture_names(pour.waxes).map(name => sculpture(name, pour, gauge, proposals))
+  claim every found in result {
+    spec has_one_to_come =
+      found.parts.any(part => pour.is_awaited(part.wax) and not is_offered(part.wax, proposals))
+    (found.readiness == :recasting) == (has_one_to_come and found.readiness != :needs_wax)
+  }
+
+  sculpture_names(pour.lines()).map(name => sculpture(name, pour, gauge, proposals))
 }
 
 // The name of each sculpture that a wax list makes, and how many sections it has.
@@ -91,10 +110,10 @@ pub fn is_same_name(one: Str, other: Str) -> Bool {
   unicode.name_key(one) == unicode.name_key(other)
 }
 
-// The welder is called just when she has passed a casting for every one of its waxes.
+// The welder is called just when she has passed a casting for each section's newest wax.
 spec fn is_complete(name: Str, pour: Pour) -> Bool {
   every at, wax in pour.waxes {
-    if is_same_name(name, wax.sculpture) {
+    if is_same_name(name, wax.sculpture) and not pour.is_replaced(at) {
       pour.matches.any(made => made.pairing.has_wax(at) and made.verdict == :sound)
     }
   }
@@ -102,20 +121,25 @@ spec fn is_complete(name: Str, pour: Pour) -> Bool {
 
 spec fn is_lost(wax: Int, pour: Pour, proposals: Proposals) -> Bool {
   if pour.is_wax_free(wax) {
-    not proposals.clear.any(offer => offer.pairing.has_wax(wax))
-      and not proposals.tied.any(offer => offer.pairing.has_wax(wax))
+    not is_offered(wax, proposals) and not pour.is_awaited(wax)
   } else {
     pour.matches.any(made => made.pairing.has_wax(wax) and made.verdict == :short)
   }
 }
 
+spec fn is_offered(wax: Int, proposals: Proposals) -> Bool {
+  proposals.clear.any(offer => offer.pairing.has_wax(wax))
+    or proposals.tied.any(offer => offer.pairing.has_wax(wax))
+}
+
 fn sculpture(name: Str, pour: Pour, gauge: Gauge, proposals: Proposals) -> Sculpture {
   claim (result.readiness == :ready) == is_complete(name, pour)
   claim every at, wax in pour.waxes {
-    result.parts.count(part => part.wax == at) == Int(is_same_name(name, wax.sculpture))
+    result.parts.count(part => part.wax == at)
+      == Int(is_same_name(name, wax.sculpture) and not pour.is_replaced(at))
   }
 
-  parts = positions(pour.waxes.size)
+  parts = pour.newest_waxes()
     .filter(wax => is_same_name(name, pour.waxes[wax].sculpture))
     .map(wax => Part { wax, standing: standing_of(wax, pour, gauge, proposals) })
   Sculpture { name, readiness: readiness_of(parts), parts }
@@ -123,12 +147,13 @@ fn sculpture(name: Str, pour: Pour, gauge: Gauge, proposals: Proposals) -> Sculp
 
 fn readiness_of(parts: [Part]) -> Readiness {
   if parts.any(part => part.needs_fresh_wax()) { return :needs_wax }
+  if parts.any(part => part.standing == :awaited) { return :recasting }
   if parts.all(part => part.standing == :sound) { :ready } else { :waiting }
 }
 
 fn standing_of(wax: Int, pour: Pour, gauge: Gauge, proposals: Proposals) -> Standing {
   // Her verdict stands, whatever the multiple and the proposals have become.
-  claim (result is :sound | :short) == not pour.is_wax_free(wax)
+  claim (result is :sound | :short) == pour.matches.any(made => made.pairing.has_wax(wax))
   claim every made in pour.matches {
     if made.pairing.has_wax(wax) { (result == :sound) == (made.verdict == :sound) }
   }
@@ -141,5 +166,6 @@ fn standing_of(wax: Int, pour: Pour, gauge: Gauge, proposals: Proposals) -> Stan
     return if gauge.fit(pour, offer.pairing) == :light { :suspect } else { :proposed }
   }
 
-  if proposals.tied.any(offer => offer.pairing.has_wax(wax)) { :tied } else { :missing }
+  if proposals.tied.any(offer => offer.pairing.has_wax(wax)) { return :tied }
+  if pour.is_awaited(wax) { :awaited } else { :missing }
 }

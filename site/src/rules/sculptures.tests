@@ -32,3 +32,17 @@ test "a sculpture's parts may be scattered, and its name written in any case" {
   expect found.map(it => it.name) == ["Hare", "Urn"]
   expect found[0].parts.map(part => part.wax) == [0, 2]
 }
+
+test "a section counts once, by its newest wax" {
+  var pour = pour_of([("A1", 100), ("A2", 300)], [("A1", 700), ("", 5)])
+  pour.confirm(single(0, 0), :short)
+  pour.record_fresh_wax(0, 112_000)
+  expect survey(pour)[0].parts
+    == [Part { wax: 2, standing: :awaited }, Part { wax: 1, standing: :missing }]
+  expect survey(pour)[0].readiness == :needs_wax
+  pour.confirm(single(1, 1), :sound)
+  expect survey(pour)[0].readiness == :recasting
+  pour.unmatch(0)
+  pour.confirm(single(0, 2), :sound)
+  expect survey(pour)[0].readiness == :ready
+}

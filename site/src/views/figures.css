@@ -25,6 +25,8 @@ figcaption { font-size: 1rem; color: var(--ink) }
 .is-short { --pen: var(--wax); --paint: #d4604b }
 .is-missing { --pen: var(--wax); --paint: #f6e0d2 }
 .is-missing .outline { stroke-dasharray: 3 2.5 }
+.is-awaited { --pen: var(--plum); --paint: #dfcdea }
+.is-awaited .outline { stroke-dasharray: 7 2 1 2 }
 
 .part { cursor: pointer }
 .outline { fill: var(--paint); stroke: var(--pen); stroke-width: 1.2; stroke-linejoin: round }
@@ -70,6 +72,7 @@ h3 { margin: 0; font-size: 1.2rem; overflow-wrap: anywhere }
 .miniature span { font: var(--label); text-align: center }
 
 .is-ready { border-color: var(--patina); background: var(--patina); color: var(--paper) }
+.is-recasting { border-color: var(--plum); background: var(--plum); color: var(--paper) }
 .is-needs_wax { border-color: var(--wax); background: var(--wax); color: var(--paper) }
 
 ol { margin: 0; padding: 0; list-style: none }
