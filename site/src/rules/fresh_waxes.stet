@@ -53,8 +53,12 @@ pub fn Pour.newest_waxes(self) -> List<Int> {
   positions(@line_count()).map(line => @newest_wax(line))
 }
 
+pub fn Pour.never_came_out(self, wax: Int) -> Bool {
+  @is_fresh(wax) and @fresh[wax - @line_count()].never_came_out
+}
+
 pub fn Pour.is_awaited(self, wax: Int) -> Bool {
-  @is_fresh(wax) and @is_wax_free(wax) and not @fresh[wax - @line_count()].never_came_out
+  @is_fresh(wax) and @is_wax_free(wax) and not @never_came_out(wax)
 }
 
 pub fn Pour.is_scrap(self, made: Match) -> Bool {

@@ -1,16 +1,16 @@
 // Carries her decisions over to lists that have been corrected, reordered or added to.
-import ./pour { Casting, Match, Pairing, Pour, Wax, positions }
+import ./pour { Casting, Fresh, Match, Pairing, Pour, Wax, positions }
 
 part proofs/relist
 
 // A match survives if each of its pieces is still listed, with no change but to its note. If one of
 // a piece's look-alikes has gone, the note can't have changed either.
-pub fn relist(before: Pour, waxes: [Wax], castings: [Casting]) -> Pour {
-  claim result.waxes == waxes and result.castings == castings
+pub fn relist(before: Pour, lines: [Wax], castings: [Casting]) -> Pour {
+  claim result.lines() == lines and result.castings == castings
 
   // Of pieces that differ only in their notes, none loses its match unless one has been deleted.
   claim every made in before.matches {
-    if is_still_listed(before, made.pairing, waxes, castings) {
+    if is_still_listed(before, made.pairing, lines, castings) {
       result.matches.any(kept => is_same_match(before, made, result, kept))
     }
   }
@@ -23,32 +23,82 @@ pub fn relist(before: Pour, waxes: [Wax], castings: [Casting]) -> Pour {
   }
 
   // If a list is only added to, or has one note changed, each match stays on its own lines.
-  claim if is_touched_up(before.waxes, waxes) and is_touched_up(before.castings, castings) {
+  claim if is_touched_up(before.lines(), lines) and is_touched_up(before.castings, castings) {
     every made in before.matches {
-      result.matches.has(Match { ..made, pairing: in_order(made.pairing) })
+      result.matches.has(Match { ..made, pairing: on_same_lines(before, made.pairing, lines.size) })
     }
   }
 
-  moves = Moves { waxes: follow(before.waxes, waxes), castings: follow(before.castings, castings) }
-
-  var after = Pour(waxes, castings)
-  for wax, place in moves.waxes {
-    if before.ticked.has(wax) { after.set_ticked(place else continue, true) }
+  // Each fresh wax and each tick survives just as a match does, and none is made up.
+  claim every wax in 0..before.waxes.size {
+    if remains(before.lines(), before.line_of(wax), lines) {
+      any kept in 0..result.waxes.size { is_same_wax(before, wax, result, kept) }
+    }
   }
 
+  claim every kept in 0..result.waxes.size {
+    if result.is_fresh(kept) or result.ticked.has(kept) {
+      any wax in 0..before.waxes.size { is_same_wax(before, wax, result, kept) }
+    }
+  }
+
+  var after = Pour(lines, castings)
+  casting_places = follow(before.castings, castings)
+  sources = find_sources(casting_places, before.castings, castings)
+  moves = Moves { waxes: carry_waxes(before, edit after, sources), castings: casting_places }
+  carry_ticks(before, edit after, moves.waxes)
+  carry_decisions(before, edit after, moves)
+  after
+}
+
+// Gives each line the fresh waxes that it had. Returns each wax's new position, or none if it has
+// gone.
+fn carry_waxes(before: Pour, edit after: Pour, casting_sources: [Int?]) -> List<Int?> {
+  var places = follow(before.lines(), after.lines())
+  for at, fresh in before.fresh {
+    line = places[fresh.line] else {
+      places.push(none)
+      continue
+    }
+
+    earlier = positions(casting_sources.size)
+      .filter(it => casting_sources[it] is some(from) and fresh.earlier_castings.has(from))
+    places.push(after.waxes.size)
+    after.keep_fresh_wax(
+      Fresh { ..fresh, line, earlier_castings: Set.of(earlier) },
+      before.waxes[before.line_count() + at].weight,
+    )
+  }
+
+  places
+}
+
+fn carry_ticks(before: Pour, edit after: Pour, places: [Int?]) {
+  for wax, place in places {
+    if before.ticked.has(wax) { after.set_ticked(place else continue, true) }
+  }
+}
+
+fn carry_decisions(before: Pour, edit after: Pour, moves: Moves) {
   for pairing in before.ruled_out { after.rule_out(moves.apply(pairing) else continue) }
   for next, made in before.matches {
-    invariant after.waxes == waxes and after.castings == castings and after.matches.size <= next
+    invariant after.matches.size <= next
     invariant every kept in after.matches {
       any at in 0..next { moves.carries(before.matches[at], kept) }
     }
 
-    pairing = moves.apply(made.pairing) else continue
-    prove after.can_confirm(pairing)
-    after.confirm(pairing, made.verdict)
+    after.keep_match(Match { ..made, pairing: moves.apply(made.pairing) else continue })
   }
+}
 
-  after
+// Each casting's old position, or none if it's new. A new note doesn't make it new, even where that
+// undoes its match.
+fn find_sources(places: [Int?], before: [Casting], after: [Casting]) -> List<Int?> {
+  unplaced = positions(before.size).filter(from => places[from] is none)
+  positions(after.size).map(to => {
+    if places.find(some(to)) is some(from) { return some(Int(from)) }
+    unplaced.first_where(from => before[from].without_note() == after[to].without_note())
+  })
 }
 
 // Each casting's new position, or none if it has gone.
@@ -175,10 +225,10 @@ spec fn remains<T: Noted + Equal>(before: [T], at: Int, after: [T]) -> Bool {
   0 <= at < before.size and count_alike(after, before[at]) >= count_alike(before, before[at])
 }
 
-spec fn is_still_listed(before: Pour, pairing: Pairing, waxes: [Wax], castings: [Casting]) -> Bool {
+spec fn is_still_listed(before: Pour, pairing: Pairing, lines: [Wax], castings: [Casting]) -> Bool {
   remains(before.castings, pairing.casting, castings)
-    and remains(before.waxes, pairing.wax, waxes)
-    and remains(before.waxes, pairing.second else pairing.wax, waxes)
+    and remains(before.lines(), before.line_of(pairing.wax), lines)
+    and remains(before.lines(), before.line_of(pairing.second else pairing.wax), lines)
 }
 
 spec fn is_same_piece<T: Noted + Equal>(before: [T], from: Int, after: [T], to: Int) -> Bool {
@@ -191,13 +241,22 @@ spec fn are_alike<T: Noted + Equal>(before: [T], from: Int, after: [T], to: Int)
     and before[from].without_note() == after[to].without_note()
 }
 
+// It's the same section's wax of that number, and she has said the same of it.
+spec fn is_same_wax(before: Pour, from: Int, after: Pour, to: Int) -> Bool {
+  is_same_piece(before.lines(), before.line_of(from), after.lines(), after.line_of(to))
+    and before.wax_number(from) == after.wax_number(to)
+    and before.waxes.get(from)?.weight == after.waxes.get(to)?.weight
+    and before.never_came_out(from) == after.never_came_out(to)
+    and before.ticked.has(from) == after.ticked.has(to)
+}
+
 spec fn is_same_match(before: Pour, made: Match, after: Pour, kept: Match) -> Bool {
   (was, now) = (made.pairing, kept.pairing)
   (was_second, now_second) = (was.second else was.wax, now.second else now.wax)
-  is_in_order = is_same_piece(before.waxes, was.wax, after.waxes, now.wax)
-    and is_same_piece(before.waxes, was_second, after.waxes, now_second)
-  is_reversed = is_same_piece(before.waxes, was.wax, after.waxes, now_second)
-    and is_same_piece(before.waxes, was_second, after.waxes, now.wax)
+  is_in_order = is_same_wax(before, was.wax, after, now.wax)
+    and is_same_wax(before, was_second, after, now_second)
+  is_reversed = is_same_wax(before, was.wax, after, now_second)
+    and is_same_wax(before, was_second, after, now.wax)
   kept.verdict == made.verdict
     and is_same_piece(before.castings, was.casting, after.castings, now.casting)
     and was.is_joined() == now.is_joined()
@@ -213,7 +272,14 @@ spec fn has_one_new_note<T: Noted + Equal>(before: [T], after: [T], line: Int) -
   are_alike(before, line, after, line) and after == before.with_item_at(line, after[line])
 }
 
-spec fn in_order(pairing: Pairing) -> Pairing {
-  second = pairing.second else return pairing
-  Pairing { ..pairing, wax: min(pairing.wax, second), second: max(pairing.wax, second) }
+// The fresh waxes come after the lines, so they move along if there are more of those.
+spec fn on_same_lines(before: Pour, pairing: Pairing, lines: Size) -> Pairing {
+  wax = moved_along(before, pairing.wax, lines)
+  other = pairing.second else return Pairing { ..pairing, wax }
+  second = moved_along(before, other, lines)
+  Pairing { ..pairing, wax: min(wax, second), second: max(wax, second) }
+}
+
+spec fn moved_along(before: Pour, wax: Int, lines: Size) -> Int {
+  if before.is_fresh(wax) { wax - before.line_count() + lines } else { wax }
 }

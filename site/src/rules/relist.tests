@@ -68,3 +68,53 @@ test "with fewer look-alikes on either list, a match survives just if its note d
   fewer_waxes = relist(before, left.map(at => waxes[at]), before.castings)
   expect fewer_waxes.matches.first()?.pairing.wax == fewer_castings.casting_of(own)
 }
+
+// A has had two short pours, and is on its third wax. B's fresh wax is awaited.
+fn twice_recast() -> Pour {
+  var pour = pour_of([("A", 10), ("B", 20)], [("A", 70), ("A", 80)])
+  pour.rule_out(single(0, 1))
+  pour.confirm(single(0, 0), :short)
+  pour.record_fresh_wax(0, 11_000)
+  pour.record_fresh_wax(1, 21_000)
+  pour.confirm(single(1, 2), :short)
+  pour.set_ticked(2, true)
+  pour.record_fresh_wax(2, 12_000)
+  pour
+}
+
+test "fresh waxes follow their line, with their scrap, their ticks and what was ruled out" {
+  before = twice_recast()
+  expect relist(before, before.lines(), before.castings) == before
+
+  lists = pour_of([("C", 30), ("B", 20), ("A", 10)], [("", 5), ("A", 80), ("A", 70)])
+  after = relist(before, lists.waxes, lists.castings)
+  expect after.newest_waxes() == [0, 4, 5] and after.wax_number(5) == 3
+  expect after.waxes[3..].map(it => (it.mark, Int(it.weight)))
+    == [("A", 11_000), ("B", 21_000), ("A", 12_000)]
+  expect after.matches.map(it => it.pairing) == [single(2, 2), single(1, 3)]
+  expect after.ticked == Set.of([3]) and after.ruled_out == [single(2, 1)]
+  expect after.fresh.all(it => it.earlier_castings == Set.of([1, 2]))
+}
+
+test "a changed line loses just its own fresh waxes" {
+  before = twice_recast()
+  after = relist(before, pour_of([("A", 9), ("B", 20)], []).waxes, before.castings)
+  expect after.waxes.map(it => Int(it.weight)) == [9_000, 20_000, 21_000]
+  expect after.newest_waxes() == [0, 2] and after.matches == [] and after.ticked.is_empty()
+}
+
+test "a casting counts as new once its mark, weight or number changes, but not its note" {
+  (good, cracked) =
+    (Casting { weight: 100, note: "good" }, Casting { weight: 100, note: "cracked" })
+  var before = Pour(pour_of([("A", 10)], []).waxes, [good, cracked])
+  before.record_fresh_wax(0, 11_000)
+  (edited, is_new) = each(
+    (Casting { ..cracked, mark: "A" }, true),
+    (Casting { ..cracked, weight: 101 }, true),
+    (Casting { ..cracked, number: 2 }, true),
+    (Casting { ..cracked, note: "cracked badly" }, false),
+  )
+  castings: List<Casting> = if each(false, true) { [edited, good] } else { [edited] }
+  expect relist(before, before.lines(), castings).was_listed_before(0, 1) == not is_new
+  expect not relist(before, before.lines(), [good, cracked, cracked]).was_listed_before(2, 1)
+}
