@@ -2,7 +2,7 @@
 import ./contest { Candidate }
 import ./evidence {
   Turn, believed_marks, could_be_both, has_turn, has_two_whole_marks, is_ascending, is_believed,
-  looks_joined, mark_of, marks_allow, marks_on, miss_in,
+  is_of_one_pour, looks_joined, mark_of, marks_allow, marks_on, miss_in,
 }
 import ./gauge { Gauge, max_gate }
 import ./marks { Mark, marks_in, says_joined }
@@ -65,9 +65,9 @@ pub fn candidates(
   prove marked.map(it => it.wax) == waxes
   prove are_marked(pour, marked)
   clues = castings.map(casting => clue_for(pour, casting, marked))
-  spoken_for = whole_marks(clues)
+  spoken_for = spoken_for_waxes(pour, clues, marked)
   prove every clue in clues { clue.marks == turn.marks(clue.casting) }
-  prove every mark: Mark { spoken_for.has(mark) == turn.is_spoken_for(mark) }
+  prove every wax in waxes { spoken_for.has(wax) == turn.is_spoken_for(wax) }
 
   var found = List<Candidate>()
   for next, clue in clues {
@@ -98,19 +98,26 @@ pub fn candidates(
 }
 
 // A wax whose mark can be read on one casting isn't offered to another.
-fn Clue.offered(self, waxes: [MarkedWax], spoken_for: Set<Mark>) -> List<MarkedWax> {
+fn Clue.offered(self, waxes: [MarkedWax], spoken_for: Set<Int>) -> List<MarkedWax> {
   claim if are_in_order(waxes) { are_in_order(result) }
   claim result.all(it => waxes.has(it))
 
-  waxes.filter(it => @marks.has(it.mark) or not spoken_for.has(it.mark))
+  waxes.filter(it => @marks.has(it.mark) or not spoken_for.has(it.wax))
 }
 
-fn whole_marks(clues: [Clue]) -> Set<Mark> {
-  claim every mark: Mark {
-    result.has(mark) == (mark.is_whole() and clues.any(clue => clue.marks.has(mark)))
+fn spoken_for_waxes(pour: Pour, clues: [Clue], waxes: [MarkedWax]) -> Set<Int> {
+  claim every wax: Int {
+    result.has(wax)
+      == waxes.any(it => it.wax == wax and clues.any(clue => clue.speaks_for(pour, it)))
   }
 
-  Set.of(clues.flat_map(clue => clue.marks.filter(mark => mark.is_whole())))
+  Set.of(waxes.filter(it => clues.any(clue => clue.speaks_for(pour, it))).map(it => it.wax))
+}
+
+fn Clue.speaks_for(self, pour: Pour, named: MarkedWax) -> Bool {
+  @marks.has(named.mark)
+    and named.mark.is_whole()
+    and not pour.was_listed_before(@casting, named.wax)
 }
 
 fn pairings_for(pour: Pour, clue: Clue, waxes: [MarkedWax], round: Round) -> List<Pairing> {
@@ -157,6 +164,7 @@ fn scored(
     spec miss = miss_in(round, clue.marks, gauge.off_by(pour, it.pairing))
     pairings.has(it.pairing)
       and not pour.ruled_out.has(it.pairing)
+      and is_of_one_pour(pour, it.pairing)
       and miss <= 2 * gauge.tolerance
       and it.doubt == 1000 * Int(round) + miss
       and it.is_near_miss == (miss > gauge.tolerance)
@@ -165,6 +173,7 @@ fn scored(
   claim every pairing in pairings {
     miss_in(round, clue.marks, gauge.off_by(pour, pairing)) > 2 * gauge.tolerance
       or pour.ruled_out.has(pairing)
+      or not is_of_one_pour(pour, pairing)
       or result.any(it => it.pairing == pairing)
   }
 
@@ -172,11 +181,20 @@ fn scored(
   for pairing in pairings {
     miss = miss_of(round, clue, gauge.deviation(pour, pairing))
     if miss > 2 * gauge.tolerance or pour.ruled_out.has(pairing) { continue }
+    if mixes_pours(pour, pairing) { continue }
     doubt = Int(round) * doubt_per_round + miss
     found.push(Candidate { pairing, doubt, is_near_miss: miss > gauge.tolerance })
   }
 
   found
+}
+
+// A fresh wax was poured after the first waxes, and after the castings that were already listed.
+fn mixes_pours(pour: Pour, pairing: Pairing) -> Bool {
+  second = pairing.second else pairing.wax
+  pour.is_fresh(pairing.wax) != pour.is_fresh(second)
+    or pour.was_listed_before(pairing.casting, pairing.wax)
+    or pour.was_listed_before(pairing.casting, second)
 }
 
 // If its marks say that it's joined, they don't make it one section until joins have been tried.
@@ -217,6 +235,7 @@ fn is_possible(
 
   waxes.any(
     it => mark.could_be(it.mark)
+      and not pour.was_listed_before(casting, it.wax)
       and not pour.ruled_out.any(
         wrong => wrong.casting == casting
           and wrong.has_wax(it.wax)

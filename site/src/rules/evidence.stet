@@ -30,6 +30,15 @@ pub spec fn shows_mark(pour: Pour, casting: Int, wax: Int) -> Bool {
   mark_of(pour, wax).is_whole() and marks_on(pour, casting).has(mark_of(pour, wax))
 }
 
+// The casting wasn't on the bench before either wax was recorded, and both are fresh or neither is.
+pub spec fn is_of_one_pour(pour: Pour, pairing: Pairing) -> Bool {
+  not pour.was_listed_before(pairing.casting, pairing.wax)
+    and if pairing.second is some(second) {
+      not pour.was_listed_before(pairing.casting, second)
+        and pour.is_fresh(second) == pour.is_fresh(pairing.wax)
+    }
+}
+
 // A mark that none of these waxes could have had is taken as misread.
 pub spec fn believed_marks(pour: Pour, casting: Int, waxes: [Int]) -> [Mark] {
   opaque
@@ -40,6 +49,7 @@ pub spec fn believed_marks(pour: Pour, casting: Int, waxes: [Int]) -> [Mark] {
 pub spec fn is_believed(pour: Pour, casting: Int, mark: Mark, waxes: [Int]) -> Bool {
   waxes.any(
     wax => mark.could_be(mark_of(pour, wax))
+      and not pour.was_listed_before(casting, wax)
       and not pour.ruled_out.any(
         it => it.casting == casting
           and (it.wax == wax or (it.second is some(second) and second == wax))
@@ -116,11 +126,16 @@ pub spec fn Turn.miss(self, pairing: Pairing) -> Int {
 // A wax whose mark can be read on one casting isn't offered to another.
 pub spec fn Turn.offers(self, casting: Int, wax: Int) -> Bool {
   mark = mark_of(@pour, wax)
-  @waxes.has(wax) and (@marks(casting).has(mark) or not @is_spoken_for(mark))
+  @waxes.has(wax) and (@marks(casting).has(mark) or not @is_spoken_for(wax))
 }
 
-pub spec fn Turn.is_spoken_for(self, mark: Mark) -> Bool {
-  mark.is_whole() and @castings.any(casting => @marks(casting).has(mark))
+// A casting that was listed before a fresh wax doesn't keep it from another.
+pub spec fn Turn.is_spoken_for(self, wax: Int) -> Bool {
+  mark = mark_of(@pour, wax)
+  mark.is_whole()
+    and @castings.any(
+      casting => @marks(casting).has(mark) and not @pour.was_listed_before(casting, wax)
+    )
 }
 
 pub spec fn Turn.considers(self, pairing: Pairing) -> Bool {
@@ -137,6 +152,7 @@ pub spec fn Turn.admits(self, pairing: Pairing) -> Bool {
     and @considers(pairing)
     and @miss(pairing) <= 2 * @gauge.tolerance
     and not @pour.ruled_out.has(pairing)
+    and is_of_one_pour(@pour, pairing)
 }
 
 pub spec fn Turn.scores(self, candidate: Candidate) -> Bool {

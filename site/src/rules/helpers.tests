@@ -1,4 +1,5 @@
 import ./pour { Casting, Pairing, Pour, Wax }
+import ./relist { relist }
 
 // Makes a pour from each piece's mark and its weight in grams.
 pub fn pour_of(waxes: [(Str, Int)], castings: [(Str, Int)]) -> Pour {
@@ -16,3 +17,8 @@ pub fn pour_of(waxes: [(Str, Int)], castings: [(Str, Int)]) -> Pour {
 pub fn single(casting: Int, wax: Int) -> Pairing { Pairing { casting, wax } }
 
 pub fn joined(casting: Int, wax: Int, second: Int) -> Pairing { Pairing { casting, wax, second } }
+
+// The same pour, with more castings at the end of the bench list.
+pub fn with_castings(pour: Pour, castings: [(Str, Int)]) -> Pour {
+  relist(pour, pour.lines(), pour.castings + pour_of([], castings).castings)
+}

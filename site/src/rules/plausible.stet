@@ -1,5 +1,5 @@
 // What the claims mean by a pairing that has to be offered, and by one that has to be proposed.
-import ./evidence { looks_joined, marks_agree, marks_on, shows_mark }
+import ./evidence { is_of_one_pour, looks_joined, marks_agree, marks_on, shows_mark }
 import ./gauge { Gauge }
 import ./pour { Pairing, Pour }
 
@@ -19,6 +19,7 @@ pub spec fn is_plausible(pour: Pour, gauge: Gauge, pairing: Pairing) -> Bool {
 pub spec fn is_named(pour: Pour, pairing: Pairing) -> Bool {
   pairing.second is none
     and pour.can_confirm(pairing)
+    and is_of_one_pour(pour, pairing)
     and is_by_mark(pour, pairing)
     and not pour.ruled_out.any(it => it.casting == pairing.casting)
 }
@@ -32,6 +33,7 @@ pub spec fn is_favorite(pour: Pour, gauge: Gauge, pairing: Pairing) -> Bool {
       if rival != pairing
           and rival.shares_piece(pairing)
           and pour.can_confirm(rival)
+          and is_of_one_pour(pour, rival)
           and is_single_within(pour, gauge, rival, 2 * gauge.tolerance) {
         is_by_mark(pour, pairing) and not is_by_mark(pour, rival)
       }
@@ -46,11 +48,13 @@ pub spec fn is_by_mark(pour: Pour, pairing: Pairing) -> Bool {
   shows_mark(pour, pairing.casting, pairing.wax)
 }
 
-// Its pieces are free, no mark tells against it, and she has ruled nothing out for its casting.
+// Its pieces are free and of one pour, no mark tells against it, and she has ruled nothing out for
+// its casting.
 pub spec fn is_unobstructed(pour: Pour, pairing: Pairing) -> Bool {
   opaque
 
   pour.can_confirm(pairing)
+    and is_of_one_pour(pour, pairing)
     and not pour.ruled_out.any(it => it.casting == pairing.casting)
     and marks_agree(pour, marks_on(pour, pairing.casting), pairing)
     and is_unclaimed(pour, pairing.casting, pairing.wax)
@@ -62,5 +66,6 @@ pub spec fn is_unobstructed(pour: Pour, pairing: Pairing) -> Bool {
 spec fn is_unclaimed(pour: Pour, casting: Int, wax: Int) -> Bool {
   shows_mark(pour, casting, wax) or every other in 0..pour.castings.size {
     not (pour.is_casting_free(other) and shows_mark(pour, other, wax))
+      or pour.was_listed_before(other, wax)
   }
 }

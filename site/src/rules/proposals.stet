@@ -3,7 +3,8 @@
 import ./candidates { Round, candidates }
 import ./contest { Candidate, Margin, clear_winners, is_taken, weakest_fits }
 import ./evidence {
-  Turn, has_turn, is_ascending, is_believed, looks_joined, mark_of, marks_on, miss_in,
+  Turn, has_turn, is_ascending, is_believed, is_of_one_pour, looks_joined, mark_of, marks_on,
+  miss_in,
 }
 import ./gauge { Gauge }
 import ./groups { each_piece_is_linked, groups }
@@ -79,6 +80,12 @@ pub fn propose(pour: Pour, gauge: Gauge) -> Proposals {
 
   // What she has ruled out doesn't come back.
   claim result.all_offers(it => not pour.ruled_out.has(it))
+
+  // Nothing is offered for a replaced wax, and a fresh one is only offered with its own pour.
+  claim result.all_offers(
+    it => not pour.is_replaced(it.wax) and not pour.is_replaced(it.second else it.wax)
+  )
+  claim result.all_offers(it => is_of_one_pour(pour, it))
 
   // She's only asked about an option that has a rival within three fifths of the tolerance, or
   // better.
@@ -197,7 +204,8 @@ fn is_worth_asking(offer: Candidate, others: [Candidate], margin: Margin) -> Boo
 }
 
 // A casting is in play until it has a candidate. A wax is too, or for as long as it's in a tie that
-// has too few castings to go round, or in which it's only a near miss.
+// has too few castings to go round, or in which it's only a near miss. For a fresh wax, those that
+// were listed before it don't count.
 fn Proposals.pieces_in_play(self, pour: Pour) -> (List<Int>, List<Int>) {
   proved require @are_for(pour)
   claim is_ascending(result.0)
@@ -231,7 +239,11 @@ fn Proposals.pieces_in_play(self, pour: Pour) -> (List<Int>, List<Int>) {
     proof each_piece_is_linked(tie, links)
     if not tie.waxes.is_empty() { castings.retain(casting => not tie.castings.has(casting)) }
     if tie.castings.size >= tie.waxes.size {
-      waxes.retain(wax => not (tie.waxes.has(wax) and @tie_fits(wax)))
+      waxes.retain(
+        wax => not (tie.waxes.has(wax)
+          and @tie_fits(wax)
+          and tie.castings.count(it => not pour.was_listed_before(it, wax)) >= tie.waxes.size)
+      )
     }
   }
 

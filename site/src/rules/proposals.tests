@@ -1,4 +1,4 @@
-import ./helpers { joined, pour_of, single }
+import ./helpers { joined, pour_of, single, with_castings }
 import ./pour { Pairing }
 
 const tenfold = Gauge { multiple: 10.00, tolerance: 50 }
@@ -169,4 +169,72 @@ test "72 unmarked castings get their ties in good time, whatever their true mult
   pour = pour_of(weights.map(it => ("", it)), weights.map(it => ("", multiple * it)))
   tied = propose(pour, Gauge { multiple: 10.00, tolerance: 100 }).tied
   expect Set.of(tied.map(it => it.pairing.casting)).size >= 30
+}
+
+// Records a fresh wax for each of these lines, at the weight of its first.
+fn recast(take pour: Pour, lines: [Int]) -> Pour {
+  for line in lines { pour.record_fresh_wax(line, pour.waxes[line].weight) }
+  pour
+}
+
+test "a casting that was already listed isn't offered for a fresh wax, or its rival" {
+  pour = recast(pour_of([("A1", 100)], [(each("", "A?", "A1"), each(1000, 700))]), [0])
+  expect clear(pour) == [] and tied(pour) == []
+  expect clear(with_castings(pour, [("", 1000)])) == [single(1, 1)]
+}
+
+test "an earlier casting's mark keeps the other cast of an edition, but not the fresh wax" {
+  pour = recast(pour_of([("A1", 100), ("A1", 300)], [("A1", 2000)]), [0])
+  expect clear(with_castings(pour, [("", 1000), ("", 3000)])) == [single(0, 1), single(1, 2)]
+}
+
+test "a fresh wax doesn't take a misread casting from the wax that it fits" {
+  pour = recast(pour_of([("A1", 100), ("A3", 72)], [("A1", 720)]), [0])
+  expect clear(pour) == [single(0, 1)]
+}
+
+test "an earlier casting in a tie doesn't keep a fresh wax from a short pour" {
+  pour = recast(pour_of([("", 100), ("", 100)], [("", 1000)]), [0])
+  expect tied(with_castings(pour, [("", 1000), ("", 700)])).has(single(2, 2))
+}
+
+test "a fresh wax is only offered as joined to another fresh one" {
+  first = pour_of([("A1", 112), ("A3", 72)], [])
+  bench = [(each("A1", "A1+A3", ""), 1880)]
+  one_fresh = with_castings(recast(first, [0]), bench)
+  expect not (clear(one_fresh) + tied(one_fresh)).any(it => it.is_joined())
+  expect clear(with_castings(recast(first, [0, 1]), bench)) == [joined(0, 2, 3)]
+  expect clear(recast(with_castings(recast(first, [0]), bench), [1])).all(it => not it.is_joined())
+}
+
+fn drawn_pieces(drawn: [u8], multiple: Int) -> List<(Str, Int)> {
+  drawn.map(it => (["", "", "A1", "A2", "A?", "A1+A2"][it % 6], multiple * (50 + Int(it))))
+}
+
+test "to the castings that were already listed, a fresh wax is as if its line had gone" (
+  waxes: [u8; 5],
+  castings: [u8; 5],
+) {
+  (lines, bench) = (drawn_pieces(waxes, 1), drawn_pieces(castings, 10))
+  (recorded, deleted) = (recast(pour_of(lines, bench), [4]), pour_of(lines[..4], bench))
+  expect clear(recorded) == clear(deleted) and tied(recorded) == tied(deleted)
+}
+
+test "once every section is recast, the new castings are matched as a new pour's would be" (
+  waxes: [u8; 4],
+  earlier: [u8; 4],
+  later: [u8; 4],
+) {
+  (lines, bench) = (drawn_pieces(waxes, 1), drawn_pieces(later, 10))
+  pour = with_castings(recast(pour_of(lines, drawn_pieces(earlier, 10)), [0, 1, 2, 3]), bench)
+  afresh = pour_of(lines, bench)
+  expect clear(pour) == clear(afresh).map(four_along) and tied(pour) == tied(afresh).map(four_along)
+}
+
+fn four_along(pairing: Pairing) -> Pairing {
+  Pairing {
+    casting: pairing.casting + 4,
+    wax: pairing.wax + 4,
+    second: pairing.second.map(it => it + 4),
+  }
 }

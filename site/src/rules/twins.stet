@@ -6,17 +6,19 @@ import ./pour { Pairing, Pour }
 part proofs/mirrors
 
 // No mark on the bench fits one and not the other, and she has ruled nothing out for either. Below
-// a gram, rounding to milligrams could tell them apart.
+// a gram, rounding to milligrams could tell them apart. So could their being of different pours.
 pub spec fn are_twin_waxes(pour: Pour, gauge: Gauge, left: Int, right: Int) -> Bool {
   if left == right or not pour.has_free_wax(left) or not pour.has_free_wax(right) { return false }
   (one, other) = (pour.waxes[left].weight, pour.waxes[right].weight)
   min(one, other) >= 1000
     and are_close(one, other, gauge.tolerance)
+    and pour.is_fresh(left) == pour.is_fresh(right)
     and not pour.ruled_out.any(it => it.has_wax(left) or it.has_wax(right))
     and every casting in 0..pour.castings.size {
       if pour.is_casting_free(casting) {
-        marks_on(pour, casting)
-          .all(it => it.could_be(mark_of(pour, left)) == it.could_be(mark_of(pour, right)))
+        pour.was_listed_before(casting, left) == pour.was_listed_before(casting, right)
+          and marks_on(pour, casting)
+            .all(it => it.could_be(mark_of(pour, left)) == it.could_be(mark_of(pour, right)))
       }
     }
 }
@@ -29,4 +31,9 @@ pub spec fn are_twin_castings(pour: Pour, gauge: Gauge, one: Int, other: Int) ->
     and not pour.ruled_out.any(it => it.casting == one or it.casting == other)
     and marks_on(pour, one) == marks_on(pour, other)
     and looks_joined(pour, one) == looks_joined(pour, other)
+    and every wax in 0..pour.waxes.size {
+      if pour.is_wax_free(wax) {
+        pour.was_listed_before(one, wax) == pour.was_listed_before(other, wax)
+      }
+    }
 }

@@ -25,7 +25,7 @@ pub proof fn twin_wax_is_as_plausible(turn: Turn, pairing: Pairing, left: Size, 
     turn.marks(casting).all(it => it.could_be(left_mark) == it.could_be(right_mark))
   }
 
-  prove if turn.is_spoken_for(right_mark) { right_mark.could_be(left_mark) }
+  prove if turn.is_spoken_for(right) { right_mark.could_be(left_mark) }
   prove turn.considers(image)
   prove are_close(wax_in(pour, pairing), wax_in(pour, image), turn.gauge.tolerance)
   close_waxes_tie(pour, turn.gauge, pairing, image)
@@ -34,6 +34,7 @@ pub proof fn twin_wax_is_as_plausible(turn: Turn, pairing: Pairing, left: Size, 
 pub proof fn twin_casting_is_as_plausible(turn: Turn, pairing: Pairing, other: Size) {
   require are_twin_castings(turn.pour, turn.gauge, pairing.casting, other)
     and turn.castings.has(other)
+    and turn.waxes.all(it => turn.pour.has_free_wax(it))
   require turn.admits(pairing) and turn.miss(pairing) <= turn.gauge.tolerance
   claim is_as_plausible(turn, pairing, Pairing { ..pairing, casting: other })
 

@@ -72,6 +72,7 @@ proof fn due_is_admitted(turn: Turn, before: Proposals, pairing: Pairing) {
 // fit.
 spec fn could_be_offered(pour: Pour, gauge: Gauge, pairing: Pairing, rounds: Int) -> Bool {
   not pour.ruled_out.has(pairing)
+    and is_of_one_pour(pour, pairing)
     and (rounds > 1 or is_by_mark(pour, pairing))
     and (rounds > 3 or is_single_within(pour, gauge, pairing, 2 * gauge.tolerance))
 }
