@@ -3,7 +3,7 @@
 import unicode
 import ../rules/pour { Wax }
 import ../rules/sculptures { is_same_name }
-import ../rules/weight { Unit, is_number, is_weight, is_weight_with_unit }
+import ../rules/weight { Unit, Weight, is_number, is_weight, is_weight_with_unit }
 import ./cells {
   Line, as_mark, has_comma_columns, is_mark_or_grams, is_one_word, is_plainly_mark, looks_like_mark,
   split_columns, split_line, split_words,
@@ -17,6 +17,18 @@ pub fn read_waxes(sheet: Sheet) -> Listing<Wax> {
     sheet.read<List<Text>?>(is_heading, (text, context, _) => columns_to_guess(text, context))
   guess = guess_order(listing.pieces.filter_map(row => row))
   sheet.read(is_heading, (text, context, earlier) => read_wax(text, context, guess, earlier))
+}
+
+// The unit of a bare number on each wax's line, which titles above it may have set.
+pub fn wax_units(sheet: Sheet) -> List<Unit> {
+  sheet.read<Unit>(is_heading, (_, context, _) => context.unit).pieces
+}
+
+// Reads a weight that's given by itself, as it would be read on a wax's line. It can't have a note.
+pub fn read_lone_weight(text: Str, usual: Unit) -> Weight? {
+  line = split_line(text.replace("\u{a0}", " "))
+  (weight, note) = read_weight_and_note(line, 0, usual) catch _ { return none }
+  if note.is_empty() { weight } else { none }
 }
 
 fn is_heading(text: Str) -> Bool fails Trouble {

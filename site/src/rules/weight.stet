@@ -22,6 +22,15 @@ pub fn Unit.show(self, milligrams: Int) -> Text {
   "{amount.to_fixed(if is_whole { 0 } else { @places }).with_commas()} {@name}"
 }
 
+// Unlike `show`, it has as many decimals as it needs to be read back to the milligram.
+pub fn Unit.write(self, weight: Weight) -> Text {
+  amount = F64(weight) / @milligrams
+  List
+      .filled_by(7, places => "{amount.to_fixed(places)} {@name}")
+      .first_where(text => read_weight(text, self) == weight)
+    else panic("a millionth of any unit is at most a milligram")
+}
+
 const numeral = ascii_set("0123456789.,")
 
 // Reads "212", "1,250 g", "2,05kg" or "4 lb 6 oz". A number with no unit is in `usual`.

@@ -29,3 +29,13 @@ test "a weight is shown as a scale would show it" {
   expect Unit.kg.show(2_050_000) == "2.050 kg"
   expect Unit.lb.show(1_133_981) == "2.50 lb"
 }
+
+test "a weight that's written out reads back to the milligram" (weight: Weight, unit: Unit) {
+  expect read_weight(unit.write(weight), :g) == weight
+}
+
+test "a weight is written with no more decimals than it needs" {
+  expect [100_000, 38_250, 1_020_400].map(it => Unit.g.write(it))
+    == ["100 g", "38.25 g", "1020.4 g"]
+  expect Unit.kg.write(1_250_000_000) == "1250 kg" and Unit.lb.write(1_133_981) == "2.5 lb"
+}
