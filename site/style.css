@@ -90,7 +90,7 @@ button.small:not(.ghost) {
 button.small:not(.ghost):hover { background: var(--pen, var(--faded)); color: var(--paper) }
 
 dialog { background: #fffcf3 }
-dialog.by-hand { width: 32rem }
+dialog.by-hand, dialog.fresh-wax { width: 32rem }
 
 /* A table is a slip of white paper, pasted in. */
 .slip { padding-inline: 0.75rem; border: 1px solid var(--rule); background: var(--background) }

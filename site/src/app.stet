@@ -5,6 +5,7 @@ import widgets/tooltips
 import ./desk
 import ./views/by_hand { ByHandDialog }
 import ./views/figures { Figures }
+import ./views/fresh_wax { FreshWaxDialog }
 import ./views/masthead { Masthead }
 import ./views/multiple { MultiplePanel }
 import ./views/paste_dialog { PasteDialog, Purpose }
@@ -46,6 +47,7 @@ view Page() {
       <PasteDialog purpose={purpose} on.close={@pasting = none}/>
     }
     <ByHandDialog/>
+    <FreshWaxDialog/>
     <dialog.ConfirmDialog/>
     <toasts.ToastList/>
     <tooltips.Tooltips/>

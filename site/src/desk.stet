@@ -10,6 +10,7 @@ import ./rules/order { order_for }
 import ./rules/proposals { propose }
 import ./rules/routine { routine_pairings, with_sound_matches }
 import ./rules/sculptures as sculpture_rules
+import ./rules/weight { Weight }
 import ./sample { sample_job }
 import ./wording { find_shared_marks }
 
@@ -65,6 +66,10 @@ pub fn set_ticked(waxes: [Int], is_ticked: Bool) {
   change(it => {
     for wax in waxes { it.pour.set_ticked(wax, is_ticked) }
   })
+}
+
+pub fn record_fresh_wax(replaced: Int, weight: Weight) {
+  change(it => it.pour.record_fresh_wax(replaced, weight))
 }
 
 pub fn confirm_routine() {

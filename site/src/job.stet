@@ -3,10 +3,11 @@
 import json { Json }
 import ./paste/bench_list { read_castings }
 import ./paste/sheet { Sheet }
-import ./paste/wax_list { read_waxes }
+import ./paste/wax_list { read_waxes, wax_units }
 import ./rules/gauge { Settings }
 import ./rules/pour { Pour }
 import ./rules/relist { relist }
+import ./rules/weight { Unit }
 
 pub data Job {
   wax_sheet: Sheet = Sheet {},
@@ -21,6 +22,12 @@ pub fn Job.with_lists(self, wax_sheet: Sheet, bench_sheet: Sheet) -> Job {
   waxes = read_waxes(wax_sheet).pieces
   pour = relist(@pour, waxes, read_castings(bench_sheet, waxes).pieces)
   Job { wax_sheet, bench_sheet, pour, settings: @settings }
+}
+
+// The unit of a bare number on this wax's line. A saved list may no longer be read as it was.
+pub fn Job.unit_of(self, wax: Int) -> Unit {
+  units = wax_units(@wax_sheet)
+  if units.size == @pour.line_count() { units[@pour.line_of(wax)] } else { @wax_sheet.unit }
 }
 
 // Each side's weights are shown in the unit of its own scale.

@@ -44,6 +44,12 @@ pub fn wax_names(pour: Pour, waxes: [Int], shared_marks: Set<Text>) -> Text {
   listed(waxes.map(wax => full_name(pour.waxes[wax], shared_marks)))
 }
 
+// Which of its section's waxes this is, if that has had more than one.
+pub fn wax_version(pour: Pour, wax: Int) -> Text? {
+  if pour.is_replaced(wax) { return "wax {pour.wax_number(wax)}, replaced" }
+  if pour.is_fresh(wax) { "wax {pour.wax_number(wax)}" } else { none }
+}
+
 // Castings that weren't numbered at the bench are numbered in order, after those that were.
 pub fn casting_number(pour: Pour, casting: Int) -> Int {
   if pour.castings[casting].number is some(number) { return number }

@@ -137,6 +137,9 @@ pub fn Entry.pairing(self) -> Pairing? {
   if @pairings() is [only] { only } else { none }
 }
 
+// The line of the wax list that it's shown at. A stray has none.
+pub fn Entry.line(self, pour: Pour) -> Int? { pour.line_of(try @pieces.waxes.first()) }
+
 // An entry is known by its first piece, so it keeps its place on the page as it's decided.
 pub fn Entry.id(self) -> Int { @pieces.waxes.first() else (-1 - @pieces.castings[0]) }
 

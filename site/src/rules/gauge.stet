@@ -170,7 +170,7 @@ pub spec fn are_close(one: Int, other: Int, tolerance: Int) -> Bool {
 // No metal is lighter than wax or a hundred times as heavy, so one list must be in the wrong unit.
 pub fn has_odd_units(pour: Pour) -> Bool {
   if pour.waxes.is_empty() or pour.castings.is_empty() { return false }
-  wax = pour.waxes.sum(it => Int(it.weight)) / pour.waxes.size
+  wax = pour.lines().sum(it => Int(it.weight)) / pour.line_count()
   bronze = pour.castings.sum(it => Int(it.weight)) / pour.castings.size
   bronze < wax or bronze > 100 * wax
 }

@@ -3,7 +3,7 @@ import widgets/dialog
 import ../desk
 import ../rules/gauge { Fit }
 import ../rules/pour { Pairing, Verdict }
-import ../wording { casting_name, signed_percent, wax_name }
+import ../wording { casting_name, signed_percent, wax_name, wax_version }
 
 data Draft { casting: Int?, wax: Int?, second: Int? }
 
@@ -69,9 +69,10 @@ view WaxField(label: Str, blank: Str, edit wax: Int?) {
     {label}
     <select value={edit @wax}>
       <option value="">{blank}</option>
-      for at in desk.pour.free_waxes() {
+      for at in desk.pour.free_waxes().sorted_by(it => desk.pour.line_of(it)) {
         free = desk.pour.waxes[at]
-        <option value="{at}">"{wax_name(free)}, {free.sculpture}"</option>
+        version = wax_version(desk.pour, at).map(it => ", {it}") else ""
+        <option value="{at}">"{wax_name(free)}, {free.sculpture}{version}"</option>
       }
     </select>
   </label>
@@ -94,6 +95,6 @@ view Reading() {
       "A wax can't be joined to itself."
     }
   } else {
-    "Any piece that isn't confirmed can be chosen."
+    "Any piece that isn't confirmed or replaced can be chosen."
   }
 }

@@ -25,7 +25,7 @@ pub view Controls(entry: Entry) {
     }
     :left_over => {
       for casting in entry.pieces.castings { <CastingMenu casting={casting} offered={[]}/> }
-      for wax in entry.pieces.waxes {
+      for wax in entry.pieces.waxes.filter(it => not desk.pour.is_replaced(it)) {
         <button
           class="small ghost"
           aria-label="Match {wax_names(desk.pour, [wax], desk.shared_marks)} by hand"
@@ -57,7 +57,7 @@ pub view Choices(entry: Entry) {
 
 view Stamp(made: Match) {
   <span class="stamp {made.verdict.name}">
-    if made.verdict == :sound { "Confirmed" } else { "Short pour" }
+    if made.verdict == :sound { "Confirmed" } else if desk.pour.is_scrap(made) { "Scrap" } else { "Short pour" }
   </span>
   <button
     class="small ghost icon"

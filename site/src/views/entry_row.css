@@ -12,6 +12,8 @@
 
 .tied { --pen: var(--pencil) }
 .flagged, .left-over { --pen: var(--wax) }
+.set-aside { --pen: var(--faded) }
+.awaited { --pen: var(--plum) }
 .confirmed { --pen: var(--bronze) }
 
 /* The wash runs a little into the margins, as a highlighter would. */

@@ -21,7 +21,7 @@ pub view EntryRow(entry: Entry) {
     <Leaders entry={entry}/>
     <div class="castings">
       for casting in entry.pieces.castings { <CastingLine at={casting} pairing={entry.pairing()}/> }
-      if entry.pieces.castings.is_empty() { <p class="absent">"Left over: no casting found."</p> }
+      if entry.pieces.castings.is_empty() { <p class="absent">"Left over: {why_alone(entry.pieces.waxes[0])}."</p> }
     </div>
     <div class="controls"><Controls entry={entry}/></div>
     if remark(desk.job, desk.gauge, entry) is some(text) { <p class="remark">{text}</p> }
@@ -34,8 +34,15 @@ fn kind_of(entry: Entry) -> Literal {
     :confirmed(_) => "confirmed"
     :proposed(_) => "proposed"
     :tied(_) => "tied"
+    :left_over if entry.pieces.waxes.any(it => desk.pour.is_replaced(it)) => "left-over set-aside"
+    :left_over if entry.pieces.waxes.any(it => desk.pour.is_awaited(it)) => "left-over awaited"
     :left_over => "left-over"
   }
+}
+
+fn why_alone(wax: Int) -> Text {
+  if desk.pour.is_replaced(wax) { return "replaced by wax {desk.pour.wax_number(wax) + 1}" }
+  if desk.pour.is_awaited(wax) { "its recast is awaited" } else { "no casting found" }
 }
 
 table evidence_label(evidence: Evidence) -> Str {

@@ -52,3 +52,9 @@ pub fn copy_order(tab: BrowserTab) -> Text? {
   tab.click("Copy the order")
   tab.copied()
 }
+
+pub fn record_fresh_wax(tab: BrowserTab, section: Str, weight: Str) {
+  tab.click("Record a fresh wax for {section}")
+  tab.type("Weight", weight)
+  tab.click(css("dialog .primary"))
+}

@@ -128,12 +128,18 @@ fn starting_sheets(purpose: Purpose) -> (Sheet, Sheet) {
 
 view Losses(kept: Pour) {
   matches = desk.pour.matches.size - kept.matches.size
+  fresh = desk.pour.fresh.size - kept.fresh.size
   ticks = desk.pour.ticked.size - kept.ticked.size
 
   if matches > 0 {
     "This will undo {matches.with_noun("confirmed match", "confirmed matches")}. "
   }
-  if ticks > 0 { "{ticks.with_noun("tick", "ticks")} on the order will be lost. " }
+  if fresh > 0 {
+    "{fresh.with_noun("fresh wax", "fresh waxes")} will be lost. "
+  }
+  if ticks > 0 {
+    "{ticks.with_noun("tick", "ticks")} on the order will be lost. "
+  }
 }
 
 view SheetField(label: Str, unit_label: Str, example: Str, edit pasted: Sheet, children: view()) {

@@ -94,7 +94,7 @@ test "a hare isn't ready while its sections with lettered marks are missing" {
   tab.click("Confirm No. 1")
   expect tab.texts(css("figure h3")) == ["Fig. 1 Hare"]
   expect tab.texts(css(".readiness")) == ["Needs a fresh wax"]
-  expect tab.texts(css("#order td"))
+  expect tab.texts(css("#order td:not(:last-child)"))
     == ["Left foreleg", "LFL", "Hare", "No casting", "Rock", "BASE", "Hare", "No casting"]
 }
 

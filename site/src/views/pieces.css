@@ -40,3 +40,7 @@
   font: italic 0.8rem/1.2 var(--font-sans);
   color: var(--faded);
 }
+
+.version { padding: 0 0.35rem; border: 1px solid; border-radius: 1rem; font: var(--label); white-space: nowrap; color: var(--plum) }
+.replaced, .replaced .version { color: var(--faded) }
+.replaced .weight, .replaced .predicted { text-decoration: line-through }

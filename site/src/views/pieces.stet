@@ -1,16 +1,17 @@
 // One line of the wax list, and one of the bench list.
 import ../desk
 import ../rules/pour { Pairing }
-import ../wording { casting_number, signed_percent }
+import ../wording { casting_number, signed_percent, wax_version }
 
 pub view WaxLine(at: Int, names_sculpture: Bool) {
   wax = desk.pour.waxes.get(at) else return
 
-  <div class="piece wax">
+  <div class="piece wax" class.replaced={desk.pour.is_replaced(at)}>
     <Tag mark={wax.mark}/>
     <span class="name">
       {wax.section}
       if names_sculpture { " ({wax.sculpture})" }
+      if wax_version(desk.pour, at) is some(version) { " " <span class="version">{version}</span> }
       if not wax.note.is_empty() { " " <small>{wax.note}</small> }
     </span>
     <span class="weight">{desk.job.show_wax(wax.weight)}</span>

@@ -28,7 +28,7 @@ WaxRow is fields.Fields
 CastingRow is fields.Fields
 
 pub view WaxPreview(job: Job) {
-  live rows = positions(job.pour.waxes.size).map(at => {
+  live rows = positions(job.pour.line_count()).map(at => {
     wax = job.pour.waxes[at]
     WaxRow {
       at,
@@ -50,7 +50,7 @@ pub view WaxPreview(job: Job) {
   if not @rows.is_empty() {
     <b>"{@rows.size.with_noun("wax", "waxes")} read"</b>
     <ul class="sculptures" aria-label="Sculptures read">
-      for (name, sections) in section_counts(job.pour.waxes) key name {
+      for (name, sections) in section_counts(job.pour.lines()) key name {
         <li><b>{name}</b>": {sections.with_noun("section", "sections")}"</li>
       }
     </ul>

@@ -3,7 +3,7 @@ import ../desk
 import ./figures { Miniature }
 
 pub view Progress() {
-  waxes = desk.pour.waxes.size
+  waxes = desk.pour.line_count()
   confirmed = waxes - desk.pour.free_waxes().size
 
   <section class="progress" aria-label="Progress" tabindex="-1">

@@ -7,7 +7,10 @@ import ./pieces { CastingTitles, WaxTitles }
 
 var filter = Filter.everything
 
-live shown = desk.entries.filter(entry => shows(@filter, entry.finding))
+// A fresh wax comes just after the one that it replaces.
+live shown = desk.entries
+  .filter(entry => shows(@filter, entry.finding))
+  .sorted_by(entry => entry.line(desk.pour) else 0)
 
 task show_new_lists_in_full {
   restart on desk.pour.waxes, desk.pour.castings
@@ -38,11 +41,10 @@ pub view Spread() {
     <tabs.Panel id="lists" class="spread">
       <PageHeads/>
       for sculpture in desk.sculptures {
+        lines = sculpture.parts.map(part => desk.pour.line_of(part.wax))
         <Chapter
           title={sculpture.name}
-          entries={@shown.filter(
-            entry => sculpture.parts.any(part => entry.pieces.waxes.first() == part.wax)
-          )}
+          entries={@shown.filter(entry => entry.line(desk.pour) is some(line) and lines.has(line))}
         />
       }
       <Chapter
@@ -55,7 +57,8 @@ pub view Spread() {
 }
 
 view PageHeads() {
-  (waxes, castings) = (desk.pour.waxes, desk.pour.castings)
+  waxes = desk.pour.newest_waxes().map(at => desk.pour.waxes[at])
+  castings = desk.pour.castings
 
   <header class="page-heads">
     <div class="verso">

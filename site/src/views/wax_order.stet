@@ -1,13 +1,14 @@
 // The sections that the wax room has to make again, and those that it has been asked for already.
 import fields
-import extra/data_table { column }
+import extra/data_table { actions_column, column }
 import widgets/toasts
 import ../desk
 import ../rules/entries { shows }
 import ../rules/sculptures { Part }
 import ../wording { describe_shortfall, wax_names }
+import ./fresh_wax
 
-data OrderRow { at: Int, mark: Text, sculpture: Text, section: Text, reason: Text }
+data OrderRow { at: Int, mark: Text, sculpture: Text, section: Text, reason: Text, needs_wax: Bool }
 OrderRow is fields.Fields
 
 fn row_for(part: Part) -> OrderRow {
@@ -18,6 +19,7 @@ fn row_for(part: Part) -> OrderRow {
     sculpture: wax.sculpture,
     section: wax.section,
     reason: part.standing.label,
+    needs_wax: part.needs_fresh_wax(),
   }
 }
 
@@ -117,6 +119,7 @@ view Slip(label: Str, reason: Str, rows: List<OrderRow>) {
     column("mark", "Mark"),
     column("sculpture", "Sculpture"),
     column("reason", reason),
+    actions_column("Fresh wax", width: 190),
   ]
 
   // It's all one page, so that all of it is printed. A table with no pages only draws what's in
@@ -127,7 +130,11 @@ view Slip(label: Str, reason: Str, rows: List<OrderRow>) {
 
   <data_table.Table table={@table} label={label} class="slip">
     view cell(row, field) {
-      if field == "section" { <Tick row={row}/> } else { {@table.cell_text(row, field)} }
+      match field {
+        "section" => <Tick row={row}/>
+        "actions" => if row.needs_wax { <RecordButton wax={row.at}/> }
+        else => "{@table.cell_text(row, field)}"
+      }
     }
   </data_table.Table>
 }
@@ -142,4 +149,14 @@ view Tick(row: OrderRow) {
     />
     {row.section}
   </label>
+}
+
+view RecordButton(wax: Int) {
+  <button
+    class="small screen-only"
+    aria-label="Record a fresh wax for {wax_names(desk.pour, [wax], desk.shared_marks)}"
+    on.click={fresh_wax.open(wax)}
+  >
+    "Record a fresh wax"
+  </button>
 }

@@ -7,7 +7,7 @@ test "the order has what's missing, and a short pour once she has said so" {
   tab = open_tab("/")
   expect tab.count(css("#order tbody tr")) == 1 and tab.count(css(".shortfalls")) == 0
   tab.click("No. 13 is a short pour")
-  expect tab.texts(css("#order td")) == [
+  expect tab.texts(css("#order td:not(:last-child)")) == [
     "Left wing", "H4", "Grey Heron", "Short pour", "Right antler", "S3", "Young Stag", "No casting",
   ]
   expect tab.is_visible("This may change, with 23 entries still to decide.")
@@ -41,7 +41,8 @@ test "with two hands tied for one casting, the order says that one will be neede
   expect tab.copied() == "Don't make these until it's decided which:\n{one_hand}"
 
   tab.click("No. 2 is D2 Left hand")
-  expect tab.texts(css("#order td")) == ["Right hand", "D3", "Dancer", "No casting"]
+  expect tab.texts(css("#order td:not(:last-child)"))
+    == ["Right hand", "D3", "Dancer", "No casting"]
   expect tab.count(css(".shortfalls")) == 0
 }
 
@@ -60,7 +61,7 @@ test "each such tie is kept apart from the definite rows, when copied and printe
     """
 
   tab.set_printing(true)
-  expect tab.texts(css("#order td")) == ["Torso", "D1", "Dancer", "No casting"]
+  expect tab.texts(css("#order td:not(:last-child)")) == ["Torso", "D1", "Dancer", "No casting"]
   expect tab.is_visible(one_hand) and tab.is_visible(two_ears)
   expect tab.is_visible("Don't make these until it's decided which")
 }

@@ -1,0 +1,142 @@
+import test_tabs { BrowserTab, css, open_tab }
+import ./helpers { add_castings, open_failed_hare, open_pour, order_rows, record_fresh_wax }
+
+with test_tabs
+
+// The names, weights, numbers and deviations in the entries of one kind.
+fn read_entries(tab: BrowserTab, kind: Str) -> List<Text> {
+  tab.texts(
+    css(".{kind} .wax .name, .{kind} .wax .weight, .{kind} .bench-number, .{kind} .deviation")
+  )
+}
+
+test "a short head and a missing tail are followed until they're sound" {
+  set_time_limit(240s)
+  tab = open_failed_hare()
+  tab.click("Record a fresh wax for A1 Head")
+  expect tab.value("Weight") == "100 g"
+  for refused in ["0", "heavy"] {
+    tab.type("Weight", refused)
+    expect tab.is_disabled("Record wax 2")
+  }
+
+  tab.type("Weight", "112")
+  tab.click("Record wax 2")
+  expect order_rows(tab) == ["Tail", "", ""]
+    and tab.texts(css(".readiness")) == ["Needs a fresh wax"]
+
+  record_fresh_wax(tab, "A3 Tail", "0.08 kg")
+  expect order_rows(tab) == ["", "", ""]
+  expect tab.texts(css(".readiness.is-recasting")) == ["Waiting for a recast"]
+  expect tab.count(css(".part")) == 4 and tab.texts(css(".part.is-awaited text")) == ["1", "3"]
+  expect tab.is_visible("4 sections, 1,592 g") and tab.is_visible("2 of 4 waxes confirmed")
+
+  add_castings(tab, "#4 A1 1176\n#5 - 800")
+  expect read_entries(tab, "proposed")
+    == ["Head wax 2", "112 g", "4", "+5.0%", "Tail wax 2", "80 g", "5", "0.0%"]
+  tab.click("Confirm No. 4")
+  tab.click("Confirm No. 5")
+  expect tab.texts(css(".readiness")) == ["Ready to weld"] and tab.is_visible("× 10.04")
+  expect tab.texts(css("#entry-0 .wax .weight, #entry-0 .bench-number, #entry-0 .stamp"))
+    == ["100 g", "1", "Scrap"]
+  expect read_entries(tab, "left-over") == ["Tail wax 1, replaced", "72 g"]
+  expect tab.texts(css(".wax .weight")) == ["100 g", "112 g", "500 g", "72 g", "80 g", "900 g"]
+}
+
+test "a casting that was already listed is only matched with a fresh wax by hand" {
+  set_time_limit(240s)
+  tab = open_failed_hare()
+  add_castings(tab, "#4 - 1120")
+  record_fresh_wax(tab, "A1 Head", "112")
+  expect tab.texts(css(".left-over .bench-number")) == ["4"]
+  add_castings(tab, "#5 - 1125")
+  expect read_entries(tab, "proposed") == ["Head wax 2", "112 g", "5", "+0.4%"]
+  expect tab.count(css(".tied")) == 0
+
+  tab.click("More for No. 4")
+  tab.click("Match by hand…")
+  tab.type("Came from", "A1 Head, Hare, wax 2")
+  tab.click("Match as sound")
+  expect tab.texts(css(".left-over .bench-number")) == ["5"]
+}
+
+test "a fresh head isn't offered as joined to the first tail" {
+  set_time_limit(240s)
+  tab = open_failed_hare()
+  record_fresh_wax(tab, "A1 Head", "112")
+  add_castings(tab, "#4 A1 1880")
+  expect read_entries(tab, "proposed") == ["Head wax 2", "112 g", "4", "+67.9%"]
+  expect order_rows(tab) == ["Tail", "", ""]
+}
+
+test "a fresh head is offered as joined to a fresh tail" {
+  set_time_limit(240s)
+  tab = open_failed_hare()
+  record_fresh_wax(tab, "A1 Head", "112")
+  record_fresh_wax(tab, "A3 Tail", "72")
+  add_castings(tab, "#4 A1 1880")
+  expect read_entries(tab, "proposed")
+    == ["Head wax 2", "112 g", "Tail wax 2", "72 g", "4", "+2.2%"]
+}
+
+test "a replaced wax stays so when its match is undone, and when its line moves" {
+  set_time_limit(240s)
+  tab = open_failed_hare()
+  record_fresh_wax(tab, "A1 Head", "112")
+  tab.click("Undo the match of No. 1")
+  expect read_entries(tab, "left-over") == ["Head wax 1, replaced", "100 g", "Head wax 2", "112 g"]
+  expect tab.count(css("#entry-0 button")) == 0
+  expect tab.texts(css("#entry-2 .remark"))
+    == ["The mark on No. 1 doesn't agree, so check that it's misread."]
+  tab.click("Match A1 Head by hand")
+  expect tab.texts(css("label:nth-of-type(2) option"))
+    == ["Choose a wax", "A1 Head, Hare, wax 2", "A3 Tail, Hare"]
+  tab.click("Cancel")
+
+  add_castings(tab, "#4 - 1120")
+  tab.click("Confirm No. 4")
+  tab.reload()
+  tab.click("Edit lists")
+  others = "Hare:\nA2 Body 500\nA3 Tail 72\nA4 Base 900"
+  tab.type("Wax room's list", others)
+  expect tab.texts(css(".caution"))
+    == ["This will undo 1 confirmed match. 1 fresh wax will be lost."]
+  tab.type("Wax room's list", "{others}\nA1 Head 100")
+  expect tab.texts(css(".caution")).join("") == "" and tab.is_visible("4 waxes read")
+  expect tab.texts(css(".sculptures li")) == ["Hare: 4 sections"]
+  tab.click("Match these lists")
+  expect read_entries(tab, "confirmed")[8..] == ["Head wax 2", "112 g", "4", "0.0%"]
+  expect read_entries(tab, "left-over") == ["Head wax 1, replaced", "100 g"]
+  tab.click("Undo the match of No. 4")
+  expect tab.texts(css(".proposed .bench-number")) == ["1", "4"]
+}
+
+test "a tie between two awaited hands asks for neither" {
+  set_time_limit(240s)
+  tab = open_pour("Dancer:\nD1 Torso 900\nD2 Left hand 38\nD3 Right hand 38", "#1 D1 9000")
+  tab.click("Confirm No. 1")
+  record_fresh_wax(tab, "D2 Left hand", "40")
+  record_fresh_wax(tab, "D3 Right hand", "40")
+  add_castings(tab, "#2 - 400")
+  expect read_entries(tab, "tied") == ["Left hand wax 2", "40 g", "Right hand wax 2", "40 g", "2"]
+  expect tab.count(css(".shortfalls")) == 0 and tab.texts(css(".readiness")) == ["Still to confirm"]
+  tab.click("No. 2 is D2 Left hand")
+  expect order_rows(tab) == ["", "", ""]
+    and tab.texts(css(".readiness")) == ["Waiting for a recast"]
+}
+
+test "a fresh wax's weight is in the unit of its line's titles" {
+  tab = open_pour("Mark, Section, Weight (kg)\nHare:\nA1, Head, 0.1125", "#1 - 5")
+  tab.click("Record a fresh wax for A1 Head")
+  expect tab.value("Weight") == "0.1125 kg"
+  tab.type("Weight", "0.12")
+  expect tab.texts(css(".reading")) == ["That's 120 g, so its casting should weigh 1,200 g."]
+}
+
+test "two tabs can't both replace one wax" {
+  (tab, other) = (open_failed_hare(), open_tab("/"))
+  tab.click("Record a fresh wax for A1 Head")
+  expect tab.is_visible("Record wax 2")
+  record_fresh_wax(other, "A1 Head", "112")
+  expect not tab.is_visible("Record wax 2") and tab.is_visible("4 sections, 1,584 g")
+}
