@@ -72,6 +72,10 @@ pub fn record_fresh_wax(replaced: Int, weight: Weight) {
   change(it => it.pour.record_fresh_wax(replaced, weight))
 }
 
+pub fn say_never_came_out(wax: Int) { change(it => it.pour.say_never_came_out(wax)) }
+
+pub fn take_back(wax: Int) { change(it => it.pour.take_back(wax)) }
+
 pub fn confirm_routine() {
   pairings = copy @routine_matches
   change(it => it.pour = with_sound_matches(it.pour, pairings))

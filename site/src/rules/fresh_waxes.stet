@@ -105,6 +105,56 @@ pub fn Pour.keep_fresh_wax(edit self, take fresh: Fresh, weight: Weight) {
   @fresh.push(fresh)
 }
 
+pub fn Pour.say_never_came_out(edit self, wax: Int) {
+  claim identical(self, Pour { ..old self, fresh: @fresh })
+  claim every other: Int {
+    @is_awaited(other) == ((old self).is_awaited(other) and other != wax)
+      and @is_replaced(other) == (old self).is_replaced(other)
+  }
+
+  if @is_awaited(wax) { @fresh[wax - @line_count()].never_came_out = true }
+}
+
+pub fn Pour.can_take_back(self, wax: Int) -> Bool { @is_fresh(wax) and @is_wax_free(wax) }
+
+// Does nothing unless it's a section's newest fresh wax, and in no match.
+pub fn Pour.take_back(edit self, wax: Int) {
+  // Every other wax keeps its section, its tick and its match, though the later ones move up.
+  claim if old @can_take_back(wax) {
+    @waxes.size == (old @waxes).size - 1
+      and @matches
+        == (old @matches).map(made => Match { ..made, pairing: made.pairing.close_up(wax) })
+      and every other in 0..(old @waxes).size {
+        spec now = close_up(other, wax)
+        other == wax
+          or (@waxes[now] == (old @waxes)[other]
+            and @line_of(now) == (old self).line_of(other)
+            and @ticked.has(now) == (old @ticked).has(other))
+      }
+  } else {
+    identical(self, old self)
+  }
+
+  claim @castings == old @castings
+
+  if not @can_take_back(wax) { return }
+  at = wax - @line_count()
+  @matches = @matches.map(made => Match { ..made, pairing: made.pairing.close_up(wax) })
+  @ruled_out = @ruled_out.filter(it => not it.has_wax(wax)).map(it => it.close_up(wax))
+  @ticked = Set.of(@ticked.keys().filter(it => it != wax).map(it => close_up(it, wax)))
+  _ = @fresh.remove(at)
+  _ = @waxes.remove(wax)
+}
+
+// Where a wax is once another has been taken out of the list.
+fn close_up(wax: Int, removed: Int) -> Int {
+  if wax > removed { wax - 1 } else { wax }
+}
+
+fn Pairing.close_up(self, removed: Int) -> Pairing {
+  Pairing { ..self, wax: close_up(@wax, removed), second: @second.map(it => close_up(it, removed)) }
+}
+
 // Whether the casting was already on the bench when this fresh wax was recorded.
 pub fn Pour.was_listed_before(self, casting: Int, wax: Int) -> Bool {
   @is_fresh(wax) and @fresh[wax - @line_count()].earlier_castings.has(casting)

@@ -75,3 +75,35 @@ test "a saved pour isn't loaded if a fresh wax has no section, or another's" {
   expect json.try_decode<Pour>(saved) == pour
   expect json.try_decode<Pour>(saved.replace(`"line":3`, each(`"line":4`, `"line":0`))) is none
 }
+
+test "taking back a fresh wax leaves the pour as if it had never been recorded" {
+  var without = two_matches(), pour = two_matches()
+  pour.set_ticked(0, true)
+  pour.record_fresh_wax(0, 12_000)
+  pour.rule_out(single(2, 4))
+  pour.set_ticked(4, true)
+  without.set_ticked(0, true)
+  decide_about_d(edit pour)
+  decide_about_d(edit without)
+  pour.take_back(4)
+  expect pour == without
+}
+
+fn decide_about_d(edit pour: Pour) {
+  pour.record_fresh_wax(3, 41_000)
+  fresh = pour.newest_wax(3)
+  pour.rule_out(single(2, fresh))
+  pour.confirm(single(2, fresh), :short)
+  pour.set_ticked(fresh, true)
+}
+
+test "a wax that's a first one, replaced, matched or unlisted can't be taken back" {
+  var pour = two_matches()
+  pour.record_fresh_wax(0, 12_000)
+  pour.say_never_came_out(4)
+  pour.record_fresh_wax(4, 13_000)
+  pour.confirm(single(2, 5), each(Verdict.sound, Verdict.short))
+  before = copy pour
+  pour.take_back(each(3, 4, 5, 6))
+  expect pour == before
+}

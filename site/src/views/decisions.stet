@@ -55,6 +55,26 @@ pub view Choices(entry: Entry) {
   }
 }
 
+// These go under the waxes, for each fresh one that's in no confirmed match.
+pub view FreshWaxChoices(entry: Entry) {
+  for wax in entry.pieces.waxes.filter(it => desk.pour.can_take_back(it)) {
+    name = wax_names(desk.pour, [wax], desk.shared_marks)
+    number = desk.pour.wax_number(wax)
+
+    <div class="choice screen-only">
+      if entry.pieces.waxes.size > 1 { <span class="subject">{name}</span> }
+      if desk.pour.is_awaited(wax) {
+        <button class="small" aria-label="{name} never came out" on.click={desk.say_never_came_out(wax)}>
+          "It never came out"
+        </button>
+      }
+      <button class="small" aria-label="Take back wax {number} of {name}" on.click={desk.take_back(wax)}>
+        "Take back wax {number}"
+      </button>
+    </div>
+  }
+}
+
 view Stamp(made: Match) {
   <span class="stamp {made.verdict.name}">
     if made.verdict == :sound { "Confirmed" } else if desk.pour.is_scrap(made) { "Scrap" } else { "Short pour" }

@@ -5,6 +5,7 @@
   grid-template:
     "waxes leaders castings controls" auto
     "remark . choices choices" auto
+    "fresh . choices choices" auto
     / var(--page) var(--gutter) minmax(0, 1fr) var(--controls);
   scroll-margin: 30vh;
   break-inside: avoid;
@@ -27,6 +28,7 @@
 .waxes, .castings, .controls { border-top: 1px solid var(--rule) }
 .waxes { grid-area: waxes }
 .castings { grid-area: castings }
+.fresh { grid-area: fresh }
 .choices { grid-area: choices }
 
 .controls {
@@ -69,6 +71,7 @@
   .entry {
     grid-template:
       "waxes waxes" "castings castings" "leaders controls" "remark remark" "choices choices"
+      "fresh fresh"
       / minmax(0, 1fr) auto;
     padding-bottom: 0.5rem;
     border-top: 1px solid var(--faded);

@@ -3,7 +3,7 @@ import ../desk
 import ../rules/entries { Entry }
 import ../rules/pour { Evidence }
 import ../wording { remark }
-import ./decisions { Choices, Controls }
+import ./decisions { Choices, Controls, FreshWaxChoices }
 import ./pieces { CastingLine, WaxLine }
 
 pub view EntryRow(entry: Entry) {
@@ -25,6 +25,7 @@ pub view EntryRow(entry: Entry) {
     </div>
     <div class="controls"><Controls entry={entry}/></div>
     if remark(desk.job, desk.gauge, entry) is some(text) { <p class="remark">{text}</p> }
+    <div class="fresh"><FreshWaxChoices entry={entry}/></div>
     <div class="choices"><Choices entry={entry}/></div>
   </li>
 }

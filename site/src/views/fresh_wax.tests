@@ -140,3 +140,68 @@ test "two tabs can't both replace one wax" {
   record_fresh_wax(other, "A1 Head", "112")
   expect not tab.is_visible("Record wax 2") and tab.is_visible("4 sections, 1,584 g")
 }
+
+test "a recast that's short or never came out goes back on the order, unticked" {
+  set_time_limit(240s)
+  tab = open_failed_hare()
+  tab.click("Tick all as ordered")
+  record_fresh_wax(tab, "A1 Head", "112")
+  record_fresh_wax(tab, "A3 Tail", "80")
+  add_castings(tab, "#4 A1 800")
+  tab.click("No. 4 is a short pour")
+  expect order_rows(tab) == ["Head", "", ""]
+  tab.click("A3 Tail never came out")
+  expect order_rows(tab) == ["Head, Tail", "", ""]
+
+  tab.click("Record a fresh wax for A1 Head")
+  expect tab.value("Weight") == "112 g"
+  tab.type("Weight", "105")
+  tab.click("Record wax 3")
+  expect order_rows(tab) == ["Tail", "", ""]
+  expect read_entries(tab, "confirmed")[..8] == [
+    "Head wax 1, replaced",
+    "100 g",
+    "1",
+    "−30.0%",
+    "Head wax 2, replaced",
+    "112 g",
+    "4",
+    "−28.6%",
+  ]
+  expect tab.texts(css(".stamp")) == ["Scrap", "Scrap", "Confirmed", "Confirmed"]
+  expect read_entries(tab, "awaited") == ["Head wax 3", "105 g"]
+}
+
+test "a fresh wax is taken back once it's in no match, and the tick before it counts again" {
+  set_time_limit(240s)
+  tab = open_failed_hare()
+  tab.click("A3 Tail is ordered")
+  record_fresh_wax(tab, "A3 Tail", "100")
+  add_castings(tab, "#4 A3 720")
+  expect read_entries(tab, "flagged") == ["Tail wax 2", "100 g", "4", "−28.0%"]
+  tab.click("No. 4 is a short pour")
+  expect not tab.is_visible("Take back wax 2 of A3 Tail")
+  tab.click("Undo the match of No. 4")
+  tab.click("Take back wax 2 of A3 Tail")
+  expect read_entries(tab, "proposed") == ["Tail", "72 g", "4", "0.0%"]
+  expect order_rows(tab) == ["Head", "Tail", ""]
+}
+
+test "each step of a recast can be undone and redone, and fits a phone" {
+  set_time_limit(240s)
+  tab = open_failed_hare()
+  tab.resize(360, 800)
+  tab.click("Tick all as ordered")
+  record_fresh_wax(tab, "A3 Tail", "80")
+  expect not tab.overflows_horizontally(css("html"))
+  tab.click("A3 Tail never came out")
+  tab.click("Take back wax 2 of A3 Tail")
+  for (needed, ordered) in [("Tail", "Head"), ("", "Head"), ("", "Head, Tail")] {
+    tab.click("Undo the last step")
+    expect order_rows(tab) == [needed, ordered, ""]
+  }
+
+  for _ in 0..2 { tab.click("Redo") }
+  tab.reload()
+  expect order_rows(tab) == ["Tail", "Head", ""] and tab.is_visible("4 sections, 1,580 g")
+}
