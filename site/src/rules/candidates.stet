@@ -191,6 +191,8 @@ fn scored(
 
 // A fresh wax was poured after the first waxes, and after the castings that were already listed.
 fn mixes_pours(pour: Pour, pairing: Pairing) -> Bool {
+  claim result == not is_of_one_pour(pour, pairing)
+
   second = pairing.second else pairing.wax
   pour.is_fresh(pairing.wax) != pour.is_fresh(second)
     or pour.was_listed_before(pairing.casting, pairing.wax)

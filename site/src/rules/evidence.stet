@@ -30,11 +30,19 @@ pub spec fn shows_mark(pour: Pour, casting: Int, wax: Int) -> Bool {
   mark_of(pour, wax).is_whole() and marks_on(pour, casting).has(mark_of(pour, wax))
 }
 
+// The wax is a fresh one, and the casting was on the bench when it was recorded.
+pub spec fn predates(pour: Pour, casting: Int, wax: Int) -> Bool {
+  opaque
+
+  fresh = pour.fresh.get(wax - pour.line_count()) else return false
+  any earlier in fresh.earlier_castings { earlier == casting }
+}
+
 // The casting wasn't on the bench before either wax was recorded, and both are fresh or neither is.
 pub spec fn is_of_one_pour(pour: Pour, pairing: Pairing) -> Bool {
-  not pour.was_listed_before(pairing.casting, pairing.wax)
+  not predates(pour, pairing.casting, pairing.wax)
     and if pairing.second is some(second) {
-      not pour.was_listed_before(pairing.casting, second)
+      not predates(pour, pairing.casting, second)
         and pour.is_fresh(second) == pour.is_fresh(pairing.wax)
     }
 }
@@ -49,7 +57,7 @@ pub spec fn believed_marks(pour: Pour, casting: Int, waxes: [Int]) -> [Mark] {
 pub spec fn is_believed(pour: Pour, casting: Int, mark: Mark, waxes: [Int]) -> Bool {
   waxes.any(
     wax => mark.could_be(mark_of(pour, wax))
-      and not pour.was_listed_before(casting, wax)
+      and not predates(pour, casting, wax)
       and not pour.ruled_out.any(
         it => it.casting == casting
           and (it.wax == wax or (it.second is some(second) and second == wax))
@@ -133,9 +141,7 @@ pub spec fn Turn.offers(self, casting: Int, wax: Int) -> Bool {
 pub spec fn Turn.is_spoken_for(self, wax: Int) -> Bool {
   mark = mark_of(@pour, wax)
   mark.is_whole()
-    and @castings.any(
-      casting => @marks(casting).has(mark) and not @pour.was_listed_before(casting, wax)
-    )
+    and @castings.any(casting => @marks(casting).has(mark) and not predates(@pour, casting, wax))
 }
 
 pub spec fn Turn.considers(self, pairing: Pairing) -> Bool {

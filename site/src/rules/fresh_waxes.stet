@@ -48,9 +48,19 @@ pub fn Pour.newest_waxes(self) -> List<Int> {
     0 <= wax < @waxes.size and @line_of(wax) == line and not @is_replaced(wax)
   }
 
+  claim every line in 0..@line_count() { result.count(it => @line_of(it) == line) == 1 }
   claim every wax in 0..@waxes.size { result.count(it => it == wax) == Int(not @is_replaced(wax)) }
 
-  positions(@line_count()).map(line => @newest_wax(line))
+  var newest = List<Int>()
+  for next in 0..@line_count() {
+    invariant every wax in 0..@waxes.size {
+      newest.count(it => it == wax) == Int(@line_of(wax) < next and not @is_replaced(wax))
+    }
+
+    newest.push(@newest_wax(next))
+  }
+
+  newest
 }
 
 pub fn Pour.never_came_out(self, wax: Int) -> Bool {
@@ -157,5 +167,7 @@ fn Pairing.close_up(self, removed: Int) -> Pairing {
 
 // Whether the casting was already on the bench when this fresh wax was recorded.
 pub fn Pour.was_listed_before(self, casting: Int, wax: Int) -> Bool {
+  claim result == predates(self, casting, wax)
+
   @is_fresh(wax) and @fresh[wax - @line_count()].earlier_castings.has(casting)
 }

@@ -34,14 +34,13 @@ pub fn order_for(pour: Pour, sculptures: [Sculpture], entries: [Entry]) -> Order
   }
 
   // Each section that's needed or ticked is in just the right one of its lists.
-  claim every part: Part {
-    spec is_part = sculptures.any(it => it.parts.has(part))
-    spec is_ticked = is_part and pour.ticked.has(part.wax)
-    result.definite.has(part)
-        == (is_part and not is_on_its_way(pour, part.wax) and part.standing is :short | :missing)
-      and result.already_ordered.has(part) == (is_ticked and part.standing != :sound)
-      and result.to_cancel.has(part) == (is_ticked and part.standing == :sound)
-  }
+  spec all_parts = sculptures.flat_map(it => it.parts)
+  claim result.definite
+    == all_parts.filter(it => it.standing is :short | :missing and not is_on_its_way(pour, it.wax))
+  claim result.already_ordered
+    == all_parts.filter(it => pour.ticked.has(it.wax) and it.standing != :sound)
+  claim result.to_cancel
+    == all_parts.filter(it => pour.ticked.has(it.wax) and it.standing == :sound)
 
   // The wax room is never asked twice.
   claim every wax: Int {
@@ -52,12 +51,11 @@ pub fn order_for(pour: Pour, sculptures: [Sculpture], entries: [Entry]) -> Order
   }
 
   parts = sculptures.flat_map(it => it.parts)
-  ticked = parts.filter(part => pour.ticked.has(part.wax))
   Order {
     definite: parts.filter(part => part.needs_fresh_wax() and can_ask_for(pour, part.wax)),
     shortfalls: entries.filter_map(entry => shortfall_in(pour, entry)),
-    already_ordered: ticked.filter(part => part.standing != :sound),
-    to_cancel: ticked.filter(part => part.standing == :sound),
+    already_ordered: parts.filter(part => pour.ticked.has(part.wax) and part.standing != :sound),
+    to_cancel: parts.filter(part => pour.ticked.has(part.wax) and part.standing == :sound),
   }
 }
 

@@ -1,5 +1,5 @@
 // What the claims mean by a pairing that has to be offered, and by one that has to be proposed.
-import ./evidence { is_of_one_pour, looks_joined, marks_agree, marks_on, shows_mark }
+import ./evidence { is_of_one_pour, looks_joined, marks_agree, marks_on, predates, shows_mark }
 import ./gauge { Gauge }
 import ./pour { Pairing, Pour }
 
@@ -65,7 +65,6 @@ pub spec fn is_unobstructed(pour: Pour, pairing: Pairing) -> Bool {
 
 spec fn is_unclaimed(pour: Pour, casting: Int, wax: Int) -> Bool {
   shows_mark(pour, casting, wax) or every other in 0..pour.castings.size {
-    not (pour.is_casting_free(other) and shows_mark(pour, other, wax))
-      or pour.was_listed_before(other, wax)
+    not (pour.is_casting_free(other) and shows_mark(pour, other, wax)) or predates(pour, other, wax)
   }
 }

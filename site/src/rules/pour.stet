@@ -1,7 +1,7 @@
 // A pour is the two lists, and what the floor lead has decided about them. It knows nothing of the
 // multiple, so no change to that can reach a confirmed match.
 import json { Json }
-import ./evidence { mark_of, marks_on }
+import ./evidence { mark_of, marks_on, predates }
 import ./marks { Mark, marks_in }
 import ./weight { Weight }
 

@@ -42,10 +42,15 @@ pub fn relist(before: Pour, lines: [Wax], castings: [Casting]) -> Pour {
     }
   }
 
-  var after = Pour(lines, castings)
-  casting_places = follow(before.castings, castings)
+  (line_places, casting_places) = (follow(before.lines(), lines), follow(before.castings, castings))
   sources = find_sources(casting_places, before.castings, castings)
-  moves = Moves { waxes: carry_waxes(before, edit after, sources), castings: casting_places }
+
+  var after = Pour(lines, castings)
+  moves = Moves {
+    waxes: carry_waxes(before, edit after, line_places, sources),
+    castings: casting_places,
+  }
+
   carry_ticks(before, edit after, moves.waxes)
   carry_decisions(before, edit after, moves)
   after
@@ -53,10 +58,35 @@ pub fn relist(before: Pour, lines: [Wax], castings: [Casting]) -> Pour {
 
 // Gives each line the fresh waxes that it had. Returns each wax's new position, or none if it has
 // gone.
-fn carry_waxes(before: Pour, edit after: Pour, casting_sources: [Int?]) -> List<Int?> {
-  var places = follow(before.lines(), after.lines())
-  for at, fresh in before.fresh {
-    line = places[fresh.line] else {
+fn carry_waxes(
+  before: Pour,
+  edit after: Pour,
+  line_places: [Int?],
+  casting_sources: [Int?],
+) -> List<Int?> {
+  proved require after.fresh.is_empty()
+    and are_places(line_places, before.line_count(), after.waxes.size)
+  claim after.castings == old after.castings
+    and after.matches == old after.matches
+    and after.ticked == old after.ticked
+  claim after.lines() == (old after).lines()
+  claim are_places(result, before.waxes.size, after.waxes.size)
+  claim follow_lines(result, line_places, before, after)
+
+  var places: List<Int?> = copy line_places
+  for next, fresh in before.fresh {
+    invariant after.lines() == (old after).lines()
+    invariant are_places(places, before.line_count() + next, after.waxes.size)
+    invariant follow_lines(places, line_places, before, after)
+    invariant every from, place in line_places {
+      if place is some(to) {
+        after.fresh.count(it => it.line == to) == before.fresh[..next].count(it => it.line == from)
+      }
+    }
+
+    invariant if line_places.all(it => it is not none) { after.fresh.size == next }
+
+    line = line_places[fresh.line] else {
       places.push(none)
       continue
     }
@@ -66,7 +96,7 @@ fn carry_waxes(before: Pour, edit after: Pour, casting_sources: [Int?]) -> List<
     places.push(after.waxes.size)
     after.keep_fresh_wax(
       Fresh { ..fresh, line, earlier_castings: Set.of(earlier) },
-      before.waxes[before.line_count() + at].weight,
+      before.waxes[before.line_count() + next].weight,
     )
   }
 
@@ -74,12 +104,29 @@ fn carry_waxes(before: Pour, edit after: Pour, casting_sources: [Int?]) -> List<
 }
 
 fn carry_ticks(before: Pour, edit after: Pour, places: [Int?]) {
+  proved require after.ticked.is_empty()
+  claim have_same_pieces(after, old after) and after.matches == old after.matches
+  claim every to: Int {
+    after.ticked.has(to)
+      == any from, place in places { place == some(to) and before.ticked.has(from) }
+  }
+
   for wax, place in places {
     if before.ticked.has(wax) { after.set_ticked(place else continue, true) }
   }
 }
 
 fn carry_decisions(before: Pour, edit after: Pour, moves: Moves) {
+  proved require after.matches.is_empty()
+  proved require are_places(moves.waxes, before.waxes.size, after.waxes.size)
+    and are_places(moves.castings, before.castings.size, after.castings.size)
+  claim have_same_pieces(after, old after) and after.ticked == old after.ticked
+  claim after.matches.size <= before.matches.size
+  claim every kept in after.matches { before.matches.any(made => moves.carries(made, kept)) }
+  claim every made in before.matches {
+    if moves.apply(made.pairing) is some(pairing) { after.matches.has(Match { ..made, pairing }) }
+  }
+
   for pairing in before.ruled_out { after.rule_out(moves.apply(pairing) else continue) }
   for next, made in before.matches {
     invariant after.matches.size <= next
@@ -244,10 +291,17 @@ spec fn are_alike<T: Noted + Equal>(before: [T], from: Int, after: [T], to: Int)
 // It's the same section's wax of that number, and she has said the same of it.
 spec fn is_same_wax(before: Pour, from: Int, after: Pour, to: Int) -> Bool {
   is_same_piece(before.lines(), before.line_of(from), after.lines(), after.line_of(to))
-    and before.wax_number(from) == after.wax_number(to)
-    and before.waxes.get(from)?.weight == after.waxes.get(to)?.weight
-    and before.never_came_out(from) == after.never_came_out(to)
+    and is_same_version(before, from, after, to)
     and before.ticked.has(from) == after.ticked.has(to)
+}
+
+spec fn is_same_version(before: Pour, from: Int, after: Pour, to: Int) -> Bool {
+  before.is_fresh(from) == after.is_fresh(to)
+    and if before.is_fresh(from) {
+      before.wax_number(from) == after.wax_number(to)
+        and before.waxes[from].weight == after.waxes[to].weight
+        and before.never_came_out(from) == after.never_came_out(to)
+    }
 }
 
 spec fn is_same_match(before: Pour, made: Match, after: Pour, kept: Match) -> Bool {

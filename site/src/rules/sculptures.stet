@@ -139,9 +139,34 @@ fn sculpture(name: Str, pour: Pour, gauge: Gauge, proposals: Proposals) -> Sculp
       == Int(is_same_name(name, wax.sculpture) and not pour.is_replaced(at))
   }
 
-  parts = pour.newest_waxes()
-    .filter(wax => is_same_name(name, pour.waxes[wax].sculpture))
-    .map(wax => Part { wax, standing: standing_of(wax, pour, gauge, proposals) })
+  claim every line, wax in pour.lines() {
+    result.parts.count(part => pour.line_of(part.wax) == line)
+      == Int(is_same_name(name, wax.sculpture))
+  }
+
+  claim every part in result.parts {
+    part.needs_fresh_wax() == is_lost(part.wax, pour, proposals)
+      and (part.standing == :awaited)
+        == (pour.is_awaited(part.wax) and not is_offered(part.wax, proposals))
+  }
+
+  newest = pour.newest_waxes()
+  own = newest.filter(wax => is_same_name(name, pour.waxes[wax].sculpture))
+  prove every at, wax in pour.waxes {
+    own.count(it => it == at)
+      == if is_same_name(name, wax.sculpture) { newest.count(it => it == at) } else { 0 }
+  }
+
+  prove every line, wax in pour.lines() {
+    own.count(it => pour.line_of(it) == line)
+      == if is_same_name(name, wax.sculpture) {
+        newest.count(it => pour.line_of(it) == line)
+      } else {
+        0
+      }
+  }
+
+  parts = own.map(wax => Part { wax, standing: standing_of(wax, pour, gauge, proposals) })
   Sculpture { name, readiness: readiness_of(parts), parts }
 }
 

@@ -1,5 +1,5 @@
 // What the claims mean by two pieces that nothing tells apart, such as a left and a right hand.
-import ./evidence { Turn, is_believed, looks_joined, mark_of, marks_agree, marks_on }
+import ./evidence { Turn, is_believed, looks_joined, mark_of, marks_agree, marks_on, predates }
 import ./gauge { Gauge, are_close, bronze_in, close_bronzes_tie, close_waxes_tie, wax_in }
 import ./pour { Pairing, Pour }
 
@@ -16,7 +16,7 @@ pub spec fn are_twin_waxes(pour: Pour, gauge: Gauge, left: Int, right: Int) -> B
     and not pour.ruled_out.any(it => it.has_wax(left) or it.has_wax(right))
     and every casting in 0..pour.castings.size {
       if pour.is_casting_free(casting) {
-        pour.was_listed_before(casting, left) == pour.was_listed_before(casting, right)
+        predates(pour, casting, left) == predates(pour, casting, right)
           and marks_on(pour, casting)
             .all(it => it.could_be(mark_of(pour, left)) == it.could_be(mark_of(pour, right)))
       }
@@ -32,8 +32,6 @@ pub spec fn are_twin_castings(pour: Pour, gauge: Gauge, one: Int, other: Int) ->
     and marks_on(pour, one) == marks_on(pour, other)
     and looks_joined(pour, one) == looks_joined(pour, other)
     and every wax in 0..pour.waxes.size {
-      if pour.is_wax_free(wax) {
-        pour.was_listed_before(one, wax) == pour.was_listed_before(other, wax)
-      }
+      if pour.is_wax_free(wax) { predates(pour, one, wax) == predates(pour, other, wax) }
     }
 }

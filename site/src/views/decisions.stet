@@ -64,11 +64,19 @@ pub view FreshWaxChoices(entry: Entry) {
     <div class="choice screen-only">
       if entry.pieces.waxes.size > 1 { <span class="subject">{name}</span> }
       if desk.pour.is_awaited(wax) {
-        <button class="small" aria-label="{name} never came out" on.click={desk.say_never_came_out(wax)}>
+        <button
+          class="small"
+          aria-label="{name} never came out"
+          on.click={desk.say_never_came_out(wax)}
+        >
           "It never came out"
         </button>
       }
-      <button class="small" aria-label="Take back wax {number} of {name}" on.click={desk.take_back(wax)}>
+      <button
+        class="small"
+        aria-label="Take back wax {number} of {name}"
+        on.click={desk.take_back(wax)}
+      >
         "Take back wax {number}"
       </button>
     </div>
@@ -77,7 +85,13 @@ pub view FreshWaxChoices(entry: Entry) {
 
 view Stamp(made: Match) {
   <span class="stamp {made.verdict.name}">
-    if made.verdict == :sound { "Confirmed" } else if desk.pour.is_scrap(made) { "Scrap" } else { "Short pour" }
+    if made.verdict == :sound {
+      "Confirmed"
+    } else if desk.pour.is_scrap(made) {
+      "Scrap"
+    } else {
+      "Short pour"
+    }
   </span>
   <button
     class="small ghost icon"

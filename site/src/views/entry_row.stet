@@ -21,7 +21,9 @@ pub view EntryRow(entry: Entry) {
     <Leaders entry={entry}/>
     <div class="castings">
       for casting in entry.pieces.castings { <CastingLine at={casting} pairing={entry.pairing()}/> }
-      if entry.pieces.castings.is_empty() { <p class="absent">"Left over: {why_alone(entry.pieces.waxes[0])}."</p> }
+      if entry.pieces.castings.is_empty() {
+        <p class="absent">"Left over: {why_alone(entry.pieces.waxes[0])}."</p>
+      }
     </div>
     <div class="controls"><Controls entry={entry}/></div>
     if remark(desk.job, desk.gauge, entry) is some(text) { <p class="remark">{text}</p> }

@@ -27,8 +27,10 @@ pub const hare_waxes = "Hare:\nA1 Head 100\nA2 Body 500\nA3 Tail 72\nA4 Base 900
 
 // The hare's body and base are sound, its head is a short pour, and its tail never came out.
 pub fn open_failed_hare() -> BrowserTab {
-  var job =
-    Job {}.with_lists(Sheet { text: hare_waxes }, Sheet { text: "#1 A1 700\n#2 A2 5000\n#3 A4 9000" })
+  var job = Job {}.with_lists(
+    Sheet { text: hare_waxes },
+    Sheet { text: "#1 A1 700\n#2 A2 5000\n#3 A4 9000" },
+  )
   job.pour.confirm(Pairing { casting: 0, wax: 0 }, :short)
   job.pour.confirm(Pairing { casting: 1, wax: 1 }, :sound)
   job.pour.confirm(Pairing { casting: 2, wax: 3 }, :sound)
