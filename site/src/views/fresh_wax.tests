@@ -1,5 +1,7 @@
 import test_tabs { BrowserTab, css, open_tab }
-import ./helpers { add_castings, open_failed_hare, open_pour, order_rows, record_fresh_wax }
+import ./helpers {
+  add_castings, hare_waxes, open_failed_hare, open_pour, order_rows, record_fresh_wax,
+}
 
 with test_tabs
 
@@ -204,4 +206,34 @@ test "each step of a recast can be undone and redone, and fits a phone" {
   for _ in 0..2 { tab.click("Redo") }
   tab.reload()
   expect order_rows(tab) == ["Tail", "Head", ""] and tab.is_visible("4 sections, 1,580 g")
+}
+
+const saved_before_recasts = `{"wax_sheet":{"text":"Hare:\nA1 Head 100\nA3 Tail 72","unit":"g"},`
+  + `"bench_sheet":{"text":"#1 A1 700","unit":"g"},"pour":{"waxes":[`
+  + `{"mark":"A1","sculpture":"Hare","section":"Head","weight":100000,"note":""},`
+  + `{"mark":"A3","sculpture":"Hare","section":"Tail","weight":72000,"note":""}],`
+  + `"castings":[{"number":1,"mark":"A1","weight":700000,"note":""}],`
+  + `"matches":[{"pairing":{"casting":0,"wax":0},"verdict":"short"}],"ruled_out":[]},`
+  + `"settings":{"starting_multiple":10.00,"tolerance":5}}`
+
+test "a pour that was saved before there were ticks or fresh waxes opens as it was" {
+  tab = open_tab("/")
+  tab.store(:local, "wax-to-bronze", saved_before_recasts)
+  tab.reload()
+  expect tab.texts(css(".stamp")) == ["Short pour"] and order_rows(tab) == ["Head, Tail", "", ""]
+}
+
+test "a new pour warns of the fresh waxes and ticks that it loses, even with the same lists" {
+  set_time_limit(240s)
+  tab = open_failed_hare()
+  tab.click("Tick all as ordered")
+  record_fresh_wax(tab, "A1 Head", "112")
+  tab.click("New pour")
+  tab.type("Wax room's list", hare_waxes)
+  tab.type("Weights after cutoff", "#1 A4 9000")
+  expect tab.texts(css(".caution")) == [
+    "This will undo 3 confirmed matches. 1 fresh wax will be lost. 2 ticks on the order will be lost.",
+  ]
+  tab.click("Match these lists")
+  expect tab.count(css(".wax")) == 4 and order_rows(tab) == ["Head, Body, Tail", "", ""]
 }
