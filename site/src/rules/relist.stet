@@ -77,7 +77,6 @@ fn carry_waxes(
   for next, fresh in before.fresh {
     invariant after.lines() == (old after).lines()
     invariant are_places(places, before.line_count() + next, after.waxes.size)
-    invariant follow_lines(places, line_places, before, after)
     invariant every from, place in line_places {
       if place is some(to) {
         after.fresh.count(it => it.line == to) == before.fresh[..next].count(it => it.line == from)
@@ -128,12 +127,7 @@ fn carry_decisions(before: Pour, edit after: Pour, moves: Moves) {
   }
 
   for pairing in before.ruled_out { after.rule_out(moves.apply(pairing) else continue) }
-  for next, made in before.matches {
-    invariant after.matches.size <= next
-    invariant every kept in after.matches {
-      any at in 0..next { moves.carries(before.matches[at], kept) }
-    }
-
+  for made in before.matches {
     after.keep_match(Match { ..made, pairing: moves.apply(made.pairing) else continue })
   }
 }
