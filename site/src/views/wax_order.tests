@@ -101,6 +101,14 @@ test "a ticked section isn't asked for again, and is canceled if it turns up sou
   expect order_rows(tab) == ["", "Head", ""] and tab.is_disabled("Copy the order")
 }
 
+test "a tick changes no offer and no standing" {
+  tab = open_tab("/")
+  shown = css(".entry, figure")
+  before = tab.texts(shown)
+  tab.click("Tick all as ordered")
+  expect order_rows(tab) == ["", "Right antler", ""] and tab.texts(shown) == before
+}
+
 test "ticking every row is one step, which is kept and printed apart" {
   set_time_limit(120s)
   tab = open_failed_hare()
