@@ -27,7 +27,7 @@ The first two can call a sculpture ready too soon, so read the preview's list of
   of 920 g may be proposed as another wax's short pour, though any of the three could be that.
 - **An edited casting counts as new.** One that was listed before a fresh wax was recorded isn't
   offered for it. But if its mark, weight or `#number` is changed later, or it's deleted and then
-  listed again, it can be, even if it's scrap. So record a fresh wax before you list its casting.
+  listed again, it can be, even if it's scrap.
 - **The page's own numbers aren't permanent.** Adding `#27` to 26 unnumbered castings makes them
   28 to 53, with a warning.
 - **Respelling a heading undoes its matches,** with a warning. If she deletes one of two lines that
@@ -45,7 +45,7 @@ It opens on a sample pour. For your own:
 3. Go through the rest: castings named by weight, sections still joined by a gate, possible short
    pours and ties. A casting's **⋯** rules out a proposal or makes a match by hand.
 4. Read the diagrams, and copy or print the order for the wax room.
-5. Tick what you've ordered, record each fresh wax, and add its casting through **Edit lists**.
+5. Tick what you've ordered, record each fresh wax, and then add its casting through **Edit lists**.
 
 | List | A line has | For example |
 |-|-|-|
@@ -67,14 +67,15 @@ again when you match them in **Edit lists**.
   stays whatever becomes of its wax's matches. If that wax is confirmed as sound, the order and its
   copy say to cancel it, until it's unticked.
 - **Record a fresh wax** from the row of any section that needs one, ticked or not. Give just its
-  weight, which is read as on that section's line of the wax list. It has the section's mark and name
-  but not its note, shows as wax 2, then 3, and starts with no tick. Don't add it to the wax list.
+  weight, which is read as on that section's line of the wax list, but can't have a note. It has the
+  section's mark and name, shows as wax 2, then 3, and starts with no tick. Don't add it to the wax list.
 - **The wax before it is replaced.** It stays in view, and can't be matched again, even by hand. Its
   short pour stays matched, as scrap. Undoing that frees just the casting. Two sections in one short
   casting are recast separately, and the casting is scrap as soon as either is.
 - **A fresh wax is awaited** while it's in no confirmed match, unless you say that it never came out.
   An awaited wax isn't asked for, or counted or named in an "at least". If nothing is offered for it,
-  its sculpture is waiting for a recast, unless it also needs a fresh wax.
+  its sculpture is waiting for a recast, unless it also needs a fresh wax. One that was ticked as a
+  short pour, and whose match was then undone, still shows as already ordered.
 - **Diagrams, the wax total and progress** count each section once, by its newest wax. The bench's
   total still has every casting, even scrap.
 - **A fresh wax is matched by its own weight,** with two exceptions that a match by hand can overrule.
@@ -164,7 +165,8 @@ again when you match them in **Edit lists**.
   three marks waits in a tie with their waxes, until she cuts it up and lists the pieces.
 - **If a tie has more waxes than its castings can cover,** the order says how many of them at least
   will be needed, apart from its definite rows. A casting covers one wax, or two if it's offered as a
-  join, or as many as it shows marks if that's more. A bare `?` isn't counted as a mark.
+  join, or as many as it shows marks if that's more. A bare `?` isn't counted as a mark. Ticked and
+  awaited waxes are left out, and so is a casting's offer to cover one of those.
 - Castings with no `#number` are numbered in order after the highest that has one, so an edit can
   renumber them. **Edit lists** warns how many, leaving out any whose own mark, weight or `#number`
   she has changed.
@@ -180,26 +182,30 @@ same sculpture.
 
 | Rule | Proved | Only tested |
 |-|-|-|
-| Every piece is in exactly one match, or visibly left over. | No piece is in two matches, whether confirmed or proposed, or in both a match and a tie. Each piece of both lists is in exactly one entry. Each match and each option of a tie has an entry, with just the pieces of that match or tie. Any other piece is left over by itself. | That no pasted line is dropped unseen, and that the page draws each entry. Which options of a large tie get a button. |
+| Every piece is in exactly one match, or visibly left over. | No piece is in two matches, whether confirmed or proposed, or in both a match and a tie. Each piece of both lists is in exactly one entry. Each match and each option of a tie has an entry, with just the pieces of that match or tie. Any other piece is left over by itself. That goes for fresh and replaced waxes and scrap too. | That no pasted line is dropped unseen, and that the page draws each entry. Which options of a large tie get a button. |
 | Equally plausible candidates wait for her. | Of two twin waxes (see below), neither is proposed without the other. A casting is only proposed if each of its twins is waiting in a tie. Each round finds and scores its candidates as "How it decides" says. A candidate only loses a piece if a winner clearly beats it, so order never breaks a tie, and weaker evidence never settles one. | When a wax that fits a casting in a tie is still offered to others. That dozens of like pieces are worked out in time. |
-| What can be matched is offered. | If a casting fits one wax or two, could be a short pour of one, or shows one's whole mark, those pieces aren't all left over. A casting that fits one wax is proposed if no rival for either is within twice the tolerance, or if it alone has the whole mark. Each option of a tie has a rival, and nothing that she has ruled out is offered. | Those first two leave out a casting that has anything ruled out, and a wax whose whole mark is only on another free casting. They leave out a misread mark too, except that a whole mark beside it is still offered. The second leaves out two marks. That an offer says when it goes against a mark. |
+| What can be matched is offered. | If a casting fits one wax or two, could be a short pour of one, or shows one's whole mark, those pieces aren't all left over. A casting that fits one wax is proposed if no rival for either is within twice the tolerance, or if it alone has the whole mark. Each option of a tie has a rival, and nothing that she has ruled out is offered. | Those first two leave out a replaced wax, a fresh wax's two exceptions, a casting that has anything ruled out, and a wax whose whole mark is only on another free casting that could be from it. They leave out a misread mark too, except that a whole mark beside it is still offered. The second leaves out two marks. That an offer says when it goes against a mark. |
 | A revised multiple never disturbs a confirmed match. | Whatever the multiple, no proposal or tie uses a confirmed piece, and a part keeps her verdict. Confirming or ruling out leaves the earlier matches as they were. | That **Adjust** changes only the settings. |
 | Only good pairs teach the multiple. | It's the total bronze over the total wax, to the nearest hundredth, of just the sound single pairs that are within 12% of the median and run from 1 to 30. The starting multiple has a vote in that median, and stands if no pair counts. The tolerance is doubled until three do. A casting is light or heavy just when it's outside that, with 8% more for a gate. | The figures that the page shows. |
 | Confirming the routine pairs takes no decision from her. | It settles no tie. Each pair is one section with a whole mark and no other, and fits both now and by the multiple that results. If all such proposals would still fit, it takes them all. | Which are kept when some wouldn't, and that the button confirms each one that it counts. |
-| Editing the lists keeps her matches. | A match survives if, notes aside, each of its pieces is listed as often as before. Every match afterward is one that she made, with her verdict, on pieces that differ at most in their notes, and not even in those if fewer such pieces are left. If each list only gains lines at its end or has one note changed, each match stays on its own lines. | After any other edit, which of two pieces that differ only in their notes gets the match. That one survives among fewer such pieces if its note does. That what she ruled out is kept. The warnings, and the count of renumbered castings. |
-| Undoing a match frees only its own pieces. | Its casting and waxes become free, no others do, and every other match stays. | That each button undoes its own match. |
-| Nobody is told to weld too soon. | Each wax is a part of the one sculpture that it names, once. A sculpture is ready exactly when each of its waxes is in a match that she confirmed as sound. It needs a fresh wax exactly when one is a confirmed short pour, or is free with nothing offered for it. | That rows come back as the waxes that were written, with each separator, heading and mix of blank columns. The columns' order, and the preview's counts. The drawings, and the order's definite rows. |
+| Editing the lists keeps her matches. | A match survives if, notes aside, each of its pieces is listed as often as before. Every match afterward is one that she made, with her verdict, on pieces that differ at most in their notes, and not even in those if fewer such pieces are left. If each list only gains lines at its end or has one note changed, each match stays on its own lines. A section's fresh waxes and ticks survive as a match does, each on the wax of the same number and weight, and none is made up. | After any other edit, which of two pieces that differ only in their notes gets the match. That one survives among fewer such pieces if its note does. Which such line gets a tick or a fresh wax. That what she ruled out is kept, and which castings still count as listed before a fresh wax. The warnings, and the count of renumbered castings. |
+| Undoing a match frees only its own pieces. | Its casting and any of its waxes that aren't replaced become free, no others do, and every other match stays. | That each button undoes its own match. |
+| Nobody is told to weld too soon. | Each section is a part of the one sculpture that it names, once, by its newest wax. A sculpture is ready exactly when each of those is in a match that she confirmed as sound. It needs a fresh wax exactly when one is a confirmed short pour, or is free with nothing offered for it and isn't awaited. Otherwise it's waiting for a recast exactly when one is awaited with nothing offered. | That rows come back as the waxes that were written, with each separator, heading and mix of blank columns. The columns' order, and the preview's counts. The drawings, the totals and the progress. |
 | Every wax read under a heading counts toward that sculpture being ready. | A line that's read as a wax has the sculpture of the heading that it's read under, so the rule above covers it. | Which lines are headings, that a line is read under the nearest one, and which lines are refused. |
-| The order never says that no fresh wax is needed while a tie has more waxes than its castings can cover. | The order isn't empty then. It has each such tie and no other, with all its waxes and how many can't be covered. | Its words on screen, copied and printed, and that only an empty order says that none is needed. |
+| Only a section's newest wax is offered. | A wax is replaced just when its section has a later one, and is then never offered or matched by hand. Recording one replaces just that wax, and changes no match or tick. A fresh wax isn't offered for a casting that's kept as listed before it, which is at first all that are on the bench, or as joined to a first wax. Taking one back leaves every other wax with its section, its tick and its match. | Which waxes can be replaced or taken back, and how the weight is read. The waxes' numbers. That an earlier casting is otherwise matched as if the fresh wax weren't there. |
+| A section is never asked for while it's ticked or awaited. | No such wax is in the order's definite rows or in an "at least". Those rows are just the other parts that need a fresh wax. Each ticked part is to be canceled if it's sound, and is otherwise already ordered. | That a tick changes no offer and no standing. Which waxes are awaited, apart from one that has just been recorded or said never to have come out. The order on screen, copied and printed. |
+| The order never says that no fresh wax is needed while a tie has more waxes than its castings can cover, apart from any that are ticked or awaited. | The order asks for something then. It has each such tie and no other, with all those waxes and how many can't be covered. | Its words on screen, copied and printed, and that it only says that none is needed when it asks for nothing. |
 | No two choices for one casting read alike when they belong to different sculptures. | Nothing. | The waxes' names, and that the buttons show them. |
 
 **Twins** are two free pieces on one list whose weights are within two fifths of the tolerance, so 2%
 at the usual 5%, and for which she has ruled nothing out. Twin castings have the same marks, or none.
-Twin waxes weigh at least a gram, and no free casting has a mark that fits just one of them.
+Twin waxes weigh at least a gram, and no free casting has a mark that fits just one of them. Twin
+waxes are both fresh or both first ones. On either list, twins are alike in which free castings were
+listed before which fresh waxes.
 
-**Checked as it runs:** a saved pour isn't loaded if it has a piece in two matches, or one that isn't
-listed, and the page says so. The claims cover calls that return, so it's only tested that no index
-or sum makes one panic.
+**Checked as it runs:** a saved pour isn't loaded if it has a piece in two matches, one that isn't
+listed or a fresh wax with no section, and the page says so. The claims cover calls that return, so
+it's only tested that no index or sum makes one panic.
 
 ## The code
 
@@ -208,8 +214,10 @@ lays out the diagrams. None of those has a var or a view. desk.stet holds the st
 draws it.
 
 In rules/, evidence.stet, twins.stet and plausible.stet are never run. They say what the claims
-mean, and repeat the code's figures on purpose. The longer lemmas are in rules/proofs/.
+mean, and repeat the code's figures on purpose. The longer lemmas are in rules/proofs/. A pour's
+`waxes` are the wax list's lines and then the fresh waxes, and order.tests has a plain model of those.
 
 The previews and the wax order use extra/data_table. The facing lists don't, since one entry can
 have several lines on each side, with leaders drawn between them. Matching by hand uses plain
-selects and not the combobox's MultiSelect, since it takes at most two waxes from a short list.
+selects and not the combobox's MultiSelect, since it takes at most two waxes from a short list. The
+order's ticks are plain checkboxes and not the table's selection, since they're saved and move the row.
