@@ -58,7 +58,7 @@ test "every section under a heading is counted, and ordered if it's missing" {
   tab.click("Match these lists")
   tab.click("Confirm No. 1")
   expect tab.texts(css(".readiness")) == ["Needs a fresh wax"]
-  expect tab.texts(css("#order td"))
+  expect tab.texts(css("#order td:not(:last-child)"))
     == ["Body", "A2", "Hare", "No casting", "Tail", "A3", "Hare", "No casting"]
 }
 
