@@ -41,7 +41,8 @@ It opens on a sample pour. For your own:
 
 1. Press **New pour** and paste both lists. A preview shows how each line was read, and names each
    sculpture with its count of sections. A line that can't be read has to be mended or deleted.
-2. Confirm the pairs where mark and weight agree. They teach the page this pour's multiple.
+2. Confirm the pairs where mark and weight agree. They teach the page this pour's multiple. Then look
+   over the rows that say "close", and confirm those with the second button.
 3. Go through the rest: castings named by weight, sections still joined by a gate, possible short
    pours and ties. A casting's **⋯** rules out a proposal or makes a match by hand.
 4. Read the diagrams, and copy or print the order for the wax room.
@@ -59,6 +60,21 @@ A `?` is one character that can't be read.
 their notes. If it leaves fewer of some pieces that differ only in their notes, a match on one needs
 its own note to be there still. It warns before it undoes a match. A saved pour's lists are only read
 again when you match them in **Edit lists**.
+
+### Confirming the close weights
+
+- **A casting is close** if it has no mark, or only part of one mark, and is proposed for the only wax
+  whose prediction it's within 2% of. That's rounded as the page shows it, so 2.0% is close and 2.1%
+  isn't. A bare `?` is no mark, and `A?+?` is two.
+- **Some waxes are left aside:** any that's confirmed, replaced, proposed for another casting or ruled
+  out for this one, that its part mark doesn't fit, or that was recorded after it was listed. So is one
+  that's kept for a tie between castings with better marks, if that has enough of them to go round.
+  Any other wax in a tie still counts.
+- **A casting in a tie is never close,** even if just one of its options is within 2%. Equally
+  plausible candidates wait for her, so 700 g isn't confirmed as a 70 g wax beside one of 71.5 g.
+- **The second button** shows once three pairs have taught the multiple, and while a row says "close".
+  A press confirms just those rows as sound, by the multiple that's showing, and is one step to undo.
+  A casting that only becomes close afterward waits for the next press. A double click is one press.
 
 ### Following a recast
 
