@@ -25,6 +25,8 @@ part proofs/offers
 pub type Proposals {
   pub readonly clear: List<Candidate> = [],
   pub readonly tied: List<Candidate> = [],
+  // The other single sections that each proposed casting was tried with in the round that it won.
+  pub readonly runners_up: List<Pairing> = [],
 }
   claim every later in 0..@clear.size {
     every earlier in 0..later {
@@ -185,6 +187,7 @@ fn Proposals.hold_round(edit self, found: [Candidate], margin: Margin) {
 
   proof options_are_open(rest, @tied, margin)
   @clear.extend(winners)
+  @runners_up.append(runners_up(found, winners))
   prove every it in found { it.is_near_miss or is_taken(it, @clear) or @tied.has(it) }
   prove every loser in found {
     if is_taken(loser, @clear) and not @clear.has(loser) and not is_taken(loser, old @clear) {
@@ -193,6 +196,13 @@ fn Proposals.hold_round(edit self, found: [Candidate], margin: Margin) {
   } by {
     prove entrants.has(loser) and is_taken(loser, winners) and not winners.has(loser)
   }
+}
+
+fn runners_up(found: [Candidate], winners: [Candidate]) -> List<Pairing> {
+  found
+    .filter(offer => not offer.pairing.is_joined())
+    .filter(offer => winners.any(it => it.pairing.casting == offer.pairing.casting and it != offer))
+    .map(offer => offer.pairing)
 }
 
 // A near miss is only an option while it holds up a candidate that fits.

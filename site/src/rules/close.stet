@@ -1,0 +1,57 @@
+// The castings that have no whole mark, but are so near one wax's prediction that she can confirm
+// them all at once.
+import ./gauge { Gauge, pairs_to_settle }
+import ./groups { groups }
+import ./marks { says_joined }
+import ./pour { Pairing, Pour }
+import ./proposals { Proposals }
+
+// Like each deviation, this is in tenths of a percent.
+pub const max_close_deviation = 20
+
+// Only a proposal can be close. A tie waits for her, even if just one of its options is within 2%.
+pub fn close_pairings(pour: Pour, gauge: Gauge, proposals: Proposals) -> List<Pairing> {
+  if gauge.pairs_counted() < pairs_to_settle { return [] }
+
+  free = pour.free_waxes()
+  covered = covered_waxes(pour, proposals)
+  proposals.clear
+    .map(offer => offer.pairing)
+    .filter(
+      it => is_within_reach(pour, gauge, it)
+        and not free.any(wax => is_rival(pour, gauge, proposals, covered, it.casting, wax))
+    )
+}
+
+// Its weight is within 2% of one section's, and it has no mark or just part of that one's.
+fn is_within_reach(pour: Pour, gauge: Gauge, pairing: Pairing) -> Bool {
+  not pairing.is_joined()
+    and gauge.deviation(pour, pairing).abs() <= max_close_deviation
+    and not says_joined(pour.castings[pairing.casting].mark)
+    and pour.evidence(pairing) is :no_mark | :part_mark
+}
+
+// Whether a proposed casting could be this wax instead. One that a tie covers is kept for that tie,
+// unless the casting's evidence was good enough to be tried with it.
+fn is_rival(
+  pour: Pour,
+  gauge: Gauge,
+  proposals: Proposals,
+  covered: [Int],
+  casting: Int,
+  wax: Int,
+) -> Bool {
+  rival = Pairing { casting, wax }
+  is_within_reach(pour, gauge, rival)
+    and not proposals.clear.any(it => it.pairing.has_wax(wax))
+    and not pour.ruled_out.has(rival)
+    and not pour.was_listed_before(casting, wax)
+    and (not covered.has(wax) or proposals.runners_up.has(rival))
+}
+
+// The waxes of the ties that have enough castings to go round.
+fn covered_waxes(pour: Pour, proposals: Proposals) -> List<Int> {
+  groups(pour, proposals.tied.map(option => option.pairing))
+    .filter(tie => tie.castings.size >= tie.waxes.size)
+    .flat_map(tie => tie.waxes)
+}
