@@ -4,6 +4,7 @@ import extra/undo
 import ./job { Job }
 import ./paste/sheet { Sheet }
 import ./rules/pour { Pairing, Verdict }
+import ./rules/close { close_pairings }
 import ./rules/entries as entry_rules
 import ./rules/gauge { Multiple, Percent, learn }
 import ./rules/order { order_for }
@@ -29,6 +30,7 @@ pub live entries = entry_rules.entries(@pour, @proposals)
 pub live sculptures = sculpture_rules.sculptures(@pour, @gauge, @proposals)
 pub live wax_order = order_for(@pour, @sculptures, @entries)
 pub live routine_matches = routine_pairings(@pour, @job.settings, @proposals)
+pub live close_matches = close_pairings(@pour, @gauge, @proposals)
 
 fn change(make_change: pure fn(edit Job)) {
   before = copy @job
@@ -76,8 +78,11 @@ pub fn say_never_came_out(wax: Int) { change(it => it.pour.say_never_came_out(wa
 
 pub fn take_back(wax: Int) { change(it => it.pour.take_back(wax)) }
 
-pub fn confirm_routine() {
-  pairings = copy @routine_matches
+pub fn confirm_routine() { confirm_all(@routine_matches) }
+
+pub fn confirm_close() { confirm_all(@close_matches) }
+
+fn confirm_all(take pairings: List<Pairing>) {
   change(it => it.pour = with_sound_matches(it.pour, pairings))
 }
 

@@ -7,7 +7,7 @@ import ./pour { Pairing, Pour }
 import ./proposals { Proposals }
 
 // Like each deviation, this is in tenths of a percent.
-pub const max_close_deviation = 20
+const max_close_deviation = 20
 
 // Only a proposal can be close. A tie waits for her, even if just one of its options is within 2%.
 pub fn close_pairings(pour: Pour, gauge: Gauge, proposals: Proposals) -> List<Pairing> {

@@ -43,7 +43,7 @@
 .absent { align-self: center; padding-block: 0.5rem }
 .remark { grid-area: remark; padding: 0.2rem 0 0.6rem; line-height: 1.3 }
 
-.leaders { grid-area: leaders; position: relative; display: grid; place-items: center }
+.leaders { grid-area: leaders; position: relative; display: grid; place-items: center; align-content: center }
 .leaders svg { position: absolute; inset: 0; width: 100%; height: 100% }
 
 .leaders path {
@@ -56,7 +56,7 @@
 
 .confirmed path { stroke-width: 2.5; stroke-dasharray: none; stroke-linecap: round }
 
-.evidence {
+.evidence, .close {
   position: relative;
   padding: 0.05rem 0.45rem;
   border: 1px solid var(--pen);
@@ -65,6 +65,8 @@
   font: var(--label);
   color: var(--pen);
 }
+
+.close { border-color: var(--bronze); background: var(--bright-bronze); color: var(--ink) }
 
 /* With no room for two pages, each casting goes under its wax. */
 @media screen and (width < 60rem) {
@@ -79,6 +81,6 @@
 
   .waxes, .controls { border: 0 }
   .castings { border-top-style: dashed }
-  .leaders { justify-items: start }
+  .leaders { display: flex; gap: 0.3rem }
   .leaders svg { display: none }
 }

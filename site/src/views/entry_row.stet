@@ -71,6 +71,7 @@ view Leaders(entry: Entry) {
       } else if entry.finding is :proposed(_) {
         <span class="evidence">{evidence_label(desk.pour.evidence(pairing))}</span>
       }
+      if desk.close_matches.has(pairing) { <span class="close">"close"</span> }
     }
   </div>
 }

@@ -5,7 +5,10 @@ p { margin: 0 }
 .mold { height: 0.4rem; background: #4b5451 }
 .metal { height: 100%; background: var(--bright-bronze); transition: width 0.4s }
 
+.buttons { display: flex; flex-wrap: wrap; gap: 0.45rem }
+
 button {
+  flex: 1 1 11rem;
   height: auto;
   border-color: transparent;
   background: var(--bright-bronze);
