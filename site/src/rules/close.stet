@@ -1,7 +1,6 @@
 // The castings that have no whole mark, but are so near one wax's prediction that she can confirm
 // them all at once.
 import ./gauge { Gauge, pairs_to_settle }
-import ./groups { groups }
 import ./marks { says_joined }
 import ./pour { Pairing, Pour }
 import ./proposals { Proposals }
@@ -14,12 +13,14 @@ pub fn close_pairings(pour: Pour, gauge: Gauge, proposals: Proposals) -> List<Pa
   if gauge.pairs_counted() < pairs_to_settle { return [] }
 
   free = pour.free_waxes()
-  covered = covered_waxes(pour, proposals)
   proposals.clear
     .map(offer => offer.pairing)
     .filter(
       it => is_within_reach(pour, gauge, it)
-        and not free.any(wax => is_rival(pour, gauge, proposals, covered, it.casting, wax))
+        and not free.any(wax => is_rival(pour, gauge, proposals, Pairing {
+          casting: it.casting,
+          wax,
+        }))
     )
 }
 
@@ -31,27 +32,12 @@ fn is_within_reach(pour: Pour, gauge: Gauge, pairing: Pairing) -> Bool {
     and pour.evidence(pairing) is :no_mark | :part_mark
 }
 
-// Whether a proposed casting could be this wax instead. One that a tie covers is kept for that tie,
-// unless the casting's evidence was good enough to be tried with it.
-fn is_rival(
-  pour: Pour,
-  gauge: Gauge,
-  proposals: Proposals,
-  covered: [Int],
-  casting: Int,
-  wax: Int,
-) -> Bool {
-  rival = Pairing { casting, wax }
+// Whether a proposed casting could be this free wax instead. The page would offer it one that it
+// was tried with, or one that's spare. Any other is kept for a tie.
+fn is_rival(pour: Pour, gauge: Gauge, proposals: Proposals, rival: Pairing) -> Bool {
   is_within_reach(pour, gauge, rival)
-    and not proposals.clear.any(it => it.pairing.has_wax(wax))
+    and not proposals.clear.any(it => it.pairing.has_wax(rival.wax))
     and not pour.ruled_out.has(rival)
-    and not pour.was_listed_before(casting, wax)
-    and (not covered.has(wax) or proposals.runners_up.has(rival))
-}
-
-// The waxes of the ties that have enough castings to go round.
-fn covered_waxes(pour: Pour, proposals: Proposals) -> List<Int> {
-  groups(pour, proposals.tied.map(option => option.pairing))
-    .filter(tie => tie.castings.size >= tie.waxes.size)
-    .flat_map(tie => tie.waxes)
+    and not pour.was_listed_before(rival.casting, rival.wax)
+    and (proposals.spare_waxes.has(rival.wax) or proposals.runners_up.has(rival))
 }

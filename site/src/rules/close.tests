@@ -1,6 +1,8 @@
 import ./gauge { Percent, Settings, learn }
 import ./helpers { pour_of, single, with_castings }
+import ./pour { Casting, Match, positions }
 import ./proposals { propose }
+import ./routine { with_sound_matches }
 
 // Three confirmed pairs come after these pieces, and teach a multiple of 10.
 fn taught(waxes: [(Str, Int)], castings: [(Str, Int)]) -> Pour {
@@ -110,4 +112,95 @@ test "a wax in a tie between castings with no better marks still counts" {
 test "an edition's wax still counts if the casting that shows its mark can't cover it" {
   pour = taught([("F1", 100), ("A1", 100), ("A1", 100)], [("", 1000), ("A1", 700)])
   expect is_proposed(pour, single(0, 0)) and close(pour) == []
+}
+
+test "nor can castings with worse marks cover it" {
+  pour = taught(
+    [("A2", 1000), ("A1", 1000), ("A1", 1000), ("A1", 1000)],
+    [("A?", 10000), ("A1", 10310), ("", 10000), ("", 10000)],
+  )
+  expect is_proposed(pour, single(0, 0), tolerance: 2) and close(pour, tolerance: 2) == []
+}
+
+// A plain model of the ticket. The weights are about 1.5% apart, so that waxes are often rivals.
+type Rung = Int where 0 <= it <= 11
+type Piece = Int where 0 <= it <= 3
+
+type Step =
+  | rule_out(Piece, Piece)
+  | confirm(Piece, Piece)
+  | recast(Piece)
+  | add_casting(Rung)
+  | wait
+
+fn drawn_pour(waxes: [(u8, Rung)], castings: [(u8, Rung)], steps: [Step]) -> Pour {
+  wax_marks = ["A1", "A2", "B1", "B2", ""]
+  bench_marks = ["", "", "", "", "A?", "B?", "?1", "A1", "B1", "A?+?"]
+  var pour = taught(
+    waxes.map(((mark, rung)) => (wax_marks[mark % 5], 1000 + 15 * rung)),
+    castings.map(((mark, rung)) => (bench_marks[mark % 10], 10000 + 155 * rung)),
+  )
+  for step in steps {
+    match step {
+      :rule_out(casting, wax) => pour.rule_out(single(casting, wax))
+      :confirm(casting, wax) => pour.confirm(single(casting, wax), :short)
+      :recast(line) => pour.record_fresh_wax(pour.newest_wax(line), pour.waxes[line].weight)
+      :add_casting(rung) => pour = with_castings(pour, [("", 10000 + 155 * rung)])
+      :wait => {}
+    }
+  }
+
+  pour
+}
+
+// The waxes within 2% of a casting with no whole mark, apart from those that are plainly left
+// aside.
+fn waxes_in_reach(pour: Pour, casting: Int, proposed: [Pairing]) -> List<Int> {
+  Casting { mark, weight, .. } = pour.castings[casting]
+  positions(pour.waxes.size).filter(at => {
+    wax = pour.waxes[at]
+    parts = if wax.mark.is_empty() { [] } else { ["{wax.mark[..1]}?", "?{wax.mark[1..]}"] }
+    (mark.is_empty() or parts.has(mark))
+      and 9795 * wax.weight <= 1000 * weight < 10205 * wax.weight
+      and pour.can_confirm(single(casting, at))
+      and not proposed.any(it => it.casting != casting and it.has_wax(at))
+      and not pour.ruled_out.has(single(casting, at))
+      and not pour.was_listed_before(casting, at)
+  })
+}
+
+// What the page offers if she says that a proposal isn't it.
+fn next_offers(take pour: Pour, pairing: Pairing, tolerance: Percent) -> List<Pairing> {
+  pour.rule_out(pairing)
+  proposals = proposals_at(pour, tolerance)
+  (proposals.clear + proposals.tied).map(it => it.pairing)
+}
+
+test "a casting is close if it's proposed for the one wax in reach that the page would offer it" (
+  waxes: [(u8, Rung); 4],
+  castings: [(u8, Rung); 4],
+  steps: [Step; 3],
+) {
+  tolerance: Percent = each(2, 3, 5)
+  pour = drawn_pour(waxes, castings, steps)
+  proposals = proposals_at(pour, tolerance)
+  proposed = proposals.clear.map(it => it.pairing)
+  found = close(pour, tolerance)
+  expect with_sound_matches(pour, found).matches
+    == pour.matches + found.map(pairing => Match { pairing, verdict: :sound })
+
+  expect found.all(it => proposed.has(it))
+  for pairing in proposed {
+    in_reach = waxes_in_reach(pour, pairing.casting, proposed)
+    is_in_reach = not pairing.is_joined() and in_reach.has(pairing.wax)
+    if is_in_reach and in_reach.size == 1 { expect found.has(pairing) }
+    if not found.has(pairing) { continue }
+
+    expect is_in_reach
+    offers = next_offers(pour, pairing, tolerance)
+    for wax in in_reach.filter(it => it != pairing.wax) {
+      expect proposals.tied.any(it => it.pairing.has_wax(wax))
+      expect not offers.has(single(pairing.casting, wax))
+    }
+  }
 }

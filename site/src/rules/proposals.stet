@@ -27,6 +27,8 @@ pub type Proposals {
   pub readonly tied: List<Candidate> = [],
   // The other single sections that each proposed casting was tried with in the round that it won.
   pub readonly runners_up: List<Pairing> = [],
+  // The waxes that were still in play in the last round, since no offer had used them up.
+  pub readonly spare_waxes: List<Int> = [],
 }
   claim every later in 0..@clear.size {
     every earlier in 0..later {
@@ -113,7 +115,7 @@ pub fn propose(pour: Pour, gauge: Gauge) -> Proposals {
     spec before = proposals
     proof all_can_enter(turn, before, found)
     proof filter_all(found, offer => pour.can_confirm(offer.pairing))
-    proposals.hold_round(entrants, margin)
+    proposals.hold_round(waxes, entrants, margin)
     proof round_keeps_order(turn, before, entrants, proposals)
     proof round_picks_no_twin(turn, before, entrants, proposals)
     proof round_ties_both_twins(turn, before, entrants, proposals)
@@ -165,7 +167,7 @@ spec fn are_open(tied: [Candidate], margin: Int) -> Bool {
 
 // The ties of earlier rounds stay in the contest, so a weaker candidate can't make off with a wax
 // that she has yet to decide about.
-fn Proposals.hold_round(edit self, found: [Candidate], margin: Margin) {
+fn Proposals.hold_round(edit self, waxes: [Int], found: [Candidate], margin: Margin) {
   proved require are_open(@tied, margin) and are_weaker(found, @tied)
   claim @follow_from(old self, found, margin)
 
@@ -188,6 +190,7 @@ fn Proposals.hold_round(edit self, found: [Candidate], margin: Margin) {
   proof options_are_open(rest, @tied, margin)
   @clear.extend(winners)
   @runners_up.append(runners_up(found, winners))
+  @spare_waxes = waxes
   prove every it in found { it.is_near_miss or is_taken(it, @clear) or @tied.has(it) }
   prove every loser in found {
     if is_taken(loser, @clear) and not @clear.has(loser) and not is_taken(loser, old @clear) {
