@@ -43,7 +43,7 @@ pub spec fn Proposals.are_for(self, pour: Pour) -> Bool {
     and @tied.all(offer => pour.can_confirm(offer.pairing))
 }
 
-spec fn Proposals.offer_wax(self, wax: Int) -> Bool {
+pub spec fn Proposals.offer_wax(self, wax: Int) -> Bool {
   @clear.any(it => it.pairing.has_wax(wax)) or @tied.any(it => it.pairing.has_wax(wax))
 }
 
@@ -95,6 +95,8 @@ pub fn propose(pour: Pour, gauge: Gauge) -> Proposals {
   // better.
   claim are_open(result.tied, gauge.tolerance * 3 / 5)
 
+  claim result.keep_spare(pour)
+
   // To be told from a rival by weight, a candidate has to be closer by most of the tolerance.
   margin: Margin = gauge.tolerance * 3 / 5
 
@@ -107,6 +109,7 @@ pub fn propose(pour: Pour, gauge: Gauge) -> Proposals {
       and proposals.offer_what_is_due(next, pour, gauge)
       and proposals.are_well_founded(next, pour, gauge)
       and proposals.have_favorites(next, pour, gauge)
+    invariant next == 0 or proposals.keep_spare(pour)
 
     (waxes, castings) = proposals.pieces_in_play(pour)
     found = candidates(pour, gauge, round, waxes, castings)
@@ -125,6 +128,13 @@ pub fn propose(pour: Pour, gauge: Gauge) -> Proposals {
   }
 
   proposals
+}
+
+// Each wax that's left over is spare.
+pub spec fn Proposals.keep_spare(self, pour: Pour) -> Bool {
+  every wax in 0..pour.waxes.size {
+    if pour.is_wax_free(wax) and not @offer_wax(wax) { @spare_waxes.has(wax) }
+  }
 }
 
 // A wax is never proposed without its twin. A casting is only proposed if its twin is already
@@ -170,6 +180,7 @@ spec fn are_open(tied: [Candidate], margin: Int) -> Bool {
 fn Proposals.hold_round(edit self, waxes: [Int], found: [Candidate], margin: Margin) {
   proved require are_open(@tied, margin) and are_weaker(found, @tied)
   claim @follow_from(old self, found, margin)
+  claim @spare_waxes == waxes
 
   entrants = @tied + found.filter(offer => not is_taken(offer, @clear))
   winners = clear_winners(entrants, margin)

@@ -68,7 +68,19 @@ pub fn with_sound_matches(pour: Pour, pairings: [Pairing]) -> Pour {
     pour.matches.has(made) or (pairings.has(made.pairing) and made.verdict == :sound)
   }
 
+  // If they're free and share no piece, it adds each of them, and nothing else.
+  claim if can_confirm_all(pour, pairings) {
+    result.matches == pour.matches + pairings.map(pairing => Match { pairing, verdict: :sound })
+  }
+
   var after = copy pour
   for pairing in pairings { after.confirm(pairing, :sound) }
   after
+}
+
+spec fn can_confirm_all(pour: Pour, pairings: [Pairing]) -> Bool {
+  every later, pairing in pairings {
+    pour.can_confirm(pairing)
+      and every earlier in 0..later { not pairings[earlier].shares_piece(pairing) }
+  }
 }
