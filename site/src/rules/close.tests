@@ -114,7 +114,7 @@ test "an edition's wax still counts if the casting that shows its mark can't cov
   expect is_proposed(pour, single(0, 0)) and close(pour) == []
 }
 
-test "nor can castings with worse marks cover it" {
+test "an edition's wax still counts if only castings with worse marks fill out its tie" {
   pour = taught(
     [("A2", 1000), ("A1", 1000), ("A1", 1000), ("A1", 1000)],
     [("A?", 10000), ("A1", 10310), ("", 10000), ("", 10000)],
@@ -181,8 +181,18 @@ test "a casting is close if it's proposed for the one wax in reach that the page
   castings: [(u8, Rung); 4],
   steps: [Step; 3],
 ) {
-  tolerance: Percent = each(2, 3, 5)
-  pour = drawn_pour(waxes, castings, steps)
+  expect_as_modeled(drawn_pour(waxes, castings, steps), each(2, 3, 5))
+}
+
+// Random pours seldom have a tie beside a close casting.
+test "so is one beside any two castings that want a wax in its reach" {
+  first = (each("", "B?", "B1"), each(7000, 10180, 10300))
+  second = (each("", "B?", "B1"), each(7000, 10180, 10300))
+  waxes = near_waxes + [(each("B1", "B2"), each(1018, 5000))]
+  expect_as_modeled(taught(waxes, [(each("", "?1"), 10000), first, second]), each(2, 5))
+}
+
+fn expect_as_modeled(pour: Pour, tolerance: Percent) {
   proposals = proposals_at(pour, tolerance)
   proposed = proposals.clear.map(it => it.pairing)
   found = close(pour, tolerance)
