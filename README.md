@@ -68,8 +68,8 @@ again when you match them in **Edit lists**.
   isn't. A bare `?` is no mark, and `A?+?` is two.
 - **Some waxes are left aside:** any that's confirmed, replaced, proposed for another casting or ruled
   out for this one, that its part mark doesn't fit, or that was recorded after it was listed. So is one
-  that's kept for a tie between castings with better marks, if that has enough of them to go round.
-  Any other wax in a tie still counts.
+  that the page keeps for a tie between castings with better marks, if there are enough of those to go
+  round. Any other wax in a tie still counts.
 - **A casting in a tie is never close,** even if just one of its options is within 2%. Equally
   plausible candidates wait for her, so 700 g isn't confirmed as a 70 g wax beside one of 71.5 g.
 - **The second button** shows once three pairs have taught the multiple, and while a row says "close".
@@ -204,6 +204,7 @@ same sculpture.
 | A revised multiple never disturbs a confirmed match. | Whatever the multiple, no proposal or tie uses a confirmed piece, and a part keeps her verdict. Confirming or ruling out leaves the earlier matches as they were. | That **Adjust** changes only the settings. |
 | Only good pairs teach the multiple. | It's the total bronze over the total wax, to the nearest hundredth, of just the sound single pairs that are within 12% of the median and run from 1 to 30. The starting multiple has a vote in that median, and stands if no pair counts. The tolerance is doubled until three do. A casting is light or heavy just when it's outside that, with 8% more for a gate. | The figures that the page shows. |
 | Confirming the routine pairs takes no decision from her. | It settles no tie. Each pair is one section with a whole mark and no other, and fits both now and by the multiple that results. If all such proposals would still fit, it takes them all. | Which are kept when some wouldn't, and that the button confirms each one that it counts. |
+| Confirming the close weights takes only close castings, and no decision from her. | There are none until three pairs have taught the multiple. Then they're just the proposals of one section within 2%, with no mark or part of one that fits, for which every other wax within 2% is left aside. A wax that's left over is only left aside for the part mark, her ruling or a recast. Confirming them adds one sound match for each, and leaves her earlier ones as they were. It settles no tie, and none is light or heavy by the multiple that's showing. | Which waxes in a tie are kept for it. That the button counts and confirms those castings, and that their rows say "close". Undoing a press, and a double click. |
 | Editing the lists keeps her matches. | A match survives if, notes aside, each of its pieces is listed as often as before. Every match afterward is one that she made, with her verdict, on pieces that differ at most in their notes, and not even in those if fewer such pieces are left. If each list only gains lines at its end or has one note changed, each match stays on its own lines. A section's fresh waxes and ticks survive as a match does, each on the wax of the same number and weight, and none is made up. | After any other edit, which of two pieces that differ only in their notes gets the match. That one survives among fewer such pieces if its note does. Which such line gets a tick or a fresh wax. That what she ruled out is kept, and which castings still count as listed before a fresh wax. The warnings, and the count of renumbered castings. |
 | Undoing a match frees only its own pieces. | Its casting and any of its waxes that aren't replaced become free, no others do, and every other match stays. | That each button undoes its own match. |
 | Nobody is told to weld too soon. | Each section is a part of the one sculpture that it names, once, by its newest wax. A sculpture is ready exactly when each of those is in a match that she confirmed as sound. It needs a fresh wax exactly when one is a confirmed short pour, or is free with nothing offered for it and isn't awaited. Otherwise it's waiting for a recast exactly when one is awaited with nothing offered. | That rows come back as the waxes that were written, with each separator, heading and mix of blank columns. The columns' order, and the preview's counts. The drawings, the totals and the progress. |
