@@ -48,10 +48,7 @@ pub fn close_pairings(pour: Pour, gauge: Gauge, proposals: Proposals) -> List<Pa
     .map(offer => offer.pairing)
     .filter(
       it => is_within_reach(pour, gauge, it)
-        and not free.any(wax => is_rival(pour, gauge, proposals, Pairing {
-          casting: it.casting,
-          wax,
-        }))
+        and not free.any(wax => is_rival(pour, gauge, proposals, Pairing { ..it, wax }))
     )
 }
 

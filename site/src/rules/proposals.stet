@@ -95,6 +95,7 @@ pub fn propose(pour: Pour, gauge: Gauge) -> Proposals {
   // better.
   claim are_open(result.tied, gauge.tolerance * 3 / 5)
 
+  // Each wax that's left over is spare.
   claim result.keep_spare(pour)
 
   // To be told from a rival by weight, a candidate has to be closer by most of the tolerance.
@@ -130,7 +131,6 @@ pub fn propose(pour: Pour, gauge: Gauge) -> Proposals {
   proposals
 }
 
-// Each wax that's left over is spare.
 pub spec fn Proposals.keep_spare(self, pour: Pour) -> Bool {
   every wax in 0..pour.waxes.size {
     if pour.is_wax_free(wax) and not @offer_wax(wax) { @spare_waxes.has(wax) }
