@@ -191,38 +191,101 @@ again when you match them in **Edit lists**.
 
 ## The rules that it keeps
 
-Apart from one about headings, the proofs start from the two lists as they were read. They stop at
-the values that the views are given. The rest of reading a pasted line, the wiring in desk.stet and
-all drawing are only tested. So is which spellings count as the same mark, as two marks, or as the
-same sculpture.
+These gaps apply to all the rules below:
 
-| Rule | Proved | Only tested |
-|-|-|-|
-| Every piece is in exactly one match, or visibly left over. | No piece is in two matches, whether confirmed or proposed, or in both a match and a tie. Each piece of both lists is in exactly one entry. Each match and each option of a tie has an entry, with just the pieces of that match or tie. Any other piece is left over by itself. That goes for fresh and replaced waxes and scrap too. | That no pasted line is dropped unseen, and that the page draws each entry. Which options of a large tie get a button. |
-| Equally plausible candidates wait for her. | Of two twin waxes (see below), neither is proposed without the other. A casting is only proposed if each of its twins is waiting in a tie. Each round finds and scores its candidates as "How it decides" says. A candidate only loses a piece if a winner clearly beats it, so order never breaks a tie, and weaker evidence never settles one. | When a wax that fits a casting in a tie is still offered to others. That dozens of like pieces are worked out in time. |
-| What can be matched is offered. | If a casting fits one wax or two, could be a short pour of one, or shows one's whole mark, those pieces aren't all left over. A casting that fits one wax is proposed if no rival for either is within twice the tolerance, or if it alone has the whole mark. Each option of a tie has a rival, and nothing that she has ruled out is offered. | Those first two leave out a replaced wax, a fresh wax's two exceptions, a casting that has anything ruled out, and a wax whose whole mark is only on another free casting that could be from it. They leave out a misread mark too, except that a whole mark beside it is still offered. The second leaves out two marks. That an offer says when it goes against a mark. |
-| A revised multiple never disturbs a confirmed match. | Whatever the multiple, no proposal or tie uses a confirmed piece, and a part keeps her verdict. Confirming or ruling out leaves the earlier matches as they were. | That **Adjust** changes only the settings. |
-| Only good pairs teach the multiple. | It's the total bronze over the total wax, to the nearest hundredth, of just the sound single pairs that are within 12% of the median and run from 1 to 30. The starting multiple has a vote in that median, and stands if no pair counts. The tolerance is doubled until three do. A casting is light or heavy just when it's outside that, with 8% more for a gate. | The figures that the page shows. |
-| Confirming the routine pairs takes no decision from her. | It settles no tie. Each pair is one section with a whole mark and no other, and fits both now and by the multiple that results. If all such proposals would still fit, it takes them all. | Which are kept when some wouldn't, and that the button confirms each one that it counts. |
-| Confirming the close weights takes only close castings, and no decision from her. | There are none until three pairs have taught the multiple. Then they're just the proposals of one section within 2%, with no mark or part of one that fits, for which every other wax within 2% is left aside. A wax that's left over is only left aside for the part mark, her ruling or a recast. Confirming them adds one sound match for each, and leaves her earlier ones as they were. It settles no tie, and none is light or heavy by the multiple that's showing. | Which waxes in a tie are kept for it. That the button counts and confirms those castings, and that their rows say "close". Undoing a press, and a double click. |
-| Editing the lists keeps her matches. | A match survives if, notes aside, each of its pieces is listed as often as before. Every match afterward is one that she made, with her verdict, on pieces that differ at most in their notes, and not even in those if fewer such pieces are left. If each list only gains lines at its end or has one note changed, each match stays on its own lines. A section's fresh waxes and ticks survive as a match does, each on the wax of the same number and weight, and none is made up. | After any other edit, which of two pieces that differ only in their notes gets the match. That one survives among fewer such pieces if its note does. Which such line gets a tick or a fresh wax. That what she ruled out is kept, and which castings still count as listed before a fresh wax. The warnings, and the count of renumbered castings. |
-| Undoing a match frees only its own pieces. | Its casting and any of its waxes that aren't replaced become free, no others do, and every other match stays. | That each button undoes its own match. |
-| Nobody is told to weld too soon. | Each section is a part of the one sculpture that it names, once, by its newest wax. A sculpture is ready exactly when each of those is in a match that she confirmed as sound. It needs a fresh wax exactly when one is a confirmed short pour, or is free with nothing offered for it and isn't awaited. Otherwise it's waiting for a recast exactly when one is awaited with nothing offered. | That rows come back as the waxes that were written, with each separator, heading and mix of blank columns. The columns' order, and the preview's counts. The drawings, the totals and the progress. |
-| Every wax read under a heading counts toward that sculpture being ready. | A line that's read as a wax has the sculpture of the heading that it's read under, so the rule above covers it. | Which lines are headings, that a line is read under the nearest one, and which lines are refused. |
-| Only a section's newest wax is offered. | A wax is replaced just when its section has a later one, and is then never offered or matched by hand. Recording one replaces just that wax, and changes no match or tick. A fresh wax isn't offered for a casting that's kept as listed before it, which is at first all that are on the bench, or as joined to a first wax. Taking one back leaves every other wax with its section, its tick and its match. | Which waxes can be replaced or taken back, and how the weight is read. The waxes' numbers. That an earlier casting is otherwise matched as if the fresh wax weren't there. |
-| A section is never asked for while it's ticked or awaited. | No such wax is in the order's definite rows or in an "at least". Those rows are just the other parts that need a fresh wax. Each ticked part is to be canceled if it's sound, and is otherwise already ordered. | That a tick changes no offer and no standing. Which waxes are awaited, apart from one that has just been recorded or said never to have come out. The order on screen, copied and printed. |
-| The order never says that no fresh wax is needed while a tie has more waxes than its castings can cover, apart from any that are ticked or awaited. | The order asks for something then. It has each such tie and no other, with all those waxes and how many can't be covered. | Its words on screen, copied and printed, and that it only says that none is needed when it asks for nothing. |
-| No two choices for one casting read alike when they belong to different sculptures. | Nothing. | The waxes' names, and that the buttons show them. |
+- **The proofs start from the lists as they were read.** Reading a pasted line is only tested, apart
+  from one rule about headings. A misread line can still make a sculpture ready too soon, so check the
+  preview. It's also only tested which spellings count as one mark, two marks or one sculpture. `B1.1`
+  and `B11` count as the same mark.
+- **They stop short of the screen.** It's only tested that each button does what it says, and that the
+  rows, figures, warnings, diagrams and order are shown, copied and printed as they were worked out.
+- **They don't say that the page always gets an answer.** It's only tested that it doesn't crash, and
+  that a large pour is worked out in time.
 
-**Twins** are two free pieces on one list whose weights are within two fifths of the tolerance, so 2%
-at the usual 5%, and for which she has ruled nothing out. Twin castings have the same marks, or none.
-Twin waxes weigh at least a gram, and no free casting has a mark that fits just one of them. Twin
-waxes are both fresh or both first ones. On either list, twins are alike in which free castings were
-listed before which fresh waxes.
+### Matching
+
+- **Every piece is in exactly one match, or visibly left over.** *Proved:* each wax and each casting
+  is in exactly one confirmed match, proposal or tie, or else is left over by itself. That includes
+  fresh waxes, replaced ones and scrap. *Only tested:* that no pasted line is dropped unseen, and
+  which options of a large tie get a button.
+- **Equally plausible candidates wait for her.** *Proved:* candidates are found and ranked as "How it
+  decides" says, and one only loses a piece if a winner clearly beats it. So neither the lists' order
+  nor weaker evidence settles a tie. Of two twin waxes (see below), neither is proposed without the
+  other. A casting is only proposed if each of its twins is waiting in a tie. *Only tested:* when a
+  wax that's in a tie is still offered to other castings.
+- **What can be matched is offered.** *Proved:* if a casting fits one wax or two, could be a short
+  pour of one, or shows one's whole mark, those pieces aren't all left over. A casting that fits one
+  wax is proposed if it alone has the whole mark, or if neither piece has a rival within twice the
+  tolerance. Each option of a tie has a rival. Nothing is offered that she has ruled out, or that a
+  recast forbids. *Only tested:* what's offered for a casting that has a misread mark or anything
+  ruled out, or for a wax whose whole mark is on another free casting. It's also only tested when a
+  casting with two marks is proposed, and that an offer says when it goes against a mark.
+- **No two choices for one casting read alike when they belong to different sculptures.** This is only
+  tested.
+
+**Twins** are two free pieces on one list that nothing tells apart, such as a left and a right hand.
+Their weights are within two fifths of the tolerance, so 2% at the usual 5%. No mark or recast tells
+one from the other, and she has ruled nothing out for either. Waxes under a gram don't count.
+
+### Confirming and undoing
+
+- **A revised multiple never disturbs a confirmed match.** *Proved:* whatever the multiple, no
+  proposal or tie uses a confirmed piece, and her verdict stands. Confirming or ruling out leaves the
+  earlier matches as they were.
+- **Only good pairs teach the multiple.** *Proved:* it's the total bronze over the total wax of the
+  single sections that are confirmed as sound, to the nearest hundredth. A pair is left out if its own
+  multiple is over 12% from the median, or isn't from 1 to 30. The starting multiple has a vote in
+  that median, and stands if no pair counts. The tolerance is doubled until three do. A casting is
+  light or heavy just when it's outside the tolerance, with 8% more for a gate.
+- **The first button takes no decision from her.** *Proved:* it settles no tie. Each casting that it
+  confirms is one section, with its whole mark and no other, and fits both before and after the press.
+  If all such proposals would still fit, it takes them all. *Not proved:* that it keeps the right ones
+  when some wouldn't. **It can pass a short pour,** since one large casting can pull the multiple to
+  itself. A body that's 9% light has been confirmed in place of five exact castings (see REVIEWS.md).
+- **The second button confirms only close castings.** *Proved:* none is close until three pairs have
+  taught the multiple. A close casting is proposed as one section, is within 2% of it, and has no mark
+  or part of one that fits. Every such casting is close if no second wax is within 2%. None is close
+  if it could as well be a left-over wax within 2%. A press adds one sound match for each, keeps her
+  earlier matches, and settles no tie. *Only tested:* whether a second wax that's in other castings'
+  tie stops a casting from being close.
+- **Undoing a match frees only its own pieces.** *Proved:* its casting and its waxes become free,
+  apart from a wax that has been replaced. No other piece does, and every other match stays.
+- **Editing the lists keeps her matches.** *Proved:* a match survives if each of its pieces is listed
+  at least as often as before, with no change but to its note. So do a section's fresh waxes and
+  ticks. No match, verdict, fresh wax or tick is made up. If each list only gains lines at its end or
+  has one note changed, each match stays on its own lines. Where she deletes one of several pieces
+  that differ only in their notes, no match moves to a piece with another note. *Only tested:* which
+  of those look-alikes otherwise gets a match, a tick or a fresh wax, and that what she ruled out is
+  kept.
+
+### Welding and recasting
+
+- **Nobody is told to weld too soon.** *Proved:* each section counts once, by its newest wax, toward
+  the sculpture that it names. A sculpture is ready exactly when all of those are confirmed as sound,
+  whether one by one or by a button. It needs a fresh wax exactly when one is a confirmed short pour,
+  or has no match, no offer and no awaited wax. Otherwise it's waiting for a recast exactly when a wax
+  is awaited with nothing offered for it.
+- **Every wax read under a heading counts toward that sculpture being ready.** *Proved:* it gets the
+  sculpture of the heading that it's read under. *Only tested:* which lines are headings, that a line
+  is read under the nearest one, and which lines are refused.
+- **Only a section's newest wax is offered.** *Proved:* recording a fresh wax replaces just the one
+  before it, and changes no match or tick. A replaced wax is never offered or matched by hand. A fresh
+  one isn't offered as joined to a first wax, or for a casting that was on the bench when it was
+  recorded. Taking one back leaves every other wax with its section, its tick and its match. *Only
+  tested:* that **Edit lists** remembers which castings were there first. It forgets one whose mark,
+  weight or number she changes. It's also only tested which waxes can be replaced or taken back.
+- **A section is never asked for while it's ticked or awaited.** *Proved:* the order asks for just the
+  other sections that need a fresh wax, and names no ticked or awaited wax in an "at least". A ticked
+  section is to be canceled if it's sound, and is otherwise already ordered. *Only tested:* that a
+  tick changes nothing but the order, and that other steps leave the right waxes awaited.
+- **The order never says that no fresh wax is needed while a tie has more waxes than its castings can
+  cover.** *Proved:* it lists just those ties, each with its waxes and how many at least will be
+  needed, leaving out any that are ticked or awaited. That only compares the two counts, and not which
+  casting could be which wax. So three castings are taken to cover three waxes, even if two of them
+  could only be the same one.
 
 **Checked as it runs:** a saved pour isn't loaded if it has a piece in two matches, one that isn't
-listed or a fresh wax with no section, and the page says so. The claims cover calls that return, so
-it's only tested that no index or sum makes one panic.
+listed or a fresh wax with no section, and the page says so.
 
 ## The code
 
