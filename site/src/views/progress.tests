@@ -155,3 +155,38 @@ test "both buttons and the word close fit a phone" {
   expect buttons(tab).size == 2 and tab.is_visible("close")
   expect not tab.overflows_horizontally(css("html"))
 }
+
+const six_waxes = """
+  Hare:
+  A1 Body 1500
+  A2 Head 200
+  A3 Left foreleg 90
+  A4 Right foreleg 100
+  A5 Left haunch 140
+  A6 Right haunch 150
+  """
+
+const five_exact = "#2 A2 2000\n#3 A3 900\n#4 A4 1000\n#5 A5 1400\n#6 A6 1500"
+
+test "the first button confirms the five that agree, and the body is then flagged" {
+  (body, flag) = each(
+    (13650, "Possible short pour: it's 1,350 g light."),
+    (14025, "Possible short pour: it's 975 g light."),
+    (16350, "It's 1,350 g heavy."),
+  )
+  tab = open_pour(six_waxes, "#1 A1 {body}\n{five_exact}")
+  tab.click("Confirm the 5 where mark and weight agree")
+  expect tab.texts(css(".confirmed .bench-number")) == ["2", "3", "4", "5", "6"]
+  expect tab.is_visible("× 10.00") and buttons(tab) == []
+  expect tab.has_text(css("#entry-0.flagged .remark"), flag)
+}
+
+test "it confirms all six if they agree, even on another multiple than the starting one" {
+  (bench, multiple) = each(
+    ("#1 A1 14400\n{five_exact}", "× 9.72"),
+    ("#1 A1 13800\n#2 A2 1840\n#3 A3 828\n#4 A4 920\n#5 A5 1288\n#6 A6 1380", "× 9.20"),
+  )
+  tab = open_pour(six_waxes, bench)
+  tab.click("Confirm the 6 where mark and weight agree")
+  expect tab.is_visible(multiple) and tab.texts(css(".readiness")) == ["Ready to weld"]
+}
