@@ -133,7 +133,7 @@ pub spec fn wax_in(pour: Pour, pairing: Pairing) -> Int {
   first + (pour.waxes.get(second)?.weight else 1)
 }
 
-spec fn own_ratio(pour: Pour, pairing: Pairing) -> Int {
+pub spec fn own_ratio(pour: Pour, pairing: Pairing) -> Int {
   nearest(100 * bronze_in(pour, pairing), wax_in(pour, pairing))
 }
 

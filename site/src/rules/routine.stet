@@ -1,6 +1,6 @@
 // The proposals that are safe to confirm all at once.
 import ./evidence { looks_joined }
-import ./gauge { Settings, learn }
+import ./gauge { Gauge, Multiple, Settings, learn, own_ratio }
 import ./marks { says_joined }
 import ./pour { Match, Pairing, Pour }
 import ./proposals { Proposals }
@@ -21,6 +21,20 @@ pub fn routine_pairings(pour: Pour, settings: Settings, proposals: Proposals) ->
   claim every pairing in result { agrees(pairing, pour, settings) }
   claim all_fit_afterward(result, pour, settings)
 
+  // Wherever most of the marked pairs' own multiples lie, nothing that it passes is light or heavy
+  // by them.
+  spec marked = marked_pairs(pour, proposals)
+  claim every low: Multiple {
+    every high: Multiple {
+      if 2 * marked.count(it => low.units <= own_ratio(pour, it) <= high.units) > marked.size {
+        every pairing in result {
+          settled_at(low, settings).fit(pour, pairing) != :light
+            and settled_at(high, settings).fit(pour, pairing) != :heavy
+        }
+      }
+    }
+  }
+
   // It holds none back unless one of them would stop fitting.
   spec all_agreeing =
     proposals.clear.map(offer => offer.pairing).filter(it => agrees(it, pour, settings))
@@ -29,12 +43,7 @@ pub fn routine_pairings(pour: Pour, settings: Settings, proposals: Proposals) ->
   now = learn(pour, settings)
   var routine = proposals.clear
     .map(offer => offer.pairing)
-    .filter(
-      it => not it.is_joined()
-        and not says_joined(pour.castings[it.casting].mark)
-        and pour.evidence(it) == :whole_mark
-        and now.fit(pour, it) == :fits
-    )
+    .filter(it => is_marked_pair(pour, it) and now.fit(pour, it) == :fits)
 
   // Leaving one out changes what the rest teach, so they're tried again.
   loop {
@@ -45,6 +54,23 @@ pub fn routine_pairings(pour: Pour, settings: Settings, proposals: Proposals) ->
     if fitting.size == routine.size { return routine }
     routine = fitting
   }
+}
+
+// The single sections with a whole mark that are proposed, or that she has confirmed as sound.
+fn marked_pairs(pour: Pour, proposals: Proposals) -> List<Pairing> {
+  sound = pour.matches.filter(made => made.verdict == :sound).map(made => made.pairing)
+  (sound + proposals.clear.map(offer => offer.pairing)).filter(it => is_marked_pair(pour, it))
+}
+
+fn is_marked_pair(pour: Pour, pairing: Pairing) -> Bool {
+  not pairing.is_joined()
+    and not says_joined(pour.castings[pairing.casting].mark)
+    and pour.evidence(pairing) == :whole_mark
+}
+
+// The tolerance isn't doubled, since this multiple is no guess.
+fn settled_at(multiple: Multiple, settings: Settings) -> Gauge {
+  Gauge { multiple, tolerance: 10 * settings.tolerance }
 }
 
 spec fn agrees(pairing: Pairing, pour: Pour, settings: Settings) -> Bool {

@@ -1,4 +1,5 @@
 import ./helpers { pour_of, single }
+import ./pour { positions }
 import ./proposals { propose }
 
 test "a casting that's light beside the others isn't routine, though it fits the first guess" {
@@ -34,4 +35,31 @@ test "two casts of an edition aren't routine, though their marks and weights agr
   pour = pour_of([("A1", 100), ("A1", 101), ("A2", 50)], [("A1", 1000), ("A1", 1010), ("A2", 500)])
   expect routine_pairings(pour, Settings {}, propose(pour, learn(pour, Settings {})))
     == [single(2, 2)]
+}
+
+// Bronze per 100 g of wax.
+type Yield = Int where 800 <= it <= 1200
+type Hundreds = Int where 1 <= it <= 200
+type Few = Int where 0 <= it <= 4
+
+// The first four pairs agree exactly, and she has confirmed some of those herself.
+test "the button goes by what most pairs agree on, however heavy the others are" (
+  agreed: Yield,
+  others: [(Hundreds, Yield); 3],
+  confirmed: Few,
+) {
+  pairs = [1, 2, 3, 4].map(hundreds => (hundreds, Int(agreed)))
+    + others.map(((hundreds, own)) => (Int(hundreds), Int(own)))
+  marks = ["A1", "A2", "A3", "A4", "A5", "A6", "A7"]
+  var pour = pour_of(
+    positions(7).map(at => (marks[at], 100 * pairs[at].0)),
+    positions(7).map(at => (marks[at], pairs[at].0 * pairs[at].1)),
+  )
+  for at in 0..confirmed { pour.confirm(single(at, at), :sound) }
+
+  passed = routine_pairings(pour, Settings {}, propose(pour, learn(pour, Settings {})))
+  expect passed.all(it => 9495 * agreed <= 10_000 * pairs[it.wax].1 < 10_505 * agreed)
+  if confirmed > 0 or 900 <= agreed <= 1100 {
+    for at in confirmed..4 { expect passed.has(single(at, at)) }
+  }
 }
