@@ -61,6 +61,17 @@ their notes. If it leaves fewer of some pieces that differ only in their notes, 
 its own note to be there still. It warns before it undoes a match. A saved pour's lists are only read
 again when you match them in **Edit lists**.
 
+### Confirming the marked pairs
+
+- **The marked pairs** are the single sections with a whole mark and no other that are proposed, even
+  as light or heavy, or confirmed as sound. A casting in a tie isn't one until that's decided.
+- **They agree** if more than half are within the tolerance of their median multiple, so each counts
+  once however heavy it is. The starting multiple breaks an even count, and this tolerance is never
+  doubled. **If they don't agree, there's no first button,** and you confirm them one by one.
+- **The first button** confirms the proposed ones that fit that median, the multiple that's showing and
+  the one that the press would teach. Until they all fit that too, it leaves out the furthest from the
+  median.
+
 ### Confirming the close weights
 
 - **A casting is close** if it has no mark, or only part of one mark, and is proposed for the only wax
@@ -239,9 +250,11 @@ one from the other, and she has ruled nothing out for either. Waxes under a gram
   light or heavy just when it's outside the tolerance, with 8% more for a gate.
 - **The first button takes no decision from her.** *Proved:* it settles no tie. Each casting that it
   confirms is one section, with its whole mark and no other, and fits both before and after the press.
-  If all such proposals would still fit, it takes them all. *Not proved:* that it keeps the right ones
-  when some wouldn't. **It can pass a short pour,** since one large casting can pull the multiple to
-  itself. A body that's 9% light has been confirmed in place of five exact castings (see REVIEWS.md).
+  If more than half of the marked pairs have their own multiples in some range, it confirms none that's
+  light by the bottom of that range or heavy by its top. Once they're found to agree, it takes every
+  such proposal that fits their multiple if all would still fit, and otherwise holds back only ones
+  that are further from it than any that it takes. *Only tested:* which pairs count as marked, and that
+  they're found to agree when they do.
 - **The second button confirms only close castings.** *Proved:* none is close until three pairs have
   taught the multiple. A close casting is proposed as one section, is within 2% of it, and has no mark
   or part of one that fits. Every such casting is close if no second wax is within 2%. None is close

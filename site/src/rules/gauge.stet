@@ -117,6 +117,44 @@ pub fn learn(pour: Pour, settings: Settings) -> Gauge {
   }
 }
 
+// The multiple that these pairs agree on. It's their median, so each counts once however heavy it
+// is, and the starting multiple breaks an even count. It's none unless most of them fit it.
+pub fn agreed_gauge(pour: Pour, pairs: [Pairing], settings: Settings) -> Gauge? {
+  claim if result is some(agreed) {
+    agreed.tolerance == 10 * settings.tolerance
+      and 2 * pairs.count(it => agreed.off_by(pour, it).abs() <= agreed.tolerance) > pairs.size
+  }
+
+  claim every low: Int {
+    every high: Int {
+      if result is some(agreed) and most_lie_between(pour, pairs, low, high) {
+        low <= agreed.multiple.units <= high
+      }
+    }
+  }
+
+  var votes = pairs.map(it => ratio_of(pour, it))
+  if votes.size % 2 == 0 { votes.push(settings.starting_multiple.units) }
+  middle = middle_of(votes)
+  prove every low: Int {
+    every high: Int {
+      if most_lie_between(pour, pairs, low, high) { low <= middle <= high }
+    }
+  } by {
+    prove 2 * votes.count(it => low <= it <= high) > votes.size
+    median_is_among_most(middle, votes, low, high)
+  }
+
+  agreed = Gauge { multiple: try as_multiple(middle), tolerance: 10 * settings.tolerance }
+  fitting = pairs.count(it => agreed.deviation(pour, it).abs() <= agreed.tolerance)
+  if 2 * fitting > pairs.size { agreed } else { none }
+}
+
+// More than half of the pairs have a multiple of their own in this range, in hundredths.
+pub spec fn most_lie_between(pour: Pour, pairs: [Pairing], low: Int, high: Int) -> Bool {
+  2 * pairs.count(it => low <= own_ratio(pour, it) <= high) > pairs.size
+}
+
 pub spec fn Gauge.off_by(self, pour: Pour, pairing: Pairing) -> Int {
   opaque
 
@@ -133,7 +171,7 @@ pub spec fn wax_in(pour: Pour, pairing: Pairing) -> Int {
   first + (pour.waxes.get(second)?.weight else 1)
 }
 
-pub spec fn own_ratio(pour: Pour, pairing: Pairing) -> Int {
+spec fn own_ratio(pour: Pour, pairing: Pairing) -> Int {
   nearest(100 * bronze_in(pour, pairing), wax_in(pour, pairing))
 }
 

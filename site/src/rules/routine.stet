@@ -1,12 +1,15 @@
 // The proposals that are safe to confirm all at once.
 import ./evidence { looks_joined }
-import ./gauge { Gauge, Multiple, Settings, learn, own_ratio }
+import ./gauge {
+  Gauge, Multiple, Settings, agreed_gauge, greater_is_lighter, learn, most_lie_between,
+}
 import ./marks { says_joined }
 import ./pour { Match, Pairing, Pour }
 import ./proposals { Proposals }
 
-// Those are the castings whose whole mark and weight both agree with one wax. The weight has to
-// agree by the multiple that they would teach too, or a loose first guess could pass a short pour.
+// Those are the castings whose whole mark and weight both agree with one wax. A loose first guess
+// could pass a short pour, and a large one would pull the multiple to itself. So the weight also
+// has to fit what most of the marked pairs agree on, and the multiple that the press would teach.
 pub fn routine_pairings(pour: Pour, settings: Settings, proposals: Proposals) -> List<Pairing> {
   // It never settles a tie.
   claim every pairing in result { proposals.clear.any(offer => offer.pairing == pairing) }
@@ -26,33 +29,81 @@ pub fn routine_pairings(pour: Pour, settings: Settings, proposals: Proposals) ->
   spec marked = marked_pairs(pour, proposals)
   claim every low: Multiple {
     every high: Multiple {
-      if 2 * marked.count(it => low.units <= own_ratio(pour, it) <= high.units) > marked.size {
-        every pairing in result {
-          settled_at(low, settings).fit(pour, pairing) != :light
-            and settled_at(high, settings).fit(pour, pairing) != :heavy
-        }
+      if most_lie_between(pour, marked, low.units, high.units) {
+        every pairing in result { fits_between(pour, pairing, low, high, settings) }
       }
     }
   }
 
-  // It holds none back unless one of them would stop fitting.
-  spec all_agreeing =
-    proposals.clear.map(offer => offer.pairing).filter(it => agrees(it, pour, settings))
-  claim if all_fit_afterward(all_agreeing, pour, settings) { result == all_agreeing }
+  // It passes none unless they agree. It then holds none back unless one would stop fitting, and
+  // keeps those that are nearest to what they agree on.
+  claim if agreed_gauge(pour, marked, settings) is some(most) {
+    spec all_agreeing = proposals.clear
+      .map(offer => offer.pairing)
+      .filter(it => agrees(it, pour, settings) and most.fit(pour, it) == :fits)
+    are_nearest_of(result, all_agreeing, pour, most, settings)
+  } else {
+    result.is_empty()
+  }
 
   now = learn(pour, settings)
-  var routine = proposals.clear
+  agreed = agreed_gauge(pour, marked_pairs(pour, proposals), settings) else return []
+  fitting = proposals.clear
     .map(offer => offer.pairing)
-    .filter(it => is_marked_pair(pour, it) and now.fit(pour, it) == :fits)
+    .filter(
+      it => is_marked_pair(pour, it)
+        and now.fit(pour, it) == :fits
+        and agreed.fit(pour, it) == :fits
+    )
 
-  // Leaving one out changes what the rest teach, so they're tried again.
+  prove every low: Multiple {
+    every high: Multiple {
+      every pairing in fitting {
+        if low <= agreed.multiple <= high { fits_between(pour, pairing, low, high, settings) }
+      }
+    }
+  } by {
+    greater_is_lighter(pour, pairing, Gauge { multiple: low, tolerance: agreed.tolerance }, agreed)
+    greater_is_lighter(pour, pairing, agreed, Gauge { multiple: high, tolerance: agreed.tolerance })
+  }
+
+  nearest_that_fit(pour, fitting, agreed, settings)
+}
+
+// Leaves out the furthest from the agreed multiple, until the rest fit the one that they'd teach.
+fn nearest_that_fit(
+  pour: Pour,
+  pairings: [Pairing],
+  agreed: Gauge,
+  settings: Settings,
+) -> List<Pairing> {
+  claim result.all(it => pairings.has(it)) and all_fit_afterward(result, pour, settings)
+  claim are_nearest_of(result, pairings, pour, agreed, settings)
+
+  var kept: List<Pairing> = pairings
   loop {
-    decreases routine.size
+    decreases kept.size
+    invariant are_nearest_of(kept, pairings, pour, agreed, settings)
 
-    afterward = learn(with_sound_matches(pour, routine), settings)
-    fitting = routine.filter(pairing => afterward.fit(pour, pairing) == :fits)
-    if fitting.size == routine.size { return routine }
-    routine = fitting
+    afterward = learn(with_sound_matches(pour, kept), settings)
+    if kept.all(pairing => afterward.fit(pour, pairing) == :fits) { return kept }
+    furthest = kept.map(it => agreed.deviation(pour, it).abs()).max() else return kept
+    kept.retain(it => agreed.deviation(pour, it).abs() < furthest)
+  }
+}
+
+spec fn are_nearest_of(
+  kept: [Pairing],
+  all: [Pairing],
+  pour: Pour,
+  agreed: Gauge,
+  settings: Settings,
+) -> Bool {
+  require all.size <= Size.max_items()
+
+  (kept == all or not all_fit_afterward(all, pour, settings)) and every held in all {
+    kept.has(held)
+      or kept.all(it => agreed.off_by(pour, it).abs() < agreed.off_by(pour, held).abs())
   }
 }
 
@@ -68,9 +119,17 @@ fn is_marked_pair(pour: Pour, pairing: Pairing) -> Bool {
     and pour.evidence(pairing) == :whole_mark
 }
 
-// The tolerance isn't doubled, since this multiple is no guess.
-fn settled_at(multiple: Multiple, settings: Settings) -> Gauge {
-  Gauge { multiple, tolerance: 10 * settings.tolerance }
+// The tolerance isn't doubled, since these multiples are no guess.
+spec fn fits_between(
+  pour: Pour,
+  pairing: Pairing,
+  low: Multiple,
+  high: Multiple,
+  settings: Settings,
+) -> Bool {
+  tolerance = 10 * settings.tolerance
+  Gauge { multiple: low, tolerance }.off_by(pour, pairing) >= -tolerance
+    and Gauge { multiple: high, tolerance }.off_by(pour, pairing) <= tolerance
 }
 
 spec fn agrees(pairing: Pairing, pour: Pour, settings: Settings) -> Bool {

@@ -19,7 +19,7 @@ test "a large short pour can't pull the multiple down and let a small one throug
     [("A1", 10500), ("A2", 10500), ("A3", 10500), ("A4", 9100), ("A5", 980)],
   )
 
-  // All five would teach 10.14, which A5 fits. Without A4 they teach 10.48, and it's 6.5% light.
+  // All five would teach 10.14, which A5 fits. By the 10.50 that most agree on, it's 6.7% light.
   expect routine_pairings(pour, Settings {}, propose(pour, learn(pour, Settings {})))
     == [single(0, 0), single(1, 1), single(2, 2)]
 }
@@ -35,6 +35,25 @@ test "two casts of an edition aren't routine, though their marks and weights agr
   pour = pour_of([("A1", 100), ("A1", 101), ("A2", 50)], [("A1", 1000), ("A1", 1010), ("A2", 500)])
   expect routine_pairings(pour, Settings {}, propose(pour, learn(pour, Settings {})))
     == [single(2, 2)]
+}
+
+fn routine(pour: Pour) -> List<Pairing> {
+  routine_pairings(pour, Settings {}, propose(pour, learn(pour, Settings {})))
+}
+
+test "a body that just fits can't pull the multiple away from those that agree" {
+  pour = pour_of([("A1", 5000), ("A2", 10), ("A3", 20)], [("A1", 47500), ("A2", 100), ("A3", 200)])
+  expect routine(pour) == [single(1, 1), single(2, 2)]
+}
+
+test "nothing is routine until more than half agree, leaving out her short pours" {
+  var pour = pour_of(
+    [("A1", 100), ("A2", 200), ("A3", 300), ("A4", 400)],
+    [("A1", 700), ("A2", 1820), ("A3", 3000), ("A4", 4000)],
+  )
+  expect routine(pour) == []
+  pour.confirm(single(0, 0), :short)
+  expect routine(pour) == [single(2, 2), single(3, 3)]
 }
 
 // Bronze per 100 g of wax.
@@ -57,9 +76,9 @@ test "the button goes by what most pairs agree on, however heavy the others are"
   )
   for at in 0..confirmed { pour.confirm(single(at, at), :sound) }
 
-  passed = routine_pairings(pour, Settings {}, propose(pour, learn(pour, Settings {})))
+  passed = routine(pour)
   expect passed.all(it => 9495 * agreed <= 10_000 * pairs[it.wax].1 < 10_505 * agreed)
-  if confirmed > 0 or 900 <= agreed <= 1100 {
+  if learn(pour, Settings {}).fit(pour, single(3, 3)) == :fits {
     for at in confirmed..4 { expect passed.has(single(at, at)) }
   }
 }

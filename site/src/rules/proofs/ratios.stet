@@ -9,6 +9,23 @@ proof fn pooling_stays_between(bronze: Int, wax: Int, more_bronze: Int, more_wax
   claim min(one, other) <= nearest(bronze + more_bronze, wax + more_wax) <= max(one, other)
 }
 
+proof fn median_is_among_most(middle: Int, votes: [Int], low: Int, high: Int) {
+  require is_median(middle, votes) and 2 * votes.count(it => low <= it <= high) > votes.size
+  claim low <= middle <= high
+
+  counts_overlap(votes, it => low <= it <= high, it => it <= middle)
+  counts_overlap(votes, it => low <= it <= high, it => it >= middle)
+}
+
+// A casting looks no heavier by a greater multiple.
+pub proof fn greater_is_lighter(pour: Pour, pairing: Pairing, less: Gauge, more: Gauge) {
+  require less.multiple <= more.multiple
+  claim more.off_by(pour, pairing) <= less.off_by(pour, pairing)
+
+  wax = wax_in(pour, pairing)
+  prove 0 < wax * less.multiple.units / 100 <= wax * more.multiple.units / 100
+}
+
 pub spec fn Gauge.cannot_tell(self, pour: Pour, pairing: Pairing, image: Pairing) -> Bool {
   off_by = @off_by(pour, pairing)
   off_by > @tolerance + 80 or (off_by - @off_by(pour, image)).abs() < @tolerance * 3 / 5
