@@ -1,5 +1,5 @@
 import test_tabs { css, open_tab }
-import ./helpers { enter_lists }
+import ./helpers { copy_order, enter_lists, open_taught_hare, read_entries }
 
 with test_tabs
 
@@ -78,4 +78,39 @@ test "every other button that names a wax with a shared mark names its sculpture
   expect tab.is_visible("Match A2 Ear (Hare) by hand") and tab.is_visible("Match A3 Tail by hand")
   expect tab.texts(css(".part-name"))
     == ["A1 Head (Hare)", "A2 Ear (Hare)", "A3 Tail", "a-1 Head (Fox)", "A2 Paw (Fox)", "Brush"]
+}
+
+test "a short pour whose mark two sculptures share is proposed for the wax that it could be" {
+  tab = open_taught_hare("Owl:\n1 Head 110\nFox:\n1 Body 1500", "#4 1 13800")
+  expect read_entries(tab, "proposed") == "Body 4 −8.0%"
+  expect tab.has_text(css(".flagged .remark"), "Possible short pour: it's 1,200 g light.")
+  expect copy_order(tab) == "Fresh waxes needed:\n1 Head, Owl (no casting)"
+}
+
+test "an exact join beats the other pairs that have its marks" {
+  tab = open_taught_hare(
+    "Owl:\n1 Head 110\n2 Body 400\nFox:\n1 Head 300\n2 Body 1500",
+    "#4 1+2 5100",
+  )
+  expect read_entries(tab, "proposed") == "Head Body 4 0.0%"
+  expect copy_order(tab)
+    == "Fresh waxes needed:\n1 Head, Fox (no casting)\n2 Body, Fox (no casting)"
+}
+
+test "a short pour still ties between an edition's like waxes" {
+  tab = open_taught_hare("Owl 1:\nB1 Wing 200\nOwl 2:\nB1 Wing 215", "#4 B1 1500")
+  expect tab.texts(css(".option")) == ["B1 Wing (Owl 1), but light…", "B1 Wing (Owl 2), but light…"]
+}
+
+test "a tie's button says when it's heavy" {
+  tab = open_taught_hare("Owl 1:\nB1 Wing 200\nOwl 2:\nB1 Wing 200", "#4 B1 2000\n#5 B1 2900")
+  expect tab.count(css(".tied")) == 1
+  expect tab.texts(css(".option")) == [
+    "B1 Wing (Owl 1)",
+    "B1 Wing (Owl 2)",
+    "B1 Wing (Owl 1), but heavy",
+    "B1 Wing (Owl 2), but heavy",
+  ]
+  tab.click("No. 5 is B1 Wing (Owl 2), but heavy")
+  expect tab.texts(css("#entry-4.confirmed .deviation.off")) == ["+45.0%"]
 }

@@ -39,6 +39,23 @@ pub fn open_failed_hare() -> BrowserTab {
   tab
 }
 
+// Adds these lines to a hare whose three pairs are confirmed, and teach a multiple of 10.
+pub fn open_taught_hare(waxes: Str, castings: Str) -> BrowserTab {
+  var job = Job {}.with_lists(
+    Sheet { text: "Hare:\nA1 Head 100\nA2 Body 500\nA3 Base 900\n{waxes}" },
+    Sheet { text: "#1 A1 1000\n#2 A2 5000\n#3 A3 9000\n{castings}" },
+  )
+  for at in 0..3 { job.pour.confirm(Pairing { casting: at, wax: at }, :sound) }
+  tab = open_tab("/")
+  tab.store(:local, "wax-to-bronze", json.encode(job))
+  tab
+}
+
+// Each entry of one kind, as its sections, its casting's number and how far off that is.
+pub fn read_entries(tab: BrowserTab, kind: Str) -> Text {
+  tab.texts(css(".{kind} .wax .name, .{kind} .bench-number, .{kind} .deviation")).join(" ")
+}
+
 pub fn add_castings(tab: BrowserTab, lines: Str) {
   tab.click("Edit lists")
   tab.type("Weights after cutoff", "{tab.value("Weights after cutoff")}\n{lines}")

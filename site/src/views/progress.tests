@@ -1,5 +1,5 @@
 import test_tabs { BrowserTab, css, open_tab }
-import ./helpers { add_castings, copy_order, open_pour, order_rows, record_fresh_wax }
+import ./helpers { add_castings, copy_order, open_pour, order_rows, read_entries, record_fresh_wax }
 
 with test_tabs
 
@@ -32,11 +32,6 @@ fn expect_close(tab: BrowserTab, numbers: [Int]) {
   expect tab.count(css(".close", text: "close")) == numbers.size
   expect buttons(tab).filter(it => it.contains("2%"))
     == if numbers.is_empty() { [] } else { [button(numbers.size)] }
-}
-
-// Each entry of one kind, as its sections, its casting's number and how far off that is.
-fn read_entries(tab: BrowserTab, kind: Str) -> Text {
-  tab.texts(css(".{kind} .wax .name, .{kind} .bench-number, .{kind} .deviation")).join(" ")
 }
 
 fn confirmed(tab: BrowserTab) -> Text {
