@@ -116,6 +116,39 @@ test "two marks and the weight of both sections make a join, however small one i
   expect clear(pour) == [joined(0, 0, 1)]
 }
 
+type Grams = Int where 20 <= it <= 3000
+type Share = Int where 61 <= it <= 104
+
+// Three sculptures each have a 1 and a 2, and the casting is a pour of the first one's.
+test "a casting is offered its own waxes, and none of the same mark that it's far from" (
+  weights: [Grams; 6],
+  percent: Share,
+) {
+  waxes = List.filled_by(6, at => (["1", "2"][at % 2], Int(weights[at])))
+  (mark, own) = each(("1", single(0, 0)), ("1+2", joined(0, 0, 1)))
+  pour = pour_of(waxes, [(mark, own.waxes().sum(it => Int(weights[it])) * percent / 10)])
+
+  offers = clear(pour) + tied(pour)
+  expect offers.all(it => -750 < tenfold.deviation(pour, it) < 750)
+  expect offers.has(own) or offers.any(it => tenfold.fit(pour, it) == :fits)
+}
+
+type Percent = Int where 1 <= it <= 300
+
+test "unless it fits one, a casting ties between an edition's like waxes, whatever it weighs" (
+  percent: Percent,
+) {
+  pour = pour_of([("B1", 200), ("B1", each(200, 215))], [("B1", 20 * percent)])
+  if [single(0, 0), single(0, 1), joined(0, 0, 1)].all(it => tenfold.fit(pour, it) != :fits) {
+    expect tied(pour) == [single(0, 0), single(0, 1)]
+  }
+}
+
+test "however heavy a casting is for one wax, it doesn't tie with another that's far lighter" {
+  pour = pour_of([("1", 110), ("1", 1500)], [("1", each(19_000, 22_000, 30_000, 60_000))])
+  expect clear(pour) == [single(0, 1)]
+}
+
 fn unmarked(waxes: [u8], castings: [u8]) -> Pour {
   pour_of(waxes.map(it => ("", 100 + Int(it))), castings.map(it => ("", 900 + 13 * Int(it))))
 }
