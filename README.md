@@ -179,10 +179,17 @@ again when you match them in **Edit lists**.
   A lighter one is a possible short pour. **Adjust** sets the tolerance and the starting multiple,
   and lists each match's own.
 - **Evidence counts in this order:** a whole mark and a weight that fits; part of a mark and a
-  weight; a weight alone; a mark and the weight of two sections; a mark alone; the weight of two
-  sections; and a weight that's up to 40% short. A gate may add 8%. The tolerance is on top of those.
+  weight; a weight alone; a mark and the weight of two sections; two marks and a likely weight; two
+  marks alone; a mark and a likely weight; a mark alone; the weight of two sections; and a weight
+  that's up to 40% short. A gate may add 8%. The tolerance is on top of those.
+- **A likely weight** is any from 40% short to 8% over, and one is as good as another. What a casting
+  lacks beyond that counts a quarter, and so does the share of it that's too much. At the usual
+  tolerance, that takes in 60% short to 35% over.
 - **Candidates tie** if they have the same kind of evidence, and neither is closer in weight by
-  three fifths of the tolerance. One that just misses the tolerance can tie too.
+  three fifths of the tolerance. One that just misses the tolerance can tie too. Where marks alone
+  decide, closeness is counted as for a likely weight, so an edition's like waxes tie and a far lighter
+  one loses. Only a casting that's offered one at a time for several of its marks isn't weighed.
+- A tie's button says if the casting is light or heavy for it.
 - When another sculpture has a wax with the same mark, each button that names the wax names its
   sculpture too, as in "A1 Head (Hare 1/8)".
 - A mark that no free wax has is taken as misread. So is one whose wax she has ruled out, and so are

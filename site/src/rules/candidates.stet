@@ -1,10 +1,10 @@
 // Finds the pairings that the marks and the weights make plausible.
 import ./contest { Candidate }
 import ./evidence {
-  Turn, believed_marks, could_be_both, has_turn, has_two_whole_marks, is_ascending, is_believed,
+  Turn, believed_marks, could_be_both, has_turn, has_two_whole_marks, is_ascending, is_believed, lean_in,
   is_of_one_pour, looks_joined, mark_of, marks_allow, marks_on, miss_in,
 }
-import ./gauge { Gauge, max_gate }
+import ./gauge { Gauge, max_gate, strain }
 import ./marks { Mark, marks_in, says_joined }
 import ./pour { Pairing, Pour }
 
@@ -14,13 +14,19 @@ pub type Round =
   | part_mark_and_weight
   | weight_alone
   | joined_with_mark
+  | two_marks_and_likely_weight
+  | two_marks_alone
+  | mark_and_likely_weight
   | mark_alone
   | joined_by_weight
   | short_by_weight
 
-// An unmarked casting is only taken for a short pour if it lacks at most this, in tenths of a
-// percent.
+// A short pour is likely to lack at most this, in tenths of a percent. An unmarked casting isn't
+// taken for a shorter one.
 const max_shortfall = 400
+
+// An unlikely weight counts for this many times less than a miss, so like waxes still tie.
+const strain_discount = 4
 
 // This is more than any deviation that fits, so stronger evidence always wins.
 const doubt_per_round = 1000
@@ -28,12 +34,23 @@ const doubt_per_round = 1000
 // How much of a casting's mark is there to go on.
 type Legibility = blank | partial | whole
 
+// How many sections its marks name.
+type Count = one | two | other
+
 // `marks` leaves out those that no wax could have had, since they must have been misread.
 type Clue { casting: Int, marks: List<Mark> }
 
 fn Clue.legibility(self) -> Legibility {
   if @marks.is_empty() { return :blank }
   if @marks.any(mark => mark.is_whole()) { :whole } else { :partial }
+}
+
+fn Clue.count(self) -> Count {
+  match @marks {
+    [_] => :one
+    [first, second] if first.is_whole() and second.is_whole() => :two
+    else => :other
+  }
 }
 
 // Each of its marks has to be a different one of the waxes'.
@@ -80,7 +97,7 @@ pub fn candidates(
 
     is_joined = says_joined(pour.castings[clue.casting].mark)
     prove is_joined == looks_joined(pour, clue.casting)
-    if not takes_part(round, clue.legibility(), is_joined) { continue }
+    if not takes_part(round, clue.legibility(), clue.count(), is_joined) { continue }
 
     offered = clue.offered(marked, spoken_for)
     prove every it in offered { turn.offers(clue.casting, it.wax) }
@@ -128,8 +145,9 @@ fn pairings_for(pour: Pour, clue: Clue, waxes: [MarkedWax], round: Round) -> Lis
   }
 
   match round {
-    :joined_with_mark | :joined_by_weight => pairs(clue, waxes)
-    :mark_alone => named(clue, waxes)
+    :joined_with_mark | :two_marks_and_likely_weight | :two_marks_alone | :joined_by_weight =>
+      pairs(clue, waxes)
+    :mark_and_likely_weight | :mark_alone => named(clue, waxes)
     else => singles(clue, waxes)
   }
 }
@@ -161,17 +179,18 @@ fn scored(
   pairings: [Pairing],
 ) -> List<Candidate> {
   claim every it in result {
-    spec miss = miss_in(round, clue.marks, gauge.off_by(pour, it.pairing))
+    spec off_by = gauge.off_by(pour, it.pairing)
+    spec miss = miss_in(round, off_by)
     pairings.has(it.pairing)
       and not pour.ruled_out.has(it.pairing)
       and is_of_one_pour(pour, it.pairing)
       and miss <= 2 * gauge.tolerance
-      and it.doubt == 1000 * Int(round) + miss
+      and it.doubt == 1000 * Int(round) + miss + lean_in(round, clue.marks, off_by)
       and it.is_near_miss == (miss > gauge.tolerance)
   }
 
   claim every pairing in pairings {
-    miss_in(round, clue.marks, gauge.off_by(pour, pairing)) > 2 * gauge.tolerance
+    miss_in(round, gauge.off_by(pour, pairing)) > 2 * gauge.tolerance
       or pour.ruled_out.has(pairing)
       or not is_of_one_pour(pour, pairing)
       or result.any(it => it.pairing == pairing)
@@ -179,10 +198,11 @@ fn scored(
 
   var found = List<Candidate>()
   for pairing in pairings {
-    miss = miss_of(round, clue, gauge.deviation(pour, pairing))
+    deviation = gauge.deviation(pour, pairing)
+    miss = miss_of(round, deviation)
     if miss > 2 * gauge.tolerance or pour.ruled_out.has(pairing) { continue }
     if mixes_pours(pour, pairing) { continue }
-    doubt = Int(round) * doubt_per_round + miss
+    doubt = Int(round) * doubt_per_round + miss + lean_of(round, clue, deviation)
     found.push(Candidate { pairing, doubt, is_near_miss: miss > gauge.tolerance })
   }
 
@@ -200,13 +220,16 @@ fn mixes_pours(pour: Pour, pairing: Pairing) -> Bool {
 }
 
 // If its marks say that it's joined, they don't make it one section until joins have been tried.
-table takes_part(round: Round, legibility: Legibility, is_joined: Bool) -> Bool {
-  :mark_and_weight                      | :whole             | false => true
-  :part_mark_and_weight                 | :partial           | false => true
-  :weight_alone                         | :blank             | _     => true
-  :joined_with_mark or :mark_alone      | :whole             | _     => true
-  :joined_by_weight or :short_by_weight | :partial or :blank | _     => true
-  _                                     | _                  | _     => false
+table takes_part(round: Round, legibility: Legibility, count: Count, is_joined: Bool) -> Bool {
+  :mark_and_weight                      | :whole             | _    | false => true
+  :part_mark_and_weight                 | :partial           | _    | false => true
+  :weight_alone                         | :blank             | _    | _     => true
+  :joined_with_mark or :mark_alone      | :whole             | _    | _     => true
+  :two_marks_and_likely_weight          | :whole             | :two | _     => true
+  :two_marks_alone                      | :whole             | :two | _     => true
+  :mark_and_likely_weight               | :whole             | :one | _     => true
+  :joined_by_weight or :short_by_weight | :partial or :blank | _    | _     => true
+  _                                     | _                  | _    | _     => false
 }
 
 fn clue_for(pour: Pour, casting: Int, waxes: [MarkedWax]) -> Clue {
@@ -294,16 +317,41 @@ fn pairs(clue: Clue, waxes: [MarkedWax]) -> List<Pairing> {
 
 // How far the weight is from what this round expects. Nobody knows what a gate weighs or how much
 // of a short pour is gone, so any likely amount is as good as another.
-fn miss_of(round: Round, clue: Clue, deviation: Int) -> Int {
-  claim result == miss_in(round, clue.marks, deviation)
+fn miss_of(round: Round, deviation: Int) -> Int {
+  claim result == miss_in(round, deviation)
 
-  expected = match round {
-    :mark_and_weight | :part_mark_and_weight | :weight_alone => 0
-    :joined_with_mark if clue.marks.count(mark => mark.is_whole()) == 2 => deviation
-    :joined_with_mark | :joined_by_weight => deviation.clamp(0, max_gate)
-    :mark_alone => deviation
-    :short_by_weight => deviation.clamp(-max_shortfall, 0)
+  match round {
+    :mark_and_weight | :part_mark_and_weight | :weight_alone => deviation.abs()
+    :joined_with_mark | :joined_by_weight => distance_outside(deviation, 0, max_gate)
+    :two_marks_and_likely_weight | :mark_and_likely_weight => strain_of(deviation)
+    :two_marks_alone | :mark_alone => 0
+    :short_by_weight => distance_outside(deviation, -max_shortfall, 0)
+  }
+}
+
+// Where marks alone decide, no weight is turned away, but the less likely one can still lose.
+fn lean_of(round: Round, clue: Clue, deviation: Int) -> Int {
+  claim result == lean_in(round, clue.marks, deviation)
+
+  names_one = clue.marks.size <= 2 and clue.marks.count(mark => mark.is_whole()) == 1
+  is_weighed = round == :two_marks_alone or (round == :mark_alone and names_one)
+  if is_weighed { strain_of(deviation) } else { 0 }
+}
+
+// How unlikely a weight is for a casting that's short, or has a gate left on. What's too much is
+// taken as a share of the casting, so that waxes a little apart stay so however heavy it is.
+fn strain_of(deviation: Int) -> Int {
+  claim result == strain(deviation)
+
+  unexplained = if deviation > max_gate {
+    1000 - 1000 * (1000 + max_gate) / (1000 + deviation)
+  } else {
+    distance_outside(deviation, -max_shortfall, max_gate)
   }
 
-  (deviation - expected).abs()
+  unexplained / strain_discount
+}
+
+fn distance_outside(deviation: Int, low: Int, high: Int) -> Int {
+  (deviation - deviation.clamp(low, high)).abs()
 }

@@ -1,7 +1,7 @@
 // README.md's rules of evidence, restated for the claims. None of this is run.
 import ./candidates { Round }
 import ./contest { Candidate }
-import ./gauge { Gauge }
+import ./gauge { Gauge, strain }
 import ./marks { Mark, marks_in, says_joined }
 import ./pour { Pairing, Pour }
 
@@ -79,12 +79,16 @@ pub spec fn marks_agree(pour: Pour, marks: [Mark], pairing: Pairing) -> Bool {
 // Where a mark alone decides, the wax's is enough, whatever else is on the casting.
 pub spec fn marks_allow(pour: Pour, round: Round, marks: [Mark], pairing: Pairing) -> Bool {
   own = mark_of(pour, pairing.wax)
-  pairing.is_joined() == (round is :joined_with_mark | :joined_by_weight)
-    and if round == :mark_alone {
+  pairing.is_joined() == is_for_joins(round)
+    and if round is :mark_and_likely_weight | :mark_alone {
       own.is_whole() and marks.has(own)
     } else {
       marks_agree(pour, marks, pairing)
     }
+}
+
+pub spec fn is_for_joins(round: Round) -> Bool {
+  round is :joined_with_mark | :two_marks_and_likely_weight | :two_marks_alone | :joined_by_weight
 }
 
 pub spec fn could_be_both(marks: [Mark], first: Mark, second: Mark) -> Bool {
@@ -102,6 +106,9 @@ pub spec fn has_turn(round: Round, marks: [Mark], is_joined: Bool) -> Bool {
   match round {
     :mark_and_weight => is_legible and not is_joined
     :joined_with_mark | :mark_alone => is_legible
+    :two_marks_and_likely_weight | :two_marks_alone =>
+      marks.size == 2 and marks.all(mark => mark.is_whole())
+    :mark_and_likely_weight => is_legible and marks.size == 1
     :part_mark_and_weight => not is_legible and marks.size > 0 and not is_joined
     :weight_alone => marks.size == 0
     :joined_by_weight | :short_by_weight => not is_legible
@@ -109,16 +116,25 @@ pub spec fn has_turn(round: Round, marks: [Mark], is_joined: Bool) -> Bool {
 }
 
 // How far a weight is outside what the round allows: up to 8% over for a gate, up to 40% under for
-// a short pour, and anything if the marks alone decide.
-pub spec fn miss_in(round: Round, marks: [Mark], off_by: Int) -> Int {
+// a short pour, either for a likely weight, and anything if the marks alone decide.
+pub spec fn miss_in(round: Round, off_by: Int) -> Int {
   claim result >= 0
 
   match round {
-    :mark_alone => 0
-    :joined_with_mark if marks.count(mark => mark.is_whole()) == 2 => 0
+    :two_marks_alone | :mark_alone => 0
+    :two_marks_and_likely_weight | :mark_and_likely_weight => strain(off_by)
     :joined_with_mark | :joined_by_weight => max(0, max(-off_by, off_by - 80))
     :short_by_weight => max(0, max(-400 - off_by, off_by))
     else => off_by.abs()
+  }
+}
+
+// Marks alone still prefer the likelier weight, unless they name more sections than are offered.
+pub spec fn lean_in(round: Round, marks: [Mark], off_by: Int) -> Int {
+  match round {
+    :two_marks_alone => strain(off_by)
+    :mark_alone if marks.size <= 2 and marks.count(mark => mark.is_whole()) == 1 => strain(off_by)
+    else => 0
   }
 }
 
@@ -128,7 +144,12 @@ pub spec data Turn { pour: Pour, gauge: Gauge, round: Round, waxes: [Int], casti
 pub spec fn Turn.marks(self, casting: Int) -> [Mark] { believed_marks(@pour, casting, @waxes) }
 
 pub spec fn Turn.miss(self, pairing: Pairing) -> Int {
-  miss_in(@round, @marks(pairing.casting), @gauge.off_by(@pour, pairing))
+  miss_in(@round, @gauge.off_by(@pour, pairing))
+}
+
+// What ranks the candidates of one round.
+pub spec fn Turn.doubt(self, pairing: Pairing) -> Int {
+  @miss(pairing) + lean_in(@round, @marks(pairing.casting), @gauge.off_by(@pour, pairing))
 }
 
 // A wax whose mark can be read on one casting isn't offered to another.
@@ -162,7 +183,7 @@ pub spec fn Turn.admits(self, pairing: Pairing) -> Bool {
 }
 
 pub spec fn Turn.scores(self, candidate: Candidate) -> Bool {
-  candidate.doubt == 1000 * Int(@round) + @miss(candidate.pairing)
+  candidate.doubt == 1000 * Int(@round) + @doubt(candidate.pairing)
     and candidate.is_near_miss == (@miss(candidate.pairing) > @gauge.tolerance)
 }
 

@@ -157,8 +157,19 @@ pub spec fn most_lie_between(pour: Pour, pairs: [Pairing], low: Int, high: Int) 
 
 pub spec fn Gauge.off_by(self, pour: Pour, pairing: Pairing) -> Int {
   opaque
+  claim result >= -1000
 
   nearest(1000 * bronze_in(pour, pairing), wax_in(pour, pairing) * @multiple.units / 100) - 1000
+}
+
+// How unlikely a weight is for a marked casting. It's a quarter of what it lacks beyond 40%, or of
+// the share of it that's beyond 8% over.
+pub spec fn strain(off_by: Int) -> Int {
+  opaque
+  claim result >= 0
+  claim off_by < -1000 or result <= 250
+
+  (max(0, -400 - off_by) + 1000 - 1_080_000 / max(1080, 1000 + off_by)) / 4
 }
 
 pub spec fn bronze_in(pour: Pour, pairing: Pairing) -> Int {

@@ -3,8 +3,8 @@
 import ./candidates { Round, candidates }
 import ./contest { Candidate, Margin, clear_winners, is_taken, weakest_fits }
 import ./evidence {
-  Turn, has_turn, is_ascending, is_believed, is_of_one_pour, looks_joined, mark_of, marks_on,
-  miss_in,
+  Turn, has_turn, is_ascending, is_believed, is_for_joins, is_of_one_pour, looks_joined, mark_of,
+  marks_on, miss_in,
 }
 import ./gauge { Gauge }
 import ./groups { each_piece_is_linked, groups }

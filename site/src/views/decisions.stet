@@ -155,20 +155,22 @@ view TieChoices(casting: Int, options: [Pairing], shown: [Pairing]) {
   </div>
 }
 
-// If the casting would be light for this wax, she's asked for her verdict too.
+// It says if the casting would be light or heavy for this wax. A light one needs her verdict too.
 view TieOption(pairing: Pairing) {
+  fit = desk.gauge.fit(desk.pour, pairing)
   waxes = wax_names(desk.pour, pairing.waxes(), desk.shared_marks)
-  sentence = "{casting_name(desk.pour, pairing.casting)} is {waxes}"
+  label = if fit == :fits { waxes } else { "{waxes}, but {fit.name}" }
+  sentence = "{casting_name(desk.pour, pairing.casting)} is {label}"
 
-  if desk.gauge.fit(desk.pour, pairing) == :light {
-    <menus.Menu class="small option" aria-label="{sentence}, but light">
-      view label() { "{waxes}, but light…" }
+  if fit == :light {
+    <menus.Menu class="small option" aria-label={sentence}>
+      view label() { "{label}…" }
       <menus.MenuItem on.click={desk.confirm(pairing, :short)}>"It's a short pour"</menus.MenuItem>
       <menus.MenuItem on.click={desk.confirm(pairing, :sound)}>"It's sound"</menus.MenuItem>
     </menus.Menu>
   } else {
     <button class="small option" aria-label={sentence} on.click={desk.confirm(pairing, :sound)}>
-      {waxes}
+      {label}
     </button>
   }
 }

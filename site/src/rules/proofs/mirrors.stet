@@ -8,7 +8,7 @@ pub spec fn mirror(pairing: Pairing, left: Size, right: Size) -> Pairing {
 }
 
 pub spec fn is_as_plausible(turn: Turn, pairing: Pairing, image: Pairing) -> Bool {
-  turn.admits(image) and turn.miss(image) < turn.miss(pairing) + turn.gauge.tolerance * 3 / 5
+  turn.admits(image) and turn.doubt(image) < turn.doubt(pairing) + turn.gauge.tolerance * 3 / 5
 }
 
 pub proof fn twin_wax_is_as_plausible(turn: Turn, pairing: Pairing, left: Size, right: Size) {

@@ -9,9 +9,10 @@ spec fn is_due(pour: Pour, gauge: Gauge, pairing: Pairing, round: Round) -> Bool
 
   marks = marks_on(pour, pairing.casting)
   is_unobstructed(pour, pairing)
+    and round != :mark_and_likely_weight
     and has_turn(round, marks, looks_joined(pour, pairing.casting))
-    and pairing.is_joined() == (round is :joined_with_mark | :joined_by_weight)
-    and miss_in(round, marks, gauge.off_by(pour, pairing)) <= gauge.tolerance
+    and pairing.is_joined() == is_for_joins(round)
+    and miss_in(round, gauge.off_by(pour, pairing)) <= gauge.tolerance
 }
 
 spec fn Proposals.offer_what_is_due(self, rounds: Int, pour: Pour, gauge: Gauge) -> Bool {

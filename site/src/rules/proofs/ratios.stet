@@ -27,8 +27,9 @@ pub proof fn greater_is_lighter(pour: Pour, pairing: Pairing, less: Gauge, more:
 }
 
 pub spec fn Gauge.cannot_tell(self, pour: Pour, pairing: Pairing, image: Pairing) -> Bool {
-  off_by = @off_by(pour, pairing)
-  off_by > @tolerance + 80 or (off_by - @off_by(pour, image)).abs() < @tolerance * 3 / 5
+  (one, other, margin) = (@off_by(pour, pairing), @off_by(pour, image), @tolerance * 3 / 5)
+  (one > @tolerance + 80 or (one - other).abs() < margin)
+    and (strain(one) - strain(other)).abs() < margin
 }
 
 pub proof fn close_waxes_tie(pour: Pour, gauge: Gauge, pairing: Pairing, image: Pairing) {
@@ -45,6 +46,11 @@ pub proof fn close_waxes_tie(pour: Pour, gauge: Gauge, pairing: Pairing, image: 
     other * multiple / 100,
     gauge.tolerance,
   )
+  small_gap_is_under_margin(
+    1000 + gauge.off_by(pour, pairing),
+    1000 + gauge.off_by(pour, image),
+    gauge.tolerance,
+  )
 }
 
 pub proof fn close_bronzes_tie(pour: Pour, gauge: Gauge, pairing: Pairing, image: Pairing) {
@@ -57,6 +63,11 @@ pub proof fn close_bronzes_tie(pour: Pour, gauge: Gauge, pairing: Pairing, image
     1000 * bronze_in(pour, pairing),
     1000 * bronze_in(pour, image),
     predicted,
+    gauge.tolerance,
+  )
+  small_gap_is_under_margin(
+    1000 + gauge.off_by(pour, pairing),
+    1000 + gauge.off_by(pour, image),
     gauge.tolerance,
   )
 }
@@ -74,9 +85,9 @@ proof fn close_divisors(amount: Int, one: Int, other: Int, tolerance: Tolerance)
 
   spec ratio = nearest(amount, one)
   spec gap = (ratio - nearest(amount, other)).abs()
-  claim ratio > 1080 + tolerance or gap < tolerance * 3 / 5
+  claim is_small_gap(gap, ratio, tolerance)
 
-  gap_is_under_margin(gap, ratio, (one - other).abs(), other, tolerance)
+  gap_is_small(gap, ratio, (one - other).abs(), other, tolerance)
 }
 
 proof fn close_amounts(one: Int, other: Int, by: Int, tolerance: Tolerance) {
@@ -84,21 +95,42 @@ proof fn close_amounts(one: Int, other: Int, by: Int, tolerance: Tolerance) {
 
   spec ratio = nearest(one, by)
   spec gap = (ratio - nearest(other, by)).abs()
-  claim ratio > 1080 + tolerance or gap < tolerance * 3 / 5
+  claim is_small_gap(gap, ratio, tolerance)
 
   apart = (one - other).abs()
   if gap > 0 {
     prove (2 * gap - 2) * by * (2 * ratio + 1) < 2 * apart * (2 * ratio + 1)
-    gap_is_under_margin(gap, ratio, apart, one, tolerance)
+    gap_is_small(gap, ratio, apart, one, tolerance)
   }
 }
 
-proof fn gap_is_under_margin(gap: Int, ratio: Int, apart: Int, weight: Int, tolerance: Tolerance) {
+// It's two fifths of the tolerance, with room for rounding.
+spec fn is_small_gap(gap: Int, ratio: Int, tolerance: Tolerance) -> Bool {
+  2500 * (2 * gap - 2) < (2 * ratio + 1) * (tolerance + 3)
+}
+
+proof fn gap_is_small(gap: Int, ratio: Int, apart: Int, weight: Int, tolerance: Tolerance) {
   require ratio >= 0 and weight > 0 and 0 <= 2500 * apart <= weight * (tolerance + 3)
   require (2 * gap - 2) * weight < (2 * ratio + 1) * apart
-  claim ratio > 1080 + tolerance or gap < tolerance * 3 / 5
+  claim is_small_gap(gap, ratio, tolerance)
 
-  if ratio <= 1080 + tolerance {
-    prove (2 * ratio + 1) * (2500 * apart) <= (2 * ratio + 1) * (weight * (tolerance + 3))
-  }
+  prove (2 * ratio + 1) * (2500 * apart) <= (2 * ratio + 1) * (weight * (tolerance + 3))
+}
+
+proof fn small_gap_is_under_margin(one: Int, other: Int, tolerance: Tolerance) {
+  spec gap = (one - other).abs()
+  spec margin = tolerance * 3 / 5
+
+  require one >= 0 and other >= 0 and is_small_gap(gap, one, tolerance)
+  claim one > 1080 + tolerance or gap < margin
+  claim (strain(one - 1000) - strain(other - 1000)).abs() < margin
+
+  (less, more) = (max(1080, min(one, other)), max(1080, max(one, other)))
+  prove 1080 * gap <= tolerance * max(1080, one)
+  shares_are_close(less, more, tolerance)
+}
+
+proof fn shares_are_close(less: Int, more: Int, tolerance: Tolerance) {
+  require 1080 <= less <= more and 1080 * (more - less) <= tolerance * more
+  claim 0 <= 1_080_000 / less - 1_080_000 / more <= tolerance
 }
