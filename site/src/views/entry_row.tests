@@ -1,5 +1,5 @@
 import test_tabs { css }
-import ./helpers { open_pour }
+import ./helpers { open_pour, open_taught_hare, read_entries }
 
 with test_tabs
 
@@ -91,4 +91,20 @@ test "a sculpture isn't ready while a wax whose section was left blank is missin
   tab.click("Confirm the 2 where mark and weight agree")
   expect tab.texts(css("figure h3")) == ["Fig. 1 Dancer", "Fig. 2 Fox"]
   expect tab.texts(css(".readiness")) == ["Needs a fresh wax", "Ready to weld"]
+}
+
+const torso_and_ear = "B1 Torso 400\nB2 Ear 60"
+
+test "a joined short pour is flagged, however little of its second mark can be read" {
+  tab = open_taught_hare(torso_and_ear, "#4 {each("B1+B2", "B1+?2", "B1+?")} 3900")
+  expect read_entries(tab, "proposed") == "Torso Ear 4 −15.2%"
+  expect tab.texts(css(".flagged .remark"))
+    == ["Possible short pour: it's 700 g light. Look for rounded or missing edges."]
+}
+
+test "an offer says so if there's no free wax for a casting's second mark" {
+  tab = open_taught_hare(torso_and_ear, "#4 B1+? 3900\n#5 B2 600")
+  expect read_entries(tab, "proposed") == "Torso 4 −2.5% Ear 5 0.0%"
+  expect tab.texts(css(".remark"))
+    == ["No. 4 has a second mark, but no free wax to go with it. Look for another section on it."]
 }
