@@ -82,6 +82,45 @@ test "an offer says that a mark doesn't agree just when none of its waxes has it
   }
 }
 
+const drawn_marks: List<Text> = ["A1", "A2", "B1", "B2", "A?", "?1", "?2", "?", "Z9"]
+
+type DrawnMarks = List<u8> where 1 <= it.size <= 3
+
+// Whether each of these marks could be on a wax of its own.
+fn account_for(waxes: [Text], marks: [Text]) -> Bool {
+  [mark, ..] = marks else return true
+  positions(waxes.size).any(at => {
+    wax = waxes[at]
+    ["?", wax, "{wax[..1]}?", "?{wax[1..]}"].has(mark)
+      and account_for(waxes[..at] + waxes[at + 1..], marks[1..])
+  })
+}
+
+test "an entry speaks of a casting's marks just when an offer leaves one unexplained" (
+  waxes: [(u8, u8); 4],
+  castings: [(DrawnMarks, u8); 3],
+  wrong: (u8, u8),
+) {
+  written = castings.map(((marks, _)) => marks.map(it => drawn_marks[it % 9]))
+  bench = written.map(marks => marks.join("+"))
+  var pour = pour_of(
+    waxes.map(((mark, size)) => (drawn_marks[mark % 4][..], 100 + Int(size))),
+    positions(3).map(at => (bench[at][..], 600 + 20 * Int(castings[at].1))),
+  )
+  pour.rule_out(Pairing { casting: wrong.0 % 4, wax: wrong.1 % 4 })
+
+  gauge = Gauge { multiple: 10.00, tolerance: 50 }
+  for entry in entries(pour, propose(pour, gauge)).filter(it => it.finding != :left_over) {
+    said = remark(Job { pour }, gauge, entry) else ""
+    for casting in entry.pieces.castings {
+      offers = entry.pairings().filter(it => it.casting == casting)
+      are_explained =
+        offers.all(it => account_for(it.waxes().map(wax => pour.waxes[wax].mark), written[casting]))
+      expect said.contains("No. {casting + 1} ") == not are_explained
+    }
+  }
+}
+
 type Edit = kept | renoted | added | deleted
 
 test "the count of renumbered castings is right after any edit" (

@@ -133,6 +133,17 @@ test "a casting is offered its own waxes, and none of the same mark that it's fa
   expect offers.has(own) or offers.any(it => tenfold.fit(pour, it) == :fits)
 }
 
+test "a joined casting is offered as both its sections, whether it's sound or short" (
+  weights: [Grams; 2],
+  percent: Share,
+) {
+  (first, second) = (each("B1", "B?", "?1"), each("B2", "B?", "?2", "?"))
+  mark = each("{first}+{second}", "{second}+{first}")
+  grams = (weights[0] + weights[1]) * percent / 10
+  expect clear(pour_of([("B1", weights[0]), ("B2", weights[1])], [(mark, grams)]))
+    == [joined(0, 0, 1)]
+}
+
 type Percent = Int where 1 <= it <= 300
 
 test "unless it fits one, a casting ties between an edition's like waxes, whatever it weighs" (
