@@ -180,8 +180,8 @@ again when you match them in **Edit lists**.
   and lists each match's own.
 - **Evidence counts in this order:** a whole mark and a weight that fits; part of a mark and a
   weight; a weight alone; a mark and the weight of two sections; two marks and a likely weight; two
-  marks alone; a mark and a likely weight; a mark alone; the weight of two sections; and a weight
-  that's up to 40% short. A gate may add 8%. The tolerance is on top of those.
+  marks alone; a mark and a likely weight; a mark alone; the weight of two sections; two marks, neither whole, and a
+  likely weight; and a weight that's up to 40% short. A gate may add 8%. The tolerance is on top of those.
 - **A likely weight** is any from 40% short to 8% over, and one is as good as another. What a casting
   lacks beyond that counts a quarter, and so does the share of it that's too much. At the usual
   tolerance, that takes in 60% short to 35% over.
@@ -194,7 +194,9 @@ again when you match them in **Edit lists**.
   sculpture too, as in "A1 Head (Hare 1/8)".
 - A mark that no free wax has is taken as misread. So is one whose wax she has ruled out, and so are
   two whole marks whose join she has ruled out. Any offer that goes against a mark says so.
-- Two marks, even `A1+?`, are tried as a join before either names a single section.
+- Two marks, even `A1+?` or `A?+?2`, are tried as a join before either names a single section. That
+  join may have any likely weight, or any at all if one mark is whole and part of the other can be
+  read. An offer for fewer sections than a casting has marks says so, and here a bare `?` counts.
 - A casting is at most two sections. If a joined one is short, both need a fresh wax. One that shows
   three marks waits in a tie with their waxes, until she cuts it up and lists the pieces.
 - **If a tie has more waxes than its castings can cover,** the order says how many of them at least

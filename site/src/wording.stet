@@ -3,7 +3,7 @@ import unicode
 import ./rules/entries { Entry }
 import ./rules/gauge { Gauge }
 import ./rules/groups { Group }
-import ./rules/marks { Mark, marks_in }
+import ./rules/marks { Mark, could_be_joined, count_marks, marks_in }
 import ./rules/order { Shortfall }
 import ./rules/pour { Casting, Pairing, Pour, Wax, positions }
 import ./rules/relist { follow_castings }
@@ -102,20 +102,41 @@ pub fn remark(job: Job, gauge: Gauge, entry: Entry) -> Text? {
     :confirmed(_) | :left_over => return none
   }
 
-  var sentences = mark_remarks(job.pour, entry)
+  pairings = entry.pairings()
+  var sentences = entry.pieces.castings.flat_map(
+    casting => mark_remarks(job.pour, casting, pairings.filter(it => it.casting == casting))
+  )
   if about_weight is some(sentence) { sentences.insert(0, sentence) }
   if sentences.is_empty() { none } else { sentences.join(" ") }
 }
 
-// No pairing could agree with three marks, so such a casting has a remark of its own.
-fn mark_remarks(pour: Pour, entry: Entry) -> List<Text> {
-  pairings = entry.pairings()
-  entry.pieces.castings
-    .filter(casting => 1 <= marks_in(pour.castings[casting].mark).size <= 2)
-    .filter(
-      casting => pairings.any(it => it.casting == casting and pour.evidence(it) == :other_mark)
+// What a casting's offers leave unexplained of its marks.
+fn mark_remarks(pour: Pour, casting: Int, offers: [Pairing]) -> List<Text> {
+  (name, written) = (casting_name(pour, casting), count_marks(pour.castings[casting].mark))
+  if written > 2 {
+    waxes = Set.of(offers.flat_map(it => it.waxes()))
+    lack = if waxes.size < written { ", but has no free wax to go with one of them" } else { "" }
+    return ["{name} shows more than two marks{lack}. Cut its gates, and list each piece's weight."]
+  }
+
+  var sentences = List<Text>()
+  if written == 2 and offers.any(it => not it.is_joined()) {
+    sentences.push(
+      "{name} has a second mark, but no free wax to go with it. Look for another section on it."
     )
-    .map(it => "The mark on {casting_name(pour, it)} doesn't agree, so check that it's misread.")
+  }
+
+  if offers.any(it => goes_against_mark(pour, it)) {
+    sentences.push("The mark on {name} doesn't agree, so check that it's misread.")
+  }
+
+  sentences
+}
+
+fn goes_against_mark(pour: Pour, pairing: Pairing) -> Bool {
+  second = pairing.second else return pour.evidence(pairing) == :other_mark
+  marks = marks_in(pour.castings[pairing.casting].mark)
+  not could_be_joined(marks, Mark(pour.waxes[pairing.wax].mark), Mark(pour.waxes[second].mark))
 }
 
 fn proposal_remark(job: Job, gauge: Gauge, pairing: Pairing) -> Text? {
@@ -130,11 +151,9 @@ fn proposal_remark(job: Job, gauge: Gauge, pairing: Pairing) -> Text? {
   }
 }
 
-fn tie_remark(pour: Pour, pieces: Group) -> Text {
-  if pieces.castings.first_where(it => marks_in(pour.castings[it].mark).size > 2) is some(cluster) {
-    name = casting_name(pour, cluster)
-    return "{name} shows more than two marks. Cut its gates, and list each piece's weight."
-  }
+// A casting with three marks has to be cut up first, as its own remark says.
+fn tie_remark(pour: Pour, pieces: Group) -> Text? {
+  if pieces.castings.any(it => count_marks(pour.castings[it].mark) > 2) { return none }
 
   surplus = if pieces.waxes.size > pieces.castings.size {
     " There are more waxes than castings."

@@ -1,11 +1,11 @@
 // Finds the pairings that the marks and the weights make plausible.
 import ./contest { Candidate }
 import ./evidence {
-  Turn, believed_marks, could_be_both, has_turn, has_two_whole_marks, is_ascending, is_believed, lean_in,
-  is_of_one_pour, looks_joined, mark_of, marks_allow, marks_on, miss_in,
+  Turn, believed_marks, blank_marks, marks_written, could_be_both, has_turn, has_two_whole_marks, is_ascending, is_believed, lean_in,
+  is_of_one_pour, mark_of, marks_allow, marks_on, miss_in,
 }
 import ./gauge { Gauge, max_gate, strain }
-import ./marks { Mark, marks_in, says_joined }
+import ./marks { Mark, could_be_joined, count_marks, marks_in }
 import ./pour { Pairing, Pour }
 
 // The kinds of evidence, from the strongest to the weakest. Each has a round of its own.
@@ -19,6 +19,7 @@ pub type Round =
   | mark_and_likely_weight
   | mark_alone
   | joined_by_weight
+  | part_marks_and_likely_weight
   | short_by_weight
 
 // A short pour is likely to lack at most this, in tenths of a percent. An unmarked casting isn't
@@ -35,10 +36,11 @@ const doubt_per_round = 1000
 type Legibility = blank | partial | whole
 
 // How many sections its marks name.
-type Count = one | two | other
+type Count = one | one_and_blank | two | other
 
-// `marks` leaves out those that no wax could have had, since they must have been misread.
-type Clue { casting: Int, marks: List<Mark> }
+// `marks` leaves out those that no wax could have had, since they must have been misread. `written`
+// counts them all, and `blanks` those that can't be read at all, as in "A1+?".
+type Clue { casting: Int, marks: List<Mark>, written: Size, blanks: Int }
 
 fn Clue.legibility(self) -> Legibility {
   if @marks.is_empty() { return :blank }
@@ -46,21 +48,11 @@ fn Clue.legibility(self) -> Legibility {
 }
 
 fn Clue.count(self) -> Count {
-  match @marks {
-    [_] => :one
-    [first, second] if first.is_whole() and second.is_whole() => :two
+  match (@marks.size, @blanks) {
+    (1, 0) => :one
+    (1, _) => :one_and_blank
+    (2, _) => :two
     else => :other
-  }
-}
-
-// Each of its marks has to be a different one of the waxes'.
-fn Clue.agrees_with(self, first: Mark, second: Mark) -> Bool {
-  match @marks {
-    [] => true
-    [mark] => mark.could_be(first) or mark.could_be(second)
-    [a, b] =>
-      (a.could_be(first) and b.could_be(second)) or (a.could_be(second) and b.could_be(first))
-    else => false
   }
 }
 
@@ -83,7 +75,7 @@ pub fn candidates(
   prove are_marked(pour, marked)
   clues = castings.map(casting => clue_for(pour, casting, marked))
   spoken_for = spoken_for_waxes(pour, clues, marked)
-  prove every clue in clues { clue.marks == turn.marks(clue.casting) }
+  prove every clue in clues { clue.marks == turn.marks(clue.casting) and clue.is_counted(pour) }
   prove every wax in waxes { spoken_for.has(wax) == turn.is_spoken_for(wax) }
 
   var found = List<Candidate>()
@@ -95,9 +87,7 @@ pub fn candidates(
       }
     }
 
-    is_joined = says_joined(pour.castings[clue.casting].mark)
-    prove is_joined == looks_joined(pour, clue.casting)
-    if not takes_part(round, clue.legibility(), clue.count(), is_joined) { continue }
+    if not takes_part(round, clue.legibility(), clue.count(), clue.written) { continue }
 
     offered = clue.offered(marked, spoken_for)
     prove every it in offered { turn.offers(clue.casting, it.wax) }
@@ -145,10 +135,10 @@ fn pairings_for(pour: Pour, clue: Clue, waxes: [MarkedWax], round: Round) -> Lis
   }
 
   match round {
-    :joined_with_mark | :two_marks_and_likely_weight | :two_marks_alone | :joined_by_weight =>
-      pairs(clue, waxes)
+    :mark_and_weight | :part_mark_and_weight | :weight_alone | :short_by_weight =>
+      singles(clue, waxes)
     :mark_and_likely_weight | :mark_alone => named(clue, waxes)
-    else => singles(clue, waxes)
+    else => pairs(clue, waxes)
   }
 }
 
@@ -220,29 +210,36 @@ fn mixes_pours(pour: Pour, pairing: Pairing) -> Bool {
 }
 
 // If its marks say that it's joined, they don't make it one section until joins have been tried.
-table takes_part(round: Round, legibility: Legibility, count: Count, is_joined: Bool) -> Bool {
-  :mark_and_weight                      | :whole             | _    | false => true
-  :part_mark_and_weight                 | :partial           | _    | false => true
-  :weight_alone                         | :blank             | _    | _     => true
-  :joined_with_mark or :mark_alone      | :whole             | _    | _     => true
-  :two_marks_and_likely_weight          | :whole             | :two | _     => true
-  :two_marks_alone                      | :whole             | :two | _     => true
-  :mark_and_likely_weight               | :whole             | :one | _     => true
-  :joined_by_weight or :short_by_weight | :partial or :blank | _    | _     => true
-  _                                     | _                  | _    | _     => false
+table takes_part(round: Round, legibility: Legibility, count: Count, written: Size) -> Bool {
+  :mark_and_weight | :whole | _ | 0..=1 => true
+  :part_mark_and_weight | :partial | _ | 0..=1 => true
+  :weight_alone | :blank | _ | _ => true
+  :joined_with_mark or :mark_alone | :whole | _ | _ => true
+  :two_marks_and_likely_weight | :whole | :two or :one_and_blank | _ => true
+  :two_marks_alone | :whole | :two | _ => true
+  :mark_and_likely_weight | :whole | :one or :one_and_blank | _ => true
+  :joined_by_weight or :short_by_weight | :partial or :blank | _ | _ => true
+  :part_marks_and_likely_weight | :partial | :two or :one_and_blank | _ => true
+  _ | _ | _ | _ => false
+}
+
+spec fn Clue.is_counted(self, pour: Pour) -> Bool {
+  @written == marks_written(pour, @casting) and @blanks == blank_marks(pour, @casting)
 }
 
 fn clue_for(pour: Pour, casting: Int, waxes: [MarkedWax]) -> Clue {
   proved require are_marked(pour, waxes)
-  claim result.casting == casting
+  claim result.casting == casting and result.is_counted(pour)
   claim result.marks == believed_marks(pour, casting, waxes.map(it => it.wax))
 
-  written = marks_in(pour.castings[casting].mark)
-  names_a_join = written.count(mark => mark.is_whole()) == 2
-  prove written == marks_on(pour, casting)
+  (legible, written) = (marks_in(pour.castings[casting].mark), count_marks(pour.castings[casting].mark))
+  names_a_join = legible.count(mark => mark.is_whole()) == 2
+  prove legible == marks_on(pour, casting)
   Clue {
     casting,
-    marks: written.filter(mark => is_possible(pour, casting, mark, waxes, names_a_join)),
+    marks: legible.filter(mark => is_possible(pour, casting, mark, waxes, names_a_join)),
+    written,
+    blanks: written - legible.size,
   }
 }
 
@@ -307,7 +304,7 @@ fn pairs(clue: Clue, waxes: [MarkedWax]) -> List<Pairing> {
   var found = List<Pairing>()
   for at, first in waxes {
     for second in waxes[at + 1..] {
-      if not clue.agrees_with(first.mark, second.mark) { continue }
+      if not could_be_joined(clue.marks, first.mark, second.mark) { continue }
       found.push(Pairing { casting: clue.casting, wax: first.wax, second: second.wax })
     }
   }
@@ -323,7 +320,7 @@ fn miss_of(round: Round, deviation: Int) -> Int {
   match round {
     :mark_and_weight | :part_mark_and_weight | :weight_alone => deviation.abs()
     :joined_with_mark | :joined_by_weight => distance_outside(deviation, 0, max_gate)
-    :two_marks_and_likely_weight | :mark_and_likely_weight => strain_of(deviation)
+    :two_marks_and_likely_weight | :mark_and_likely_weight | :part_marks_and_likely_weight => strain_of(deviation)
     :two_marks_alone | :mark_alone => 0
     :short_by_weight => distance_outside(deviation, -max_shortfall, 0)
   }

@@ -2,7 +2,7 @@
 import ./candidates { Round }
 import ./contest { Candidate }
 import ./gauge { Gauge, strain }
-import ./marks { Mark, marks_in, says_joined }
+import ./marks { Mark, count_marks, marks_in }
 import ./pour { Pairing, Pour }
 
 pub spec fn mark_of(pour: Pour, wax: Int) -> Mark {
@@ -19,10 +19,18 @@ pub spec fn marks_on(pour: Pour, casting: Int) -> [Mark] {
   marks_in(listed.mark)
 }
 
-pub spec fn looks_joined(pour: Pour, casting: Int) -> Bool {
+pub spec fn marks_written(pour: Pour, casting: Int) -> Int {
   opaque
 
-  pour.castings.get(casting) is some(listed) and says_joined(listed.mark)
+  listed = pour.castings.get(casting) else return 0
+  count_marks(listed.mark)
+}
+
+pub spec fn looks_joined(pour: Pour, casting: Int) -> Bool { marks_written(pour, casting) > 1 }
+
+// Those that can't be read at all, as in "A1+?".
+pub spec fn blank_marks(pour: Pour, casting: Int) -> Int {
+  marks_written(pour, casting) - marks_on(pour, casting).size
 }
 
 // Whether the whole of the wax's mark can be read on the casting.
@@ -88,7 +96,8 @@ pub spec fn marks_allow(pour: Pour, round: Round, marks: [Mark], pairing: Pairin
 }
 
 pub spec fn is_for_joins(round: Round) -> Bool {
-  round is :joined_with_mark | :two_marks_and_likely_weight | :two_marks_alone | :joined_by_weight
+  round is :joined_with_mark | :two_marks_and_likely_weight | :two_marks_alone
+    or round is :joined_by_weight | :part_marks_and_likely_weight
 }
 
 pub spec fn could_be_both(marks: [Mark], first: Mark, second: Mark) -> Bool {
@@ -101,17 +110,20 @@ pub spec fn could_be_both(marks: [Mark], first: Mark, second: Mark) -> Bool {
 
 // Whether a casting with these marks has its turn in this round. One that looks joined has to wait
 // until joins have been tried, since a small section can hide in a large one's tolerance.
-pub spec fn has_turn(round: Round, marks: [Mark], is_joined: Bool) -> Bool {
+pub spec fn has_turn(pour: Pour, round: Round, casting: Int, marks: [Mark]) -> Bool {
   is_legible = marks.any(mark => mark.is_whole())
+  is_joined = looks_joined(pour, casting)
+  names_two = marks.size == 2 or (marks.size == 1 and blank_marks(pour, casting) != 0)
   match round {
     :mark_and_weight => is_legible and not is_joined
-    :joined_with_mark | :mark_alone => is_legible
-    :two_marks_and_likely_weight | :two_marks_alone =>
-      marks.size == 2 and marks.all(mark => mark.is_whole())
-    :mark_and_likely_weight => is_legible and marks.size == 1
     :part_mark_and_weight => not is_legible and marks.size > 0 and not is_joined
     :weight_alone => marks.size == 0
+    :joined_with_mark | :mark_alone => is_legible
+    :two_marks_and_likely_weight => is_legible and names_two
+    :two_marks_alone => is_legible and marks.size == 2
+    :mark_and_likely_weight => is_legible and marks.size == 1
     :joined_by_weight | :short_by_weight => not is_legible
+    :part_marks_and_likely_weight => not is_legible and names_two
   }
 }
 
@@ -122,7 +134,7 @@ pub spec fn miss_in(round: Round, off_by: Int) -> Int {
 
   match round {
     :two_marks_alone | :mark_alone => 0
-    :two_marks_and_likely_weight | :mark_and_likely_weight => strain(off_by)
+    :two_marks_and_likely_weight | :mark_and_likely_weight | :part_marks_and_likely_weight => strain(off_by)
     :joined_with_mark | :joined_by_weight => max(0, max(-off_by, off_by - 80))
     :short_by_weight => max(0, max(-400 - off_by, off_by))
     else => off_by.abs()
@@ -175,7 +187,7 @@ pub spec fn Turn.considers(self, pairing: Pairing) -> Bool {
 
 pub spec fn Turn.admits(self, pairing: Pairing) -> Bool {
   @castings.has(pairing.casting)
-    and has_turn(@round, @marks(pairing.casting), looks_joined(@pour, pairing.casting))
+    and has_turn(@pour, @round, pairing.casting, @marks(pairing.casting))
     and @considers(pairing)
     and @miss(pairing) <= 2 * @gauge.tolerance
     and not @pour.ruled_out.has(pairing)

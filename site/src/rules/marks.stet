@@ -16,9 +16,22 @@ pub fn marks_in(written: Str) -> List<Mark> {
   written.split('+').list().map(part => Mark(part)).filter(mark => mark.says_something())
 }
 
-// Whether she has written two marks or more, even if one can't be read at all.
-pub fn says_joined(written: Str) -> Bool {
-  written.split('+').list().count(part => not part.is_blank()) > 1
+// How many marks she has written, counting any that can't be read at all.
+pub fn count_marks(written: Str) -> Size {
+  written.split('+').list().count(part => not part.is_blank())
+}
+
+pub fn says_joined(written: Str) -> Bool { count_marks(written) > 1 }
+
+// Each of a casting's marks has to be a different one of its two waxes'.
+pub fn could_be_joined(marks: [Mark], first: Mark, second: Mark) -> Bool {
+  match marks {
+    [] => true
+    [mark] => mark.could_be(first) or mark.could_be(second)
+    [a, b] =>
+      (a.could_be(first) and b.could_be(second)) or (a.could_be(second) and b.could_be(first))
+    else => false
+  }
 }
 
 fn Mark.says_something(self) -> Bool { @letters.any(letter => letter != '?') }

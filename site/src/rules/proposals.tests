@@ -102,7 +102,7 @@ test "a casting with one mark keeps it when she rules out a join" {
 test "a wax isn't missing while its whole mark is on a casting that has other marks too" {
   waxes = [("A1", 100), ("B2", 250), ("C3", 400)]
   expect tied(pour_of(waxes, [("A1+B2+C3", 7700)])) == [single(0, 0), single(0, 1), single(0, 2)]
-  expect clear(pour_of(waxes, [("A1+B?", 4200)])) == [single(0, 0)]
+  expect clear(pour_of(waxes, [("A1+B?", 4200)])) == [joined(0, 0, 1)]
 }
 
 test "two marks and the weight of both sections make a join, however small one is" (

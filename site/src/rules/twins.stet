@@ -1,5 +1,5 @@
 // What the claims mean by two pieces that nothing tells apart, such as a left and a right hand.
-import ./evidence { Turn, is_believed, looks_joined, mark_of, marks_agree, marks_on, predates }
+import ./evidence { Turn, is_believed, mark_of, marks_agree, marks_on, marks_written, predates }
 import ./gauge { Gauge, are_close, bronze_in, close_bronzes_tie, close_waxes_tie, wax_in }
 import ./pour { Pairing, Pour }
 
@@ -30,7 +30,7 @@ pub spec fn are_twin_castings(pour: Pour, gauge: Gauge, one: Int, other: Int) ->
     and are_close(pour.castings[one].weight, pour.castings[other].weight, gauge.tolerance)
     and not pour.ruled_out.any(it => it.casting == one or it.casting == other)
     and marks_on(pour, one) == marks_on(pour, other)
-    and looks_joined(pour, one) == looks_joined(pour, other)
+    and marks_written(pour, one) == marks_written(pour, other)
     and every wax in 0..pour.waxes.size {
       if pour.is_wax_free(wax) { predates(pour, one, wax) == predates(pour, other, wax) }
     }

@@ -10,7 +10,7 @@ spec fn is_due(pour: Pour, gauge: Gauge, pairing: Pairing, round: Round) -> Bool
   marks = marks_on(pour, pairing.casting)
   is_unobstructed(pour, pairing)
     and round != :mark_and_likely_weight
-    and has_turn(round, marks, looks_joined(pour, pairing.casting))
+    and has_turn(pour, round, pairing.casting, marks)
     and pairing.is_joined() == is_for_joins(round)
     and miss_in(round, gauge.off_by(pour, pairing)) <= gauge.tolerance
 }
