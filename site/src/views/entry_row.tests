@@ -108,3 +108,12 @@ test "an offer says so if there's no free wax for a casting's second mark" {
   expect tab.texts(css(".remark"))
     == ["No. 4 has a second mark, but no free wax to go with it. Look for another section on it."]
 }
+
+test "three sections on one gate aren't ordered afresh if a mark is partly legible" {
+  mark = each("B1+B2+?3", "B1+?2+?3")
+  tab = open_taught_hare("B1 Paw 200\nB2 Ear 60\nB3 Tail 90", "#4 {mark} 3550")
+  expect read_entries(tab, "tied") == "Paw Ear Tail 4"
+  expect tab.texts(css(".remark"))
+    == ["No. 4 shows more than two marks. Cut its gates, and list each piece's weight."]
+  expect tab.is_visible("No fresh wax is needed so far.")
+}
