@@ -149,3 +149,37 @@ test "a casting that's only offered for an awaited wax covers no other in its ti
   expect order_for(pour, [], entries(pour, propose(pour, gauge))).shortfalls
     == [Shortfall { waxes: [0, 1], at_least: 1 }]
 }
+
+type Worn = whole | no_letter | no_digit | blank
+type Cluster = List<(Worn, Grams)> where 3 <= it.size <= 5
+type Percent = Int where 30 <= it <= 200
+
+// Each section is marked B and its number. There may be a C9 too, which never came out.
+test "sections on one gate all wait in its tie and none is ordered, however their marks are worn" (
+  sections: Cluster,
+  percent: Percent,
+  is_one_lost: Bool,
+) {
+  marks = positions(sections.size).map(at => "B{at}")
+  written = positions(sections.size).map(at => match sections[at].0 {
+    :whole => "B{at}"
+    :no_letter => "?{at}"
+    :no_digit => "B?"
+    :blank => "?"
+  })
+
+  // They differ threefold, so the last can hide in the tolerance of the others.
+  grams = positions(sections.size).map(at => sections[at].1 * 3.pow(5 - at))
+  waxes = positions(sections.size).map(at => (marks[at][..], grams[at]))
+  lost: List<(Str, Int)> = if is_one_lost { [("C9", 500)] } else { [] }
+  pour = pour_of(waxes + lost, [(written.join("+"), grams.sum() * percent / 10)])
+
+  gauge = learn(pour, Settings {})
+  proposals = propose(pour, gauge)
+  found = entries(pour, proposals)
+  order = order_for(pour, sculptures(pour, gauge, proposals), found)
+  expect found[0].finding is :tied(_)
+  expect positions(sections.size).all(wax => found[0].pieces.waxes.has(wax))
+  expect order.definite.all(part => part.wax == sections.size)
+  expect order.definite.size + order.shortfalls.sum(it => it.at_least) == lost.size
+}
