@@ -198,11 +198,13 @@ again when you match them in **Edit lists**.
   join may have any likely weight, or any at all if one mark is whole and part of the other can be
   read. An offer for fewer sections than a casting has marks says so, and here a bare `?` counts.
 - A casting is at most two sections. If a joined one is short, both need a fresh wax. One that shows
-  three marks waits in a tie with their waxes, until she cuts it up and lists the pieces.
+  three marks or more waits in a tie with every free wax that one of them could be, until she cuts it
+  up and lists the pieces. A bare `?` among them could be any. If misread marks leave just two, and one
+  is whole, it's offered as those two.
 - **If a tie has more waxes than its castings can cover,** the order says how many of them at least
   will be needed, apart from its definite rows. A casting covers one wax, or two if it's offered as a
-  join, or as many as it shows marks if that's more. A bare `?` isn't counted as a mark. Ticked and
-  awaited waxes are left out, and so is a casting's offer to cover one of those.
+  join, or as many as it shows marks if that's more. A bare `?` only counts among three or more.
+  Ticked and awaited waxes are left out, and so is a casting's offer to cover one of those.
 - Castings with no `#number` are numbered in order after the highest that has one, so an edit can
   renumber them. **Edit lists** warns how many, leaving out any whose own mark, weight or `#number`
   she has changed.

@@ -36,7 +36,7 @@ const doubt_per_round = 1000
 type Legibility = blank | partial | whole
 
 // How many sections its marks name.
-type Count = one | one_and_blank | two | other
+type Count = zero | one | one_and_blank | two | more
 
 // `marks` leaves out those that no wax could have had, since they must have been misread. `written`
 // counts them all, and `blanks` those that can't be read at all, as in "A1+?".
@@ -48,11 +48,11 @@ fn Clue.legibility(self) -> Legibility {
 }
 
 fn Clue.count(self) -> Count {
-  match (@marks.size, @blanks) {
-    (1, 0) => :one
-    (1, _) => :one_and_blank
-    (2, _) => :two
-    else => :other
+  if @marks.size + @blanks > 2 { return :more }
+  match @marks.size {
+    0 => :zero
+    1 => if @blanks == 0 { :one } else { :one_and_blank }
+    else => :two
   }
 }
 
@@ -128,7 +128,7 @@ fn Clue.speaks_for(self, pour: Pour, named: MarkedWax) -> Bool {
 }
 
 fn pairings_for(pour: Pour, clue: Clue, waxes: [MarkedWax], round: Round) -> List<Pairing> {
-  proved require are_marked(pour, waxes)
+  proved require are_marked(pour, waxes) and clue.is_counted(pour)
   claim result.all(pairing => clue.allows(pour, round, pairing, waxes))
   claim every pairing: Pairing {
     if clue.allows(pour, round, pairing, waxes) { result.has(pairing) }
@@ -137,6 +137,7 @@ fn pairings_for(pour: Pour, clue: Clue, waxes: [MarkedWax], round: Round) -> Lis
   match round {
     :mark_and_weight | :part_mark_and_weight | :weight_alone | :short_by_weight =>
       singles(clue, waxes)
+    :mark_alone if clue.written > 2 => on_one_gate(clue, waxes)
     :mark_and_likely_weight | :mark_alone => named(clue, waxes)
     else => pairs(clue, waxes)
   }
@@ -175,7 +176,7 @@ fn scored(
       and not pour.ruled_out.has(it.pairing)
       and is_of_one_pour(pour, it.pairing)
       and miss <= 2 * gauge.tolerance
-      and it.doubt == 1000 * Int(round) + miss + lean_in(round, clue.marks, off_by)
+      and it.doubt == 1000 * Int(round) + miss + lean_in(round, clue.marks, clue.written, off_by)
       and it.is_near_miss == (miss > gauge.tolerance)
   }
 
@@ -211,6 +212,8 @@ fn mixes_pours(pour: Pour, pairing: Pairing) -> Bool {
 
 // If its marks say that it's joined, they don't make it one section until joins have been tried.
 table takes_part(round: Round, legibility: Legibility, count: Count, written: Size) -> Bool {
+  :mark_alone | _ | _ | 3.. => true
+  _ | _ | :more | _ => false
   :mark_and_weight | :whole | _ | 0..=1 => true
   :part_mark_and_weight | :partial | _ | 0..=1 => true
   :weight_alone | :blank | _ | _ => true
@@ -278,6 +281,13 @@ fn named(clue: Clue, waxes: [MarkedWax]) -> List<Pairing> {
     .map(it => Pairing { casting: clue.casting, wax: it.wax })
 }
 
+// A casting is at most two sections, so one with more marks is offered each wax that could be on it.
+fn on_one_gate(clue: Clue, waxes: [MarkedWax]) -> List<Pairing> {
+  waxes
+    .filter(it => clue.blanks > 0 or clue.marks.any(mark => mark.could_be(it.mark)))
+    .map(it => Pairing { casting: clue.casting, wax: it.wax })
+}
+
 fn pairs(clue: Clue, waxes: [MarkedWax]) -> List<Pairing> {
   proved require every later, it in waxes {
     every earlier in 0..later { waxes[earlier].wax < it.wax }
@@ -328,9 +338,9 @@ fn miss_of(round: Round, deviation: Int) -> Int {
 
 // Where marks alone decide, no weight is turned away, but the less likely one can still lose.
 fn lean_of(round: Round, clue: Clue, deviation: Int) -> Int {
-  claim result == lean_in(round, clue.marks, deviation)
+  claim result == lean_in(round, clue.marks, clue.written, deviation)
 
-  names_one = clue.marks.size <= 2 and clue.marks.count(mark => mark.is_whole()) == 1
+  names_one = clue.written <= 2 and clue.marks.count(mark => mark.is_whole()) == 1
   is_weighed = round == :two_marks_alone or (round == :mark_alone and names_one)
   if is_weighed { strain_of(deviation) } else { 0 }
 }

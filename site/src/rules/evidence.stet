@@ -30,6 +30,8 @@ pub spec fn looks_joined(pour: Pour, casting: Int) -> Bool { marks_written(pour,
 
 // Those that can't be read at all, as in "A1+?".
 pub spec fn blank_marks(pour: Pour, casting: Int) -> Int {
+  opaque
+
   marks_written(pour, casting) - marks_on(pour, casting).size
 }
 
@@ -88,11 +90,19 @@ pub spec fn marks_agree(pour: Pour, marks: [Mark], pairing: Pairing) -> Bool {
 pub spec fn marks_allow(pour: Pour, round: Round, marks: [Mark], pairing: Pairing) -> Bool {
   own = mark_of(pour, pairing.wax)
   pairing.is_joined() == is_for_joins(round)
-    and if round is :mark_and_likely_weight | :mark_alone {
+    and if round == :mark_alone and marks_written(pour, pairing.casting) > 2 {
+      could_be_among(pour, marks, pairing)
+    } else if round is :mark_and_likely_weight | :mark_alone {
       own.is_whole() and marks.has(own)
     } else {
       marks_agree(pour, marks, pairing)
     }
+}
+
+// One of the casting's marks could be the wax's, or can't be read at all.
+pub spec fn could_be_among(pour: Pour, marks: [Mark], pairing: Pairing) -> Bool {
+  blank_marks(pour, pairing.casting) > 0
+    or marks.any(mark => mark.could_be(mark_of(pour, pairing.wax)))
 }
 
 pub spec fn is_for_joins(round: Round) -> Bool {
@@ -111,6 +121,9 @@ pub spec fn could_be_both(marks: [Mark], first: Mark, second: Mark) -> Bool {
 // Whether a casting with these marks has its turn in this round. One that looks joined has to wait
 // until joins have been tried, since a small section can hide in a large one's tolerance.
 pub spec fn has_turn(pour: Pour, round: Round, casting: Int, marks: [Mark]) -> Bool {
+  if round == :mark_alone and marks_written(pour, casting) > 2 { return true }
+  if marks.size + blank_marks(pour, casting) > 2 { return false }
+
   is_legible = marks.any(mark => mark.is_whole())
   is_joined = looks_joined(pour, casting)
   names_two = marks.size == 2 or (marks.size == 1 and blank_marks(pour, casting) != 0)
@@ -142,10 +155,10 @@ pub spec fn miss_in(round: Round, off_by: Int) -> Int {
 }
 
 // Marks alone still prefer the likelier weight, unless they name more sections than are offered.
-pub spec fn lean_in(round: Round, marks: [Mark], off_by: Int) -> Int {
+pub spec fn lean_in(round: Round, marks: [Mark], written: Int, off_by: Int) -> Int {
   match round {
     :two_marks_alone => strain(off_by)
-    :mark_alone if marks.size <= 2 and marks.count(mark => mark.is_whole()) == 1 => strain(off_by)
+    :mark_alone if written <= 2 and marks.count(mark => mark.is_whole()) == 1 => strain(off_by)
     else => 0
   }
 }
@@ -161,7 +174,8 @@ pub spec fn Turn.miss(self, pairing: Pairing) -> Int {
 
 // What ranks the candidates of one round.
 pub spec fn Turn.doubt(self, pairing: Pairing) -> Int {
-  @miss(pairing) + lean_in(@round, @marks(pairing.casting), @gauge.off_by(@pour, pairing))
+  written = marks_written(@pour, pairing.casting)
+  @miss(pairing) + lean_in(@round, @marks(pairing.casting), written, @gauge.off_by(@pour, pairing))
 }
 
 // A wax whose mark can be read on one casting isn't offered to another.

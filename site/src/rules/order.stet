@@ -1,7 +1,7 @@
 // Works out what the wax room has to make again.
 import ./entries { Entry }
-import ./evidence { marks_on }
-import ./marks { marks_in }
+import ./evidence { marks_on, marks_written }
+import ./marks { count_marks, marks_in }
 import ./pour { Pairing, Pour }
 import ./sculptures { Part, Sculpture }
 
@@ -80,8 +80,9 @@ fn most_covered(pour: Pour, casting: Int, options: [Pairing]) -> Int {
 
   own = options.filter(it => it.casting == casting)
   if not own.any(it => it.waxes().any(wax => can_ask_for(pour, wax))) { return 0 }
-  (joins, marks) = (own.filter(it => it.is_joined()), marks_in(pour.castings[casting].mark).size)
-  if joins.is_empty() or marks > 2 { return max(1, marks) }
+  (joins, written) = (own.filter(it => it.is_joined()), pour.castings[casting].mark)
+  if count_marks(written) > 2 { return count_marks(written) }
+  if joins.is_empty() { return max(1, marks_in(written).size) }
   if joins.any(it => it.waxes().all(wax => can_ask_for(pour, wax))) { 2 } else { 1 }
 }
 
@@ -101,12 +102,13 @@ spec fn uncovered(pour: Pour, entry: Entry) -> Int {
 
 spec fn cover_of(pour: Pour, casting: Int, options: [Pairing]) -> Int {
   if not options.any(it => it.casting == casting and waxes_covered(pour, it) > 0) { return 0 }
+  if marks_written(pour, casting) > 2 { return marks_written(pour, casting) }
   marks = marks_on(pour, casting).size
   is_offered_joined = any option in options {
     option.casting == casting and option.second is not none
   }
 
-  if marks > if is_offered_joined { 2 } else { 1 } { return marks }
+  if marks > 1 and not is_offered_joined { return marks }
   if options.any(it => it.casting == casting and waxes_covered(pour, it) == 2) { 2 } else { 1 }
 }
 

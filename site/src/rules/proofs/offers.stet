@@ -25,7 +25,7 @@ spec fn Proposals.offer_what_is_due(self, rounds: Int, pour: Pour, gauge: Gauge)
 
 proof fn plausible_is_due(pour: Pour, gauge: Gauge, pairing: Pairing) {
   require is_plausible(pour, gauge, pairing)
-  claim is_due(pour, gauge, pairing, :mark_alone)
+  claim is_due(pour, gauge, Pairing { ..pairing, second: none }, :mark_alone)
     or is_due(pour, gauge, pairing, :short_by_weight)
     or is_due(pour, gauge, pairing, :joined_with_mark)
     or is_due(pour, gauge, pairing, :joined_by_weight)
@@ -60,7 +60,9 @@ proof fn due_is_admitted(turn: Turn, before: Proposals, pairing: Pairing) {
     and not before.offer_wax(pairing.wax)
     and not before.offer_wax(second)
   if turn.round == :mark_alone {
-    prove turn.marks(casting).has(mark_of(pour, pairing.wax))
+    prove every mark in marks_on(pour, casting) {
+      if mark.could_be(mark_of(pour, pairing.wax)) { turn.marks(casting).has(mark) }
+    }
   } else {
     prove is_unobstructed(pour, pairing)
     filter_all(marks_on(pour, casting), mark => is_believed(pour, casting, mark, turn.waxes))
