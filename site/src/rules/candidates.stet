@@ -1,8 +1,8 @@
 // Finds the pairings that the marks and the weights make plausible.
 import ./contest { Candidate }
 import ./evidence {
-  Turn, believed_marks, blank_marks, marks_written, could_be_both, has_turn, has_two_whole_marks, is_ascending, is_believed, lean_in,
-  is_of_one_pour, mark_of, marks_allow, marks_on, miss_in,
+  Turn, believed_marks, blank_marks, marks_written, could_be_both, has_turn, has_two_whole_marks,
+  is_ascending, is_believed, lean_in, is_of_one_pour, mark_of, marks_allow, marks_on, miss_in,
 }
 import ./gauge { Gauge, max_gate, strain }
 import ./marks { Mark, could_be_joined, count_marks, marks_in }
@@ -40,7 +40,7 @@ type Count = zero | one | one_and_blank | two | more
 
 // `marks` leaves out those that no wax could have had, since they must have been misread. `written`
 // counts them all, and `blanks` those that can't be read at all, as in "A1+?".
-type Clue { casting: Int, marks: List<Mark>, written: Size, blanks: Int }
+type Clue { casting: Int, marks: List<Mark>, written: Int, blanks: Int }
 
 fn Clue.legibility(self) -> Legibility {
   if @marks.is_empty() { return :blank }
@@ -75,7 +75,10 @@ pub fn candidates(
   prove are_marked(pour, marked)
   clues = castings.map(casting => clue_for(pour, casting, marked))
   spoken_for = spoken_for_waxes(pour, clues, marked)
-  prove every clue in clues { clue.marks == turn.marks(clue.casting) and clue.is_counted(pour) }
+  prove every clue in clues {
+    clue.marks == turn.marks(clue.casting) and clue.is_counted(pour)
+  }
+
   prove every wax in waxes { spoken_for.has(wax) == turn.is_spoken_for(wax) }
 
   var found = List<Candidate>()
@@ -211,19 +214,19 @@ fn mixes_pours(pour: Pour, pairing: Pairing) -> Bool {
 }
 
 // If its marks say that it's joined, they don't make it one section until joins have been tried.
-table takes_part(round: Round, legibility: Legibility, count: Count, written: Size) -> Bool {
-  :mark_alone | _ | _ | 3.. => true
-  _ | _ | :more | _ => false
-  :mark_and_weight | :whole | _ | 0..=1 => true
-  :part_mark_and_weight | :partial | _ | 0..=1 => true
-  :weight_alone | :blank | _ | _ => true
-  :joined_with_mark or :mark_alone | :whole | _ | _ => true
-  :two_marks_and_likely_weight | :whole | :two or :one_and_blank | _ => true
-  :two_marks_alone | :whole | :two | _ => true
-  :mark_and_likely_weight | :whole | :one or :one_and_blank | _ => true
-  :joined_by_weight or :short_by_weight | :partial or :blank | _ | _ => true
-  :part_marks_and_likely_weight | :partial | :two or :one_and_blank | _ => true
-  _ | _ | _ | _ => false
+table takes_part(round: Round, legibility: Legibility, count: Count, written: Int) -> Bool {
+  :mark_alone                           | _                  | _                      | 3..   => true
+  _                                     | _                  | :more                  | _     => false
+  :mark_and_weight                      | :whole             | _                      | 0..=1 => true
+  :part_mark_and_weight                 | :partial           | _                      | 0..=1 => true
+  :weight_alone                         | :blank             | _                      | _     => true
+  :joined_with_mark or :mark_alone      | :whole             | _                      | _     => true
+  :two_marks_and_likely_weight          | :whole             | :two or :one_and_blank | _     => true
+  :two_marks_alone                      | :whole             | :two                   | _     => true
+  :mark_and_likely_weight               | :whole             | :one or :one_and_blank | _     => true
+  :joined_by_weight or :short_by_weight | :partial or :blank | _                      | _     => true
+  :part_marks_and_likely_weight         | :partial           | :two or :one_and_blank | _     => true
+  _                                     | _                  | _                      | _     => false
 }
 
 spec fn Clue.is_counted(self, pour: Pour) -> Bool {
@@ -235,7 +238,8 @@ fn clue_for(pour: Pour, casting: Int, waxes: [MarkedWax]) -> Clue {
   claim result.casting == casting and result.is_counted(pour)
   claim result.marks == believed_marks(pour, casting, waxes.map(it => it.wax))
 
-  (legible, written) = (marks_in(pour.castings[casting].mark), count_marks(pour.castings[casting].mark))
+  (legible, written) =
+    (marks_in(pour.castings[casting].mark), count_marks(pour.castings[casting].mark))
   names_a_join = legible.count(mark => mark.is_whole()) == 2
   prove legible == marks_on(pour, casting)
   Clue {
@@ -281,7 +285,8 @@ fn named(clue: Clue, waxes: [MarkedWax]) -> List<Pairing> {
     .map(it => Pairing { casting: clue.casting, wax: it.wax })
 }
 
-// A casting is at most two sections, so one with more marks is offered each wax that could be on it.
+// A casting is at most two sections, so one with more marks is offered each wax that could be on
+// it.
 fn on_one_gate(clue: Clue, waxes: [MarkedWax]) -> List<Pairing> {
   waxes
     .filter(it => clue.blanks > 0 or clue.marks.any(mark => mark.could_be(it.mark)))
@@ -330,7 +335,8 @@ fn miss_of(round: Round, deviation: Int) -> Int {
   match round {
     :mark_and_weight | :part_mark_and_weight | :weight_alone => deviation.abs()
     :joined_with_mark | :joined_by_weight => distance_outside(deviation, 0, max_gate)
-    :two_marks_and_likely_weight | :mark_and_likely_weight | :part_marks_and_likely_weight => strain_of(deviation)
+    :two_marks_and_likely_weight | :mark_and_likely_weight | :part_marks_and_likely_weight =>
+      strain_of(deviation)
     :two_marks_alone | :mark_alone => 0
     :short_by_weight => distance_outside(deviation, -max_shortfall, 0)
   }

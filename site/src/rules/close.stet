@@ -81,6 +81,14 @@ spec fn could_be(pour: Pour, gauge: Gauge, casting: Int, wax: Int) -> Bool {
 
 // Its weight is within 2% of one section's, and it has no mark or just part of that one's.
 fn is_within_reach(pour: Pour, gauge: Gauge, pairing: Pairing) -> Bool {
+  spec marks = marks_on(pour, pairing.casting)
+  claim result
+    == (pairing.second is none
+      and -20 <= gauge.off_by(pour, pairing) <= 20
+      and not looks_joined(pour, pairing.casting)
+      and marks.all(mark => not mark.is_whole())
+      and marks_agree(pour, marks, pairing))
+
   not pairing.is_joined()
     and gauge.deviation(pour, pairing).abs() <= max_close_deviation
     and not says_joined(pour.castings[pairing.casting].mark)

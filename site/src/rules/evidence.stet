@@ -147,7 +147,8 @@ pub spec fn miss_in(round: Round, off_by: Int) -> Int {
 
   match round {
     :two_marks_alone | :mark_alone => 0
-    :two_marks_and_likely_weight | :mark_and_likely_weight | :part_marks_and_likely_weight => strain(off_by)
+    :two_marks_and_likely_weight | :mark_and_likely_weight | :part_marks_and_likely_weight =>
+      strain(off_by)
     :joined_with_mark | :joined_by_weight => max(0, max(-off_by, off_by - 80))
     :short_by_weight => max(0, max(-400 - off_by, off_by))
     else => off_by.abs()

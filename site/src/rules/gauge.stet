@@ -157,6 +157,7 @@ pub spec fn most_lie_between(pour: Pour, pairs: [Pairing], low: Int, high: Int) 
 
 pub spec fn Gauge.off_by(self, pour: Pour, pairing: Pairing) -> Int {
   opaque
+
   claim result >= -1000
 
   nearest(1000 * bronze_in(pour, pairing), wax_in(pour, pairing) * @multiple.units / 100) - 1000
@@ -166,6 +167,7 @@ pub spec fn Gauge.off_by(self, pour: Pour, pairing: Pairing) -> Int {
 // the share of it that's beyond 8% over.
 pub spec fn strain(off_by: Int) -> Int {
   opaque
+
   claim result >= 0
   claim off_by < -1000 or result <= 250
 

@@ -17,7 +17,7 @@ pub fn marks_in(written: Str) -> List<Mark> {
 }
 
 // How many marks she has written, counting any that can't be read at all.
-pub fn count_marks(written: Str) -> Size {
+pub fn count_marks(written: Str) -> Int {
   written.split('+').list().count(part => not part.is_blank())
 }
 

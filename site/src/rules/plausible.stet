@@ -1,5 +1,8 @@
 // What the claims mean by a pairing that has to be offered, and by one that has to be proposed.
-import ./evidence { could_be_among, marks_written, is_of_one_pour, looks_joined, marks_agree, marks_on, predates, shows_mark }
+import ./evidence {
+  could_be_among, marks_written, is_of_one_pour, looks_joined, marks_agree, marks_on, predates,
+  shows_mark,
+}
 import ./gauge { Gauge }
 import ./pour { Pairing, Pour }
 
@@ -15,8 +18,9 @@ pub spec fn is_plausible(pour: Pour, gauge: Gauge, pairing: Pairing) -> Bool {
   (is_unobstructed(pour, pairing) and has_likely_weight) or is_named(pour, pairing)
 }
 
-// The casting shows the wax's whole mark, whatever it weighs and whatever else is on it. Among three
-// marks or more, any that could be the wax's is enough, unless another casting shows that whole.
+// The casting shows the wax's whole mark, whatever it weighs and whatever else is on it. Among
+// three marks or more, any that could be the wax's is enough, unless another casting shows that
+// whole.
 pub spec fn is_named(pour: Pour, pairing: Pairing) -> Bool {
   is_on_gate = marks_written(pour, pairing.casting) > 2
     and could_be_among(pour, marks_on(pour, pairing.casting), pairing)

@@ -56,6 +56,9 @@ pub fn routine_pairings(pour: Pour, settings: Settings, proposals: Proposals) ->
         and agreed.fit(pour, it) == :fits
     )
 
+  prove fitting == proposals.clear
+    .map(offer => offer.pairing)
+    .filter(it => agrees(it, pour, settings) and agreed.fit(pour, it) == :fits)
   prove every low: Multiple {
     every high: Multiple {
       every pairing in fitting {
@@ -114,6 +117,11 @@ fn marked_pairs(pour: Pour, proposals: Proposals) -> List<Pairing> {
 }
 
 fn is_marked_pair(pour: Pour, pairing: Pairing) -> Bool {
+  claim result
+    == (pairing.second is none
+      and not looks_joined(pour, pairing.casting)
+      and pour.evidence(pairing) == :whole_mark)
+
   not pairing.is_joined()
     and not says_joined(pour.castings[pairing.casting].mark)
     and pour.evidence(pairing) == :whole_mark

@@ -122,6 +122,7 @@ proof fn small_gap_is_under_margin(one: Int, other: Int, tolerance: Tolerance) {
   spec margin = tolerance * 3 / 5
 
   require one >= 0 and other >= 0 and is_small_gap(gap, one, tolerance)
+
   claim one > 1080 + tolerance or gap < margin
   claim (strain(one - 1000) - strain(other - 1000)).abs() < margin
 
