@@ -237,3 +237,24 @@ test "a new pour warns of the fresh waxes and ticks that it loses, even with the
   tab.click("Match these lists")
   expect tab.count(css(".wax")) == 4 and order_rows(tab) == ["Head, Body, Tail", "", ""]
 }
+
+test "scrap that's given a number is still scrap, and only its recast is offered" {
+  set_time_limit(240s)
+  tab = open_pour("Hare:\nA1 Head 100", "A1 960")
+  tab.click("More for No. 1")
+  tab.click("Match by hand…")
+  tab.click("Match as a short pour")
+  record_fresh_wax(tab, "A1 Head", "100")
+
+  tab.click("Edit lists")
+  tab.type("Weights after cutoff", "#1 A1 960")
+  expect tab.texts(css(".caution")).join("") == ""
+  tab.click("Match these lists")
+  tab.reload()
+  expect tab.texts(css(".stamp")) == ["Scrap"] and tab.count(css(".tally button")) == 0
+  expect tab.texts(css(".readiness")) == ["Waiting for a recast"]
+
+  add_castings(tab, "#2 A1 1000")
+  expect read_entries(tab, "proposed") == ["Head wax 2", "100 g", "2", "0.0%"]
+  expect tab.count(css(".tied")) == 0
+}
