@@ -29,6 +29,19 @@ pub fn relist(before: Pour, lines: [Wax], castings: [Casting]) -> Pour {
     }
   }
 
+  // So it does if castings are given their first numbers, and each stays as old as it was.
+  claim if is_touched_up(before.lines(), lines) and only_gain_numbers(before.castings, castings) {
+    (every made in before.matches {
+      result.matches.has(Match { ..made, pairing: on_same_lines(before, made.pairing, lines.size) })
+    })
+      and every at, fresh in before.fresh {
+        every casting in 0..castings.size {
+          result.fresh.get(at) is some(kept)
+            and kept.earlier_castings.has(casting) == fresh.earlier_castings.has(casting)
+        }
+      }
+  }
+
   // Each fresh wax and each tick survives just as a match does, and none is made up.
   claim every wax in 0..before.waxes.size {
     if remains(before.lines(), before.line_of(wax), lines) {
@@ -318,6 +331,15 @@ spec fn is_touched_up<T: Noted + Equal>(before: [T], after: [T]) -> Bool {
 
 spec fn has_one_new_note<T: Noted + Equal>(before: [T], after: [T], line: Int) -> Bool {
   are_alike(before, line, after, line) and after == before.with_item_at(line, after[line])
+}
+
+// Each is as it was, or had no number and now has one that no casting had.
+spec fn only_gain_numbers(before: [Casting], after: [Casting]) -> Bool {
+  before.size == after.size and every at, casting in after {
+    casting == before[at]
+      or (Casting { ..casting, number: none } == before[at]
+        and before.all(it => it.number != casting.number))
+  }
 }
 
 // The fresh waxes come after the lines, so they move along if there are more of those.

@@ -118,3 +118,28 @@ test "a casting counts as new once its mark, weight or number changes, but not i
   expect relist(before, before.lines(), castings).was_listed_before(0, 1) == not is_new
   expect not relist(before, before.lines(), [good, cracked, cracked]).was_listed_before(2, 1)
 }
+
+type Change = kept | numbered | numbered_and_renoted
+
+// Their notes tell these look-alikes apart. Each is a short pour of a wax that has been replaced.
+test "a casting keeps its match and its age when it's first numbered, whatever else is edited" (
+  lines: [(Bool, Change, u8); 4],
+) {
+  castings = positions(4)
+    .map(at => Casting { number: if lines[at].0 { at } else { none }, weight: 100, note: "{at}" })
+  var before = Pour(pour_of([("A", 10); 4], []).waxes, castings)
+  for at in 0..4 { before.confirm(single(at, at), :short) }
+  before.record_fresh_wax(0, 10_000)
+
+  var edited = copy castings
+  for at, (has_number, change, _) in lines {
+    if not has_number and change != :kept { edited[at].number = 10 + at }
+  }
+
+  if lines.find_where(it => it.1 == :numbered_and_renoted) is some(at) { edited[at].note = "rough" }
+  order = positions(4).sorted_by(at => lines[at].2)
+  recast = Casting { number: each(none, some(20)), weight: 100, note: "recast" }
+  after = relist(before, before.lines(), order.map(at => edited[at]) + [recast])
+  for line, was in order { expect after.casting_of(was) == line }
+  expect after.fresh[0].earlier_castings == Set.of([0, 1, 2, 3])
+}
