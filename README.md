@@ -26,8 +26,8 @@ The first two can call a sculpture ready too soon, so read the preview's list of
 - **A casting near a tie may be proposed.** If castings of 952 g and 935 g tie for a 100 g wax, one
   of 920 g may be proposed as another wax's short pour, though any of the three could be that.
 - **An edited casting counts as new.** One that was listed before a fresh wax was recorded isn't
-  offered for it. But if its mark, weight or `#number` is changed later, or it's deleted and then
-  listed again, it can be, even if it's scrap.
+  offered for it. But if its mark, its weight or a `#number` that it already had is changed later, or
+  it's deleted and then listed again, it can be, even if it's scrap.
 - **The page's own numbers aren't permanent.** Adding `#27` to 26 unnumbered castings makes them
   28 to 53, with a warning.
 - **Respelling a heading undoes its matches,** with a warning. If she deletes one of two lines that
@@ -60,6 +60,11 @@ A `?` is one character that can't be read.
 their notes. If it leaves fewer of some pieces that differ only in their notes, a match on one needs
 its own note to be there still. It warns before it undoes a match. A saved pour's lists are only read
 again when you match them in **Edit lists**.
+
+**Giving a casting its first `#number`** leaves it the same casting, with its match and its age, if its
+mark and weight stay. A new number is taken for that if an unnumbered line of that mark and weight
+has gone or has a new note, or if the page was showing that number for one. Among such look-alikes,
+their notes and then their order say which is which.
 
 ### Confirming the marked pairs
 
@@ -277,10 +282,11 @@ one from the other, and she has ruled nothing out for either. Waxes under a gram
 - **Editing the lists keeps her matches.** *Proved:* a match survives if each of its pieces is listed
   at least as often as before, with no change but to its note. So do a section's fresh waxes and
   ticks. No match, verdict, fresh wax or tick is made up. If each list only gains lines at its end or
-  has one note changed, each match stays on its own lines. Where she deletes one of several pieces
+  has one note changed, each match stays on its own lines. So it does if she only gives castings
+  their first numbers, and each is then as old as it was. Where she deletes one of several pieces
   that differ only in their notes, no match moves to a piece with another note. *Only tested:* which
   of those look-alikes otherwise gets a match, a tick or a fresh wax, and that what she ruled out is
-  kept.
+  kept. It's also only tested which casting has been given a number, if the bench has other edits too.
 
 ### Welding and recasting
 
@@ -296,8 +302,8 @@ one from the other, and she has ruled nothing out for either. Waxes under a gram
   before it, and changes no match or tick. A replaced wax is never offered or matched by hand. A fresh
   one isn't offered as joined to a first wax, or for a casting that was on the bench when it was
   recorded. Taking one back leaves every other wax with its section, its tick and its match. *Only
-  tested:* that **Edit lists** remembers which castings were there first. It forgets one whose mark,
-  weight or number she changes. It's also only tested which waxes can be replaced or taken back.
+  tested:* that **Edit lists** remembers which castings were there first, through any edit but giving
+  first numbers. It forgets one whose mark, weight or earlier number she changes. It's also only tested which waxes can be replaced or taken back.
 - **A section is never asked for while it's ticked or awaited.** *Proved:* the order asks for just the
   other sections that need a fresh wax, and names no ticked or awaited wax in an "at least". A ticked
   section is to be canceled if it's sound, and is otherwise already ordered. *Only tested:* that a

@@ -50,27 +50,20 @@ pub fn wax_version(pour: Pour, wax: Int) -> Text? {
   if pour.is_fresh(wax) { "wax {pour.wax_number(wax)}" } else { none }
 }
 
-// Castings that weren't numbered at the bench are numbered in order, after those that were.
-pub fn casting_number(pour: Pour, casting: Int) -> Int {
-  if pour.castings[casting].number is some(number) { return number }
-  highest = pour.castings.filter_map(it => it.number).max() else 0
-  highest + pour.castings[..casting + 1].count(it => it.number is none)
-}
-
 // How many castings are still listed after an edit, but get another number from the page.
 pub fn count_renumbered(before: Pour, after: Pour) -> Int {
   // She may have written in the number that the page gave one, which tells it from its twins.
   known = positions(before.castings.size).map(at => {
-    numbered = Casting { ..before.castings[at], number: casting_number(before, at) }
+    numbered = Casting { ..before.castings[at], number: before.casting_number(at) }
     if after.castings.has(numbered) { numbered } else { before.castings[at] }
   })
 
   places = follow_castings(known, after.castings)
   positions(places.size)
-    .count(at => places[at] is some(to) and casting_number(before, at) != casting_number(after, to))
+    .count(at => places[at] is some(to) and before.casting_number(at) != after.casting_number(to))
 }
 
-pub fn casting_name(pour: Pour, casting: Int) -> Text { "No. {casting_number(pour, casting)}" }
+pub fn casting_name(pour: Pour, casting: Int) -> Text { "No. {pour.casting_number(casting)}" }
 
 pub fn listed(names: [Text]) -> Text {
   if names.size < 2 { return names.join("") }

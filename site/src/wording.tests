@@ -138,9 +138,9 @@ test "the count of renumbered castings is right after any edit" (
 
   if is_reversed { later.reverse() }
   (before, after) = (Pour([], earlier), Pour([], later))
-  chalked = Map.of(positions(earlier.size), at => (earlier[at].weight, casting_number(before, at)))
+  chalked = Map.of(positions(earlier.size), at => (earlier[at].weight, before.casting_number(at)))
   wrong = positions(later.size).count(
-    at => chalked.get(later[at].weight) is some(number) and number != casting_number(after, at)
+    at => chalked.get(later[at].weight) is some(number) and number != after.casting_number(at)
   )
   expect count_renumbered(before, after) == wrong
 }

@@ -116,6 +116,13 @@ pub fn positions(count: Size) -> List<Int> {
   List.filled_by(count, at => Int(at))
 }
 
+// Castings that weren't numbered at the bench are numbered in order, after those that were.
+pub fn Pour.casting_number(self, casting: Int) -> Int {
+  if @castings[casting].number is some(number) { return number }
+  highest = @castings.filter_map(it => it.number).max() else 0
+  highest + @castings[..casting + 1].count(it => it.number is none)
+}
+
 pub fn Pour.wax_weight(self, pairing: Pairing) -> Int {
   pairing.waxes().sum(wax => Int(@waxes[wax].weight))
 }

@@ -4,14 +4,17 @@ import ./pour { Casting, Fresh, Match, Pairing, Pour, Wax, positions }
 part proofs/relist
 
 // A match survives if each of its pieces is still listed, with no change but to its note. If one of
-// a piece's look-alikes has gone, the note can't have changed either.
+// a piece's look-alikes has gone, the note can't have changed either. A casting may also have been
+// given its first number.
 pub fn relist(before: Pour, lines: [Wax], castings: [Casting]) -> Pour {
+  spec unnumbered = without_first_numbers(before, castings)
   claim result.lines() == lines and result.castings == castings
 
   // Of pieces that differ only in their notes, none loses its match unless one has been deleted.
   claim every made in before.matches {
-    if is_still_listed(before, made.pairing, lines, castings) {
-      result.matches.any(kept => is_same_match(before, made, result, kept))
+    if is_still_listed(before, made.pairing, lines, castings)
+        or is_still_listed(before, made.pairing, lines, unnumbered) {
+      result.matches.any(kept => is_same_match(before, made, result, kept, unnumbered))
     }
   }
 
@@ -19,7 +22,7 @@ pub fn relist(before: Pour, lines: [Wax], castings: [Casting]) -> Pour {
   // look-alikes, a match is only kept on a piece that has the same note.
   claim result.matches.size <= before.matches.size
   claim every kept in result.matches {
-    before.matches.any(made => is_same_match(before, made, result, kept))
+    before.matches.any(made => is_same_match(before, made, result, kept, unnumbered))
   }
 
   // If a list is only added to, or has one note changed, each match stays on its own lines.
@@ -33,13 +36,7 @@ pub fn relist(before: Pour, lines: [Wax], castings: [Casting]) -> Pour {
   claim if is_touched_up(before.lines(), lines) and only_gain_numbers(before.castings, castings) {
     (every made in before.matches {
       result.matches.has(Match { ..made, pairing: on_same_lines(before, made.pairing, lines.size) })
-    })
-      and every at, fresh in before.fresh {
-        every casting in 0..castings.size {
-          result.fresh.get(at) is some(kept)
-            and kept.earlier_castings.has(casting) == fresh.earlier_castings.has(casting)
-        }
-      }
+    }) and keep_ages(before.fresh, result.fresh, castings.size)
   }
 
   // Each fresh wax and each tick survives just as a match does, and none is made up.
@@ -55,8 +52,9 @@ pub fn relist(before: Pour, lines: [Wax], castings: [Casting]) -> Pour {
     }
   }
 
-  (line_places, casting_places) = (follow(before.lines(), lines), follow(before.castings, castings))
-  sources = find_sources(casting_places, before.castings, castings)
+  known = without_first_numbers(before, castings)
+  (line_places, casting_places) = (follow(before.lines(), lines), follow(before.castings, known))
+  sources = find_sources(casting_places, before.castings, known)
 
   var after = Pour(lines, castings)
   moves = Moves {
@@ -67,6 +65,41 @@ pub fn relist(before: Pour, lines: [Wax], castings: [Casting]) -> Pour {
   carry_ticks(before, edit after, moves.waxes)
   carry_decisions(before, edit after, moves)
   after
+}
+
+// The new list, with the numbers taken off again that she may just have given to old castings.
+fn without_first_numbers(before: Pour, castings: [Casting]) -> List<Casting> {
+  // Only a new number is taken off, and only where a casting of that mark and weight had none.
+  claim result.size == castings.size
+  claim every at, casting in castings {
+    result[at] == casting
+      or (result[at] == Casting { ..casting, number: none }
+        and count_alike(before.castings, casting) == 0
+        and count_alike(before.castings, result[at]) > 0)
+  }
+
+  claim if only_gain_numbers(before.castings, castings) { result == before.castings }
+
+  castings.map(it => if has_first_number(before, castings, it) {
+    Casting { ..it, number: none }
+  } else {
+    it
+  })
+}
+
+// A look-alike with no number has to have gone from the list, or to have been shown with this one.
+// Otherwise it's a new casting that only weighs the same.
+fn has_first_number(before: Pour, castings: [Casting], casting: Casting) -> Bool {
+  if before.castings.any(it => it.without_note() == casting.without_note()) { return false }
+
+  bare = Casting { ..casting, number: none }.without_note()
+  for at, earlier in before.castings {
+    if earlier.without_note() != bare { continue }
+    has_gone = castings.count(it => it == earlier) < before.castings.count(it => it == earlier)
+    if has_gone or casting.number == before.casting_number(at) { return true }
+  }
+
+  false
 }
 
 // Gives each line the fresh waxes that it had. Returns each wax's new position, or none if it has
@@ -85,6 +118,9 @@ fn carry_waxes(
   claim after.lines() == (old after).lines()
   claim are_places(result, before.waxes.size, after.waxes.size)
   claim follow_lines(result, line_places, before, after)
+  claim if line_places.all(it => it is not none) and stay_put(casting_sources) {
+    keep_ages(before.fresh, after.fresh, casting_sources.size)
+  }
 
   var places: List<Int?> = copy line_places
   for next, fresh in before.fresh {
@@ -97,6 +133,9 @@ fn carry_waxes(
     }
 
     invariant if line_places.all(it => it is not none) { after.fresh.size == next }
+    invariant if line_places.all(it => it is not none) and stay_put(casting_sources) {
+      keep_ages(before.fresh[..next], after.fresh, casting_sources.size)
+    }
 
     line = line_places[fresh.line] else {
       places.push(none)
@@ -148,6 +187,9 @@ fn carry_decisions(before: Pour, edit after: Pour, moves: Moves) {
 // Each casting's old position, or none if it's new. A new note doesn't make it new, even where that
 // undoes its match.
 fn find_sources(places: [Int?], before: [Casting], after: [Casting]) -> List<Int?> {
+  claim result.size == after.size
+  claim if stay_put(places) and places.size == after.size { stay_put(result) }
+
   unplaced = positions(before.size).filter(from => places[from] is none)
   positions(after.size).map(to => {
     if places.find(some(to)) is some(from) { return some(Int(from)) }
@@ -311,7 +353,13 @@ spec fn is_same_version(before: Pour, from: Int, after: Pour, to: Int) -> Bool {
     }
 }
 
-spec fn is_same_match(before: Pour, made: Match, after: Pour, kept: Match) -> Bool {
+spec fn is_same_match(
+  before: Pour,
+  made: Match,
+  after: Pour,
+  kept: Match,
+  castings: [Casting],
+) -> Bool {
   (was, now) = (made.pairing, kept.pairing)
   (was_second, now_second) = (was.second else was.wax, now.second else now.wax)
   is_in_order = is_same_wax(before, was.wax, after, now.wax)
@@ -319,7 +367,7 @@ spec fn is_same_match(before: Pour, made: Match, after: Pour, kept: Match) -> Bo
   is_reversed = is_same_wax(before, was.wax, after, now_second)
     and is_same_wax(before, was_second, after, now.wax)
   kept.verdict == made.verdict
-    and is_same_piece(before.castings, was.casting, after.castings, now.casting)
+    and is_same_piece(before.castings, was.casting, castings, now.casting)
     and was.is_joined() == now.is_joined()
     and (is_in_order or is_reversed)
 }
@@ -339,6 +387,15 @@ spec fn only_gain_numbers(before: [Casting], after: [Casting]) -> Bool {
     casting == before[at]
       or (Casting { ..casting, number: none } == before[at]
         and before.all(it => it.number != casting.number))
+  }
+}
+
+// The same castings were on the bench before each fresh wax.
+spec fn keep_ages(before: [Fresh], after: [Fresh], castings: Size) -> Bool {
+  before.size == after.size and every at, fresh in before {
+    every casting in 0..castings {
+      after[at].earlier_castings.has(casting) == fresh.earlier_castings.has(casting)
+    }
   }
 }
 

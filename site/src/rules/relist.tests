@@ -103,7 +103,7 @@ test "a changed line loses just its own fresh waxes" {
   expect after.newest_waxes() == [0, 2] and after.matches == [] and after.ticked.is_empty()
 }
 
-test "a casting counts as new once its mark, weight or number changes, but not its note" {
+test "a casting counts as new once its mark or weight changes, but not its note or first number" {
   (good, cracked) =
     (Casting { weight: 100, note: "good" }, Casting { weight: 100, note: "cracked" })
   var before = Pour(pour_of([("A", 10)], []).waxes, [good, cracked])
@@ -111,7 +111,7 @@ test "a casting counts as new once its mark, weight or number changes, but not i
   (edited, is_new) = each(
     (Casting { ..cracked, mark: "A" }, true),
     (Casting { ..cracked, weight: 101 }, true),
-    (Casting { ..cracked, number: 2 }, true),
+    (Casting { ..cracked, number: 2 }, false),
     (Casting { ..cracked, note: "cracked badly" }, false),
   )
   castings: List<Casting> = if each(false, true) { [edited, good] } else { [edited] }
@@ -142,4 +142,26 @@ test "a casting keeps its match and its age when it's first numbered, whatever e
   after = relist(before, before.lines(), order.map(at => edited[at]) + [recast])
   for line, was in order { expect after.casting_of(was) == line }
   expect after.fresh[0].earlier_castings == Set.of([0, 1, 2, 3])
+}
+
+// Gives the line that has the scrap's match, and the lines that are older than its fresh wax.
+fn follow_scrap(numbers: [Int?], edited: [Int?]) -> (Int?, List<Int>) {
+  var before =
+    Pour(pour_of([("A", 10)], []).waxes, numbers.map(number => Casting { number, weight: 96 }))
+  before.confirm(single(0, 0), :short)
+  before.record_fresh_wax(0, 10_000)
+  after = relist(before, before.lines(), edited.map(number => Casting { number, weight: 96 }))
+  (after.casting_of(0), positions(edited.size).filter(it => after.was_listed_before(it, 1)))
+}
+
+test follow_scrap {
+  [none], [some(7)]                   => (0, [0])
+  [none], [some(1), some(2)]          => (0, [0])
+  [none], [some(1), none]             => (0, [0])
+  [none], [none, some(1)]             => (0, [0])
+  [none], [some(2), none]             => (1, [1])
+  [none, some(3)], [some(5), none]    => (1, [1])
+  [none, some(3)], [some(3), some(4)] => (1, [0, 1])
+  [some(1)], [some(2)]                => (none, [])
+  [some(1)], [none]                   => (none, [])
 }

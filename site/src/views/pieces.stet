@@ -1,7 +1,7 @@
 // One line of the wax list, and one of the bench list.
 import ../desk
 import ../rules/pour { Pairing }
-import ../wording { casting_number, signed_percent, wax_version }
+import ../wording { signed_percent, wax_version }
 
 pub view WaxLine(at: Int, names_sculpture: Bool) {
   wax = desk.pour.waxes.get(at) else return
@@ -24,7 +24,7 @@ pub view CastingLine(at: Int, pairing: Pairing? = none) {
   casting = desk.pour.castings.get(at) else return
 
   <div class="piece casting">
-    <span class="bench-number">"{casting_number(desk.pour, at)}"</span>
+    <span class="bench-number">"{desk.pour.casting_number(at)}"</span>
     <span class="name">
       <Tag mark={casting.mark}/>
       if not casting.note.is_empty() { " " <small>{casting.note}</small> }

@@ -5,7 +5,6 @@ import ../job { Job }
 import ../paste/sheet { Problem }
 import ../rules/pour { positions }
 import ../rules/sculptures { section_counts }
-import ../wording { casting_number }
 
 pub view Notices(problems: [Problem], headings: [Text]) {
   if not problems.is_empty() {
@@ -64,7 +63,7 @@ pub view WaxPreview(job: Job) {
 
 pub view CastingPreview(job: Job) {
   live rows = positions(job.pour.castings.size).map(at => {
-    (casting, number) = (job.pour.castings[at], casting_number(job.pour, at))
+    (casting, number) = (job.pour.castings[at], job.pour.casting_number(at))
     CastingRow { number, mark: casting.mark, weight: casting.weight, note: casting.note }
   })
 

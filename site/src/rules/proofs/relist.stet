@@ -8,6 +8,10 @@ spec fn have_same_pieces(one: Pour, other: Pour) -> Bool {
   one.waxes == other.waxes and one.fresh == other.fresh and one.castings == other.castings
 }
 
+spec fn stay_put(places: [Int?]) -> Bool {
+  every at, place in places { place == some(Int(at)) }
+}
+
 // Each of so many pieces has gone, or has a place of its own in a list of this size.
 spec fn are_places(places: [Int?], pieces: Int, size: Int) -> Bool {
   places.size == pieces
