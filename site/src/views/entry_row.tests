@@ -1,5 +1,5 @@
 import test_tabs { css }
-import ./helpers { open_pour, open_taught_hare, read_entries }
+import ./helpers { open_pour, open_taught_hare, order_rows, read_entries }
 
 with test_tabs
 
@@ -116,4 +116,11 @@ test "three sections on one gate aren't ordered afresh if a mark is partly legib
   expect tab.texts(css(".remark"))
     == ["No. 4 shows more than two marks. Cut its gates, and list each piece's weight."]
   expect tab.is_visible("No fresh wax is needed so far.")
+}
+
+test "B1.1 isn't B11, so a short paw isn't a sound rump" {
+  tab = open_taught_hare("B1.1 Paw 190\nB11 Rump 140", "#4 B1.1 1400")
+  expect read_entries(tab, "proposed") == "Paw 4 −26.3%"
+  expect tab.has_text(css(".flagged .remark"), "Possible short pour: it's 500 g light.")
+  expect order_rows(tab) == ["Rump", "", ""]
 }
