@@ -54,7 +54,8 @@ It opens on a sample pour. For your own:
 | Bronzes | #number, mark, weight, note | `#7 D? 361 g a hand`, `H1+H2 5 lb 8 oz`, or just `361` |
 
 Spreadsheet rows work too, and a wax's first three columns may be in another order.
-A `?` is one character that can't be read.
+A `?` is one letter or digit that can't be read. Case, spaces, dots and dashes don't tell marks apart,
+so `a-1` is `A1`, except that a dot or a dash between two digits counts. `B1.1` is `B1-1`, but not `B11`.
 
 **Edit lists** adds or corrects lines, and keeps each match whose pieces have changed in nothing but
 their notes. If it leaves fewer of some pieces that differ only in their notes, a match on one needs
@@ -222,8 +223,7 @@ These gaps apply to all the rules below:
 
 - **The proofs start from the lists as they were read.** Reading a pasted line is only tested, apart
   from one rule about headings. A misread line can still make a sculpture ready too soon, so check the
-  preview. It's also only tested which spellings count as one mark, two marks or one sculpture. `B1.1`
-  and `B11` count as the same mark.
+  preview. It's also only tested which spellings count as one mark, two marks or one sculpture.
 - **They stop short of the screen.** It's only tested that each button does what it says, and that the
   rows, figures, warnings, diagrams and order are shown, copied and printed as they were worked out.
 - **They don't say that the page always gets an answer.** It's only tested that it doesn't crash, and

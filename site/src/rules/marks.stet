@@ -1,15 +1,32 @@
 // The marks that are scratched into a wax, and what's left of them on its bronze.
 import unicode
 
-const punctuation = ascii_set(" -._#")
+// A mark as it's compared, so that "h-3" is the same as "H3", and "1-11" as "1.11" but not "111". A
+// "?" is a character that can't be made out.
+pub type Mark { letters: List<Letter> }
 
-// A mark as it's compared, so that "h-3" is the same as "H3". A "?" is a character that can't be
-// made out.
-pub type Mark { letters: List<Char> }
+// A dot or a dash is only kept between two characters that may both be digits.
+type Letter { char: Char, follows_dot: Bool }
 
 pub fn Mark.new(written: Str) -> Mark {
-  Mark { letters: unicode.name_key(written).split_in(punctuation).join("").char_list() }
+  var letters = List<Letter>(), has_dot = false
+  for char in unicode.name_key(written).chars {
+    match char {
+      '.' | '-' => has_dot = true
+      ' ' | '_' | '#' => {}
+      else => {
+        is_in_number =
+          letters.last() is some(last) and may_be_digit(last.char) and may_be_digit(char)
+        letters.push(Letter { char, follows_dot: has_dot and is_in_number })
+        has_dot = false
+      }
+    }
+  }
+
+  Mark { letters }
 }
+
+fn may_be_digit(char: Char) -> Bool { char.is_digit() or char == '?' }
 
 // A casting of two sections may show both of their marks, as in "H3+H4".
 pub fn marks_in(written: Str) -> List<Mark> {
@@ -34,21 +51,32 @@ pub fn could_be_joined(marks: [Mark], first: Mark, second: Mark) -> Bool {
   }
 }
 
-fn Mark.says_something(self) -> Bool { @letters.any(letter => letter != '?') }
+fn Mark.says_something(self) -> Bool { @letters.any(letter => letter.char != '?') }
 
-pub fn Mark.is_whole(self) -> Bool { not @letters.has('?') }
+pub fn Mark.is_whole(self) -> Bool { @letters.all(letter => letter.char != '?') }
 
 // Whether this mark on a casting could be what's left of a wax's.
 pub fn Mark.could_be(self, original: Mark) -> Bool {
   claim result
     == (@letters.size == original.letters.size
-      and every at, letter in @letters { letter == '?' or letter == original.letters[at] })
+      and every at in 0..@letters.size { @agrees_at(at, original) })
   claim if @is_whole() { result == (self == original) }
 
   if @letters.size != original.letters.size { return false }
-  for at, letter in @letters {
-    if letter != '?' and letter != original.letters[at] { return false }
+  for at in 0..@letters.size {
+    if not @agrees_at(at, original) { return false }
   }
 
   true
+}
+
+// A dash beside a "?" doesn't count if that proves to be no digit, so "?-1" could be "A1".
+fn Mark.agrees_at(self, at: Size, original: Mark) -> Bool {
+  (own, other) = (@letters[at], original.letters[at])
+  if own.char != '?' and own.char != other.char { return false }
+  if own.follows_dot == other.follows_dot { return true }
+
+  at > 0
+    and (own.char == '?' or @letters[at - 1].char == '?')
+    and not (other.char.is_digit() and original.letters[at - 1].char.is_digit())
 }
