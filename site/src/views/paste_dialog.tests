@@ -1,7 +1,7 @@
 import json
 import test_tabs { css, open_tab }
 import ../job { Job }
-import ./helpers { enter_lists, open_pour }
+import ./helpers { enter_lists, open_pour, read_entries }
 
 with test_tabs
 
@@ -216,4 +216,18 @@ test "a saved pour keeps its old reading, though its list would now be refused" 
   expect tab.texts(css("figure h3")) == ["Fig. 1 Hare", "Fig. 2 Fox"]
   tab.click("Edit lists")
   expect tab.is_visible("Mend or delete 1 line first.")
+}
+
+test "lines that are only indented by a tab are read, beside a row with a blank first column" {
+  set_time_limit(120s)
+  tab = enter_lists(
+    "Hare:\n\t1-11 Head 100\n\t11-1, Paw, 100\n\tEar\t20",
+    "\t#1 1.11 1000\n#2 11-1 1000",
+  )
+  expect tab.texts(css(".problems li")) == []
+  expect tab.texts(css(".sculptures li")) == ["Hare: 3 sections"]
+  tab.click("Match these lists")
+  expect read_entries(tab, "proposed") == "Head 1 0.0% Paw 2 0.0%"
+  expect tab.is_visible("Confirm the 2 where mark and weight agree")
+  expect tab.texts(css(".left-over .wax > *")) == ["none", "Ear", "20 g", "200 g"]
 }
