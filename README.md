@@ -127,6 +127,8 @@ their notes and then their order say which is which.
   needs a column of its own, or it's read as part of the name. Write `LFL, Left foreleg, 60` under
   `Hare:`, or `LFL, Hare, Left foreleg, 60` with no heading. Tabs, `;` and `|` make columns too,
   even in a note. Where there are columns, `LH` needs its own as well.
+- **A line that's only indented by tabs** is read as it is without them. If it has another tab further
+  on, it's a spreadsheet's row with a blank first column.
 - **Under a heading, every wax is that sculpture's.** A row may repeat the heading, before or after
   its mark, and blank columns between a section's name and its weight only line things up. Any other
   line that names another sculpture is refused, such as `F1, Fox, Head, 300`. So is

@@ -60,7 +60,8 @@ pub fn Sheet.read<T: Owned>(
   read_piece: fn(Str, Context, [T]) -> T fails Trouble,
 ) -> Listing<T> {
   var listing = Listing<T> {}, context = Context { unit: @unit }
-  for index, line in @text.replace("\u{a0}", " ").lines() {
+  for index, written in @text.replace("\u{a0}", " ").lines() {
+    line = without_indent(written)
     lower = line.lower_ascii()
     words = words_in(lower)
     if words.is_empty() { continue }
@@ -84,6 +85,12 @@ pub fn Sheet.read<T: Owned>(
   }
 
   listing
+}
+
+// Tabs only indent a line that has no others. In a spreadsheet's row, they end blank columns.
+fn without_indent(line: Str) -> Str {
+  rest = line.trim_start()
+  if line.has('\t') and not rest.has('\t') { rest } else { line }
 }
 
 const around_units = ascii_set("()?,")
