@@ -182,6 +182,10 @@ fn Proposals.hold_round(edit self, waxes: [Int], found: [Candidate], margin: Mar
   claim @follow_from(old self, found, margin)
   claim @spare_waxes == waxes
 
+  // Most rounds find nothing, and a large tie is slow to go through again.
+  @spare_waxes = waxes
+  if found.is_empty() { return }
+
   entrants = @tied + found.filter(offer => not is_taken(offer, @clear))
   winners = clear_winners(entrants, margin)
   proof ties_stay_open(@tied, entrants, winners, margin)
@@ -201,7 +205,6 @@ fn Proposals.hold_round(edit self, waxes: [Int], found: [Candidate], margin: Mar
   proof options_are_open(rest, @tied, margin)
   @clear.extend(winners)
   @runners_up.append(runners_up(found, winners))
-  @spare_waxes = waxes
   prove every it in found { it.is_near_miss or is_taken(it, @clear) or @tied.has(it) }
   prove every loser in found {
     if is_taken(loser, @clear) and not @clear.has(loser) and not is_taken(loser, old @clear) {
