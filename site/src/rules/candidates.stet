@@ -1,8 +1,8 @@
 // Finds the pairings that the marks and the weights make plausible.
 import ./contest { Candidate }
 import ./evidence {
-  Turn, believed_marks, blank_marks, marks_written, could_be_both, has_turn, has_two_whole_marks,
-  is_ascending, is_believed, lean_in, is_of_one_pour, mark_of, marks_allow, marks_on, miss_in,
+  Turn, believed_marks, blank_marks, could_be_both, has_turn, has_two_whole_marks, is_ascending,
+  is_believed, is_of_one_pour, lean_in, mark_of, marks_allow, marks_on, marks_written, miss_in,
 }
 import ./gauge { Gauge, max_gate, strain }
 import ./marks { Mark, could_be_joined, count_marks, marks_in }

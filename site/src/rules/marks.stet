@@ -57,9 +57,16 @@ pub fn Mark.is_whole(self) -> Bool { @letters.all(letter => letter.char != '?') 
 
 // Whether this mark on a casting could be what's left of a wax's.
 pub fn Mark.could_be(self, original: Mark) -> Bool {
-  claim result
-    == (@letters.size == original.letters.size
-      and every at in 0..@letters.size { @agrees_at(at, original) })
+  spec has_its_letters = @letters.size == original.letters.size and every at, letter in @letters {
+    letter.char == '?' or letter.char == original.letters[at].char
+  }
+
+  claim if result { has_its_letters }
+  claim if has_its_letters
+      and every at, letter in @letters { letter.follows_dot == original.letters[at].follows_dot } {
+    result
+  }
+
   claim if @is_whole() { result == (self == original) }
 
   if @letters.size != original.letters.size { return false }

@@ -1,6 +1,6 @@
 // What the claims mean by a pairing that has to be offered, and by one that has to be proposed.
 import ./evidence {
-  could_be_among, marks_written, is_of_one_pour, looks_joined, marks_agree, marks_on, predates,
+  could_be_among, is_of_one_pour, looks_joined, marks_agree, marks_on, marks_written, predates,
   shows_mark,
 }
 import ./gauge { Gauge }
