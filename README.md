@@ -28,6 +28,10 @@ The first two can call a sculpture ready too soon, so read the preview's list of
 - **An edited casting counts as new.** One that was listed before a fresh wax was recorded isn't
   offered for it. But if its mark, its weight or a `#number` that it already had is changed later, or
   it's deleted and then listed again, it can be, even if it's scrap.
+- **A recast that's typed over its scrap's line stays scrap,** if it has the same mark and weight and
+  that line had no `#number`. Add a line for it instead.
+- **A bare `?` can take another casting's wax.** A short `B1+?` is offered with any free wax that gives
+  it a likely weight, even one that a casting with no whole mark is a short pour of.
 - **The page's own numbers aren't permanent.** Adding `#27` to 26 unnumbered castings makes them
   28 to 53, with a warning.
 - **Respelling a heading undoes its matches,** with a warning. If she deletes one of two lines that
@@ -186,17 +190,21 @@ their notes and then their order say which is which.
 - **A casting fits** within 5% of its prediction, or 10% until three pairs have taught the multiple.
   A lighter one is a possible short pour. **Adjust** sets the tolerance and the starting multiple,
   and lists each match's own.
-- **Evidence counts in this order:** a whole mark and a weight that fits; part of a mark and a
-  weight; a weight alone; a mark and the weight of two sections; two marks and a likely weight; two
-  marks alone; a mark and a likely weight; a mark alone; the weight of two sections; two marks, neither whole, and a
-  likely weight; and a weight that's up to 40% short. A gate may add 8%. The tolerance is on top of those.
+- **Evidence counts in this order.** A gate may add 8%, and the tolerance is on top of each weight.
+  1. A whole mark and a weight that fits, then part of a mark and a weight, then a weight alone.
+  2. A whole mark and the weight of two sections.
+  3. Two marks, of which one is whole, and a likely weight. Then those marks alone.
+  4. A whole mark and a likely weight. Then a whole mark alone, or one of three marks or more.
+  5. The weight of two sections. Then two marks, neither of them whole, and a likely weight.
+  6. A weight that's up to 40% short.
 - **A likely weight** is any from 40% short to 8% over, and one is as good as another. What a casting
   lacks beyond that counts a quarter, and so does the share of it that's too much. At the usual
   tolerance, that takes in 60% short to 35% over.
 - **Candidates tie** if they have the same kind of evidence, and neither is closer in weight by
   three fifths of the tolerance. One that just misses the tolerance can tie too. Where marks alone
-  decide, closeness is counted as for a likely weight, so an edition's like waxes tie and a far lighter
-  one loses. Only a casting that's offered one at a time for several of its marks isn't weighed.
+  decide, closeness is counted as for a likely weight, so an edition's like waxes tie and a very
+  different one loses. But weight doesn't choose among the single sections of a casting that shows two
+  whole marks, or three of any kind.
 - A tie's button says if the casting is light or heavy for it.
 - When another sculpture has a wax with the same mark, each button that names the wax names its
   sculpture too, as in "A1 Head (Hare 1/8)".
@@ -204,11 +212,12 @@ their notes and then their order say which is which.
   two whole marks whose join she has ruled out. Any offer that goes against a mark says so.
 - Two marks, even `A1+?` or `A?+?2`, are tried as a join before either names a single section. That
   join may have any likely weight, or any at all if one mark is whole and part of the other can be
-  read. An offer for fewer sections than a casting has marks says so, and here a bare `?` counts.
+  read. If one is misread, the join has to fit. An offer for fewer sections than a casting has marks
+  says so, and here a bare `?` counts.
 - A casting is at most two sections. If a joined one is short, both need a fresh wax. One that shows
   three marks or more waits in a tie with every free wax that one of them could be, until she cuts it
-  up and lists the pieces. A bare `?` among them could be any. If misread marks leave just two, and one
-  is whole, it's offered as those two.
+  up and lists the pieces. A bare `?` among them could be any. If some are misread, it's offered by
+  the rest.
 - **If a tie has more waxes than its castings can cover,** the order says how many of them at least
   will be needed, apart from its definite rows. A casting covers one wax, or two if it's offered as a
   join, or as many as it shows marks if that's more. A bare `?` only counts among three or more.
@@ -243,12 +252,16 @@ These gaps apply to all the rules below:
   other. A casting is only proposed if each of its twins is waiting in a tie. *Only tested:* when a
   wax that's in a tie is still offered to other castings.
 - **What can be matched is offered.** *Proved:* if a casting fits one wax or two, could be a short
-  pour of one, or shows one's whole mark, those pieces aren't all left over. A casting that fits one
-  wax is proposed if it alone has the whole mark, or if neither piece has a rival within twice the
-  tolerance. Each option of a tie has a rival. Nothing is offered that she has ruled out, or that a
-  recast forbids. *Only tested:* what's offered for a casting that has a misread mark or anything
-  ruled out, or for a wax whose whole mark is on another free casting. It's also only tested when a
-  casting with two marks is proposed, and that an offer says when it goes against a mark.
+  pour of one, or shows one's whole mark, those pieces aren't all left over. Nor are they if it shows
+  three marks or more, and one could be the wax's. A casting that fits one wax is proposed if it alone
+  has the whole mark, or if neither piece has a rival within twice the tolerance. Each option of a tie
+  has a rival. Nothing is offered that she has ruled out, or that a recast forbids. *Only tested:*
+  what's offered for a casting that has a misread mark or anything ruled out, or for a wax whose whole
+  mark is on another free casting. It's also only tested when a casting with two marks is proposed, and
+  that one with three keeps all of its waxes off the order.
+- **No offer hides that a casting is light or heavy for it, or leaves a mark unexplained without
+  saying so.** Which castings are light or heavy is proved (see below). The words on the rows and
+  buttons are only tested.
 - **No two choices for one casting read alike when they belong to different sculptures.** This is only
   tested.
 
@@ -305,7 +318,8 @@ one from the other, and she has ruled nothing out for either. Waxes under a gram
   one isn't offered as joined to a first wax, or for a casting that was on the bench when it was
   recorded. Taking one back leaves every other wax with its section, its tick and its match. *Only
   tested:* that **Edit lists** remembers which castings were there first, through any edit but giving
-  first numbers. It forgets one whose mark, weight or earlier number she changes. It's also only tested which waxes can be replaced or taken back.
+  first numbers. It forgets one whose mark, weight or earlier number she changes. It's also only tested
+  which waxes can be replaced or taken back.
 - **A section is never asked for while it's ticked or awaited.** *Proved:* the order asks for just the
   other sections that need a fresh wax, and names no ticked or awaited wax in an "at least". A ticked
   section is to be canceled if it's sound, and is otherwise already ordered. *Only tested:* that a
