@@ -142,7 +142,6 @@ pub fn agreed_gauge(pour: Pour, pairs: [Pairing], settings: Settings) -> Gauge? 
     }
   } by {
     prove 2 * votes.count(it => low <= it <= high) > votes.size
-    median_is_among_most(middle, votes, low, high)
   }
 
   agreed = Gauge { multiple: try as_multiple(middle), tolerance: 10 * settings.tolerance }

@@ -9,21 +9,10 @@ proof fn pooling_stays_between(bronze: Int, wax: Int, more_bronze: Int, more_wax
   claim min(one, other) <= nearest(bronze + more_bronze, wax + more_wax) <= max(one, other)
 }
 
-proof fn median_is_among_most(middle: Int, votes: [Int], low: Int, high: Int) {
-  require is_median(middle, votes) and 2 * votes.count(it => low <= it <= high) > votes.size
-  claim low <= middle <= high
-
-  counts_overlap(votes, it => low <= it <= high, it => it <= middle)
-  counts_overlap(votes, it => low <= it <= high, it => it >= middle)
-}
-
 // A casting looks no heavier by a greater multiple.
 pub proof fn greater_is_lighter(pour: Pour, pairing: Pairing, less: Gauge, more: Gauge) {
   require less.multiple <= more.multiple
   claim more.off_by(pour, pairing) <= less.off_by(pour, pairing)
-
-  wax = wax_in(pour, pairing)
-  prove 0 < wax * less.multiple.units / 100 <= wax * more.multiple.units / 100
 }
 
 pub spec fn Gauge.cannot_tell(self, pour: Pour, pairing: Pairing, image: Pairing) -> Bool {
@@ -113,8 +102,6 @@ proof fn gap_is_small(gap: Int, ratio: Int, apart: Int, weight: Int, tolerance: 
   require ratio >= 0 and weight > 0 and 0 <= 2500 * apart <= weight * (tolerance + 3)
   require (2 * gap - 2) * weight < (2 * ratio + 1) * apart
   claim is_small_gap(gap, ratio, tolerance)
-
-  prove (2 * ratio + 1) * (2500 * apart) <= (2 * ratio + 1) * (weight * (tolerance + 3))
 }
 
 proof fn small_gap_is_under_margin(one: Int, other: Int, tolerance: Tolerance) {
@@ -127,7 +114,6 @@ proof fn small_gap_is_under_margin(one: Int, other: Int, tolerance: Tolerance) {
   claim (strain(one - 1000) - strain(other - 1000)).abs() < margin
 
   (less, more) = (max(1080, min(one, other)), max(1080, max(one, other)))
-  prove 1080 * gap <= tolerance * max(1080, one)
   shares_are_close(less, more, tolerance)
 }
 
