@@ -1,4 +1,4 @@
-import ./rules/pour { Casting, Wax }
+import ./rules/pour { Casting, Pairing, Wax }
 
 type Beast = hare | fox | stag
 type Symbol = Int where 0 <= it <= 5
@@ -209,4 +209,13 @@ test "a typed list is read the same, however its lines are indented with tabs" (
   (plain, tabbed) = (Sheet { text: lines.join("\n") }, Sheet { text: indented.join("\n") })
   expect read_waxes(tabbed) == read_waxes(plain)
   expect read_castings(tabbed, []) == read_castings(plain, [])
+}
+
+test "a match that was saved while B1.1 counted as B11 is kept when the lists are read again" {
+  var job = Job {}.with_lists(
+    Sheet { text: "Hare:\nB1.1 Paw 190\nB11 Rump 140" },
+    Sheet { text: "#4 B1.1 1400\n\t950" },
+  )
+  job.pour.confirm(Pairing { casting: 0, wax: 1 }, :sound)
+  expect job.with_lists(job.wax_sheet, job.bench_sheet) == job and job.pour.matches.size == 1
 }
