@@ -82,7 +82,7 @@ test "every other button that names a wax with a shared mark names its sculpture
 
 test "a short pour whose mark two sculptures share is proposed for the wax that it could be" {
   tab = open_taught_hare("Owl:\n1 Head 110\nFox:\n1 Body 1500", "#4 1 13800")
-  expect read_entries(tab, "proposed") == "Body 4 −8.0%"
+  expect read_entries(tab, "proposed") == ["Body", "1,500 g", "4", "−8.0%"]
   expect tab.has_text(css(".flagged .remark"), "Possible short pour: it's 1,200 g light.")
   expect copy_order(tab) == "Fresh waxes needed:\n1 Head, Owl (no casting)"
 }
@@ -92,7 +92,7 @@ test "an exact join beats the other pairs that have its marks" {
     "Owl:\n1 Head 110\n2 Body 400\nFox:\n1 Head 300\n2 Body 1500",
     "#4 1+2 5100",
   )
-  expect read_entries(tab, "proposed") == "Head Body 4 0.0%"
+  expect read_entries(tab, "proposed") == ["Head", "110 g", "Body", "400 g", "4", "0.0%"]
   expect copy_order(tab)
     == "Fresh waxes needed:\n1 Head, Fox (no casting)\n2 Body, Fox (no casting)"
 }

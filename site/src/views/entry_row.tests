@@ -97,14 +97,15 @@ const torso_and_ear = "B1 Torso 400\nB2 Ear 60"
 
 test "a joined short pour is flagged, however little of its second mark can be read" {
   tab = open_taught_hare(torso_and_ear, "#4 {each("B1+B2", "B1+?2", "B1+?")} 3900")
-  expect read_entries(tab, "proposed") == "Torso Ear 4 −15.2%"
+  expect read_entries(tab, "proposed") == ["Torso", "400 g", "Ear", "60 g", "4", "−15.2%"]
   expect tab.texts(css(".flagged .remark"))
     == ["Possible short pour: it's 700 g light. Look for rounded or missing edges."]
 }
 
 test "an offer says so if there's no free wax for a casting's second mark" {
   tab = open_taught_hare(torso_and_ear, "#4 B1+? 3900\n#5 B2 600")
-  expect read_entries(tab, "proposed") == "Torso 4 −2.5% Ear 5 0.0%"
+  expect read_entries(tab, "proposed")
+    == ["Torso", "400 g", "4", "−2.5%", "Ear", "60 g", "5", "0.0%"]
   expect tab.texts(css(".remark"))
     == ["No. 4 has a second mark, but no free wax to go with it. Look for another section on it."]
 }
@@ -112,7 +113,7 @@ test "an offer says so if there's no free wax for a casting's second mark" {
 test "three sections on one gate aren't ordered afresh if a mark is partly legible" {
   mark = each("B1+B2+?3", "B1+?2+?3")
   tab = open_taught_hare("B1 Paw 200\nB2 Ear 60\nB3 Tail 90", "#4 {mark} 3550")
-  expect read_entries(tab, "tied") == "Paw Ear Tail 4"
+  expect read_entries(tab, "tied") == ["Paw", "200 g", "Ear", "60 g", "Tail", "90 g", "4"]
   expect tab.texts(css(".remark"))
     == ["No. 4 shows more than two marks. Cut its gates, and list each piece's weight."]
   expect tab.is_visible("No fresh wax is needed so far.")
@@ -120,7 +121,7 @@ test "three sections on one gate aren't ordered afresh if a mark is partly legib
 
 test "B1.1 isn't B11, so a short paw isn't a sound rump" {
   tab = open_taught_hare("B1.1 Paw 190\nB11 Rump 140", "#4 B1.1 1400")
-  expect read_entries(tab, "proposed") == "Paw 4 −26.3%"
+  expect read_entries(tab, "proposed") == ["Paw", "190 g", "4", "−26.3%"]
   expect tab.has_text(css(".flagged .remark"), "Possible short pour: it's 500 g light.")
   expect order_rows(tab) == ["Rump", "", ""]
 }

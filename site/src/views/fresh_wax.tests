@@ -1,16 +1,10 @@
-import test_tabs { BrowserTab, css, open_tab }
+import test_tabs { css, open_tab }
 import ./helpers {
-  add_castings, hare_waxes, open_failed_hare, open_pour, order_rows, record_fresh_wax,
+  add_castings, hare_waxes, open_failed_hare, open_pour, open_saved, order_rows, read_entries,
+  record_fresh_wax,
 }
 
 with test_tabs
-
-// The names, weights, numbers and deviations in the entries of one kind.
-fn read_entries(tab: BrowserTab, kind: Str) -> List<Text> {
-  tab.texts(
-    css(".{kind} .wax .name, .{kind} .wax .weight, .{kind} .bench-number, .{kind} .deviation")
-  )
-}
 
 test "a short head and a missing tail are followed until they're sound" {
   set_time_limit(240s)
@@ -217,8 +211,7 @@ const saved_before_recasts = `{"wax_sheet":{"text":"Hare:\nA1 Head 100\nA3 Tail 
   + `"settings":{"starting_multiple":10.00,"tolerance":5}}`
 
 test "a pour that was saved before there were ticks or fresh waxes opens as it was" {
-  tab = open_tab("/")
-  tab.store(:local, "wax-to-bronze", saved_before_recasts)
+  tab = open_saved(saved_before_recasts)
   tab.reload()
   expect tab.texts(css(".stamp")) == ["Short pour"] and order_rows(tab) == ["Head, Tail", "", ""]
 }

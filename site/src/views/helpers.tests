@@ -4,15 +4,20 @@ import ../job { Job }
 import ../paste/sheet { Sheet }
 import ../rules/pour { Pairing }
 
-pub fn open_pour(waxes: Str, castings: Str) -> BrowserTab {
+// Opens the page with this text in the browser's storage.
+pub fn open_saved(saved: Str) -> BrowserTab {
   tab = open_tab("/")
-  tab.store(
-    :local,
-    "wax-to-bronze",
-    json.encode(Job {}.with_lists(Sheet { text: waxes }, Sheet { text: castings })),
-  )
+  tab.store(:local, "wax-to-bronze", saved)
   tab
 }
+
+pub fn open_job(job: Job) -> BrowserTab { open_saved(json.encode(job)) }
+
+pub fn job_of(waxes: Str, castings: Str) -> Job {
+  Job {}.with_lists(Sheet { text: waxes }, Sheet { text: castings })
+}
+
+pub fn open_pour(waxes: Str, castings: Str) -> BrowserTab { open_job(job_of(waxes, castings)) }
 
 // Opens the page, and enters the lists of a new pour without matching them yet.
 pub fn enter_lists(waxes: Str, bench: Str) -> BrowserTab {
@@ -27,33 +32,29 @@ pub const hare_waxes = "Hare:\nA1 Head 100\nA2 Body 500\nA3 Tail 72\nA4 Base 900
 
 // The hare's body and base are sound, its head is a short pour, and its tail never came out.
 pub fn open_failed_hare() -> BrowserTab {
-  var job = Job {}.with_lists(
-    Sheet { text: hare_waxes },
-    Sheet { text: "#1 A1 700\n#2 A2 5000\n#3 A4 9000" },
-  )
+  var job = job_of(hare_waxes, "#1 A1 700\n#2 A2 5000\n#3 A4 9000")
   job.pour.confirm(Pairing { casting: 0, wax: 0 }, :short)
   job.pour.confirm(Pairing { casting: 1, wax: 1 }, :sound)
   job.pour.confirm(Pairing { casting: 2, wax: 3 }, :sound)
-  tab = open_tab("/")
-  tab.store(:local, "wax-to-bronze", json.encode(job))
-  tab
+  open_job(job)
 }
 
-// Adds these lines to a hare whose three pairs are confirmed, and teach a multiple of 10.
-pub fn open_taught_hare(waxes: Str, castings: Str) -> BrowserTab {
-  var job = Job {}.with_lists(
-    Sheet { text: "Hare:\nA1 Head 100\nA2 Body 500\nA3 Base 900\n{waxes}" },
-    Sheet { text: "#1 A1 1000\n#2 A2 5000\n#3 A3 9000\n{castings}" },
+// Adds these lines to a hare of three pairs. Once they're confirmed, they teach a multiple of 10.
+pub fn open_taught_hare(waxes: Str, castings: Str, confirmed: Int = 3) -> BrowserTab {
+  var job = job_of(
+    "Hare:\nA1 Head 100\nA2 Body 500\nA3 Base 900\n{waxes}",
+    "#1 A1 1000\n#2 A2 5000\n#3 A3 9000\n{castings}",
   )
-  for at in 0..3 { job.pour.confirm(Pairing { casting: at, wax: at }, :sound) }
-  tab = open_tab("/")
-  tab.store(:local, "wax-to-bronze", json.encode(job))
-  tab
+  for at in 0..confirmed { job.pour.confirm(Pairing { casting: at, wax: at }, :sound) }
+  open_job(job)
 }
 
-// Each entry of one kind, as its sections, its casting's number and how far off that is.
-pub fn read_entries(tab: BrowserTab, kind: Str) -> Text {
-  tab.texts(css(".{kind} .wax .name, .{kind} .bench-number, .{kind} .deviation")).join(" ")
+// Each entry of one kind, as its waxes' names and weights, its castings' numbers and how far off
+// they are.
+pub fn read_entries(tab: BrowserTab, kind: Str) -> List<Text> {
+  tab.texts(
+    css(".{kind} .wax .name, .{kind} .wax .weight, .{kind} .bench-number, .{kind} .deviation")
+  )
 }
 
 pub fn add_castings(tab: BrowserTab, lines: Str) {

@@ -1,7 +1,5 @@
-import json
 import test_tabs { css, open_tab }
-import ../job { Job }
-import ./helpers { enter_lists, open_pour, read_entries }
+import ./helpers { enter_lists, job_of, open_job, open_pour, read_entries }
 
 with test_tabs
 
@@ -205,13 +203,9 @@ test "an edit may both undo and renumber, but a new pour renumbers nothing" {
 
 test "a saved pour keeps its old reading, though its list would now be refused" {
   set_time_limit(120s)
-  var job = Job {}.with_lists(
-    Sheet { text: "A2, Hare, Body, 500\nF1, Fox, Head, 300" },
-    Sheet { text: "5000" },
-  )
+  var job = job_of("A2, Hare, Body, 500\nF1, Fox, Head, 300", "5000")
   job.wax_sheet.text = "Hare:\nA2 Body 500\nF1, Fox, Head, 300"
-  tab = open_tab("/")
-  tab.store(:local, "wax-to-bronze", json.encode(job))
+  tab = open_job(job)
   tab.reload()
   expect tab.texts(css("figure h3")) == ["Fig. 1 Hare", "Fig. 2 Fox"]
   tab.click("Edit lists")
@@ -227,7 +221,8 @@ test "lines that are only indented by a tab are read, beside a row with a blank 
   expect tab.texts(css(".problems li")) == []
   expect tab.texts(css(".sculptures li")) == ["Hare: 3 sections"]
   tab.click("Match these lists")
-  expect read_entries(tab, "proposed") == "Head 1 0.0% Paw 2 0.0%"
+  expect read_entries(tab, "proposed")
+    == ["Head", "100 g", "1", "0.0%", "Paw", "100 g", "2", "0.0%"]
   expect tab.is_visible("Confirm the 2 where mark and weight agree")
   expect tab.texts(css(".left-over .wax > *")) == ["none", "Ear", "20 g", "200 g"]
 }

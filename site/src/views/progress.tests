@@ -1,26 +1,12 @@
 import test_tabs { BrowserTab, css, open_tab }
-import ./helpers { add_castings, copy_order, open_pour, order_rows, read_entries, record_fresh_wax }
+import ./helpers {
+  add_castings, copy_order, open_pour, open_taught_hare, order_rows, read_entries, record_fresh_wax,
+}
 
 with test_tabs
 
-const waxes = """
-  Hare:
-  A1 Head 100
-  A2 Body 500
-  A3 Base 900
-  A4 Tail 70
-  A5 Ear 20
-  A6 Foreleg 200
-  A7 Haunch 300
-  """
-
+const four_waxes = "A4 Tail 70\nA5 Ear 20\nA6 Foreleg 200\nA7 Haunch 300"
 const four_castings = "#4 - 714\n#5 - 196\n#6 A? 2010\n#7 - 3063"
-
-fn open_hare(castings: Str, confirmed: Int = 3) -> BrowserTab {
-  tab = open_pour(waxes, "#1 A1 1000\n#2 A2 5000\n#3 A3 9000\n{castings}")
-  for number in 1..=confirmed { tab.click("Confirm No. {number}") }
-  tab
-}
 
 fn button(count: Int) -> Text { "Confirm the {count} within 2% by weight" }
 
@@ -39,14 +25,17 @@ fn confirmed(tab: BrowserTab) -> Text {
 }
 
 test "a press confirms the close castings, and one that then becomes close waits for the next" {
-  tab = open_hare(four_castings)
-  expect read_entries(tab, "proposed") == "Tail 4 +2.0% Ear 5 −2.0% Foreleg 6 +0.5% Haunch 7 +2.1%"
+  tab = open_taught_hare(four_waxes, four_castings)
+  expect read_entries(tab, "proposed") == [
+    "Tail", "70 g", "4", "+2.0%", "Ear", "20 g", "5", "−2.0%", "Foreleg", "200 g", "6", "+0.5%",
+    "Haunch", "300 g", "7", "+2.1%",
+  ]
   expect_close(tab, [4, 5, 6])
 
   tab.click(button(3))
   expect confirmed(tab) == "Head 1 Body 2 Base 3 Tail 4 Ear 5 Foreleg 6"
   expect tab.count(css(".stamp.sound")) == 6 and tab.is_visible("× 10.01")
-  expect read_entries(tab, "proposed") == "Haunch 7 +2.0%"
+  expect read_entries(tab, "proposed") == ["Haunch", "300 g", "7", "+2.0%"]
   expect_close(tab, [7])
 
   tab.click(button(1))
@@ -55,7 +44,7 @@ test "a press confirms the close castings, and one that then becomes close waits
 }
 
 test "a press is one step to undo, and each of its matches can be undone by itself" {
-  tab = open_hare(four_castings)
+  tab = open_taught_hare(four_waxes, four_castings)
   tab.click(button(3))
   tab.click("Undo the last step")
   expect tab.texts(css(".proposed .bench-number")) == ["4", "5", "6", "7"]
@@ -66,20 +55,24 @@ test "a press is one step to undo, and each of its matches can be undone by itse
   tab.click("Undo the match of No. 5")
   tab.reload()
   expect confirmed(tab) == "Head 1 Body 2 Base 3 Tail 4 Foreleg 6"
-  expect read_entries(tab, "proposed") == "Ear 5 −2.1% Haunch 7 +2.0%"
+  expect read_entries(tab, "proposed")
+    == ["Ear", "20 g", "5", "−2.1%", "Haunch", "300 g", "7", "+2.0%"]
   expect_close(tab, [7])
 }
 
 test "nothing is close until three pairs have taught the multiple" {
-  tab = open_hare(four_castings, confirmed: 2)
+  tab = open_taught_hare(four_waxes, four_castings, confirmed: 2)
   expect_close(tab, [])
   tab.click("Confirm No. 3")
   expect_close(tab, [4, 5, 6])
 }
 
 test "a whole mark is left to the first button, and a misread one to her" {
-  tab = open_hare("#4 A4 700\n#5 Z9 200\n#6 Z? 2000\n#7 - 3000")
-  expect read_entries(tab, "proposed") == "Tail 4 0.0% Ear 5 0.0% Foreleg 6 0.0% Haunch 7 0.0%"
+  tab = open_taught_hare(four_waxes, "#4 A4 700\n#5 Z9 200\n#6 Z? 2000\n#7 - 3000")
+  expect read_entries(tab, "proposed") == [
+    "Tail", "70 g", "4", "0.0%", "Ear", "20 g", "5", "0.0%", "Foreleg", "200 g", "6", "0.0%",
+    "Haunch", "300 g", "7", "0.0%",
+  ]
   expect buttons(tab) == ["Confirm the 1 where mark and weight agree", button(1)]
   expect_close(tab, [7])
   tab.click(button(1))
@@ -88,13 +81,14 @@ test "a whole mark is left to the first button, and a misread one to her" {
 }
 
 test "a join and a short pour aren't close" {
-  tab = open_hare("#4 - 5000\n#5 - 560")
-  expect read_entries(tab, "proposed") == "Tail 5 −20.0% Foreleg Haunch 4 0.0%"
+  tab = open_taught_hare(four_waxes, "#4 - 5000\n#5 - 560")
+  expect read_entries(tab, "proposed")
+    == ["Tail", "70 g", "5", "−20.0%", "Foreleg", "200 g", "Haunch", "300 g", "4", "0.0%"]
   expect_close(tab, [])
 }
 
 test "a casting isn't close to a wax while that's ruled out" {
-  tab = open_hare("#4 - 700")
+  tab = open_taught_hare(four_waxes, "#4 - 700")
   expect_close(tab, [4])
   tab.click("More for No. 4")
   tab.click("That's not it")
@@ -106,7 +100,7 @@ test "a casting isn't close to a wax while that's ruled out" {
 
 test "only a later casting is close to a fresh wax, and a ticked wax that turns up is canceled" {
   set_time_limit(240s)
-  tab = open_hare("#4 - 800")
+  tab = open_taught_hare(four_waxes, "#4 - 800")
   expect tab.texts(css(".left-over .bench-number")) == ["4"]
   tab.click("A5 Ear is ordered")
   record_fresh_wax(tab, "A4 Tail", "80")
@@ -123,14 +117,14 @@ test "only a later casting is close to a fresh wax, and a ticked wax that turns 
 }
 
 test "a press leaves two castings tied for one wax, though only one is within 2%" {
-  tab = open_hare("#4 - 700\n#5 - 718\n#6 - 200")
+  tab = open_taught_hare(four_waxes, "#4 - 700\n#5 - 718\n#6 - 200")
   expect_close(tab, [6])
   tab.click(button(1))
   expect tab.texts(css(".tied .bench-number")) == ["4", "5"]
 }
 
 test "a double click is one press, and the keyboard can make the next" {
-  tab = open_hare(four_castings)
+  tab = open_taught_hare(four_waxes, four_castings)
   tab.double_click(button(3))
   expect_close(tab, [7])
   tab.press_in(button(1), "enter")
@@ -145,7 +139,7 @@ test "a double click on the first button doesn't press the one that takes its pl
 }
 
 test "both buttons and the word close fit a phone" {
-  tab = open_hare("#4 A4 700\n#5 A? 2010")
+  tab = open_taught_hare(four_waxes, "#4 A4 700\n#5 A? 2010")
   tab.resize(320, 800)
   expect buttons(tab).size == 2 and tab.is_visible("close")
   expect not tab.overflows_horizontally(css("html"))
