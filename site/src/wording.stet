@@ -3,7 +3,7 @@ import unicode
 import ./rules/entries { Entry }
 import ./rules/gauge { Gauge }
 import ./rules/groups { Group }
-import ./rules/marks { Mark, could_be_joined, count_marks, marks_in }
+import ./rules/marks { Mark, could_be_joined, marks_in }
 import ./rules/order { Shortfall }
 import ./rules/pour { Casting, Pairing, Pour, Wax, positions }
 import ./rules/relist { follow_castings }
@@ -105,15 +105,16 @@ pub fn remark(job: Job, gauge: Gauge, entry: Entry) -> Text? {
 
 // What a casting's offers leave unexplained of its marks.
 fn mark_remarks(pour: Pour, casting: Int, offers: [Pairing]) -> List<Text> {
-  (name, written) = (casting_name(pour, casting), count_marks(pour.castings[casting].mark))
-  if written > 2 {
+  (name, marking) = (casting_name(pour, casting), pour.marking(casting))
+  if marking.sections() == :several {
     waxes = Set.of(offers.flat_map(it => it.waxes()))
-    lack = if waxes.size < written { ", but has no free wax to go with one of them" } else { "" }
+    lacks_wax = waxes.size < marking.count()
+    lack = if lacks_wax { ", but has no free wax to go with one of them" } else { "" }
     return ["{name} shows more than two marks{lack}. Cut its gates, and list each piece's weight."]
   }
 
   var sentences = List<Text>()
-  if written == 2 and offers.any(it => not it.is_joined()) {
+  if marking.sections() == :two and offers.any(it => not it.is_joined()) {
     sentences.push(
       "{name} has a second mark, but no free wax to go with it. Look for another section on it."
     )
@@ -146,7 +147,7 @@ fn proposal_remark(job: Job, gauge: Gauge, pairing: Pairing) -> Text? {
 
 // A casting with three marks has to be cut up first, as its own remark says.
 fn tie_remark(pour: Pour, pieces: Group) -> Text? {
-  if pieces.castings.any(it => count_marks(pour.castings[it].mark) > 2) { return none }
+  if pieces.castings.any(it => pour.marking(it).sections() == :several) { return none }
 
   surplus = if pieces.waxes.size > pieces.castings.size {
     " There are more waxes than castings."

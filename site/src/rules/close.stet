@@ -2,7 +2,6 @@
 // them all at once.
 import ./evidence { looks_joined, marks_agree, marks_on, predates }
 import ./gauge { Gauge, pairs_to_settle }
-import ./marks { says_joined }
 import ./pour { Match, Pairing, Pour }
 import ./proposals { Proposals }
 import ./routine { with_sound_matches }
@@ -91,7 +90,7 @@ fn is_within_reach(pour: Pour, gauge: Gauge, pairing: Pairing) -> Bool {
 
   not pairing.is_joined()
     and gauge.deviation(pour, pairing).abs() <= max_close_deviation
-    and not says_joined(pour.castings[pairing.casting].mark)
+    and pour.marking(pairing.casting).sections() == :one
     and pour.evidence(pairing) is :no_mark | :part_mark
 }
 

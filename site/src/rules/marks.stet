@@ -38,7 +38,23 @@ pub fn count_marks(written: Str) -> Int {
   written.split('+').list().count(part => not part.is_blank())
 }
 
-pub fn says_joined(written: Str) -> Bool { count_marks(written) > 1 }
+// All the marks on one casting. "H3+H?+?" has two that are legible, and a blank.
+pub data Marking { legible: List<Mark>, blanks: Int }
+
+pub fn Marking.new(written: Str) -> Marking {
+  legible = marks_in(written)
+  Marking { blanks: count_marks(written) - legible.size, legible }
+}
+
+pub fn Marking.count(self) -> Int { @legible.size + @blanks }
+
+// How many sections a casting's marks say that it is. One with no mark is taken for one. A match
+// has at most two, so several on one gate have to be cut apart first.
+pub type Sections = one | two | several
+
+pub fn Marking.sections(self) -> Sections {
+  if @count() > 2 { :several } else if @count() == 2 { :two } else { :one }
+}
 
 // Each of a casting's marks has to be a different one of its two waxes'.
 pub fn could_be_joined(marks: [Mark], first: Mark, second: Mark) -> Bool {

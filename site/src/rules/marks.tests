@@ -13,7 +13,12 @@ test "a question mark stands for one character" {
 test "a casting shows no mark, one or two" {
   expect marks_in(each("", "?", "??", "-")).is_empty()
   expect marks_in("H3 + h?") == [Mark("H3"), Mark("H?")]
-  expect says_joined("H3 + ?") and not says_joined("H3") and not says_joined("H3+")
+}
+
+test "a blank counts as a section, but a stray + doesn't" {
+  expect Marking("H3+H?+?") == Marking { legible: [Mark("H3"), Mark("H?")], blanks: 1 }
+  expect ["", "H3", "H3+", "H3 + ?", "H3+H4+?"].map(it => Marking(it).sections())
+    == [:one, :one, :one, :two, :several]
 }
 
 type Symbol = Int where 0 <= it <= 2

@@ -1,7 +1,6 @@
 // Works out what the wax room has to make again.
 import ./entries { Entry }
 import ./evidence { marks_on, marks_written }
-import ./marks { count_marks, marks_in }
 import ./pour { Pairing, Pour }
 import ./sculptures { Part, Sculpture }
 
@@ -80,9 +79,9 @@ fn most_covered(pour: Pour, casting: Int, options: [Pairing]) -> Int {
 
   own = options.filter(it => it.casting == casting)
   if not own.any(it => it.waxes().any(wax => can_ask_for(pour, wax))) { return 0 }
-  (joins, written) = (own.filter(it => it.is_joined()), pour.castings[casting].mark)
-  if count_marks(written) > 2 { return count_marks(written) }
-  if joins.is_empty() { return max(1, marks_in(written).size) }
+  (joins, marking) = (own.filter(it => it.is_joined()), pour.marking(casting))
+  if marking.sections() == :several { return marking.count() }
+  if joins.is_empty() { return max(1, marking.legible.size) }
   if joins.any(it => it.waxes().all(wax => can_ask_for(pour, wax))) { 2 } else { 1 }
 }
 

@@ -1,8 +1,8 @@
 // A pour is the two lists, and what the floor lead has decided about them. It knows nothing of the
 // multiple, so no change to that can reach a confirmed match.
 import json { Json }
-import ./evidence { mark_of, marks_on, predates }
-import ./marks { Mark, marks_in }
+import ./evidence { blank_marks, mark_of, marks_on, marks_written, predates }
+import ./marks { Mark, Marking, marks_in }
 import ./weight { Weight }
 
 part fresh_waxes
@@ -125,6 +125,13 @@ pub fn Pour.casting_number(self, casting: Int) -> Int {
 
 pub fn Pour.wax_weight(self, pairing: Pairing) -> Int {
   pairing.waxes().sum(wax => Int(@waxes[wax].weight))
+}
+
+pub fn Pour.marking(self, casting: Int) -> Marking {
+  claim result.legible == marks_on(self, casting) and result.blanks == blank_marks(self, casting)
+  claim result.count() == marks_written(self, casting)
+
+  Marking(@castings[casting].mark)
 }
 
 // What the casting's mark says about a pairing.

@@ -3,7 +3,6 @@ import ./evidence { looks_joined }
 import ./gauge {
   Gauge, Multiple, Settings, agreed_gauge, greater_is_lighter, learn, most_lie_between,
 }
-import ./marks { says_joined }
 import ./pour { Match, Pairing, Pour }
 import ./proposals { Proposals }
 
@@ -123,7 +122,7 @@ fn is_marked_pair(pour: Pour, pairing: Pairing) -> Bool {
       and pour.evidence(pairing) == :whole_mark)
 
   not pairing.is_joined()
-    and not says_joined(pour.castings[pairing.casting].mark)
+    and pour.marking(pairing.casting).sections() == :one
     and pour.evidence(pairing) == :whole_mark
 }
 
