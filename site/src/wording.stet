@@ -105,16 +105,16 @@ pub fn remark(job: Job, gauge: Gauge, entry: Entry) -> Text? {
 
 // What a casting's offers leave unexplained of its marks.
 fn mark_remarks(pour: Pour, casting: Int, offers: [Pairing]) -> List<Text> {
-  (name, marking) = (casting_name(pour, casting), pour.marking(casting))
-  if marking.sections() == :several {
+  (name, sections) = (casting_name(pour, casting), pour.sections_on(casting))
+  if sections == :several {
     waxes = Set.of(offers.flat_map(it => it.waxes()))
-    lacks_wax = waxes.size < marking.count()
+    lacks_wax = waxes.size < pour.marking(casting).count()
     lack = if lacks_wax { ", but has no free wax to go with one of them" } else { "" }
     return ["{name} shows more than two marks{lack}. Cut its gates, and list each piece's weight."]
   }
 
   var sentences = List<Text>()
-  if marking.sections() == :two and offers.any(it => not it.is_joined()) {
+  if sections == :two and offers.any(it => not it.is_joined()) {
     sentences.push(
       "{name} has a second mark, but no free wax to go with it. Look for another section on it."
     )
@@ -147,7 +147,7 @@ fn proposal_remark(job: Job, gauge: Gauge, pairing: Pairing) -> Text? {
 
 // A casting with three marks has to be cut up first, as its own remark says.
 fn tie_remark(pour: Pour, pieces: Group) -> Text? {
-  if pieces.castings.any(it => pour.marking(it).sections() == :several) { return none }
+  if pieces.castings.any(it => pour.sections_on(it) == :several) { return none }
 
   surplus = if pieces.waxes.size > pieces.castings.size {
     " There are more waxes than castings."

@@ -90,7 +90,7 @@ fn is_within_reach(pour: Pour, gauge: Gauge, pairing: Pairing) -> Bool {
 
   not pairing.is_joined()
     and gauge.deviation(pour, pairing).abs() <= max_close_deviation
-    and pour.marking(pairing.casting).sections() == :one
+    and pour.sections_on(pairing.casting) == :one
     and pour.evidence(pairing) is :no_mark | :part_mark
 }
 

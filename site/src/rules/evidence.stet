@@ -1,9 +1,9 @@
 // README.md's rules of evidence, restated for the claims. None of this is run.
-import ./candidates { Round }
 import ./contest { Candidate }
 import ./gauge { Gauge, strain }
 import ./marks { Mark, count_marks, marks_in }
 import ./pour { Pairing, Pour }
+import ./rounds { Round }
 
 pub spec fn mark_of(pour: Pour, wax: Int) -> Mark {
   opaque

@@ -52,8 +52,8 @@ pub fn Marking.count(self) -> Int { @legible.size + @blanks }
 // has at most two, so several on one gate have to be cut apart first.
 pub type Sections = one | two | several
 
-pub fn Marking.sections(self) -> Sections {
-  if @count() > 2 { :several } else if @count() == 2 { :two } else { :one }
+pub fn sections_for(marks: Int) -> Sections {
+  if marks > 2 { :several } else if marks == 2 { :two } else { :one }
 }
 
 // Each of a casting's marks has to be a different one of its two waxes'.

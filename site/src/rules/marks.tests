@@ -17,7 +17,7 @@ test "a casting shows no mark, one or two" {
 
 test "a blank counts as a section, but a stray + doesn't" {
   expect Marking("H3+H?+?") == Marking { legible: [Mark("H3"), Mark("H?")], blanks: 1 }
-  expect ["", "H3", "H3+", "H3 + ?", "H3+H4+?"].map(it => Marking(it).sections())
+  expect ["", "H3", "H3+", "H3 + ?", "H3+H4+?"].map(it => sections_for(count_marks(it)))
     == [:one, :one, :one, :two, :several]
 }
 

@@ -79,9 +79,9 @@ fn most_covered(pour: Pour, casting: Int, options: [Pairing]) -> Int {
 
   own = options.filter(it => it.casting == casting)
   if not own.any(it => it.waxes().any(wax => can_ask_for(pour, wax))) { return 0 }
-  (joins, marking) = (own.filter(it => it.is_joined()), pour.marking(casting))
-  if marking.sections() == :several { return marking.count() }
-  if joins.is_empty() { return max(1, marking.legible.size) }
+  if pour.sections_on(casting) == :several { return pour.marking(casting).count() }
+  joins = own.filter(it => it.is_joined())
+  if joins.is_empty() { return max(1, pour.marking(casting).legible.size) }
   if joins.any(it => it.waxes().all(wax => can_ask_for(pour, wax))) { 2 } else { 1 }
 }
 

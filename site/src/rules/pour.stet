@@ -2,7 +2,7 @@
 // multiple, so no change to that can reach a confirmed match.
 import json { Json }
 import ./evidence { blank_marks, mark_of, marks_on, marks_written, predates }
-import ./marks { Mark, Marking, marks_in }
+import ./marks { Mark, Marking, Sections, count_marks, marks_in, sections_for }
 import ./weight { Weight }
 
 part fresh_waxes
@@ -132,6 +132,13 @@ pub fn Pour.marking(self, casting: Int) -> Marking {
   claim result.count() == marks_written(self, casting)
 
   Marking(@castings[casting].mark)
+}
+
+pub fn Pour.sections_on(self, casting: Int) -> Sections {
+  claim (result == :one) == (marks_written(self, casting) < 2)
+  claim (result == :several) == (marks_written(self, casting) > 2)
+
+  sections_for(count_marks(@castings[casting].mark))
 }
 
 // What the casting's mark says about a pairing.

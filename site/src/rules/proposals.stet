@@ -1,6 +1,6 @@
 // Proposes matches for the pieces that she hasn't confirmed. Nothing here is stored: it's all
 // worked out again whenever the pour or the multiple changes.
-import ./candidates { Round, candidates }
+import ./candidates { candidates }
 import ./contest { Candidate, Margin, clear_winners, is_taken, weakest_fits }
 import ./evidence {
   Turn, has_turn, is_ascending, is_believed, is_for_joins, is_of_one_pour, looks_joined, mark_of,
@@ -12,6 +12,7 @@ import ./plausible {
   is_by_mark, is_favorite, is_named, is_plausible, is_single_within, is_unobstructed,
 }
 import ./pour { Pairing, Pour }
+import ./rounds { Round }
 import ./twins {
   are_twin_castings, are_twin_waxes, is_as_plausible, mirror, twin_casting_is_as_plausible,
   twin_wax_is_as_plausible,

@@ -122,7 +122,7 @@ fn is_marked_pair(pour: Pour, pairing: Pairing) -> Bool {
       and pour.evidence(pairing) == :whole_mark)
 
   not pairing.is_joined()
-    and pour.marking(pairing.casting).sections() == :one
+    and pour.sections_on(pairing.casting) == :one
     and pour.evidence(pairing) == :whole_mark
 }
 
