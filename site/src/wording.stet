@@ -5,8 +5,7 @@ import ./rules/gauge { Gauge }
 import ./rules/groups { Group }
 import ./rules/marks { Mark, could_be_joined, marks_in }
 import ./rules/order { Shortfall }
-import ./rules/pour { Casting, Pairing, Pour, Wax, positions }
-import ./rules/relist { follow_castings }
+import ./rules/pour { Pairing, Pour, Wax }
 import ./rules/sculptures { is_same_name }
 import ./job { Job }
 
@@ -48,19 +47,6 @@ pub fn wax_names(pour: Pour, waxes: [Int], shared_marks: Set<Text>) -> Text {
 pub fn wax_version(pour: Pour, wax: Int) -> Text? {
   if pour.is_replaced(wax) { return "wax {pour.wax_number(wax)}, replaced" }
   if pour.is_fresh(wax) { "wax {pour.wax_number(wax)}" } else { none }
-}
-
-// How many castings are still listed after an edit, but get another number from the page.
-pub fn count_renumbered(before: Pour, after: Pour) -> Int {
-  // She may have written in the number that the page gave one, which tells it from its twins.
-  known = positions(before.castings.size).map(at => {
-    numbered = Casting { ..before.castings[at], number: before.casting_number(at) }
-    if after.castings.has(numbered) { numbered } else { before.castings[at] }
-  })
-
-  places = follow_castings(known, after.castings)
-  positions(places.size)
-    .count(at => places[at] is some(to) and before.casting_number(at) != after.casting_number(to))
 }
 
 pub fn casting_name(pour: Pour, casting: Int) -> Text { "No. {pour.casting_number(casting)}" }

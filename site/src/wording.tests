@@ -1,5 +1,6 @@
 import ./rules/entries { entries }
 import ./rules/helpers { pour_of }
+import ./rules/pour { positions }
 import ./rules/proposals { propose }
 
 // There are few of each, so that waxes often share one. "A" and "1 Head" read like "A 1" and
@@ -119,37 +120,4 @@ test "an entry speaks of a casting's marks just when an offer leaves one unexpla
       expect said.contains("No. {casting + 1} ") == not are_explained
     }
   }
-}
-
-type Edit = kept | renoted | added | deleted
-
-test "the count of renumbered castings is right after any edit" (
-  lines: List<(Edit, Bool)>,
-  is_reversed: Bool,
-) {
-  var earlier = List<Casting>(), later = List<Casting>()
-  for at, (change, has_number) in lines {
-    casting = Casting { number: if has_number { at + 1 } else { none }, weight: 1000 + at }
-    if change != :added { earlier.push(casting) }
-    if change != :deleted {
-      later.push(Casting { ..casting, note: if change == :renoted { "rough" } else { "" } })
-    }
-  }
-
-  if is_reversed { later.reverse() }
-  (before, after) = (Pour([], earlier), Pour([], later))
-  chalked = Map.of(positions(earlier.size), at => (earlier[at].weight, before.casting_number(at)))
-  wrong = positions(later.size).count(
-    at => chalked.get(later[at].weight) is some(number) and number != after.casting_number(at)
-  )
-  expect count_renumbered(before, after) == wrong
-}
-
-test "like castings are each counted, but not if she only writes in one's number" {
-  panel = Casting { weight: 380_000 }
-  before = Pour([], List.filled(26, panel))
-  expect count_renumbered(before, Pour([], before.castings + [Casting { ..panel, number: 27 }]))
-    == 26
-  expect count_renumbered(before, Pour([], [Casting { ..panel, number: 1 }] + before.castings[1..]))
-    == 0
 }

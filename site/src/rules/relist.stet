@@ -1,4 +1,6 @@
 // Carries her decisions over to lists that have been corrected, reordered or added to.
+import ./lookalikes { follow, is_same_piece, is_touched_up, remains, stay_put }
+import ./numbering { follow_castings, only_gain_numbers, without_first_numbers }
 import ./pour { Casting, Fresh, Match, Pairing, Pour, Wax, positions }
 
 part proofs/relist
@@ -52,54 +54,18 @@ pub fn relist(before: Pour, lines: [Wax], castings: [Casting]) -> Pour {
     }
   }
 
-  known = without_first_numbers(before, castings)
-  (line_places, casting_places) = (follow(before.lines(), lines), follow(before.castings, known))
-  sources = find_sources(casting_places, before.castings, known)
+  line_places = follow(before.lines(), lines)
+  bench = follow_castings(before, castings)
 
   var after = Pour(lines, castings)
   moves = Moves {
-    waxes: carry_waxes(before, edit after, line_places, sources),
-    castings: casting_places,
+    waxes: carry_waxes(before, edit after, line_places, bench.sources),
+    castings: bench.places,
   }
 
   carry_ticks(before, edit after, moves.waxes)
   carry_decisions(before, edit after, moves)
   after
-}
-
-// The new list, with the numbers taken off again that she may just have given to old castings.
-fn without_first_numbers(before: Pour, castings: [Casting]) -> List<Casting> {
-  // Only a new number is taken off, and only where a casting of that mark and weight had none.
-  claim result.size == castings.size
-  claim every at, casting in castings {
-    result[at] == casting
-      or (result[at] == Casting { ..casting, number: none }
-        and count_alike(before.castings, casting) == 0
-        and count_alike(before.castings, result[at]) > 0)
-  }
-
-  claim if only_gain_numbers(before.castings, castings) { result == before.castings }
-
-  castings.map(it => if has_first_number(before, castings, it) {
-    Casting { ..it, number: none }
-  } else {
-    it
-  })
-}
-
-// A look-alike with no number has to have gone from the list, or to have been shown with this one.
-// Otherwise it's a new casting that only weighs the same.
-fn has_first_number(before: Pour, castings: [Casting], casting: Casting) -> Bool {
-  if before.castings.any(it => it.without_note() == casting.without_note()) { return false }
-
-  bare = Casting { ..casting, number: none }.without_note()
-  for at, earlier in before.castings {
-    if earlier.without_note() != bare { continue }
-    has_gone = castings.count(it => it == earlier) < before.castings.count(it => it == earlier)
-    if has_gone or casting.number == before.casting_number(at) { return true }
-  }
-
-  false
 }
 
 // Gives each line the fresh waxes that it had. Returns each wax's new position, or none if it has
@@ -184,40 +150,6 @@ fn carry_decisions(before: Pour, edit after: Pour, moves: Moves) {
   }
 }
 
-// Each casting's old position, or none if it's new. A new note doesn't make it new, even where that
-// undoes its match.
-fn find_sources(places: [Int?], before: [Casting], after: [Casting]) -> List<Int?> {
-  claim result.size == after.size
-  claim if stay_put(places) and places.size == after.size { stay_put(result) }
-
-  unplaced = positions(before.size).filter(from => places[from] is none)
-  positions(after.size).map(to => {
-    if places.find(some(to)) is some(from) { return some(Int(from)) }
-    unplaced.first_where(from => before[from].without_note() == after[to].without_note())
-  })
-}
-
-// Each casting's new position, or none if it has gone.
-pub fn follow_castings(before: [Casting], after: [Casting]) -> List<Int?> { follow(before, after) }
-
-trait Noted { without_note(self) -> Self }
-
-Wax is Noted {
-  fn without_note(self) -> Wax {
-    claim result.note == "" and Wax { ..result, note: @note } == self
-
-    Wax { ..self, note: "" }
-  }
-}
-
-Casting is Noted {
-  fn without_note(self) -> Casting {
-    claim result.note == "" and Casting { ..result, note: @note } == self
-
-    Casting { ..self, note: "" }
-  }
-}
-
 // Each piece's new position, or none if it has gone.
 type Moves { waxes: List<Int?>, castings: List<Int?> }
 
@@ -228,113 +160,10 @@ fn Moves.apply(self, pairing: Pairing) -> Pairing? {
   Pairing { casting, wax: min(wax, second), second: max(wax, second) }
 }
 
-// Exact copies are placed first, since a note may be all that tells two pieces apart.
-fn follow<T: Noted + Equal + Owned>(before: [T], after: [T]) -> List<Int?> {
-  claim is_placement(result, before, after)
-  claim every at, place in result {
-    if remains(before, at, after) { place is not none }
-  }
-
-  claim if is_touched_up(before, after) {
-    every at, place in result { place == some(Int(at)) }
-  }
-
-  var places: List<Int?> = List.filled(before.size, none)
-  var free = positions(after.size)
-  place_pieces(edit places, edit free, before, after, true)
-  place_pieces(edit places, edit free, before, after, false)
-  prove every at, place in places {
-    if remains(before, at, after) { place is not none }
-  } by {
-    placed_at_most(places, before, after, at, before.size)
-  }
-
-  places
-}
-
-fn place_pieces<T: Noted + Equal + Owned>(
-  edit places: List<Int?>,
-  edit free: List<Int>,
-  before: [T],
-  after: [T],
-  is_exact: Bool,
-) {
-  proved require is_underway(places, free, before, after)
-  claim is_underway(places, free, before, after)
-  claim is_exact or every at, piece in before {
-    if places[at] is none and remains(before, at, after) { count_free(free, after, piece) == 0 }
-  }
-
-  for next, piece in before {
-    invariant is_underway(places, free, before, after)
-    invariant if is_touched_up(before, after) {
-      every at in 0..next {
-        places[at] is not none or (is_exact and is_renoted(before, after, before[at]))
-      }
-    }
-
-    invariant is_exact or every at in 0..next {
-      if places[at] is none and remains(before, at, after) {
-        count_free(free, after, before[at]) == 0
-      }
-    }
-
-    if places[next] is not none or (is_exact and is_renoted(before, after, piece)) { continue }
-    proof touching_up_deletes_nothing(before, after, piece)
-    if not is_exact and has_fewer_alike(before, after, piece) { continue }
-    bare = piece.without_note()
-    found = free.find_where(it => if is_exact {
-      after[it] == piece
-    } else {
-      after[it].without_note() == bare
-    })
-
-    if is_exact {
-      proof touching_up_keeps_copies(before, after, piece)
-    }
-
-    prove if is_touched_up(before, after) { found is some(at) and free[at] == next }
-    places[next] = free.remove(found else continue)
-  }
-}
-
-// If a piece has as many look-alikes as before but not as many exact copies, one of their notes has
-// been edited. So an exact copy may be its twin's line, and their order is the better guide.
-fn is_renoted<T: Noted + Equal>(before: [T], after: [T], piece: T) -> Bool {
-  bare = piece.without_note()
-  before.count(it => it == piece) != after.count(it => it == piece)
-    and before.count(it => it.without_note() == bare)
-      == after.count(it => it.without_note() == bare)
-}
-
-// If so, a line with another note may be its twin's, and the piece itself the one that was deleted.
-fn has_fewer_alike<T: Noted + Equal>(before: [T], after: [T], piece: T) -> Bool {
-  bare = piece.without_note()
-  after.count(it => it.without_note() == bare) < before.count(it => it.without_note() == bare)
-}
-
-spec fn count_alike<T: Noted + Equal>(pieces: [T], piece: T) -> Int {
-  pieces.count(it => it.without_note() == piece.without_note())
-}
-
-spec fn remains<T: Noted + Equal>(before: [T], at: Int, after: [T]) -> Bool {
-  0 <= at < before.size and count_alike(after, before[at]) >= count_alike(before, before[at])
-}
-
 spec fn is_still_listed(before: Pour, pairing: Pairing, lines: [Wax], castings: [Casting]) -> Bool {
   remains(before.castings, pairing.casting, castings)
     and remains(before.lines(), before.line_of(pairing.wax), lines)
     and remains(before.lines(), before.line_of(pairing.second else pairing.wax), lines)
-}
-
-spec fn is_same_piece<T: Noted + Equal>(before: [T], from: Int, after: [T], to: Int) -> Bool {
-  are_alike(before, from, after, to) and (before[from] == after[to] or remains(before, from, after))
-}
-
-spec fn are_alike<T: Noted + Equal>(before: [T], from: Int, after: [T], to: Int) -> Bool {
-  0 <= from < before.size
-    and 0 <= to < after.size
-    and before[from].without_note() == after[to].without_note()
 }
 
 // It's the same section's wax of that number, and she has said the same of it.
@@ -370,24 +199,6 @@ spec fn is_same_match(
     and is_same_piece(before.castings, was.casting, castings, now.casting)
     and was.is_joined() == now.is_joined()
     and (is_in_order or is_reversed)
-}
-
-spec fn is_touched_up<T: Noted + Equal>(before: [T], after: [T]) -> Bool {
-  is_added_to = before.size <= after.size and every at, piece in before { after[at] == piece }
-  is_added_to or any line in 0..before.size { has_one_new_note(before, after, line) }
-}
-
-spec fn has_one_new_note<T: Noted + Equal>(before: [T], after: [T], line: Int) -> Bool {
-  are_alike(before, line, after, line) and after == before.with_item_at(line, after[line])
-}
-
-// Each is as it was, or had no number and now has one that no casting had.
-spec fn only_gain_numbers(before: [Casting], after: [Casting]) -> Bool {
-  before.size == after.size and every at, casting in after {
-    casting == before[at]
-      or (Casting { ..casting, number: none } == before[at]
-        and before.all(it => it.number != casting.number))
-  }
 }
 
 // The same castings were on the bench before each fresh wax.

@@ -6,9 +6,9 @@ import ../paste/bench_list { read_castings }
 import ../paste/sheet { Sheet }
 import ../paste/wax_list { read_waxes }
 import ../rules/gauge { has_odd_units }
+import ../rules/numbering { count_renumbered }
 import ../rules/pour { Pour }
 import ../rules/weight { Unit }
-import ../wording { count_renumbered }
 import ./previews { CastingPreview, Notices, WaxPreview }
 
 pub type Purpose = new_pour | correction
