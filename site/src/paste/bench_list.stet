@@ -4,7 +4,9 @@ import ../rules/marks { Mark, marks_in }
 import ../rules/pour { Casting, Wax, positions }
 import ../rules/weight { is_weight, is_weight_with_unit }
 import ./cells { as_mark, is_one_word, looks_like_mark, split_line }
-import ./sheet { Context, Listing, Sheet, Trouble, read_weight_and_note }
+import ./sheet { Context, Listing, Sheet }
+import ./trouble { Trouble }
+import ./weights { read_weight_and_note }
 
 pub fn read_castings(sheet: Sheet, waxes: [Wax]) -> Listing<Casting> {
   wax_marks = Set.of(waxes.flat_map(wax => marks_in(wax.mark)))

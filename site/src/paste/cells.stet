@@ -1,6 +1,6 @@
 // Splits a pasted line into cells, whether it came from a spreadsheet or was typed by hand.
 import csv
-import ../rules/weight { Unit, is_number, is_weight, is_weight_with_unit }
+import ../rules/weight { Unit, after_number, is_number, is_weight, is_weight_with_unit }
 
 const separators: List<csv.Separator> = ['\t', ';', '|']
 
@@ -49,7 +49,7 @@ fn close_up_weights(text: Str) -> Text {
 fn ends_in_pounds_or_kilos(text: Str) -> Bool {
   split_words(text) is [.., last]
     and is_weight(last)
-    and Unit.spelled(last.trim_start_chars(ascii_set("0123456789. "))) is some(:lb | :kg)
+    and Unit.spelled(after_number(last.trim()).trim()) is some(:lb | :kg)
 }
 
 pub fn starts_with_weight_and_unit(text: Str) -> Bool {

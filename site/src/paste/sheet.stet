@@ -1,42 +1,13 @@
 // What the two lists have in common. Each line that isn't blank ends up as a piece, a heading or a
 // problem, so no piece is dropped unseen.
 import unicode
-import ../rules/weight { Unit, Weight, is_weight, is_weight_with_unit, read_weight }
-import ./cells { Line, as_mark, split_line, starts_with_weight_and_unit }
+import ../rules/weight { Unit, is_weight, is_weight_with_unit }
+import ./cells { as_mark, split_line }
 import ./column_order { ColumnOrder, titled_order }
+import ./trouble { Trouble }
 
 // A list as it was pasted. `unit` is for the weights that don't give their own.
 pub data Sheet { text: Text = "", unit: Unit = :g }
-
-pub type Trouble =
-  | no_weight
-  | two_weights
-  | unclear_weight
-  | crowded_weight
-  | no_name
-  | repeated_number
-  | weight_in_heading
-  | stray_colon
-  | other_sculpture(named: Text, heading: Text)
-
-pub fn Trouble.advice(self) -> Text {
-  match self {
-    :no_weight => "has no weight that can be read."
-    :two_weights => "has two numbers that could be its weight. Put a unit after just the right one."
-    :unclear_weight =>
-      "needs one weight with its unit, and a note that doesn't begin with a number."
-    :crowded_weight => "has commas, so its weight needs a column to itself."
-    :no_name => "needs a mark or a name before its weight."
-    :repeated_number => "has the same number as an earlier casting."
-    :weight_in_heading => "ends in a colon like a heading, but seems to hold a weight. "
-      + "Take out the colon if it's a wax, or the number if it's a heading."
-    :stray_colon =>
-      "has a colon in its name. " + "Give a heading a line of its own, or else take out the colon."
-    :other_sculpture(named, heading) => "is under {heading} but names another sculpture, {named}. "
-      + "Move it under a heading “{named}:”. If it's {heading}'s, write just its mark, section and "
-      + "weight, with quotes round a name that has a comma."
-  }
-}
 
 pub data Problem { key line_number: Int, line: Text, trouble: Trouble }
 
@@ -91,36 +62,6 @@ pub fn Sheet.read<T: Owned>(
 fn without_indent(line: Str) -> Str {
   rest = line.trim_start()
   if line.has('\t') and not rest.has('\t') { rest } else { line }
-}
-
-const around_units = ascii_set("()?,")
-
-// Reads the weight in this cell and the note after it. Its unit may be in the next cell.
-pub fn read_weight_and_note(line: Line, at: Size, usual: Unit) -> (Weight, Text) fails Trouble {
-  (cell, next) = (line.cells.get(at) else "", line.cells.get(at + 1) else "")
-  has_unit = is_weight_with_unit(cell)
-  next_unit = if has_unit { none } else { Unit.spelled(next.trim_chars(around_units)) }
-  weight = read_weight(cell, next_unit else usual) else fail Trouble.no_weight
-  note_at = if next_unit is none { at + 1 } else { at + 2 }
-
-  // In "2 kg 300 g" and "2 1/2 lb", what looks like a note is the rest of the weight.
-  goes_on = if has_unit or next_unit is not none {
-    starts_with_weight_and_unit(line.cells[note_at..].join(" "))
-  } else {
-    not line.has_columns and is_fraction(next)
-  }
-
-  // In "5 lb 2 pinholes", what looks like the rest of the weight is the note.
-  has_bare_ounces = has_unit and cell[cell.size - 1].is_digit()
-  runs_into_note = has_bare_ounces and not line.has_columns and not next.is_empty()
-
-  if goes_on or runs_into_note { fail Trouble.unclear_weight }
-  (weight, line.rest(note_at))
-}
-
-fn is_fraction(word: Str) -> Bool {
-  ["¼", "½", "¾"].any(it => word.starts_with(it))
-    or (word.cut('/') is (top, some(_)) and top.parse_digits(10) is not none)
 }
 
 // A heading ends in a colon, but so may a note, which follows a piece's weight or its column.

@@ -3,13 +3,15 @@
 import unicode
 import ../rules/pour { Wax }
 import ../rules/sculptures { is_same_name }
-import ../rules/weight { Unit, Weight, is_number, is_weight, is_weight_with_unit }
+import ../rules/weight { Unit, is_number }
 import ./cells {
   Line, as_mark, has_comma_columns, is_mark_or_grams, is_one_word, is_plainly_mark, looks_like_mark,
   split_columns, split_line, split_words,
 }
 import ./column_order { ColumnOrder, guess_order }
-import ./sheet { Context, Listing, Sheet, Trouble, read_weight_and_note }
+import ./sheet { Context, Listing, Sheet }
+import ./trouble { Trouble }
+import ./weights { find_weight, holds_weight_with_unit, read_weight_and_note }
 
 // The list is read twice, since its last row may tell the order of its first.
 pub fn read_waxes(sheet: Sheet) -> Listing<Wax> {
@@ -24,34 +26,12 @@ pub fn wax_units(sheet: Sheet) -> List<Unit> {
   sheet.read<Unit>(is_heading, (_, context, _) => context.unit).pieces
 }
 
-// Reads a weight that's given by itself, as it would be read on a wax's line. It can't have a note.
-pub fn read_lone_weight(text: Str, usual: Unit) -> Weight? {
-  line = split_line(text.replace("\u{a0}", " "))
-  (weight, note) = read_weight_and_note(line, 0, usual) catch _ { return none }
-  if note.is_empty() { weight } else { none }
-}
-
 fn is_heading(text: Str) -> Bool fails Trouble {
   columns = split_columns(text)
   has_inner_number = columns.size > 2
     and columns[1..columns.size - 1].any(it => is_number(it) or is_mark_or_grams(it))
   if has_inner_number or holds_weight_with_unit(text) { fail Trouble.weight_in_heading }
   true
-}
-
-const around_weights = ascii_set(" \t,;|:()[]\"~?=-")
-const numeral = ascii_set("0123456789.")
-
-fn holds_weight_with_unit(text: Str) -> Bool {
-  words = text.split_in(around_weights).filter(word => not word.is_empty())
-  for at, word in words {
-    if not word.bytes.any(byte => byte.is_digit()) or is_mark_or_grams(word) { continue }
-    rest = word.trim_start_chars(numeral)
-    unit = if rest.is_empty() { words.get(at + 1) else "" } else { rest }
-    if Unit.spelled(unit) is not none { return true }
-  }
-
-  false
 }
 
 fn columns_to_guess(text: Str, context: Context) -> List<Text>? fails Trouble {
@@ -177,32 +157,6 @@ fn without_padding(cells: [Text], fewest: Int) -> List<Text> {
   var kept: List<Text> = copy cells
   while kept.size > fewest and kept is [.., ""] { _ = kept.pop() }
   kept
-}
-
-// It's the number that has a unit, or else the last one, unless another could have been meant.
-fn find_weight(line: Line) -> Size fails Trouble {
-  with_units = line.cells.count(cell => is_surely_weight(cell))
-  if with_units > 1 { fail Trouble.two_weights }
-  if line.cells.find_where(cell => is_surely_weight(cell)) is some(at) { return at }
-
-  last = line.cells.find_last_where(cell => is_weight(cell)) else fail Trouble.no_weight
-  if has_rival_numbers(line) { fail Trouble.two_weights }
-  last
-}
-
-fn is_surely_weight(cell: Str) -> Bool { is_weight_with_unit(cell) and not is_mark_or_grams(cell) }
-
-const around_numbers = ascii_set("()[]~,.")
-
-// A number in the first cell is a mark. With no columns, a name may end in one too: "Panel 2 340".
-fn has_rival_numbers(line: Line) -> Bool {
-  after_mark = line.cells[1..]
-  if line.has_columns { return after_mark.count(cell => is_weight(cell)) > 1 }
-
-  are_numbers =
-    after_mark.map(word => is_number(word.trim_chars(around_numbers)) or is_mark_or_grams(word))
-  allowed = if are_numbers is [.., true, true] { 2 } else { 1 }
-  are_numbers.count(it => it) > allowed
 }
 
 fn find_mark(names: [Text], has_columns: Bool, heading: Text?, earlier: [Wax]) -> Size? {

@@ -33,6 +33,9 @@ pub fn Unit.write(self, weight: Weight) -> Text {
 
 const numeral = ascii_set("0123456789.,")
 
+// What's left once any number at the start is taken off.
+pub fn after_number(text: Str) -> Str { text.trim_start_chars(numeral) }
+
 // Reads "212", "1,250 g", "2,05kg" or "4 lb 6 oz". A number with no unit is in `usual`.
 pub fn read_weight(text: Str, usual: Unit) -> Weight? {
   (digits, rest) = split_number(text)
@@ -68,7 +71,7 @@ fn read_ounces(text: Str) -> F64? {
 // A comma at the end is punctuation, as in "2 kg, rough".
 fn split_number(text: Str) -> (Str, Str) {
   bare = text.trim().trim_suffix(",")
-  rest = bare.trim_start_chars(numeral)
+  rest = after_number(bare)
   (bare.trim_suffix(rest), rest.trim())
 }
 

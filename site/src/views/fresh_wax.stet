@@ -1,7 +1,7 @@
 // The dialog in which she records a fresh wax for a section.
 import widgets/dialog
 import ../desk
-import ../paste/wax_list { read_lone_weight }
+import ../paste/weights { read_lone_weight }
 import ../wording { wax_names }
 
 var replacing: Int? = none
