@@ -3,6 +3,7 @@ import csv
 import ../rules/weight { Unit, after_number, is_number, is_weight, is_weight_with_unit }
 
 const separators: List<csv.Separator> = ['\t', ';', '|']
+pub const column_breaks = ascii_set("\t,;|")
 
 // A line that has no columns is split into its words.
 pub data Line {

@@ -2,8 +2,9 @@
 // problem, so no piece is dropped unseen.
 import unicode
 import ../rules/weight { Unit, is_weight, is_weight_with_unit }
-import ./cells { as_mark, split_line }
-import ./column_order { ColumnOrder, titled_order }
+import ./cells { column_breaks, split_line }
+import ./column_order { ColumnOrder }
+import ./titles { is_total, read_titles, words_in }
 import ./trouble { Trouble }
 
 // A list as it was pasted. `unit` is for the weights that don't give their own.
@@ -21,8 +22,6 @@ pub data Listing<T> {
 pub data Context { unit: Unit, heading: Text? = none, titled_order: ColumnOrder? = none }
 
 const padding = ascii_set(" \t,;|")
-const column_breaks = ascii_set("\t,;|")
-const word_breaks = ascii_set(" \t,;|:.()[]\"")
 
 // `is_heading` is asked about a line that's written like one, and gets the text before its colon.
 pub fn Sheet.read<T: Owned>(
@@ -40,9 +39,9 @@ pub fn Sheet.read<T: Owned>(
     {
       if as_heading(line) is some(heading) and is_heading(heading) {
         context.heading = unicode.trim(heading)
-      } else if has_title_words(words) and is_mostly_titles(lower) {
-        context.unit = words.filter_map(Unit.spelled).last() else @unit
-        if titled_order(split_titles(lower)) is some(order) { context.titled_order = order }
+      } else if read_titles(lower, words) is some(titles) {
+        context.unit = titles.unit else @unit
+        if titles.order is some(order) { context.titled_order = order }
       } else if not is_total(words) {
         piece = read_piece(line, context, listing.pieces)
         listing.pieces.push(piece)
@@ -78,44 +77,4 @@ fn as_heading(text: Str) -> Str? {
   }
 
   heading
-}
-
-fn words_in(text: Str) -> List<Str> {
-  text.split_in(word_breaks).filter(word => not word.is_empty())
-}
-
-// With no columns, each word is a title.
-fn split_titles(line: Str) -> List<List<Str>> {
-  columns = line.split_in(column_breaks)
-  titles = if columns.size > 1 { columns } else { words_in(line) }
-  titles.map(title => words_in(title))
-}
-
-fn has_title_words(words: [Str]) -> Bool {
-  words.any(word => word is "weight" | "wt" | "mass" or Unit.spelled(word) is not none)
-    and words.any(word => word is "mark" | "tag" | "section" | "part" | "sculpture" | "casting")
-    and not words.any(word => word.bytes.any(byte => byte.is_digit()))
-}
-
-const title_words: List<Text> = [
-  "mark", "tag", "id", "no", "number", "#", "sculpture", "section", "part", "piece", "name", "wax",
-  "bronze", "casting", "weight", "wt", "mass", "in", "after", "cutoff", "note", "notes",
-]
-
-// "LH, Hare, Tail section, weight to come" has titles' words, but no column that has just those.
-fn is_mostly_titles(line: Str) -> Bool {
-  columns = line.split_in(column_breaks).filter(column => not column.is_blank())
-  titles = columns.filter(column => is_title(column))
-  titles.size >= min(2, columns.size) and titles.any(title => Unit.spelled(title.trim()) is none)
-}
-
-fn is_title(column: Str) -> Bool {
-  not as_mark(column.trim()).is_empty()
-    and words_in(column).all(word => title_words.has(word) or Unit.spelled(word) is not none)
-}
-
-fn is_total(words: [Str]) -> Bool {
-  rest = if words[0] == "grand" { words[1..] } else { words }
-  rest is ["total" | "subtotal", ..]
-    and rest[1..].all(word => word[0].is_digit() or Unit.spelled(word) is not none)
 }
