@@ -4,23 +4,25 @@ import ../rules/marks { Mark, marks_in }
 import ../rules/pour { Casting, Wax, positions }
 import ../rules/weight { is_weight, is_weight_with_unit }
 import ./cells { as_mark, is_one_word, looks_like_mark, split_line }
+import ./headings { Colon }
 import ./sheet { Context, Listing, Sheet }
 import ./trouble { Trouble }
 import ./weights { read_weight_and_note }
 
 pub fn read_castings(sheet: Sheet, waxes: [Wax]) -> Listing<Casting> {
   wax_marks = Set.of(waxes.flat_map(wax => marks_in(wax.mark)))
-  sheet.read(
-    text => not is_surely_casting(text, wax_marks),
-    (text, context, earlier) => read_casting(text, context, earlier, wax_marks),
-  )
+  sheet
+    .outline(before => judge_colon(before, wax_marks))
+    .read((text, context, earlier) => read_casting(text, context, earlier, wax_marks))
 }
 
-// Its weight has a unit, or follows a mark or a bench number. So "12 March" isn't one.
-fn is_surely_casting(text: Str, wax_marks: Set<Mark>) -> Bool {
-  cells = split_line(text).cells
-  cells.any(cell => is_weight_with_unit(cell))
+// It's a casting if its weight has a unit, or follows a mark or a bench number. So "12 March:" is a
+// heading.
+fn judge_colon(before: Str, wax_marks: Set<Mark>) -> Colon {
+  cells = split_line(before).cells
+  is_casting = cells.any(cell => is_weight_with_unit(cell))
     or positions(cells.size).any(at => starts_with_mark_and_weight(cells[at..], wax_marks))
+  if is_casting { :ends_piece } else { :ends_heading }
 }
 
 fn read_casting(text: Str, context: Context, earlier: [Casting], wax_marks: Set<Mark>) -> Casting

@@ -9,35 +9,38 @@ import ./cells {
   split_columns, split_line, split_words,
 }
 import ./column_order { ColumnOrder, guess_order }
+import ./headings { Colon }
 import ./sheet { Context, Listing, Sheet }
 import ./trouble { Trouble }
 import ./weights { find_weight, holds_weight_with_unit, read_weight_and_note }
 
-// The list is read twice, since its last row may tell the order of its first.
+// The order is guessed before any row is read, since the last may tell the order of the first.
 pub fn read_waxes(sheet: Sheet) -> Listing<Wax> {
-  listing =
-    sheet.read<List<Text>?>(is_heading, (text, context, _) => columns_to_guess(text, context))
-  guess = guess_order(listing.pieces.filter_map(row => row))
-  sheet.read(is_heading, (text, context, earlier) => read_wax(text, context, guess, earlier))
+  outline = sheet.outline(judge_colon)
+  guess = guess_order(outline.rows.filter_map(row => columns_to_guess(row.text, row.context)))
+  outline.read((text, context, earlier) => read_wax(text, context, guess, earlier))
 }
 
 // The unit of a bare number on each wax's line, which titles above it may have set.
 pub fn wax_units(sheet: Sheet) -> List<Unit> {
-  sheet.read<Unit>(is_heading, (_, context, _) => context.unit).pieces
+  sheet.outline(judge_colon).rows.map(row => row.context.unit)
 }
 
-fn is_heading(text: Str) -> Bool fails Trouble {
-  columns = split_columns(text)
+// A heading that seems to hold a weight may be a wax. A wrong guess would lose either that wax or
+// a sculpture, so she has to say.
+fn judge_colon(before: Str) -> Colon {
+  columns = split_columns(before)
   has_inner_number = columns.size > 2
     and columns[1..columns.size - 1].any(it => is_number(it) or is_mark_or_grams(it))
-  if has_inner_number or holds_weight_with_unit(text) { fail Trouble.weight_in_heading }
-  true
+  if has_inner_number or holds_weight_with_unit(before) { :unclear } else { :ends_heading }
 }
 
-fn columns_to_guess(text: Str, context: Context) -> List<Text>? fails Trouble {
+// A row has no say if it's under a heading or titles, or has no weight.
+fn columns_to_guess(text: Str, context: Context) -> List<Text>? {
   if context.heading is not none or context.titled_order is not none { return none }
   line = split_line(text)
-  three_columns(line, find_weight(line), is_mark_first: false)
+  weight_at = find_weight(line) catch _ { return none }
+  three_columns(line, weight_at, is_mark_first: false)
 }
 
 fn read_wax(text: Str, context: Context, guess: ColumnOrder, earlier: [Wax]) -> Wax fails Trouble {
