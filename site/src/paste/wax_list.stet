@@ -1,17 +1,16 @@
 // Reads the wax room's list. A line has a mark, a sculpture, a section, a weight and a note, and
 // may leave out all but the weight and something to call it by.
-import unicode
 import ../rules/pour { Wax }
 import ../rules/sculptures { is_same_name }
 import ../rules/weight { Unit, is_number }
 import ./cells {
-  Line, as_mark, has_comma_columns, is_mark_or_grams, is_one_word, is_plainly_mark, looks_like_mark,
-  split_columns, split_line, split_words,
+  has_comma_columns, is_mark_or_grams, looks_like_mark, split_columns, split_line, split_words,
 }
 import ./column_order { ColumnOrder, guess_order }
 import ./headings { Colon }
 import ./sheet { Context, Listing, Sheet }
 import ./trouble { Trouble }
+import ./wax_names { Names, read_names, three_as_written }
 import ./weights { find_weight, holds_weight_with_unit, read_weight_and_note }
 
 // The order is guessed before any row is read, since the last may tell the order of the first.
@@ -35,12 +34,12 @@ fn judge_colon(before: Str) -> Colon {
   if has_inner_number or holds_weight_with_unit(before) { :unclear } else { :ends_heading }
 }
 
-// A row has no say if it's under a heading or titles, or has no weight.
+// A row has no say if it's under a heading or titles, or has no weight or no columns.
 fn columns_to_guess(text: Str, context: Context) -> List<Text>? {
   if context.heading is not none or context.titled_order is not none { return none }
   line = split_line(text)
   weight_at = find_weight(line) catch _ { return none }
-  three_columns(line, weight_at, is_mark_first: false)
+  if line.has_columns { three_as_written(line, weight_at) } else { none }
 }
 
 fn read_wax(text: Str, context: Context, guess: ColumnOrder, earlier: [Wax]) -> Wax fails Trouble {
@@ -83,123 +82,7 @@ fn has_stray_colon(text: Str, weight_at: Size) -> Bool {
   false
 }
 
-// What a line has before its weight. Any of these may be blank.
-data Names { mark: Text = "", sculpture: Text = "", section: Text = "" }
-
-fn Names.can_be_under(self, heading: Str) -> Bool {
-  @sculpture.is_empty() or is_same_name(heading, @sculpture)
-}
-
 fn name_section(names: Names) -> Text {
   if not names.section.is_empty() { return names.section }
   if names.mark.is_empty() { names.sculpture } else { "Section {names.mark}" }
-}
-
-fn read_names(
-  line: Line,
-  weight_at: Size,
-  context: Context,
-  guess: ColumnOrder,
-  earlier: [Wax],
-) -> Names {
-  alone = read_alone(line.cells[..weight_at], line.has_columns, context.heading, earlier)
-
-  // Under a heading, titles only explain a row that would seem to name another sculpture.
-  if context.heading is some(heading)
-      and (context.titled_order is none or alone.can_be_under(heading)) {
-    return alone
-  }
-
-  read_in_order(line, weight_at, context.titled_order else guess) else alone
-}
-
-fn read_in_order(line: Line, weight_at: Size, order: ColumnOrder) -> Names? {
-  row = try three_columns(line, weight_at, is_mark_first: order.mark == 0)
-  Names {
-    mark: as_mark(row[order.mark]),
-    sculpture: row[order.sculpture],
-    section: row[order.section],
-  }
-}
-
-// It's none unless the line has three columns before its weight.
-fn three_columns(line: Line, weight_at: Size, is_mark_first: Bool) -> List<Text>? {
-  var cells: List<Text> = copy line.cells[..weight_at]
-
-  // "3rd Dancer, D1, Head" only seems to begin with a mark.
-  if line.is_mark_split_off and cells.size > 3 and not is_mark_first {
-    cells = ["{cells[0]} {cells[1]}"] + cells[2..]
-  }
-
-  row = without_padding(cells, 3)
-  if line.has_columns and row.size == 3 { row } else { none }
-}
-
-// Goes by how the line's own cells are written.
-fn read_alone(cells: [Text], has_columns: Bool, heading: Text?, earlier: [Wax]) -> Names {
-  // Under a heading, a row needs no column for its sculpture, but keeps one that repeats it.
-  fewest = if heading is none or cells.any(cell => repeats(cell, heading)) { 3 } else { 2 }
-  var names = without_padding(cells, fewest)
-  mark_at = find_mark(names, has_columns, heading, earlier)
-  mark = if mark_at is some(at) { as_mark(names.remove(at)) } else { "" }
-
-  // A sculpture keeps its column when the section's is blank.
-  names_sculpture = has_columns
-    and (names.count(name => not name.is_empty()) > 1 or (names is [first, ""] and first != ""))
-  names.retain(name => not name.is_empty())
-  sculpture: Text = if names_sculpture { names.remove(0) } else { "" }
-  Names { mark, sculpture, section: names.join(" ") }
-}
-
-fn repeats(cell: Str, heading: Text?) -> Bool {
-  heading is some(sculpture) and is_same_name(cell, sculpture)
-}
-
-// Blank columns between a section's name and its weight only line things up.
-fn without_padding(cells: [Text], fewest: Int) -> List<Text> {
-  var kept: List<Text> = copy cells
-  while kept.size > fewest and kept is [.., ""] { _ = kept.pop() }
-  kept
-}
-
-fn find_mark(names: [Text], has_columns: Bool, heading: Text?, earlier: [Wax]) -> Size? {
-  likely = names.find_where(name => looks_like_mark(name))
-  if not has_columns {
-    return if likely == some(0) { likely } else { none }
-  }
-
-  // A heading has named the sculpture, so in "LFL, Left foreleg" any other word is a mark.
-  if heading is not none and names is [first, section] {
-    is_sculpture = likely is none and is_named_above(first, earlier)
-    is_name = looks_like_name(first) and (section.is_empty() or is_sculpture)
-    if is_one_word(first) and not is_name and not repeats(first, heading) { return 0 }
-  }
-
-  if names.size < 3 { return likely }
-
-  // The mark comes first, unless the row is plainly like "Dancer, D5, Left hand".
-  if repeats(names[1], heading) { return 0 }
-  if repeats(names[0], heading) {
-    return 1 + (names[1..].find_where(name => looks_like_mark(name)) else 0)
-  }
-
-  if heading is not none and is_likelier_mark(names[1], names[0]) { return 1 }
-
-  at = likely else 0
-  if at == 0 or not looks_like_name(names[0]) { return 0 }
-  if is_plainly_mark(names[at]) or is_named_above(names[0], earlier) { at } else { 0 }
-}
-
-// "F1" is more like a mark than "FOX", and "LFL" is more like one than "Fox".
-fn is_likelier_mark(cell: Str, other: Str) -> Bool {
-  if cell.is_empty() or is_plainly_mark(other) { return false }
-  is_plainly_mark(cell)
-    or (not other.is_empty() and looks_like_name(other) and not looks_like_name(cell))
-}
-
-fn is_named_above(cell: Str, earlier: [Wax]) -> Bool { earlier.any(wax => wax.sculpture == cell) }
-
-// "Dancer" and "Grey Heron" are written like names. "LFL" and "lh" aren't.
-fn looks_like_name(cell: Str) -> Bool {
-  not is_one_word(cell) or (cell != unicode.upper(cell) and cell != unicode.lower(cell))
 }

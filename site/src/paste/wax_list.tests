@@ -1,3 +1,5 @@
+import ./cells { as_mark }
+
 fn described(text: Str) -> List<Text> {
   read_waxes(Sheet { text }).pieces
     .map(it => "{it.mark}/{it.sculpture}/{it.section}/{it.weight / 1000}/{it.note}")
