@@ -1,3 +1,5 @@
+import ./helpers { DrawnMark, Separator, read_both }
+
 fn read(text: Str) -> Listing<Casting> { read_castings(Sheet { text }, []) }
 
 test "a casting is read however its line is laid out" {
@@ -89,4 +91,51 @@ test "a colon at the end never hides a weight that has a number, a mark or a uni
 test "the bench list may have headings" {
   heading = each("Tray 2:", "12 March:", "#2:", "Second pour:,,")
   expect read(heading).headings == [heading]
+}
+
+test "any mark on the wax list can be read on the bench, in either case" (
+  drawn: DrawnMark,
+  separator: Separator,
+) {
+  original = drawn.written()
+  mark = each(original, original.lower_ascii(), original.upper_ascii(), "{original}+base")
+  gap = each(" ", separator.text)
+  waxes = Sheet { text: "{original}, Hare, Head, 60\nBASE, Hare, Rock, 400" }
+  bench = Sheet { text: "#2{gap}{mark}{gap}600 g\n3{gap}{mark}{gap}610{gap}rough\n{mark}{gap}620" }
+  expect read_both(waxes, bench).castings == [
+    Casting { number: 2, mark, weight: 600_000 },
+    Casting { number: 3, mark, weight: 610_000, note: "rough" },
+    Casting { mark, weight: 620_000 },
+  ]
+}
+
+test "a count of pinholes is neither a casting's weight nor its ounces" {
+  text = each("#7 - 361 2 pinholes", "#3 D2 2 pieces 950 g", "#3 D2 5 lb 2 pinholes")
+  expect read_castings(Sheet { text }, []).pieces == []
+}
+
+table NoteWord | written: Str | is_number: Bool {
+  pinholes     | "pinholes"   | false
+  count        | "2"          | true
+  weight       | "20 g"       | true
+}
+
+type Note = List<NoteWord> where 1 <= it.size <= 3
+
+test "a typed casting gets the weight that she meant, or is refused" (note: Note) {
+  (reading, weight) = each(("361", 361_000), ("361 g", 361_000), ("1 lb", 453_592))
+  (written, mark) = each(("-", ""), ("D2", "D2"), ("12", "12"))
+  waxes = [Wax { mark: "12", sculpture: "Hare", section: "Head", weight: 36_000 }]
+  words = "{note.map(word => word.written).join(" ")} filled"
+  listing = read_castings(Sheet { text: "#7 {written} {reading} {words}" }, waxes)
+
+  is_plain = not note[0].is_number and (reading != "361" or not note.has(:weight))
+  if not is_plain and not listing.problems.is_empty() { return }
+
+  if mark == "" and reading == "361" and note[0] == :weight {
+    // This is the limit that README.md gives: it's just like a misread mark and a weight.
+    expect listing.pieces.map(it => (it.mark, Int(it.weight))) == [("361", 20_000)]
+  } else {
+    expect listing.pieces == [Casting { number: 7, mark, weight, note: words }]
+  }
 }
