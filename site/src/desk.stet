@@ -9,7 +9,7 @@ import ./rules/entries as entry_rules
 import ./rules/gauge { Multiple, Percent, learn }
 import ./rules/order { order_for }
 import ./rules/proposals { propose }
-import ./rules/routine { routine_pairings, with_sound_matches }
+import ./rules/routine { routine_pairings }
 import ./rules/sculptures as sculpture_rules
 import ./rules/weight { Weight }
 import ./sample { sample_job }
@@ -83,7 +83,7 @@ pub fn confirm_routine() { confirm_all(@routine_matches) }
 pub fn confirm_close() { confirm_all(@close_matches) }
 
 fn confirm_all(take pairings: List<Pairing>) {
-  change(it => it.pour = with_sound_matches(it.pour, pairings))
+  change(it => it.pour = it.pour.with_sound_matches(pairings))
 }
 
 pub fn set_starting_multiple(multiple: Multiple) {

@@ -1,10 +1,9 @@
-// The castings that have no whole mark, but are so near one wax's prediction that she can confirm
-// them all at once.
+// The second button, which confirms the close castings. They have no whole mark, but are so near
+// one wax's prediction that she can confirm them all at once.
 import ./evidence { looks_joined, marks_agree, marks_on, predates }
 import ./gauge { Gauge, pairs_to_settle }
 import ./pour { Match, Pairing, Pour }
 import ./proposals { Proposals }
-import ./routine { with_sound_matches }
 
 // Like each deviation, this is in tenths of a percent.
 const max_close_deviation = 20
@@ -20,7 +19,7 @@ pub fn close_pairings(pour: Pour, gauge: Gauge, proposals: Proposals) -> List<Pa
 
   // A press adds one sound match for each, after her earlier ones.
   claim if proposals.are_for(pour) {
-    with_sound_matches(pour, result).matches
+    pour.with_sound_matches(result).matches
       == pour.matches + result.map(pairing => Match { pairing, verdict: :sound })
   }
 
@@ -47,7 +46,7 @@ pub fn close_pairings(pour: Pour, gauge: Gauge, proposals: Proposals) -> List<Pa
     .map(offer => offer.pairing)
     .filter(
       it => is_within_reach(pour, gauge, it)
-        and not free.any(wax => is_rival(pour, gauge, proposals, Pairing { ..it, wax }))
+        and not free.any(wax => could_be_instead(pour, gauge, proposals, Pairing { ..it, wax }))
     )
 }
 
@@ -94,12 +93,11 @@ fn is_within_reach(pour: Pour, gauge: Gauge, pairing: Pairing) -> Bool {
     and pour.evidence(pairing) is :no_mark | :part_mark
 }
 
-// Whether a proposed casting could be this free wax instead. The page would offer it one that it
-// was tried with, or one that's spare. Any other is kept for a tie.
-fn is_rival(pour: Pour, gauge: Gauge, proposals: Proposals, rival: Pairing) -> Bool {
-  is_within_reach(pour, gauge, rival)
-    and not proposals.clear.any(it => it.pairing.has_wax(rival.wax))
-    and not pour.ruled_out.has(rival)
-    and not pour.was_listed_before(rival.casting, rival.wax)
-    and (proposals.spare_waxes.has(rival.wax) or proposals.runners_up.has(rival))
+// Whether a proposed casting could be this free wax instead.
+fn could_be_instead(pour: Pour, gauge: Gauge, proposals: Proposals, other: Pairing) -> Bool {
+  is_within_reach(pour, gauge, other)
+    and not proposals.clear.any(it => it.pairing.has_wax(other.wax))
+    and not pour.ruled_out.has(other)
+    and not pour.was_listed_before(other.casting, other.wax)
+    and proposals.could_fall_back_on(other)
 }

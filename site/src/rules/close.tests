@@ -2,7 +2,6 @@ import ./gauge { Percent, Settings, learn }
 import ./helpers { pour_of, single, with_castings }
 import ./pour { Casting, Match, positions }
 import ./proposals { propose }
-import ./routine { with_sound_matches }
 
 // Three confirmed pairs come after these pieces, and teach a multiple of 10.
 fn taught(waxes: [(Str, Int)], castings: [(Str, Int)]) -> Pour {
@@ -196,7 +195,7 @@ fn expect_as_modeled(pour: Pour, tolerance: Percent) {
   proposals = proposals_at(pour, tolerance)
   proposed = proposals.clear.map(it => it.pairing)
   found = close(pour, tolerance)
-  expect with_sound_matches(pour, found).matches
+  expect pour.with_sound_matches(found).matches
     == pour.matches + found.map(pairing => Match { pairing, verdict: :sound })
 
   expect found.all(it => proposed.has(it))

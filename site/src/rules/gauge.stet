@@ -119,16 +119,16 @@ pub fn learn(pour: Pour, settings: Settings) -> Gauge {
 
 // The multiple that these pairs agree on. It's their median, so each counts once however heavy it
 // is, and the starting multiple breaks an even count. It's none unless most of them fit it.
-pub fn agreed_gauge(pour: Pour, pairs: [Pairing], settings: Settings) -> Gauge? {
-  claim if result is some(agreed) {
-    agreed.tolerance == 10 * settings.tolerance
-      and 2 * pairs.count(it => agreed.off_by(pour, it).abs() <= agreed.tolerance) > pairs.size
+pub fn majority_gauge(pour: Pour, pairs: [Pairing], settings: Settings) -> Gauge? {
+  claim if result is some(majority) {
+    majority.tolerance == 10 * settings.tolerance
+      and 2 * pairs.count(it => majority.off_by(pour, it).abs() <= majority.tolerance) > pairs.size
   }
 
   claim every low: Int {
     every high: Int {
-      if result is some(agreed) and most_lie_between(pour, pairs, low, high) {
-        low <= agreed.multiple.units <= high
+      if result is some(majority) and most_lie_between(pour, pairs, low, high) {
+        low <= majority.multiple.units <= high
       }
     }
   }
@@ -144,9 +144,9 @@ pub fn agreed_gauge(pour: Pour, pairs: [Pairing], settings: Settings) -> Gauge? 
     prove 2 * votes.count(it => low <= it <= high) > votes.size
   }
 
-  agreed = Gauge { multiple: try as_multiple(middle), tolerance: 10 * settings.tolerance }
-  fitting = pairs.count(it => agreed.deviation(pour, it).abs() <= agreed.tolerance)
-  if 2 * fitting > pairs.size { agreed } else { none }
+  majority = Gauge { multiple: try as_multiple(middle), tolerance: 10 * settings.tolerance }
+  fitting = pairs.count(it => majority.deviation(pour, it).abs() <= majority.tolerance)
+  if 2 * fitting > pairs.size { majority } else { none }
 }
 
 // More than half of the pairs have a multiple of their own in this range, in hundredths.

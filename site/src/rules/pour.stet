@@ -199,6 +199,31 @@ pub fn Pour.confirm(edit self, pairing: Pairing, verdict: Verdict) {
   if @can_confirm(pairing) { @matches.push(Match { pairing, verdict }) }
 }
 
+// What either button does.
+pub fn Pour.with_sound_matches(self, pairings: [Pairing]) -> Pour {
+  claim result.waxes == @waxes and result.castings == @castings
+  claim every made in @matches { result.matches.has(made) }
+  claim every made in result.matches {
+    @matches.has(made) or (pairings.has(made.pairing) and made.verdict == :sound)
+  }
+
+  // If they're free and share no piece, it adds each of them, and nothing else.
+  claim if @can_confirm_all(pairings) {
+    result.matches == @matches + pairings.map(pairing => Match { pairing, verdict: :sound })
+  }
+
+  var after = copy self
+  for pairing in pairings { after.confirm(pairing, :sound) }
+  after
+}
+
+spec fn Pour.can_confirm_all(self, pairings: [Pairing]) -> Bool {
+  every later, pairing in pairings {
+    @can_confirm(pairing)
+      and every earlier in 0..later { not pairings[earlier].shares_piece(pairing) }
+  }
+}
+
 // Brings a match over from the lists as they were. Its wax may have been replaced since she made
 // it.
 pub fn Pour.keep_match(edit self, made: Match) {

@@ -3,8 +3,8 @@
 import ./candidates { candidates }
 import ./contest { Candidate, Margin, clear_winners, is_taken, weakest_fits }
 import ./evidence {
-  Turn, has_turn, is_ascending, is_believed, is_for_joins, is_of_one_pour, looks_joined, mark_of,
-  marks_on, miss_in,
+  Turn, has_turn, is_ascending, is_believed, is_for_joins, is_of_one_pour, mark_of, marks_on,
+  miss_in,
 }
 import ./gauge { Gauge }
 import ./groups { each_piece_is_linked, groups }
@@ -26,6 +26,8 @@ part proofs/offers
 pub type Proposals {
   pub readonly clear: List<Candidate> = [],
   pub readonly tied: List<Candidate> = [],
+  // Only close.stet needs the last two, to tell which other waxes a proposed casting could be.
+  //
   // The other single sections that each proposed casting was tried with in the round that it won.
   pub readonly runners_up: List<Pairing> = [],
   // The waxes that were still in play in the last round, since no offer had used them up.
@@ -37,6 +39,12 @@ pub type Proposals {
     }
   }
   claim every option in @tied { not is_taken(option, @clear) }
+
+// Whether a proposed casting would be offered this wax, if she ruled out its own. It would be one
+// that it was tried with, or one that's spare. Any other is kept for a tie.
+pub fn Proposals.could_fall_back_on(self, pairing: Pairing) -> Bool {
+  @spare_waxes.has(pairing.wax) or @runners_up.has(pairing)
+}
 
 // Each offer is of pieces that are on this pour's lists, and free.
 pub spec fn Proposals.are_for(self, pour: Pour) -> Bool {
