@@ -30,6 +30,14 @@ pub fn Job.unit_of(self, wax: Int) -> Unit {
   if units.size == @pour.line_count() { units[@pour.line_of(wax)] } else { @wax_sheet.unit }
 }
 
+// No metal is lighter than wax or a hundred times as heavy, so one list must be in the wrong unit.
+pub fn Job.has_odd_units(self) -> Bool {
+  if @pour.waxes.is_empty() or @pour.castings.is_empty() { return false }
+  wax = @pour.lines().sum(it => Int(it.weight)) / @pour.line_count()
+  bronze = @pour.castings.sum(it => Int(it.weight)) / @pour.castings.size
+  bronze < wax or bronze > 100 * wax
+}
+
 // Each side's weights are shown in the unit of its own scale.
 pub fn Job.show_wax(self, weight: Int) -> Text { @wax_sheet.unit.show(weight) }
 

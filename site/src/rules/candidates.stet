@@ -1,9 +1,8 @@
 // Finds the pairings that the marks and the weights make plausible.
 import ./contest { Candidate }
 import ./evidence {
-  Turn, believed_marks, blank_marks, could_be_among, could_be_both, has_turn, has_two_whole_marks,
-  is_ascending, is_believed, is_of_one_pour, lean_in, mark_of, marks_agree, marks_allow, marks_on,
-  marks_written, miss_in,
+  Turn, believed_marks, blank_marks, could_be_among, could_be_both, has_two_whole_marks,
+  is_ascending, is_believed, is_of_one_pour, mark_of, marks_agree, marks_written,
 }
 import ./gauge { Gauge }
 import ./marks { Mark, Marking, Sections, could_be_joined, sections_for }

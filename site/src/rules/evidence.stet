@@ -1,6 +1,6 @@
 // README.md's rules of evidence, restated for the claims. None of this is run.
 import ./contest { Candidate }
-import ./gauge { Gauge, strain }
+import ./gauge { Gauge }
 import ./marks { Mark, count_marks, marks_in }
 import ./pour { Pairing, Pour }
 import ./rounds { Round }
@@ -153,6 +153,17 @@ pub spec fn miss_in(round: Round, off_by: Int) -> Int {
     :short_by_weight => max(0, max(-400 - off_by, off_by))
     else => off_by.abs()
   }
+}
+
+// How unlikely a weight is for a marked casting. It's a quarter of what it lacks beyond 40%, or of
+// the share of it that's beyond 8% over.
+pub spec fn strain(off_by: Int) -> Int {
+  opaque
+
+  claim result >= 0
+  claim off_by < -1000 or result <= 250
+
+  (max(0, -400 - off_by) + 1000 - 1_080_000 / max(1080, 1000 + off_by)) / 4
 }
 
 // Marks alone still prefer the likelier weight, unless they name more sections than are offered.

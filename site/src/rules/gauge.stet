@@ -162,17 +162,6 @@ pub spec fn Gauge.off_by(self, pour: Pour, pairing: Pairing) -> Int {
   nearest(1000 * bronze_in(pour, pairing), wax_in(pour, pairing) * @multiple.units / 100) - 1000
 }
 
-// How unlikely a weight is for a marked casting. It's a quarter of what it lacks beyond 40%, or of
-// the share of it that's beyond 8% over.
-pub spec fn strain(off_by: Int) -> Int {
-  opaque
-
-  claim result >= 0
-  claim off_by < -1000 or result <= 250
-
-  (max(0, -400 - off_by) + 1000 - 1_080_000 / max(1080, 1000 + off_by)) / 4
-}
-
 pub spec fn bronze_in(pour: Pour, pairing: Pairing) -> Int {
   pour.castings.get(pairing.casting)?.weight else 1
 }
@@ -205,24 +194,11 @@ spec fn reads(reading: Reading, pour: Pour, made: Match, median: Int) -> Bool {
     and reading.is_counted == teaches(pour, made, median)
 }
 
-spec fn nearest(amount: Int, by: Int) -> Int {
+pub spec fn nearest(amount: Int, by: Int) -> Int {
   require amount >= 0 and by > 0
   claim (2 * result - 1) * by <= 2 * amount < (2 * result + 1) * by
 
   (amount + by / 2) / by
-}
-
-// Two weights are within two fifths of the tolerance of each other, so 2% if that's 5%.
-pub spec fn are_close(one: Int, other: Int, tolerance: Int) -> Bool {
-  2500 * (one - other).abs() <= min(one, other) * tolerance
-}
-
-// No metal is lighter than wax or a hundred times as heavy, so one list must be in the wrong unit.
-pub fn has_odd_units(pour: Pour) -> Bool {
-  if pour.waxes.is_empty() or pour.castings.is_empty() { return false }
-  wax = pour.lines().sum(it => Int(it.weight)) / pour.line_count()
-  bronze = pour.castings.sum(it => Int(it.weight)) / pour.castings.size
-  bronze < wax or bronze > 100 * wax
 }
 
 fn is_whole_pair(made: Match) -> Bool { made.verdict == :sound and not made.pairing.is_joined() }

@@ -1,6 +1,7 @@
 // What each round of matching does: which castings take part in it, what they're offered, and how
 // their weights are judged.
-import ./gauge { max_gate, strain }
+import ./evidence { strain }
+import ./gauge { max_gate }
 import ./marks { Marking, Sections, sections_for }
 
 // The kinds of evidence, from the strongest to the weakest. Each has a round of its own.

@@ -1,9 +1,10 @@
 // What the claims mean by two pieces that nothing tells apart, such as a left and a right hand.
-import ./evidence { Turn, is_believed, mark_of, marks_agree, marks_on, marks_written, predates }
-import ./gauge { Gauge, are_close, bronze_in, close_bronzes_tie, close_waxes_tie, wax_in }
+import ./evidence { Turn, is_believed, mark_of, marks_on, marks_written, predates, strain }
+import ./gauge { Gauge, Tolerance, bronze_in, nearest, wax_in }
 import ./pour { Pairing, Pour }
 
 part proofs/mirrors
+part proofs/twin_weights
 
 // No mark on the bench fits one and not the other, and she has ruled nothing out for either. Below
 // a gram, rounding to milligrams could tell them apart. So could their being of different pours.
@@ -34,4 +35,9 @@ pub spec fn are_twin_castings(pour: Pour, gauge: Gauge, one: Int, other: Int) ->
     and every wax in 0..pour.waxes.size {
       if pour.is_wax_free(wax) { predates(pour, one, wax) == predates(pour, other, wax) }
     }
+}
+
+// Two weights are within two fifths of the tolerance of each other, so 2% if that's 5%.
+spec fn are_close(one: Int, other: Int, tolerance: Int) -> Bool {
+  2500 * (one - other).abs() <= min(one, other) * tolerance
 }

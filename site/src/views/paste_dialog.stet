@@ -5,7 +5,6 @@ import ../desk
 import ../paste/bench_list { read_castings }
 import ../paste/sheet { Sheet }
 import ../paste/wax_list { read_waxes }
-import ../rules/gauge { has_odd_units }
 import ../rules/numbering { count_renumbered }
 import ../rules/pour { Pour }
 import ../rules/weight { Unit }
@@ -95,7 +94,7 @@ pub view PasteDialog(purpose: Purpose, on.close) {
       </div>
       <footer>
         <p class="caution" role="status">
-          if has_odd_units(@outcome.pour) {
+          if @outcome.has_odd_units() {
             "These weights are far from their waxes', so check the units. "
           }
           if @problems > 0 {
