@@ -14,7 +14,7 @@ pub data Line {
 }
 
 pub fn split_line(written: Str) -> Line {
-  text = close_up_weights(written)
+  text = mend_split_weights(written)
   separator = separators.first_where(it => text.has(it))
   if separator is some(it) { return Line { cells: split_at(text, it), has_columns: true } }
 
@@ -36,15 +36,15 @@ pub fn split_line(written: Str) -> Line {
 }
 
 // The comma in "5 lb, 8 oz" or "2 kg, 300 g" is inside a weight, so it's taken out.
-fn close_up_weights(text: Str) -> Text {
+fn mend_split_weights(text: Str) -> Text {
   parts = text.split(',').list()
-  var closed = "{parts[0]}"
+  var mended = "{parts[0]}"
   for at in 1..parts.size {
     is_inside = starts_with_weight_and_unit(parts[at]) and ends_in_pounds_or_kilos(parts[at - 1])
-    closed.add(if is_inside { " {parts[at].trim_start()}" } else { ",{parts[at]}" })
+    mended.add(if is_inside { " {parts[at].trim_start()}" } else { ",{parts[at]}" })
   }
 
-  closed
+  mended
 }
 
 fn ends_in_pounds_or_kilos(text: Str) -> Bool {
@@ -99,7 +99,7 @@ fn is_full_csv_row(text: Str) -> Bool {
 // Whether its commas make columns, even if none holds just a weight. In a typed line such as
 // "A1 Ear, left 20", the first comma comes after more words than there are commas.
 pub fn has_comma_columns(text: Str) -> Bool {
-  columns = split_at_commas(close_up_weights(text))
+  columns = split_at_commas(mend_split_weights(text))
   columns is [first, _, ..] and first.words().list().size < columns.size
 }
 

@@ -133,9 +133,9 @@ pub fn Pour.take_back(edit self, wax: Int) {
   claim if old @can_take_back(wax) {
     @waxes.size == (old @waxes).size - 1
       and @matches
-        == (old @matches).map(made => Match { ..made, pairing: made.pairing.close_up(wax) })
+        == (old @matches).map(made => Match { ..made, pairing: made.pairing.after_removing(wax) })
       and every other in 0..(old @waxes).size {
-        spec now = close_up(other, wax)
+        spec now = after_removing(other, wax)
         other == wax
           or (@waxes[now] == (old @waxes)[other]
             and @line_of(now) == (old self).line_of(other)
@@ -149,20 +149,24 @@ pub fn Pour.take_back(edit self, wax: Int) {
 
   if not @can_take_back(wax) { return }
   at = wax - @line_count()
-  @matches = @matches.map(made => Match { ..made, pairing: made.pairing.close_up(wax) })
-  @ruled_out = @ruled_out.filter(it => not it.has_wax(wax)).map(it => it.close_up(wax))
-  @ticked = Set.of(@ticked.keys().filter(it => it != wax).map(it => close_up(it, wax)))
+  @matches = @matches.map(made => Match { ..made, pairing: made.pairing.after_removing(wax) })
+  @ruled_out = @ruled_out.filter(it => not it.has_wax(wax)).map(it => it.after_removing(wax))
+  @ticked = Set.of(@ticked.keys().filter(it => it != wax).map(it => after_removing(it, wax)))
   _ = @fresh.remove(at)
   _ = @waxes.remove(wax)
 }
 
 // Where a wax is once another has been taken out of the list.
-fn close_up(wax: Int, removed: Int) -> Int {
+fn after_removing(wax: Int, removed: Int) -> Int {
   if wax > removed { wax - 1 } else { wax }
 }
 
-fn Pairing.close_up(self, removed: Int) -> Pairing {
-  Pairing { ..self, wax: close_up(@wax, removed), second: @second.map(it => close_up(it, removed)) }
+fn Pairing.after_removing(self, removed: Int) -> Pairing {
+  Pairing {
+    ..self,
+    wax: after_removing(@wax, removed),
+    second: @second.map(it => after_removing(it, removed)),
+  }
 }
 
 // Whether the casting was already on the bench when this fresh wax was recorded.

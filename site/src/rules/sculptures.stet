@@ -18,11 +18,11 @@ pub data Part { key wax: Int, standing: Standing }
 
 pub fn Part.needs_fresh_wax(self) -> Bool { @standing is :short | :missing }
 
-pub table Readiness | label: Str             | brief: Str {
-  ready             | "Ready to weld"        | "Ready"
-  waiting           | "Still to confirm"     | "Waiting"
-  recasting         | "Waiting for a recast" | "Recast"
-  needs_wax         | "Needs a fresh wax"    | "New wax"
+pub table Readiness  | label: Str             | brief: Str {
+  ready              | "Ready to weld"        | "Ready"
+  still_to_confirm   | "Still to confirm"     | "Waiting"
+  waiting_for_recast | "Waiting for a recast" | "Recast"
+  needs_wax          | "Needs a fresh wax"    | "New wax"
 }
 
 pub data Sculpture { key name: Text, parts: List<Part>, readiness: Readiness }
@@ -78,7 +78,7 @@ pub fn sculptures(pour: Pour, gauge: Gauge, proposals: Proposals) -> List<Sculpt
   claim every found in result {
     spec has_one_to_come =
       found.parts.any(part => pour.is_awaited(part.wax) and not is_offered(part.wax, proposals))
-    (found.readiness == :recasting) == (has_one_to_come and found.readiness != :needs_wax)
+    (found.readiness == :waiting_for_recast) == (has_one_to_come and found.readiness != :needs_wax)
   }
 
   sculpture_names(pour.lines()).map(name => sculpture(name, pour, gauge, proposals))
@@ -172,8 +172,8 @@ fn sculpture(name: Str, pour: Pour, gauge: Gauge, proposals: Proposals) -> Sculp
 
 fn readiness_of(parts: [Part]) -> Readiness {
   if parts.any(part => part.needs_fresh_wax()) { return :needs_wax }
-  if parts.any(part => part.standing == :awaited) { return :recasting }
-  if parts.all(part => part.standing == :sound) { :ready } else { :waiting }
+  if parts.any(part => part.standing == :awaited) { return :waiting_for_recast }
+  if parts.all(part => part.standing == :sound) { :ready } else { :still_to_confirm }
 }
 
 fn standing_of(wax: Int, pour: Pour, gauge: Gauge, proposals: Proposals) -> Standing {

@@ -11,7 +11,7 @@ test "a sculpture is ready once every part is confirmed sound, and no sooner" {
   var pour = pour_of([("A1", 100), ("A2", 300)], [("A1", 1000), ("A2", 2400)])
   expect survey(pour)[0].parts.map(part => part.standing) == [:proposed, :suspect]
   pour.confirm(single(0, 0), :sound)
-  expect survey(pour)[0].readiness == :waiting
+  expect survey(pour)[0].readiness == :still_to_confirm
   pour.confirm(single(1, 1), :short)
   expect survey(pour)[0].readiness == :needs_wax
   pour.unmatch(1)
@@ -41,7 +41,7 @@ test "a section counts once, by its newest wax" {
     == [Part { wax: 2, standing: :awaited }, Part { wax: 1, standing: :missing }]
   expect survey(pour)[0].readiness == :needs_wax
   pour.confirm(single(1, 1), :sound)
-  expect survey(pour)[0].readiness == :recasting
+  expect survey(pour)[0].readiness == :waiting_for_recast
   pour.unmatch(0)
   pour.confirm(single(0, 2), :sound)
   expect survey(pour)[0].readiness == :ready

@@ -12,7 +12,7 @@ pub spec fn are_twin_waxes(pour: Pour, gauge: Gauge, left: Int, right: Int) -> B
   if left == right or not pour.has_free_wax(left) or not pour.has_free_wax(right) { return false }
   (one, other) = (pour.waxes[left].weight, pour.waxes[right].weight)
   min(one, other) >= 1000
-    and are_close(one, other, gauge.tolerance)
+    and weigh_alike(one, other, gauge.tolerance)
     and pour.is_fresh(left) == pour.is_fresh(right)
     and not pour.ruled_out.any(it => it.has_wax(left) or it.has_wax(right))
     and every casting in 0..pour.castings.size {
@@ -28,7 +28,7 @@ pub spec fn are_twin_castings(pour: Pour, gauge: Gauge, one: Int, other: Int) ->
   one != other
     and pour.has_free_casting(one)
     and pour.has_free_casting(other)
-    and are_close(pour.castings[one].weight, pour.castings[other].weight, gauge.tolerance)
+    and weigh_alike(pour.castings[one].weight, pour.castings[other].weight, gauge.tolerance)
     and not pour.ruled_out.any(it => it.casting == one or it.casting == other)
     and marks_on(pour, one) == marks_on(pour, other)
     and marks_written(pour, one) == marks_written(pour, other)
@@ -38,6 +38,6 @@ pub spec fn are_twin_castings(pour: Pour, gauge: Gauge, one: Int, other: Int) ->
 }
 
 // Two weights are within two fifths of the tolerance of each other, so 2% if that's 5%.
-spec fn are_close(one: Int, other: Int, tolerance: Int) -> Bool {
+spec fn weigh_alike(one: Int, other: Int, tolerance: Int) -> Bool {
   2500 * (one - other).abs() <= min(one, other) * tolerance
 }

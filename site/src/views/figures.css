@@ -72,7 +72,7 @@ h3 { margin: 0; font-size: 1.2rem; overflow-wrap: anywhere }
 .miniature span { font: var(--label); text-align: center }
 
 .is-ready { border-color: var(--patina); background: var(--patina); color: var(--paper) }
-.is-recasting { border-color: var(--plum); background: var(--plum); color: var(--paper) }
+.is-waiting_for_recast { border-color: var(--plum); background: var(--plum); color: var(--paper) }
 .is-needs_wax { border-color: var(--wax); background: var(--wax); color: var(--paper) }
 
 ol { margin: 0; padding: 0; list-style: none }

@@ -23,7 +23,7 @@ test "a short head and a missing tail are followed until they're sound" {
 
   record_fresh_wax(tab, "A3 Tail", "0.08 kg")
   expect order_rows(tab) == ["", "", ""]
-  expect tab.texts(css(".readiness.is-recasting")) == ["Waiting for a recast"]
+  expect tab.texts(css(".readiness.is-waiting_for_recast")) == ["Waiting for a recast"]
   expect tab.count(css(".part")) == 4 and tab.texts(css(".part.is-awaited text")) == ["1", "3"]
   expect tab.is_visible("4 sections, 1,592 g") and tab.is_visible("2 of 4 waxes confirmed")
 

@@ -27,8 +27,8 @@ pub proof fn twin_wax_is_as_plausible(turn: Turn, pairing: Pairing, left: Size, 
 
   prove if turn.is_spoken_for(right) { right_mark.could_be(left_mark) }
   prove turn.considers(image)
-  prove are_close(wax_in(pour, pairing), wax_in(pour, image), turn.gauge.tolerance)
-  close_waxes_tie(pour, turn.gauge, pairing, image)
+  prove weigh_alike(wax_in(pour, pairing), wax_in(pour, image), turn.gauge.tolerance)
+  alike_waxes_tie(pour, turn.gauge, pairing, image)
 }
 
 pub proof fn twin_casting_is_as_plausible(turn: Turn, pairing: Pairing, other: Size) {
@@ -44,5 +44,5 @@ pub proof fn twin_casting_is_as_plausible(turn: Turn, pairing: Pairing, other: S
     mark => is_believed(pour, pairing.casting, mark, turn.waxes),
     mark => is_believed(pour, other, mark, turn.waxes),
   )
-  close_bronzes_tie(pour, turn.gauge, pairing, image)
+  alike_bronzes_tie(pour, turn.gauge, pairing, image)
 }

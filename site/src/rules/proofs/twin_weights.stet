@@ -8,15 +8,15 @@ spec fn cannot_tell(pour: Pour, gauge: Gauge, pairing: Pairing, image: Pairing) 
     and (strain(one) - strain(other)).abs() < margin
 }
 
-proof fn close_waxes_tie(pour: Pour, gauge: Gauge, pairing: Pairing, image: Pairing) {
+proof fn alike_waxes_tie(pour: Pour, gauge: Gauge, pairing: Pairing, image: Pairing) {
   require pairing.casting == image.casting
   require min(wax_in(pour, pairing), wax_in(pour, image)) >= 1000
-  require are_close(wax_in(pour, pairing), wax_in(pour, image), gauge.tolerance)
+  require weigh_alike(wax_in(pour, pairing), wax_in(pour, image), gauge.tolerance)
   claim cannot_tell(pour, gauge, pairing, image)
 
   (one, other, multiple) = (wax_in(pour, pairing), wax_in(pour, image), gauge.multiple.units)
-  predictions_are_close(min(one, other), max(one, other), multiple, gauge.tolerance)
-  close_divisors(
+  predictions_are_alike(min(one, other), max(one, other), multiple, gauge.tolerance)
+  alike_divisors(
     1000 * bronze_in(pour, pairing),
     one * multiple / 100,
     other * multiple / 100,
@@ -29,13 +29,13 @@ proof fn close_waxes_tie(pour: Pour, gauge: Gauge, pairing: Pairing, image: Pair
   )
 }
 
-proof fn close_bronzes_tie(pour: Pour, gauge: Gauge, pairing: Pairing, image: Pairing) {
+proof fn alike_bronzes_tie(pour: Pour, gauge: Gauge, pairing: Pairing, image: Pairing) {
   require wax_in(pour, pairing) == wax_in(pour, image)
-  require are_close(bronze_in(pour, pairing), bronze_in(pour, image), gauge.tolerance)
+  require weigh_alike(bronze_in(pour, pairing), bronze_in(pour, image), gauge.tolerance)
   claim cannot_tell(pour, gauge, pairing, image)
 
   predicted = wax_in(pour, pairing) * gauge.multiple.units / 100
-  close_amounts(
+  alike_amounts(
     1000 * bronze_in(pour, pairing),
     1000 * bronze_in(pour, image),
     predicted,
@@ -48,16 +48,16 @@ proof fn close_bronzes_tie(pour: Pour, gauge: Gauge, pairing: Pairing, image: Pa
   )
 }
 
-proof fn predictions_are_close(less: Int, more: Int, multiple: Int, tolerance: Tolerance) {
-  require 1000 <= less <= more and multiple >= 100 and are_close(less, more, tolerance)
+proof fn predictions_are_alike(less: Int, more: Int, multiple: Int, tolerance: Tolerance) {
+  require 1000 <= less <= more and multiple >= 100 and weigh_alike(less, more, tolerance)
   claim 1000 <= less * multiple / 100 <= more * multiple / 100
-  claim are_close(less * multiple / 100, more * multiple / 100, tolerance + 3)
+  claim weigh_alike(less * multiple / 100, more * multiple / 100, tolerance + 3)
 
   prove 2500 * (more - less) * multiple <= less * tolerance * multiple
 }
 
-proof fn close_divisors(amount: Int, one: Int, other: Int, tolerance: Tolerance) {
-  require amount >= 0 and one > 0 and other > 0 and are_close(one, other, tolerance + 3)
+proof fn alike_divisors(amount: Int, one: Int, other: Int, tolerance: Tolerance) {
+  require amount >= 0 and one > 0 and other > 0 and weigh_alike(one, other, tolerance + 3)
 
   spec ratio = nearest(amount, one)
   spec gap = (ratio - nearest(amount, other)).abs()
@@ -66,8 +66,8 @@ proof fn close_divisors(amount: Int, one: Int, other: Int, tolerance: Tolerance)
   gap_is_small(gap, ratio, (one - other).abs(), other, tolerance)
 }
 
-proof fn close_amounts(one: Int, other: Int, by: Int, tolerance: Tolerance) {
-  require one > 0 and other > 0 and by > 0 and are_close(one, other, tolerance)
+proof fn alike_amounts(one: Int, other: Int, by: Int, tolerance: Tolerance) {
+  require one > 0 and other > 0 and by > 0 and weigh_alike(one, other, tolerance)
 
   spec ratio = nearest(one, by)
   spec gap = (ratio - nearest(other, by)).abs()
@@ -101,10 +101,10 @@ proof fn small_gap_is_under_margin(one: Int, other: Int, tolerance: Tolerance) {
   claim (strain(one - 1000) - strain(other - 1000)).abs() < margin
 
   (less, more) = (max(1080, min(one, other)), max(1080, max(one, other)))
-  shares_are_close(less, more, tolerance)
+  shares_are_alike(less, more, tolerance)
 }
 
-proof fn shares_are_close(less: Int, more: Int, tolerance: Tolerance) {
+proof fn shares_are_alike(less: Int, more: Int, tolerance: Tolerance) {
   require 1080 <= less <= more and 1080 * (more - less) <= tolerance * more
   claim 0 <= 1_080_000 / less - 1_080_000 / more <= tolerance
 }
