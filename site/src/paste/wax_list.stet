@@ -54,16 +54,7 @@ fn read_wax(text: Str, context: Context, guess: ColumnOrder, earlier: [Wax]) -> 
 
   names = read_names(line, weight_at, context, guess, earlier)
   if names == Names {} { fail Trouble.no_name }
-  if context.heading is some(heading) and not names.can_be_under(heading) {
-    fail Trouble.other_sculpture(names.sculpture, heading)
-  }
-
-  sculpture: Text = if names.sculpture.is_empty() {
-    context.heading else earlier.last()?.sculpture else "Untitled"
-  } else {
-    names.sculpture
-  }
-
+  sculpture = name_sculpture(names, context.heading, earlier)
   Wax { mark: names.mark, sculpture, section: name_section(names), weight, note }
 }
 
@@ -80,6 +71,17 @@ fn has_stray_colon(text: Str, weight_at: Size) -> Bool {
   }
 
   false
+}
+
+fn name_sculpture(names: Names, heading: Text?, earlier: [Wax]) -> Text fails Trouble {
+  claim if succeeds and heading is some(above) { is_same_name(above, result) }
+
+  if heading is some(above) and not names.can_be_under(above) {
+    fail Trouble.other_sculpture(names.sculpture, above)
+  }
+
+  if not names.sculpture.is_empty() { return names.sculpture }
+  heading else earlier.last()?.sculpture else "Untitled"
 }
 
 fn name_section(names: Names) -> Text {

@@ -9,8 +9,9 @@ import ./sheet { Context }
 // What a line has before its weight. Any of these may be blank.
 pub data Names { mark: Text = "", sculpture: Text = "", section: Text = "" }
 
+// The names are compared first, so that read_wax's claim can rely on that call returning.
 pub fn Names.can_be_under(self, heading: Str) -> Bool {
-  @sculpture.is_empty() or is_same_name(heading, @sculpture)
+  is_same_name(heading, @sculpture) or @sculpture.is_empty()
 }
 
 // A row of three columns is read in its list's order, and any other by how its own cells look.
