@@ -42,10 +42,7 @@ proof fn group_is_faithful(entry: Entry, links: [Pairing], pour: Pour, proposals
   match entry.finding {
     :confirmed(made) => lone_link_is_a_group(entry.pieces, links, made.pairing)
     :proposed(pairing) => lone_link_is_a_group(entry.pieces, links, pairing)
-    :tied(options) => {
-      each_piece_is_linked(entry.pieces, links)
-      prove links.all(it => options.has(it) or not entry.pieces.castings.has(it.casting))
-    }
+    :tied(options) => each_piece_is_linked(entry.pieces, links)
     :left_over => unlinked_piece_is_alone(entry.pieces, links)
   }
 }

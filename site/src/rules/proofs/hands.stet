@@ -77,8 +77,8 @@ proof fn twin_waxes_stay_together(
     twin_wax_goes_first(turn, before, found, after, winner, taken, spared)
   }
 
-  // One of them would have to be the best, so there are none.
   prove every winner in after.clear { not splits(winner, left, right) } by {
+    // One of them would have to be the best, so there are none.
     none_is_best(after.clear, it => splits(it, left, right), winner.doubt)
   }
 }
@@ -157,8 +157,6 @@ proof fn twin_casting_goes_first(
   require are_twin_castings(turn.pour, turn.gauge, winner.pairing.casting, other)
   require not before.offer_casting(winner.pairing.casting) and not before.offer_casting(other)
   claim after.clear.any(it => it.pairing.casting == other and it.doubt < winner.doubt)
-
-  prove not before.clear.has(winner)
 
   twin_casting_is_as_plausible(turn, winner.pairing, other)
   image = Pairing { ..winner.pairing, casting: other }
