@@ -6,6 +6,23 @@ with test_tabs
 
 fn buttons(tab: BrowserTab) -> List<Text> { tab.texts(css(".tally button")) }
 
+test "README.md's example runs as it's shown" {
+  set_time_limit(120s)
+  tab = enter_lists(
+    "Hare:\nA1 Head 100\nA2 Body 500\nA3 Base 900\nA4 Tail 70\nA5 Ear 20",
+    "#1 A1 1000\n#2 A2 5000\n#3 A3 9000\n#4 705",
+  )
+  expect tab.texts(css(".sculptures li")) == ["Hare: 5 sections"]
+  tab.click("Match these lists")
+  tab.click("Confirm the 3 where mark and weight agree")
+  expect tab.is_visible("× 10.00") and tab.is_visible("close")
+  expect read_entries(tab, "proposed") == ["Tail", "70 g", "4", "+0.7%"]
+  tab.click("Confirm the 1 within 2% by weight")
+  expect tab.is_visible("4 of 5 waxes confirmed")
+  expect tab.texts(css(".readiness")) == ["Needs a fresh wax"]
+  expect copy_order(tab) == "Fresh waxes needed:\nA5 Ear, Hare (no casting)"
+}
+
 test "the first button appears once she has set a short pour aside" {
   set_time_limit(120s)
   tab = open_pour(
