@@ -3,7 +3,7 @@ import unicode
 import ./rules/entries { Entry }
 import ./rules/gauge { Gauge }
 import ./rules/groups { Group }
-import ./rules/marks { Mark, could_be_joined, marks_in }
+import ./rules/marks { Mark, could_be_joined, count_marks, marks_in }
 import ./rules/order { Shortfall }
 import ./rules/pour { Pairing, Pour, Wax }
 import ./rules/sculptures { is_same_name }
@@ -94,7 +94,7 @@ fn mark_remarks(pour: Pour, casting: Int, offers: [Pairing]) -> List<Text> {
   (name, sections) = (casting_name(pour, casting), pour.sections_on(casting))
   if sections == :several {
     waxes = Set.of(offers.flat_map(it => it.waxes()))
-    lacks_wax = waxes.size < pour.marking(casting).count()
+    lacks_wax = waxes.size < count_marks(pour.castings[casting].mark)
     lack = if lacks_wax { ", but has no free wax to go with one of them" } else { "" }
     return ["{name} shows more than two marks{lack}. Cut its gates, and list each piece's weight."]
   }

@@ -1,6 +1,7 @@
 // Works out what the wax room has to make again.
 import ./entries { Entry }
 import ./evidence { marks_on, marks_written }
+import ./marks { count_marks }
 import ./pour { Pairing, Pour }
 import ./sculptures { Part, Sculpture }
 
@@ -79,7 +80,7 @@ fn most_covered(pour: Pour, casting: Int, options: [Pairing]) -> Int {
 
   own = options.filter(it => it.casting == casting)
   if not own.any(it => it.waxes().any(wax => can_ask_for(pour, wax))) { return 0 }
-  if pour.sections_on(casting) == :several { return pour.marking(casting).count() }
+  if pour.sections_on(casting) == :several { return count_marks(pour.castings[casting].mark) }
   joins = own.filter(it => it.is_joined())
   if joins.is_empty() { return max(1, pour.marking(casting).legible.size) }
   if joins.any(it => it.waxes().all(wax => can_ask_for(pour, wax))) { 2 } else { 1 }
